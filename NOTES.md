@@ -1,0 +1,58 @@
+# Notes
+
+## Open questions
+The brief is silent on these. Each says what the app does today.
+
+- **What if an heir never finishes?** The executor names a due date. Until then, closing waits for
+  every heir. After it, the executor may close anyway. An unfinished list then counts as it was
+  saved, and an heir who gave no points counts as wanting every item equally.
+- **May the executor be an heir too?** Yes, since that's usual in a family. They see their own
+  points and nobody else's.
+- **Do gifts in the will count toward a share?** No. They stay out of the division altogether, so
+  an heir who is left the house gets no less of the rest. They may go to someone who isn't an heir.
+- **Which of the unenvied heirs is served, and with what?** Of those who want something that's
+  left, the one whose share is worth least to them takes their favorite. If two are level, the one
+  who put more points on their favorite goes first, and after that lots are drawn.
+- **Can a division be undone?** No. An executor who could divide twice could choose between the
+  results, and learn about the heirs' points by comparing them.
+
+## Rules that always hold
+1. Nobody sees an heir's points but that heir: no other heir, no executor and no admin.
+2. Nobody sets or changes an heir's points but that heir, and only while wishes are open.
+3. Nobody spends more than 100 points, and a list is finished only when all 100 are spent.
+4. An item that the will assigns takes no points, and stays out of the division.
+5. Every other item goes to exactly one heir.
+6. By their own points, no heir prefers another's share once its best item is set aside.
+7. Only the executor changes the belongings and the heirs, and only before wishes open.
+8. Nobody is shut out early: an estate closes only when every list is finished or the due date
+   has passed, and that date is never brought forward while wishes are open.
+9. A division is final.
+10. Only the executor ticks off the handover, and only after the division.
+11. Someone who is neither an estate's executor nor its heir sees nothing of it.
+
+## Who may do what
+| | Executor | Heir | Anyone else |
+|-|-|-|-|
+| Start an estate, and be its executor | yes | yes | with an account |
+| See the belongings, the heirs' names and who has finished | yes | yes | no |
+| See the heirs' email addresses | yes | no | no |
+| Change the belongings and the heirs, and open or close wishes | yes | no | no |
+| See and change a wish list | their own, if an heir | their own | no |
+| See who gets what, and what has been handed over | yes | yes | no |
+| See what the shares are worth | by their own points, if an heir | by their own points | no |
+| Tick off the handover | yes | no | no |
+
+The site's staff and admins look after accounts. To an estate they are "anyone else".
+
+## Other rules
+- An heir is whoever has confirmed the email address that the executor listed, in any case of
+  letters. They can be listed before they have an account.
+- An heir's address can't be edited. Removing an heir erases their points.
+- Two heirs of one estate can't have the same name or the same address.
+- Wishes open only with two heirs or more, and at least one item to divide.
+- The due date is at least three days after wishes open.
+- An heir can change their points until the estate closes, even after the due date.
+- The executor can pause wishes to correct the lists. Points are kept, apart from those on items
+  that leave the division, but each heir has to save their list again for it to count as finished.
+- An estate can be deleted only while it's being prepared or is paused.
+- An estate has up to 300 belongings and 30 heirs, and one account is executor of up to 20 estates.
