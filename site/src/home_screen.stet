@@ -1,0 +1,46 @@
+// The first screen: someone's estates, and the form that starts another.
+import ../../src/estates { Summary }
+import ./layout { Field, Shell }
+
+view HomeScreen() at "/" in Shell {
+  live mine = await Server.estates.mine()
+
+  <title>"Your estates"</title>
+  <main class="flow">
+    <h1>"Your estates"</h1>
+    <div class="columns">
+      <div class="wide">
+        if @mine.is_empty() {
+          <p class="empty">
+            "No estates yet. If you're an heir, yours will appear once the executor adds the address that you signed in with."
+          </p>
+        }
+        <ul class="estates">
+          for estate in @mine { <EstateCard estate={estate}/> }
+        </ul>
+      </div>
+      <StartForm/>
+    </div>
+  </main>
+}
+
+view EstateCard(estate: Summary) {
+  <li class="card"><h2>{estate.name}</h2></li>
+}
+
+view StartForm() {
+  <form
+    class="card"
+    on.submit={
+      _ = await Server.estates.start(form)
+      form.reset()
+    }
+  >
+    <hgroup>
+      <h2>"Are you an executor?"</h2>
+      <p>"Start an estate, and then list its belongings and its heirs."</p>
+    </hgroup>
+    <Field label="Name of the estate" name="name" placeholder="Rose Alder's estate" required/>
+    <button class="primary">"Start an estate"</button>
+  </form>
+}
