@@ -4,7 +4,7 @@ import ./envy_loops { find_loop, is_loop }
 import ./fairness { envies, has_no_loop, value }
 
 // For each heir, those who would rather have that heir's share than their own.
-pub fn enviers(heirs: [Wishes], shares: [List<Text>]) -> List<List<Int>> {
+fn enviers(heirs: [Wishes], shares: [List<Text>]) -> List<List<Int>> {
   proved require shares.size == heirs.size
   claim result.size == heirs.size
   claim every envied in 0..heirs.size {
@@ -16,7 +16,7 @@ pub fn enviers(heirs: [Wishes], shares: [List<Text>]) -> List<List<Int>> {
   List.filled_by(heirs.size, envied => enviers_of(heirs, shares, envied))
 }
 
-fn enviers_of(heirs: [Wishes], shares: [List<Text>], envied: Int) -> List<Int> {
+pub fn enviers_of(heirs: [Wishes], shares: [List<Text>], envied: Int) -> List<Int> {
   proved require shares.size == heirs.size and 0 <= envied < heirs.size
   claim every envier: Int { result.has(envier) == envies(heirs, shares, envier, envied) }
 

@@ -1,0 +1,55 @@
+// The division itself. This is the envy-cycle method of Lipton, Markakis, Mossel and Saberi (2004).
+import /share/points { Wishes, points_for }
+import ./fairness { envies, has_no_loop, is_content, is_fair, times_given, value }
+import ./swaps { is_trade, swap_while_envy_loops }
+import ./turns { next_turn }
+
+// Returns each heir's share. A dead heat goes to the heir who is listed first.
+pub fn divide(heirs: [Wishes], item_ids: [Text]) -> List<List<Text>> {
+  proved require heirs.size > 0
+  claim terminates
+  claim is_fair(heirs, result)
+  claim every id: Text { times_given(result, id) == item_ids.count_of(id) }
+
+  // No heirs are left who could all do better by passing their shares round.
+  claim has_no_loop(heirs, result)
+
+  // An heir who likes several items equally then takes the one that the others will miss least.
+  var left = item_ids.sorted_by(id => heirs.sum(wishes => points_for(wishes, id)))
+  var shares = List.filled(heirs.size, List<Text>())
+  while not left.is_empty() {
+    invariant is_fair(heirs, shares) and has_no_loop(heirs, shares)
+    invariant every id: Text {
+      times_given(shares, id) + left.count_of(id) == item_ids.count_of(id)
+    }
+
+    decreases left.size
+
+    turn = next_turn(heirs, shares, left)
+    give(heirs, edit shares, turn.heir, left.remove(turn.at))
+
+    spec before = shares
+    swap_while_envy_loops(heirs, edit shares)
+    proof trade_keeps_fairness(heirs, before, shares)
+  }
+
+  shares
+}
+
+// Nobody envied this heir's share, so setting the new item aside ends any envy that it brings.
+fn give(heirs: [Wishes], edit shares: List<List<Text>>, heir: Int, take item_id: Text) {
+  proved require is_fair(heirs, shares) and 0 <= heir < heirs.size
+  proved require every other in 0..heirs.size { not envies(heirs, shares, other, heir) }
+  claim is_fair(heirs, shares)
+  claim every id: Text {
+    times_given(shares, id) == times_given(old shares, id) + (if id == old item_id { 1 } else { 0 })
+  }
+
+  shares[heir].push(item_id)
+}
+
+proof fn trade_keeps_fairness(heirs: [Wishes], before: [List<Text>], after: [List<Text>]) {
+  require is_fair(heirs, before) and is_trade(heirs, before, after)
+  claim is_fair(heirs, after)
+  claim every id: Text { times_given(after, id) == times_given(before, id) }
+}

@@ -1,0 +1,75 @@
+import random
+
+fn wishes_of(item_ids: [Text], points: [Int]) -> Wishes {
+  var wishes: Wishes = Map()
+  for at, id in item_ids { wishes[id] = points[at] }
+  wishes
+}
+
+// Divides items that have one row of points for each heir, and lists each share in order.
+fn shares_of(item_ids: [Text], rows: [List<Int>]) -> List<Text> {
+  divide(rows.map(row => wishes_of(item_ids, row)), item_ids).map(it => it.sorted().join(" "))
+}
+
+test "heirs who want different things each get theirs" {
+  expect shares_of(["piano", "clock", "quilt"], [[0, 0, 100], [100, 0, 0], [0, 100, 0]])
+    == ["quilt", "piano", "clock"]
+}
+
+test "a contested item goes to whoever put more on it, and the other is made up with the rest" {
+  expect shares_of(["piano", "clock", "quilt"], [[60, 20, 20], [70, 20, 10]])
+    == ["clock quilt", "piano"]
+}
+
+test "whoever has least goes next, so one treasure is matched by several small things" {
+  expect shares_of(["piano", "a", "b", "c", "d"], [[96, 1, 1, 1, 1], [0, 25, 25, 25, 25]])
+    == ["piano", "a b c d"]
+}
+
+test "an heir who wants nothing more waits for one who does" {
+  expect shares_of(["a", "b", "c", "d"], [[10, 0, 0, 90], [0, 50, 50, 0], [0, 0, 0, 100]])
+    == ["a", "b c", "d"]
+}
+
+test "an heir who likes items equally leaves the one that another wants" {
+  expect shares_of(["a", "b", "c"], [[50, 50, 0], [40, 15, 45]]) == ["b", "a c"]
+}
+
+test "an unfinished list counts in proportion, so it neither wins nor loses turns" {
+  scale = each(1, 10)
+  expect shares_of(["a", "b", "c"], [[70, 20, 10], [8 * scale, 0, 2 * scale]]) == ["b c", "a"]
+  expect shares_of(["a", "b", "c"], [[0, 55, 45], [6 * scale, 0, 4 * scale]]) == ["b c", "a"]
+}
+
+test "a dead heat goes to the first heir, and there may be more heirs than items" {
+  expect shares_of(["piano"], [[100], [100], [100]]) == ["piano", "", ""]
+  expect shares_of([], [[], []]) == ["", ""]
+}
+
+// The first heir takes a, and the second takes b. Nobody envies the second, who takes c. The first
+// now envies them, and so takes d. Then each would rather have the other's share.
+test "shares are swapped when envy forms a loop" {
+  expect shares_of(["a", "b", "c", "d"], [[40, 30, 25, 5], [38, 24, 20, 18]]) == ["b c", "a d"]
+}
+
+// This checks the brief's rules by plain arithmetic, without the definitions that the proof uses.
+test "random estates are divided by the rules" (seed: u32) {
+  var rng = random.new(seed)
+  item_ids = List.filled_by(rng.below(12), at => "{at}")
+  var rows = List<List<Int>>()
+  for _ in 0..=rng.below(5) {
+    var row = List<Int>()
+    for _ in item_ids { row.push(rng.below(3) * rng.below(20)) }
+    rows.push(row)
+  }
+
+  shares = divide(rows.map(row => wishes_of(item_ids, row)), item_ids)
+  expect shares.flat_map(share => copy share).sorted() == item_ids.sorted()
+  for heir, row in rows {
+    own = shares[heir].sum(id => row[id.to_int() else never])
+    for share in shares {
+      points = share.map(id => row[id.to_int() else never])
+      expect points.sum() - (points.max() else 0) <= own
+    }
+  }
+}
