@@ -34,7 +34,7 @@ The brief is silent on these. Each says what the app does today.
 | | Executor | Heir | Anyone else |
 |-|-|-|-|
 | Start an estate, and be its executor | yes | yes | with an account |
-| See the belongings, the heirs' names and who has finished | yes | yes | no |
+| See the belongings, the executor's address, the heirs' names and who has finished | yes | yes | no |
 | See the heirs' email addresses | yes | no | no |
 | Change the belongings and the heirs, and open or close wishes | yes | no | no |
 | See and change a wish list | their own, if an heir | their own | no |

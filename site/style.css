@@ -10,6 +10,7 @@
 }
 
 .account { display: flex; align-items: center; gap: .5rem; color: inherit; text-decoration: none }
+.written { white-space: pre-line; overflow-wrap: anywhere }
 .columns { align-items: start }
 
 .sign-in { width: 100%; margin-inline: auto }

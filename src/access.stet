@@ -1,9 +1,83 @@
 // Who may see and do what. Queries and mutations get their rows from these functions, and don't
 // test the user themselves.
+import calls
 import server/backend { User }
-import ./state { Estate, State }
+import ./state { Estate, Heir, State }
 
-// The estates that the user has a part in, with their ids, newest first.
-pub fn estates(db: State, user: User) -> List<(Text, Estate)> {
-  db.estates.all_with_key(it => it.executor, user.id).reversed().to_list()
+// Someone who has a part in an estate, as its executor, as an heir or as both. Only this module can
+// make one, so nothing can read an estate without the test in `viewer`.
+pub check Viewer {
+  pub readonly estate_id: Text,
+  pub readonly estate: Estate,
+  pub readonly is_executor: Bool,
+  pub readonly heir_id: Text?,
+}
+
+// A stranger is told just what they'd be told if there were no such estate.
+pub fn viewer(db: State, user: User, estate_id: Str) -> Viewer {
+  estate = db.estates.get(estate_id) else fail no_such_estate()
+  is_executor = estate.executor_id == user.id
+  heir_id = own_heir_id(db, user, estate_id)
+  if not is_executor and heir_id is none { fail no_such_estate() }
+  Viewer { estate_id, estate, is_executor, heir_id }
+}
+
+fn no_such_estate() -> calls.CallError {
+  calls.not_found(
+    "There's no such estate, or it isn't shared with the address that you signed in with."
+  )
+}
+
+fn own_heir_id(db: State, user: User, estate_id: Str) -> Text? {
+  address = try db.addresses.get(user.id)
+  for key in db.heirs.all_with_key(it => it.address, address).keys() {
+    if key.0 == estate_id and db.heirs.get(key)?.address == address { return key.1 }
+  }
+
+  none
+}
+
+// Every estate that the user has a part in, newest first.
+pub fn estate_ids(db: State, user: User) -> List<Text> {
+  var ids = Set.of(db.estates.all_with_key(it => it.executor, user.id).keys())
+  if db.addresses.get(user.id) is some(address) {
+    for key in db.heirs.all_with_key(it => it.address, address).keys() { _ = ids.add(key.0) }
+  }
+
+  ids.keys().sorted().reversed()
+}
+
+// ## What they may do
+
+pub type Action = describe | prepare
+
+// Returns why the viewer may not do this, or none if they may.
+fn Viewer.refusal(self, _action: Action) -> Str? {
+  if @is_executor { none } else { "Only the executor can do that." }
+}
+
+// The page asks for this, so that it offers just what the server would allow.
+pub fn Viewer.allowed(self) -> List<Action> {
+  Action.all.filter(action => @refusal(action) is none)
+}
+
+pub fn permit(db: State, user: User, estate_id: Str, action: Action) -> Viewer {
+  asker = viewer(db, user, estate_id)
+  if asker.refusal(action) is some(reason) { fail calls.forbidden(reason) }
+  asker
+}
+
+// ## What they may see
+
+// By id, in the order that they were added. See `address_of` before showing an address.
+pub fn Viewer.heirs(self, db: State) -> List<(Text, Heir)> { db.heirs_of(@estate_id) }
+
+pub fn Viewer.address_of(self, heir: Heir) -> Text? {
+  if @is_executor { heir.address } else { none }
+}
+
+// Anyone can give themselves any name, so heirs are also shown who the executor has confirmed that
+// they are.
+pub fn Viewer.executor_address(self, db: State) -> Text {
+  db.addresses.get(@estate.executor_id) else ""
 }

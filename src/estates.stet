@@ -1,15 +1,44 @@
-// Starting an estate, and finding the ones that someone has a part in.
-import calls
+// Starting an estate, describing it, and finding the ones that someone has a part in.
+import calls { Edit }
 import server/backend { Tx, User }
-import ./access
-import ./state { Estate, State, Title }
+import ./access { Action, Viewer }
+import ./account
+import ./state { Estate, Note, State, Title }
 
 const max_estates = 20
 
-pub data Summary { key id: Text, name: Text }
+pub data Details { name: Title, note: Note }
 
-export query mine(user: User, db: State) -> List<Summary> {
-  access.estates(db, user).map(((id, estate)) => Summary { id, name: estate.name })
+pub data Overview {
+  key id: Text,
+  details: Details,
+  executor_name: Text,
+  executor_address: Text,
+  is_executor: Bool,
+  is_heir: Bool,
+  allowed: List<Action>,
+}
+
+fn Details.new(estate: Estate) -> Details { Details { name: estate.name, note: estate.note } }
+
+fn Overview.new(db: State, viewer: Viewer) -> Overview {
+  Overview {
+    id: viewer.estate_id,
+    details: Details(viewer.estate),
+    executor_name: account.name_of(db, viewer.estate.executor_id),
+    executor_address: viewer.executor_address(db),
+    is_executor: viewer.is_executor,
+    is_heir: viewer.heir_id is not none,
+    allowed: viewer.allowed(),
+  }
+}
+
+export query mine(user: User, db: State) -> List<Overview> {
+  access.estate_ids(db, user).map(id => Overview(db, access.viewer(db, user, id)))
+}
+
+export query overview(user: User, db: State, estate_id: Text) -> Overview {
+  Overview(db, access.viewer(db, user, estate_id))
 }
 
 export mutation start(user: User, edit db: State, edit tx: Tx, name: Title) -> Text {
@@ -20,4 +49,16 @@ export mutation start(user: User, edit db: State, edit tx: Tx, name: Title) -> T
   id = tx.new_id()
   db.estates.insert(id, Estate { executor_id: user.id, name })
   id
+}
+
+export mutation describe(
+  user: User,
+  edit db: State,
+  estate_id: Text,
+  change: Edit<Details>,
+) -> Details {
+  estate = access.permit(db, user, estate_id, :describe).estate
+  details = change.over(Details(estate))
+  db.estates.put(estate_id, Estate { ..estate, name: details.name, note: details.note })
+  details
 }

@@ -1,6 +1,7 @@
 import test_tabs { css, open_tab }
 import server/scenarios { anonymous, kill }
 import ./account { join_by_form, joined }
+import ./family { preparing }
 import ./main { play }
 
 test "a newcomer joins, and starts an estate" with scenarios, test_tabs {
@@ -34,5 +35,22 @@ test "an account is executor of at most twenty estates" with scenarios {
     erin = joined("erin")
     for number in 1..=20 { _ = erin.send(Server.estates.start("Estate {number}")) }
     expect erin.send(Server.estates.start("One more")) fails e and e.message.contains("up to 20")
+  })
+}
+
+test "the executor writes a note, which an heir reads but can't change" with scenarios, test_tabs {
+  play(() => {
+    family = preparing()
+    (erin, ann) = (family.open(family.erin), family.open(family.ann))
+    erin.click("Edit name and note")
+    erin.type("Note to the heirs", "The house is open on Sunday.")
+    erin.click("Save")
+    expect scenarios.becomes_true(5s, () => ann.is_visible("The house is open on Sunday."))
+    expect not ann.is_visible("Edit name and note")
+
+    seen = family.ann.send(Server.estates.overview(family.estate_id)).details
+    change = Edit.of(seen, Details { name: "Mine", note: "" })
+    expect family.ann.send(Server.estates.describe(family.estate_id, change)) fails e
+      and e.kind is :forbidden
   })
 }

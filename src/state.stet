@@ -1,5 +1,7 @@
-// What the server saves, and the rules that it follows. Rows are held in memory, and each change is
-// synced to a log on disk before the reply is sent.
+// What the server saves. Rows are held in memory, and each change is synced to a log on disk before
+// the reply is sent. rules.stet says how they may change, and access.stet who may see them.
+part rules
+
 import server/members
 import server/saved_state
 import server/store
@@ -22,12 +24,36 @@ pub EstateIndexes is store.Indexes<Text, Estate> {
   fn add_keys(edit self, _id: Text, estate: Estate) { @executor.add(estate.executor_id) }
 }
 
+// An heir is whoever has confirmed this address, and may not have an account yet.
+pub data Heir { name: UserName, address: Text }
+
+pub data HeirIndexes { address: store.Index<Text> }
+
+pub HeirIndexes is store.Indexes<(Text, Text), Heir> {
+  fn add_keys(edit self, _key: (Text, Text), heir: Heir) { @address.add(heir.address) }
+}
+
+// The form in which addresses are saved and compared.
+pub fn address_key(address: Str) -> Text { address.lower_ascii() }
+
+// A key that's a pair begins with an estate's id.
 pub type State {
   pub names: store.Table<Text, UserName> = store.Table(),  // by user id
+  pub addresses: store.Table<Text, Text> = store.Table(),  // by user id
   pub estates: store.Table<Text, Estate, store.InMemory, EstateIndexes> = store.Table(),
+  pub heirs: store.Table<(Text, Text), Heir, store.InMemory, HeirIndexes> = store.Table(),
 }
 
 pub State is store.Tables
+
+pub fn State.add_account(edit self, user_id: Str, name: UserName, address: Str) {
+  @names.put(user_id, name)
+  @addresses.put(user_id, address_key(address))
+}
+
+pub fn State.heirs_of(self, estate_id: Str) -> List<(Text, Heir)> {
+  @heirs.all().under(estate_id).to_list().map(((key, heir)) => (key.1, heir))
+}
 
 pub const database = saved_state.Database<State>.new()
 
@@ -39,27 +65,4 @@ pub const store_options: saved_state.Options = saved_state.Options {
     // So that an admin who leaves can be removed by another.
     top_role: Role.admin.rank(),
   },
-}
-
-pub State is saved_state.Stored {
-  keeps_members = true
-  keeps_jobs = true
-  staff_role = Role.staff.rank()  // The lowest rank for an export that takes `Staff`.
-
-  // This runs after every change, whichever mutation, job or sign-up made it. If a rule is broken,
-  // nothing is saved.
-  fn rules(before: State, after: State, edit tx: saved_state.Tx) {
-    State { names, estates } = after
-
-    only_own_name = names.all_changes(before.names, (member_id, _, _) => member_id == tx.user_id)
-    tx.guard_rule(
-      "only staff can set someone else's name",
-      only_own_name or tx.role >= Role.staff.rank(),
-    )
-
-    by_executor = estates.all_old_rows(before.estates, estate => estate.executor_id == tx.user_id)
-      and estates.all_new_values(before.estates, it => it.executor_id, id => id == tx.user_id)
-    kept_by_executor = tx.keeps_rule("only its executor changes an estate", by_executor)
-    proved require kept_by_executor
-  }
 }

@@ -1,10 +1,15 @@
 // These tests break each rule in `State.rules` on purpose. The mutations never do, so nothing else
 // would notice if a rule were weakened or removed.
 
-// Erin is the executor of Rose's estate.
+// Erin is the executor of Rose's estate, and Ann and Bo are its heirs.
 fn preparing() -> State {
   var db = State {}
   db.estates.put("rose", Estate { executor_id: "erin", name: "Rose's estate" })
+  for id in ["ann", "bo"] {
+    db.add_account(id, "Someone", "{id}@example.com")
+    db.heirs.put(("rose", id), Heir { name: "Someone", address: "{id}@example.com" })
+  }
+
   db
 }
 
@@ -32,4 +37,15 @@ test "only its executor changes an estate" {
   expect broken_by(preparing(), each("ann", "erin"), db => db.estates.put("rose", taken_over))
     == rule
   expect broken_by(preparing(), "ann", db => db.estates.remove("rose")) == rule
+}
+
+test "an account can't take an heir's address" {
+  expect broken_by(preparing(), "bo", db => db.addresses.put("bo", "ann@example.com"))
+    == "an account's address is the one that it signs in with"
+}
+
+test "only the executor changes the heirs" {
+  expect broken_by(preparing(), "erin", db => db.heirs.remove(("rose", "bo"))) is none
+  expect broken_by(preparing(), "ann", db => db.heirs.remove(("rose", "bo")))
+    == "only the executor changes the lists"
 }

@@ -1,5 +1,7 @@
 // The first screen: someone's estates, and the form that starts another.
-import ../../src/estates { Summary }
+import router
+import ../../src/estates { Overview }
+import ./estate_page { your_part }
 import ./layout { Field, Shell }
 
 view HomeScreen() at "/" in Shell {
@@ -24,16 +26,23 @@ view HomeScreen() at "/" in Shell {
   </main>
 }
 
-view EstateCard(estate: Summary) {
-  <li class="card"><h2>{estate.name}</h2></li>
+view EstateCard(estate: Overview) {
+  <li>
+    <a class="card" href="/estates/{estate.id}">
+      <hgroup>
+        <h2>{estate.details.name}</h2>
+        <p>{your_part(estate)}</p>
+      </hgroup>
+    </a>
+  </li>
 }
 
 view StartForm() {
   <form
     class="card"
     on.submit={
-      _ = await Server.estates.start(form)
-      form.reset()
+      id = await Server.estates.start(form)
+      router.push("/estates/{id}")
     }
   >
     <hgroup>

@@ -8,13 +8,16 @@ pub spec fn value(wishes: Wishes, share: [Text]) -> Int { share.sum(id => wishes
 // Someone whose own share has this value doesn't prefer `other`, once one of its items is set
 // aside. If any item will do for that, their favorite will.
 pub spec fn is_content(wishes: Wishes, own_value: Int, other: [Text]) -> Bool {
-  other.is_empty() or any id in other { value(wishes, other) - (wishes.get(id) else 0) <= own_value }
+  other.is_empty()
+    or any id in other { value(wishes, other) - (wishes.get(id) else 0) <= own_value }
 }
 
 // By their own points, no heir prefers another's share once its best item is set aside.
 pub spec fn is_fair(heirs: [Wishes], shares: [List<Text>]) -> Bool {
   shares.size == heirs.size and every heir in 0..heirs.size {
-    every other in shares { is_content(heirs[heir], value(heirs[heir], shares[heir]), other) }
+    every other in shares {
+      is_content(heirs[heir], value(heirs[heir], shares[heir]), other)
+    }
   }
 }
 
@@ -24,7 +27,9 @@ pub spec fn times_given(shares: [List<Text>], id: Text) -> Int {
 }
 
 pub spec fn envies(heirs: [Wishes], shares: [List<Text>], envier: Int, envied: Int) -> Bool {
-  0 <= envier < heirs.size and 0 <= envied < heirs.size and shares.size == heirs.size
+  0 <= envier < heirs.size
+    and 0 <= envied < heirs.size
+    and shares.size == heirs.size
     and value(heirs[envier], shares[envied]) > value(heirs[envier], shares[envier])
 }
 

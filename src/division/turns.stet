@@ -23,12 +23,16 @@ fn unenvied(heirs: [Wishes], shares: [List<Text>]) -> List<Int> {
   proved require shares.size == heirs.size > 0 and has_no_loop(heirs, shares)
   claim not result.is_empty()
   claim every heir in result {
-    0 <= heir < heirs.size and every other in 0..heirs.size { not envies(heirs, shares, other, heir) }
+    0 <= heir < heirs.size
+      and every other in 0..heirs.size { not envies(heirs, shares, other, heir) }
   }
 
   everyone = List.filled_by(heirs.size, heir => Int(heir))
   prove every heir in 0..heirs.size { everyone[heir] == heir and everyone.has(heir) }
-  prove any heir in everyone { every other in everyone { not envies(heirs, shares, other, heir) } }
+  prove any heir in everyone {
+    every other in everyone { not envies(heirs, shares, other, heir) }
+  }
+
   everyone.filter(heir => is_unenvied(heirs, shares, heir))
 }
 

@@ -1,0 +1,17 @@
+h1 { overflow-wrap: anywhere }
+.sections { display: flex; gap: 1.75rem; overflow-x: auto; box-shadow: inset 0 -1px var(--border) }
+.sections a {
+  padding-block: .625rem;
+  border-bottom: 2px solid transparent;
+  color: var(--muted-foreground);
+  font-weight: 500;
+  text-decoration: none;
+  white-space: nowrap;
+  outline-offset: -2px;
+}
+.sections a:hover { color: var(--foreground) }
+.sections a[aria-current] { border-color: var(--primary); color: var(--foreground) }
+
+@media (width < 40rem) {
+  .sections { gap: 0 1rem; flex-wrap: wrap; font-size: .9rem }
+}

@@ -1,0 +1,37 @@
+// The heading and the links that all of an estate's screens share.
+import router
+import ../../src/estates { Overview }
+import ./layout { Shell }
+
+pub view EstatePage(id: Text, children: view()) at "/estates/{id}" in Shell {
+  live estate = await Server.estates.overview(id)
+
+  <title>{@estate.details.name}</title>
+  <main class="flow">
+    <hgroup>
+      <h1>{@estate.details.name}</h1>
+      <p>{your_part(@estate)}</p>
+    </hgroup>
+    <nav class="sections" aria-label="This estate">
+      <SectionLink to="/estates/{id}" section="">"Overview"</SectionLink>
+    </nav>
+    children()
+  </main>
+}
+
+view SectionLink(to: Href, section: Str, children: view()) {
+  live is_current = (router.segments().get(2) else "") == section
+
+  <a href={to} aria-current={if @is_current { "page" }}>
+    children()
+  </a>
+}
+
+pub fn your_part(estate: Overview) -> Text {
+  match (estate.is_executor, estate.is_heir) {
+    (true, true) => "You're the executor, and an heir"
+    (true, false) => "You're the executor"
+    (false, _) =>
+      "You're an heir. The executor is {estate.executor_name} ({estate.executor_address})"
+  }
+}

@@ -1,0 +1,36 @@
+// The family that the scenes share. Erin is the executor of Rose's estate, and its heirs are Ann
+// and Bo.
+import email { Email }
+import test_tabs { BrowserTab }
+import server/scenarios { TestClient }
+import ./account { joined }
+import ./estates
+import ./heirs
+
+pub data Family { estate_id: Text, erin: TestClient, ann: TestClient, bo: TestClient }
+
+pub fn preparing() -> Family {
+  erin = joined("erin")
+  estate_id = erin.send(Server.estates.start("Rose's estate"))
+  family = Family { estate_id, erin, ann: joined("ann"), bo: joined("bo") }
+  for name in ["Ann", "Bo"] { family.add_heir(name) }
+  family
+}
+
+pub fn address_of(name: Str) -> Email { Email.read("{name}@example.com") else panic("it's valid") }
+
+pub fn Family.add_heir(self, name: Str) {
+  @erin.send(Server.heirs.add(@estate_id, name, address_of(name)))
+}
+
+pub fn Family.heir_id(self, name: Str) -> Text {
+  listed = @erin.send(Server.heirs.list(@estate_id))
+  listed.first_where(heir => heir.name == name)?.id else panic("no such heir")
+}
+
+// Opens one of the estate's screens, or else its overview.
+pub fn Family.open(self, person: TestClient, screen: Str = "") -> BrowserTab {
+  person.open_tab(
+    if screen.is_empty() { "/estates/{@estate_id}" } else { "/estates/{@estate_id}/{screen}" }
+  )
+}

@@ -1,0 +1,56 @@
+// An estate's list of heirs.
+import calls
+import email { Email }
+import unicode
+import server/backend { Tx, User }
+import ./access
+import ./state { Heir, State, UserName, address_key }
+
+const max_heirs = 30
+
+// Only the executor is given `address`.
+pub data ListedHeir { key id: Text, name: Text, address: Text?, is_you: Bool }
+
+export query list(user: User, db: State, estate_id: Text) -> List<ListedHeir> {
+  viewer = access.viewer(db, user, estate_id)
+  viewer.heirs(db).map(((id, heir)) => ListedHeir {
+    id,
+    name: heir.name,
+    address: viewer.address_of(heir),
+    is_you: viewer.heir_id == id,
+  })
+}
+
+export mutation add(
+  user: User,
+  edit db: State,
+  edit tx: Tx,
+  estate_id: Text,
+  name: UserName,
+  email: Email,
+) {
+  others = access.permit(db, user, estate_id, :prepare).heirs(db)
+  heir = Heir { name, address: address_key("{email}") }
+  if others.size >= max_heirs {
+    fail calls.invalid("An estate can have up to {max_heirs} heirs.")
+  }
+
+  for (_, other) in others { check_distinct(heir, other) }
+  db.heirs.insert((estate_id, tx.new_id()), heir)
+}
+
+fn check_distinct(heir: Heir, other: Heir) {
+  if heir.address == other.address {
+    fail calls.invalid("{other.name} has that address. Each heir needs their own.", field: "email")
+  }
+
+  if unicode.name_key(heir.name) == unicode.name_key(other.name) {
+    fail calls.invalid("Another heir has that name. Add a surname or an initial.", field: "name")
+  }
+}
+
+// An heir can't be edited, so the id says all that the executor saw.
+export mutation remove(user: User, edit db: State, estate_id: Text, heir_id: Text) {
+  _ = access.permit(db, user, estate_id, :prepare)
+  db.heirs.remove((estate_id, heir_id))
+}

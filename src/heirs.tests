@@ -1,0 +1,71 @@
+import test_tabs { css }
+import server/scenarios
+import ./account { joined, signed_in }
+import ./family { address_of, preparing }
+import ./main { play }
+import ./estates
+
+with scenarios
+
+test "an heir who is listed before they join finds the estate waiting" {
+  play(() => {
+    family = preparing()
+    family.add_heir("CY")
+    expect joined("cy").send(Server.estates.mine()).map(it => copy it.id) == [copy family.estate_id]
+  })
+}
+
+test "only the executor sees addresses, and changes the heirs" {
+  play(() => {
+    family = preparing()
+    (id, ann) = (family.estate_id, family.ann)
+    expect family.erin.send(Server.heirs.list(id))[1].address == "bo@example.com"
+    expect ann.send(Server.heirs.list(id)).all(heir => heir.address is none)
+    expect ann.send(Server.heirs.add(id, "Cy", address_of("cy"))) fails e and e.kind is :forbidden
+    expect ann.send(Server.heirs.remove(id, family.heir_id("Bo"))) fails e and e.kind is :forbidden
+  })
+}
+
+test "a stranger, the site's admin and a removed heir can't tell that the estate exists" {
+  play(() => {
+    family = preparing()
+    family.erin.send(Server.heirs.remove(family.estate_id, family.heir_id("Bo")))
+    for outsider in [joined("mal"), signed_in("admin"), copy family.bo] {
+      expect outsider.send(Server.estates.mine()).is_empty()
+      expect outsider.send(Server.heirs.list(family.estate_id)) fails e and e.kind is :not_found
+    }
+  })
+}
+
+test "an estate has at most thirty heirs" {
+  play(() => {
+    family = preparing()
+    for number in 3..=30 { family.add_heir("heir{number}") }
+    expect family.add_heir("another") fails _
+  })
+}
+
+test "the executor adds and removes heirs, and is told of a duplicate" with test_tabs {
+  play(() => {
+    family = preparing()
+    tab = family.open(family.erin)
+    tab.type("Name", "ann ")
+    tab.type("Email", "BO@example.com")
+    tab.click("Add heir")
+    expect tab.is_visible("Another heir has that name. Add a surname or an initial.")
+    tab.type("Name", "Erin")
+    tab.click("Add heir")
+    expect tab.is_visible("Bo has that address. Each heir needs their own.")
+    tab.type("Email", "erin@example.com")
+    tab.click("Add heir")
+    tab.click("Remove Ann")
+    tab.click("Remove")
+    expect tab.texts(css(".heir-name")) == ["Bo", "Erin (you)"]
+    tab.visit("/")
+    expect tab.texts(css(".estates p")) == ["You're the executor, and an heir"]
+
+    bo = family.open(family.bo)
+    expect bo.texts(css(".heir-name")) == ["Bo (you)", "Erin"]
+    expect not bo.is_visible("Add heir") and not bo.is_visible("Remove Erin")
+  })
+}

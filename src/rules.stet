@@ -1,0 +1,39 @@
+// The rules that every change has to follow, whichever mutation, job or sign-up made it. If one is
+// broken, nothing is saved. Those with `keeps_rule` are also proved for every mutation.
+part of state
+
+pub State is saved_state.Stored {
+  keeps_members = true
+  keeps_jobs = true
+  staff_role = Role.staff.rank()  // The lowest rank for an export that takes `Staff`.
+
+  fn rules(before: State, after: State, edit tx: saved_state.Tx) {
+    State { names, addresses, estates, heirs } = after
+
+    only_own_name = names.all_changes(before.names, (member_id, _, _) => member_id == tx.user_id)
+    tx.guard_rule(
+      "only staff can set someone else's name",
+      only_own_name or tx.role >= Role.staff.rank(),
+    )
+
+    is_confirmed = addresses.all_changes(before.addresses, (member_id, _, address) => {
+      address == tx.members.get(member_id).map(member => address_key(member.name))
+    })
+
+    tx.guard_rule("an account's address is the one that it signs in with", is_confirmed)
+
+    by_executor = estates.all_old_rows(before.estates, estate => estate.executor_id == tx.user_id)
+      and estates.all_new_values(before.estates, it => it.executor_id, id => id == tx.user_id)
+    kept_by_executor = tx.keeps_rule("only its executor changes an estate", by_executor)
+    proved require kept_by_executor
+
+    lists_are_theirs =
+      heirs.all_changes(before.heirs, (key, _, _) => before.may_edit_lists(tx.user_id, key.0))
+    kept_lists = tx.keeps_rule("only the executor changes the lists", lists_are_theirs)
+    proved require kept_lists
+  }
+}
+
+fn State.may_edit_lists(self, user_id: Str, estate_id: Str) -> Bool {
+  @estates.get(estate_id) is some(estate) and estate.executor_id == user_id
+}
