@@ -11,7 +11,13 @@
 
 .account { display: flex; align-items: center; gap: .5rem; color: inherit; text-decoration: none }
 .written { white-space: pre-line; overflow-wrap: anywhere }
-.columns { align-items: start }
+
+/* A main column, with a narrower one beside it if there's a second child and room for it. */
+.with-aside { display: grid; grid-template-columns: minmax(0, 1fr); align-items: start; gap: 1.5rem }
+
+@media (width >= 56rem) {
+  .with-aside:has(> :nth-child(2)) { grid-template-columns: minmax(0, 1fr) 23rem }
+}
 
 .sign-in { width: 100%; margin-inline: auto }
 .signed-out { visibility: hidden }

@@ -2,7 +2,7 @@
 // test the user themselves.
 import calls
 import server/backend { User }
-import ./state { Estate, Heir, State }
+import ./state { Estate, Heir, Item, State }
 
 // Someone who has a part in an estate, as its executor, as an heir or as both. Only this module can
 // make one, so nothing can read an estate without the test in `viewer`.
@@ -68,6 +68,13 @@ pub fn permit(db: State, user: User, estate_id: Str, action: Action) -> Viewer {
 }
 
 // ## What they may see
+
+// By id, in the order that they were added.
+pub fn Viewer.items(self, db: State) -> List<(Text, Item)> { db.items_of(@estate_id) }
+
+pub fn Viewer.item(self, db: State, item_id: Str) -> Item {
+  db.items.get((@estate_id, item_id)) else fail calls.not_found("That's no longer on the list.")
+}
 
 // By id, in the order that they were added. See `address_of` before showing an address.
 pub fn Viewer.heirs(self, db: State) -> List<(Text, Heir)> { db.heirs_of(@estate_id) }

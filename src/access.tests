@@ -1,7 +1,10 @@
+import calls { Edit }
 import server/access_test { Customer }
-import server/scenarios { anonymous }
+import server/scenarios { TestClient, anonymous }
 import server/two_worlds
 import ./account { joined, signed_in }
+import ./belongings { Description }
+import ./estates
 import ./main { play }
 import ./people { invited }
 
@@ -43,6 +46,7 @@ fn set_up_users(name: Str) -> Customer {
   expect signed_out.post("/_calls/sign_out", "").status() == 204
   ((clerk, _), (leaver, leaver_id)) =
     (invited("clerk-{name}", :staff), invited("left-{name}", :staff))
+  set_up_estates(user, name)
   Customer {
     people: [user],
     staff: [copy admin, copy clerk],  // They may see every user's data.
@@ -50,4 +54,13 @@ fn set_up_users(name: Str) -> Customer {
     refused: [(signed_out, "/_calls/account/my_name"), (clerk, only_for_admins)],
     leavers: [(leaver, admin.new_call(Server.people.set_disabled(leaver_id, true)))],
   }
+}
+
+// The test can't guess its way to these calls, so this sends each of them once.
+fn set_up_estates(executor: TestClient, name: Str) {
+  id = executor.send(Server.estates.start("{name}'s estate"))
+  executor.send(Server.belongings.add(id, Description { name: "{name}'s piano" }))
+  item = copy executor.send(Server.belongings.list(id))[0]
+  change = Edit.of(item.description, Description { name: "{name}'s organ" })
+  _ = executor.send(Server.belongings.update(id, item.id, change))
 }

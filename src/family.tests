@@ -1,9 +1,11 @@
 // The family that the scenes share. Erin is the executor of Rose's estate, and its heirs are Ann
-// and Bo.
+// and Bo. They have a piano, a clock and a quilt to divide, and the will leaves a ring to a cousin.
+import calls { Edit }
 import email { Email }
 import test_tabs { BrowserTab }
 import server/scenarios { TestClient }
 import ./account { joined }
+import ./belongings { Belonging, Bequest, Description }
 import ./estates
 import ./heirs
 
@@ -14,6 +16,8 @@ pub fn preparing() -> Family {
   estate_id = erin.send(Server.estates.start("Rose's estate"))
   family = Family { estate_id, erin, ann: joined("ann"), bo: joined("bo") }
   for name in ["Ann", "Bo"] { family.add_heir(name) }
+  for name in ["Piano", "Clock", "Quilt", "Ring"] { family.add_item(name) }
+  family.leave_in_will("Ring", "Cousin Di")
   family
 }
 
@@ -26,6 +30,21 @@ pub fn Family.add_heir(self, name: Str) {
 pub fn Family.heir_id(self, name: Str) -> Text {
   listed = @erin.send(Server.heirs.list(@estate_id))
   listed.first_where(heir => heir.name == name)?.id else panic("no such heir")
+}
+
+pub fn Family.add_item(self, name: Str) {
+  @erin.send(Server.belongings.add(@estate_id, Description { name }))
+}
+
+pub fn Family.item(self, name: Str) -> Belonging {
+  listed = @erin.send(Server.belongings.list(@estate_id))
+  listed.first_where(item => item.description.name == name) else panic("no such item")
+}
+
+pub fn Family.leave_in_will(self, name: Str, recipient: Str) {
+  item = @item(name)
+  willed = Description { ..item.description, bequest: Bequest { recipient } }
+  _ = @erin.send(Server.belongings.update(@estate_id, item.id, Edit.of(item.description, willed)))
 }
 
 // Opens one of the estate's screens, or else its overview.

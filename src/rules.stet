@@ -8,7 +8,7 @@ pub State is saved_state.Stored {
   staff_role = Role.staff.rank()  // The lowest rank for an export that takes `Staff`.
 
   fn rules(before: State, after: State, edit tx: saved_state.Tx) {
-    State { names, addresses, estates, heirs } = after
+    State { names, addresses, estates, heirs, items } = after
 
     only_own_name = names.all_changes(before.names, (member_id, _, _) => member_id == tx.user_id)
     tx.guard_rule(
@@ -27,8 +27,10 @@ pub State is saved_state.Stored {
     kept_by_executor = tx.keeps_rule("only its executor changes an estate", by_executor)
     proved require kept_by_executor
 
-    lists_are_theirs =
-      heirs.all_changes(before.heirs, (key, _, _) => before.may_edit_lists(tx.user_id, key.0))
+    lists_are_theirs = heirs.all_changes(
+      before.heirs,
+      (key, _, _) => before.may_edit_lists(tx.user_id, key.0),
+    ) and items.all_changes(before.items, (key, _, _) => before.may_edit_lists(tx.user_id, key.0))
     kept_lists = tx.keeps_rule("only the executor changes the lists", lists_are_theirs)
     proved require kept_lists
   }

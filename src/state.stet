@@ -5,6 +5,7 @@ part rules
 import server/members
 import server/saved_state
 import server/store
+import ../share/kinds { Kind }
 import ./roles { Role }
 
 // A form shows the message that follows each `where`.
@@ -33,6 +34,9 @@ pub HeirIndexes is store.Indexes<(Text, Text), Heir> {
   fn add_keys(edit self, _key: (Text, Text), heir: Heir) { @address.add(heir.address) }
 }
 
+// `willed_to` names whoever the will leaves it to. If that's none, the item is to be divided.
+pub data Item { name: Title, kind: Kind = :keepsake, note: Note = "", willed_to: UserName? = none }
+
 // The form in which addresses are saved and compared.
 pub fn address_key(address: Str) -> Text { address.lower_ascii() }
 
@@ -42,6 +46,7 @@ pub type State {
   pub addresses: store.Table<Text, Text> = store.Table(),  // by user id
   pub estates: store.Table<Text, Estate, store.InMemory, EstateIndexes> = store.Table(),
   pub heirs: store.Table<(Text, Text), Heir, store.InMemory, HeirIndexes> = store.Table(),
+  pub items: store.Table<(Text, Text), Item> = store.Table(),
 }
 
 pub State is store.Tables
@@ -53,6 +58,10 @@ pub fn State.add_account(edit self, user_id: Str, name: UserName, address: Str) 
 
 pub fn State.heirs_of(self, estate_id: Str) -> List<(Text, Heir)> {
   @heirs.all().under(estate_id).to_list().map(((key, heir)) => (key.1, heir))
+}
+
+pub fn State.items_of(self, estate_id: Str) -> List<(Text, Item)> {
+  @items.all().under(estate_id).to_list().map(((key, item)) => (key.1, item))
 }
 
 pub const database = saved_state.Database<State>.new()

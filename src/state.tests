@@ -10,6 +10,8 @@ fn preparing() -> State {
     db.heirs.put(("rose", id), Heir { name: "Someone", address: "{id}@example.com" })
   }
 
+  for id in ["piano", "clock", "quilt"] { db.items.put(("rose", id), Item { name: "Something" }) }
+  db.items.put(("rose", "ring"), Item { name: "Ring", willed_to: "Di" })
   db
 }
 
@@ -44,8 +46,10 @@ test "an account can't take an heir's address" {
     == "an account's address is the one that it signs in with"
 }
 
-test "only the executor changes the heirs" {
+test "only the executor changes the lists" {
+  rule = "only the executor changes the lists"
   expect broken_by(preparing(), "erin", db => db.heirs.remove(("rose", "bo"))) is none
-  expect broken_by(preparing(), "ann", db => db.heirs.remove(("rose", "bo")))
-    == "only the executor changes the lists"
+  expect broken_by(preparing(), "erin", db => db.items.remove(("rose", "ring"))) is none
+  expect broken_by(preparing(), "ann", db => db.heirs.remove(("rose", "bo"))) == rule
+  expect broken_by(preparing(), "ann", db => db.items.remove(("rose", "ring"))) == rule
 }

@@ -14,6 +14,7 @@ pub view EstatePage(id: Text, children: view()) at "/estates/{id}" in Shell {
     </hgroup>
     <nav class="sections" aria-label="This estate">
       <SectionLink to="/estates/{id}" section="">"Overview"</SectionLink>
+      <SectionLink to="/estates/{id}/belongings" section="belongings">"Belongings"</SectionLink>
     </nav>
     children()
   </main>

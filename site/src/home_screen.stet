@@ -10,8 +10,8 @@ view HomeScreen() at "/" in Shell {
   <title>"Your estates"</title>
   <main class="flow">
     <h1>"Your estates"</h1>
-    <div class="columns">
-      <div class="wide">
+    <div class="with-aside">
+      <div>
         if @mine.is_empty() {
           <p class="empty">
             "No estates yet. If you're an heir, yours will appear once the executor adds the address that you signed in with."

@@ -9,8 +9,8 @@ view OverviewScreen(id: Text) at "/estates/{id}" in EstatePage {
   live estate = await Server.estates.overview(id)
   live heirs = await Server.heirs.list(id)
 
-  <div class="columns">
-    <div class="wide stack">
+  <div class="with-aside">
+    <div class="stack">
       <EstateNote estate={@estate}/>
     </div>
     <HeirList estate={@estate} heirs={@heirs}/>

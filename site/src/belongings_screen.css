@@ -1,0 +1,17 @@
+.belongings {
+  display: grid;
+  grid-template-columns: repeat(auto-fill, minmax(min(100%, 26rem), 1fr));
+  gap: .75rem;
+  margin: 0 0 1rem;
+  padding: 0;
+  list-style: none;
+}
+.belongings > li { display: flex; align-items: start; gap: 1rem; padding: 1rem; --picture-size: 5.5rem }
+.about { display: grid; flex: 1; justify-items: start; gap: .25rem; min-width: 0; overflow-wrap: anywhere }
+.about .badge { white-space: normal }
+.buttons { display: flex }
+
+@media (width < 40rem) {
+  .belongings > li { --picture-size: 4rem }
+  .buttons { flex-direction: column }
+}

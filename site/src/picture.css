@@ -1,0 +1,12 @@
+.picture {
+  display: grid;
+  flex: none;
+  place-items: center;
+  width: var(--picture-size, 4.5rem);
+  height: var(--picture-size, 4.5rem);
+  overflow: hidden;
+  border-radius: var(--radius);
+  background: color-mix(in oklab, var(--primary) 11%, var(--card));
+  color: var(--primary-text);
+}
+.picture :global(svg) { width: 42%; height: 42%; stroke-width: 1.5 }

@@ -1,0 +1,74 @@
+// An estate's list of belongings.
+import calls { Edit, Seen }
+import server/backend { Tx, User }
+import ../share/kinds { Kind }
+import ./access
+import ./state { Item, Note, State, Title, UserName }
+
+const max_items = 300
+
+// The will may name anyone, and not just an heir.
+pub data Bequest { recipient: UserName }
+
+pub data Description {
+  name: Title,
+  kind: Kind = :keepsake,
+  note: Note = "",
+  bequest: Bequest? = none,
+}
+
+pub data Belonging { key id: Text, description: Description }
+
+fn Description.new(item: Item) -> Description {
+  bequest = item.willed_to.map(recipient => Bequest { recipient })
+  Description { name: item.name, kind: item.kind, note: item.note, bequest }
+}
+
+fn Description.to_item(self) -> Item {
+  Item { name: @name, kind: @kind, note: @note, willed_to: @bequest?.recipient }
+}
+
+pub fn Belonging.new(id: Str, item: Item) -> Belonging {
+  Belonging { id, description: Description(item) }
+}
+
+export query list(user: User, db: State, estate_id: Text) -> List<Belonging> {
+  access.viewer(db, user, estate_id).items(db).map(((id, item)) => Belonging(id, item))
+}
+
+export mutation add(
+  user: User,
+  edit db: State,
+  edit tx: Tx,
+  estate_id: Text,
+  description: Description,
+) {
+  _ = access.permit(db, user, estate_id, :prepare)
+  if db.items.count_under(estate_id) >= max_items {
+    fail calls.invalid(
+      "An estate can have up to {max_items} belongings. Try listing some as a set."
+    )
+  }
+
+  db.items.insert((estate_id, tx.new_id()), description.to_item())
+}
+
+export mutation update(
+  user: User,
+  edit db: State,
+  estate_id: Text,
+  item_id: Text,
+  change: Edit<Description>,
+) -> Description {
+  saved = access.permit(db, user, estate_id, :prepare).item(db, item_id)
+  description = change.over(Description(saved))
+  db.items.put((estate_id, item_id), description.to_item())
+  description
+}
+
+export mutation remove(user: User, edit db: State, estate_id: Text, seen: Seen<Belonging>) {
+  item_id = seen.value.id
+  saved = access.permit(db, user, estate_id, :prepare).item(db, item_id)
+  seen.check_unchanged(Belonging(item_id, saved))
+  db.items.remove((estate_id, item_id))
+}
