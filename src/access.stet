@@ -2,6 +2,7 @@
 // test the user themselves.
 import calls
 import server/backend { User }
+import ../share/stage { Stage }
 import ./state { Estate, Heir, Item, State }
 
 // Someone who has a part in an estate, as its executor, as an heir or as both. Only this module can
@@ -49,11 +50,25 @@ pub fn estate_ids(db: State, user: User) -> List<Text> {
 
 // ## What they may do
 
-pub type Action = describe | prepare
+pub type Action =
+  | describe    // Change the estate's name or note.
+  | prepare     // Change the lists, open wishes or delete the estate.
+  | run_wishes  // Postpone, pause or close them.
 
 // Returns why the viewer may not do this, or none if they may.
-fn Viewer.refusal(self, _action: Action) -> Str? {
-  if @is_executor { none } else { "Only the executor can do that." }
+fn Viewer.refusal(self, action: Action) -> Str? {
+  if not @is_executor { return "Only the executor can do that." }
+  stage_refusal(action, @estate.stage)
+}
+
+// The first row that matches wins.
+table stage_refusal(action: Action, stage: Stage) -> Str? {
+  :describe   | _           => none
+  _           | :divided(_) => "The estate has been divided, and that's final."
+  :prepare    | :preparing  => none
+  :prepare    | :wishing(_) => "Wishes are open, so the lists are fixed. Pause them first."
+  :run_wishes | :preparing  => "Wishes aren't open just now."
+  :run_wishes | :wishing(_) => none
 }
 
 // The page asks for this, so that it offers just what the server would allow.
@@ -71,6 +86,8 @@ pub fn permit(db: State, user: User, estate_id: Str, action: Action) -> Viewer {
 
 // By id, in the order that they were added.
 pub fn Viewer.items(self, db: State) -> List<(Text, Item)> { db.items_of(@estate_id) }
+
+pub fn Viewer.items_to_divide(self, db: State) -> List<Text> { db.items_to_divide(@estate_id) }
 
 pub fn Viewer.item(self, db: State, item_id: Str) -> Item {
   db.items.get((@estate_id, item_id)) else fail calls.not_found("That's no longer on the list.")

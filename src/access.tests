@@ -1,12 +1,15 @@
-import calls { Edit }
+import calls { Edit, Seen }
 import server/access_test { Customer }
 import server/scenarios { TestClient, anonymous }
 import server/two_worlds
 import ./account { joined, signed_in }
 import ./belongings { Description }
 import ./estates
+import ./family { address_of }
+import ./heirs
 import ./main { play }
 import ./people { invited }
+import ./stages
 
 // This fails if a user can see or change what's another's, or use what's only for staff. It finds
 // each export by itself.
@@ -63,4 +66,11 @@ fn set_up_estates(executor: TestClient, name: Str) {
   item = copy executor.send(Server.belongings.list(id))[0]
   change = Edit.of(item.description, Description { name: "{name}'s organ" })
   _ = executor.send(Server.belongings.update(id, item.id, change))
+  for heir in ["{name}", "aunt-{name}"] {
+    executor.send(Server.heirs.add(id, heir, address_of(heir)))
+  }
+
+  executor.send(Server.stages.open(id, Clock.now() + 100h))
+  executor.send(Server.stages.postpone(id, Clock.now() + 200h))
+  executor.send(Server.stages.pause(id, Seen.of(1)))
 }

@@ -1,6 +1,7 @@
 // Starting an estate, describing it, and finding the ones that someone has a part in.
 import calls { Edit }
 import server/backend { Tx, User }
+import ../share/stage { Stage }
 import ./access { Action, Viewer }
 import ./account
 import ./state { Estate, Note, State, Title }
@@ -17,11 +18,18 @@ pub data Overview {
   is_executor: Bool,
   is_heir: Bool,
   allowed: List<Action>,
+  stage: Stage,
+  round: Int,
+  heir_count: Int,
+  to_divide: Int,
+  willed: Int,
 }
 
 fn Details.new(estate: Estate) -> Details { Details { name: estate.name, note: estate.note } }
 
 fn Overview.new(db: State, viewer: Viewer) -> Overview {
+  items = viewer.items(db)
+  willed = items.count(((_, item)) => item.willed_to is not none)
   Overview {
     id: viewer.estate_id,
     details: Details(viewer.estate),
@@ -30,6 +38,11 @@ fn Overview.new(db: State, viewer: Viewer) -> Overview {
     is_executor: viewer.is_executor,
     is_heir: viewer.heir_id is not none,
     allowed: viewer.allowed(),
+    stage: viewer.estate.stage,
+    round: viewer.estate.round,
+    heir_count: viewer.heirs(db).size,
+    to_divide: items.size - willed,
+    willed,
   }
 }
 
@@ -61,4 +74,11 @@ export mutation describe(
   details = change.over(Details(estate))
   db.estates.put(estate_id, Estate { ..estate, name: details.name, note: details.note })
   details
+}
+
+export mutation delete(user: User, edit db: State, estate_id: Text) {
+  _ = access.permit(db, user, estate_id, :prepare)
+  _ = db.heirs.remove_range(:under(estate_id))
+  _ = db.items.remove_range(:under(estate_id))
+  db.estates.remove(estate_id)
 }

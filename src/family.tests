@@ -8,6 +8,7 @@ import ./account { joined }
 import ./belongings { Belonging, Bequest, Description }
 import ./estates
 import ./heirs
+import ./stages
 
 pub data Family { estate_id: Text, erin: TestClient, ann: TestClient, bo: TestClient }
 
@@ -19,6 +20,17 @@ pub fn preparing() -> Family {
   for name in ["Piano", "Clock", "Quilt", "Ring"] { family.add_item(name) }
   family.leave_in_will("Ring", "Cousin Di")
   family
+}
+
+pub fn wishing() -> Family {
+  family = preparing()
+  family.open_wishes()
+  family
+}
+
+// They're due in four days.
+pub fn Family.open_wishes(self) {
+  @erin.send(Server.stages.open(@estate_id, Clock.now() + 96h))
 }
 
 pub fn address_of(name: Str) -> Email { Email.read("{name}@example.com") else panic("it's valid") }

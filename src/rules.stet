@@ -31,11 +31,38 @@ pub State is saved_state.Stored {
       before.heirs,
       (key, _, _) => before.may_edit_lists(tx.user_id, key.0),
     ) and items.all_changes(before.items, (key, _, _) => before.may_edit_lists(tx.user_id, key.0))
-    kept_lists = tx.keeps_rule("only the executor changes the lists", lists_are_theirs)
+    kept_lists =
+      tx.keeps_rule("only the executor changes the lists, before wishes open", lists_are_theirs)
     proved require kept_lists
+
+    in_order = estates.all_changes(
+      before.estates,
+      (_, was, is_now) => may_move(was?.stage, is_now?.stage, tx.now),
+    )
+    kept_order = tx.keeps_rule("the stages go in order, and no due date is cut short", in_order)
+    proved require kept_order
+
+    nothing_left = estates.all_changes(before.estates, (id, _, estate) => {
+      estate is not none or (heirs.count_under(id) == 0 and items.count_under(id) == 0)
+    })
+
+    tx.guard_rule("a deleted estate leaves nothing behind", nothing_left)
   }
 }
 
 fn State.may_edit_lists(self, user_id: Str, estate_id: Str) -> Bool {
-  @estates.get(estate_id) is some(estate) and estate.executor_id == user_id
+  @estates.get(estate_id) is some(estate)
+    and estate.executor_id == user_id
+    and estate.stage is :preparing
+}
+
+// A stage is none before the estate is started, and after it's deleted.
+fn may_move(from: Stage?, to: Stage?, now: Moment) -> Bool {
+  match (from, to) {
+    (none | some(:preparing), none | some(:preparing)) => true
+    (some(:preparing), some(:wishing(due))) => due >= now + least_notice
+    (some(:wishing(promised)), some(:wishing(due))) => due >= promised
+    (some(:wishing(_)), some(:preparing | :divided(_))) => true
+    else => from == to
+  }
 }

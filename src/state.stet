@@ -6,6 +6,7 @@ import server/members
 import server/saved_state
 import server/store
 import ../share/kinds { Kind }
+import ../share/stage { Stage, least_notice }
 import ./roles { Role }
 
 // A form shows the message that follows each `where`.
@@ -17,7 +18,14 @@ pub type Title = Text
 
 pub type Note = Text where it.char_count() <= 1_000, "Keep this to 1,000 characters."
 
-pub data Estate { executor_id: Text, name: Title, note: Note = "" }
+// `round` counts the times that wishes have been opened. The lists are fixed within a round.
+pub data Estate {
+  executor_id: Text,
+  name: Title,
+  note: Note = "",
+  stage: Stage = :preparing,
+  round: Int = 0,
+}
 
 pub data EstateIndexes { executor: store.Index<Text> }
 
@@ -62,6 +70,11 @@ pub fn State.heirs_of(self, estate_id: Str) -> List<(Text, Heir)> {
 
 pub fn State.items_of(self, estate_id: Str) -> List<(Text, Item)> {
   @items.all().under(estate_id).to_list().map(((key, item)) => (key.1, item))
+}
+
+// The ids of the items that the will doesn't assign.
+pub fn State.items_to_divide(self, estate_id: Str) -> List<Text> {
+  @items_of(estate_id).filter(((_, item)) => item.willed_to is none).map(((id, _)) => id)
 }
 
 pub const database = saved_state.Database<State>.new()

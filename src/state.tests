@@ -15,9 +15,22 @@ fn preparing() -> State {
   db
 }
 
+// The rules are run at `now`, and these wishes are due an hour later.
+const now = Moment.epoch() + 1000h
+
+fn wishing() -> State {
+  var db = preparing()
+  move_to(edit db, :wishing(now + 1h))
+  db
+}
+
+fn move_to(edit db: State, stage: Stage) {
+  _ = db.estates.update("rose", estate => { estate.stage = stage })
+}
+
 // Returns the name of the rule that stops `user_id` from making this edit, if any does.
 fn broken_by(before: State, user_id: Str, role: Int = 0, make_edit: fn(edit State)) -> Text? {
-  var after = copy before, tx = saved_state.fake_tx(user_id, Moment.epoch(), role)
+  var after = copy before, tx = saved_state.fake_tx(user_id, now, role)
   make_edit(edit after)
   saved_state.run_rules(before, after, edit tx)
   tx.broken_rule.map(rule => "{rule.text()}")
@@ -46,10 +59,27 @@ test "an account can't take an heir's address" {
     == "an account's address is the one that it signs in with"
 }
 
-test "only the executor changes the lists" {
-  rule = "only the executor changes the lists"
+test "only the executor changes the lists, before wishes open" {
+  rule = "only the executor changes the lists, before wishes open"
   expect broken_by(preparing(), "erin", db => db.heirs.remove(("rose", "bo"))) is none
   expect broken_by(preparing(), "erin", db => db.items.remove(("rose", "ring"))) is none
   expect broken_by(preparing(), "ann", db => db.heirs.remove(("rose", "bo"))) == rule
   expect broken_by(preparing(), "ann", db => db.items.remove(("rose", "ring"))) == rule
+  expect broken_by(wishing(), "erin", db => db.heirs.remove(("rose", "bo"))) == rule
+  expect broken_by(wishing(), "erin", db => db.items.remove(("rose", "ring"))) == rule
+}
+
+test "the stages go in order, and no due date is cut short" {
+  rule = "the stages go in order, and no due date is cut short"
+  expect broken_by(preparing(), "erin", db => move_to(edit db, :wishing(now + 72h))) is none
+  expect broken_by(preparing(), "erin", db => move_to(edit db, :wishing(now + 71h))) == rule
+  expect broken_by(preparing(), "erin", db => move_to(edit db, :divided(now))) == rule
+  expect broken_by(wishing(), "erin", db => move_to(edit db, :wishing(now + 2h))) is none
+  expect broken_by(wishing(), "erin", db => move_to(edit db, :wishing(now))) == rule
+  expect broken_by(wishing(), "erin", db => db.estates.remove("rose")) == rule
+}
+
+test "a deleted estate leaves nothing behind" {
+  expect broken_by(preparing(), "erin", db => db.estates.remove("rose"))
+    == "a deleted estate leaves nothing behind"
 }

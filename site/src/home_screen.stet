@@ -3,6 +3,7 @@ import router
 import ../../src/estates { Overview }
 import ./estate_page { your_part }
 import ./layout { Field, Shell }
+import ./progress { StageBadge }
 
 view HomeScreen() at "/" in Shell {
   live mine = await Server.estates.mine()
@@ -33,6 +34,7 @@ view EstateCard(estate: Overview) {
         <h2>{estate.details.name}</h2>
         <p>{your_part(estate)}</p>
       </hgroup>
+      <StageBadge stage={estate.stage}/>
     </a>
   </li>
 }

@@ -3,6 +3,9 @@ import ../../src/estates
 import ./estate_note { EstateNote }
 import ./estate_page { EstatePage }
 import ./heir_list { HeirList }
+import ./preparing_panel { DeleteButton, PreparingPanel }
+import ./progress { Steps }
+import ./wishing_panel { WishingPanel }
 import ../../src/heirs
 
 view OverviewScreen(id: Text) at "/estates/{id}" in EstatePage {
@@ -11,7 +14,17 @@ view OverviewScreen(id: Text) at "/estates/{id}" in EstatePage {
 
   <div class="with-aside">
     <div class="stack">
+      <div class="card stack next-step">
+        <Steps stage={@estate.stage}/>
+        <hr/>
+        match @estate.stage {
+          :preparing => <PreparingPanel estate={@estate}/>
+          :wishing(due) => <WishingPanel estate={@estate} due={due}/>
+          :divided(_) => <h2>"Divided"</h2>
+        }
+      </div>
       <EstateNote estate={@estate}/>
+      if @estate.allowed.has(:prepare) { <DeleteButton estate={@estate}/> }
     </div>
     <HeirList estate={@estate} heirs={@heirs}/>
   </div>

@@ -1,0 +1,53 @@
+// What the overview says while wishes are open.
+import calls
+import locale
+import widgets/dialog
+import ../../src/estates { Overview }
+import ../../src/stages
+import ./layout { Field }
+
+pub view WishingPanel(estate: Overview, due: Moment) {
+  <hgroup>
+    <h2>"Wishes are open"</h2>
+    <p>"They're due by {locale.date_time(due)}."</p>
+  </hgroup>
+  if estate.allowed.has(:run_wishes) { <ExecutorButtons estate={estate}/> }
+}
+
+view ExecutorButtons(estate: Overview) {
+  live round = calls.deciding_on(estate.round)
+  var is_postponing = false
+
+  fn pause() {
+    detail = "You can then correct the belongings and the heirs. Points are kept, but each heir will have to save their list again."
+    if await dialog.confirm("Pause wishes?", detail: detail, accept: "Pause") {
+      await Server.stages.pause(estate.id, @round.seen)
+    }
+  }
+
+  <div class="row">
+    <button class="ghost" on.click={@is_postponing = true}>"Give more time"</button>
+    <button class="ghost" on.click={await pause()}>"Pause to correct the lists"</button>
+  </div>
+  if @is_postponing {
+    <PostponeDialog estate_id={estate.id} on.close={@is_postponing = false}/>
+  }
+}
+
+view PostponeDialog(estate_id: Text, on.close) {
+  <dialog.Dialog aria-label="Give more time" on.close={on.close()}>
+    <form
+      on.submit={
+        await Server.stages.postpone(estate_id, form)
+        on.close()
+      }
+    >
+      <h2>"Give the heirs more time"</h2>
+      <Field label="New due date" name="due" type="datetime-local" required/>
+      <footer>
+        <button type="button" on.click={on.close()}>"Cancel"</button>
+        <button class="primary">"Save"</button>
+      </footer>
+    </form>
+  </dialog.Dialog>
+}

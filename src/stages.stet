@@ -1,0 +1,44 @@
+// Opening wishes, giving the heirs more time, and pausing to correct the lists.
+import calls { Seen }
+import server/backend { Tx, User }
+import ../share/stage { least_notice }
+import ./access
+import ./state { Estate, State }
+
+export mutation open(user: User, edit db: State, edit tx: Tx, estate_id: Text, due: Moment) {
+  viewer = access.permit(db, user, estate_id, :prepare)
+  if viewer.heirs(db).size < 2 { fail calls.invalid("Add at least two heirs first.") }
+  if viewer.items_to_divide(db).is_empty() {
+    fail calls.invalid("First list a belonging that the will doesn't assign.")
+  }
+
+  if due < tx.now + least_notice {
+    fail calls.invalid("Give the heirs at least three days.", field: "due")
+  }
+
+  db.estates.put(estate_id, Estate {
+    ..viewer.estate,
+    stage: :wishing(due),
+    round: viewer.estate.round + 1,
+  })
+}
+
+export mutation postpone(user: User, edit db: State, edit tx: Tx, estate_id: Text, due: Moment) {
+  estate = access.permit(db, user, estate_id, :run_wishes).estate
+  if estate.stage is :wishing(promised) and due < promised {
+    fail calls.invalid("The heirs were promised longer, so choose a later date.", field: "due")
+  }
+
+  if due <= tx.now {
+    fail calls.invalid("That date has already passed.", field: "due")
+  }
+
+  db.estates.put(estate_id, Estate { ..estate, stage: :wishing(due) })
+}
+
+// The round keeps a late request from pausing wishes that have been opened again since.
+export mutation pause(user: User, edit db: State, estate_id: Text, round: Seen<Int>) {
+  estate = access.permit(db, user, estate_id, :run_wishes).estate
+  round.check_unchanged(estate.round)
+  db.estates.put(estate_id, Estate { ..estate, stage: :preparing })
+}

@@ -1,0 +1,102 @@
+import test_tabs { css }
+import server/scenarios { wait }
+import ./belongings { Description }
+import ./estates
+import ./family { address_of, preparing, wishing }
+import ./heirs
+import ./main { play }
+
+with scenarios
+
+test "the executor opens wishes, and gives more time but not less" with test_tabs {
+  play(() => {
+    family = preparing()
+    tab = family.open(family.erin)
+    expect tab.texts(css(".needs small"))
+      == ["3 to divide, and 1 named in the will", "2 heirs so far"]
+    expect tab.value("Wishes are due by") == "2027-03-15T18:00"
+    tab.type("Wishes are due by", each("2027-02-01T09:00", "2027-03-04T08:59"))
+    tab.click("Open wishes")
+    expect tab.is_visible("Give the heirs at least three days.")
+    tab.type("Wishes are due by", "2027-03-04T10:00")
+    tab.click("Open wishes")
+    expect not tab.is_visible("Add heir")
+
+    tab.click("Give more time")
+    tab.type("New due date", "2027-03-04T09:59")
+    tab.click("Save")
+    expect tab.is_visible("The heirs were promised longer, so choose a later date.")
+    tab.type("New due date", "2027-04-01T12:00")
+    tab.click("Save")
+    ann = family.open(family.ann)
+    expect ann.has_text(css("main"), "due by Apr 1, 2027") and not ann.is_visible("Give more time")
+  })
+}
+
+test "wishes need two heirs, and something that the will doesn't assign" {
+  play(() => {
+    family = preparing()
+    opening = Server.stages.open(family.estate_id, Clock.now() + 100h)
+    for name in ["Piano", "Clock", "Quilt"] { family.leave_in_will(name, "Ann") }
+    expect family.erin.send(opening) fails e and e.message.contains("the will doesn't assign")
+    family.add_item("Canoe")
+    family.erin.send(Server.heirs.remove(family.estate_id, family.heir_id("Bo")))
+    expect family.erin.send(opening) fails e and e.message.contains("two heirs")
+  })
+}
+
+test "the lists are fixed while wishes are open, until the executor pauses them" with test_tabs {
+  play(() => {
+    family = wishing()
+    (id, erin) = (family.estate_id, family.erin)
+    adding = Server.belongings.add(id, Description { name: "Canoe" })
+    expect erin.send(adding) fails e and e.message.contains("Pause them first")
+    expect erin.send(Server.belongings.remove(id, Seen.of(family.item("Piano")))) fails e
+      and e.kind is :forbidden
+    expect erin.send(Server.heirs.add(id, "Cy", address_of("cy"))) fails e and e.kind is :forbidden
+    expect erin.send(Server.heirs.remove(id, family.heir_id("Bo"))) fails e and e.kind is :forbidden
+    expect erin.send(Server.estates.delete(id)) fails e and e.kind is :forbidden
+
+    tab = family.open(erin)
+    tab.click("Pause to correct the lists")
+    tab.click("Pause")
+    expect family.open(family.ann).is_visible("Wishes are paused")
+    erin.send(adding)
+  })
+}
+
+test "an heir can't open, postpone or pause wishes, or delete the estate" {
+  play(() => {
+    family = preparing()
+    (id, ann, due) = (family.estate_id, family.ann, Clock.now() + 500h)
+    expect ann.send(Server.stages.open(id, due)) fails e and e.kind is :forbidden
+    expect ann.send(Server.estates.delete(id)) fails e and e.kind is :forbidden
+    family.open_wishes()
+    expect ann.send(Server.stages.postpone(id, due)) fails e and e.kind is :forbidden
+    expect ann.send(Server.stages.pause(id, Seen.of(1))) fails e and e.kind is :forbidden
+  })
+}
+
+test "a late request doesn't pause a newer round, and a due date isn't moved to the past" {
+  play(() => {
+    family = wishing()
+    pausing = Server.stages.pause(family.estate_id, Seen.of(1))
+    family.erin.send(pausing)
+    family.open_wishes()
+    expect family.erin.send(pausing) fails e and e.code == "changed_elsewhere"
+    wait(120h)
+    expect family.erin.send(Server.stages.postpone(family.estate_id, Clock.now() - 1h)) fails e
+      and e.message == "That date has already passed."
+  })
+}
+
+test "the executor deletes an estate, and it's gone for the heirs too" with test_tabs {
+  play(() => {
+    family = preparing()
+    tab = family.open(family.erin)
+    tab.click("Delete this estate")
+    tab.click("Delete")
+    expect tab.address() == "/" and tab.count(css(".estates li")) == 0
+    expect family.ann.send(Server.estates.mine()).is_empty()
+  })
+}
