@@ -10,3 +10,5 @@ pub type Wishes = Map<Text, Points>
 pub fn points_for(wishes: Wishes, item_id: Str) -> Points { wishes.get(item_id) else 0 }
 
 pub fn worth(wishes: Wishes, item_ids: [Text]) -> Int { item_ids.sum(id => points_for(wishes, id)) }
+
+pub fn spent(wishes: Wishes) -> Int { wishes.values().sum(points => Int(points)) }

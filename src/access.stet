@@ -2,12 +2,15 @@
 // test the user themselves.
 import calls
 import server/backend { User }
+import server/private_rows
+import ../share/points { Wishes }
 import ../share/stage { Stage }
 import ./state { Estate, Heir, Item, State }
 
 // Someone who has a part in an estate, as its executor, as an heir or as both. Only this module can
 // make one, so nothing can read an estate without the test in `viewer`.
 pub check Viewer {
+  user_id: Text,
   pub readonly estate_id: Text,
   pub readonly estate: Estate,
   pub readonly is_executor: Bool,
@@ -16,11 +19,23 @@ pub check Viewer {
 
 // A stranger is told just what they'd be told if there were no such estate.
 pub fn viewer(db: State, user: User, estate_id: Str) -> Viewer {
+  claim if succeeds {
+    result.user_id == user.id
+      and result.estate_id == estate_id
+      and db.estates.row(estate_id) == result.estate
+      and result.is_executor == (result.estate.executor_id == user.id)
+      and if result.heir_id is some(id) {
+        is_heir(db, user, estate_id, id)
+      } else {
+        result.is_executor
+      }
+  }
+
   estate = db.estates.get(estate_id) else fail no_such_estate()
   is_executor = estate.executor_id == user.id
   heir_id = own_heir_id(db, user, estate_id)
   if not is_executor and heir_id is none { fail no_such_estate() }
-  Viewer { estate_id, estate, is_executor, heir_id }
+  Viewer { user_id: user.id, estate_id, estate, is_executor, heir_id }
 }
 
 fn no_such_estate() -> calls.CallError {
@@ -29,7 +44,13 @@ fn no_such_estate() -> calls.CallError {
   )
 }
 
+spec fn is_heir(db: State, user: User, estate_id: Str, heir_id: Str) -> Bool {
+  db.heirs.row((estate_id, heir_id)) is some(heir) and db.addresses.row(user.id) == heir.address
+}
+
 fn own_heir_id(db: State, user: User, estate_id: Str) -> Text? {
+  claim if result is some(id) { is_heir(db, user, estate_id, id) }
+
   address = try db.addresses.get(user.id)
   for key in db.heirs.all_with_key(it => it.address, address).keys() {
     if key.0 == estate_id and db.heirs.get(key)?.address == address { return key.1 }
@@ -54,21 +75,25 @@ pub type Action =
   | describe    // Change the estate's name or note.
   | prepare     // Change the lists, open wishes or delete the estate.
   | run_wishes  // Postpone, pause or close them.
+  | wish        // Spread points.
+
+const only_heirs_wish = "Only an heir has points to spread."
 
 // Returns why the viewer may not do this, or none if they may.
 fn Viewer.refusal(self, action: Action) -> Str? {
-  if not @is_executor { return "Only the executor can do that." }
+  if action is :wish and @heir_id is none { return only_heirs_wish }
+  if action is not :wish and not @is_executor { return "Only the executor can do that." }
   stage_refusal(action, @estate.stage)
 }
 
 // The first row that matches wins.
 table stage_refusal(action: Action, stage: Stage) -> Str? {
-  :describe   | _           => none
-  _           | :divided(_) => "The estate has been divided, and that's final."
-  :prepare    | :preparing  => none
-  :prepare    | :wishing(_) => "Wishes are open, so the lists are fixed. Pause them first."
-  :run_wishes | :preparing  => "Wishes aren't open just now."
-  :run_wishes | :wishing(_) => none
+  :describe            | _           => none
+  _                    | :divided(_) => "The estate has been divided, and that's final."
+  :prepare             | :preparing  => none
+  :prepare             | :wishing(_) => "Wishes are open, so the lists are fixed. Pause them first."
+  :run_wishes or :wish | :preparing  => "Wishes aren't open just now."
+  :run_wishes or :wish | :wishing(_) => none
 }
 
 // The page asks for this, so that it offers just what the server would allow.
@@ -104,4 +129,19 @@ pub fn Viewer.address_of(self, heir: Heir) -> Text? {
 // they are.
 pub fn Viewer.executor_address(self, db: State) -> Text {
   db.addresses.get(@estate.executor_id) else ""
+}
+
+pub fn Viewer.has_finished(self, db: State, heir_id: Str) -> Bool {
+  db.has_finished(@estate_id, heir_id)
+}
+
+pub fn Viewer.as_heir(self) -> Text { @heir_id else fail calls.forbidden(only_heirs_wish) }
+
+// This is the only way that a query can see any points, and it reads only the viewer's own.
+pub fn own_wishes(db: State, asker: Viewer) -> Wishes {
+  claim before private_rows.read_as(owner) { owner == asker.user_id }
+
+  heir_id = asker.heir_id else return Map()
+  stored = db.wish_lists.get((asker.estate_id, heir_id)) else return Map()
+  stored.read(private_rows.read_as(asker.user_id))?.points else Map()
 }

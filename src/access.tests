@@ -5,7 +5,7 @@ import server/two_worlds
 import ./account { joined, signed_in }
 import ./belongings { Description }
 import ./estates
-import ./family { address_of }
+import ./family { Family, address_of, wishing }
 import ./heirs
 import ./main { play }
 import ./people { invited }
@@ -32,6 +32,22 @@ test "only staff can tell what a member's email address is" with scenarios {
       outsiders: [bo, anonymous()],
       () => admin.post_call(Server.people.invite("Ann", "ann@example.com", :member)),
       () => admin.post_call(Server.people.invite("Ann", "amy@example.com", :member)),
+    )
+  })
+}
+
+test "no other heir, executor or admin can tell how Ann has spread her points" with scenarios {
+  set_time_limit(5m)
+  two_worlds.run(play, worlds => {
+    family = wishing()
+    family.spend(family.bo, [20, 30, 50])
+    (one_way, another) =
+      (family.saving(family.ann, [100, 0, 0]), family.saving(family.ann, [1, 33, 66]))
+    _ = worlds.secretly_either(
+      owner: family.ann,
+      outsiders: [family.bo, family.erin, signed_in("admin"), anonymous()],
+      () => family.ann.post_call(one_way),
+      () => family.ann.post_call(another),
     )
   })
 }
@@ -71,6 +87,7 @@ fn set_up_estates(executor: TestClient, name: Str) {
   }
 
   executor.send(Server.stages.open(id, Clock.now() + 100h))
+  Family { estate_id: id, erin: executor, ann: executor, bo: executor }.spend(executor, [100])
   executor.send(Server.stages.postpone(id, Clock.now() + 200h))
   executor.send(Server.stages.pause(id, Seen.of(1)))
 }

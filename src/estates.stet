@@ -79,6 +79,8 @@ export mutation describe(
 export mutation delete(user: User, edit db: State, estate_id: Text) {
   _ = access.permit(db, user, estate_id, :prepare)
   _ = db.heirs.remove_range(:under(estate_id))
+  _ = db.wish_lists.remove_range(:under(estate_id))
+  _ = db.finished.remove_range(:under(estate_id))
   _ = db.items.remove_range(:under(estate_id))
   db.estates.remove(estate_id)
 }

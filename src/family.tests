@@ -1,6 +1,6 @@
 // The family that the scenes share. Erin is the executor of Rose's estate, and its heirs are Ann
 // and Bo. They have a piano, a clock and a quilt to divide, and the will leaves a ring to a cousin.
-import calls { Edit }
+import calls { Edit, ExportCall, Seen }
 import email { Email }
 import test_tabs { BrowserTab }
 import server/scenarios { TestClient }
@@ -9,6 +9,7 @@ import ./belongings { Belonging, Bequest, Description }
 import ./estates
 import ./heirs
 import ./stages
+import ./wishes { Wish }
 
 pub data Family { estate_id: Text, erin: TestClient, ann: TestClient, bo: TestClient }
 
@@ -57,6 +58,26 @@ pub fn Family.leave_in_will(self, name: Str, recipient: Str) {
   item = @item(name)
   willed = Description { ..item.description, bequest: Bequest { recipient } }
   _ = @erin.send(Server.belongings.update(@estate_id, item.id, Edit.of(item.description, willed)))
+}
+
+// The call that an heir's screen would send now. The points are in the order of the belongings.
+pub fn Family.saving(self, heir: TestClient, points: [Int]) -> ExportCall<List<Wish>> {
+  list = heir.send(Server.wishes.mine(@estate_id))
+  var wishes = copy list.wishes
+  for at, given in points { wishes[at].points = given }
+  Server.wishes.save(@estate_id, Seen.of(list.round), Edit.of(list.wishes, wishes))
+}
+
+pub fn Family.spend(self, heir: TestClient, points: [Int]) { _ = heir.send(@saving(heir, points)) }
+
+pub fn Family.points_of(self, heir: TestClient) -> List<Int> {
+  heir.send(Server.wishes.mine(@estate_id)).wishes.map(wish => Int(wish.points else 0))
+}
+
+pub fn Family.finished_names(self) -> List<Text> {
+  @erin.send(Server.heirs.list(@estate_id))
+    .filter(heir => heir.has_finished)
+    .map(heir => copy heir.name)
 }
 
 // Opens one of the estate's screens, or else its overview.

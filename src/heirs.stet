@@ -9,7 +9,7 @@ import ./state { Heir, State, UserName, address_key }
 const max_heirs = 30
 
 // Only the executor is given `address`.
-pub data ListedHeir { key id: Text, name: Text, address: Text?, is_you: Bool }
+pub data ListedHeir { key id: Text, name: Text, address: Text?, is_you: Bool, has_finished: Bool }
 
 export query list(user: User, db: State, estate_id: Text) -> List<ListedHeir> {
   viewer = access.viewer(db, user, estate_id)
@@ -18,6 +18,7 @@ export query list(user: User, db: State, estate_id: Text) -> List<ListedHeir> {
     name: heir.name,
     address: viewer.address_of(heir),
     is_you: viewer.heir_id == id,
+    has_finished: viewer.has_finished(db, id),
   })
 }
 
@@ -53,4 +54,6 @@ fn check_distinct(heir: Heir, other: Heir) {
 export mutation remove(user: User, edit db: State, estate_id: Text, heir_id: Text) {
   _ = access.permit(db, user, estate_id, :prepare)
   db.heirs.remove((estate_id, heir_id))
+  db.wish_lists.remove((estate_id, heir_id))
+  db.finished.remove((estate_id, heir_id))
 }

@@ -8,7 +8,7 @@ pub State is saved_state.Stored {
   staff_role = Role.staff.rank()  // The lowest rank for an export that takes `Staff`.
 
   fn rules(before: State, after: State, edit tx: saved_state.Tx) {
-    State { names, addresses, estates, heirs, items } = after
+    State { names, addresses, estates, heirs, items, wish_lists, finished } = after
 
     only_own_name = names.all_changes(before.names, (member_id, _, _) => member_id == tx.user_id)
     tx.guard_rule(
@@ -45,8 +45,35 @@ pub State is saved_state.Stored {
     nothing_left = estates.all_changes(before.estates, (id, _, estate) => {
       estate is not none or (heirs.count_under(id) == 0 and items.count_under(id) == 0)
     })
+      and heirs.all_changes(before.heirs, (key, _, heir) => {
+        heir is not none or not (wish_lists.has(key) or finished.has(key))
+      })
 
-    tx.guard_rule("a deleted estate leaves nothing behind", nothing_left)
+    tx.guard_rule("a deleted estate or heir leaves nothing behind", nothing_left)
+
+    own_points = wish_lists.all_changes(before.wish_lists, (key, _, list) => {
+      if list is some(saved) {
+        saved.owner == tx.user_id and before.may_wish(tx.user_id, key)
+      } else {
+        not heirs.has(key)
+      }
+    })
+
+    kept_points = tx.keeps_rule("only an heir sets their points, while wishes are open", own_points)
+    proved require kept_points
+
+    lists_are_valid = wish_lists.all_changes(
+      before.wish_lists,
+      (key, _, _) => after.has_valid_list(key),
+    )
+      and finished.all_changes(before.finished, (key, _, _) => {
+        after.has_valid_list(key) and (before.may_wish(tx.user_id, key) or not heirs.has(key))
+      })
+
+    tx.guard_rule(
+      "points go on what's to be divided, and a finished list has all 100",
+      lists_are_valid,
+    )
   }
 }
 
@@ -65,4 +92,23 @@ fn may_move(from: Stage?, to: Stage?, now: Moment) -> Bool {
     (some(:wishing(_)), some(:preparing | :divided(_))) => true
     else => from == to
   }
+}
+
+// Whether this user is the heir with this key, in an estate whose wishes are open.
+fn State.may_wish(self, user_id: Str, key: (Text, Text)) -> Bool {
+  @heirs.get(key) is some(heir)
+    and @addresses.get(user_id) == heir.address
+    and @estates.get(key.0)?.stage is some(:wishing(_))
+}
+
+fn State.has_valid_list(self, key: (Text, Text)) -> Bool {
+  (points, item_ids) = (@saved_points(key), @items_to_divide(key.0))
+  points.all((id, _) => item_ids.has(id))
+    and @has_finished(key.0, key.1) == (spent(points) == budget)
+}
+
+// This reads anyone's points, so main.stet lets only the rules call it.
+fn State.saved_points(self, key: (Text, Text)) -> Wishes {
+  stored = @wish_lists.get(key) else return Map()
+  stored.read(private_rows.read_as(stored.owner))?.points else Map()
 }

@@ -3,9 +3,11 @@
 part rules
 
 import server/members
+import server/private_rows { Private }
 import server/saved_state
 import server/store
 import ../share/kinds { Kind }
+import ../share/points { Wishes, budget, spent }
 import ../share/stage { Stage, least_notice }
 import ./roles { Role }
 
@@ -45,6 +47,8 @@ pub HeirIndexes is store.Indexes<(Text, Text), Heir> {
 // `willed_to` names whoever the will leaves it to. If that's none, the item is to be divided.
 pub data Item { name: Title, kind: Kind = :keepsake, note: Note = "", willed_to: UserName? = none }
 
+pub data WishList { points: Wishes } where spent(points) <= budget
+
 // The form in which addresses are saved and compared.
 pub fn address_key(address: Str) -> Text { address.lower_ascii() }
 
@@ -55,6 +59,11 @@ pub type State {
   pub estates: store.Table<Text, Estate, store.InMemory, EstateIndexes> = store.Table(),
   pub heirs: store.Table<(Text, Text), Heir, store.InMemory, HeirIndexes> = store.Table(),
   pub items: store.Table<(Text, Text), Item> = store.Table(),
+
+  // These two are by heir. A list's owner is the heir's account. `finished` has the round in which
+  // they spent all their points, which is all that anyone else is told about their list.
+  pub wish_lists: store.Table<(Text, Text), Private<WishList>> = store.Table(),
+  pub finished: store.Table<(Text, Text), Int> = store.Table(),
 }
 
 pub State is store.Tables
@@ -75,6 +84,10 @@ pub fn State.items_of(self, estate_id: Str) -> List<(Text, Item)> {
 // The ids of the items that the will doesn't assign.
 pub fn State.items_to_divide(self, estate_id: Str) -> List<Text> {
   @items_of(estate_id).filter(((_, item)) => item.willed_to is none).map(((id, _)) => id)
+}
+
+pub fn State.has_finished(self, estate_id: Str, heir_id: Str) -> Bool {
+  @finished.get((estate_id, heir_id)) is some(round) and @estates.get(estate_id)?.round == round
 }
 
 pub const database = saved_state.Database<State>.new()

@@ -15,17 +15,25 @@ fn preparing() -> State {
   db
 }
 
-// The rules are run at `now`, and these wishes are due an hour later.
+// The rules are run at `now`, and these wishes are due an hour later. Only Ann has finished.
 const now = Moment.epoch() + 1000h
 
 fn wishing() -> State {
   var db = preparing()
   move_to(edit db, :wishing(now + 1h))
+  spend(edit db, "ann", [("piano", 60), ("clock", 40)])
+  db.finished.put(("rose", "ann"), 0)
   db
 }
 
 fn move_to(edit db: State, stage: Stage) {
   _ = db.estates.update("rose", estate => { estate.stage = stage })
+}
+
+fn spend(edit db: State, heir_id: Str, points: [(Text, Int)], owner: Str? = none) {
+  var wishes: Wishes = Map()
+  for (id, given) in points { wishes[id] = given }
+  db.wish_lists.put(("rose", heir_id), Private(owner else heir_id, WishList { points: wishes }))
 }
 
 // Returns the name of the rule that stops `user_id` from making this edit, if any does.
@@ -79,7 +87,31 @@ test "the stages go in order, and no due date is cut short" {
   expect broken_by(wishing(), "erin", db => db.estates.remove("rose")) == rule
 }
 
-test "a deleted estate leaves nothing behind" {
-  expect broken_by(preparing(), "erin", db => db.estates.remove("rose"))
-    == "a deleted estate leaves nothing behind"
+test "a deleted estate or heir leaves nothing behind" {
+  rule = "a deleted estate or heir leaves nothing behind"
+  var paused = wishing()
+  move_to(edit paused, :preparing)
+  expect broken_by(paused, "erin", db => db.estates.remove("rose")) == rule
+  expect broken_by(paused, "erin", db => db.heirs.remove(("rose", "ann"))) == rule
+}
+
+test "only an heir sets their points, while wishes are open" {
+  rule = "only an heir sets their points, while wishes are open"
+  other = each("ann", "erin")
+  expect broken_by(wishing(), "bo", db => spend(edit db, "bo", [("piano", 9)])) is none
+  expect broken_by(preparing(), "bo", db => spend(edit db, "bo", [("piano", 9)])) == rule
+  expect broken_by(
+    wishing(),
+    other,
+    db => spend(edit db, "bo", [("piano", 9)], owner: each("bo", other)),
+  ) == rule
+  expect broken_by(wishing(), "erin", db => db.wish_lists.remove(("rose", "ann"))) == rule
+}
+
+test "points go on what's to be divided, and a finished list has all 100" {
+  rule = "points go on what's to be divided, and a finished list has all 100"
+  expect broken_by(wishing(), "bo", db => spend(edit db, "bo", [("ring", 9)])) == rule
+  expect broken_by(wishing(), "ann", db => spend(edit db, "ann", [("piano", 99)])) == rule
+  expect broken_by(wishing(), each("bo", "erin"), db => db.finished.put(("rose", "bo"), 0)) == rule
+  expect broken_by(wishing(), "erin", db => db.finished.remove(("rose", "ann"))) == rule
 }

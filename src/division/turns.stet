@@ -1,6 +1,6 @@
 // Whose turn it is, and what they take. Fairness needs only that nobody envies them. The rest of
 // the choice is there to give people what they care about.
-import /share/points { Wishes, points_for, worth }
+import /share/points { Wishes, points_for, spent, worth }
 import ./fairness { envies, has_no_loop }
 import ./swaps { enviers_of }
 
@@ -56,9 +56,7 @@ fn rank(wishes: Wishes, share: [Text], left: [Text]) -> (Bool, Int, Int, Int) {
 
 // Points in millionths of all that the heir spent, so that an unfinished list neither helps nor
 // hurts their rank.
-fn as_part(wishes: Wishes, points: Int) -> Int {
-  points * 1_000_000 / max(1, wishes.values().sum(it => Int(it)))
-}
+fn as_part(wishes: Wishes, points: Int) -> Int { points * 1_000_000 / max(1, spent(wishes)) }
 
 // The position of the first item that has the most points.
 fn favorite(wishes: Wishes, left: [Text]) -> Int {
