@@ -10,6 +10,7 @@ import ./overview_screen
 import ./people_screen
 import ./reset_screens
 import ./welcome { Welcome }
+import ./wishes_screen
 
 // The page's settings, which an ordinary app leaves as they are.
 const config = site.Config {}

@@ -15,6 +15,9 @@ pub view EstatePage(id: Text, children: view()) at "/estates/{id}" in Shell {
     <nav class="sections" aria-label="This estate">
       <SectionLink to="/estates/{id}" section="">"Overview"</SectionLink>
       <SectionLink to="/estates/{id}/belongings" section="belongings">"Belongings"</SectionLink>
+      if @estate.is_heir {
+        <SectionLink to="/estates/{id}/wishes" section="wishes">"My wishes"</SectionLink>
+      }
     </nav>
     children()
   </main>

@@ -43,6 +43,11 @@ view HeirRow(estate: Overview, heir: ListedHeir) {
       </span>
       if heir.address is some(address) { <small>{address}</small> }
     </div>
+    if estate.stage is :wishing(_) {
+      <span class="status" class.success={heir.has_finished}>
+        if heir.has_finished { "Finished" } else { "Not yet" }
+      </span>
+    }
     if estate.allowed.has(:prepare) {
       <button class="ghost icon" aria-label="Remove {heir.name}" on.click={await remove()}>
         <Icon name={icons.x}/>

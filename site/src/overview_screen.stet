@@ -19,7 +19,7 @@ view OverviewScreen(id: Text) at "/estates/{id}" in EstatePage {
         <hr/>
         match @estate.stage {
           :preparing => <PreparingPanel estate={@estate}/>
-          :wishing(due) => <WishingPanel estate={@estate} due={due}/>
+          :wishing(due) => <WishingPanel estate={@estate} heirs={@heirs} due={due}/>
           :divided(_) => <h2>"Divided"</h2>
         }
       </div>

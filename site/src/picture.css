@@ -10,3 +10,4 @@
   color: var(--primary-text);
 }
 .picture :global(svg) { width: 42%; height: 42%; stroke-width: 1.5 }
+.thumb { --picture-size: 2.75rem }

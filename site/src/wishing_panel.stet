@@ -3,15 +3,36 @@ import calls
 import locale
 import widgets/dialog
 import ../../src/estates { Overview }
+import ../../src/heirs { ListedHeir }
 import ../../src/stages
 import ./layout { Field }
 
-pub view WishingPanel(estate: Overview, due: Moment) {
+pub view WishingPanel(estate: Overview, heirs: List<ListedHeir>, due: Moment) {
+  live finished = heirs.count(heir => heir.has_finished)
+
   <hgroup>
-    <h2>"Wishes are open"</h2>
-    <p>"They're due by {locale.date_time(due)}."</p>
+    <h2>"{@finished} of {heirs.size} heirs have finished"</h2>
+    <p>"Wishes are due by {locale.date_time(due)}."</p>
   </hgroup>
+  if heirs.first_where(heir => heir.is_you) is some(you) {
+    <YourTurn estate_id={estate.id} you={you}/>
+  }
   if estate.allowed.has(:run_wishes) { <ExecutorButtons estate={estate}/> }
+}
+
+view YourTurn(estate_id: Text, you: ListedHeir) {
+  <p>
+    if you.has_finished {
+      "Your list is finished. You can still change it until the estate is divided."
+    } else {
+      "You have 100 points to spread over the belongings. Nobody else will see them, not even the executor."
+    }
+  </p>
+  <div class="row">
+    <a class="button" class.primary={not you.has_finished} href="/estates/{estate_id}/wishes">
+      if you.has_finished { "Review my points" } else { "Spread my points" }
+    </a>
+  </div>
 }
 
 view ExecutorButtons(estate: Overview) {

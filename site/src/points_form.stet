@@ -1,0 +1,140 @@
+// The form in which an heir spreads their points.
+import calls
+import editing { Draft }
+import form_state
+import router
+import widgets/toasts
+import ../../share/points { Points, budget }
+import ../../src/belongings { Belonging }
+import ../../src/wishes { OwnList, Wish }
+import ./picture { Picture }
+import ./scaling { scale_to_budget }
+
+pub view PointsForm(estate_id: Text, list: OwnList, items: List<Belonging>) {
+  var draft = Draft.of(list.wishes)
+  live round = calls.deciding_on(list.round)
+  live points: List<Points> = @draft.map(wish => wish.points.value() else 0)
+  live left = budget - @points.sum(it => Int(it))
+  live is_dirty = form_state.is_dirty("points")
+
+  task keep_unsaved_points {
+    run while @is_dirty
+
+    await router.ask_before_leaving("Leave without saving your points?")
+  }
+
+  fn scale() {
+    for at, scaled in scale_to_budget(@points) {
+      editing.enter(edit @draft[at].points, field_text(scaled))
+    }
+  }
+
+  <p class="muted intro">
+    "Spread {budget} points by how much each thing means to you, and not by its price. You can change them until the estate is divided."
+  </p>
+
+  // Families share computers, so unsaved points aren't left on the device.
+  <form
+    id="points"
+    data-never-store=""
+    edits={edit @draft}
+    key={list.round}
+    on.submit={
+      await Server.wishes.save(estate_id, @round.seen, form)
+      toasts.show("Your points are saved.", kind: :success)
+    }
+  >
+    <ul class="wishes">
+      for at, wish in @draft {
+        item = items.first_where(it => it.id == wish.item_id.text()) else continue
+        <WishRow item={item} wish={edit @draft[at]}/>
+      }
+    </ul>
+    <div class="card tally">
+      <Tally left={@left} is_dirty={@is_dirty} is_finished={list.is_finished}/>
+      if @left != 0 {
+        <button type="button" on.click={scale()}>
+          if @left == budget { "Spread evenly" } else { "Scale to {budget}" }
+        </button>
+      }
+      <button class="primary" disabled={@left < 0}>
+        if @left == 0 { "Save my wishes" } else { "Save for later" }
+      </button>
+    </div>
+  </form>
+}
+
+// No points are shown as a blank field, so that there's no 0 to delete before typing.
+fn field_text(points: Int) -> Text {
+  if points == 0 { "" } else { "{points}" }
+}
+
+view WishRow(item: Belonging, edit wish: Draft<Wish>) {
+  live name = item.description.name
+  live points = Int(@wish.points.value() else 0)
+
+  <li class.wanted={@points > 0}>
+    <Picture item={item}/>
+    <div class="about">
+      <h3>{@name}</h3>
+      <p class="written muted">
+        if item.description.note.is_blank() {
+          {item.description.kind.label}
+        } else {
+          {item.description.note}
+        }
+      </p>
+    </div>
+    <div class="dial">
+      <input
+        type="range"
+        min="0"
+        max={budget}
+        tabindex="-1"
+        aria-label="Slider for {@name}"
+        value={@points}
+        on.input={editing.enter(edit @wish.points, field_text(value))}
+      />
+      <input
+        class="number"
+        inputmode="numeric"
+        aria-label="Points for {@name}"
+        placeholder="0"
+        value={edit @wish.points}
+      />
+    </div>
+  </li>
+}
+
+view Tally(left: Int, is_dirty: Bool, is_finished: Bool) {
+  <div class="count">
+    <p role="status">
+      <b class.danger={left < 0}>
+        if left > 0 {
+          "{left.with_noun("point", "points")} left"
+        } else if left < 0 {
+          "{(-left).with_noun("point", "points")} too many"
+        } else {
+          "All {budget} points spent"
+        }
+      </b>
+      <small class="muted">
+        if is_dirty {
+          "Not saved yet"
+        } else if is_finished {
+          "Your list is finished"
+        } else if left == 0 {
+          "The lists have changed. Check yours, and save it again"
+        } else {
+          "Your list isn't finished"
+        }
+      </small>
+    </p>
+    <progress
+      aria-label="Points spent"
+      class.over={left < 0}
+      max={budget}
+      value={min(budget, budget - left)}
+    ></progress>
+  </div>
+}

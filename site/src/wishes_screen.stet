@@ -1,0 +1,50 @@
+// An heir's own wish list: a form while wishes are open, and otherwise a record of it.
+import icons { Icon }
+import ../../src/belongings { Belonging }
+import ../../src/estates { Overview }
+import ../../src/wishes { OwnList }
+import ./estate_page { EstatePage }
+import ./picture { Picture }
+import ./points_form { PointsForm }
+
+view WishesScreen(id: Text) at "/estates/{id}/wishes" in EstatePage {
+  live estate = await Server.estates.overview(id)
+  live items = await Server.belongings.list(id)
+  live list = await Server.wishes.mine(id)
+
+  <title>"My wishes · {@estate.details.name}"</title>
+  <div class="row">
+    <h2>"What matters most to you?"</h2>
+    <span class="badge end"><Icon name={icons.lock}/>"Only you can see this"</span>
+  </div>
+  if @estate.allowed.has(:wish) {
+    <PointsForm estate_id={id} list={@list} items={@items} key={@list.round}/>
+  } else {
+    <SavedPoints estate={@estate} list={@list} items={@items}/>
+  }
+}
+
+view SavedPoints(estate: Overview, list: OwnList, items: List<Belonging>) {
+  live given =
+    list.wishes.filter(wish => wish.points is not none).sorted_by(wish => -Int(wish.points else 0))
+
+  <p class="muted">
+    if estate.stage is :preparing {
+      "You can spread your points when {estate.executor_name} opens wishes."
+    } else if @given.is_empty() {
+      "You gave no points, so every item counted the same for you."
+    } else {
+      "These are the points that the division went by."
+    }
+  </p>
+  <ul class="list saved-points">
+    for wish in @given {
+      item = items.first_where(it => it.id == wish.item_id) else continue
+      <li>
+        <Picture item={item} class="thumb"/>
+        <div>{item.description.name}</div>
+        <b class="number">{Int(wish.points else 0).with_noun("point", "points")}</b>
+      </li>
+    }
+  </ul>
+}

@@ -1,0 +1,95 @@
+// An heir spreads their points through the page.
+import calls { Seen }
+import test_tabs { css }
+import server/scenarios { becomes_true, kill, start, wait }
+import ./family { preparing, wishing }
+import ./main { play }
+import ./stages
+
+with scenarios, test_tabs
+
+test "an heir spreads their points, and the others see only that they've finished" {
+  play(() => {
+    family = wishing()
+    (ann, erin) = (family.open(family.ann), family.open(family.erin))
+    ann.click("Spread my points")
+    expect ann.texts(css(".wishes h3")) == ["Piano", "Clock", "Quilt"]
+    ann.type("Points for Piano", "60")
+    ann.type("Slider for Quilt", "25")
+    expect ann.is_visible("15 points left") and ann.value("Points for Quilt") == "25"
+    ann.click("Save for later")
+    expect ann.is_visible("Your list isn't finished")
+
+    ann.type("Points for Clock", "16")
+    expect ann.is_visible("1 point too many") and ann.is_disabled("Save for later")
+    ann.type("Points for Clock", "15")
+    expect ann.is_visible("Not saved yet")
+    ann.click("Save my wishes")
+    expect ann.is_visible("Your list is finished") and family.points_of(family.ann) == [60, 15, 25]
+
+    expect becomes_true(5s, () => erin.texts(css(".list .status")) == ["Finished", "Not yet"])
+    expect erin.has_text(css(".next-step"), "1 of 2 heirs have finished")
+    expect not erin.is_visible("My wishes")
+  })
+}
+
+test "points can be spread evenly, or scaled to fit" {
+  play(() => {
+    family = wishing()
+    tab = family.open(family.ann, "wishes")
+    tab.click("Spread evenly")
+    expect tab.value("Points for Piano") == "34" and tab.value("Points for Quilt") == "33"
+    tab.type("Points for Piano", "99")
+    tab.type("Points for Clock", "")
+    tab.click("Scale to 100")
+    tab.click("Save my wishes")
+    expect family.points_of(family.ann) == [75, 0, 25]
+  })
+}
+
+test "a number that's out of range is explained, and nothing is saved" {
+  play(() => {
+    family = wishing()
+    tab = family.open(family.ann, "wishes")
+    tab.type("Points for Piano", each("101", "-1"))
+    tab.click("Save for later")
+    expect tab.is_visible("Give from 0 to 100 points.")
+      and family.points_of(family.ann) == [0, 0, 0]
+  })
+}
+
+test "points are saved through a lost reply, and last through a restart" {
+  play(() => {
+    family = wishing()
+    tab = family.open(family.ann, "wishes")
+    tab.type("Points for Clock", "100")
+    tab.set_network(each(:lost_request(1), :lost_reply(1), :repeat(5s)))
+    tab.click("Save my wishes")
+    wait(45s)
+    expect tab.is_visible("Your list is finished")
+    kill()
+    start([])
+    expect family.open(family.ann, "wishes").value("Points for Clock") == "100"
+  })
+}
+
+test "an open list follows a pause, and asks to be saved again afterward" {
+  play(() => {
+    family = wishing()
+    family.spend(family.ann, [1, 0, 99])
+    tab = family.open(family.ann, "wishes")
+    family.erin.send(Server.stages.pause(family.estate_id, Seen.of(1)))
+    expect becomes_true(5s, () => tab.texts(css(".saved-points b")) == ["99 points", "1 point"])
+    expect tab.texts(css(".saved-points li > div:not(.picture)")) == ["Quilt", "Piano"]
+
+    family.add_item("Canoe")
+    family.open_wishes()
+    expect becomes_true(
+      5s,
+      () => tab.is_visible("The lists have changed. Check yours, and save it again"),
+    )
+    wait(1s)
+    tab.click("Save my wishes")
+    expect family.finished_names() == ["Ann"] and family.points_of(family.ann) == [1, 0, 99, 0]
+  })
+}
