@@ -7,9 +7,13 @@
   --font-heading: "Iowan Old Style", "Palatino Linotype", Palatino, Georgia, serif;
   --font-size: 16px;
   --radius: .625rem;
+  --spacing: 4.25px;
 }
 
+h2 { font-family: var(--font-heading); font-size: 1.35rem }
+
 .account { display: flex; align-items: center; gap: .5rem; color: inherit; text-decoration: none }
+.spread { justify-content: space-between }
 .written { white-space: pre-line; overflow-wrap: anywhere }
 
 /* A main column, with a narrower one beside it if there's a second child and room for it. */
@@ -17,6 +21,7 @@
 
 @media (width >= 56rem) {
   .with-aside:has(> :nth-child(2)) { grid-template-columns: minmax(0, 1fr) 23rem }
+  .with-aside > form { position: sticky; top: 4.5rem }
 }
 
 .sign-in { width: 100%; margin-inline: auto }

@@ -91,7 +91,7 @@ table stage_refusal(action: Action, stage: Stage) -> Str? {
   :describe            | _           => none
   _                    | :divided(_) => "The estate has been divided, and that's final."
   :prepare             | :preparing  => none
-  :prepare             | :wishing(_) => "Wishes are open, so the lists are fixed. Pause them first."
+  :prepare             | :wishing(_) => "Wishes are open, so the lists are locked. Pause them first."
   :run_wishes or :wish | :preparing  => "Wishes aren't open just now."
   :run_wishes or :wish | :wishing(_) => none
 }

@@ -18,14 +18,15 @@ test "an heir spreads their points, and the others see only that they've finishe
     ann.type("Slider for Quilt", "25")
     expect ann.is_visible("15 points left") and ann.value("Points for Quilt") == "25"
     ann.click("Save for later")
-    expect ann.is_visible("Your list isn't finished")
+    expect ann.is_visible("Saved, but not finished")
 
     ann.type("Points for Clock", "16")
     expect ann.is_visible("1 point too many") and ann.is_disabled("Save for later")
     ann.type("Points for Clock", "15")
     expect ann.is_visible("Not saved yet")
     ann.click("Save my wishes")
-    expect ann.is_visible("Your list is finished") and family.points_of(family.ann) == [60, 15, 25]
+    expect ann.is_visible("Saved. Your list is finished")
+      and family.points_of(family.ann) == [60, 15, 25]
 
     expect becomes_true(5s, () => erin.texts(css(".list .status")) == ["Finished", "Not yet"])
     expect erin.has_text(css(".next-step"), "1 of 2 heirs have finished")
@@ -66,7 +67,7 @@ test "points are saved through a lost reply, and last through a restart" {
     tab.set_network(each(:lost_request(1), :lost_reply(1), :repeat(5s)))
     tab.click("Save my wishes")
     wait(45s)
-    expect tab.is_visible("Your list is finished")
+    expect tab.is_visible("Saved. Your list is finished")
     kill()
     start([])
     expect family.open(family.ann, "wishes").value("Points for Clock") == "100"

@@ -8,6 +8,7 @@
 }
 .belongings > li { display: flex; align-items: start; gap: 1rem; padding: 1rem; --picture-size: 5.5rem }
 .about { display: grid; flex: 1; justify-items: start; gap: .25rem; min-width: 0; overflow-wrap: anywhere }
+.about h3 { margin: 0 }
 .about .badge { white-space: normal }
 .buttons { display: flex }
 

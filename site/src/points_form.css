@@ -1,4 +1,6 @@
 .intro { max-width: 46rem }
+form { max-width: none }
+.about h3 { margin: 0 }
 .wishes { margin: 0; padding: 0; list-style: none }
 .wishes li {
   display: grid;

@@ -3,7 +3,6 @@ import calls
 import editing { Draft }
 import form_state
 import router
-import widgets/toasts
 import ../../share/points { Points, budget }
 import ../../src/belongings { Belonging }
 import ../../src/wishes { OwnList, Wish }
@@ -39,10 +38,7 @@ pub view PointsForm(estate_id: Text, list: OwnList, items: List<Belonging>) {
     data-never-store=""
     edits={edit @draft}
     key={list.round}
-    on.submit={
-      await Server.wishes.save(estate_id, @round.seen, form)
-      toasts.show("Your points are saved.", kind: :success)
-    }
+    on.submit={await Server.wishes.save(estate_id, @round.seen, form)}
   >
     <ul class="wishes">
       for at, wish in @draft {
@@ -122,11 +118,11 @@ view Tally(left: Int, is_dirty: Bool, is_finished: Bool) {
         if is_dirty {
           "Not saved yet"
         } else if is_finished {
-          "Your list is finished"
+          "Saved. Your list is finished"
         } else if left == 0 {
           "The lists have changed. Check yours, and save it again"
-        } else {
-          "Your list isn't finished"
+        } else if left < budget {
+          "Saved, but not finished"
         }
       </small>
     </p>

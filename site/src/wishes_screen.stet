@@ -13,9 +13,9 @@ view WishesScreen(id: Text) at "/estates/{id}/wishes" in EstatePage {
   live list = await Server.wishes.mine(id)
 
   <title>"My wishes · {@estate.details.name}"</title>
-  <div class="row">
+  <div class="row spread">
     <h2>"What matters most to you?"</h2>
-    <span class="badge end"><Icon name={icons.lock}/>"Only you can see this"</span>
+    <span class="badge"><Icon name={icons.lock}/>"Only you can see this"</span>
   </div>
   if @estate.allowed.has(:wish) {
     <PointsForm estate_id={id} list={@list} items={@items} key={@list.round}/>
