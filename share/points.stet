@@ -12,3 +12,10 @@ pub fn points_for(wishes: Wishes, item_id: Str) -> Points { wishes.get(item_id) 
 pub fn worth(wishes: Wishes, item_ids: [Text]) -> Int { item_ids.sum(id => points_for(wishes, id)) }
 
 pub fn spent(wishes: Wishes) -> Int { wishes.values().sum(points => Int(points)) }
+
+// The points that a division goes by. An heir who has given these items nothing counts as wanting
+// them all equally, since otherwise any share at all would be fair to them.
+pub fn counted(saved: Wishes, item_ids: [Text]) -> Wishes {
+  gave_none = worth(saved, item_ids) == 0
+  Map.of(item_ids, id => (id, if gave_none { Points(1) } else { points_for(saved, id) }))
+}

@@ -5,7 +5,7 @@ import server/backend { User }
 import server/private_rows
 import ../share/points { Wishes }
 import ../share/stage { Stage }
-import ./state { Estate, Heir, Item, State }
+import ./state { Division, Estate, Heir, Item, State }
 
 // Someone who has a part in an estate, as its executor, as an heir or as both. Only this module can
 // make one, so nothing can read an estate without the test in `viewer`.
@@ -133,6 +133,10 @@ pub fn Viewer.executor_address(self, db: State) -> Text {
 
 pub fn Viewer.has_finished(self, db: State, heir_id: Str) -> Bool {
   db.has_finished(@estate_id, heir_id)
+}
+
+pub fn Viewer.division(self, db: State) -> Division {
+  db.divisions.get(@estate_id) else fail calls.not_found("This estate hasn't been divided yet.")
 }
 
 pub fn Viewer.as_heir(self) -> Text { @heir_id else fail calls.forbidden(only_heirs_wish) }

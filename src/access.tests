@@ -1,12 +1,10 @@
-import calls { Edit, Seen }
+import calls { Seen }
 import server/access_test { Customer }
 import server/scenarios { TestClient, anonymous }
 import server/two_worlds
 import ./account { joined, signed_in }
-import ./belongings { Description }
 import ./estates
-import ./family { Family, address_of, wishing }
-import ./heirs
+import ./family { Family, wishing }
 import ./main { play }
 import ./people { invited }
 import ./stages
@@ -52,6 +50,26 @@ test "no other heir, executor or admin can tell how Ann has spread her points" w
   })
 }
 
+// The shares themselves depend on the points, so these two lists are ones that give the same
+// shares. Ann picks her items in a different order in each.
+test "a division tells the others nothing about Ann's points but who gets what" with scenarios {
+  set_time_limit(5m)
+  two_worlds.run(play, worlds => {
+    family = wishing()
+    family.spend(family.bo, [100, 0, 0])
+    (one_way, another) =
+      (family.saving(family.ann, [10, 60, 30]), family.saving(family.ann, [0, 1, 99]))
+    _ = worlds.secretly_either(
+      owner: family.ann,
+      outsiders: [family.bo, family.erin],
+      () => family.ann.post_call(one_way),
+      () => family.ann.post_call(another),
+    )
+
+    family.close()
+  })
+}
+
 // List what a lower role may use after `except`, so that a route that's added later is refused too.
 const only_for_admins = """
   /_calls/people/* except /_calls/people/list /_calls/people/invite /_calls/people/withdraw
@@ -65,7 +83,7 @@ fn set_up_users(name: Str) -> Customer {
   expect signed_out.post("/_calls/sign_out", "").status() == 204
   ((clerk, _), (leaver, leaver_id)) =
     (invited("clerk-{name}", :staff), invited("left-{name}", :staff))
-  set_up_estates(user, name)
+  set_up_estate(user, name)
   Customer {
     people: [user],
     staff: [copy admin, copy clerk],  // They may see every user's data.
@@ -75,19 +93,20 @@ fn set_up_users(name: Str) -> Customer {
   }
 }
 
-// The test can't guess its way to these calls, so this sends each of them once.
-fn set_up_estates(executor: TestClient, name: Str) {
-  id = executor.send(Server.estates.start("{name}'s estate"))
-  executor.send(Server.belongings.add(id, Description { name: "{name}'s piano" }))
-  item = copy executor.send(Server.belongings.list(id))[0]
-  change = Edit.of(item.description, Description { name: "{name}'s organ" })
-  _ = executor.send(Server.belongings.update(id, item.id, change))
-  for heir in ["{name}", "aunt-{name}"] {
-    executor.send(Server.heirs.add(id, heir, address_of(heir)))
-  }
+// The test can't guess its way to these calls, so this takes an estate through each of them.
+fn set_up_estate(executor: TestClient, name: Str) {
+  (id, cousin) = (executor.send(Server.estates.start("{name}'s estate")), joined("cousin-{name}"))
+  family = Family { estate_id: id, erin: executor, ann: executor, bo: cousin }
+  family.add_item("{name}'s piano")
+  family.add_item("{name}'s ring")
+  family.leave_in_will("{name}'s ring", "{name}'s friend")
+  family.add_heir(name)
+  family.add_heir("cousin-{name}")
 
-  executor.send(Server.stages.open(id, Clock.now() + 100h))
-  Family { estate_id: id, erin: executor, ann: executor, bo: executor }.spend(executor, [100])
+  family.open_wishes()
   executor.send(Server.stages.postpone(id, Clock.now() + 200h))
   executor.send(Server.stages.pause(id, Seen.of(1)))
+  family.open_wishes()
+  for heir in [copy executor, cousin] { family.spend(heir, [100]) }
+  family.close()
 }

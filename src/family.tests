@@ -6,8 +6,10 @@ import test_tabs { BrowserTab }
 import server/scenarios { TestClient }
 import ./account { joined }
 import ./belongings { Belonging, Bequest, Description }
+import ./closing
 import ./estates
 import ./heirs
+import ./shares
 import ./stages
 import ./wishes { Wish }
 
@@ -26,6 +28,15 @@ pub fn preparing() -> Family {
 pub fn wishing() -> Family {
   family = preparing()
   family.open_wishes()
+  family
+}
+
+// Bo gets the piano, and Ann gets the clock and the quilt.
+pub fn divided() -> Family {
+  family = wishing()
+  family.spend(family.ann, [60, 25, 15])
+  family.spend(family.bo, [70, 20, 10])
+  family.close()
   family
 }
 
@@ -78,6 +89,19 @@ pub fn Family.finished_names(self) -> List<Text> {
   @erin.send(Server.heirs.list(@estate_id))
     .filter(heir => heir.has_finished)
     .map(heir => copy heir.name)
+}
+
+// The call that the executor's screen would send now.
+pub fn Family.closing(self) -> ExportCall<()> {
+  Server.closing.close(@estate_id, Seen.of(@erin.send(Server.closing.readiness(@estate_id))))
+}
+
+pub fn Family.close(self) { @erin.send(@closing()) }
+
+pub fn Family.shares(self) -> List<Text> {
+  @erin.send(Server.shares.outcome(@estate_id)).shares.map(share => {
+    "{share.name}: {share.items.map(item => Text(item.description.name)).join(" ")}"
+  })
 }
 
 // Opens one of the estate's screens, or else its overview.

@@ -13,13 +13,18 @@ import server/http
 import server/private_rows
 import server/saved_state
 import ./access
+import ./closing
 import ./people
 import ./routes
 import ./state { database }
 
-// Only these can look inside a wish list. The first reads the caller's own, and the rules return
-// nothing.
-claim never uses private_rows.read_as except [access.own_wishes, state.State.rules]
+// Only these can look inside a wish list. The first reads the caller's own. The other two read
+// everyone's, but return nothing.
+claim never uses private_rows.read_as except [
+  access.own_wishes,
+  closing.Closing.save,
+  state.State.rules,
+]
 
 fn main() {
   system.private_file_modes()  // so that this machine's other users can't read what it saves

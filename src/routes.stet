@@ -4,10 +4,12 @@ import server/http
 import ./account
 import ./account_mail
 import ./belongings
+import ./closing
 import ./estates
 import ./heirs
 import ./people
 import ./reset
+import ./shares
 import ./stages
 import ./state { database }
 import ./wishes
@@ -23,10 +25,12 @@ pub fn config() -> http.Config {
 pub fn add(edit router: backend.Router) {
   account.add_routes(edit router)
   belongings.add_routes(edit router)
+  closing.add_routes(edit router)
   estates.add_routes(edit router)
   heirs.add_routes(edit router)
   people.add_routes(edit router)
   reset.add_routes(edit router)
+  shares.add_routes(edit router)
   stages.add_routes(edit router)
   wishes.add_routes(edit router)
   backend.add_sign_out(edit router, database)

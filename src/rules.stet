@@ -8,7 +8,7 @@ pub State is saved_state.Stored {
   staff_role = Role.staff.rank()  // The lowest rank for an export that takes `Staff`.
 
   fn rules(before: State, after: State, edit tx: saved_state.Tx) {
-    State { names, addresses, estates, heirs, items, wish_lists, finished } = after
+    State { names, addresses, estates, heirs, items, wish_lists, finished, divisions } = after
 
     only_own_name = names.all_changes(before.names, (member_id, _, _) => member_id == tx.user_id)
     tx.guard_rule(
@@ -74,6 +74,31 @@ pub State is saved_state.Stored {
       "points go on what's to be divided, and a finished list has all 100",
       lists_are_valid,
     )
+
+    closed_in_time = divisions.all_changes(
+      before.divisions,
+      (id, _, _) => before.may_close(tx.user_id, id, tx.now),
+    )
+      and estates.all_changes(before.estates, (id, was, estate) => {
+        estate?.stage == was?.stage or (estate?.stage is some(:divided(_))) == divisions.has(id)
+      })
+
+    tx.guard_rule(
+      "an estate is divided once, when everyone has finished or time is up",
+      closed_in_time,
+    )
+
+    is_complete = divisions.all_changes(
+      before.divisions,
+      (id, _, division) => division is some(made) and after.is_complete(id, made),
+    )
+    tx.guard_rule("each item that the will doesn't assign goes to exactly one heir", is_complete)
+
+    is_fair = divisions.all_changes(
+      before.divisions,
+      (id, _, division) => division is some(made) and after.is_fair(id, made),
+    )
+    tx.guard_rule("no heir prefers another's share once its best item is set aside", is_fair)
   }
 }
 
@@ -99,6 +124,13 @@ fn State.may_wish(self, user_id: Str, key: (Text, Text)) -> Bool {
   @heirs.get(key) is some(heir)
     and @addresses.get(user_id) == heir.address
     and @estates.get(key.0)?.stage is some(:wishing(_))
+}
+
+fn State.may_close(self, user_id: Str, estate_id: Str, now: Moment) -> Bool {
+  @estates.get(estate_id) is some(estate)
+    and estate.executor_id == user_id
+    and estate.stage is :wishing(due)
+    and (now >= due or @have_all_finished(estate_id))
 }
 
 fn State.has_valid_list(self, key: (Text, Text)) -> Bool {

@@ -1,6 +1,7 @@
 // What the server saves. Rows are held in memory, and each change is synced to a log on disk before
 // the reply is sent. rules.stet says how they may change, and access.stet who may see them.
 part rules
+part audit
 
 import server/members
 import server/private_rows { Private }
@@ -49,6 +50,13 @@ pub data Item { name: Title, kind: Kind = :keepsake, note: Note = "", willed_to:
 
 pub data WishList { points: Wishes } where spent(points) <= budget
 
+pub data Share { heir_id: Text, item_ids: List<Text> }
+pub data Division { shares: List<Share> }
+
+pub fn Division.share_of(self, heir_id: Str) -> List<Text> {
+  @shares.first_where(share => share.heir_id == heir_id)?.item_ids else []
+}
+
 // The form in which addresses are saved and compared.
 pub fn address_key(address: Str) -> Text { address.lower_ascii() }
 
@@ -64,6 +72,7 @@ pub type State {
   // they spent all their points, which is all that anyone else is told about their list.
   pub wish_lists: store.Table<(Text, Text), Private<WishList>> = store.Table(),
   pub finished: store.Table<(Text, Text), Int> = store.Table(),
+  pub divisions: store.Table<Text, Division> = store.Table(),  // by estate id
 }
 
 pub State is store.Tables
@@ -88,6 +97,10 @@ pub fn State.items_to_divide(self, estate_id: Str) -> List<Text> {
 
 pub fn State.has_finished(self, estate_id: Str, heir_id: Str) -> Bool {
   @finished.get((estate_id, heir_id)) is some(round) and @estates.get(estate_id)?.round == round
+}
+
+pub fn State.have_all_finished(self, estate_id: Str) -> Bool {
+  @heirs_of(estate_id).all(((id, _)) => @has_finished(estate_id, id))
 }
 
 pub const database = saved_state.Database<State>.new()

@@ -115,3 +115,58 @@ test "points go on what's to be divided, and a finished list has all 100" {
   expect broken_by(wishing(), each("bo", "erin"), db => db.finished.put(("rose", "bo"), 0)) == rule
   expect broken_by(wishing(), "erin", db => db.finished.remove(("rose", "ann"))) == rule
 }
+
+// Bo has finished too, and has all his points on the quilt.
+fn ready() -> State {
+  var db = wishing()
+  spend(edit db, "bo", [("quilt", 100)])
+  db.finished.put(("rose", "bo"), 0)
+  db
+}
+
+fn close(edit db: State, anns: List<Text>, bos: List<Text>, bo_id: Str = "bo") {
+  shares = [Share { heir_id: "ann", item_ids: anns }, Share { heir_id: bo_id, item_ids: bos }]
+  db.divisions.put("rose", Division { shares })
+  move_to(edit db, :divided(now))
+}
+
+test "an estate is divided once, when everyone has finished or time is up" {
+  rule = "an estate is divided once, when everyone has finished or time is up"
+  var overdue = wishing(), closed = ready()
+  move_to(edit overdue, :wishing(now))
+  close(edit closed, ["piano", "clock"], ["quilt"])
+
+  expect broken_by(
+    each(ready(), overdue),
+    "erin",
+    db => close(edit db, ["piano"], ["clock", "quilt"]),
+  ) is none
+  expect broken_by(
+    each(wishing(), copy closed),
+    "erin",
+    db => close(edit db, ["piano"], ["clock", "quilt"]),
+  ) == rule
+  expect broken_by(closed, "erin", db => db.divisions.remove("rose")) == rule
+  expect broken_by(ready(), "erin", db => move_to(edit db, :divided(now))) == rule
+}
+
+test "each item that the will doesn't assign goes to exactly one heir" {
+  rule = "each item that the will doesn't assign goes to exactly one heir"
+  expect broken_by(ready(), "erin", db => close(edit db, ["piano"], ["quilt"])) == rule
+  expect broken_by(
+    ready(),
+    "erin",
+    db => close(edit db, ["piano", "clock"], ["quilt", each("clock", "ring")]),
+  ) == rule
+  expect broken_by(
+    ready(),
+    "erin",
+    db => close(edit db, ["piano", "clock"], ["quilt"], bo_id: each("ann", "erin")),
+  ) == rule
+}
+
+test "no heir prefers another's share once its best item is set aside" {
+  expect broken_by(ready(), "erin", db => close(edit db, ["clock"], ["piano", "quilt"])) is none
+  expect broken_by(ready(), "erin", db => close(edit db, ["quilt"], ["piano", "clock"]))
+    == "no heir prefers another's share once its best item is set aside"
+}

@@ -1,0 +1,70 @@
+// Closing wishes, which divides the estate.
+import calls { Seen }
+import random
+import server/backend { After, Now, Tx, User }
+import server/private_rows
+import ../share/points { Wishes, counted }
+import ./access { Viewer }
+import ./division/divide { divide }
+import ./state { Division, Estate, Share, State }
+
+// What an executor weighs before closing. `unfinished` has heirs' names.
+pub data Readiness { round: Int, unfinished: List<Text>, is_overdue: Bool }
+
+fn Readiness.new(db: State, viewer: Viewer, now: Moment) -> Readiness {
+  unfinished = viewer.heirs(db).filter(((id, _)) => not viewer.has_finished(db, id))
+  Readiness {
+    round: viewer.estate.round,
+    unfinished: unfinished.map(((_, heir)) => Text(heir.name)),
+    is_overdue: viewer.estate.stage is :wishing(due) and now >= due,
+  }
+}
+
+export query readiness(user: User, db: State, now: Now, estate_id: Text) -> Readiness {
+  Readiness(db, access.viewer(db, user, estate_id), now)
+}
+
+// A transaction can't draw random numbers, so the lots are seeded first.
+export mutation close(_user: User, estate_id: Text, seen: Seen<Readiness>) -> After<Closing, ()> {
+  After(Closing { estate_id, seen, seed: Random.below(1 << 62) })
+}
+
+pub data Closing { estate_id: Text, seen: Seen<Readiness>, seed: Int }
+
+pub Closing is backend.Change {
+  fn save(self, user: User, edit db: State, edit tx: Tx) {
+    viewer = access.permit(db, user, @estate_id, :run_wishes)
+    current = Readiness(db, viewer, tx.now)
+    if not current.is_overdue and not db.have_all_finished(@estate_id) {
+      fail calls.invalid("Not every heir has finished, and they have until the due date.")
+    }
+
+    @seen.check_unchanged(current)
+    db.divisions.insert(@estate_id, fair_division(db, viewer, @seed))
+    db.estates.put(@estate_id, Estate { ..viewer.estate, stage: :divided(tx.now) })
+  }
+}
+
+fn fair_division(db: State, viewer: Viewer, seed: Int) -> Division {
+  item_ids = viewer.items_to_divide(db)
+
+  // A dead heat goes to the earlier heir, so their order is drawn by lot.
+  var heir_ids = viewer.heirs(db).map(((id, _)) => id), lots = random.new(seed)
+  lots.shuffle(edit heir_ids)
+  if heir_ids.is_empty() { panic("wishes don't open without heirs") }
+
+  points = heir_ids.map(id => counted(wishes_of(db, viewer.estate_id, id), item_ids))
+  shares = divide(points, item_ids)
+  Division {
+    shares: List.filled_by(heir_ids.size, at => Share {
+      heir_id: heir_ids[at],
+      item_ids: shares[at],
+    }),
+  }
+}
+
+// This reads anyone's points, so main.stet lets only a closing call it.
+fn wishes_of(db: State, estate_id: Str, heir_id: Str) -> Wishes {
+  stored = db.wish_lists.get((estate_id, heir_id)) else return Map()
+  stored.read(private_rows.read_as(stored.owner))?.points else Map()
+}
