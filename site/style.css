@@ -13,6 +13,7 @@
 h2 { font-family: var(--font-heading); font-size: 1.35rem }
 
 .account { display: flex; align-items: center; gap: .5rem; color: inherit; text-decoration: none }
+.list > li { align-items: center }
 .spread { justify-content: space-between }
 .written { white-space: pre-line; overflow-wrap: anywhere }
 

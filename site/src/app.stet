@@ -9,6 +9,7 @@ import ./home_screen
 import ./overview_screen
 import ./people_screen
 import ./reset_screens
+import ./shares_screen
 import ./welcome { Welcome }
 import ./wishes_screen
 

@@ -1,5 +1,5 @@
 h1 { overflow-wrap: anywhere }
-.sections { display: flex; gap: 1.75rem; margin-bottom: .5rem; box-shadow: inset 0 -1px var(--border) }
+.sections { display: flex; gap: 1.75rem; margin-bottom: 1.5rem; box-shadow: inset 0 -1px var(--border) }
 .sections a {
   padding-block: .625rem;
   border-bottom: 2px solid transparent;

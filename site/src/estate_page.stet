@@ -18,6 +18,9 @@ pub view EstatePage(id: Text, children: view()) at "/estates/{id}" in Shell {
       if @estate.is_heir {
         <SectionLink to="/estates/{id}/wishes" section="wishes">"My wishes"</SectionLink>
       }
+      if @estate.stage is :divided(_) {
+        <SectionLink to="/estates/{id}/shares" section="shares">"Shares"</SectionLink>
+      }
     </nav>
     children()
   </main>

@@ -1,5 +1,7 @@
 // An estate's first screen: where things stand, the executor's note, and the heirs.
+import ../../src/closing
 import ../../src/estates
+import ./divided_panel { DividedPanel }
 import ./estate_note { EstateNote }
 import ./estate_page { EstatePage }
 import ./heir_list { HeirList }
@@ -11,6 +13,7 @@ import ../../src/heirs
 view OverviewScreen(id: Text) at "/estates/{id}" in EstatePage {
   live estate = await Server.estates.overview(id)
   live heirs = await Server.heirs.list(id)
+  live readiness = await Server.closing.readiness(id)
 
   <div class="with-aside">
     <div class="stack">
@@ -19,8 +22,13 @@ view OverviewScreen(id: Text) at "/estates/{id}" in EstatePage {
         <hr/>
         match @estate.stage {
           :preparing => <PreparingPanel estate={@estate}/>
-          :wishing(due) => <WishingPanel estate={@estate} heirs={@heirs} due={due}/>
-          :divided(_) => <h2>"Divided"</h2>
+          :wishing(due) => <WishingPanel
+            estate={@estate}
+            heirs={@heirs}
+            readiness={@readiness}
+            due={due}
+          />
+          :divided(at) => <DividedPanel estate={@estate} at={at}/>
         }
       </div>
       <EstateNote estate={@estate}/>

@@ -31,7 +31,7 @@ form { max-width: none }
   box-shadow: 0 .25rem 1.5rem rgb(0 0 0 / .14);
 }
 .count { display: grid; flex: 1 1 16rem; gap: .375rem }
-.count p { display: flex; flex-wrap: wrap; align-items: baseline; justify-content: space-between; column-gap: 1rem }
+.count p { display: flex; flex-wrap: wrap; align-items: baseline; justify-content: space-between; column-gap: 1rem; max-width: none }
 .count progress { width: 100% }
 .count .over { --primary: var(--destructive) }
 

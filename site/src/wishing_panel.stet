@@ -2,22 +2,36 @@
 import calls
 import locale
 import widgets/dialog
+import ../../src/closing { Readiness }
 import ../../src/estates { Overview }
 import ../../src/heirs { ListedHeir }
 import ../../src/stages
+import ./closing_panel { ClosingPanel }
 import ./layout { Field }
 
-pub view WishingPanel(estate: Overview, heirs: List<ListedHeir>, due: Moment) {
+pub view WishingPanel(
+  estate: Overview,
+  heirs: List<ListedHeir>,
+  readiness: Readiness,
+  due: Moment,
+) {
   live finished = heirs.count(heir => heir.has_finished)
 
   <hgroup>
     <h2>"{@finished} of {heirs.size} heirs have finished"</h2>
-    <p>"Wishes are due by {locale.date_time(due)}."</p>
+    <p>
+      "Wishes {if readiness.is_overdue { "were" } else { "are" }} due by {locale.date_time(due)}."
+    </p>
   </hgroup>
   if heirs.first_where(heir => heir.is_you) is some(you) {
     <YourTurn estate_id={estate.id} you={you}/>
   }
-  if estate.allowed.has(:run_wishes) { <ExecutorButtons estate={estate}/> }
+  if estate.allowed.has(:run_wishes) {
+    if estate.is_heir { <hr/> }
+    <ClosingPanel estate_id={estate.id} readiness={readiness}>
+      <ExecutorButtons estate={estate}/>
+    </ClosingPanel>
+  }
 }
 
 view YourTurn(estate_id: Text, you: ListedHeir) {
@@ -46,10 +60,8 @@ view ExecutorButtons(estate: Overview) {
     }
   }
 
-  <div class="row">
-    <button class="ghost" on.click={@is_postponing = true}>"Give more time"</button>
-    <button class="ghost" on.click={await pause()}>"Pause to correct the lists"</button>
-  </div>
+  <button class="ghost" on.click={@is_postponing = true}>"Give more time"</button>
+  <button class="ghost" on.click={await pause()}>"Pause to correct the lists"</button>
   if @is_postponing {
     <PostponeDialog estate_id={estate.id} on.close={@is_postponing = false}/>
   }

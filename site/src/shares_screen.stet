@@ -1,0 +1,87 @@
+// Who gets what. An heir also sees every share valued by their own points.
+import avatar { Avatar }
+import icons { Icon }
+import ../../share/points { points_for }
+import ../../src/estates
+import ../../src/shares { HeirShare, Valuation }
+import ./comparison { ValuedShare, value_share }
+import ./estate_page { EstatePage }
+import ./picture { Picture }
+import ./share_chart { ShareChart }
+
+view SharesScreen(id: Text) at "/estates/{id}/shares" in EstatePage {
+  live estate = await Server.estates.overview(id)
+  live outcome = await Server.shares.outcome(id)
+  live shares = @outcome.shares.sorted_by(share => not share.is_yours)
+  live valued: List<ValuedShare> = if @outcome.valuation is some(valuation) {
+    @shares.map(share => value_share(share, valuation))
+  } else {
+    []
+  }
+
+  live own_worth = @valued.first_where(share => share.is_yours)?.worth else 0
+
+  <title>"Shares · {@estate.details.name}"</title>
+  if @outcome.valuation is some(valuation) {
+    <Summary shares={@valued} own_worth={@own_worth} gave_none={valuation.gave_none}/>
+  } else {
+    <p class="muted">
+      "Each heir sees these shares valued by their own points, which stay private."
+    </p>
+  }
+  <div class="shares">
+    for share in @shares {
+      <ShareCard share={share} valuation={@outcome.valuation} own_worth={@own_worth}/>
+    }
+  </div>
+}
+
+view Summary(shares: List<ValuedShare>, own_worth: Int, gave_none: Bool) {
+  live total = shares.sum(share => share.worth)
+
+  <div class="card stack summary">
+    <div class="row spread">
+      <h2>"Your share is worth {own_worth} of your {@total.with_noun("point", "points")}"</h2>
+      <span class="badge"><Icon name={icons.lock}/>"Only you see these values"</span>
+    </div>
+    <p>
+      if gave_none { "You gave no points, so each item counts as one. " }
+      if shares.all(share => share.worth <= own_worth) {
+        "By your points, nobody's share is better than yours."
+      } else {
+        "Some things can't be split, so a share may be worth more to you than yours. None is ahead by more than its best item."
+      }
+    </p>
+    <ShareChart shares={shares} own_worth={own_worth}/>
+  </div>
+}
+
+view ShareCard(share: HeirShare, valuation: Valuation?, own_worth: Int) {
+  <div class="card stack share" class.own={share.is_yours}>
+    <div class="row">
+      <Avatar name={share.name}/>
+      <h3>
+        if share.is_yours { "Your share" } else { {share.name} }
+      </h3>
+    </div>
+    if share.items.is_empty() { <p class="muted">"Nothing from the division."</p> }
+    <ul class="list">
+      for item in share.items {
+        <li>
+          <Picture item={item} class="thumb"/>
+          <div class="item-name">{item.description.name}</div>
+          if valuation is some(own) {
+            <span class="number">{points_for(own.points, item.id)}</span>
+          }
+        </li>
+      }
+    </ul>
+    if valuation is some(own) {
+      valued = value_share(share, own)
+      <div class="verdict">
+        <p class="row spread"><b>"By your points"</b><b class="number">{valued.worth}</b></p>
+        if not share.is_yours { <p class="muted">{valued.verdict(own_worth)}</p> }
+      </div>
+    }
+  </div>
+}
