@@ -76,6 +76,7 @@ pub type Action =
   | prepare     // Change the lists, open wishes or delete the estate.
   | run_wishes  // Postpone, pause or close them.
   | wish        // Spread points.
+  | hand_over   // Tick off the checklist.
 
 const only_heirs_wish = "Only an heir has points to spread."
 
@@ -89,6 +90,8 @@ fn Viewer.refusal(self, action: Action) -> Str? {
 // The first row that matches wins.
 table stage_refusal(action: Action, stage: Stage) -> Str? {
   :describe            | _           => none
+  :hand_over           | :divided(_) => none
+  :hand_over           | _           => "Nothing is handed over before the division."
   _                    | :divided(_) => "The estate has been divided, and that's final."
   :prepare             | :preparing  => none
   :prepare             | :wishing(_) => "Wishes are open, so the lists are locked. Pause them first."
@@ -137,6 +140,10 @@ pub fn Viewer.has_finished(self, db: State, heir_id: Str) -> Bool {
 
 pub fn Viewer.division(self, db: State) -> Division {
   db.divisions.get(@estate_id) else fail calls.not_found("This estate hasn't been divided yet.")
+}
+
+pub fn Viewer.handed_over_at(self, db: State, item_id: Str) -> Moment? {
+  db.handovers.get((@estate_id, item_id))
 }
 
 pub fn Viewer.as_heir(self) -> Text { @heir_id else fail calls.forbidden(only_heirs_wish) }

@@ -5,6 +5,7 @@ import server/two_worlds
 import ./account { joined, signed_in }
 import ./estates
 import ./family { Family, wishing }
+import ./handover
 import ./main { play }
 import ./people { invited }
 import ./stages
@@ -109,4 +110,11 @@ fn set_up_estate(executor: TestClient, name: Str) {
   family.open_wishes()
   for heir in [copy executor, cousin] { family.spend(heir, [100]) }
   family.close()
+  executor.send(Server.handover.set_done(family.item("{name}'s piano").id, id, true))
+
+  // A second estate is left waiting for its heirs.
+  waiting = Family { ..family, estate_id: executor.send(Server.estates.start("{name}'s other")) }
+  waiting.add_item("{name}'s clock")
+  for heir in ["{name}", "cousin-{name}"] { waiting.add_heir(heir) }
+  waiting.open_wishes()
 }

@@ -6,6 +6,7 @@ import ./account_mail
 import ./belongings
 import ./closing
 import ./estates
+import ./handover
 import ./heirs
 import ./people
 import ./reset
@@ -27,6 +28,7 @@ pub fn add(edit router: backend.Router) {
   belongings.add_routes(edit router)
   closing.add_routes(edit router)
   estates.add_routes(edit router)
+  handover.add_routes(edit router)
   heirs.add_routes(edit router)
   people.add_routes(edit router)
   reset.add_routes(edit router)

@@ -8,7 +8,8 @@ pub State is saved_state.Stored {
   staff_role = Role.staff.rank()  // The lowest rank for an export that takes `Staff`.
 
   fn rules(before: State, after: State, edit tx: saved_state.Tx) {
-    State { names, addresses, estates, heirs, items, wish_lists, finished, divisions } = after
+    State { names, addresses, estates, heirs, items, wish_lists, finished, divisions, handovers } =
+      after
 
     only_own_name = names.all_changes(before.names, (member_id, _, _) => member_id == tx.user_id)
     tx.guard_rule(
@@ -99,6 +100,12 @@ pub State is saved_state.Stored {
       (id, _, division) => division is some(made) and after.is_fair(id, made),
     )
     tx.guard_rule("no heir prefers another's share once its best item is set aside", is_fair)
+
+    by_the_list =
+      handovers.all_changes(before.handovers, (key, _, _) => before.may_hand_over(tx.user_id, key))
+    kept_handovers =
+      tx.keeps_rule("only the executor hands things over, after the division", by_the_list)
+    proved require kept_handovers
   }
 }
 
@@ -131,6 +138,13 @@ fn State.may_close(self, user_id: Str, estate_id: Str, now: Moment) -> Bool {
     and estate.executor_id == user_id
     and estate.stage is :wishing(due)
     and (now >= due or @have_all_finished(estate_id))
+}
+
+fn State.may_hand_over(self, user_id: Str, key: (Text, Text)) -> Bool {
+  @items.has(key)
+    and @estates.get(key.0) is some(estate)
+    and estate.executor_id == user_id
+    and estate.stage is :divided(_)
 }
 
 fn State.has_valid_list(self, key: (Text, Text)) -> Bool {

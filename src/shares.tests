@@ -64,6 +64,7 @@ test "the same shares are valued by the other heir's own points" {
     expect tab.texts(css(".share .number")) == ["70", "70", "20", "10", "30"]
     expect tab.texts(css(".verdict .muted")) == ["Worth 40 less to you than your own."]
     expect tab.count(css(".set-aside")) == 0
+    expect tab.has_text(css("main"), "This leaves out 1 item that the will assigns.")
   })
 }
 

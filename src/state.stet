@@ -72,7 +72,8 @@ pub type State {
   // they spent all their points, which is all that anyone else is told about their list.
   pub wish_lists: store.Table<(Text, Text), Private<WishList>> = store.Table(),
   pub finished: store.Table<(Text, Text), Int> = store.Table(),
-  pub divisions: store.Table<Text, Division> = store.Table(),  // by estate id
+  pub divisions: store.Table<Text, Division> = store.Table(),        // by estate id
+  pub handovers: store.Table<(Text, Text), Moment> = store.Table(),  // when, by item
 }
 
 pub State is store.Tables

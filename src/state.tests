@@ -170,3 +170,13 @@ test "no heir prefers another's share once its best item is set aside" {
   expect broken_by(ready(), "erin", db => close(edit db, ["quilt"], ["piano", "clock"]))
     == "no heir prefers another's share once its best item is set aside"
 }
+
+test "only the executor hands things over, after the division" {
+  rule = "only the executor hands things over, after the division"
+  var closed = ready()
+  close(edit closed, ["piano", "clock"], ["quilt"])
+  expect broken_by(closed, "erin", db => db.handovers.put(("rose", "ring"), now)) is none
+  expect broken_by(closed, "ann", db => db.handovers.put(("rose", "ring"), now)) == rule
+  expect broken_by(closed, "erin", db => db.handovers.put(("rose", "canoe"), now)) == rule
+  expect broken_by(ready(), "erin", db => db.handovers.put(("rose", "ring"), now)) == rule
+}

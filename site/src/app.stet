@@ -5,6 +5,7 @@ import site
 import ./layout { Layout }
 import ./account_screen
 import ./belongings_screen
+import ./handover_screen
 import ./home_screen
 import ./overview_screen
 import ./people_screen

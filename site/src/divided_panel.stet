@@ -11,5 +11,8 @@ pub view DividedPanel(estate: Overview, at: Moment) {
   </hgroup>
   <div class="row">
     <a class="button primary" href="/estates/{estate.id}/shares">"See the shares"</a>
+    <a class="button" href="/estates/{estate.id}/handover">
+      if estate.is_executor { "Open the checklist" } else { "Follow the handover" }
+    </a>
   </div>
 }

@@ -34,6 +34,12 @@ view SharesScreen(id: Text) at "/estates/{id}/shares" in EstatePage {
       <ShareCard share={share} valuation={@outcome.valuation} own_worth={@own_worth}/>
     }
   </div>
+  if @estate.willed > 0 {
+    <p class="muted">
+      "This leaves out {@estate.willed.with_noun("item", "items")} that the will assigns. "
+      <a href="/estates/{id}/handover">"The handover list has everything."</a>
+    </p>
+  }
 }
 
 view Summary(shares: List<ValuedShare>, own_worth: Int, gave_none: Bool) {

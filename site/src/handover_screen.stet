@@ -1,0 +1,91 @@
+// The handover checklist, which the executor ticks off and the heirs can follow.
+import fields
+import icons { Icon }
+import locale
+import extra/data_table
+import ../../src/estates { Overview }
+import ../../src/handover { Entry }
+import ./estate_page { EstatePage }
+
+data Row {
+  id: Text,
+  name: Text,
+  tip: Text,
+  recipient: Text,
+  basis: Text,
+  status: Text,
+  is_done: Bool,
+}
+
+Row is fields.Fields
+
+fn Row.new(entry: Entry) -> Row {
+  description = entry.item.description
+  Row {
+    id: entry.item.id,
+    name: description.name,
+    tip: description.kind.handover_tip,
+    recipient: entry.recipient,
+    basis: if description.bequest is none { "The division" } else { "The will" },
+    status: entry.handed_over_at.map(at => locale.moment_date(at)) else "Not yet",
+    is_done: entry.handed_over_at is not none,
+  }
+}
+
+view HandoverScreen(id: Text) at "/estates/{id}/handover" in EstatePage {
+  live estate = await Server.estates.overview(id)
+  live entries = await Server.handover.checklist(id)
+  live rows = @entries.map(entry => Row(entry))
+  live done = @rows.count(row => row.is_done)
+  live columns = [
+    data_table.column("name", "Belonging"),
+    data_table.column("recipient", "Goes to", filter: true, width: 220),
+    data_table.column("basis", "Decided by", width: 160),
+    data_table.column("status", "Handed over", sortable: false, width: 160),
+  ]
+  live table =
+    data_table.table(@rows, row => row.id, @columns, default_sort: "recipient", is_paged: false)
+
+  <title>"Handover · {@estate.details.name}"</title>
+  <div class="row spread">
+    <h2>
+      if @done == @rows.size {
+        "Everything has been handed over"
+      } else {
+        "{@done} of {@rows.size} handed over"
+      }
+    </h2>
+    <button class="screen-only" on.click={Window.print()}>
+      <Icon name={icons.printer}/>"Print"
+    </button>
+  </div>
+  <progress aria-label="Handed over" max={@rows.size} value={@done}></progress>
+  <data_table.DataTable table={@table} label="Handover checklist" class="checklist">
+    view cell(row, field) {
+      match field {
+        "name" => <Task estate={@estate} row={row}/>
+        "status" => <span class="status" class.success={row.is_done}>{row.status}</span>
+        else => "{@table.cell_text(row, field)}"
+      }
+    }
+  </data_table.DataTable>
+}
+
+view Task(estate: Overview, row: Row) {
+  // A tick shows at once, and goes back if it can't be saved.
+  live is_done = Server.handover.set_done.pending_for(row.id)?.is_done else row.is_done
+
+  if estate.allowed.has(:hand_over) {
+    <label class="task">
+      <input
+        type="checkbox"
+        aria-label="Handed over {row.name}"
+        checked={@is_done}
+        on.change={Server.handover.set_done(row.id, estate.id, checked)}
+      />
+      <span><b>{row.name}</b><small>{row.tip}</small></span>
+    </label>
+  } else {
+    <b>{row.name}</b>
+  }
+}
