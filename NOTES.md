@@ -56,3 +56,5 @@ The site's staff and admins look after accounts. To an estate they are "anyone e
   that leave the division, but each heir has to save their list again for it to count as finished.
 - An estate can be deleted only while it's being prepared or is paused.
 - An estate has up to 300 belongings and 30 heirs, and one account is executor of up to 20 estates.
+- Heirs are emailed each time that wishes open, and at the division. No email has points or shares
+  in it. One account can send up to 200 such invitations in a day.

@@ -6,6 +6,7 @@ import server/private_rows
 import ../share/points { Wishes, counted }
 import ./access { Viewer }
 import ./division/divide { divide }
+import ./letters
 import ./state { Division, Estate, Share, State }
 
 // What an executor weighs before closing. `unfinished` has heirs' names.
@@ -42,6 +43,7 @@ pub Closing is backend.Change {
     @seen.check_unchanged(current)
     db.divisions.insert(@estate_id, fair_division(db, viewer, @seed))
     db.estates.put(@estate_id, Estate { ..viewer.estate, stage: :divided(tx.now) })
+    letters.write_to_heirs(db, edit tx, viewer)
   }
 }
 

@@ -8,6 +8,7 @@ import ./closing
 import ./estates
 import ./handover
 import ./heirs
+import ./letters
 import ./people
 import ./reset
 import ./shares
@@ -38,6 +39,7 @@ pub fn add(edit router: backend.Router) {
   backend.add_sign_out(edit router, database)
   router.background(() => account_mail.send_codes(database))
   router.background(() => account_mail.send_links(database))
+  router.background(() => letters.send_queued())
 }
 
 // Says who sent each request.

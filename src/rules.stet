@@ -8,8 +8,18 @@ pub State is saved_state.Stored {
   staff_role = Role.staff.rank()  // The lowest rank for an export that takes `Staff`.
 
   fn rules(before: State, after: State, edit tx: saved_state.Tx) {
-    State { names, addresses, estates, heirs, items, wish_lists, finished, divisions, handovers } =
-      after
+    State {
+      names,
+      addresses,
+      estates,
+      heirs,
+      items,
+      wish_lists,
+      finished,
+      divisions,
+      handovers,
+      invitations: _,
+    } = after
 
     only_own_name = names.all_changes(before.names, (member_id, _, _) => member_id == tx.user_id)
     tx.guard_rule(

@@ -3,6 +3,7 @@ import calls { Seen }
 import server/backend { Tx, User }
 import ../share/stage { least_notice }
 import ./access
+import ./letters
 import ./state { Estate, State }
 
 export mutation open(user: User, edit db: State, edit tx: Tx, estate_id: Text, due: Moment) {
@@ -21,6 +22,8 @@ export mutation open(user: User, edit db: State, edit tx: Tx, estate_id: Text, d
     stage: :wishing(due),
     round: viewer.estate.round + 1,
   })
+
+  letters.invite_heirs(edit db, edit tx, viewer)
 }
 
 export mutation postpone(user: User, edit db: State, edit tx: Tx, estate_id: Text, due: Moment) {

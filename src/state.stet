@@ -3,6 +3,7 @@
 part rules
 part audit
 
+import time
 import server/members
 import server/private_rows { Private }
 import server/saved_state
@@ -57,6 +58,9 @@ pub fn Division.share_of(self, heir_id: Str) -> List<Text> {
   @shares.first_where(share => share.heir_id == heir_id)?.item_ids else []
 }
 
+// How many heirs an executor has invited, on the last day that they invited any.
+pub data Invitations { day: time.Date, count: Int }
+
 // The form in which addresses are saved and compared.
 pub fn address_key(address: Str) -> Text { address.lower_ascii() }
 
@@ -74,6 +78,7 @@ pub type State {
   pub finished: store.Table<(Text, Text), Int> = store.Table(),
   pub divisions: store.Table<Text, Division> = store.Table(),        // by estate id
   pub handovers: store.Table<(Text, Text), Moment> = store.Table(),  // when, by item
+  pub invitations: store.Table<Text, Invitations> = store.Table(),   // by user id
 }
 
 pub State is store.Tables

@@ -56,7 +56,7 @@ view OpenForm(estate: Overview) {
   // allow(unchecked-edit): The date is only a suggestion, and replaces nothing that was saved.
   <form on.submit={await Server.stages.open(estate.id, form)}>
     <p class="muted">
-      "Opening wishes locks both lists. You can divide as soon as every heir has finished, or else after the due date."
+      "Opening wishes locks both lists, and emails each heir. You can divide as soon as every heir has finished, or else after the due date."
     </p>
     <div class="row due">
       <Field

@@ -1,0 +1,105 @@
+// The mail that tells heirs when wishes open, and when the estate has been divided. It never has
+// any points or shares in it, since families often share a mailbox.
+import calls
+import error
+import json { Json }
+import smtp
+import time
+import server/backend { Tx }
+import server/jobs
+import server/mail
+import ./access { Viewer }
+import ./account
+import ./mail_settings { Mailer }
+import ./state { Estate, Invitations, State, database }
+
+// Anyone can be an executor and list any address, so this keeps the server from sending spam.
+const max_invitations_per_day = 200
+
+// The rest is read when it's sent, so that nothing goes to an heir who has been removed meanwhile.
+data Letter { estate_id: Text, heir_id: Text }
+
+Letter is Json { is_saved = true }
+
+data Letters {}
+
+Letters is jobs.Queue {
+  name = "letters"
+  Value = Letter
+}
+
+pub fn invite_heirs(edit db: State, edit tx: Tx, executor: Viewer) {
+  (today, executor_id) = (time.date(tx.now), executor.estate.executor_id)
+  earlier = if db.invitations.get(executor_id) is some(sent) and sent.day == today {
+    sent.count
+  } else {
+    0
+  }
+
+  count = earlier + executor.heirs(db).size
+  if count > max_invitations_per_day {
+    fail calls.invalid(
+      "You've invited as many heirs as one account can in a day. Try again tomorrow."
+    )
+  }
+
+  db.invitations.put(executor_id, Invitations { day: today, count })
+  write_to_heirs(db, edit tx, executor)
+}
+
+pub fn write_to_heirs(db: State, edit tx: Tx, executor: Viewer) {
+  for (heir_id, _) in executor.heirs(db) {
+    Letters {}.add(edit tx, executor.estate.executor_id, Letter {
+      estate_id: executor.estate_id,
+      heir_id,
+    })
+  }
+}
+
+// Sends letters until the server stops. With no mail settings they wait, and account_mail logs why.
+pub fn send_queued() {
+  (mailer, site_url) = (mail_settings.mailer(), mail_settings.site_url()) catch _ { return }
+  Letters {}.run_calls(database, :one_peer, job => send(mailer, site_url, job.value))
+}
+
+fn send(mailer: Mailer, site_url: Href, letter: Letter) {
+  db = database.state()
+  estate = db.estates.get(letter.estate_id) else return
+  heir = db.heirs.get((letter.estate_id, letter.heir_id)) else return
+  (subject, news) = news_of(estate, account.name_of(db, estate.executor_id)) else return
+  address = smtp.Address.parse(heir.address) else fail jobs.give_up(error.other("bad address"))
+  link: Href = "{site_url}/estates/{letter.estate_id}"
+  message = smtp.Mail {
+    sender: smtp.Mailbox { name: "", address: mailer.sender },
+    to: [smtp.Mailbox { name: "", address }],
+    subject,
+    text: "Dear {heir.name},\n\n{news}\n\n{link}\n\nSign in with this address, or create an account with it.\n",
+  }
+
+  with mail.Transport = mailer.relay { jobs.require_sent(mail.try_send("", message)) }
+}
+
+// A subject and a paragraph, or none if wishes have been paused since the letter was queued.
+fn news_of(estate: Estate, executor_name: Str) -> (Text, Text)? {
+  match estate.stage {
+    :preparing => none
+    :wishing(due) => (
+      if estate.round == 1 {
+        "You're invited to make a wish list"
+      } else {
+        "Please look over your wish list"
+      },
+      "{executor_name} has listed the belongings in {estate.name}. Please spread your 100 points over them, and save your list by {in_utc(due)}. Nobody else will see your points.",
+    )
+    :divided(_) => (
+      "The belongings have been divided",
+      "{executor_name} has closed {estate.name}, and you can now see your share.",
+    )
+  }
+}
+
+// The server doesn't know the reader's time zone.
+fn in_utc(at: Moment) -> Text {
+  minutes = at.ms().floor_mod(24h.ms()) / 60_000
+  "{time.date(at)} at {(minutes / 60).zero_pad(2)}:{(minutes % 60).zero_pad(2)} UTC"
+}

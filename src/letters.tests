@@ -1,0 +1,50 @@
+import calls { Seen }
+import server/scenarios { Checkpoint, checkpoint, last_as_reply, wait }
+import ./family { preparing }
+import ./main { play }
+import ./stages
+
+with scenarios
+
+fn letters_to(name: Str, since: Checkpoint) -> Int {
+  since.outgoing_calls("MAIL {name}@example.com").size
+}
+
+fn last_letter_to(name: Str, since: Checkpoint) -> Text {
+  Text(last_as_reply(since.outgoing_calls("MAIL {name}@example.com")).body)
+}
+
+test "each heir is written to when wishes open, even with no account, and again at the division" {
+  play(() => {
+    (family, since) = (preparing(), checkpoint())
+    family.add_heir("Cy")
+    family.erin.send(
+      Server.stages.open(family.estate_id, time.parse("2027-03-05T17:05:00Z") else never)
+    )
+    wait(1m)
+    expect ["ann", "bo", "cy", "erin"].map(name => letters_to(name, since)) == [1, 1, 1, 0]
+    expect last_letter_to("cy", since).contains("by 2027-03-05 at 17:05 UTC")
+    expect last_letter_to("cy", since).contains("https://app.example/estates/{family.estate_id}")
+
+    wait(120h)
+    family.close()
+    wait(1m)
+    expect letters_to("cy", since) == 2 and last_letter_to("cy", since).contains("see your share")
+  })
+}
+
+test "an executor can't send more than two hundred invitations in a day" {
+  play(() => {
+    family = preparing()
+    for number in 3..=25 { family.add_heir("heir{number}") }
+    for round in 1..=8 {
+      family.open_wishes()
+      family.erin.send(Server.stages.pause(family.estate_id, Seen.of(round)))
+    }
+
+    expect family.erin.send(Server.stages.open(family.estate_id, Clock.now() + 96h)) fails e
+      and e.message.contains("Try again tomorrow")
+    wait(24h)
+    family.open_wishes()
+  })
+}
