@@ -58,3 +58,5 @@ The site's staff and admins look after accounts. To an estate they are "anyone e
 - An estate has up to 300 belongings and 30 heirs, and one account is executor of up to 20 estates.
 - Heirs are emailed each time that wishes open, and at the division. No email has points or shares
   in it. One account can send up to 200 such invitations in a day.
+- A belonging can have one photo, which is locked along with the lists. The page shrinks it first,
+  which drops any record of where it was taken. One account can store up to 500 MB of photos.

@@ -8,6 +8,7 @@ import ./family { Family, wishing }
 import ./handover
 import ./main { play }
 import ./people { invited }
+import ./photos { sample_photo }
 import ./stages
 
 // This fails if a user can see or change what's another's, or use what's only for staff. It finds
@@ -101,6 +102,10 @@ fn set_up_estate(executor: TestClient, name: Str) {
   family.add_item("{name}'s piano")
   family.add_item("{name}'s ring")
   family.leave_in_will("{name}'s ring", "{name}'s friend")
+  piano = family.item("{name}'s piano").id
+  executor.send(Server.photos.set(id, piano, sample_photo()))
+  executor.send(Server.photos.remove(id, piano, Seen.of(family.item("{name}'s piano").photo_id)))
+  executor.send(Server.photos.set(id, piano, sample_photo()))
   family.add_heir(name)
   family.add_heir("cousin-{name}")
 
@@ -110,7 +115,7 @@ fn set_up_estate(executor: TestClient, name: Str) {
   family.open_wishes()
   for heir in [copy executor, cousin] { family.spend(heir, [100]) }
   family.close()
-  executor.send(Server.handover.set_done(family.item("{name}'s piano").id, id, true))
+  executor.send(Server.handover.set_done(piano, id, true))
 
   // A second estate is left waiting for its heirs.
   waiting = Family { ..family, estate_id: executor.send(Server.estates.start("{name}'s other")) }

@@ -17,7 +17,7 @@ pub data Description {
   bequest: Bequest? = none,
 }
 
-pub data Belonging { key id: Text, description: Description }
+pub data Belonging { key id: Text, estate_id: Text, description: Description, photo_id: Text? }
 
 fn Description.new(item: Item) -> Description {
   bequest = item.willed_to.map(recipient => Bequest { recipient })
@@ -28,12 +28,12 @@ fn Description.to_item(self) -> Item {
   Item { name: @name, kind: @kind, note: @note, willed_to: @bequest?.recipient }
 }
 
-pub fn Belonging.new(id: Str, item: Item) -> Belonging {
-  Belonging { id, description: Description(item) }
+pub fn Belonging.new(estate_id: Str, id: Str, item: Item) -> Belonging {
+  Belonging { id, estate_id, description: Description(item), photo_id: item.photo?.id }
 }
 
 export query list(user: User, db: State, estate_id: Text) -> List<Belonging> {
-  access.viewer(db, user, estate_id).items(db).map(((id, item)) => Belonging(id, item))
+  access.viewer(db, user, estate_id).items(db).map(((id, item)) => Belonging(estate_id, id, item))
 }
 
 export mutation add(
@@ -62,13 +62,13 @@ export mutation update(
 ) -> Description {
   saved = access.permit(db, user, estate_id, :prepare).item(db, item_id)
   description = change.over(Description(saved))
-  db.items.put((estate_id, item_id), description.to_item())
+  db.items.put((estate_id, item_id), Item { ..description.to_item(), photo: saved.photo })
   description
 }
 
 export mutation remove(user: User, edit db: State, estate_id: Text, seen: Seen<Belonging>) {
   item_id = seen.value.id
   saved = access.permit(db, user, estate_id, :prepare).item(db, item_id)
-  seen.check_unchanged(Belonging(item_id, saved))
+  seen.check_unchanged(Belonging(estate_id, item_id, saved))
   db.items.remove((estate_id, item_id))
 }

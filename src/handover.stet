@@ -16,7 +16,7 @@ export query checklist(user: User, db: State, estate_id: Text) -> List<Entry> {
   }
 
   viewer.items(db).map(((id, item)) => Entry {
-    item: Belonging(id, item),
+    item: Belonging(estate_id, id, item),
     recipient: heir_names.get(id) else item.willed_to else panic("every item has an owner by now"),
     handed_over_at: viewer.handed_over_at(db, id),
   })

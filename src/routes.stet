@@ -1,6 +1,7 @@
 // The server's routes.
 import server/backend
 import server/http
+import server/verbs { Verbs }
 import ./account
 import ./account_mail
 import ./belongings
@@ -10,6 +11,7 @@ import ./handover
 import ./heirs
 import ./letters
 import ./people
+import ./photos
 import ./reset
 import ./shares
 import ./stages
@@ -32,6 +34,8 @@ pub fn add(edit router: backend.Router) {
   handover.add_routes(edit router)
   heirs.add_routes(edit router)
   people.add_routes(edit router)
+  photos.add_routes(edit router)
+  router.stream("GET /photos/:estate_id/:item_id", photos.send)
   reset.add_routes(edit router)
   shares.add_routes(edit router)
   stages.add_routes(edit router)

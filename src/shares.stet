@@ -24,7 +24,9 @@ export query outcome(user: User, db: State, estate_id: Text) -> Outcome {
       heir_id,
       name: heir.name,
       is_yours: viewer.heir_id == heir_id,
-      items: items.filter(((id, _)) => item_ids.has(id)).map(((id, item)) => Belonging(id, item)),
+      items: items
+        .filter(((id, _)) => item_ids.has(id))
+        .map(((id, item)) => Belonging(estate_id, id, item)),
     }
   })
 

@@ -4,6 +4,8 @@ part rules
 part audit
 
 import time
+import server/attachments
+import server/backend_uploads { SavedFile }
 import server/members
 import server/private_rows { Private }
 import server/saved_state
@@ -46,8 +48,17 @@ pub HeirIndexes is store.Indexes<(Text, Text), Heir> {
   fn add_keys(edit self, _key: (Text, Text), heir: Heir) { @address.add(heir.address) }
 }
 
+// Each upload has a new id, so that a page notices when one is replaced.
+pub data Photo { id: Text, file: SavedFile }
+
 // `willed_to` names whoever the will leaves it to. If that's none, the item is to be divided.
-pub data Item { name: Title, kind: Kind = :keepsake, note: Note = "", willed_to: UserName? = none }
+pub data Item {
+  name: Title,
+  kind: Kind = :keepsake,
+  note: Note = "",
+  willed_to: UserName? = none,
+  photo: Photo? = none,
+}
 
 pub data WishList { points: Wishes } where spent(points) <= budget
 
@@ -119,4 +130,5 @@ pub const store_options: saved_state.Options = saved_state.Options {
     // So that an admin who leaves can be removed by another.
     top_role: Role.admin.rank(),
   },
+  files: attachments.Options { max_bytes_per_owner: 500_000_000, max_files_per_owner: 6_000 },
 }

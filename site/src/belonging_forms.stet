@@ -6,6 +6,7 @@ import widgets/dialog
 import ../../share/kinds { Kind }
 import ../../src/belongings { Belonging, Description }
 import ./layout { Field }
+import ./photo_buttons { RemovePhotoButton }
 
 pub view NewBelongingForm(estate_id: Text, heir_names: List<Text>) {
   var draft = Draft<Description>.blank()
@@ -33,7 +34,7 @@ pub view NewBelongingForm(estate_id: Text, heir_names: List<Text>) {
   </form>
 }
 
-pub view BelongingEditor(estate_id: Text, item: Belonging, heir_names: List<Text>, on.close) {
+pub view BelongingEditor(item: Belonging, heir_names: List<Text>, on.close) {
   var draft = Draft.of(item.description)
 
   <dialog.Dialog aria-label="Edit a belonging" on.close={on.close()}>
@@ -41,7 +42,7 @@ pub view BelongingEditor(estate_id: Text, item: Belonging, heir_names: List<Text
       edits={edit @draft}
       key={item.id}
       on.submit={
-        await Server.belongings.update(estate_id, item.id, form)
+        await Server.belongings.update(item.estate_id, item.id, form)
         on.close()
       }
     >
@@ -49,6 +50,7 @@ pub view BelongingEditor(estate_id: Text, item: Belonging, heir_names: List<Text
       <Field label="Name" value={edit @draft.name} required/>
       <DescriptionFields description={edit @draft} heir_names={heir_names}/>
       <footer>
+        if item.photo_id is not none { <RemovePhotoButton item={item}/> }
         <button type="button" on.click={on.close()}>"Cancel"</button>
         <button class="primary">"Save"</button>
       </footer>

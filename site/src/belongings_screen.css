@@ -6,7 +6,9 @@
   padding: 0;
   list-style: none;
 }
-.belongings > li { display: flex; align-items: start; gap: 1rem; padding: 1rem; --picture-size: 5.5rem }
+.belongings > li { margin: 0; padding: 0; --picture-size: 5.5rem }
+.belonging { display: flex; align-items: start; gap: 1rem; padding: 1rem; border-radius: inherit }
+.belongings :global(.uploads) { padding-inline: 1rem }
 .about { display: grid; flex: 1; justify-items: start; gap: .25rem; min-width: 0; overflow-wrap: anywhere }
 .about h3 { margin: 0 }
 .about .badge { white-space: normal }

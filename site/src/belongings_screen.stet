@@ -1,12 +1,14 @@
 // The belongings, with those that the will assigns set apart.
 import calls
 import icons { Icon }
+import uploads
 import widgets/dialog
 import ../../src/belongings { Belonging }
 import ../../src/estates { Overview }
 import ../../src/heirs
 import ./belonging_forms { BelongingEditor, NewBelongingForm }
 import ./estate_page { EstatePage }
+import ./photo_buttons { ChoosePhotoButton }
 import ./picture { Picture }
 
 view BelongingsScreen(id: Text) at "/estates/{id}/belongings" in EstatePage {
@@ -48,43 +50,55 @@ view BelongingsScreen(id: Text) at "/estates/{id}/belongings" in EstatePage {
 }
 
 view BelongingCard(estate: Overview, item: Belonging, heir_names: List<Text>) {
+  <li class="card">
+    if estate.allowed.has(:prepare) {
+      <uploads.DropZone
+        class="belonging"
+        on.files={if value.first() is some(file) { photo_buttons.attach(file, estate.id, item.id) }}
+      >
+        <About item={item}/>
+        <Buttons item={item} heir_names={heir_names}/>
+      </uploads.DropZone>
+      <uploads.UploadList group={item.id}/>
+    } else {
+      <div class="belonging"><About item={item}/></div>
+    }
+  </li>
+}
+
+view About(item: Belonging) {
+  <Picture item={item}/>
+  <div class="about">
+    <h3>{item.description.name}</h3>
+    <small class="muted">{item.description.kind.label}</small>
+    if not item.description.note.is_blank() { <p class="written">{item.description.note}</p> }
+    if item.description.bequest is some(bequest) {
+      <p class="badge"><Icon name={icons.scroll_text}/>"Left to {bequest.recipient}"</p>
+    }
+  </div>
+}
+
+view Buttons(item: Belonging, heir_names: List<Text>) {
   live name = item.description.name
   live decision = calls.deciding_on(item)
   var is_editing = false
 
   fn remove() {
     if await dialog.confirm("Remove {@name}?", accept: "Remove", is_destructive: true) {
-      await Server.belongings.remove(estate.id, @decision.seen)
+      await Server.belongings.remove(item.estate_id, @decision.seen)
     }
   }
 
-  <li class="card">
-    <Picture item={item}/>
-    <div class="about">
-      <h3>{@name}</h3>
-      <small class="muted">{item.description.kind.label}</small>
-      if not item.description.note.is_blank() { <p class="written">{item.description.note}</p> }
-      if item.description.bequest is some(bequest) {
-        <p class="badge"><Icon name={icons.scroll_text}/>"Left to {bequest.recipient}"</p>
-      }
-    </div>
-    if estate.allowed.has(:prepare) {
-      <div class="buttons">
-        <button class="ghost icon" aria-label="Edit {@name}" on.click={@is_editing = true}>
-          <Icon name={icons.pencil}/>
-        </button>
-        <button class="ghost icon" aria-label="Remove {@name}" on.click={await remove()}>
-          <Icon name={icons.trash_2}/>
-        </button>
-      </div>
-    }
-    if @is_editing {
-      <BelongingEditor
-        estate_id={estate.id}
-        item={item}
-        heir_names={heir_names}
-        on.close={@is_editing = false}
-      />
-    }
-  </li>
+  <div class="buttons">
+    <ChoosePhotoButton item={item}/>
+    <button class="ghost icon" aria-label="Edit {@name}" on.click={@is_editing = true}>
+      <Icon name={icons.pencil}/>
+    </button>
+    <button class="ghost icon" aria-label="Remove {@name}" on.click={await remove()}>
+      <Icon name={icons.trash_2}/>
+    </button>
+  </div>
+  if @is_editing {
+    <BelongingEditor item={item} heir_names={heir_names} on.close={@is_editing = false}/>
+  }
 }
