@@ -1,0 +1,92 @@
+#!/usr/bin/env python3
+# Divides the largest estate that's allowed, through the built server, and checks the brief's rules
+# on what each heir is then sent. The server limits a request's time, so this also shows that it fits.
+import datetime, json, os, random, re, subprocess, time, urllib.error, urllib.request, uuid
+
+HEIRS, ITEMS = 30, 300
+
+
+def wait_for(find):
+    for _ in range(600):
+        if found := find(open("server.log").read()):
+            return found
+        time.sleep(0.05)
+    raise SystemExit("The server's log never had what was expected.")
+
+
+class Person:
+    def __init__(self, name):
+        self.name, self.email, self.cookie = name, f"{name}@example.com", ""
+        details = dict(name=name, email=self.email, password="a long enough password")
+        self.call("account/join", **details, code=None)
+        code = wait_for(lambda log: re.search(rf'to "{self.email}".*\n.* mail: +(\S+)\n', log))[1]
+        self.call("account/join", **details, code=code)
+
+    def call(self, export, **arguments):
+        request = urllib.request.Request(
+            f"{os.environ['URL']}/_calls/{export}",
+            json.dumps(arguments).encode(),
+            {"content-type": "application/json", "cookie": self.cookie, "idempotency-key": str(uuid.uuid4())},
+        )
+        try:
+            with urllib.request.urlopen(request, timeout=60) as reply:
+                if cookies := reply.headers.get_all("set-cookie"):
+                    self.cookie = "; ".join(cookie.split(";")[0] for cookie in cookies)
+                return json.loads(reply.read() or "null")
+        except urllib.error.HTTPError as refusal:
+            raise SystemExit(f"{export} got {refusal.code}: {refusal.read().decode()}")
+
+
+def prepare(executor, heirs):
+    estate = executor.call("estates/start", name="The largest estate")
+    for heir in heirs:
+        executor.call("heirs/add", estate_id=estate, name=heir.name, email=heir.email)
+    for number in range(ITEMS):
+        description = dict(name=f"Item {number}", note="x" * 1000)
+        executor.call("belongings/add", estate_id=estate, description=description)
+    due = datetime.datetime.now(datetime.timezone.utc) + datetime.timedelta(days=7)
+    executor.call("stages/open", estate_id=estate, due=due.strftime("%Y-%m-%dT%H:%M:%SZ"))
+    return estate
+
+
+# The heirs mostly want the same things, which makes for plenty of envy.
+def spend(heir, estate, lots):
+    blank = heir.call("wishes/mine", estate_id=estate)["wishes"]
+    ids = [wish["item_id"] for wish in blank]
+    chosen = lots.choices(ids, weights=[1 / (10 + at) for at in range(ITEMS)], k=100)
+    points = {id: chosen.count(id) for id in ids}
+    wishes = [dict(item_id=id, points=points[id]) for id in ids]
+    heir.call("wishes/save", estate_id=estate, round=1, change=dict(was=blank, now=wishes))
+    return points
+
+
+def check(outcome, points):
+    shares = [(share["is_yours"], [item["id"] for item in share["items"]]) for share in outcome["shares"]]
+    assert sorted(id for _, ids in shares for id in ids) == sorted(points)
+    [own] = [sum(points[id] for id in ids) for is_yours, ids in shares if is_yours]
+    for _, ids in shares:
+        values = [points[id] for id in ids]
+        assert sum(values) - max(values, default=0) <= own
+
+
+def main():
+    wait_for(lambda log: "listening on" in log)
+    heirs = [Person(f"heir{number}") for number in range(HEIRS)]
+    executor, lots = heirs[0], random.Random(1)
+    estate = prepare(executor, heirs)
+    lists = [spend(heir, estate, lots) for heir in heirs]
+
+    started = time.monotonic()
+    executor.call("closing/close", estate_id=estate, seen=executor.call("closing/readiness", estate_id=estate))
+    print(f"Dividing took {time.monotonic() - started:.2f} s.")
+    for heir, points in zip(heirs, lists):
+        check(heir.call("shares/outcome", estate_id=estate), points)
+
+
+with open("server.log", "w") as log:
+    server = subprocess.Popen([os.environ["PROGRAM"]], env={**os.environ, "SMTP": "log"}, stdout=log, stderr=log)
+    try:
+        main()
+    finally:
+        server.terminate()
+        server.wait()
