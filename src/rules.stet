@@ -1,5 +1,6 @@
 // The rules that every change has to follow, whichever mutation, job or sign-up made it. If one is
-// broken, nothing is saved. Those with `keeps_rule` are also proved for every mutation.
+// broken, nothing is saved. Those in this file are also proved for every mutation, and the rest are
+// in audit.stet.
 part of state
 
 pub State is saved_state.Stored {
@@ -9,121 +10,82 @@ pub State is saved_state.Stored {
   staff_role = Role.staff.rank()  // The lowest rank for an export that takes `Staff`.
 
   fn rules(before: State, after: State, edit tx: saved_state.Tx) {
+    // A new table won't compile until it's listed here, as a reminder to give it a rule.
     State {
-      names,
-      addresses,
-      estates,
-      heirs,
-      items,
-      wish_lists,
-      finished,
-      divisions,
-      handovers,
+      names: _,
+      addresses: _,
+      estates: _,
+      heirs: _,
+      items: _,
+      wish_lists: _,
+      finished: _,
+      divisions: _,
+      handovers: _,
       invitations: _,
     } = after
 
-    only_own_name = names.all_changes(before.names, (member_id, _, _) => member_id == tx.user_id)
-    tx.guard_rule(
-      "only staff can set someone else's name",
-      only_own_name or tx.role >= Role.staff.rank(),
+    kept_estates =
+      tx.keeps_rule("only its executor changes an estate", own_estates(before, after, tx.user_id))
+    proved require kept_estates
+
+    kept_lists = tx.keeps_rule(
+      "only the executor changes the lists, before wishes open",
+      own_lists(before, after, tx.user_id),
     )
-
-    is_confirmed = addresses.all_changes(before.addresses, (member_id, _, address) => {
-      address == tx.members.get(member_id).map(member => address_key(member.name))
-    })
-
-    tx.guard_rule("an account's address is the one that it signs in with", is_confirmed)
-
-    by_executor = estates.all_old_rows(before.estates, estate => estate.executor_id == tx.user_id)
-      and estates.all_new_values(before.estates, it => it.executor_id, id => id == tx.user_id)
-    kept_by_executor = tx.keeps_rule("only its executor changes an estate", by_executor)
-    proved require kept_by_executor
-
-    lists_are_theirs = heirs.all_changes(
-      before.heirs,
-      (key, _, _) => before.may_edit_lists(tx.user_id, key.0),
-    ) and items.all_changes(before.items, (key, _, _) => before.may_edit_lists(tx.user_id, key.0))
-    kept_lists =
-      tx.keeps_rule("only the executor changes the lists, before wishes open", lists_are_theirs)
     proved require kept_lists
 
-    in_order = estates.all_changes(
-      before.estates,
-      (_, was, is_now) => may_move(was?.stage, is_now?.stage, tx.now),
+    kept_order = tx.keeps_rule(
+      "the stages go in order, and no due date is cut short",
+      in_order(before, after, tx.now),
     )
-    kept_order = tx.keeps_rule("the stages go in order, and no due date is cut short", in_order)
     proved require kept_order
 
-    nothing_left = estates.all_changes(before.estates, (id, _, estate) => {
-      estate is not none or (heirs.count_under(id) == 0 and items.count_under(id) == 0)
-    })
-      and heirs.all_changes(before.heirs, (key, _, heir) => {
-        heir is not none or not (wish_lists.has(key) or finished.has(key))
-      })
-
-    tx.guard_rule("a deleted estate or heir leaves nothing behind", nothing_left)
-
-    own_points = wish_lists.all_changes(before.wish_lists, (key, _, list) => {
-      if list is some(saved) {
-        saved.owner == tx.user_id and before.may_wish(tx.user_id, key)
-      } else {
-        not heirs.has(key)
-      }
-    })
-
-    kept_points = tx.keeps_rule("only an heir sets their points, while wishes are open", own_points)
+    kept_points = tx.keeps_rule(
+      "only an heir sets their points, while wishes are open",
+      own_points(before, after, tx.user_id),
+    )
     proved require kept_points
 
-    lists_are_valid = wish_lists.all_changes(
-      before.wish_lists,
-      (key, _, _) => after.has_valid_list(key),
+    kept_ticks = tx.keeps_rule(
+      "only the executor hands things over, after the division",
+      own_ticks(before, after, tx.user_id),
     )
-      and finished.all_changes(before.finished, (key, _, _) => {
-        after.has_valid_list(key) and (before.may_wish(tx.user_id, key) or not heirs.has(key))
-      })
+    proved require kept_ticks
 
-    tx.guard_rule(
-      "points go on what's to be divided, and a finished list has all 100",
-      lists_are_valid,
-    )
-
-    closed_in_time = divisions.all_changes(
-      before.divisions,
-      (id, _, _) => before.may_close(tx.user_id, id, tx.now),
-    )
-      and estates.all_changes(before.estates, (id, was, estate) => {
-        estate?.stage == was?.stage or (estate?.stage is some(:divided(_))) == divisions.has(id)
-      })
-
-    tx.guard_rule(
-      "an estate is divided once, when everyone has finished or time is up",
-      closed_in_time,
-    )
-
-    is_complete = divisions.all_changes(
-      before.divisions,
-      (id, _, division) => division is some(made) and after.is_complete(id, made),
-    )
-    tx.guard_rule("each item that the will doesn't assign goes to exactly one heir", is_complete)
-
-    is_fair = divisions.all_changes(
-      before.divisions,
-      (id, _, division) => division is some(made) and after.is_fair(id, made),
-    )
-    tx.guard_rule("no heir prefers another's share once its best item is set aside", is_fair)
-
-    by_the_list =
-      handovers.all_changes(before.handovers, (key, _, _) => before.may_hand_over(tx.user_id, key))
-    kept_handovers =
-      tx.keeps_rule("only the executor hands things over, after the division", by_the_list)
-    proved require kept_handovers
+    guard_accounts(before, after, edit tx)
+    guard_removals(before, after, edit tx)
+    guard_wish_lists(before, after, edit tx)
+    guard_divisions(before, after, edit tx)
   }
 }
 
-fn State.may_edit_lists(self, user_id: Str, estate_id: Str) -> Bool {
-  @estates.get(estate_id) is some(estate)
-    and estate.executor_id == user_id
-    and estate.stage is :preparing
+fn own_estates(before: State, after: State, user_id: Str) -> Bool {
+  after.estates.all_old_rows(before.estates, it => it.executor_id == user_id)
+    and after.estates.all_new_values(before.estates, it => it.executor_id, id => id == user_id)
+}
+
+fn own_lists(before: State, after: State, user_id: Str) -> Bool {
+  after.heirs.all_changes(before.heirs, (key, _, _) => before.may_list(user_id, key.0))
+    and after.items.all_changes(before.items, (key, _, _) => before.may_list(user_id, key.0))
+}
+
+fn in_order(before: State, after: State, now: Moment) -> Bool {
+  after.estates.all_changes(before.estates, (_, was, is_now) => {
+    may_move(was?.stage, is_now?.stage, now)
+  })
+}
+
+fn own_points(before: State, after: State, user_id: Str) -> Bool {
+  after.wish_lists.all_changes(before.wish_lists, (key, _, list) => match list {
+    some(saved) => saved.owner == user_id and before.may_wish(user_id, key)
+    none => not after.heirs.has(key)
+  })
+}
+
+fn own_ticks(before: State, after: State, user_id: Str) -> Bool {
+  after.handovers.all_changes(before.handovers, (key, _, _) => {
+    before.items.has(key) and before.executors_stage(user_id, key.0) is some(:divided(_))
+  })
 }
 
 // A stage is none before the estate is started, and after it's deleted.
@@ -137,35 +99,19 @@ fn may_move(from: Stage?, to: Stage?, now: Moment) -> Bool {
   }
 }
 
+// The estate's stage, or none if this user isn't its executor.
+fn State.executors_stage(self, user_id: Str, estate_id: Str) -> Stage? {
+  estate = try @estates.get(estate_id)
+  if estate.executor_id == user_id { estate.stage } else { none }
+}
+
+fn State.may_list(self, user_id: Str, estate_id: Str) -> Bool {
+  @executors_stage(user_id, estate_id) is some(:preparing)
+}
+
 // Whether this user is the heir with this key, in an estate whose wishes are open.
 fn State.may_wish(self, user_id: Str, key: (Text, Text)) -> Bool {
   @heirs.get(key) is some(heir)
     and @addresses.get(user_id) == heir.address
     and @estates.get(key.0)?.stage is some(:wishing(_))
-}
-
-fn State.may_close(self, user_id: Str, estate_id: Str, now: Moment) -> Bool {
-  @estates.get(estate_id) is some(estate)
-    and estate.executor_id == user_id
-    and estate.stage is :wishing(due)
-    and (now >= due or @have_all_finished(estate_id))
-}
-
-fn State.may_hand_over(self, user_id: Str, key: (Text, Text)) -> Bool {
-  @items.has(key)
-    and @estates.get(key.0) is some(estate)
-    and estate.executor_id == user_id
-    and estate.stage is :divided(_)
-}
-
-fn State.has_valid_list(self, key: (Text, Text)) -> Bool {
-  (points, item_ids) = (@saved_points(key), @items_to_divide(key.0))
-  points.all((id, _) => item_ids.has(id))
-    and @has_finished(key.0, key.1) == (spent(points) == budget)
-}
-
-// This reads anyone's points, so main.stet lets only the rules call it.
-fn State.saved_points(self, key: (Text, Text)) -> Wishes {
-  stored = @wish_lists.get(key) else return Map()
-  stored.read(private_rows.read_as(stored.owner))?.points else Map()
 }
