@@ -94,3 +94,15 @@ test "an open list follows a pause, and asks to be saved again afterward" {
     expect family.finished_names() == ["Ann"] and family.points_of(family.ann) == [1, 0, 99, 0]
   })
 }
+
+test "reading how the division works keeps what has been typed" {
+  play(() => {
+    family = wishing()
+    tab = family.open(family.ann, "wishes")
+    tab.type("Points for Piano", "60")
+    tab.click("How the division works")
+    expect tab.is_visible("What you can count on")
+    tab.click("Close")
+    expect tab.value("Points for Piano") == "60"
+  })
+}

@@ -1,4 +1,3 @@
-.intro { max-width: 46rem }
 form { max-width: none }
 .about h3 { margin: 0 }
 .wishes { margin: 0; padding: 0; list-style: none }

@@ -28,10 +28,6 @@ pub view PointsForm(estate_id: Text, list: OwnList, items: List<Belonging>) {
     }
   }
 
-  <p class="muted intro">
-    "Spread {budget} points by how much each thing means to you, and not by its price. You can change them until the estate is divided."
-  </p>
-
   // Families share computers, so unsaved points aren't left on the device.
   <form
     id="points"

@@ -6,6 +6,7 @@ import ../../src/estates
 import ../../src/shares { HeirShare, Valuation }
 import ./comparison { ValuedShare, value_share }
 import ./estate_page { EstatePage }
+import ./explanation { ExplanationButton }
 import ./picture { Picture }
 import ./share_chart { ShareChart }
 
@@ -40,6 +41,7 @@ view SharesScreen(id: Text) at "/estates/{id}/shares" in EstatePage {
       <a href="/estates/{id}/handover">"The handover list has everything."</a>
     </p>
   }
+  <div><ExplanationButton/></div>
 }
 
 view Summary(shares: List<ValuedShare>, own_worth: Int, gave_none: Bool) {

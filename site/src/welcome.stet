@@ -1,5 +1,6 @@
 // What a visitor sees: what the app is for, beside the form to sign in.
 import icons { Icon }
+import ./explanation { ExplanationButton }
 import ./layout { app_name }
 import ./sign_in { SignInForm }
 
@@ -18,6 +19,7 @@ pub view Welcome() {
         <li><b>"Each heir spreads 100 points"</b> " over the rest. Nobody else ever sees them."</li>
         <li><b>"Everyone gets a fair share,"</b> " and can check it by their own points."</li>
       </ol>
+      <div><ExplanationButton/></div>
     </div>
     <div class="stack">
       <SignInForm/>

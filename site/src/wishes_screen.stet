@@ -1,9 +1,11 @@
 // An heir's own wish list: a form while wishes are open, and otherwise a record of it.
 import icons { Icon }
+import ../../share/points { budget }
 import ../../src/belongings { Belonging }
 import ../../src/estates { Overview }
 import ../../src/wishes { OwnList }
 import ./estate_page { EstatePage }
+import ./explanation { ExplanationButton }
 import ./picture { Picture }
 import ./points_form { PointsForm }
 
@@ -18,6 +20,10 @@ view WishesScreen(id: Text) at "/estates/{id}/wishes" in EstatePage {
     <span class="badge"><Icon name={icons.lock}/>"Only you can see this"</span>
   </div>
   if @estate.allowed.has(:wish) {
+    <div class="muted">
+      <p>"Spread {budget} points by how much each thing means to you, and not by its price."</p>
+      <ExplanationButton/>
+    </div>
     <PointsForm estate_id={id} list={@list} items={@items} key={@list.round}/>
   } else {
     <SavedPoints estate={@estate} list={@list} items={@items}/>
