@@ -14,11 +14,17 @@ h2 { font-family: var(--font-heading); font-size: 1.35rem }
 
 .account { display: flex; align-items: center; gap: .5rem; color: inherit; text-decoration: none }
 .list > li { align-items: center }
+@media print { .account, .account + button { display: none } }
+
 .spread { justify-content: space-between }
 .written { white-space: pre-line; overflow-wrap: anywhere }
 
 /* A main column, with a narrower one beside it if there's a second child and room for it. */
 .with-aside { display: grid; grid-template-columns: minmax(0, 1fr); align-items: start; gap: 1.5rem }
+
+@media (width < 56rem) {
+  .with-aside > .first-on-phone { order: -1 }
+}
 
 @media (width >= 56rem) {
   .with-aside:has(> :nth-child(2)) { grid-template-columns: minmax(0, 1fr) 23rem }

@@ -43,7 +43,9 @@ test "a photo lasts through an edit, and what isn't a picture is refused" {
     (id, piano) = (family.estate_id, family.item("Piano").id)
     script = Upload { ..sample_photo(), bytes: "<script></script>".bytes }
     expect family.erin.send(Server.photos.set(id, piano, script)) fails e and e.kind is :invalid
-    family.erin.send(Server.photos.set(id, piano, sample_photo()))
+    var largest = sample_photo()
+    largest.bytes.grow_by(3_000_000 - largest.bytes.size, 0)
+    family.erin.send(Server.photos.set(id, piano, largest))
     family.leave_in_will("Piano", "Bo")
     expect family.item("Piano").photo_id is not none
   })
@@ -59,6 +61,10 @@ test "the executor adds a photo through the page, enlarges it, and removes it" w
     expect becomes_true(10s, () => tab.has_text(css("main"), "can't be read as a picture"))
     tab.drop_files(css("h3", text: "Piano"), ["piano.png"])
     expect becomes_true(10s, () => tab.is_visible("Enlarge the photo of Piano"))
+
+    // A test's tab doesn't load pictures from the server, so this fetches it as a browser would.
+    fetched = family.ann.get(tab.attribute(css(".picture img"), "src") else "")
+    expect fetched.status() == 200 and fetched.header("content-type") == "image/jpeg"
 
     tab.click("Enlarge the photo of Piano")
     expect tab.count(css("dialog img")) == 1

@@ -29,7 +29,7 @@ test "an heir spreads their points, and the others see only that they've finishe
       and family.points_of(family.ann) == [60, 15, 25]
 
     expect becomes_true(5s, () => erin.texts(css(".list .status")) == ["Finished", "Not yet"])
-    expect erin.has_text(css(".next-step"), "1 of 2 heirs have finished")
+    expect erin.has_text(css(".next-step"), "1 of 2 heirs finished")
     expect not erin.is_visible("My wishes")
   })
 }

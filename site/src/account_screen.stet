@@ -1,8 +1,8 @@
 // A user's own account.
 import ../../src/account
-import ./layout { Field, FormPage }
+import ./layout { Field, AccountPage }
 
-view AccountScreen() at "/account" in FormPage {
+view AccountScreen() at "/account" in AccountPage {
   live is_staff = await Server.account.is_staff()
   var is_changed = false
 

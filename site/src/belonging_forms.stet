@@ -12,7 +12,7 @@ pub view NewBelongingForm(estate_id: Text, heir_names: List<Text>) {
   var draft = Draft<Description>.blank()
 
   <form
-    class="card"
+    class="card first-on-phone"
     edits={edit @draft}
     key={estate_id}
     on.submit={

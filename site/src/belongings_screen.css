@@ -11,7 +11,7 @@
 .belongings :global(.uploads) { padding-inline: 1rem }
 .about { display: grid; flex: 1; justify-items: start; gap: .25rem; min-width: 0; overflow-wrap: anywhere }
 .about h3 { margin: 0 }
-.about .badge { white-space: normal }
+.about .badge { margin-top: .25rem; padding-block: .2rem; line-height: 1.3; white-space: normal }
 .buttons { display: flex }
 
 @media (width < 40rem) {

@@ -14,8 +14,8 @@ pub view EstateNote(estate: Overview) {
       <div class="row">
         <h2>"A note from the executor"</h2>
         if @may_edit {
-          <button class="ghost small end" on.click={@is_editing = true}>
-            "Edit name and note"
+          <button class="small end" aria-label="Edit name and note" on.click={@is_editing = true}>
+            "Edit"
           </button>
         }
       </div>

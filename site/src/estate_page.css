@@ -13,5 +13,5 @@ h1 { overflow-wrap: anywhere }
 .sections a[aria-current] { border-color: var(--primary); color: var(--foreground) }
 
 @media (width < 40rem) {
-  .sections { gap: 0 1rem; flex-wrap: wrap; font-size: .9rem }
+  .sections { gap: 0 .75rem; flex-wrap: wrap; font-size: .825rem }
 }

@@ -6,7 +6,11 @@ pub view ExplanationButton() {
 
   <button type="button" class="link" on.click={@is_open = true}>"How the division works"</button>
   if @is_open {
-    <dialog.Dialog class="explanation" aria-label="How the division works" on.close={@is_open = false}>
+    <dialog.Dialog
+      class="explanation"
+      aria-label="How the division works"
+      on.close={@is_open = false}
+    >
       <div class="stack">
         <div class="row spread">
           <h2>"How the division works"</h2>
@@ -20,7 +24,9 @@ pub view ExplanationButton() {
 
 view Explanation() {
   <p>
-    "You " <i>"envy"</i> " someone if, by your own points, their share is worth more than yours. The app goes round these steps until nothing is left."
+    "You "
+    <i>"envy"</i>
+    " someone if, by your own points, their share is worth more than yours. The app goes round these steps until nothing is left."
   </p>
   <ol>
     <li>
@@ -36,7 +42,9 @@ view Explanation() {
   <ul>
     <li>"By your points, nobody's share is better than yours once its best item is set aside."</li>
     <li>"What the will assigns stays out of it, and everything else goes to exactly one heir."</li>
-    <li>"Your points are shown to nobody, not even the executor. The others see who gets what, and can only guess why."</li>
+    <li>
+      "Your points are shown to nobody, not even the executor. The others do see who gets what, which may hint at what you wanted."
+    </li>
   </ul>
   <h3>"Spreading your points"</h3>
   <p>

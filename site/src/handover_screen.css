@@ -1,3 +1,4 @@
+.row.screen-only { flex-wrap: nowrap }
 progress { width: 100% }
 .task { display: flex; align-items: center; gap: .875rem; padding-block: .25rem; white-space: normal; cursor: pointer }
 .task input { flex: none; width: 1.25rem; height: 1.25rem }

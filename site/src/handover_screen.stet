@@ -60,7 +60,11 @@ view HandoverScreen(id: Text) at "/estates/{id}/handover" in EstatePage {
     </button>
   </div>
   <progress aria-label="Handed over" max={@rows.size} value={@done}></progress>
-  <data_table.DataTable table={@table} label="Handover checklist" class="checklist">
+  <div class="row screen-only">
+    <data_table.Search table={@table}/>
+    <data_table.Filter table={@table} field="recipient"/>
+  </div>
+  <data_table.Table table={@table} label="Handover checklist">
     view cell(row, field) {
       match field {
         "name" => <Task estate={@estate} row={row}/>
@@ -68,7 +72,7 @@ view HandoverScreen(id: Text) at "/estates/{id}/handover" in EstatePage {
         else => "{@table.cell_text(row, field)}"
       }
     }
-  </data_table.DataTable>
+  </data_table.Table>
 }
 
 view Task(estate: Overview, row: Row) {

@@ -42,7 +42,10 @@ pub view Shell(children: view()) in Layout {
   </div>
 }
 
-// Goes around the screens about accounts and passwords.
+// Goes around the screens about accounts.
+pub view AccountPage(children: view()) in Shell { <main class="flow narrow">children()</main> }
+
+// Goes around the screens where a visitor chooses a password.
 pub view FormPage(children: view()) in Layout { <main class="flow narrow">children()</main> }
 
 // An input and its label. If what's typed is refused, Stet puts the reason after the label, inside

@@ -32,8 +32,8 @@ view OverviewScreen(id: Text) at "/estates/{id}" in EstatePage {
         }
       </div>
       <EstateNote estate={@estate}/>
-      if @estate.allowed.has(:prepare) { <DeleteButton estate={@estate}/> }
     </div>
     <HeirList estate={@estate} heirs={@heirs}/>
   </div>
+  if @estate.allowed.has(:prepare) { <DeleteButton estate={@estate}/> }
 }

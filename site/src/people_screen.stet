@@ -2,9 +2,9 @@
 import ../../src/account
 import ../../src/people { Person }
 import ../../src/roles { Role }
-import ./layout { Field, FormPage }
+import ./layout { Field, AccountPage }
 
-view PeopleScreen() at "/people" in FormPage {
+view PeopleScreen() at "/people" in AccountPage {
   live everyone = await Server.people.list()
   live is_admin = await Server.account.is_admin()
 

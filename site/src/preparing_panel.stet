@@ -88,6 +88,6 @@ pub view DeleteButton(estate: Overview) {
   }
 
   <div class="row">
-    <button class="ghost small" on.click={await delete()}>"Delete this estate"</button>
+    <button class="link" on.click={await delete()}>"Delete this estate"</button>
   </div>
 }

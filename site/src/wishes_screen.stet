@@ -16,7 +16,9 @@ view WishesScreen(id: Text) at "/estates/{id}/wishes" in EstatePage {
 
   <title>"My wishes · {@estate.details.name}"</title>
   <div class="row spread">
-    <h2>"What matters most to you?"</h2>
+    <h2>
+      if @estate.allowed.has(:wish) { "What matters most to you?" } else { "Your points" }
+    </h2>
     <span class="badge"><Icon name={icons.lock}/>"Only you can see this"</span>
   </div>
   if @estate.allowed.has(:wish) {

@@ -18,7 +18,7 @@ pub view WishingPanel(
   live finished = heirs.count(heir => heir.has_finished)
 
   <hgroup>
-    <h2>"{@finished} of {heirs.size} heirs have finished"</h2>
+    <h2>"{@finished} of {heirs.size} heirs finished"</h2>
     <p>
       "Wishes {if readiness.is_overdue { "were" } else { "are" }} due by {locale.date_time(due)}."
     </p>
@@ -60,8 +60,8 @@ view ExecutorButtons(estate: Overview) {
     }
   }
 
-  <button class="ghost" on.click={@is_postponing = true}>"Give more time"</button>
-  <button class="ghost" on.click={await pause()}>"Pause to correct the lists"</button>
+  <button on.click={@is_postponing = true}>"Give more time"</button>
+  <button on.click={await pause()}>"Pause to correct the lists"</button>
   if @is_postponing {
     <PostponeDialog estate_id={estate.id} on.close={@is_postponing = false}/>
   }

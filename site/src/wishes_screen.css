@@ -1,0 +1,1 @@
+.saved-points { max-width: 36rem }
