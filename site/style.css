@@ -16,6 +16,8 @@ h2 { font-family: var(--font-heading); font-size: 1.35rem }
 .list > li { align-items: center }
 @media print { .account, .account + button { display: none } }
 
+.refusal { max-width: 36rem; margin: 3rem auto; padding-inline: 1rem; text-align: center }
+.refusal h1 { font-size: 1.5rem }
 .spread { justify-content: space-between }
 .written { white-space: pre-line; overflow-wrap: anywhere }
 

@@ -1,15 +1,21 @@
 import calls { Seen }
 import server/access_test { Customer }
+import server/request_search
 import server/scenarios { TestClient, anonymous }
 import server/two_worlds
 import ./account { joined, signed_in }
+import ./belongings
+import ./closing
 import ./estates
-import ./family { Family, wishing }
+import ./family { Family, divided, wishing }
 import ./handover
+import ./heirs
 import ./main { play }
 import ./people { invited }
 import ./photos { sample_photo }
+import ./shares
 import ./stages
+import ./wishes
 
 // This fails if a user can see or change what's another's, or use what's only for staff. It finds
 // each export by itself.
@@ -21,7 +27,26 @@ test "each route keeps users apart" with scenarios {
   ])
 }
 
-// The test above lets a `:shared` route send anything. This one plays a scene twice, changing only
+// The first test lets staff see everything, but an estate is closed to them too.
+test "neither a stranger nor the site's admin can read any of an estate" with scenarios {
+  play(() => {
+    (id, outsider) = (divided().estate_id, each(joined("mal"), signed_in("admin")))
+    expect outsider.send(Server.estates.overview(id)) fails e and e.kind is :not_found
+    expect outsider.send(Server.belongings.list(id)) fails e and e.kind is :not_found
+    expect outsider.send(Server.wishes.mine(id)) fails e and e.kind is :not_found
+    expect outsider.send(Server.closing.readiness(id)) fails e and e.kind is :not_found
+    expect outsider.send(Server.shares.outcome(id)) fails e and e.kind is :not_found
+    expect outsider.send(Server.handover.checklist(id)) fails e and e.kind is :not_found
+  })
+}
+
+// Each seed takes some ten seconds. For a longer search, make it a `request_search.Seed` parameter.
+test "no request breaks a rule or gets a 500" with scenarios {
+  set_time_limit(10m)
+  request_search.run(play, each(0, 1, 2, 3), set_up_users)
+}
+
+// The first test lets a `:shared` route send anything. This one plays a scene twice, changing only
 // a secret, and fails if any route then sends an outsider something different.
 test "only staff can tell what a member's email address is" with scenarios {
   set_time_limit(5m)
@@ -106,6 +131,10 @@ fn set_up_estate(executor: TestClient, name: Str) {
   executor.send(Server.photos.set(id, piano, sample_photo()))
   executor.send(Server.photos.remove(id, piano, Seen.of(family.item("{name}'s piano").photo_id)))
   executor.send(Server.photos.set(id, piano, sample_photo()))
+  family.add_item("{name}'s mistake")
+  executor.send(Server.belongings.remove(id, Seen.of(family.item("{name}'s mistake"))))
+  family.add_heir("mistake-{name}")
+  executor.send(Server.heirs.remove(id, family.heir_id("mistake-{name}")))
   family.add_heir(name)
   family.add_heir("cousin-{name}")
 

@@ -1,7 +1,7 @@
 import test_tabs { css, open_tab }
 import server/scenarios { anonymous, kill }
 import ./account { join_by_form, joined }
-import ./family { preparing }
+import ./family { preparing, wishing }
 import ./main { play }
 
 test "a newcomer joins, and starts an estate" with scenarios, test_tabs {
@@ -52,5 +52,26 @@ test "the executor writes a note, which an heir reads but can't change" with sce
     change = Edit.of(seen, Details { name: "Mine", note: "" })
     expect family.ann.send(Server.estates.describe(family.estate_id, change)) fails e
       and e.kind is :forbidden
+  })
+}
+
+test "an heir with no account follows the mailed link, joins, and is at the estate"
+    with scenarios, test_tabs {
+  play(() => {
+    family = preparing()
+    family.add_heir("cy")
+    tab = open_tab("/estates/{family.estate_id}")
+    join_by_form(tab, "cy")
+    expect tab.is_visible("Rose's estate") and tab.is_visible("cy (you)")
+  })
+}
+
+test "a link that isn't for someone, or isn't ready, says why" with scenarios, test_tabs {
+  play(() => {
+    family = wishing()
+    expect family.open(joined("mal")).has_text(css("h1"), "it isn't shared with the address")
+    expect family.open(family.erin, "wishes").is_visible("Only an heir has points to spread.")
+    expect family.open(family.ann, each("shares", "handover"))
+      .is_visible("This estate hasn't been divided yet.")
   })
 }

@@ -1,5 +1,4 @@
-// The page. Each screen is a view with an address. To add one, write it in a file of its own and
-// import that file here.
+// The page. Each screen is a view with an address. Each is in a file of its own, imported here.
 import calls { CallError }
 import site
 import ./layout { Layout }
@@ -24,9 +23,9 @@ view ErrorPage(error: CallError) at else in Layout {
   if error.kind is :signed_out and not Server.session_ended {
     <Welcome/>
   } else {
-    <main class="flow narrow">
+    <div class="refusal stack">
       <h1>{error.message}</h1>
       <a href="/">"Go to your estates"</a>
-    </main>
+    </div>
   }
 }
