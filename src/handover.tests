@@ -1,6 +1,7 @@
 import test_tabs { BrowserTab, css }
 import server/scenarios { becomes_true, wait }
-import ./family { divided, wishing }
+import ./belongings { Description }
+import ./family { divided, preparing, wishing }
 import ./main { play }
 
 with scenarios
@@ -25,10 +26,25 @@ test "the checklist has every belonging, and an heir follows the executor's tick
 
     expect becomes_true(5s, () => bo.is_visible("2 of 4 handed over"))
     expect column(bo, 4) == ["Not yet", "Not yet", "Mar 1, 2027", "Mar 1, 2027"]
-    expect bo.count(css("tbody input")) == 0
+    expect bo.count(css("tbody input")) == 0 and bo.count(css("progress[value='2'][max='4']")) == 1
 
     for name in ["Clock", "Quilt"] { erin.click("Handed over {name}") }
     expect erin.is_visible("Everything has been handed over")
+  })
+}
+
+test "the checklist says how to hand over each kind of thing" with test_tabs {
+  play(() => {
+    family = preparing()
+    domain = Description { name: "rosealder.com", kind: :domain }
+    family.erin.send(Server.belongings.add(family.estate_id, domain))
+    family.open_wishes()
+    wait(96h)
+    family.close()
+    tab = family.open(family.erin, "handover")
+    tab.type("Search", "rosealder")
+    expect becomes_true(5s, () => tab.texts(css("tbody b")) == ["rosealder.com"])
+    expect tab.has_text(css("tbody small"), "send the transfer code")
   })
 }
 

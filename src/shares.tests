@@ -96,6 +96,7 @@ test "the item that's set aside is the viewer's best, wherever it is in the shar
     tab = family.open(family.ann, "shares")
     expect tab.texts(css(".verdict .muted"))
       == ["Set aside “Quilt”, and the rest comes to 25, against your 40."]
+    expect tab.texts(css(".bar .piece")) == ["Piano", "Clock", "Quilt"]
     expect piece(tab, "Clock: 25") == ("piece", "width: 41.66%;")
     expect piece(tab, "Quilt: 35") == ("piece set-aside", "width: 58.33%;")
   })

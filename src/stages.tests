@@ -2,7 +2,7 @@ import test_tabs { css }
 import server/scenarios { wait }
 import ./belongings { Description }
 import ./estates
-import ./family { address_of, preparing, wishing }
+import ./family { Family, address_of, preparing, wishing }
 import ./heirs
 import ./main { play }
 
@@ -30,6 +30,27 @@ test "the executor opens wishes, and gives more time but not less" with test_tab
     tab.click("Save")
     ann = family.open(family.ann)
     expect ann.has_text(css("main"), "due by Apr 1, 2027") and not ann.is_visible("Give more time")
+  })
+}
+
+fn stage_shown(family: Family) -> List<Text> {
+  tab = family.ann.open_tab("/")
+  badges = tab.texts(css(".estates .badge"))
+  tab.click(css(".estates a"))
+  steps = tab.texts(css("[aria-current=step] .name"))
+  tab.close()
+  badges + steps
+}
+
+test "the list of estates and the overview show each stage" with test_tabs {
+  play(() => {
+    family = preparing()
+    expect stage_shown(family) == ["Being prepared", "List belongings"]
+    family.open_wishes()
+    expect stage_shown(family) == ["Wishes are open", "Spread points"]
+    wait(96h)
+    family.close()
+    expect stage_shown(family) == ["Divided", "Divide and hand over"]
   })
 }
 

@@ -17,7 +17,9 @@ test "an heir spreads their points, and the others see only that they've finishe
     ann.type("Points for Piano", "60")
     ann.type("Slider for Quilt", "25")
     expect ann.is_visible("15 points left") and ann.value("Points for Quilt") == "25"
+    expect ann.count(css("progress[value='85'][max='100']")) == 1
     ann.click("Save for later")
+    expect erin.has_text(css(".next-step"), "0 of 2 heirs finished")
     expect ann.is_visible("Saved, but not finished")
 
     ann.type("Points for Clock", "16")

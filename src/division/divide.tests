@@ -41,6 +41,10 @@ test "an unfinished list counts in proportion, so it neither wins nor loses turn
   expect shares_of(["a", "b", "c"], [[0, 55, 45], [6 * scale, 0, 4 * scale]]) == ["b c", "a"]
 }
 
+test "what nobody wants is shared out evenly" {
+  expect shares_of(["a", "b", "c", "d"], [[100, 0, 0, 0], [0, 100, 0, 0]]) == ["a c", "b d"]
+}
+
 test "a dead heat goes to the first heir, and there may be more heirs than items" {
   expect shares_of(["piano"], [[100], [100], [100]]) == ["piano", "", ""]
   expect shares_of([], [[], []]) == ["", ""]
