@@ -4,6 +4,3 @@ pub type Stage =
   | preparing             // The executor is listing the belongings and the heirs.
   | wishing(due: Moment)  // The lists are fixed, and the heirs are spreading their points.
   | divided(at: Moment)
-
-// The least time that heirs are given, so that an executor can't close before they've had a chance.
-pub const least_notice = 72h

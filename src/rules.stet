@@ -92,7 +92,7 @@ fn own_ticks(before: State, after: State, user_id: Str) -> Bool {
 fn may_move(from: Stage?, to: Stage?, now: Moment) -> Bool {
   match (from, to) {
     (none | some(:preparing), none | some(:preparing)) => true
-    (some(:preparing), some(:wishing(due))) => due >= now + least_notice
+    (some(:preparing), some(:wishing(due))) => due >= now + 72h
     (some(:wishing(promised)), some(:wishing(due))) => due >= promised
     (some(:wishing(_)), some(:preparing | :divided(_))) => true
     else => from == to

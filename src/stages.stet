@@ -1,10 +1,12 @@
 // Opening wishes, giving the heirs more time, and pausing to correct the lists.
 import calls { Seen }
 import server/backend { Tx, User }
-import ../share/stage { least_notice }
 import ./access
 import ./letters
 import ./state { Estate, State }
+
+// The least time that heirs are given, so that an executor can't close before they've had a chance.
+const least_notice = 72h
 
 export mutation open(user: User, edit db: State, edit tx: Tx, estate_id: Text, due: Moment) {
   viewer = access.permit(db, user, estate_id, :prepare)

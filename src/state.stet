@@ -12,7 +12,7 @@ import server/saved_state
 import server/store
 import ../share/kinds { Kind }
 import ../share/points { Wishes, budget, spent }
-import ../share/stage { Stage, least_notice }
+import ../share/stage { Stage }
 import ./roles { Role }
 
 // A form shows the message that follows each `where`.
