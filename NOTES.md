@@ -12,7 +12,8 @@ The brief is silent on these. Each says what the app does today.
   an heir who is left the house gets no less of the rest. They may go to someone who isn't an heir.
 - **Which of the unenvied heirs is served, and with what?** Of those who want something that's
   left, the one whose share is worth least to them takes their favorite. If two are level, the one
-  who put more points on their favorite goes first, and after that lots are drawn.
+  who put more points on their favorite goes first, then the one with fewer items, and after that
+  lots are drawn. An unfinished list counts in proportion to what was spent.
 - **Can a division be undone?** No. An executor who could divide twice could choose between the
   results, and learn about the heirs' points by comparing them.
 
@@ -23,7 +24,8 @@ The brief is silent on these. Each says what the app does today.
 4. An item that the will assigns takes no points, and stays out of the division.
 5. Every other item goes to exactly one heir.
 6. By their own points, no heir prefers another's share once its best item is set aside.
-7. Only the executor changes the belongings and the heirs, and only before wishes open.
+7. Only the executor changes the belongings and the heirs, and only while the estate is being
+   prepared or is paused.
 8. Nobody is shut out early: an estate closes only when every list is finished or the due date
    has passed, and that date is never brought forward while wishes are open.
 9. A division is final.
@@ -45,8 +47,8 @@ The brief is silent on these. Each says what the app does today.
 The site's staff and admins look after accounts. To an estate they are "anyone else".
 
 ## Other rules
-- An heir is whoever has confirmed the email address that the executor listed, in any case of
-  letters. They can be listed before they have an account.
+- An heir is whoever has confirmed the email address that the executor listed, with A to Z in
+  either case. They can be listed before they have an account, and see the estate at once.
 - An heir's address can't be edited. Removing an heir erases their points.
 - Two heirs of one estate can't have the same name or the same address.
 - Wishes open only with two heirs or more, and at least one item to divide.
