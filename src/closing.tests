@@ -113,11 +113,11 @@ test "a division is final, and lasts through a restart" {
 
 test "an heir who saves as two closings arrive is either counted or told that it's too late" {
   play(() => {
+    family = wishing()
+    family.spend(family.ann, [60, 20, 20])
+    family.spend(family.bo, [70, 20, 10])
+    (saving, closing) = (family.saving(family.ann, [90, 5, 5]), family.closing())
     simulate(only: [], () => {
-      family = wishing()
-      family.spend(family.ann, [60, 20, 20])
-      family.spend(family.bo, [70, 20, 10])
-      (saving, closing) = (family.saving(family.ann, [90, 5, 5]), family.closing())
       are_saved = tasks.map_index(3, at => {
         (if at == 1 {
           family.ann.post_call(saving)
