@@ -96,10 +96,20 @@ fn State.is_complete(self, estate_id: Str, division: Division) -> Bool {
 fn State.is_fair(self, estate_id: Str, division: Division) -> Bool {
   division.shares.all(own => {
     saved = @saved_points((estate_id, own.heir_id))
-    own_value = own.item_ids.sum(id => Int(saved.get(id) else 0))
+    gave_none = saved.all((id, points) => points == 0 or not @is_unassigned(estate_id, id))
+    own_value = own.item_ids.sum(id => wanted(saved, gave_none, id))
     division.shares.all(other => {
-      values = other.item_ids.map(id => Int(saved.get(id) else 0))
+      values = other.item_ids.map(id => wanted(saved, gave_none, id))
       values.sum() - (values.max() else 0) <= own_value
     })
   })
+}
+
+// An heir who gave no points to anything that's divided wants every item equally.
+fn wanted(saved: Wishes, gave_none: Bool, item_id: Str) -> Int {
+  if gave_none { 1 } else { saved.get(item_id) else 0 }
+}
+
+fn State.is_unassigned(self, estate_id: Str, item_id: Str) -> Bool {
+  @items.get((estate_id, item_id)) is some(item) and item.willed_to is none
 }

@@ -171,6 +171,29 @@ test "no heir prefers another's share once its best item is set aside" {
     == "no heir prefers another's share once its best item is set aside"
 }
 
+// Ann has nothing on the quilt, so each of these divisions is fair to her.
+test "an heir who gave no points to what's divided is owed a fair count of items" {
+  var overdue = wishing()
+  move_to(edit overdue, :wishing(now))
+  match each("never saved", "saved nothing", "on a bequest", "on a removed item") {
+    "saved nothing" => spend(edit overdue, "bo", [])
+    "on a bequest" => spend(edit overdue, "bo", [("ring", 100)])
+    "on a removed item" => spend(edit overdue, "bo", [("canoe", 100)])
+    else => {}
+  }
+
+  expect broken_by(overdue, "erin", db => close(edit db, ["piano", "clock"], ["quilt"])) is none
+  expect broken_by(overdue, "erin", db => close(edit db, ["piano", "clock", "quilt"], []))
+    == "no heir prefers another's share once its best item is set aside"
+}
+
+test "an heir who gave even one point is judged by it, and not by a count of items" {
+  var overdue = wishing()
+  move_to(edit overdue, :wishing(now))
+  spend(edit overdue, "bo", [("piano", 1)])
+  expect broken_by(overdue, "erin", db => close(edit db, ["piano", "clock", "quilt"], [])) is none
+}
+
 test "only the executor hands things over, after the division" {
   rule = "only the executor hands things over, after the division"
   var closed = ready()
