@@ -77,3 +77,70 @@ test "random estates are divided by the rules" (seed: u32) {
     }
   }
 }
+
+// ## A plain model of the turns in NOTES.md
+// Items and heirs are numbers here, and `rows[heir][item]` is the points.
+
+fn total(row: [Int], share: [Text]) -> Int { share.sum(id => row[id.to_int() else never]) }
+
+fn keep_lowest(edit heirs: List<Int>, measure: fn(Int) -> F64) {
+  lowest = heirs.map(heir => measure(heir)).min() else never
+  heirs.retain(heir => measure(heir) == lowest)
+}
+
+fn model_turn(rows: [List<Int>], shares: [List<Text>], left: [Int]) -> Int {
+  var heirs = List<Int>()
+  for heir, share in shares {
+    var is_envied = false
+    for other, row in rows {
+      if total(row, share) > total(row, shares[other]) { is_envied = true }
+    }
+
+    if not is_envied { heirs.push(heir) }
+  }
+
+  best = rows.map(row => left.map(item => row[item]).max() else never)
+  spent = rows.map(row => F64(max(1, row.sum())))
+  keep_lowest(edit heirs, heir => if best[heir] > 0 { 0.0 } else { 1.0 })
+  keep_lowest(edit heirs, heir => F64(total(rows[heir], shares[heir])) / spent[heir])
+  keep_lowest(edit heirs, heir => -F64(best[heir]) / spent[heir])
+  keep_lowest(edit heirs, heir => F64(shares[heir].size))
+  heirs[0]
+}
+
+// NOTES.md doesn't say which of several loops is swapped first, so this uses the real swaps.
+fn expect_models_turns(rows: [List<Int>]) {
+  var left = List.filled_by(rows[0].size, item => Int(item))
+  item_ids = left.map(item => "{item}")
+  heirs = rows.map(row => wishes_of(item_ids, row))
+  var shares = List.filled(rows.size, List<Text>())
+  while not left.is_empty() {
+    heir = model_turn(rows, shares, left)
+    item = left.min_by(it => (-rows[heir][it], rows.sum(row => row[it]), it)) else never
+    shares[heir].push("{item}")
+    left.retain(it => it != copy item)
+    swap_while_envy_loops(heirs, edit shares)
+  }
+
+  expect divide(heirs, item_ids) == shares
+}
+
+// So few points make for plenty of ties, and for lists of every total.
+test "every estate of three heirs, three items and up to two points each follows the model" {
+  for number in 0..3.pow(9) {
+    rows = List.filled_by(3, heir => List.filled_by(3, item => number / 3.pow(3 * heir + item) % 3))
+    expect_models_turns(rows)
+  }
+}
+
+test "random estates follow the model" (seed: u32) {
+  var rng = random.new(seed), rows = List<List<Int>>()
+  (item_count, most) = (rng.below(12), 2 + rng.below(2) * rng.below(20))
+  for _ in 0..=rng.below(5) {
+    var row = List<Int>()
+    for _ in 0..item_count { row.push(rng.below(most + 1)) }
+    rows.push(row)
+  }
+
+  expect_models_turns(rows)
+}
