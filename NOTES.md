@@ -13,7 +13,8 @@ The brief is silent on these. Each says what the app does today.
 - **Which of the unenvied heirs is served, and with what?** Of those who want something that's
   left, the one whose share is worth least to them takes their favorite. If two are level, the one
   who put more points on their favorite goes first, then the one with fewer items, and after that
-  lots are drawn. An unfinished list counts in proportion to what was spent.
+  lots are drawn. An unfinished list counts in proportion to what was spent. If none of them wants
+  anything that's left, the same order holds among them all.
 - **Can a division be undone?** No. An executor who could divide twice could choose between the
   results, and learn about the heirs' points by comparing them.
 
@@ -56,6 +57,9 @@ The site's staff and admins look after accounts. To an estate they are "anyone e
 - An heir can change their points until the estate closes, even after the due date.
 - The executor can pause wishes to correct the lists. Points are kept, apart from those on items
   that leave the division, but each heir has to save their list again for it to count as finished.
+- An heir who likes several items equally takes the one that has the fewest points from everyone,
+  and then the one that was listed first.
+- Lots are drawn once for a division, and put the heirs in an order that settles every dead heat.
 - An estate can be deleted only while it's being prepared or is paused.
 - An estate has up to 300 belongings and 30 heirs, and one account is executor of up to 20 estates.
 - Heirs are emailed each time that wishes open, and at the division. No email has points or shares

@@ -31,7 +31,7 @@ view Explanation() {
   <ol>
     <li>
       <b>"An heir whom nobody envies takes their favorite of what's left."</b>
-      " If there are several, it's the one who has least so far, and then the one who put more points on their favorite. A dead heat is settled by lot."
+      " If there are several, those who want something that's left come first. Of them, it's the one who has least so far by their own points, then the one who put more points on their favorite, and then the one with fewer items. A dead heat is settled by lot."
     </li>
     <li>
       <b>"If envy forms a loop, whole shares are swapped."</b>

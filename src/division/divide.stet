@@ -1,8 +1,9 @@
 // The division itself. This is the envy-cycle method of Lipton, Markakis, Mossel and Saberi (2004).
 import /share/points { Wishes, points_for }
-import ./fairness { envies, has_no_loop, is_content, is_fair, times_given, value }
+import ./fairness { has_no_loop, is_content, is_fair, times_given, value }
 import ./swaps { is_trade, swap_while_envy_loops }
-import ./turns { next_turn }
+import ./turn_order { is_turn }
+import ./turns { Turn, next_turn }
 
 // Returns each heir's share. A dead heat goes to the heir who is listed first.
 pub fn divide(heirs: [Wishes], item_ids: [Text]) -> List<List<Text>> {
@@ -26,7 +27,7 @@ pub fn divide(heirs: [Wishes], item_ids: [Text]) -> List<List<Text>> {
     decreases left.size
 
     turn = next_turn(heirs, shares, left)
-    give(heirs, edit shares, turn.heir, left.remove(turn.at))
+    give(heirs, edit shares, edit left, turn)
 
     spec before = shares
     swap_while_envy_loops(heirs, edit shares)
@@ -37,15 +38,18 @@ pub fn divide(heirs: [Wishes], item_ids: [Text]) -> List<List<Text>> {
 }
 
 // Nobody envied this heir's share, so setting the new item aside ends any envy that it brings.
-fn give(heirs: [Wishes], edit shares: List<List<Text>>, heir: Int, take item_id: Text) {
-  proved require is_fair(heirs, shares) and 0 <= heir < heirs.size
-  proved require every other in 0..heirs.size { not envies(heirs, shares, other, heir) }
-  claim is_fair(heirs, shares)
+fn give(heirs: [Wishes], edit shares: List<List<Text>>, edit left: List<Text>, turn: Turn) {
+  // No item is given out of turn.
+  proved require is_turn(heirs, shares, left, turn.heir, turn.at)
+  proved require is_fair(heirs, shares)
+  claim shares[turn.heir] == (old shares)[turn.heir] + [(old left)[turn.at]]
+  claim is_fair(heirs, shares) and left.size == old left.size - 1
   claim every id: Text {
-    times_given(shares, id) == times_given(old shares, id) + (if id == old item_id { 1 } else { 0 })
+    times_given(shares, id) + left.count_of(id)
+      == times_given(old shares, id) + (old left).count_of(id)
   }
 
-  shares[heir].push(item_id)
+  shares[turn.heir].push(left.remove(turn.at))
 }
 
 proof fn trade_keeps_fairness(heirs: [Wishes], before: [List<Text>], after: [List<Text>]) {

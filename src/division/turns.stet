@@ -1,8 +1,9 @@
 // Whose turn it is, and what they take. Fairness needs only that nobody envies them. The rest of
 // the choice is there to give people what they care about.
 import /share/points { Wishes, points_for, spent, worth }
-import ./fairness { envies, has_no_loop }
+import ./fairness { envies, has_no_loop, value }
 import ./swaps { enviers_of }
+import ./turn_order { is_turn, most_points, points_on, whole }
 
 // `at` is the item's position among those that are left.
 pub data Turn { heir: Int, at: Int }
@@ -14,8 +15,18 @@ pub fn next_turn(heirs: [Wishes], shares: [List<Text>], left: [Text]) -> Turn {
   // Each item goes to an heir whom nobody envies.
   claim every other in 0..heirs.size { not envies(heirs, shares, other, result.heir) }
 
-  // Of heirs who rank the same, this takes the first.
-  heir = unenvied(heirs, shares).min_by(it => rank(heirs[it], shares[it], left)) else never
+  // Of those, it's the one who comes first, and they take their favorite.
+  claim is_turn(heirs, shares, left, result.heir, result.at)
+
+  // Nobody gets a second thing that they want while someone who wants what's left has nothing.
+  claim every other in 0..heirs.size {
+    if shares[other].is_empty() and most_points(heirs[other], left) > 0 {
+      value(heirs[result.heir], shares[result.heir]) == 0
+    }
+  }
+
+  ranks = unenvied(heirs, shares).map(heir => Rank(heirs, shares, left, heir))
+  heir = ranks[foremost(ranks)].heir
   Turn { heir, at: favorite(heirs[heir], left) }
 }
 
@@ -25,6 +36,10 @@ fn unenvied(heirs: [Wishes], shares: [List<Text>]) -> List<Int> {
   claim every heir in result {
     0 <= heir < heirs.size
       and every other in 0..heirs.size { not envies(heirs, shares, other, heir) }
+  }
+
+  claim every heir in 0..heirs.size {
+    result.has(heir) or any other in 0..heirs.size { envies(heirs, shares, other, heir) }
   }
 
   everyone = List.filled_by(heirs.size, heir => Int(heir))
@@ -45,23 +60,56 @@ fn is_unenvied(heirs: [Wishes], shares: [List<Text>], heir: Int) -> Bool {
   found.is_empty()
 }
 
-// The lowest rank goes first: someone who wants what's left, then whoever has least by their own
-// points, then whoever wants their favorite most, and then whoever has the fewest items.
-fn rank(wishes: Wishes, share: [Text], left: [Text]) -> (Bool, Int, Int, Int) {
-  proved require left.size > 0
+// `has` is what the heir's share is worth to them, and `wants` is what their favorite is.
+data Rank { heir: Int, has: Int, wants: Int, spent: Int, item_count: Int } where spent > 0
 
-  keenness = points_for(wishes, left[favorite(wishes, left)])
-  (keenness == 0, as_part(wishes, worth(wishes, share)), -as_part(wishes, keenness), share.size)
+fn Rank.new(heirs: [Wishes], shares: [List<Text>], left: [Text], heir: Int) -> Rank {
+  proved require shares.size == heirs.size and 0 <= heir < heirs.size and left.size > 0
+  claim result.heir == heir and result.item_count == shares[heir].size
+  claim result.has == value(heirs[heir], shares[heir])
+  claim result.wants == most_points(heirs[heir], left)
+  claim result.spent == whole(heirs[heir])
+
+  (wishes, share) = (heirs[heir], shares[heir])
+  Rank {
+    heir,
+    has: worth(wishes, share),
+    wants: points_for(wishes, left[favorite(wishes, left)]),
+    spent: max(1, spent(wishes)),
+    item_count: share.size,
+  }
 }
 
-// Points in millionths of all that the heir spent, so that an unfinished list neither helps nor
-// hurts their rank.
-fn as_part(wishes: Wishes, points: Int) -> Int { points * 1_000_000 / max(1, spent(wishes)) }
+// First comes someone who wants what's left, then whoever has least by their own points, then
+// whoever wants their favorite most, then whoever has the fewest items, and then the earlier heir.
+// Points are compared as parts of what was spent, so an unfinished list neither helps nor hurts.
+fn Rank.is_ahead_of(self, other: Rank) -> Bool {
+  @scaled_by(other.spent) < other.scaled_by(@spent)
+}
+
+// Multiplying by what the other heir spent compares the two parts with no rounding.
+fn Rank.scaled_by(self, factor: i128) -> (Bool, i128, i128, Int, Int) {
+  (@wants <= 0, factor * @has, -factor * @wants, @item_count, @heir)
+}
+
+fn foremost(ranks: [Rank]) -> Int {
+  proved require ranks.size > 0
+  claim 0 <= result < ranks.size
+  claim every rank in ranks { not rank.is_ahead_of(ranks[result]) }
+
+  var best = 0
+  for at, rank in ranks {
+    if rank.is_ahead_of(ranks[best]) { best = at }
+  }
+
+  best
+}
 
 // The position of the first item that has the most points.
 fn favorite(wishes: Wishes, left: [Text]) -> Int {
   proved require left.size > 0
   claim 0 <= result < left.size
+  claim every id in left { points_on(wishes, id) <= points_on(wishes, left[result]) }
 
   var best = 0
   for at, id in left {
