@@ -48,68 +48,8 @@ fn State.is_valid_list(self, key: (Text, Text)) -> Bool {
 
 // This reads anyone's points, so main.stet lets only the rules call it.
 fn State.saved_points(self, key: (Text, Text)) -> Wishes {
+  claim identical(result, @points_of(key.0, key.1))
+
   stored = @wish_lists.get(key) else return Map()
   stored.read(private_rows.read_as(stored.owner))?.points else Map()
-}
-
-// ## Divisions
-// `divide` is proved, so these are for a slip in what it's given, or in how its answer is stored.
-// They work from the saved rows, and share no code with it.
-
-fn guard_divisions(before: State, after: State, edit tx: saved_state.Tx) {
-  in_time = after.divisions.all_changes(before.divisions, (id, _, _) => {
-    before.executors_stage(tx.user_id, id) is some(:wishing(due))
-      and (tx.now >= due or before.have_all_finished(id))
-  })
-
-  has_shares = after.estates.all_changes(before.estates, (id, was, estate) => {
-    estate?.stage == was?.stage or (estate?.stage is some(:divided(_))) == after.divisions.has(id)
-  })
-
-  tx.guard_rule(
-    "an estate is divided once, when everyone has finished or time is up",
-    in_time and has_shares,
-  )
-
-  is_complete = after.divisions.all_changes(before.divisions, (id, _, division) => {
-    division is some(made) and after.is_complete(id, made)
-  })
-
-  tx.guard_rule("each item that the will doesn't assign goes to exactly one heir", is_complete)
-
-  is_fair = after.divisions.all_changes(before.divisions, (id, _, division) => {
-    division is some(made) and after.is_fair(id, made)
-  })
-
-  tx.guard_rule("no heir prefers another's share once its best item is set aside", is_fair)
-}
-
-fn State.is_complete(self, estate_id: Str, division: Division) -> Bool {
-  heir_ids = @heirs.all().under(estate_id).keys().map(key => key.1)
-  unassigned = @items.all().under(estate_id).to_list().filter(row => row.1.willed_to is none)
-  given = division.shares.flat_map(share => copy share.item_ids)
-  division.shares.map(share => copy share.heir_id).sorted() == heir_ids.sorted()
-    and given.sorted() == unassigned.map(row => copy row.0.1).sorted()
-    and @estates.get(estate_id)?.stage is some(:divided(_))
-}
-
-fn State.is_fair(self, estate_id: Str, division: Division) -> Bool {
-  division.shares.all(own => {
-    saved = @saved_points((estate_id, own.heir_id))
-    gave_none = saved.all((id, points) => points == 0 or not @is_unassigned(estate_id, id))
-    own_value = own.item_ids.sum(id => wanted(saved, gave_none, id))
-    division.shares.all(other => {
-      values = other.item_ids.map(id => wanted(saved, gave_none, id))
-      values.sum() - (values.max() else 0) <= own_value
-    })
-  })
-}
-
-// An heir who gave no points to anything that's divided wants every item equally.
-fn wanted(saved: Wishes, gave_none: Bool, item_id: Str) -> Int {
-  if gave_none { 1 } else { saved.get(item_id) else 0 }
-}
-
-fn State.is_unassigned(self, estate_id: Str, item_id: Str) -> Bool {
-  @items.get((estate_id, item_id)) is some(item) and item.willed_to is none
 }

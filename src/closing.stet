@@ -1,13 +1,10 @@
 // Closing wishes, which divides the estate.
 import calls { Seen }
-import random
 import server/backend { After, Now, Tx, User }
-import server/private_rows
-import ../share/points { Wishes, counted }
 import ./access { Viewer }
-import ./division/divide { divide }
+import ./dividing { fair_division }
 import ./letters
-import ./state { Division, Estate, Share, State }
+import ./state { Estate, State }
 
 // What an executor weighs before closing. `unfinished` has heirs' names.
 pub data Readiness { round: Int, unfinished: List<Text>, is_overdue: Bool }
@@ -41,32 +38,8 @@ pub Closing is backend.Change {
     }
 
     @seen.check_unchanged(current)
-    db.divisions.insert(@estate_id, fair_division(db, viewer, @seed))
+    db.divisions.insert(@estate_id, fair_division(db, @estate_id, @seed))
     db.estates.put(@estate_id, Estate { ..viewer.estate, stage: :divided(tx.now) })
     letters.write_to_heirs(db, edit tx, viewer)
   }
-}
-
-fn fair_division(db: State, viewer: Viewer, seed: Int) -> Division {
-  item_ids = viewer.items_to_divide(db)
-
-  // A dead heat goes to the earlier heir, so their order is drawn by lot.
-  var heir_ids = viewer.heirs(db).map(((id, _)) => id), lots = random.new(seed)
-  lots.shuffle(edit heir_ids)
-  if heir_ids.is_empty() { panic("wishes don't open without heirs") }
-
-  points = heir_ids.map(id => counted(wishes_of(db, viewer.estate_id, id), item_ids))
-  shares = divide(points, item_ids)
-  Division {
-    shares: List.filled_by(heir_ids.size, at => Share {
-      heir_id: heir_ids[at],
-      item_ids: shares[at],
-    }),
-  }
-}
-
-// This reads anyone's points, so main.stet lets only a closing call it.
-fn wishes_of(db: State, estate_id: Str, heir_id: Str) -> Wishes {
-  stored = db.wish_lists.get((estate_id, heir_id)) else return Map()
-  stored.read(private_rows.read_as(stored.owner))?.points else Map()
 }

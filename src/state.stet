@@ -2,6 +2,8 @@
 // the reply is sent. rules.stet says how they may change, and access.stet who may see them.
 part rules
 part audit
+part division_rules
+part promise
 
 import time
 import server/attachments
@@ -100,15 +102,29 @@ pub fn State.add_account(edit self, user_id: Str, name: UserName, address: Str) 
 }
 
 pub fn State.heirs_of(self, estate_id: Str) -> List<(Text, Heir)> {
+  claim result.all_distinct(row => row.0)
+  claim every id: Text {
+    (any row in result { row.0 == id }) == @is_heir(estate_id, id)
+  }
+
   @heirs.all().under(estate_id).to_list().map(((key, heir)) => (key.1, heir))
 }
 
 pub fn State.items_of(self, estate_id: Str) -> List<(Text, Item)> {
+  claim result.all_distinct(row => row.0)
+  claim every row in result { identical(@items.row((estate_id, row.0)), some(row.1)) }
+  claim every id: Text {
+    @items.row((estate_id, id)) is none or any row in result { row.0 == id }
+  }
+
   @items.all().under(estate_id).to_list().map(((key, item)) => (key.1, item))
 }
 
 // The ids of the items that the will doesn't assign.
 pub fn State.items_to_divide(self, estate_id: Str) -> List<Text> {
+  claim result.all_distinct(id => id)
+  claim every id: Text { result.has(id) == @is_to_divide(estate_id, id) }
+
   @items_of(estate_id).filter(((_, item)) => item.willed_to is none).map(((id, _)) => id)
 }
 

@@ -4,12 +4,20 @@ import /share/points { Wishes }
 import ./fairness { envies, value }
 
 // It's this heir's turn, and they take `left[at]`.
-pub spec fn is_turn(heirs: [Wishes], shares: [List<Text>], left: [Text], heir: Int, at: Int) -> Bool {
+pub spec fn is_turn(
+  heirs: [Wishes],
+  shares: [List<Text>],
+  left: [Text],
+  heir: Int,
+  at: Int,
+) -> Bool {
   shares.size == heirs.size
     and 0 <= heir < heirs.size
     and 0 <= at < left.size
     and nobody_envies(heirs, shares, heir)
-    and (every id in left { points_on(heirs[heir], id) <= points_on(heirs[heir], left[at]) })
+    and (every id in left {
+      points_on(heirs[heir], id) <= points_on(heirs[heir], left[at])
+    })
     and every other in 0..heirs.size {
       other == heir
         or not nobody_envies(heirs, shares, other)
@@ -23,7 +31,13 @@ pub spec fn nobody_envies(heirs: [Wishes], shares: [List<Text>], heir: Int) -> B
 
 // The first of these that tells two heirs apart decides. Points count in proportion to what each
 // heir spent, so each side is multiplied by what the other spent.
-pub spec fn goes_before(heirs: [Wishes], shares: [List<Text>], left: [Text], a: Int, b: Int) -> Bool {
+pub spec fn goes_before(
+  heirs: [Wishes],
+  shares: [List<Text>],
+  left: [Text],
+  a: Int,
+  b: Int,
+) -> Bool {
   require shares.size == heirs.size and 0 <= a < heirs.size and 0 <= b < heirs.size
 
   (a_wants, b_wants) = (most_points(heirs[a], left), most_points(heirs[b], left))

@@ -83,9 +83,7 @@ fn Rank.new(heirs: [Wishes], shares: [List<Text>], left: [Text], heir: Int) -> R
 // First comes someone who wants what's left, then whoever has least by their own points, then
 // whoever wants their favorite most, then whoever has the fewest items, and then the earlier heir.
 // Points are compared as parts of what was spent, so an unfinished list neither helps nor hurts.
-fn Rank.is_ahead_of(self, other: Rank) -> Bool {
-  @scaled_by(other.spent) < other.scaled_by(@spent)
-}
+fn Rank.is_ahead_of(self, other: Rank) -> Bool { @scaled_by(other.spent) < other.scaled_by(@spent) }
 
 // Multiplying by what the other heir spent compares the two parts with no rounding.
 fn Rank.scaled_by(self, factor: i128) -> (Bool, i128, i128, Int, Int) {

@@ -1,0 +1,74 @@
+// What a saved division promises the heirs, in terms of the saved rows. Only claims use these
+// definitions, so they share no code with the closing that they judge.
+part of state
+
+pub spec fn State.hands_out_all(self, estate_id: Str, division: Division) -> Bool {
+  @one_share_each(estate_id, division.shares) and @one_owner_each(estate_id, division.shares)
+}
+
+// Each heir has one share, and nobody else has any.
+pub spec fn State.one_share_each(self, estate_id: Str, shares: [Share]) -> Bool {
+  shares.all_distinct(share => share.heir_id) and every id: Text {
+    (any share in shares { share.heir_id == id }) == @is_heir(estate_id, id)
+  }
+}
+
+// Each item that the will doesn't assign is handed out once, and nothing else is at all.
+pub spec fn State.one_owner_each(self, estate_id: Str, shares: [Share]) -> Bool {
+  every id: Text {
+    times_in(shares, id) == (if @is_to_divide(estate_id, id) { 1 } else { 0 })
+  }
+}
+
+pub spec fn times_in(shares: [Share], item_id: Text) -> Int {
+  shares.sum(share => share.item_ids.count_of(item_id))
+}
+
+// By their own points, no heir prefers another's share once one of its items is set aside.
+pub spec fn State.contents_all(self, estate_id: Str, division: Division) -> Bool {
+  every own in division.shares {
+    every other in division.shares {
+      is_content_with(
+        @points_of(estate_id, own.heir_id),
+        @gave_none(estate_id, own.heir_id),
+        own.item_ids,
+        other.item_ids,
+      )
+    }
+  }
+}
+
+pub spec fn is_content_with(saved: Wishes, gave_none: Bool, own: [Text], other: [Text]) -> Bool {
+  other.is_empty() or any id in other {
+    worth_of(saved, gave_none, other) - want(saved, gave_none, id)
+      <= worth_of(saved, gave_none, own)
+  }
+}
+
+pub spec fn worth_of(saved: Wishes, gave_none: Bool, item_ids: [Text]) -> Int {
+  item_ids.sum(id => want(saved, gave_none, id))
+}
+
+// An heir who gave no points to anything that's divided wants every item equally.
+pub spec fn want(saved: Wishes, gave_none: Bool, item_id: Text) -> Int {
+  if gave_none { 1 } else { saved.get(item_id) else 0 }
+}
+
+pub spec fn State.gave_none(self, estate_id: Str, heir_id: Str) -> Bool {
+  every id, points in @points_of(estate_id, heir_id) {
+    points == 0 or not @is_to_divide(estate_id, id)
+  }
+}
+
+pub spec fn State.points_of(self, estate_id: Str, heir_id: Str) -> Wishes {
+  stored = @wish_lists.row((estate_id, heir_id)) else return Map()
+  stored.read(private_rows.read_as(stored.owner))?.points else Map()
+}
+
+pub spec fn State.is_to_divide(self, estate_id: Str, item_id: Str) -> Bool {
+  @items.row((estate_id, item_id)) is some(item) and item.willed_to is none
+}
+
+pub spec fn State.is_heir(self, estate_id: Str, heir_id: Str) -> Bool {
+  @heirs.row((estate_id, heir_id)) is not none
+}
