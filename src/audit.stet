@@ -1,15 +1,17 @@
-// The rules that are checked as each change is saved, and aren't proved.
+// The rules that audit the rows which a change leaves: accounts, removals and wish lists.
 part of state
 
 fn guard_accounts(before: State, after: State, edit tx: saved_state.Tx) {
   only_own_name = after.names.all_changes(before.names, (id, _, _) => id == tx.user_id)
   is_staff = tx.role >= Role.staff.rank()
-  tx.guard_rule("only staff can set someone else's name", only_own_name or is_staff)
+  kept_names = tx.keeps_rule("only staff can set someone else's name", only_own_name or is_staff)
+  proved require kept_names
 
   is_confirmed = after.addresses.all_changes(before.addresses, (id, _, address) => {
     address == tx.members.get(id).map(member => address_key(member.name))
   })
 
+  // A proof doesn't know which member a sign-up has added, so this one is only checked.
   tx.guard_rule("an account's address is the one that it signs in with", is_confirmed)
 }
 
@@ -22,7 +24,11 @@ fn guard_removals(before: State, after: State, edit tx: saved_state.Tx) {
     heir is not none or not (after.wish_lists.has(key) or after.finished.has(key))
   })
 
-  tx.guard_rule("a deleted estate or heir leaves nothing behind", no_lists_left and no_points_left)
+  kept_clean = tx.keeps_rule(
+    "a deleted estate or heir leaves nothing behind",
+    no_lists_left and no_points_left,
+  )
+  proved require kept_clean
 }
 
 // ## Wish lists
@@ -30,17 +36,28 @@ fn guard_removals(before: State, after: State, edit tx: saved_state.Tx) {
 fn guard_wish_lists(before: State, after: State, edit tx: saved_state.Tx) {
   valid_lists =
     after.wish_lists.all_changes(before.wish_lists, (key, _, _) => after.is_valid_list(key))
-  valid_marks = after.finished.all_changes(before.finished, (key, _, _) => {
-    after.is_valid_list(key) and (before.may_wish(tx.user_id, key) or not after.heirs.has(key))
+  valid_marks = after.finished.all_changes(before.finished, (key, _, round) => {
+    after.is_valid_list(key)
+      and (before.may_wish(tx.user_id, key) or not after.heirs.has(key))
+      and (round is none or round == after.estates.get(key.0)?.round)
   })
 
-  tx.guard_rule(
+  kept_points = tx.keeps_rule(
     "points go on what's to be divided, and a finished list has all 100",
     valid_lists and valid_marks,
   )
+  proved require kept_points
 }
 
 fn State.is_valid_list(self, key: (Text, Text)) -> Bool {
+  // wishes.save calls the same helpers, so only this claim would notice a mistake in one.
+  spec saved = @points_of(key.0, key.1)
+  claim if result {
+    (every id, _ in saved { @is_to_divide(key.0, id) })
+      and saved.values().sum(given => Int(given)) <= 100
+      and @is_marked_finished(key.0, key.1) == (saved.values().sum(given => Int(given)) == 100)
+  }
+
   (points, item_ids) = (@saved_points(key), @items_to_divide(key.0))
   points.all((id, _) => item_ids.has(id))
     and @has_finished(key.0, key.1) == (spent(points) == budget)

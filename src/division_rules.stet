@@ -14,12 +14,6 @@ fn guard_divisions(before: State, after: State, edit tx: saved_state.Tx) {
   )
   proved require kept_time
 
-  has_shares = after.estates.all_changes(before.estates, (id, was, estate) => {
-    estate?.stage == was?.stage or (estate?.stage is some(:divided(_))) == after.divisions.has(id)
-  })
-
-  tx.guard_rule("an estate is divided once, when everyone has finished or time is up", has_shares)
-
   is_complete = after.divisions.all_changes(before.divisions, (id, _, division) => {
     division is some(made)
       and after.is_complete(id, made)

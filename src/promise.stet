@@ -72,3 +72,8 @@ pub spec fn State.is_to_divide(self, estate_id: Str, item_id: Str) -> Bool {
 pub spec fn State.is_heir(self, estate_id: Str, heir_id: Str) -> Bool {
   @heirs.row((estate_id, heir_id)) is not none
 }
+
+// The heir has spent all their points since wishes last opened.
+pub spec fn State.is_marked_finished(self, estate_id: Str, heir_id: Str) -> Bool {
+  @estates.row(estate_id) is some(estate) and @finished.row((estate_id, heir_id)) == estate.round
+}

@@ -1,6 +1,6 @@
 // The rules that every change has to follow, whichever mutation, job or sign-up made it. If one is
-// broken, nothing is saved. Those in this file are also proved for every mutation, and the rest are
-// in audit.stet.
+// broken, nothing is saved. Each `keeps_rule` is also proved for every mutation. This file says who
+// may change what, and when. audit.stet and division_rules.stet have the rest.
 part of state
 
 pub State is saved_state.Stored {
@@ -40,6 +40,10 @@ pub State is saved_state.Stored {
     )
     proved require kept_order
 
+    kept_rounds =
+      tx.keeps_rule("each opening of wishes starts a new round", in_rounds(before, after))
+    proved require kept_rounds
+
     kept_points = tx.keeps_rule(
       "only an heir sets their points, while wishes are open",
       own_points(before, after, tx.user_id),
@@ -57,6 +61,28 @@ pub State is saved_state.Stored {
     guard_wish_lists(before, after, edit tx)
     guard_divisions(before, after, edit tx)
   }
+
+  // A closing relies on these. A start tests them on every row that another release saved. A proof
+  // begins from any rows at all, so it shows that no change spoils an estate that was sound.
+  fn invariants(before: State, after: State, edit checks: saved_state.Checks) {
+    has_shares = after.estates.all_changes(
+      before.estates,
+      (id, _, _) => keeps_shares(before, after, id),
+    )
+      and after.divisions.all_changes(
+        before.divisions,
+        (id, _, _) => keeps_shares(before, after, id),
+      )
+    kept_shares = checks.keeps_rule("an estate has a division just when it's divided", has_shares)
+    proved require kept_shares
+
+    has_heirs = after.estates.all_changes(
+      before.estates,
+      (id, _, _) => keeps_heirs(before, after, id),
+    ) and after.heirs.all_changes(before.heirs, (key, _, _) => keeps_heirs(before, after, key.0))
+    kept_heirs = checks.keeps_rule("wishes are open only with two heirs or more", has_heirs)
+    proved require kept_heirs
+  }
 }
 
 fn own_estates(before: State, after: State, user_id: Str) -> Bool {
@@ -72,6 +98,16 @@ fn own_lists(before: State, after: State, user_id: Str) -> Bool {
 fn in_order(before: State, after: State, now: Moment) -> Bool {
   after.estates.all_changes(before.estates, (_, was, is_now) => {
     may_move(was?.stage, is_now?.stage, now)
+  })
+}
+
+// Otherwise a list that was finished before a pause would count as finished after it.
+fn in_rounds(before: State, after: State) -> Bool {
+  after.estates.all_changes(before.estates, (_, was, is_now) => match (was, is_now) {
+    (some(earlier), some(later)) if earlier.stage is :preparing and later.stage is :wishing(_) =>
+      later.round > earlier.round
+    (some(earlier), some(later)) => later.round == earlier.round
+    else => true
   })
 }
 
@@ -114,4 +150,20 @@ fn State.may_wish(self, user_id: Str, key: (Text, Text)) -> Bool {
   @heirs.get(key) is some(heir)
     and @addresses.get(user_id) == heir.address
     and @estates.get(key.0)?.stage is some(:wishing(_))
+}
+
+fn keeps_shares(before: State, after: State, estate_id: Str) -> Bool {
+  after.has_shares_if_divided(estate_id) or not before.has_shares_if_divided(estate_id)
+}
+
+fn keeps_heirs(before: State, after: State, estate_id: Str) -> Bool {
+  after.has_heirs_if_open(estate_id) or not before.has_heirs_if_open(estate_id)
+}
+
+pub fn State.has_shares_if_divided(self, estate_id: Str) -> Bool {
+  (@estates.get(estate_id)?.stage is some(:divided(_))) == @divisions.has(estate_id)
+}
+
+pub fn State.has_heirs_if_open(self, estate_id: Str) -> Bool {
+  @estates.get(estate_id)?.stage is not some(:wishing(_)) or @heirs.count_under(estate_id) >= 2
 }

@@ -132,7 +132,12 @@ pub fn State.has_finished(self, estate_id: Str, heir_id: Str) -> Bool {
   @finished.get((estate_id, heir_id)) is some(round) and @estates.get(estate_id)?.round == round
 }
 
+// The closing and its rule both call this, so only this claim would notice a mistake in it.
 pub fn State.have_all_finished(self, estate_id: Str) -> Bool {
+  claim result == every id: Text {
+    not @is_heir(estate_id, id) or @is_marked_finished(estate_id, id)
+  }
+
   @heirs_of(estate_id).all(((id, _)) => @has_finished(estate_id, id))
 }
 

@@ -30,6 +30,15 @@ fn move_to(edit db: State, stage: Stage) {
   _ = db.estates.update("rose", estate => { estate.stage = stage })
 }
 
+fn open_wishes(edit db: State, due: Moment) {
+  move_to(edit db, :wishing(due))
+  set_round(edit db, 1)
+}
+
+fn set_round(edit db: State, round: Int) {
+  _ = db.estates.update("rose", estate => { estate.round = round })
+}
+
 fn spend(edit db: State, heir_id: Str, points: [(Text, Int)], owner: Str? = none) {
   var wishes: Wishes = Map()
   for (id, given) in points { wishes[id] = given }
@@ -79,12 +88,26 @@ test "only the executor changes the lists, before wishes open" {
 
 test "the stages go in order, and no due date is cut short" {
   rule = "the stages go in order, and no due date is cut short"
-  expect broken_by(preparing(), "erin", db => move_to(edit db, :wishing(now + 72h))) is none
-  expect broken_by(preparing(), "erin", db => move_to(edit db, :wishing(now + 71h))) == rule
+  expect broken_by(preparing(), "erin", db => open_wishes(edit db, now + 72h)) is none
+  expect broken_by(preparing(), "erin", db => open_wishes(edit db, now + 71h)) == rule
   expect broken_by(preparing(), "erin", db => move_to(edit db, :divided(now))) == rule
   expect broken_by(wishing(), "erin", db => move_to(edit db, :wishing(now + 2h))) is none
   expect broken_by(wishing(), "erin", db => move_to(edit db, :wishing(now))) == rule
   expect broken_by(wishing(), "erin", db => db.estates.remove("rose")) == rule
+}
+
+test "each opening of wishes starts a new round" {
+  rule = "each opening of wishes starts a new round"
+  expect broken_by(preparing(), "erin", db => move_to(edit db, :wishing(now + 72h))) == rule
+  expect broken_by(each(preparing(), wishing()), "erin", db => set_round(edit db, each(-1, 1)))
+    == rule
+}
+
+test "wishes are open only with two heirs or more" {
+  var alone = preparing()
+  alone.heirs.remove(("rose", "bo"))
+  expect broken_by(alone, "erin", db => open_wishes(edit db, now + 72h))
+    == "wishes are open only with two heirs or more"
 }
 
 test "a deleted estate or heir leaves nothing behind" {
@@ -114,6 +137,9 @@ test "points go on what's to be divided, and a finished list has all 100" {
   expect broken_by(wishing(), "ann", db => spend(edit db, "ann", [("piano", 99)])) == rule
   expect broken_by(wishing(), each("bo", "erin"), db => db.finished.put(("rose", "bo"), 0)) == rule
   expect broken_by(wishing(), "erin", db => db.finished.remove(("rose", "ann"))) == rule
+
+  // This empty list would count as finished once wishes had been paused and opened again.
+  expect broken_by(wishing(), "bo", db => db.finished.put(("rose", "bo"), 1)) == rule
 }
 
 // Bo has finished too, and has all his points on the quilt.
@@ -147,7 +173,11 @@ test "an estate is divided once, when everyone has finished or time is up" {
     db => close(edit db, ["piano"], ["clock", "quilt"]),
   ) == rule
   expect broken_by(closed, "erin", db => db.divisions.remove("rose")) == rule
-  expect broken_by(ready(), "erin", db => move_to(edit db, :divided(now))) == rule
+}
+
+test "an estate has a division just when it's divided" {
+  expect broken_by(ready(), "erin", db => move_to(edit db, :divided(now)))
+    == "an estate has a division just when it's divided"
 }
 
 test "each item that the will doesn't assign goes to exactly one heir" {

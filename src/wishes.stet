@@ -55,6 +55,10 @@ export mutation save(
 }
 
 fn checked(wishes: [Wish], item_ids: [Text]) -> Wishes {
+  claim if succeeds {
+    spent(result) <= budget and every id, _ in result { item_ids.has(id) }
+  }
+
   var points: Wishes = Map()
   for wish in wishes {
     if not item_ids.has(wish.item_id) {
