@@ -16,6 +16,7 @@ pub fn spent(wishes: Wishes) -> Int { wishes.values().sum(points => Int(points))
 // The points that a division goes by. An heir who has given these items nothing counts as wanting
 // them all equally, since otherwise any share at all would be fair to them.
 pub fn counted(saved: Wishes, item_ids: [Text]) -> Wishes {
+  claim never panics
   spec has_none = every id in item_ids { (saved.get(id) else 0) == 0 }
   claim every id in item_ids {
     result.get(id) == (if has_none { 1 } else { saved.get(id) else 0 })

@@ -31,6 +31,19 @@ pub data Closing { estate_id: Text, seen: Seen<Readiness>, seed: Int }
 
 pub Closing is backend.Change {
   fn save(self, user: User, edit db: State, edit tx: Tx) {
+    spec are_finished = every id: Text {
+      not (old db).is_heir(@estate_id, id) or (old db).is_marked_finished(@estate_id, id)
+    }
+
+    spec is_due = (old db).estates.row(@estate_id) is some(estate)
+      and estate.executor_id == user.id
+      and estate.stage is :wishing(due)
+      and ((old tx).now >= due or are_finished)
+    claim if succeeds { is_due and db.divisions.row(@estate_id) is not none }
+
+    // Once it's due, a closing is refused only if the executor's screen was out of date.
+    claim if is_due { succeeds or Seen<Readiness>.check_unchanged failed _ }
+
     viewer = access.permit(db, user, @estate_id, :run_wishes)
     current = Readiness(db, viewer, tx.now)
     if not current.is_overdue and not db.have_all_finished(@estate_id) {

@@ -10,8 +10,11 @@ pub fn fair_division(db: State, estate_id: Str, seed: Int) -> Division {
   claim db.hands_out_all(estate_id, result)
   claim db.contents_all(estate_id, result)
 
+  // Open wishes always have heirs, so this can't stop a closing.
+  claim before no_heirs() { db.heirs.count_in(:under(estate_id)) == 0 }
+
   (item_ids, heir_ids) = (db.items_to_divide(estate_id), drawn_by_lot(db, estate_id, seed))
-  if heir_ids.is_empty() { panic("wishes don't open without heirs") }
+  if heir_ids.is_empty() { no_heirs() }
 
   points = heir_ids.map(id => counted_points(db, estate_id, id, item_ids))
   shares = divide(points, item_ids)
@@ -44,6 +47,8 @@ pub fn fair_division(db: State, estate_id: Str, seed: Int) -> Division {
 
   division
 }
+
+fn no_heirs() -> never { panic("wishes don't open without heirs") }
 
 fn named(heir_ids: [Text], shares: [List<Text>]) -> Division {
   proved require heir_ids.size == shares.size

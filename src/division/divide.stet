@@ -9,6 +9,7 @@ import ./turns { Turn, next_turn }
 pub fn divide(heirs: [Wishes], item_ids: [Text]) -> List<List<Text>> {
   proved require heirs.size > 0
   claim terminates
+  claim never panics
   claim is_fair(heirs, result)
   claim every id: Text { times_given(result, id) == item_ids.count_of(id) }
 
