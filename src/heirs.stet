@@ -31,13 +31,18 @@ export mutation add(
   email: Email,
 ) {
   others = access.permit(db, user, estate_id, :prepare).heirs(db)
+  heir = new_heir(name, email, others)
+  db.heirs.insert((estate_id, tx.new_id()), heir)
+}
+
+fn new_heir(name: UserName, email: Email, others: [(Text, Heir)]) -> Heir {
   heir = Heir { name, address: address_key("{email}") }
   if others.size >= max_heirs {
     fail calls.invalid("An estate can have up to {max_heirs} heirs.")
   }
 
   for (_, other) in others { check_distinct(heir, other) }
-  db.heirs.insert((estate_id, tx.new_id()), heir)
+  heir
 }
 
 fn check_distinct(heir: Heir, other: Heir) {

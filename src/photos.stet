@@ -18,9 +18,9 @@ export mutation set(
   After(NewPhoto { estate_id, item_id, photo })
 }
 
-data NewPhoto { estate_id: Text, item_id: Text, photo: calls.Upload<3_000_000> }
+pub data NewPhoto { estate_id: Text, item_id: Text, photo: calls.Upload<3_000_000> }
 
-NewPhoto is backend_uploads.Change {
+pub NewPhoto is backend_uploads.Change {
   fn save(self, user: User, edit db: State, edit tx: Tx, file: SavedFile) {
     item = access.permit(db, user, @estate_id, :prepare).item(db, @item_id)
     if not file.is_picture() { fail calls.invalid("That file isn't a picture.") }

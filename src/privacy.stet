@@ -1,16 +1,22 @@
 // Proves that what a user is sent doesn't depend on anyone else's points. Each proof makes one call
 // in two worlds, which differ only in their wish lists. Nothing calls this code.
-import server/backend { Now, User }
+import calls { Edit, Seen }
+import email { Email }
+import server/backend { Now, Tx, User }
+import server/backend_uploads { SavedFile }
 import server/private_rows { Private }
+import server/store
 import ./account
-import ./belongings
-import ./closing
-import ./estates
+import ./belongings { Belonging, Description }
+import ./closing { Closing }
+import ./estates { Details }
 import ./handover
 import ./heirs
+import ./photos { NewPhoto }
 import ./shares
-import ./state { State, WishList }
-import ./wishes
+import ./stages
+import ./state { State, Title, UserName, WishList }
+import ./wishes { Wish }
 
 // All but the wish lists is the same in both worlds, and so is each list that this user owns. The
 // others may have any points, or be missing from one world.
@@ -44,6 +50,7 @@ pub type Query =
   | outcome
   | wishes
 
+// Each query gives the user the same reply in both worlds, or the same refusal.
 pub fn queries_hide_points(
   a: State,
   b: State,
@@ -71,4 +78,139 @@ pub fn queries_hide_points(
 fn read_alike<T, E>(a: State, b: State, query: fn(State) -> T fails E) -> ProofOnly<Bool> {
   (in_a, in_b) = (reply(() => query(a)), reply(() => query(b)))
   proof_only(identical(in_a, in_b))
+}
+
+// ## Mutations
+
+// The saved rows, and the change that's under way, which has the time and makes new ids.
+pub data World { db: State, tx: Tx }
+
+// Like `look_alike`, but a row at a time, which is all that a proof knows of an edited table.
+spec fn save_alike(a: State, b: State, user_id: Str) -> Bool {
+  State {
+    names,
+    addresses,
+    estates: estate_rows,
+    heirs: heir_rows,
+    items,
+    wish_lists: _,
+    finished,
+    divisions,
+    handovers,
+    invitations,
+  } = a
+
+  same_rows(names, b.names)
+    and same_rows(addresses, b.addresses)
+    and same_rows(estate_rows, b.estates)
+    and same_rows(heir_rows, b.heirs)
+    and same_rows(items, b.items)
+    and same_rows(finished, b.finished)
+    and same_rows(divisions, b.divisions)
+    and same_rows(handovers, b.handovers)
+    and same_rows(invitations, b.invitations)
+    and every key: (Text, Text) {
+      identical(own_list(a, user_id, key), own_list(b, user_id, key))
+    }
+}
+
+spec fn same_rows<K: store.SavedKey, V: Copy + Owned, By: store.Indexes<K, V>>(
+  a: store.Table<K, V, store.InMemory, By>,
+  b: store.Table<K, V, store.InMemory, By>,
+) -> Bool {
+  every key: K { identical(a.row(key), b.row(key)) }
+}
+
+// Every mutation of an estate but the closing, with its arguments. Add a case for each new one.
+pub type Mutation =
+  | add_item(Description)
+  | update_item(Text, Edit<Description>)
+  | remove_item(Seen<Belonging>)
+  | start(Title)
+  | describe(Edit<Details>)
+  | delete
+  | set_done(Text, Bool)
+  | add_heir(UserName, Email)
+  | remove_heir(Text)
+  | set_photo(NewPhoto, SavedFile)
+  | remove_photo(Text, Seen<Text?>)
+  | open(Moment)
+  | postpone(Moment)
+  | pause(Seen<Int>)
+  | save_wishes(Seen<Int>, Edit<List<Wish>>)
+
+// Each mutation gives its caller the same reply in both worlds, or the same refusal, and saves
+// nothing by which the watcher could tell them apart. Saving a list reads the caller's own, so there
+// the watcher is the caller, and `wishes.save` claims what it shows to anyone else.
+pub fn mutations_hide_points(
+  edit a: World,
+  edit b: World,
+  user: User,
+  watcher_id: Text,
+  mutation: Mutation,
+  id: Text,
+) -> ProofOnly<Bool> fails nothing {
+  proved require look_alike(a.db, b.db, watcher_id) and identical(a.tx, b.tx)
+  proved require mutation is not :save_wishes(_, _) or watcher_id == user.id
+  claim result
+  claim save_alike(a.db, b.db, watcher_id)
+
+  match mutation {
+    :add_item(item) =>
+      end_alike(edit a, edit b, it => belongings.add(user, edit it.db, edit it.tx, id, item))
+    :update_item(item_id, change) =>
+      end_alike(edit a, edit b, it => belongings.update(user, edit it.db, id, item_id, change))
+    :remove_item(seen) =>
+      end_alike(edit a, edit b, it => belongings.remove(user, edit it.db, id, seen))
+    :start(name) =>
+      end_alike(edit a, edit b, it => estates.start(user, edit it.db, edit it.tx, name))
+    :describe(change) =>
+      end_alike(edit a, edit b, it => estates.describe(user, edit it.db, id, change))
+    :delete => end_alike(edit a, edit b, it => estates.delete(user, edit it.db, id))
+    :set_done(item_id, is_done) => end_alike(
+      edit a,
+      edit b,
+      it => handover.set_done(user, edit it.db, edit it.tx, item_id, id, is_done),
+    )
+    :add_heir(name, email) =>
+      end_alike(edit a, edit b, it => heirs.add(user, edit it.db, edit it.tx, id, name, email))
+    :remove_heir(heir_id) =>
+      end_alike(edit a, edit b, it => heirs.remove(user, edit it.db, id, heir_id))
+    :set_photo(photo, file) =>
+      end_alike(edit a, edit b, it => photo.save(user, edit it.db, edit it.tx, file))
+    :remove_photo(item_id, seen) =>
+      end_alike(edit a, edit b, it => photos.remove(user, edit it.db, id, item_id, seen))
+    :open(due) =>
+      end_alike(edit a, edit b, it => stages.open(user, edit it.db, edit it.tx, id, due))
+    :postpone(due) =>
+      end_alike(edit a, edit b, it => stages.postpone(user, edit it.db, edit it.tx, id, due))
+    :pause(round) => end_alike(edit a, edit b, it => stages.pause(user, edit it.db, id, round))
+    :save_wishes(round, change) =>
+      end_alike(edit a, edit b, it => wishes.save(user, edit it.db, id, round, change))
+  }
+}
+
+fn end_alike<T, E>(
+  edit a: World,
+  edit b: World,
+  mutation: fn(edit World) -> T fails E,
+) -> ProofOnly<Bool> {
+  in_a = reply(() => mutation(edit a))
+  in_b = reply(() => mutation(edit b))
+  proof_only(identical(in_a, in_b))
+}
+
+// The same goes for a closing, apart from the division that it saves.
+pub fn closing_hides_points(
+  edit a: World,
+  edit b: World,
+  user: User,
+  watcher_id: Text,
+  call: Closing,
+) -> ProofOnly<Bool> fails nothing {
+  proved require look_alike(a.db, b.db, watcher_id) and identical(a.tx, b.tx)
+  claim result
+  claim save_alike(State { ..a.db, divisions: b.db.divisions }, b.db, watcher_id)
+
+  end_alike(edit a, edit b, it => call.save(user, edit it.db, edit it.tx))
 }

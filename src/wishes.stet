@@ -35,6 +35,9 @@ export mutation save(
   round: Seen<Int>,
   change: Edit<List<Wish>>,
 ) -> List<Wish> {
+  // The points go nowhere but into the list. The rules say what `finished` may tell of them.
+  claim identical(db, State { ..old db, wish_lists: db.wish_lists, finished: db.finished })
+
   viewer = access.permit(db, user, estate_id, :wish)
   heir_id = viewer.as_heir()
   round.check_unchanged(
