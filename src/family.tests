@@ -45,6 +45,11 @@ pub fn Family.open_wishes(self) {
   @erin.send(Server.stages.open(@estate_id, Clock.now() + 96h))
 }
 
+pub fn Family.pause(self) {
+  round = @erin.send(Server.estates.overview(@estate_id)).round
+  @erin.send(Server.stages.pause(@estate_id, Seen.of(round)))
+}
+
 pub fn address_of(name: Str) -> Email { Email.read("{name}@example.com") else panic("it's valid") }
 
 pub fn Family.add_heir(self, name: Str) {
@@ -56,6 +61,10 @@ pub fn Family.heir_id(self, name: Str) -> Text {
   listed.first_where(heir => heir.name == name)?.id else panic("no such heir")
 }
 
+pub fn Family.remove_heir(self, name: Str) {
+  @erin.send(Server.heirs.remove(@estate_id, @heir_id(name)))
+}
+
 pub fn Family.add_item(self, name: Str) {
   @erin.send(Server.belongings.add(@estate_id, Description { name }))
 }
@@ -63,6 +72,10 @@ pub fn Family.add_item(self, name: Str) {
 pub fn Family.item(self, name: Str) -> Belonging {
   listed = @erin.send(Server.belongings.list(@estate_id))
   listed.first_where(item => item.description.name == name) else panic("no such item")
+}
+
+pub fn Family.remove_item(self, name: Str) {
+  @erin.send(Server.belongings.remove(@estate_id, Seen.of(@item(name))))
 }
 
 pub fn Family.leave_in_will(self, name: Str, recipient: Str) {

@@ -140,8 +140,8 @@ pub type Mutation =
   | save_wishes(Seen<Int>, Edit<List<Wish>>)
 
 // Each mutation gives its caller the same reply in both worlds, or the same refusal, and saves
-// nothing by which the watcher could tell them apart. Saving a list reads the caller's own, so there
-// the watcher is the caller, and `wishes.save` claims what it shows to anyone else.
+// nothing by which the watcher could tell them apart. Saving a list reads the caller's own, so
+// there the watcher is the caller, and `wishes.save` claims what it shows to anyone else.
 pub fn mutations_hide_points(
   edit a: World,
   edit b: World,

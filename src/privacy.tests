@@ -1,0 +1,88 @@
+// privacy.stet proves what the exports return. These compare all that the whole server sends in two
+// worlds, as an estate goes through its stages. Only Ann's points differ between the worlds.
+import server/scenarios { wait }
+import server/two_worlds
+import server/two_worlds { Worlds }
+import ./account { joined }
+import ./family { Family, address_of, wishing }
+import ./main { play }
+import ./photos { sample_photo }
+
+with scenarios
+
+fn either(edit worlds: Worlds, family: Family, one_way: [Int], another: [Int]) {
+  (first, second) = (family.saving(family.ann, one_way), family.saving(family.ann, another))
+  _ = worlds.secretly_either(
+    owner: family.ann,
+    outsiders: [family.bo, family.erin],
+    () => family.ann.post_call(first),
+    () => family.ann.post_call(second),
+  )
+}
+
+test "nobody can tell whether Ann has started her list" {
+  set_time_limit(5m)
+  two_worlds.run(play, worlds => {
+    family = wishing()
+    family.spend(family.bo, [20, 30, 49])
+    saving = family.saving(family.ann, [20, 30, 49])
+    _ = worlds.secretly(
+      owner: family.ann,
+      outsiders: [family.bo, family.erin],
+      () => family.ann.post_call(saving),
+    )
+  })
+}
+
+test "the executor can't find Ann's points by taking items out during a pause" {
+  set_time_limit(5m)
+  is_reopened = each(false, true)
+  two_worlds.run(play, worlds => {
+    family = wishing()
+    either(edit worlds, family, [50, 50, 0], [0, 0, 100])
+    family.pause()
+    family.leave_in_will("Piano", "Bo")
+    family.remove_item("Clock")
+
+    // The test can't make up an upload, so both outsiders try one here.
+    upload = Server.photos.set(family.estate_id, family.item("Quilt").id, sample_photo())
+    expect family.bo.send(upload) fails e and e.kind is :forbidden
+    family.erin.send(upload)
+    if is_reopened { family.open_wishes() }
+  })
+}
+
+test "an heir who takes Ann's place finds nothing of her points" {
+  set_time_limit(5m)
+  two_worlds.run(play, worlds => {
+    (family, cy) = (wishing(), joined("cy"))
+    (first, second) =
+      (family.saving(family.ann, [100, 0, 0]), family.saving(family.ann, [0, 9, 91]))
+    _ = worlds.secretly_either(
+      owner: family.ann,
+      outsiders: [family.bo, family.erin, cy],
+      () => family.ann.post_call(first),
+      () => family.ann.post_call(second),
+    )
+
+    // Ann has to see a difference while she still can, or the test would show nothing.
+    _ = family.points_of(family.ann)
+    family.pause()
+    family.remove_heir("Ann")
+    family.erin.send(Server.heirs.add(family.estate_id, "Ann", address_of("cy")))
+    family.open_wishes()
+  })
+}
+
+// Bo gets the piano either way. Ann gets the rest, which she picks in a different order.
+test "a late closing doesn't tell whether Ann gave any points" {
+  set_time_limit(5m)
+  two_worlds.run(play, worlds => {
+    family = wishing()
+    family.spend(family.bo, [100, 0, 0])
+    either(edit worlds, family, [0, 0, 0], [0, 2, 7])
+    wait(96h)
+    family.close()
+    expect family.shares() == ["Ann: Clock Quilt", "Bo: Piano"]
+  })
+}
