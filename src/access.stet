@@ -44,6 +44,12 @@ fn no_such_estate() -> calls.CallError {
   )
 }
 
+pub spec fn has_part(db: State, user: User, estate_id: Str) -> Bool {
+  db.estates.row(estate_id) is some(estate)
+    and (estate.executor_id == user.id
+      or any heir_id: Text { is_heir(db, user, estate_id, heir_id) })
+}
+
 spec fn is_heir(db: State, user: User, estate_id: Str, heir_id: Str) -> Bool {
   db.heirs.row((estate_id, heir_id)) is some(heir) and db.addresses.row(user.id) == heir.address
 }

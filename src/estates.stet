@@ -47,6 +47,10 @@ fn Overview.new(db: State, viewer: Viewer) -> Overview {
 }
 
 export query mine(user: User, db: State) -> List<Overview> {
+  claim if succeeds {
+    every listed in result { access.has_part(db, user, listed.id) }
+  }
+
   access.estate_ids(db, user).map(id => Overview(db, access.viewer(db, user, id)))
 }
 

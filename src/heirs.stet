@@ -12,6 +12,10 @@ const max_heirs = 30
 pub data ListedHeir { key id: Text, name: Text, address: Text?, is_you: Bool, has_finished: Bool }
 
 export query list(user: User, db: State, estate_id: Text) -> List<ListedHeir> {
+  claim if succeeds and db.estates.row(estate_id)?.executor_id != user.id {
+    every heir in result { heir.address is none }
+  }
+
   viewer = access.viewer(db, user, estate_id)
   viewer.heirs(db).map(((id, heir)) => ListedHeir {
     id,

@@ -3,7 +3,6 @@
 import calls { Edit }
 import server/scenarios { TestClient, kill, start, wait }
 import ../share/points { Wishes }
-import ./account { joined }
 import ./belongings { Description }
 import ./division/divide { divide }
 import ./family { Family, preparing }

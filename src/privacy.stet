@@ -1,11 +1,12 @@
-// Proves that what a user is sent doesn't depend on anyone else's points. Each proof makes one call
-// in two worlds, which differ only in their wish lists. Nothing calls this code.
+// Proves that what a user is sent doesn't depend on anyone else's points, or on an estate that they
+// have no part in. Each proof makes one call in two worlds. Nothing calls this code.
 import calls { Edit, Seen }
 import email { Email }
 import server/backend { Now, Tx, User }
 import server/backend_uploads { SavedFile }
 import server/private_rows { Private }
 import server/store
+import ./access
 import ./account
 import ./belongings { Belonging, Description }
 import ./closing { Closing }
@@ -62,6 +63,33 @@ pub fn queries_hide_points(
   proved require look_alike(a, b, user.id)
   claim result
 
+  answer_alike(a, b, user, now, query, id)
+}
+
+// Someone with no part in an estate is told just what they'd be told by a server that's empty.
+pub fn queries_hide_estates(
+  db: State,
+  user: User,
+  now: Now,
+  query: Query,
+  id: Text,
+) -> ProofOnly<Bool> fails nothing {
+  proved require not access.has_part(db, user, id)
+  claim result
+
+  // These two aren't about one estate, and `estates.mine` has a claim of its own.
+  if query is :my_name | :estates { return proof_only(true) }
+  answer_alike(db, State {}, user, now, query, id)
+}
+
+fn answer_alike(
+  a: State,
+  b: State,
+  user: User,
+  now: Now,
+  query: Query,
+  id: Text,
+) -> ProofOnly<Bool> {
   match query {
     :my_name => read_alike(a, b, db => account.my_name(user, db))
     :belongings => read_alike(a, b, db => belongings.list(user, db, id))
