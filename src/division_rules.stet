@@ -1,5 +1,5 @@
-// The rules for a saved division. They work from the saved rows, and share no code with the
-// closing. Each check is proved to mean just what promise.stet says.
+// The rules for a saved division. They work from the saved rows, and share no code with
+// dividing.stet. The checks of its shares are proved to mean just what promise.stet says.
 part of state
 
 fn guard_divisions(before: State, after: State, edit tx: saved_state.Tx) {

@@ -65,22 +65,14 @@ pub State is saved_state.Stored {
   // A closing relies on these. A start tests them on every row that another release saved. A proof
   // begins from any rows at all, so it shows that no change spoils an estate that was sound.
   fn invariants(before: State, after: State, edit checks: saved_state.Checks) {
-    has_shares = after.estates.all_changes(
-      before.estates,
-      (id, _, _) => keeps_shares(before, after, id),
+    kept_shares = checks.keeps_rule(
+      "an estate has a division just when it's divided",
+      shares_kept(before, after),
     )
-      and after.divisions.all_changes(
-        before.divisions,
-        (id, _, _) => keeps_shares(before, after, id),
-      )
-    kept_shares = checks.keeps_rule("an estate has a division just when it's divided", has_shares)
     proved require kept_shares
 
-    has_heirs = after.estates.all_changes(
-      before.estates,
-      (id, _, _) => keeps_heirs(before, after, id),
-    ) and after.heirs.all_changes(before.heirs, (key, _, _) => keeps_heirs(before, after, key.0))
-    kept_heirs = checks.keeps_rule("wishes are open only with two heirs or more", has_heirs)
+    kept_heirs =
+      checks.keeps_rule("wishes are open only with two heirs or more", heirs_kept(before, after))
     proved require kept_heirs
   }
 }
@@ -152,6 +144,18 @@ fn State.may_wish(self, user_id: Str, key: (Text, Text)) -> Bool {
     and @estates.get(key.0)?.stage is some(:wishing(_))
 }
 
+// ## Invariants
+
+fn shares_kept(before: State, after: State) -> Bool {
+  after.estates.all_changes(before.estates, (id, _, _) => keeps_shares(before, after, id))
+    and after.divisions.all_changes(before.divisions, (id, _, _) => keeps_shares(before, after, id))
+}
+
+fn heirs_kept(before: State, after: State) -> Bool {
+  after.estates.all_changes(before.estates, (id, _, _) => keeps_heirs(before, after, id))
+    and after.heirs.all_changes(before.heirs, (key, _, _) => keeps_heirs(before, after, key.0))
+}
+
 fn keeps_shares(before: State, after: State, estate_id: Str) -> Bool {
   after.has_shares_if_divided(estate_id) or not before.has_shares_if_divided(estate_id)
 }
@@ -160,10 +164,10 @@ fn keeps_heirs(before: State, after: State, estate_id: Str) -> Bool {
   after.has_heirs_if_open(estate_id) or not before.has_heirs_if_open(estate_id)
 }
 
-pub fn State.has_shares_if_divided(self, estate_id: Str) -> Bool {
+fn State.has_shares_if_divided(self, estate_id: Str) -> Bool {
   (@estates.get(estate_id)?.stage is some(:divided(_))) == @divisions.has(estate_id)
 }
 
-pub fn State.has_heirs_if_open(self, estate_id: Str) -> Bool {
+fn State.has_heirs_if_open(self, estate_id: Str) -> Bool {
   @estates.get(estate_id)?.stage is not some(:wishing(_)) or @heirs.count_under(estate_id) >= 2
 }
