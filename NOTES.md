@@ -24,7 +24,8 @@ The brief is silent on these. Each says what the app does today.
 3. Nobody spends more than 100 points, and a list is finished only when all 100 are spent.
 4. An item that the will assigns takes no points, and stays out of the division.
 5. Every other item goes to exactly one heir.
-6. By their own points, no heir prefers another's share once its best item is set aside.
+6. By their own points, no heir prefers another's share once its best item is set aside. An heir
+   with no points on what's divided counts each item as one.
 7. Only the executor changes the belongings and the heirs, and only while the estate is being
    prepared or is paused.
 8. Nobody is shut out early: an estate closes only when every list is finished or the due date
@@ -55,8 +56,9 @@ The site's staff and admins look after accounts. To an estate they are "anyone e
 - Wishes open only with two heirs or more, and at least one item to divide.
 - The due date is at least three days after wishes open.
 - An heir can change their points until the estate closes, even after the due date.
-- The executor can pause wishes to correct the lists. Points are kept, apart from those on items
-  that leave the division, but each heir has to save their list again for it to count as finished.
+- The executor can pause wishes to correct the lists. Points are kept, but each heir has to save
+  their list again for it to count as finished. Points on an item that leaves the division don't
+  count. They return if its bequest is taken off before the heir next saves.
 - An heir who likes several items equally takes the one that has the fewest points from everyone,
   and then the one that was listed first.
 - Lots are drawn once for a division, and put the heirs in an order that settles every dead heat.

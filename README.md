@@ -9,21 +9,33 @@ A web app that divides one-of-a-kind belongings among heirs, with no money chang
 Create an account with the code that's printed, and start an estate. To be an heir too, join in another browser with an address that you've listed. NOTES.md has the rules, and what was decided where the brief is silent.
 
 ## What's proved
-- **The method of dividing is fair, for any heirs, items and points.** It always ends. Each item that it's given goes to exactly one heir. By the points that it's given, no heir prefers another's share once its best item is set aside, and no loop of envy is left. Each turn goes to an heir whom nobody envies.
-- **No call can break these rules.** Only the account with an heir's address sets that heir's points, and only while wishes are open. Only the executor changes an estate. They change its lists only while it's being prepared or is paused, and tick off the handover only after the division. The due date is at least three days off when wishes open, and isn't brought forward while they are, and a divided estate is never reopened.
-- **Only three pieces of code can look inside a saved wish list.** One reads the caller's own. The others are the closing and the rules. That those two let out nothing but the shares is only tested.
+- **The method of dividing is fair, for any heirs, items and points.** It always ends, and never panics. Each item that it's given goes to exactly one heir. By the points that it's given, no heir prefers another's share once its best item is set aside, and no loop of envy is left.
+- **Turns go in the order that NOTES.md gives.** Each goes to the first of the heirs whom nobody envies, who takes a favorite item. Which of several equal favorites they take, and that the heirs' order in a dead heat is drawn by lot, are only tested.
+- **The saved division is fair too.** It has one share for each heir, each item that the will doesn't assign exactly once, and nothing else. It's fair by the points that the heirs saved, or by a count of items for an heir who gave none. It's never changed or removed, and nor are the heirs, belongings and points that it came from. Showing it to people is only tested.
+- **An estate closes when it should.** Only its executor closes it, once every heir has finished or the due date has passed. The closing is then refused only if their screen is out of date, and passes every rule below. This doesn't cover a failure of the store or the disk, or running out of time.
+- **No call can break these rules.**
+  - Only the account with an heir's address sets that heir's points, and only while wishes are open. Removing an heir erases them.
+  - A list is saved with at most 100 points, all on items that are to be divided. It's finished just when it has all 100, and only until wishes next open.
+  - Only the executor changes an estate. They change its lists only while it's being prepared or is paused, and tick off the handover only after the division.
+  - Wishes open with two heirs or more. The due date is then at least three days off, and isn't brought forward while they're open. A divided estate is never reopened.
+- **Nobody's points make a difference to what anyone else is told about an estate,** apart from who has finished and the division. That covers each query's reply or refusal, and each mutation's reply, refusal and saved rows, whether lists are finished, unfinished or missing, and at every stage. Only three pieces of code can look inside a list: one that reads the caller's own, the closing, and the rules.
+- **A stranger's queries about an estate get what they'd get if there were no such estate,** and it isn't in their list. An heir's list of heirs has no addresses, unless they're the executor too.
 
-These proofs take Stet's store and sign-in on trust.
+The last two cover the calls that are listed in src/privacy.stet, so a new export has to be added there. They leave out the routes for accounts, fetching a photo, mail, logs, how long a reply takes, and a call that panics. They also take the saved division as given, so they don't show that the order in which items were picked stays hidden.
 
-## What's checked on every change
-A change that breaks one of these isn't saved. That no call tries to is only tested.
-- A saved division has each item that the will doesn't assign exactly once, has nothing else, and is fair by the points that the heirs really saved.
-- An estate is divided once, when every heir has finished or the due date has passed.
-- Nobody spends more than 100 points or puts any on what the will assigns, and a finished list has all 100.
-- An account's saved address is the one that it signs in with.
+All these proofs take Stet's store and sign-in on trust. Those about changes say nothing of rows that another release saved.
+
+## What's checked as it runs
+Each rule about saved rows is also checked on every change, and a change that breaks one isn't saved. One is only checked, and not proved: that an account's saved address is the one that it signs in with. Who counts as an heir rests on that.
+
+A new release doesn't start if a saved estate is divided without a division, has a division without being divided, or has wishes open with fewer than two heirs.
 
 ## What's only tested
-That the others' replies are the same whichever way an heir spreads their points, that strangers see nothing, which unenvied heir goes first, that dividing never panics, the mail, the photos, and all that the page shows. The tests include stale screens, races, lost replies and crashes, and the largest estate that's allowed.
+- That valid calls other than a closing are accepted, and save what was sent. Generated estates go through pauses to a closing beside a plain model, which also checks the shares, valuations and checklist that people are sent.
+- That the whole server sends the others the same replies whatever an heir's points are. That's tried with finished and unfinished lists, across a pause, a replaced heir and a closing, and with items picked in different orders.
+- That strangers learn nothing from a mutation or a photo's address, the limits on sizes, the mail, the photos, and all that the page shows.
+
+The tests include stale screens, races, lost replies and crashes, and the largest estate that's allowed.
 
 ## What it doesn't protect against
 - Everyone sees who gets what, which hints at what each heir wanted. An heir may sometimes gain by misstating their points.
@@ -31,8 +43,8 @@ That the others' replies are the same whichever way an heir spreads their points
 - Whoever runs the server can read its files, where points aren't encrypted. Whoever can read an heir's mail can reset their password.
 
 ## The code
-- src/division/ has the method. Start at divide.stet, and see fairness.stet for what its claims mean.
-- src/state.stet has the saved data, rules.stet and audit.stet say how it may change, and access.stet says who may see and do what. Most of the other files in src/ export what the page calls.
+- src/division/ has the method. Start at divide.stet, and see fairness.stet and turn_order.stet for what its claims mean. src/dividing.stet applies it to the saved rows, and src/promise.stet says what that promises.
+- src/state.stet has the saved data, and rules.stet, audit.stet and division_rules.stet say how it may change. access.stet says who may see and do what, and privacy.stet proves what stays hidden. Most of the other files in src/ export what the page calls.
 - site/src/ is the page, which starts in app.stet. share/ has what both sides use.
 - After changing a saved type, run `stet accept`.
 
