@@ -36,10 +36,8 @@ fn guard_removals(before: State, after: State, edit tx: saved_state.Tx) {
 fn guard_wish_lists(before: State, after: State, edit tx: saved_state.Tx) {
   valid_lists =
     after.wish_lists.all_changes(before.wish_lists, (key, _, _) => after.is_valid_list(key))
-  valid_marks = after.finished.all_changes(before.finished, (key, _, round) => {
-    after.is_valid_list(key)
-      and (before.may_wish(tx.user_id, key) or not after.heirs.has(key))
-      and (round is none or round == after.estates.get(key.0)?.round)
+  valid_marks = after.finished.all_changes(before.finished, (key, _, _) => {
+    after.is_valid_list(key) and (before.may_wish(tx.user_id, key) or not after.heirs.has(key))
   })
 
   kept_points = tx.keeps_rule(
@@ -61,6 +59,7 @@ fn State.is_valid_list(self, key: (Text, Text)) -> Bool {
   (points, item_ids) = (@saved_points(key), @items_to_divide(key.0))
   points.all((id, _) => item_ids.has(id))
     and @has_finished(key.0, key.1) == (spent(points) == budget)
+    and @has_finished(key.0, key.1) == @finished.has(key)
 }
 
 // This reads anyone's points, so main.stet lets only the rules call it.

@@ -140,6 +140,11 @@ test "points go on what's to be divided, and a finished list has all 100" {
 
   // This empty list would count as finished once wishes had been paused and opened again.
   expect broken_by(wishing(), "bo", db => db.finished.put(("rose", "bo"), 1)) == rule
+
+  // If a save could keep or drop an earlier round's mark, that could tell of the points.
+  var reopened = wishing()
+  set_round(edit reopened, 1)
+  expect broken_by(reopened, "ann", db => spend(edit db, "ann", [("piano", 99)])) == rule
 }
 
 // Bo has finished too, and has all his points on the quilt.
