@@ -1,4 +1,5 @@
 import test_tabs { css }
+import time
 import server/scenarios { wait }
 import ./belongings { Description }
 import ./estates
@@ -108,6 +109,36 @@ test "a late request doesn't pause a newer round, and a due date isn't moved to 
     wait(120h)
     expect family.erin.send(Server.stages.postpone(family.estate_id, Clock.now() - 1h)) fails e
       and e.message == "That date has already passed."
+  })
+}
+
+test "pausing and opening again doesn't take back the time that the heirs were promised" {
+  play(() => {
+    family = wishing()
+    (id, erin, promised) = (family.estate_id, family.erin, Clock.now() + 2000h)
+    erin.send(Server.stages.postpone(id, promised))
+    family.pause()
+    expect erin.send(Server.stages.open(id, each(Clock.now() + 73h, promised - 1ms))) fails e
+      and e.message == "The heirs were promised longer, so choose a later date."
+    erin.send(Server.stages.open(id, promised))
+  })
+}
+
+test "after a pause, the form suggests a date that keeps the promise" with test_tabs {
+  (promised, suggested) = each(
+    ("2027-06-01T20:30:00Z", "2027-06-01T20:30"),
+    ("2027-03-15T20:30:00Z", "2027-03-15T20:30"),
+    ("2027-03-06T20:30:00Z", "2027-03-15T18:00"),
+  )
+
+  play(() => {
+    family = wishing()
+    family.erin.send(Server.stages.postpone(family.estate_id, time.parse(promised) else never))
+    family.pause()
+    tab = family.open(family.erin)
+    expect tab.value("Wishes are due by") == suggested
+    tab.click("Open wishes")
+    expect tab.is_visible("0 of 2 heirs finished")
   })
 }
 
