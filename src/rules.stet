@@ -40,6 +40,10 @@ pub State is saved_state.Stored {
     )
     proved require kept_order
 
+    kept_promise =
+      tx.keeps_rule("a due date holds through a pause", holds_through_pauses(before, after))
+    proved require kept_promise
+
     kept_rounds =
       tx.keeps_rule("each opening of wishes starts a new round", in_rounds(before, after))
     proved require kept_rounds
@@ -90,6 +94,20 @@ fn own_lists(before: State, after: State, user_id: Str) -> Bool {
 fn in_order(before: State, after: State, now: Moment) -> Bool {
   after.estates.all_changes(before.estates, (_, was, is_now) => {
     may_move(was?.stage, is_now?.stage, now)
+  })
+}
+
+// With `in_order`, this means that no due date is earlier than any that the heirs were given
+// before.
+fn holds_through_pauses(before: State, after: State) -> Bool {
+  after.estates.all_changes(before.estates, (_, was, is_now) => match (was, is_now) {
+    (some(earlier), some(later)) => match (earlier.stage, later.stage) {
+      (:wishing(due), :preparing) => later.paused_due == due
+      (:preparing, :preparing) => later.paused_due == earlier.paused_due
+      (:preparing, :wishing(due)) => due >= (earlier.paused_due else due)
+      else => true
+    }
+    else => true
   })
 }
 

@@ -27,12 +27,14 @@ pub type Title = Text
 pub type Note = Text where it.char_count() <= 1_000, "Keep this to 1,000 characters."
 
 // `round` counts the times that wishes have been opened. The lists are fixed within a round.
+// `paused_due` is the due date that the heirs had when wishes were last paused.
 pub data Estate {
   executor_id: Text,
   name: Title,
   note: Note = "",
   stage: Stage = :preparing,
   round: Int = 0,
+  paused_due: Moment? = none,
 }
 
 pub data EstateIndexes { executor: store.Index<Text> }

@@ -96,6 +96,23 @@ test "the stages go in order, and no due date is cut short" {
   expect broken_by(wishing(), "erin", db => db.estates.remove("rose")) == rule
 }
 
+fn pause(edit db: State, due: Moment?) {
+  move_to(edit db, :preparing)
+  _ = db.estates.update("rose", estate => { estate.paused_due = due })
+}
+
+test "a due date holds through a pause" {
+  rule = "a due date holds through a pause"
+  expect broken_by(wishing(), "erin", db => pause(edit db, now + 1h)) is none
+  expect broken_by(wishing(), "erin", db => pause(edit db, each(none, some(now)))) == rule
+
+  var paused = preparing()
+  pause(edit paused, now + 100h)
+  expect broken_by(paused, "erin", db => pause(edit db, each(none, some(now + 99h)))) == rule
+  expect broken_by(paused, "erin", db => open_wishes(edit db, now + 99h)) == rule
+  expect broken_by(paused, "erin", db => open_wishes(edit db, now + 100h)) is none
+}
+
 test "each opening of wishes starts a new round" {
   rule = "each opening of wishes starts a new round"
   expect broken_by(preparing(), "erin", db => move_to(edit db, :wishing(now + 72h))) == rule
