@@ -29,7 +29,7 @@ The brief is silent on these. Each says what the app does today.
 7. Only the executor changes the belongings and the heirs, and only while the estate is being
    prepared or is paused.
 8. Nobody is shut out early: an estate closes only when every list is finished or the due date
-   has passed, and that date is never brought forward while wishes are open.
+   has passed, and that date is never brought forward, even by pausing and opening again.
 9. A division is final.
 10. Only the executor ticks off the handover, and only after the division.
 11. Someone who is neither an estate's executor nor its heir sees nothing of it.

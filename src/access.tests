@@ -139,9 +139,9 @@ fn set_up_estate(executor: TestClient, name: Str) {
   family.add_heir("cousin-{name}")
 
   family.open_wishes()
-  executor.send(Server.stages.postpone(id, Clock.now() + 200h))
   executor.send(Server.stages.pause(id, Seen.of(1)))
   family.open_wishes()
+  executor.send(Server.stages.postpone(id, Clock.now() + 200h))
   for heir in [copy executor, cousin] { family.spend(heir, [100]) }
   family.close()
   executor.send(Server.handover.set_done(piano, id, true))

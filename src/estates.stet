@@ -20,6 +20,7 @@ pub data Overview {
   allowed: List<Action>,
   stage: Stage,
   round: Int,
+  paused_due: Moment?,
   heir_count: Int,
   to_divide: Int,
   willed: Int,
@@ -40,6 +41,7 @@ fn Overview.new(db: State, viewer: Viewer) -> Overview {
     allowed: viewer.allowed(),
     stage: viewer.estate.stage,
     round: viewer.estate.round,
+    paused_due: viewer.estate.paused_due,
     heir_count: viewer.heirs(db).size,
     to_divide: items.size - willed,
     willed,

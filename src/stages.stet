@@ -15,6 +15,7 @@ export mutation open(user: User, edit db: State, edit tx: Tx, estate_id: Text, d
     fail calls.invalid("First list a belonging that the will doesn't assign.")
   }
 
+  check_not_earlier(viewer.estate, due)
   if due < tx.now + least_notice {
     fail calls.invalid("Give the heirs at least three days.", field: "due")
   }
@@ -30,10 +31,7 @@ export mutation open(user: User, edit db: State, edit tx: Tx, estate_id: Text, d
 
 export mutation postpone(user: User, edit db: State, edit tx: Tx, estate_id: Text, due: Moment) {
   estate = access.permit(db, user, estate_id, :run_wishes).estate
-  if estate.stage is :wishing(promised) and due < promised {
-    fail calls.invalid("The heirs were promised longer, so choose a later date.", field: "due")
-  }
-
+  check_not_earlier(estate, due)
   if due <= tx.now {
     fail calls.invalid("That date has already passed.", field: "due")
   }
@@ -45,5 +43,16 @@ export mutation postpone(user: User, edit db: State, edit tx: Tx, estate_id: Tex
 export mutation pause(user: User, edit db: State, estate_id: Text, round: Seen<Int>) {
   estate = access.permit(db, user, estate_id, :run_wishes).estate
   round.check_unchanged(estate.round)
-  db.estates.put(estate_id, Estate { ..estate, stage: :preparing })
+  db.estates.put(estate_id, Estate { ..estate, stage: :preparing, paused_due: promised(estate) })
+}
+
+// The latest due date that the heirs have been given, if any.
+fn promised(estate: Estate) -> Moment? {
+  if estate.stage is :wishing(due) { due } else { estate.paused_due }
+}
+
+fn check_not_earlier(estate: Estate, due: Moment) {
+  if promised(estate) is some(earliest) and due < earliest {
+    fail calls.invalid("The heirs were promised longer, so choose a later date.", field: "due")
+  }
 }

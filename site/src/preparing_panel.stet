@@ -2,6 +2,7 @@
 import icons { Icon }
 import locale
 import router
+import time
 import widgets/dialog
 import ../../src/estates { Overview }
 import ../../src/stages
@@ -50,20 +51,34 @@ view Need(is_met: Bool, children: view()) {
   </li>
 }
 
+// The date that the heirs already have, if that's over a week off, or else an evening in two weeks.
+fn suggested_due(promised: Moment?, now: Moment) -> Moment? {
+  if promised is some(due) and due > now + 168h { return due }
+  locale.moment_at(try locale.local_date(now + 336h), time.TimeOfDay {
+    hour: 18,
+    minute: 0,
+    second: 0,
+    ms: 0,
+  })
+}
+
 view OpenForm(estate: Overview) {
-  var in_two_weeks = locale.local_date(Clock.now() + 336h)
+  var now = Clock.now()
 
   // allow(unchecked-edit): The date is only a suggestion, and replaces nothing that was saved.
   <form on.submit={await Server.stages.open(estate.id, form)}>
     <p class="muted">
-      "Opening wishes locks both lists, and emails each heir. You can divide as soon as every heir has finished, or else after the due date."
+      "Opening wishes locks both lists, and emails each heir. You can divide as soon as every heir has finished, or else after the due date. That date can be put off later, but never brought forward."
     </p>
+    if estate.paused_due is some(due) {
+      <p class="muted">"The heirs were given until {locale.date_time(due)}."</p>
+    }
     <div class="row due">
       <Field
         label="Wishes are due by"
         name="due"
         type="datetime-local"
-        value={@in_two_weeks.map(day => "{day}T18:00") else ""}
+        value={suggested_due(estate.paused_due, @now)}
         required
       />
       <button class="primary" disabled={estate.to_divide == 0 or estate.heir_count < 2}>
