@@ -61,6 +61,17 @@ test "a number that's out of range is explained, and nothing is saved" {
   })
 }
 
+test "scaling doesn't erase a favorite that was given too many points" {
+  play(() => {
+    family = wishing()
+    tab = family.open(family.ann, "wishes")
+    tab.type("Points for Piano", "150")
+    tab.type("Points for Clock", "50")
+    if tab.is_visible("Scale to 100") { tab.click("Scale to 100") }
+    expect tab.value("Points for Piano") == "150" and tab.value("Points for Clock") == "50"
+  })
+}
+
 test "points are saved through a lost reply, and last through a restart" {
   play(() => {
     family = wishing()
