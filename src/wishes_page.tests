@@ -72,6 +72,53 @@ test "scaling doesn't erase a favorite that was given too many points" {
   })
 }
 
+type Typed = Int where -20 <= it <= 160
+type Entry = blank | whole(Typed) | and_a_half(Typed) | word
+
+table text_of(entry: Entry) -> Text {
+  :blank         => ""
+  :whole(n)      => "{n}"
+  :and_a_half(n) => "{n}.5"
+  :word          => "lots"
+}
+
+fn points_in(entry: Entry) -> Int? {
+  match entry {
+    :blank => 0
+    :whole(n) if 0 <= n <= 100 => Int(n)
+    else => none
+  }
+}
+
+test "the tally and scaling go by all that's typed, or else wait for it to be mended" (
+  entries: [Entry; 3],
+) {
+  set_time_limit(5m)
+  play(() => {
+    family = wishing()
+    tab = family.open(family.ann, "wishes")
+    fields = ["Points for Piano", "Points for Clock", "Points for Quilt"]
+    for at, entry in entries { tab.type(fields[at], text_of(entry)) }
+    [tally] = tab.texts(css(".tally b")) else panic("there's one tally")
+    scaling = css(".tally button[type=button]")
+    points = entries.filter_map(points_in)
+    if points.size < entries.size {
+      expect tally == "Use whole numbers from 0 to 100" and tab.count(scaling) == 0
+      return
+    }
+
+    total = points.sum()
+    expect tally.starts_with(if total == 100 { "All 100" } else { "{(100 - total).abs()} point" })
+    if total != 100 { tab.click(scaling) }
+    tab.click("Save my wishes")
+
+    // Each item is within a point of its exact part of the hundred.
+    for at, saved in family.points_of(family.ann) {
+      expect total == 0 or (saved * total - points[at] * 100).abs() < total
+    }
+  })
+}
+
 test "points are saved through a lost reply, and last through a restart" {
   play(() => {
     family = wishing()
