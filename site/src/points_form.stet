@@ -12,8 +12,10 @@ import ./scaling { scale_to_budget }
 pub view PointsForm(estate_id: Text, list: OwnList, items: List<Belonging>) {
   var draft = Draft.of(list.wishes)
   live round = calls.deciding_on(list.round)
-  live points: List<Points> = @draft.map(wish => wish.points.value() else 0)
-  live left = budget - @points.sum(it => Int(it))
+
+  // These are none while any field has something that isn't a number of points.
+  live points = @draft.value().map(wishes => wishes.map(wish => Points(wish.points else 0)))
+  live left = @points.map(all => budget - all.sum(it => Int(it)))
   live is_dirty = form_state.is_dirty("points")
 
   task keep_unsaved_points {
@@ -23,7 +25,8 @@ pub view PointsForm(estate_id: Text, list: OwnList, items: List<Belonging>) {
   }
 
   fn scale() {
-    for at, scaled in scale_to_budget(@points) {
+    typed = @points else return
+    for at, scaled in scale_to_budget(typed) {
       editing.enter(edit @draft[at].points, field_text(scaled))
     }
   }
@@ -44,12 +47,12 @@ pub view PointsForm(estate_id: Text, list: OwnList, items: List<Belonging>) {
     </ul>
     <div class="card tally">
       <Tally left={@left} is_dirty={@is_dirty} is_finished={list.is_finished}/>
-      if @left != 0 {
+      if @left is some(left) and left != 0 {
         <button type="button" on.click={scale()}>
-          if @left == budget { "Spread evenly" } else { "Scale to {budget}" }
+          if left == budget { "Spread evenly" } else { "Scale to {budget}" }
         </button>
       }
-      <button class="primary" disabled={@left < 0}>
+      <button class="primary" disabled={@left is some(left) and left < 0}>
         if @left == 0 { "Save my wishes" } else { "Save for later" }
       </button>
     </div>
@@ -98,16 +101,17 @@ view WishRow(item: Belonging, edit wish: Draft<Wish>) {
   </li>
 }
 
-view Tally(left: Int, is_dirty: Bool, is_finished: Bool) {
+view Tally(left: Int?, is_dirty: Bool, is_finished: Bool) {
+  live is_wrong = left is none or (left is some(count) and count < 0)
+
   <div class="count">
     <p role="status">
-      <b class.danger={left < 0}>
-        if left > 0 {
-          "{left.with_noun("point", "points")} left"
-        } else if left < 0 {
-          "{(-left).with_noun("point", "points")} too many"
-        } else {
-          "All {budget} points spent"
+      <b class.danger={@is_wrong}>
+        match left {
+          none => "Use whole numbers from 0 to {budget}"
+          some(0) => "All {budget} points spent"
+          some(count) if count > 0 => "{count.with_noun("point", "points")} left"
+          some(count) => "{(-count).with_noun("point", "points")} too many"
         }
       </b>
       <small class="muted">
@@ -117,16 +121,16 @@ view Tally(left: Int, is_dirty: Bool, is_finished: Bool) {
           "Saved. Your list is finished"
         } else if left == 0 {
           "The lists have changed. Check yours, and save it again"
-        } else if left < budget {
+        } else if left != budget {
           "Saved, but not finished"
         }
       </small>
     </p>
     <progress
       aria-label="Points spent"
-      class.over={left < 0}
+      class.over={@is_wrong}
       max={budget}
-      value={min(budget, budget - left)}
+      value={min(budget, budget - (left else 0))}
     ></progress>
   </div>
 }
