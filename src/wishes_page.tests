@@ -155,6 +155,19 @@ test "an open list follows a pause, and asks to be saved again afterward" {
   })
 }
 
+test "points that are being typed when the executor pauses aren't lost" {
+  play(() => {
+    family = wishing()
+    tab = family.open(family.ann, "wishes")
+    tab.type("Points for Piano", "60")
+    family.pause()
+    wait(5s)
+    family.open_wishes()
+    wait(5s)
+    expect tab.value("Points for Piano") == "60"
+  })
+}
+
 test "reading how the division works keeps what has been typed" {
   play(() => {
     family = wishing()
