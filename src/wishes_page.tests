@@ -168,6 +168,53 @@ test "points that are being typed when the executor pauses aren't lost" {
   })
 }
 
+test "whatever a pause corrects, the typed points stay on what's left, and can be saved" {
+  set_time_limit(5m)
+  (has_saved, sees_pause) = (each(false, true), each(false, true))
+  correction = each("none", "add", "remove typed", "bequeath typed", "remove untouched")
+  play(() => {
+    family = wishing()
+    if has_saved { family.spend(family.ann, [10, 20, 30]) }
+    tab = family.open(family.ann, "wishes")
+    var shown =
+      Map.of(["Piano", "Clock"], name => (Text(name), if name == "Piano" { 45 } else { 5 }))
+    for name, points in shown { tab.type("Points for {name}", "{points}") }
+    shown["Quilt"] = if has_saved { 30 } else { 0 }
+
+    if not sees_pause { tab.set_network(:offline) }
+    family.pause()
+    match correction {
+      "add" => family.add_item("Canoe")
+      "remove typed" => family.remove_item("Clock")
+      "bequeath typed" => family.leave_in_will("Clock", "Bo")
+      "remove untouched" => family.remove_item("Quilt")
+      else => {}
+    }
+
+    if correction == "add" { shown["Canoe"] = 0 }
+    if correction.ends_with(" typed") { shown.retain((name, _) => name != "Clock") }
+    if correction == "remove untouched" { shown.retain((name, _) => name != "Quilt") }
+    wait(5s)
+    if sees_pause {
+      expect tab.has_text(css("main"), "Wishes are paused") and tab.is_disabled("Save for later")
+    }
+
+    family.open_wishes()
+    tab.set_network(:ok)
+    wait(1m)
+    expect tab.texts(css(".wishes h3")) == shown.keys()
+    expect tab.is_visible("{100 - shown.values().sum()} points left")
+
+    // A press that follows someone else's change is stopped, so that the heir looks first.
+    for _ in 0..3 {
+      if tab.is_visible("Not saved yet") { tab.click("Save for later") }
+      wait(2s)
+    }
+
+    expect family.points_of(family.ann) == shown.values()
+  })
+}
+
 test "reading how the division works keeps what has been typed" {
   play(() => {
     family = wishing()
