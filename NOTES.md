@@ -59,6 +59,8 @@ The site's staff and admins look after accounts. To an estate they are "anyone e
 - The executor can pause wishes to correct the lists. Points are kept, but each heir has to save
   their list again for it to count as finished. Points on an item that leaves the division don't
   count. They return if its bequest is taken off before the heir next saves.
+- Points that an heir hasn't saved stay in their open page through a pause, and can be saved once
+  wishes open again. They're never stored on the device.
 - An heir who likes several items equally takes the one that has the fewest points from everyone,
   and then the one that was listed first.
 - Lots are drawn once for a division, and put the heirs in an order that settles every dead heat.

@@ -1,10 +1,11 @@
 // An heir spreads their points through the page.
-import calls { Seen }
-import test_tabs { css }
+import calls { Edit, Seen }
+import test_tabs { BrowserTab, css }
 import server/scenarios { becomes_true, kill, start, wait }
 import ./family { preparing, wishing }
 import ./main { play }
 import ./stages
+import ./belongings { Description }
 
 with scenarios, test_tabs
 
@@ -168,6 +169,14 @@ test "points that are being typed when the executor pauses aren't lost" {
   })
 }
 
+// The first press after the list has changed is stopped, so that the heir looks it over.
+fn save_after_looking(tab: BrowserTab) {
+  for _ in 0..2 {
+    if tab.is_visible("Not saved yet") { tab.click("Save for later") }
+    wait(2s)
+  }
+}
+
 test "whatever a pause corrects, the typed points stay on what's left, and can be saved" {
   set_time_limit(5m)
   (has_saved, sees_pause) = (each(false, true), each(false, true))
@@ -205,13 +214,30 @@ test "whatever a pause corrects, the typed points stay on what's left, and can b
     expect tab.texts(css(".wishes h3")) == shown.keys()
     expect tab.is_visible("{100 - shown.values().sum()} points left")
 
-    // A press that follows someone else's change is stopped, so that the heir looks first.
-    for _ in 0..3 {
-      if tab.is_visible("Not saved yet") { tab.click("Save for later") }
-      wait(2s)
-    }
-
+    save_after_looking(tab)
     expect family.points_of(family.ann) == shown.values()
+  })
+}
+
+test "an item that leaves the division and comes back in one pause can be given points" {
+  play(() => {
+    family = wishing()
+    if each(false, true) { family.spend(family.ann, [0, 20, 0]) }
+    tab = family.open(family.ann, "wishes")
+    tab.type("Points for Piano", "45")
+    if each(false, true) { tab.type("Points for Clock", "5") }
+    family.pause()
+    family.leave_in_will("Clock", "Bo")
+    wait(5s)
+    clock = family.item("Clock")
+    change = Edit.of(clock.description, Description { name: "Clock" })
+    _ = family.erin.send(Server.belongings.update(family.estate_id, clock.id, change))
+    family.open_wishes()
+    wait(5s)
+    expect tab.texts(css(".wishes h3")) == ["Piano", "Clock", "Quilt"]
+    tab.type("Points for Clock", "9")
+    save_after_looking(tab)
+    expect family.points_of(family.ann) == [45, 9, 0]
   })
 }
 

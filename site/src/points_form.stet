@@ -9,9 +9,8 @@ import ../../src/wishes { OwnList, Wish }
 import ./picture { Picture }
 import ./scaling { scale_to_budget }
 
-pub view PointsForm(estate_id: Text, list: OwnList, items: List<Belonging>) {
+pub view PointsForm(estate_id: Text, list: OwnList, items: List<Belonging>, is_paused: Bool) {
   var draft = Draft.of(list.wishes)
-  live round = calls.deciding_on(list.round)
 
   // These are none while any field has something that isn't a number of points.
   live points = @draft.value().map(wishes => wishes.map(wish => Points(wish.points else 0)))
@@ -22,6 +21,15 @@ pub view PointsForm(estate_id: Text, list: OwnList, items: List<Belonging>) {
     run while @is_dirty
 
     await router.ask_before_leaving("Leave without saving your points?")
+  }
+
+  // A draft keeps a row that was typed in, even once its item has left the division.
+  task drop_withdrawn_items {
+    run while @is_dirty
+    restart on list.wishes
+
+    listed = Set.of(list.wishes.map(wish => copy wish.item_id))
+    @draft.retain(wish => listed.has(wish.item_id.text()))
   }
 
   fn scale() {
@@ -36,8 +44,11 @@ pub view PointsForm(estate_id: Text, list: OwnList, items: List<Belonging>) {
     id="points"
     data-never-store=""
     edits={edit @draft}
-    key={list.round}
-    on.submit={await Server.wishes.save(estate_id, @round.seen, form)}
+    key={estate_id}
+    on.submit={
+      // allow(unchecked-edit): The draft stops the first save after its items have changed.
+      await Server.wishes.save(estate_id, calls.Seen.of(list.round), form)
+    }
   >
     <ul class="wishes">
       for at, wish in @draft {
@@ -46,13 +57,18 @@ pub view PointsForm(estate_id: Text, list: OwnList, items: List<Belonging>) {
       }
     </ul>
     <div class="card tally">
-      <Tally left={@left} is_dirty={@is_dirty} is_finished={list.is_finished}/>
+      <Tally
+        left={@left}
+        is_dirty={@is_dirty}
+        is_paused={is_paused}
+        is_finished={list.is_finished}
+      />
       if @left is some(left) and left != 0 {
         <button type="button" on.click={scale()}>
           if left == budget { "Spread evenly" } else { "Scale to {budget}" }
         </button>
       }
-      <button class="primary" disabled={@left is some(left) and left < 0}>
+      <button class="primary" disabled={is_paused or (@left is some(left) and left < 0)}>
         if @left == 0 { "Save my wishes" } else { "Save for later" }
       </button>
     </div>
@@ -101,7 +117,7 @@ view WishRow(item: Belonging, edit wish: Draft<Wish>) {
   </li>
 }
 
-view Tally(left: Int?, is_dirty: Bool, is_finished: Bool) {
+view Tally(left: Int?, is_dirty: Bool, is_paused: Bool, is_finished: Bool) {
   live is_wrong = left is none or (left is some(count) and count < 0)
 
   <div class="count">
@@ -115,7 +131,9 @@ view Tally(left: Int?, is_dirty: Bool, is_finished: Bool) {
         }
       </b>
       <small class="muted">
-        if is_dirty {
+        if is_paused {
+          "Wishes are paused. Keep this page open, and save when they open again"
+        } else if is_dirty {
           "Not saved yet"
         } else if is_finished {
           "Saved. Your list is finished"

@@ -1,4 +1,5 @@
 // An heir's own wish list: a form while wishes are open, and otherwise a record of it.
+import form_state
 import icons { Icon }
 import ../../share/points { budget }
 import ../../src/belongings { Belonging }
@@ -14,19 +15,23 @@ view WishesScreen(id: Text) at "/estates/{id}/wishes" in EstatePage {
   live items = await Server.belongings.list(id)
   live list = await Server.wishes.mine(id)
 
+  // A pause can come at any moment, so the form stays for as long as it has unsaved points.
+  live is_paused = @estate.stage is :preparing
+  live has_form = @estate.allowed.has(:wish) or (@is_paused and form_state.is_dirty("points"))
+
   <title>"My wishes · {@estate.details.name}"</title>
   <div class="row spread">
     <h2>
-      if @estate.allowed.has(:wish) { "What matters most to you?" } else { "Your points" }
+      if @has_form { "What matters most to you?" } else { "Your points" }
     </h2>
     <span class="badge"><Icon name={icons.lock}/>"Only you can see this"</span>
   </div>
-  if @estate.allowed.has(:wish) {
+  if @has_form {
     <div class="muted">
       <p>"Spread {budget} points by how much each thing means to you, and not by its price."</p>
       <ExplanationButton/>
     </div>
-    <PointsForm estate_id={id} list={@list} items={@items} key={@list.round}/>
+    <PointsForm estate_id={id} list={@list} items={@items} is_paused={@is_paused}/>
   } else {
     <SavedPoints estate={@estate} list={@list} items={@items}/>
   }
