@@ -37,6 +37,16 @@ test "a stranger, the site's admin and a removed heir can't tell that the estate
   })
 }
 
+test "a name that only differs by what can't be seen is a duplicate" {
+  play(() => {
+    family = preparing()
+    family.erin.send(Server.heirs.add(family.estate_id, "Cy Lee", address_of("cy")))
+    name = each("Cy  Lee", "Cy\u{a0}Lee", "Cy\tLee", "Cy Lee\u{200b}", "\u{200e}Cy Lee")
+    expect family.erin.send(Server.heirs.add(family.estate_id, name, address_of("di"))) fails e
+      and e.message.starts_with("Another heir has that name.")
+  })
+}
+
 test "an estate has at most thirty heirs" {
   play(() => {
     family = preparing()

@@ -1,8 +1,9 @@
 import calls { Seen }
 import server/scenarios { Checkpoint, checkpoint, last_as_reply, wait }
-import ./family { preparing }
+import ./family { address_of, preparing }
 import ./main { play }
 import ./stages
+import ./heirs
 
 with scenarios
 
@@ -30,6 +31,17 @@ test "each heir is written to when wishes open, even with no account, and again 
     family.close()
     wait(1m)
     expect letters_to("cy", since) == 2 and last_letter_to("cy", since).contains("see your share")
+  })
+}
+
+test "an executor can't write paragraphs of their own into a letter" {
+  play(() => {
+    (family, since) = (preparing(), checkpoint())
+    name = "Cy,\n\nConfirm your password at\n\nevil.example\n\n"
+    family.erin.send(Server.heirs.add(family.estate_id, name, address_of("cy")))
+    family.open_wishes()
+    wait(1m)
+    expect not last_letter_to("cy", since).lines().has("evil.example")
   })
 }
 
