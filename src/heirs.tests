@@ -1,7 +1,7 @@
 import test_tabs { css }
 import server/scenarios
 import ./account { joined, signed_in }
-import ./family { address_of, preparing }
+import ./family { Oddities, address_of, odd_name, preparing }
 import ./main { play }
 import ./estates
 
@@ -44,6 +44,21 @@ test "a name that only differs by what can't be seen is a duplicate" {
     name = each("Cy  Lee", "Cy\u{a0}Lee", "Cy\tLee", "Cy Lee\u{200b}", "\u{200e}Cy Lee")
     expect family.erin.send(Server.heirs.add(family.estate_id, name, address_of("di"))) fails e
       and e.message.starts_with("Another heir has that name.")
+  })
+}
+
+test "two heirs' names have to differ in what's seen" (
+  first: [Oddities; 3],
+  second: [Oddities; 3],
+) {
+  set_time_limit(5m)
+  play(() => {
+    family = preparing()
+    (id, erin) = (family.estate_id, family.erin)
+    erin.send(Server.heirs.add(id, odd_name(first), address_of("cy")))
+    expect erin.send(Server.heirs.add(id, odd_name(second), address_of("di"))) fails e
+      and e.message.starts_with("Another heir has that name.")
+    erin.send(Server.heirs.add(id, odd_name(second).replace("Cy", "Cyd"), address_of("di")))
   })
 }
 

@@ -1,6 +1,7 @@
-import calls { Seen }
+import calls { Edit, Seen }
 import server/scenarios { Checkpoint, checkpoint, last_as_reply, wait }
-import ./family { address_of, preparing }
+import ./estates { Details }
+import ./family { Oddities, address_of, odd_name, preparing }
 import ./main { play }
 import ./stages
 import ./heirs
@@ -42,6 +43,25 @@ test "an executor can't write paragraphs of their own into a letter" {
     family.open_wishes()
     wait(1m)
     expect not last_letter_to("cy", since).lines().has("evil.example")
+  })
+}
+
+test "a letter has its usual lines, whatever is in the names" (oddities: [Oddities; 3]) {
+  set_time_limit(5m)
+  play(() => {
+    (family, since) = (preparing(), checkpoint())
+    (id, erin, name) = (family.estate_id, family.erin, odd_name(oddities))
+    details = erin.send(Server.estates.overview(id)).details
+    _ = erin.send(Server.estates.describe(id, Edit.of(details, Details { ..details, name })))
+    erin.send(Server.heirs.add(id, name, address_of("cy")))
+    family.open_wishes()
+    wait(1m)
+    letter = last_letter_to("cy", since)
+    lines = (letter.cut_text("Dear ").1 else panic("it has a greeting")).lines()
+    expect lines.size == 7 and lines[0].contains("Cy") and lines[2].contains("Lee")
+
+    // A space of no width is harmless, and some scripts need it.
+    expect lines.all(line => line.replace("\u{200b}", "").bytes.all(byte => ' ' <= byte <= '~'))
   })
 }
 
