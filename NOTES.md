@@ -52,7 +52,8 @@ The site's staff and admins look after accounts. To an estate they are "anyone e
 - An heir is whoever has confirmed the email address that the executor listed, with A to Z in
   either case. They can be listed before they have an account, and see the estate at once.
 - An heir's address can't be edited. Removing an heir erases their points.
-- Two heirs of one estate can't have the same name or the same address.
+- Two heirs of one estate can't have the same address, or names that differ only in case, spacing
+  or invisible characters.
 - Wishes open only with two heirs or more, and at least one item to divide.
 - The due date is at least three days after wishes open.
 - An heir can change their points until the estate closes, even after the due date.
@@ -67,6 +68,6 @@ The site's staff and admins look after accounts. To an estate they are "anyone e
 - An estate can be deleted only while it's being prepared or is paused.
 - An estate has up to 300 belongings and 30 heirs, and one account is executor of up to 20 estates.
 - Heirs are emailed each time that wishes open, and at the division. No email has points or shares
-  in it. One account can send up to 200 such invitations in a day.
+  in it, and a name can't add lines to one. One account can send up to 200 such invitations in a day.
 - A belonging can have one photo, which is locked along with the lists. The page shrinks it first,
   which drops any record of where it was taken. One account can store up to 500 MB of photos.

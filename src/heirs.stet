@@ -1,9 +1,9 @@
 // An estate's list of heirs.
 import calls
 import email { Email }
-import unicode
 import server/backend { Tx, User }
 import ./access
+import ./plain_text { name_key }
 import ./state { Heir, State, UserName, address_key }
 
 const max_heirs = 30
@@ -54,7 +54,7 @@ fn check_distinct(heir: Heir, other: Heir) {
     fail calls.invalid("{other.name} has that address. Each heir needs their own.", field: "email")
   }
 
-  if unicode.name_key(heir.name) == unicode.name_key(other.name) {
+  if name_key(heir.name) == name_key(other.name) {
     fail calls.invalid("Another heir has that name. Add a surname or an initial.", field: "name")
   }
 }

@@ -11,6 +11,7 @@ import server/mail
 import ./access { Viewer }
 import ./account
 import ./mail_settings { Mailer }
+import ./plain_text { on_one_line }
 import ./state { Estate, Invitations, State, database }
 
 // Anyone can be an executor and list any address, so this keeps the server from sending spam.
@@ -69,11 +70,14 @@ fn send(mailer: Mailer, site_url: Href, letter: Letter) {
   (subject, news) = news_of(estate, account.name_of(db, estate.executor_id)) else return
   address = smtp.Address.parse(heir.address) else fail jobs.give_up(error.other("bad address"))
   link: Href = "{site_url}/estates/{letter.estate_id}"
+
+  // Anyone can be an executor, so the names that they chose mustn't add lines of their own.
+  (name, paragraph) = (on_one_line(heir.name), on_one_line(news))
   message = smtp.Mail {
     sender: smtp.Mailbox { name: "", address: mailer.sender },
     to: [smtp.Mailbox { name: "", address }],
     subject,
-    text: "Dear {heir.name},\n\n{news}\n\n{link}\n\nSign in with this address, or create an account with it.\n",
+    text: "Dear {name},\n\n{paragraph}\n\n{link}\n\nSign in with this address, or create an account with it.\n",
   }
 
   with mail.Transport = mailer.relay { jobs.require_sent(mail.try_send("", message)) }
