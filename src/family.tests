@@ -53,18 +53,18 @@ pub fn Family.pause(self) {
 pub fn address_of(name: Str) -> Email { Email.read("{name}@example.com") else panic("it's valid") }
 
 // What can get into a name without showing as a letter.
-pub table Oddity | text: Str  {
-  space          | " "        
-  no_break_space | "\u{a0}"   
-  tab            | "\t"       
-  line_feed      | "\n"       
-  carriage       | "\r"       
-  next_line      | "\u{85}"   
-  paragraph      | "\u{2029}" 
-  null           | "\u{0}"    
-  zero_width     | "\u{200b}" 
-  override       | "\u{202e}" 
-  isolate        | "\u{2067}" 
+pub table Oddity | text: Str {
+  space          | " "
+  no_break_space | "\u{a0}"
+  tab            | "\t"
+  line_feed      | "\n"
+  carriage       | "\r"
+  next_line      | "\u{85}"
+  paragraph      | "\u{2029}"
+  null           | "\u{0}"
+  zero_width     | "\u{200b}"
+  override       | "\u{202e}"
+  isolate        | "\u{2067}"
 }
 
 pub type Oddities = List<Oddity> where it.size <= 4
