@@ -44,6 +44,11 @@ pub Closing is backend.Change {
     // Once it's due, a closing is refused only if the executor's screen was out of date.
     claim if is_due { succeeds or Seen<Readiness>.check_unchanged failed _ }
 
+    // Out of date means that it isn't what the screen would be sent now.
+    claim before Seen<Readiness>.check_unchanged(checked, expected, _) {
+      checked == @seen and expected == readiness(user, old db, (old tx).now, @estate_id)
+    }
+
     viewer = access.permit(db, user, @estate_id, :run_wishes)
     current = Readiness(db, viewer, tx.now)
     if not current.is_overdue and not db.have_all_finished(@estate_id) {
