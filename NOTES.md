@@ -1,8 +1,29 @@
 # Notes
 
 ## Open questions
-The brief is silent on these. Each says what the app does today.
+The brief is silent on these. Each says what the app does today. The first five can do harm, so
+they need the owner's answer before a release to the public.
 
+- **Should heirs be able to check each other's addresses?** They can't. So in a pause an executor
+  can remove Bo, list "Bo" again with an address of their own, and spend his points. The others see
+  "Bo, Finished", and Bo isn't told. The alternative is to show heirs the addresses, and to email
+  anyone who is removed.
+- **Should points stay on a belonging whose description changes?** They do. If "Piano" is renamed
+  "Lamp" in a pause, an heir's 99 points are on the lamp, and count there if the heir doesn't save
+  again by the due date. They're emailed, but aren't told what changed. The alternative is to drop
+  those points, which would also happen when a spelling is corrected.
+- **May anyone join, and store as much as the limits allow?** Yes. One account can take 35 MB of
+  memory for good, in seconds, and over 1 GB for a day by saving a long list again and again. Enough
+  accounts fill the server, and then nobody can save. They can also list any address as an heir, who
+  can't leave. The alternatives are joining by invitation (share/joining.stet), or a cap on
+  accounts.
+- **What if someone can't take part?** An executor isn't told that an invitation bounced, or that
+  staff have disabled an heir's account, and the due date runs anyway. If the executor's account is
+  lost, nobody can close the estate. The alternatives are to show who has signed in, and to let an
+  estate pass to a new executor.
+- **Can a mistaken due date be taken back?** No, not even by pausing, since an heir may be relying
+  on it and a division is final. So if the year is mistyped and an heir never finishes, the executor
+  has to start the estate again. The alternative is to allow an earlier date once every heir agrees.
 - **What if an heir never finishes?** The executor names a due date. Until then, closing waits for
   every heir. After it, the executor may close anyway. An unfinished list then counts as it was
   saved, and an heir who gave no points counts as wanting every item equally.
@@ -51,7 +72,10 @@ The site's staff and admins look after accounts. To an estate they are "anyone e
 ## Other rules
 - An heir is whoever has confirmed the email address that the executor listed, with A to Z in
   either case. They can be listed before they have an account, and see the estate at once.
-- An heir's address can't be edited. Removing an heir erases their points.
+- An heir's address can't be edited. Removing an heir erases their points. The server's reply to
+  each of their saves is kept for a day, for their own retries, and its files take a day more to
+  clear.
+- An heir's address has to be in plain ASCII, though an account's needn't be.
 - Two heirs of one estate can't have the same address, or names that differ only in case, spacing
   or invisible characters.
 - Wishes open only with two heirs or more, and at least one item to divide.
@@ -60,6 +84,7 @@ The site's staff and admins look after accounts. To an estate they are "anyone e
 - The executor can pause wishes to correct the lists. Points are kept, but each heir has to save
   their list again for it to count as finished. Points on an item that leaves the division don't
   count. They return if its bequest is taken off before the heir next saves.
+- Points can be scaled to 100 only while every field is blank or has a whole number from 0 to 100.
 - Points that an heir hasn't saved stay in their open page through a pause, and can be saved once
   wishes open again. They're never stored on the device.
 - An heir who likes several items equally takes the one that has the fewest points from everyone,
@@ -67,7 +92,9 @@ The site's staff and admins look after accounts. To an estate they are "anyone e
 - Lots are drawn once for a division, and put the heirs in an order that settles every dead heat.
 - An estate can be deleted only while it's being prepared or is paused.
 - An estate has up to 300 belongings and 30 heirs, and one account is executor of up to 20 estates.
+  Divided ones count toward that.
 - Heirs are emailed each time that wishes open, and at the division. No email has points or shares
-  in it, and a name can't add lines to one. One account can send up to 200 such invitations in a day.
+  in it, and a name can't add lines to one. One account can send up to 200 such invitations in a
+  day.
 - A belonging can have one photo, which is locked along with the lists. The page shrinks it first,
   which drops any record of where it was taken. One account can store up to 500 MB of photos.

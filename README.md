@@ -12,9 +12,9 @@ Create an account with the code that's printed, and start an estate. To be an he
 - **The method of dividing is fair, for any heirs, items and points.** It always ends, and never panics. Each item that it's given goes to exactly one heir. By the points that it's given, no heir prefers another's share once its best item is set aside, and no loop of envy is left.
 - **Turns go in the order that NOTES.md gives.** Each goes to the first of the heirs whom nobody envies, who takes a favorite item. Which of several equal favorites they take, and that the heirs' order in a dead heat is drawn by lot, are only tested.
 - **The saved division is fair too.** It has one share for each heir, each item that the will doesn't assign exactly once, and nothing else. It's fair by the points that the heirs saved, or by a count of items for an heir who gave none. It's never changed or removed, and nor are the heirs, belongings and points that it came from. Showing it to people is only tested.
-- **An estate closes when it should.** Only its executor closes it, once every heir has finished or the due date has passed. The closing is then refused only if their screen is out of date, and passes every rule below. This doesn't cover a failure of the store or the disk, or running out of time.
+- **An estate closes when it should.** Only its executor closes it, once every heir has finished or the due date has passed. The closing is then refused only if their screen differs from what it would be sent now, and passes every rule below. This doesn't cover a failure of the store or the disk, or running out of time.
 - **No call can break these rules.**
-  - Only the account with an heir's address sets that heir's points, and only while wishes are open. Removing an heir erases them.
+  - Only the account with an heir's address sets that heir's points, and only while wishes are open. Removing an heir removes their list.
   - A list is saved with at most 100 points, all on items that are to be divided. It's finished just when it has all 100, and only until wishes next open.
   - Only the executor changes an estate. They change its lists only while it's being prepared or is paused, and tick off the handover only after the division.
   - Wishes open with two heirs or more. The due date is then at least three days off, and is never earlier than one that the heirs were given before, even after a pause. A divided estate is never reopened.
@@ -33,20 +33,21 @@ A new release doesn't start if a saved estate is divided without a division, has
 ## What's only tested
 - That valid calls other than a closing are accepted, and save what was sent. Generated estates go through pauses to a closing beside a plain model, which also checks the shares, valuations and checklist that people are sent.
 - That the whole server sends the others the same replies whatever an heir's points are. That's tried with finished and unfinished lists, across a pause, a replaced heir and a closing, and with items picked in different orders.
-- That strangers learn nothing from a mutation or a photo's address, the limits on sizes, the mail, the photos, and all that the page shows.
+- That strangers learn nothing from a mutation or a photo's address, the limits on sizes, that heirs' names and addresses differ, the mail, the photos, and all that the page shows.
 
 The tests include stale screens, races, lost replies and crashes, and the largest estate that's allowed.
 
 ## What it doesn't protect against
 - Everyone sees who gets what, which hints at what each heir wanted. An heir may sometimes gain by misstating their points.
-- The executor is trusted to list the right heirs, addresses and belongings. Heirs can see the names and the belongings, but not each other's addresses.
+- The executor is trusted to list the right heirs, addresses and belongings. Heirs can see the names and the belongings, but not each other's addresses. So an executor can stand in for an heir, or rename a belonging that has points on it.
+- Anyone can join, and enough accounts can fill the server's memory. NOTES.md puts this to the owner, along with the executor's powers.
 - Whoever runs the server can read its files, where points aren't encrypted. Whoever can read an heir's mail can reset their password.
 
 ## The code
 - src/division/ has the method. Start at divide.stet, and see fairness.stet and turn_order.stet for what its claims mean. src/dividing.stet applies it to the saved rows, and src/promise.stet says what that promises.
 - src/state.stet has the saved data, and rules.stet, audit.stet and division_rules.stet say how it may change. access.stet says who may see and do what, and privacy.stet proves what stays hidden. Most of the other files in src/ export what the page calls.
 - site/src/ is the page, which starts in app.stet. share/ has what both sides use.
-- After changing a saved type, run `stet accept`.
+- After changing a saved type, run `stet accept`. It says whether an earlier release could still read the data.
 
 The page uses Stet's look, data_table, uploads, zoomable, dialog, combobox, avatar and icons. It leaves out tabs, since an estate's sections are links with addresses of their own, and toasts, which would cover the Save button of the points form. It leaves out menus too, since no row has more than three buttons.
 
