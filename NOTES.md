@@ -1,43 +1,7 @@
 # Notes
 
 ## Open questions
-The brief is silent on these. Each says what the app does today. The first five can do harm, so
-they need the owner's answer before a release to the public.
-
-- **Should heirs be able to check each other's addresses?** They can't. So in a pause an executor
-  can remove Bo, list "Bo" again with an address of their own, and spend his points. The others see
-  "Bo, Finished", and Bo isn't told. The alternative is to show heirs the addresses, and to email
-  anyone who is removed.
-- **Should points stay on a belonging whose description changes?** They do. If "Piano" is renamed
-  "Lamp" in a pause, an heir's 99 points are on the lamp, and count there if the heir doesn't save
-  again by the due date. They're emailed, but aren't told what changed. The alternative is to drop
-  those points, which would also happen when a spelling is corrected.
-- **May anyone join, and store as much as the limits allow?** Yes. One account can take 35 MB of
-  memory for good, in seconds, and over 1 GB for a day by saving a long list again and again. Enough
-  accounts fill the server, and then nobody can save. They can also list any address as an heir, who
-  can't leave. The alternatives are joining by invitation (share/joining.stet), or a cap on
-  accounts.
-- **What if someone can't take part?** An executor isn't told that an invitation bounced, or that
-  staff have disabled an heir's account, and the due date runs anyway. If the executor's account is
-  lost, nobody can close the estate. The alternatives are to show who has signed in, and to let an
-  estate pass to a new executor.
-- **Can a mistaken due date be taken back?** No, not even by pausing, since an heir may be relying
-  on it and a division is final. So if the year is mistyped and an heir never finishes, the executor
-  has to start the estate again. The alternative is to allow an earlier date once every heir agrees.
-- **What if an heir never finishes?** The executor names a due date. Until then, closing waits for
-  every heir. After it, the executor may close anyway. An unfinished list then counts as it was
-  saved, and an heir who gave no points counts as wanting every item equally.
-- **May the executor be an heir too?** Yes, since that's usual in a family. They see their own
-  points and nobody else's.
-- **Do gifts in the will count toward a share?** No. They stay out of the division altogether, so
-  an heir who is left the house gets no less of the rest. They may go to someone who isn't an heir.
-- **Which of the unenvied heirs is served, and with what?** Of those who want something that's
-  left, the one whose share is worth least to them takes their favorite. If two are level, the one
-  who put more points on their favorite goes first, then the one with fewer items, and after that
-  lots are drawn. An unfinished list counts in proportion to what was spent. If none of them wants
-  anything that's left, the same order holds among them all.
-- **Can a division be undone?** No. An executor who could divide twice could choose between the
-  results, and learn about the heirs' points by comparing them.
+None.
 
 ## Rules that always hold
 1. Nobody sees an heir's points but that heir: no other heir, no executor and no admin.
@@ -51,7 +15,8 @@ they need the owner's answer before a release to the public.
    prepared or is paused.
 8. Nobody is shut out early: an estate closes only when every list is finished or the due date
    has passed, and that date is never brought forward, even by pausing and opening again.
-9. A division is final.
+9. A division is final. An executor who could divide twice could choose between the results, and
+   learn about the heirs' points by comparing them.
 10. Only the executor ticks off the handover, and only after the division.
 11. Someone who is neither an estate's executor nor its heir sees nothing of it.
 
@@ -70,6 +35,7 @@ they need the owner's answer before a release to the public.
 The site's staff and admins look after accounts. To an estate they are "anyone else".
 
 ## Other rules
+- The executor may be an heir too. They see their own points and nobody else's.
 - An heir is whoever has confirmed the email address that the executor listed, with A to Z in
   either case. They can be listed before they have an account, and see the estate at once.
 - An heir's address can't be edited. Removing an heir erases their points. The server's reply to
@@ -80,13 +46,24 @@ The site's staff and admins look after accounts. To an estate they are "anyone e
   or invisible characters.
 - Wishes open only with two heirs or more, and at least one item to divide.
 - The due date is at least three days after wishes open.
+- Until the due date, closing waits for every heir. After it, the executor may close anyway. An
+  unfinished list then counts as it was saved, and an heir who gave no points counts as wanting
+  every item equally.
 - An heir can change their points until the estate closes, even after the due date.
 - The executor can pause wishes to correct the lists. Points are kept, but each heir has to save
   their list again for it to count as finished. Points on an item that leaves the division don't
   count. They return if its bequest is taken off before the heir next saves.
+- Points stay on a belonging whose description changes.
 - Points can be scaled to 100 only while every field is blank or has a whole number from 0 to 100.
 - Points that an heir hasn't saved stay in their open page through a pause, and can be saved once
   wishes open again. They're never stored on the device.
+- Gifts in the will don't count toward a share, so an heir who is left the house gets no less of the
+  rest. They may go to someone who isn't an heir.
+- Of the unenvied heirs who want something that's left, the one whose share is worth least to them
+  takes their favorite. If two are level, the one who put more points on their favorite goes first,
+  then the one with fewer items, and after that lots are drawn. An unfinished list counts in
+  proportion to what was spent. If none of them wants anything that's left, the same order holds
+  among them all.
 - An heir who likes several items equally takes the one that has the fewest points from everyone,
   and then the one that was listed first.
 - Lots are drawn once for a division, and put the heirs in an order that settles every dead heat.

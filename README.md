@@ -40,7 +40,10 @@ The tests include stale screens, races, lost replies and crashes, and the larges
 ## What it doesn't protect against
 - Everyone sees who gets what, which hints at what each heir wanted. An heir may sometimes gain by misstating their points.
 - The executor is trusted to list the right heirs, addresses and belongings. Heirs can see the names and the belongings, but not each other's addresses. So an executor can stand in for an heir, or rename a belonging that has points on it.
-- Anyone can join, and enough accounts can fill the server's memory. NOTES.md puts this to the owner, along with the executor's powers.
+- Anyone can join, and there's no cap on accounts, so enough of them can fill the server's memory.
+- An executor can list any address as an heir, and an heir can't leave an estate.
+- An estate can't pass to a new executor. If the executor's account is lost, nobody can close it.
+- The due date runs on if an invitation bounces, or staff disable an heir's account.
 - Whoever runs the server can read its files, where points aren't encrypted. Whoever can read an heir's mail can reset their password.
 
 ## The code
