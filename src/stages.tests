@@ -1,6 +1,7 @@
 import test_tabs { css }
 import time
-import server/scenarios { wait }
+import server/scenarios { checkpoint, day, move_clock, wait }
+import ./account { signed_in }
 import ./belongings { Description }
 import ./estates
 import ./family { Family, address_of, preparing, wishing }
@@ -139,6 +140,69 @@ test "after a pause, the form suggests a date that keeps the promise" with test_
     expect tab.value("Wishes are due by") == suggested
     tab.click("Open wishes")
     expect tab.is_visible("0 of 2 heirs finished")
+  })
+}
+
+const too_far = "Choose a date no more than 180 days from now."
+
+test "wishes can be due in 180 days, and a later date is refused and sends no mail" {
+  play(() => {
+    (family, since) = (preparing(), checkpoint())
+    (id, erin, latest) = (family.estate_id, family.erin, Clock.now() + day * 180)
+    for due in [latest + 1m, Clock.now() + day * 379] {
+      expect erin.send(Server.stages.open(id, due)) fails e and e.message == too_far
+    }
+
+    wait(1m)
+    expect since.outgoing_calls("MAIL").is_empty()
+    erin.send(Server.stages.open(id, Clock.now() + day * 180))
+    wait(1m)
+    expect since.outgoing_calls("MAIL").size == 2
+  })
+}
+
+test "more time can be given until 180 days from the day that it's given" {
+  play(() => {
+    family = wishing()
+    (id, erin) = (family.estate_id, family.erin)
+    wait(day * 10)
+    expect erin.send(Server.stages.postpone(id, Clock.now() + day * 181)) fails e
+      and e.message == too_far
+    erin.send(Server.stages.postpone(id, Clock.now() + day * 180))
+  })
+}
+
+test "a mistyped year is refused, and the form says what the limit is" with test_tabs {
+  play(() => {
+    family = preparing()
+    tab = family.open(family.erin)
+    tab.type("Wishes are due by", "2028-03-14T18:00")
+    tab.click("Open wishes")
+    expect tab.is_visible(too_far)
+    tab.type("Wishes are due by", "2027-03-14T18:00")
+    tab.click("Open wishes")
+    tab.click("Give more time")
+    tab.type("New due date", "2028-03-21T18:00")
+    tab.click("Save")
+    expect tab.is_visible(too_far)
+  })
+}
+
+// An earlier release accepted such dates. This gets one by turning the clock back.
+test "a due date that's already 379 days off can be kept, but not moved" with test_tabs {
+  play(() => {
+    family = preparing()
+    (id, due) = (family.estate_id, time.parse("2027-08-28T09:00:00Z") else never)
+    family.erin.send(Server.stages.open(id, due))
+    move_clock(day * -199)
+    erin = signed_in("erin")
+    erin.send(Server.stages.postpone(id, due))
+    erin.send(Server.stages.pause(id, Seen.of(1)))
+    expect erin.send(Server.stages.open(id, due + day)) fails e and e.message == too_far
+    expect erin.send(Server.stages.open(id, due - day * 365)) fails e
+      and e.message.starts_with("The heirs were promised longer")
+    family.open(erin).click("Open wishes")
+    expect erin.send(Server.estates.overview(id)).stage == :wishing(due)
   })
 }
 
