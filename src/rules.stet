@@ -44,6 +44,10 @@ pub State is saved_state.Stored {
       tx.keeps_rule("a due date holds through a pause", holds_through_pauses(before, after))
     proved require kept_promise
 
+    kept_near =
+      tx.keeps_rule("a new due date is at most 180 days off", due_in_reach(before, after, tx.now))
+    proved require kept_near
+
     kept_rounds =
       tx.keeps_rule("each opening of wishes starts a new round", in_rounds(before, after))
     proved require kept_rounds
@@ -108,6 +112,14 @@ fn holds_through_pauses(before: State, after: State) -> Bool {
       else => true
     }
     else => true
+  })
+}
+
+// A date can't be taken back, so a distant one would let one silent heir block the division.
+fn due_in_reach(before: State, after: State, now: Moment) -> Bool {
+  after.estates.all_changes(before.estates, (_, was, is_now) => {
+    some(:wishing(due)) = is_now?.stage else return true
+    due <= now + 24h * 180 or was?.stage == some(:wishing(due)) or was?.paused_due == due
   })
 }
 

@@ -113,6 +113,18 @@ test "a due date holds through a pause" {
   expect broken_by(paused, "erin", db => open_wishes(edit db, now + 100h)) is none
 }
 
+test "a new due date is at most 180 days off" {
+  (rule, latest) = ("a new due date is at most 180 days off", now + 4320h)
+  expect broken_by(preparing(), "erin", db => open_wishes(edit db, latest)) is none
+  expect broken_by(preparing(), "erin", db => open_wishes(edit db, latest + 1ms)) == rule
+  expect broken_by(wishing(), "erin", db => move_to(edit db, :wishing(latest + 1ms))) == rule
+
+  var paused = preparing()
+  pause(edit paused, latest + 1h)
+  expect broken_by(paused, "erin", db => open_wishes(edit db, latest + 1h)) is none
+  expect broken_by(paused, "erin", db => open_wishes(edit db, latest + 2h)) == rule
+}
+
 test "each opening of wishes starts a new round" {
   rule = "each opening of wishes starts a new round"
   expect broken_by(preparing(), "erin", db => move_to(edit db, :wishing(now + 72h))) == rule
