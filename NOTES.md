@@ -45,7 +45,8 @@ The site's staff and admins look after accounts. To an estate they are "anyone e
 - Two heirs of one estate can't have the same address, or names that differ only in case, spacing
   or invisible characters.
 - Wishes open only with two heirs or more, and at least one item to divide.
-- The due date is at least three days after wishes open.
+- The due date is at least three days after wishes open. At an opening, and when more time is given,
+  it's at most 180 days of 24 hours off, unless it's the date that the heirs already have.
 - Until the due date, closing waits for every heir. After it, the executor may close anyway. An
   unfinished list then counts as it was saved, and an heir who gave no points counts as wanting
   every item equally.

@@ -17,7 +17,7 @@ Create an account with the code that's printed, and start an estate. To be an he
   - Only the account with an heir's address sets that heir's points, and only while wishes are open. Removing an heir removes their list.
   - A list is saved with at most 100 points, all on items that are to be divided. It's finished just when it has all 100, and only until wishes next open.
   - Only the executor changes an estate. They change its lists only while it's being prepared or is paused, and tick off the handover only after the division.
-  - Wishes open with two heirs or more. The due date is then at least three days off, and is never earlier than one that the heirs were given before, even after a pause. A divided estate is never reopened.
+  - Wishes open with two heirs or more. The due date is then at least three days off, and is never earlier than one that the heirs were given before, even after a pause. No due date is set more than 180 days off, unless the heirs already have it. A divided estate is never reopened.
 - **Nobody's points make a difference to what anyone else is told about an estate,** apart from who has finished and the division. That covers each query's reply or refusal, and each mutation's reply, refusal and saved rows, whether lists are finished, unfinished or missing, and at every stage. Only three pieces of code can look inside a list: one that reads the caller's own, the closing, and the rules.
 - **A stranger's queries about an estate get what they'd get if there were no such estate,** and it isn't in their list. An heir's list of heirs has no addresses, unless they're the executor too.
 

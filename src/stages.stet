@@ -8,6 +8,9 @@ import ./state { Estate, State }
 // The least time that heirs are given, so that an executor can't close before they've had a chance.
 const least_notice = 72h
 
+// A due date can't be taken back, so this keeps a mistyped year from holding up the division.
+const max_days_off = 180
+
 export mutation open(user: User, edit db: State, edit tx: Tx, estate_id: Text, due: Moment) {
   viewer = access.permit(db, user, estate_id, :prepare)
   if viewer.heirs(db).size < 2 { fail calls.invalid("Add at least two heirs first.") }
@@ -15,7 +18,7 @@ export mutation open(user: User, edit db: State, edit tx: Tx, estate_id: Text, d
     fail calls.invalid("First list a belonging that the will doesn't assign.")
   }
 
-  check_not_earlier(viewer.estate, due)
+  check_due(viewer.estate, due, tx.now)
   if due < tx.now + least_notice {
     fail calls.invalid("Give the heirs at least three days.", field: "due")
   }
@@ -31,7 +34,7 @@ export mutation open(user: User, edit db: State, edit tx: Tx, estate_id: Text, d
 
 export mutation postpone(user: User, edit db: State, edit tx: Tx, estate_id: Text, due: Moment) {
   estate = access.permit(db, user, estate_id, :run_wishes).estate
-  check_not_earlier(estate, due)
+  check_due(estate, due, tx.now)
   if due <= tx.now {
     fail calls.invalid("That date has already passed.", field: "due")
   }
@@ -51,8 +54,12 @@ fn promised(estate: Estate) -> Moment? {
   if estate.stage is :wishing(due) { due } else { estate.paused_due }
 }
 
-fn check_not_earlier(estate: Estate, due: Moment) {
+fn check_due(estate: Estate, due: Moment, now: Moment) {
   if promised(estate) is some(earliest) and due < earliest {
     fail calls.invalid("The heirs were promised longer, so choose a later date.", field: "due")
+  }
+
+  if due > now + 24h * max_days_off and promised(estate) != due {
+    fail calls.invalid("Choose a date no more than {max_days_off} days from now.", field: "due")
   }
 }
