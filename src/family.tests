@@ -88,6 +88,12 @@ pub fn Family.remove_heir(self, name: Str) {
   @erin.send(Server.heirs.remove(@estate_id, @heir_id(name)))
 }
 
+// Lists an heir again under the same name, at the address of someone else.
+pub fn Family.replace_heir(self, name: Str, stand_in: Str) {
+  @remove_heir(name)
+  @erin.send(Server.heirs.add(@estate_id, name, address_of(stand_in)))
+}
+
 pub fn Family.add_item(self, name: Str) {
   @erin.send(Server.belongings.add(@estate_id, Description { name }))
 }
@@ -101,10 +107,19 @@ pub fn Family.remove_item(self, name: Str) {
   @erin.send(Server.belongings.remove(@estate_id, Seen.of(@item(name))))
 }
 
-pub fn Family.leave_in_will(self, name: Str, recipient: Str) {
+pub fn Family.edit_item(self, name: Str, change: fn(edit Description)) {
   item = @item(name)
-  willed = Description { ..item.description, bequest: Bequest { recipient } }
-  _ = @erin.send(Server.belongings.update(@estate_id, item.id, Edit.of(item.description, willed)))
+  var edited = copy item.description
+  change(edit edited)
+  _ = @erin.send(Server.belongings.update(@estate_id, item.id, Edit.of(item.description, edited)))
+}
+
+pub fn Family.rename_item(self, name: Str, new_name: Str) {
+  @edit_item(name, item => { item.name = new_name })
+}
+
+pub fn Family.leave_in_will(self, name: Str, recipient: Str) {
+  @edit_item(name, item => { item.bequest = Bequest { recipient } })
 }
 
 // The call that an heir's screen would send now. The points are in the order of the belongings.
