@@ -126,6 +126,9 @@ spec fn save_alike(a: State, b: State, user_id: Str) -> Bool {
     divisions,
     handovers,
     invitations,
+    reopenings,
+    heir_corrections,
+    item_corrections,
   } = a
 
   same_rows(names, b.names)
@@ -137,6 +140,9 @@ spec fn save_alike(a: State, b: State, user_id: Str) -> Bool {
     and same_rows(divisions, b.divisions)
     and same_rows(handovers, b.handovers)
     and same_rows(invitations, b.invitations)
+    and same_rows(reopenings, b.reopenings)
+    and same_rows(heir_corrections, b.heir_corrections)
+    and same_rows(item_corrections, b.item_corrections)
     and every key: (Text, Text) {
       identical(own_list(a, user_id, key), own_list(b, user_id, key))
     }

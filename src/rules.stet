@@ -1,6 +1,7 @@
 // The rules that every change has to follow, whichever mutation, job or sign-up made it. If one is
 // broken, nothing is saved. Each `keeps_rule` is also proved for every mutation. This file says who
-// may change what, and when. audit.stet and division_rules.stet have the rest.
+// may change what, and when. audit.stet, division_rules.stet and record_rules.stet have the
+// rest.
 part of state
 
 pub State is saved_state.Stored {
@@ -22,6 +23,9 @@ pub State is saved_state.Stored {
       divisions: _,
       handovers: _,
       invitations: _,
+      reopenings: _,
+      heir_corrections: _,
+      item_corrections: _,
     } = after
 
     kept_estates =
@@ -68,6 +72,7 @@ pub State is saved_state.Stored {
     guard_removals(before, after, edit tx)
     guard_wish_lists(before, after, edit tx)
     guard_divisions(before, after, edit tx)
+    guard_record(before, after, edit tx)
   }
 
   // A closing relies on these. A start tests them on every row that another release saved. A proof

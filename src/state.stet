@@ -3,8 +3,10 @@
 part rules
 part audit
 part division_rules
+part record_rules
 part promise
 
+import sha256
 import time
 import server/attachments
 import server/backend_uploads { SavedFile }
@@ -64,6 +66,26 @@ pub data Item {
   photo: Photo? = none,
 }
 
+// What the record of corrections keeps of a belonging. It only says whether the note and the photo
+// changed, so it has their hashes, and neither outlives its replacement.
+pub data Listing {
+  name: Title,
+  willed_to: UserName?,
+  kind: Kind,
+  note_hash: [u8; 32],
+  photo_hash: Text?,
+}
+
+pub fn Listing.new(item: Item) -> Listing {
+  Item { name, kind, note, willed_to, photo } = item  // A new field has to be listed here.
+  photo_hash = photo.map(it => copy it.file.file.sha256)
+  Listing { name, willed_to, kind, note_hash: sha256.sha256(note), photo_hash }
+}
+
+// How an heir or a belonging differs from when wishes were last open. `was` is none if it has been
+// added, and `now` if it has been removed.
+pub data Correction<T> { was: T?, now: T? }
+
 pub data WishList { points: Wishes } where spent(points) <= budget
 
 pub data Share { heir_id: Text, item_ids: List<Text> }
@@ -79,7 +101,7 @@ pub data Invitations { day: time.Date, count: Int }
 // The form in which addresses are saved and compared.
 pub fn address_key(address: Str) -> Text { address.lower_ascii() }
 
-// A key that's a pair begins with an estate's id.
+// A key that's a tuple begins with an estate's id.
 pub type State {
   pub names: store.Table<Text, UserName> = store.Table(),  // by user id
   pub addresses: store.Table<Text, Text> = store.Table(),  // by user id
@@ -94,6 +116,12 @@ pub type State {
   pub divisions: store.Table<Text, Division> = store.Table(),        // by estate id
   pub handovers: store.Table<(Text, Text), Moment> = store.Table(),  // when, by item
   pub invitations: store.Table<Text, Invitations> = store.Table(),   // by user id
+
+  // The record of corrections. Each key goes on with the round that was paused, and a correction's
+  // ends with the heir's or the item's id. A pause's corrections are shown once it has a reopening.
+  pub reopenings: store.Table<(Text, Int), Moment> = store.Table(),
+  pub heir_corrections: store.Table<(Text, Int, Text), Correction<UserName>> = store.Table(),
+  pub item_corrections: store.Table<(Text, Int, Text), Correction<Listing>> = store.Table(),
 }
 
 pub State is store.Tables

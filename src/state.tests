@@ -267,3 +267,110 @@ test "only the executor hands things over, after the division" {
   expect broken_by(closed, "erin", db => db.handovers.put(("rose", "canoe"), now)) == rule
   expect broken_by(ready(), "erin", db => db.handovers.put(("rose", "ring"), now)) == rule
 }
+
+// ## The record of corrections
+
+// Wishes are paused for the second time. The clock was added in the first pause.
+fn correcting() -> State {
+  var db = preparing()
+  set_round(edit db, 2)
+  db.reopenings.put(("rose", 1), now - 1h)
+  db.item_corrections.put(("rose", 1, "clock"), Correction { was: none, now: listed("Something") })
+  db
+}
+
+fn listed(name: Title) -> Listing { Listing(Item { name }) }
+
+fn rename_piano(edit db: State, name: Title, recorded: (Title, Title)?) {
+  db.items.put(("rose", "piano"), Item { name })
+  db.item_corrections.remove(("rose", 2, "piano"))
+  (was, is_now) = recorded else return
+  db.item_corrections.put(("rose", 2, "piano"), Correction {
+    was: listed(was),
+    now: listed(is_now),
+  })
+}
+
+const truthful = "a pause's corrections are just how the lists differ from the last opening"
+
+test "no belonging changes in a pause without its correction" {
+  piano = Item { name: "Something" }
+  edited = each(
+    Item { name: "Lamp" },
+    Item { ..piano, kind: :art },
+    Item { ..piano, note: "Broken" },
+    Item { ..piano, willed_to: "Di" },
+  )
+
+  expect broken_by(correcting(), "erin", db => db.items.put(("rose", "piano"), edited)) == truthful
+  expect broken_by(correcting(), "erin", db => db.items.put(("rose", "vase"), piano)) == truthful
+  expect broken_by(correcting(), "erin", db => db.items.remove(("rose", "piano"))) == truthful
+}
+
+test "a correction goes from the last opening to the list as it is" {
+  var renamed = correcting()
+  rename_piano(edit renamed, "Lamp", ("Something", "Lamp"))
+  expect broken_by(correcting(), "erin", db => { db = copy renamed }) is none
+  expect broken_by(renamed, "erin", db => rename_piano(edit db, "Rug", ("Something", "Rug")))
+    is none
+  expect broken_by(renamed, "erin", db => rename_piano(edit db, "Something", none)) is none
+
+  expect broken_by(renamed, "erin", db => rename_piano(edit db, "Lamp", none)) == truthful
+  expect broken_by(renamed, "erin", db => rename_piano(edit db, "Rug", ("Lamp", "Rug"))) == truthful
+  expect broken_by(renamed, "erin", db => rename_piano(edit db, "Rug", ("Something", "Lamp")))
+    == truthful
+  expect broken_by(renamed, "erin", db => {
+    rename_piano(edit db, "Something", ("Something", "Something"))
+  }) == truthful
+}
+
+test "no heir comes, goes or changes address in a pause without a correction" {
+  (stand_in, gone) = (
+    Heir { name: "Someone", address: "mal@example.com" },
+    Correction<UserName> { was: "Someone", now: none },
+  )
+
+  expect broken_by(correcting(), "erin", db => db.heirs.put(("rose", each("bo", "mal")), stand_in))
+    == truthful
+  expect broken_by(correcting(), "erin", db => db.heirs.remove(("rose", "bo"))) == truthful
+  expect broken_by(correcting(), "erin", db => db.heir_corrections.put(("rose", 2, "bo"), gone))
+    == truthful
+  expect broken_by(correcting(), "erin", db => {
+    db.heirs.remove(("rose", "bo"))
+    db.heir_corrections.put(("rose", 2, "bo"), gone)
+  }) is none
+}
+
+fn reopen(edit db: State, recorded: Moment?) {
+  move_to(edit db, :wishing(now + 72h))
+  set_round(edit db, 3)
+  if recorded is some(at) { db.reopenings.put(("rose", 2), at) }
+}
+
+test "each reopening is recorded, with its date" {
+  expect broken_by(correcting(), "erin", db => reopen(edit db, now)) is none
+  expect broken_by(correcting(), "erin", db => reopen(edit db, each(none, some(now - 1h))))
+    == "each reopening is recorded, with its date"
+}
+
+test "the record of a reopening is never altered" {
+  (rule, added) =
+    ("the record of a reopening is never altered", Correction<UserName> { was: none, now: "Cy" })
+  expect broken_by(correcting(), "erin", db => db.reopenings.remove(("rose", 1))) == rule
+  expect broken_by(correcting(), "erin", db => db.reopenings.put(("rose", each(1, 2)), now)) == rule
+  expect broken_by(correcting(), "erin", db => db.item_corrections.remove(("rose", 1, "clock")))
+    == rule
+  expect broken_by(
+    each(correcting(), preparing(), wishing()),
+    "erin",
+    db => db.heir_corrections.put(("rose", each(0, 1), "cy"), added),
+  ) == rule
+}
+
+test "a deleted estate's record goes with it" {
+  expect broken_by(correcting(), "erin", db => {
+    _ = db.heirs.remove_range(:under("rose"))
+    _ = db.items.remove_range(:under("rose"))
+    db.estates.remove("rose")
+  }) == "a deleted estate or heir leaves nothing behind"
+}
