@@ -19,12 +19,14 @@ None.
    learn about the heirs' points by comparing them.
 10. Only the executor ticks off the handover, and only after the division.
 11. Someone who is neither an estate's executor nor its heir sees nothing of it.
+12. Wishes never reopen on different lists without every heir being able to see what was corrected,
+    and nobody can alter that record short of deleting the estate.
 
 ## Who may do what
 | | Executor | Heir | Anyone else |
 |-|-|-|-|
 | Start an estate, and be its executor | yes | yes | with an account |
-| See the belongings, the executor's address, the heirs' names and who has finished | yes | yes | no |
+| See the belongings, the executor's address, the heirs' names, who has finished and the record of corrections | yes | yes | no |
 | See the heirs' email addresses | yes | no | no |
 | Change the belongings and the heirs, and open or close wishes | yes | no | no |
 | See and change a wish list | their own, if an heir | their own | no |
@@ -55,6 +57,14 @@ The site's staff and admins look after accounts. To an estate they are "anyone e
   their list again for it to count as finished. Points on an item that leaves the division don't
   count. They return if its bequest is taken off before the heir next saves.
 - Points stay on a belonging whose description changes.
+- Each reopening records, with its date, how the lists differ from the opening before. The overview
+  shows that record at every stage, newest first, and leaves out a reopening that corrected nothing.
+  - It has the heirs removed and added, by name and never by address, and the belongings removed and
+    added. Either one that's removed and listed again appears as both, since its points are gone.
+  - It has a belonging's old and new name and bequest. Of its kind, note and photo, it says only
+    which changed. The same picture, uploaded again, is no change.
+  - An edit that's undone within the pause leaves no entry, and nor does anything before the first
+    opening, or before the release that began the record.
 - Points can be scaled to 100 only while every field is blank or has a whole number from 0 to 100.
 - Points that an heir hasn't saved stay in their open page through a pause, and can be saved once
   wishes open again. They're never stored on the device.

@@ -5,7 +5,7 @@ import server/backend { User }
 import server/private_rows
 import ../share/points { Wishes }
 import ../share/stage { Stage }
-import ./state { Division, Estate, Heir, Item, State }
+import ./state { Correction, Division, Estate, Heir, Item, Listing, State, UserName }
 
 // Someone who has a part in an estate, as its executor, as an heir or as both. Only this module can
 // make one, so nothing can read an estate without the test in `viewer`.
@@ -142,6 +142,20 @@ pub fn Viewer.executor_address(self, db: State) -> Text {
 
 pub fn Viewer.has_finished(self, db: State, heir_id: Str) -> Bool {
   db.has_finished(@estate_id, heir_id)
+}
+
+// When each pause ended, by the round that was paused, oldest first.
+pub fn Viewer.reopenings(self, db: State) -> List<(Int, Moment)> {
+  db.reopenings.all().under(@estate_id).to_list().map(((key, at)) => (key.1, at))
+}
+
+// These two are by id, for the pause of one round.
+pub fn Viewer.heir_corrections(self, db: State, round: Int) -> List<(Text, Correction<UserName>)> {
+  db.heir_corrections.all().under((@estate_id, round)).to_list().map(((key, it)) => (key.2, it))
+}
+
+pub fn Viewer.item_corrections(self, db: State, round: Int) -> List<(Text, Correction<Listing>)> {
+  db.item_corrections.all().under((@estate_id, round)).to_list().map(((key, it)) => (key.2, it))
 }
 
 pub fn Viewer.division(self, db: State) -> Division {

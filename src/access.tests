@@ -6,6 +6,7 @@ import server/two_worlds
 import ./account { joined, signed_in }
 import ./belongings
 import ./closing
+import ./corrections
 import ./estates
 import ./family { Family, divided, wishing }
 import ./handover
@@ -35,6 +36,7 @@ test "neither a stranger nor the site's admin can read any of an estate" with sc
     expect outsider.send(Server.belongings.list(id)) fails e and e.kind is :not_found
     expect outsider.send(Server.wishes.mine(id)) fails e and e.kind is :not_found
     expect outsider.send(Server.closing.readiness(id)) fails e and e.kind is :not_found
+    expect outsider.send(Server.corrections.record(id)) fails e and e.kind is :not_found
     expect outsider.send(Server.shares.outcome(id)) fails e and e.kind is :not_found
     expect outsider.send(Server.handover.checklist(id)) fails e and e.kind is :not_found
   })
@@ -140,6 +142,7 @@ fn set_up_estate(executor: TestClient, name: Str) {
 
   family.open_wishes()
   executor.send(Server.stages.pause(id, Seen.of(1)))
+  family.rename_item("{name}'s piano", "{name}'s organ")
   family.open_wishes()
   executor.send(Server.stages.postpone(id, Clock.now() + 200h))
   for heir in [copy executor, cousin] { family.spend(heir, [100]) }

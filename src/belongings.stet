@@ -3,6 +3,7 @@ import calls { Edit, Seen }
 import server/backend { Tx, User }
 import ../share/kinds { Kind }
 import ./access
+import ./corrections { set_item }
 import ./state { Item, Note, State, Title, UserName }
 
 const max_items = 300
@@ -43,14 +44,14 @@ export mutation add(
   estate_id: Text,
   description: Description,
 ) {
-  _ = access.permit(db, user, estate_id, :prepare)
+  executor = access.permit(db, user, estate_id, :prepare)
   if db.items.count_under(estate_id) >= max_items {
     fail calls.invalid(
       "An estate can have up to {max_items} belongings. Try listing some as a set."
     )
   }
 
-  db.items.insert((estate_id, tx.new_id()), description.to_item())
+  set_item(edit db, executor, tx.new_id(), description.to_item())
 }
 
 export mutation update(
@@ -60,15 +61,17 @@ export mutation update(
   item_id: Text,
   change: Edit<Description>,
 ) -> Description {
-  saved = access.permit(db, user, estate_id, :prepare).item(db, item_id)
+  executor = access.permit(db, user, estate_id, :prepare)
+  saved = executor.item(db, item_id)
   description = change.over(Description(saved))
-  db.items.put((estate_id, item_id), Item { ..description.to_item(), photo: saved.photo })
+  set_item(edit db, executor, item_id, Item { ..description.to_item(), photo: saved.photo })
   description
 }
 
 export mutation remove(user: User, edit db: State, estate_id: Text, seen: Seen<Belonging>) {
   item_id = seen.value.id
-  saved = access.permit(db, user, estate_id, :prepare).item(db, item_id)
+  executor = access.permit(db, user, estate_id, :prepare)
+  saved = executor.item(db, item_id)
   seen.check_unchanged(Belonging(estate_id, item_id, saved))
-  db.items.remove((estate_id, item_id))
+  set_item(edit db, executor, item_id, none)
 }

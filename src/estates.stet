@@ -88,5 +88,8 @@ export mutation delete(user: User, edit db: State, estate_id: Text) {
   _ = db.wish_lists.remove_range(:under(estate_id))
   _ = db.finished.remove_range(:under(estate_id))
   _ = db.items.remove_range(:under(estate_id))
+  _ = db.reopenings.remove_range(:under(estate_id))
+  _ = db.heir_corrections.remove_range(:under(estate_id))
+  _ = db.item_corrections.remove_range(:under(estate_id))
   db.estates.remove(estate_id)
 }

@@ -3,6 +3,7 @@ import calls
 import email { Email }
 import server/backend { Tx, User }
 import ./access
+import ./corrections { set_heir }
 import ./plain_text { name_key }
 import ./state { Heir, State, UserName, address_key }
 
@@ -34,9 +35,9 @@ export mutation add(
   name: UserName,
   email: Email,
 ) {
-  others = access.permit(db, user, estate_id, :prepare).heirs(db)
-  heir = new_heir(name, email, others)
-  db.heirs.insert((estate_id, tx.new_id()), heir)
+  executor = access.permit(db, user, estate_id, :prepare)
+  heir = new_heir(name, email, executor.heirs(db))
+  set_heir(edit db, executor, tx.new_id(), heir)
 }
 
 fn new_heir(name: UserName, email: Email, others: [(Text, Heir)]) -> Heir {
@@ -61,8 +62,8 @@ fn check_distinct(heir: Heir, other: Heir) {
 
 // An heir can't be edited, so the id says all that the executor saw.
 export mutation remove(user: User, edit db: State, estate_id: Text, heir_id: Text) {
-  _ = access.permit(db, user, estate_id, :prepare)
-  db.heirs.remove((estate_id, heir_id))
+  executor = access.permit(db, user, estate_id, :prepare)
+  set_heir(edit db, executor, heir_id, none)
   db.wish_lists.remove((estate_id, heir_id))
   db.finished.remove((estate_id, heir_id))
 }

@@ -4,6 +4,7 @@ import server/backend { After, Request, Tx, User }
 import server/backend_uploads { SavedFile }
 import server/http
 import ./access
+import ./corrections { set_item }
 import ./state { Item, Photo, State, database }
 
 // The page shrinks each photo to well under this size.
@@ -22,9 +23,10 @@ pub data NewPhoto { estate_id: Text, item_id: Text, photo: calls.Upload<3_000_00
 
 pub NewPhoto is backend_uploads.Change {
   fn save(self, user: User, edit db: State, edit tx: Tx, file: SavedFile) {
-    item = access.permit(db, user, @estate_id, :prepare).item(db, @item_id)
+    executor = access.permit(db, user, @estate_id, :prepare)
+    item = executor.item(db, @item_id)
     if not file.is_picture() { fail calls.invalid("That file isn't a picture.") }
-    db.items.put((@estate_id, @item_id), Item { ..item, photo: Photo { id: tx.new_id(), file } })
+    set_item(edit db, executor, @item_id, Item { ..item, photo: Photo { id: tx.new_id(), file } })
   }
 }
 
@@ -35,9 +37,10 @@ export mutation remove(
   item_id: Text,
   photo_id: Seen<Text?>,
 ) {
-  item = access.permit(db, user, estate_id, :prepare).item(db, item_id)
+  executor = access.permit(db, user, estate_id, :prepare)
+  item = executor.item(db, item_id)
   photo_id.check_unchanged(item.photo?.id)
-  db.items.put((estate_id, item_id), Item { ..item, photo: none })
+  set_item(edit db, executor, item_id, Item { ..item, photo: none })
 }
 
 pub fn send(

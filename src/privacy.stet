@@ -10,6 +10,7 @@ import ./access
 import ./account
 import ./belongings { Belonging, Description }
 import ./closing { Closing }
+import ./corrections
 import ./estates { Details }
 import ./handover
 import ./heirs
@@ -44,6 +45,7 @@ pub type Query =
   | my_name
   | belongings
   | readiness
+  | record
   | estates
   | overview
   | checklist
@@ -94,6 +96,7 @@ fn answer_alike(
     :my_name => read_alike(a, b, db => account.my_name(user, db))
     :belongings => read_alike(a, b, db => belongings.list(user, db, id))
     :readiness => read_alike(a, b, db => closing.readiness(user, db, now, id))
+    :record => read_alike(a, b, db => corrections.record(user, db, id))
     :estates => read_alike(a, b, db => estates.mine(user, db))
     :overview => read_alike(a, b, db => estates.overview(user, db, id))
     :checklist => read_alike(a, b, db => handover.checklist(user, db, id))

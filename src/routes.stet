@@ -6,6 +6,7 @@ import ./account
 import ./account_mail
 import ./belongings
 import ./closing
+import ./corrections
 import ./estates
 import ./handover
 import ./heirs
@@ -30,6 +31,7 @@ pub fn add(edit router: backend.Router) {
   account.add_routes(edit router)
   belongings.add_routes(edit router)
   closing.add_routes(edit router)
+  corrections.add_routes(edit router)
   estates.add_routes(edit router)
   handover.add_routes(edit router)
   heirs.add_routes(edit router)

@@ -1,6 +1,8 @@
 // An estate's first screen: where things stand, the executor's note, and the heirs.
 import ../../src/closing
+import ../../src/corrections
 import ../../src/estates
+import ./corrections_card { CorrectionsCard }
 import ./divided_panel { DividedPanel }
 import ./estate_note { EstateNote }
 import ./estate_page { EstatePage }
@@ -14,6 +16,7 @@ view OverviewScreen(id: Text) at "/estates/{id}" in EstatePage {
   live estate = await Server.estates.overview(id)
   live heirs = await Server.heirs.list(id)
   live readiness = await Server.closing.readiness(id)
+  live record = await Server.corrections.record(id)
 
   <div class="with-aside">
     <div class="stack">
@@ -32,6 +35,7 @@ view OverviewScreen(id: Text) at "/estates/{id}" in EstatePage {
         }
       </div>
       <EstateNote estate={@estate}/>
+      if not @record.is_empty() { <CorrectionsCard record={@record}/> }
     </div>
     <HeirList estate={@estate} heirs={@heirs}/>
   </div>

@@ -54,7 +54,7 @@ view ExecutorButtons(estate: Overview) {
   var is_postponing = false
 
   fn pause() {
-    detail = "You can then correct the belongings and the heirs. Points are kept, but each heir will have to save their list again."
+    detail = "You can then correct the belongings and the heirs, and every heir will see what you changed. Points are kept, but each heir will have to save their list again."
     if await dialog.confirm("Pause wishes?", detail: detail, accept: "Pause") {
       await Server.stages.pause(estate.id, @round.seen)
     }
