@@ -68,8 +68,7 @@ pub data Reopening {
 // The reopenings that corrected anything, newest first.
 export query record(user: User, db: State, estate_id: Text) -> List<Reopening> {
   viewer = access.viewer(db, user, estate_id)
-  viewer
-    .reopenings(db)
+  viewer.reopenings(db)
     .map(((round, at)) => Reopening {
       round,
       at,
