@@ -56,7 +56,8 @@ The site's staff and admins look after accounts. To an estate they are "anyone e
 - The executor can pause wishes to correct the lists. Points are kept, but each heir has to save
   their list again for it to count as finished. Points on an item that leaves the division don't
   count. They return if its bequest is taken off before the heir next saves.
-- Points stay on a belonging whose description changes.
+- Points stay on a belonging whose description changes. The wish list marks each belonging that a
+  reopening corrected or added, with any earlier names, from then on.
 - Each reopening records, with its date, how the lists differ from the opening before. The overview
   shows that record at every stage, newest first, and leaves out a reopening that corrected nothing.
   - It has the heirs removed and added, by name and never by address, and the belongings removed and

@@ -1,6 +1,6 @@
 // The executor corrects the lists in a pause, and everyone is shown what changed.
 import test_tabs { css }
-import server/scenarios { TestClient, kill, start, wait }
+import server/scenarios { TestClient, becomes_true, kill, start, wait }
 import ./family { Family, wishing }
 import ./main { play }
 import ./photos { sample_photo }
@@ -108,5 +108,44 @@ test "what's undone within the pause, or done before the first opening, isn't sh
     family.remove_heir("Cy")
     family.open_wishes()
     expect family.open(family.ann).count(css(".corrections")) == 0
+  })
+}
+
+test "points stay on a renamed belonging, which the wish list marks with its earlier names" {
+  play(() => {
+    family = wishing()
+    family.spend(family.ann, [99, 1, 0])
+    for (name, new_name) in [("Piano", "Lamp"), ("Lamp", "Desk lamp")] {
+      family.pause()
+      family.rename_item(name, new_name)
+      family.open_wishes()
+    }
+
+    tab = family.open(family.ann, "wishes")
+    marks: List<Text> = ["Corrected Earlier called Lamp, and before that Piano"]
+    expect tab.value("Points for Desk lamp") == "99" and tab.value("Points for Clock") == "1"
+    expect tab.texts(css(".mark")) == marks and tab.texts(css("li:has(.mark) h3")) == ["Desk lamp"]
+
+    wait(96h)
+    family.close()
+    tab.reload()
+    expect tab.texts(css(".mark")) == marks
+    expect tab.texts(css("li:has(.mark) .number")) == ["99 points"]
+  })
+}
+
+test "an open wish list gains a mark for each kind of correction" {
+  play(() => {
+    family = wishing()
+    tab = family.open(family.ann, "wishes")
+    tab.type("Points for Piano", "60")
+    family.pause()
+    family.edit_item("Piano", piano => { piano.note = "A toy" })
+    family.edit_item("Ring", ring => { ring.bequest = none })
+    family.add_item("Vase")
+    family.open_wishes()
+    expect becomes_true(5s, () => tab.texts(css(".mark")) == ["Corrected", "Corrected", "Added"])
+    expect tab.texts(css("li:has(.mark) h3")) == ["Piano", "Ring", "Vase"]
+    expect tab.value("Points for Piano") == "60"
   })
 }

@@ -6,10 +6,11 @@ import router
 import ../../share/points { Points, budget }
 import ../../src/belongings { Belonging }
 import ../../src/wishes { OwnList, Wish }
+import ./correction_mark { CorrectionMark, Mark }
 import ./picture { Picture }
 import ./scaling { scale_to_budget }
 
-pub view PointsForm(estate_id: Text, list: OwnList, items: List<Belonging>, is_paused: Bool) {
+pub view PointsForm(estate_id: Text, list: OwnList, items: List<Belonging>, marks: Map<Text, Mark>, is_paused: Bool) {
   var draft = Draft.of(list.wishes)
 
   // These are none while any field has something that isn't a number of points.
@@ -53,7 +54,7 @@ pub view PointsForm(estate_id: Text, list: OwnList, items: List<Belonging>, is_p
     <ul class="wishes">
       for at, wish in @draft {
         item = items.first_where(it => it.id == wish.item_id.text()) else continue
-        <WishRow item={item} wish={edit @draft[at]}/>
+        <WishRow item={item} mark={marks.get(item.id)} wish={edit @draft[at]}/>
       }
     </ul>
     <div class="card tally">
@@ -80,7 +81,7 @@ fn field_text(points: Int) -> Text {
   if points == 0 { "" } else { "{points}" }
 }
 
-view WishRow(item: Belonging, edit wish: Draft<Wish>) {
+view WishRow(item: Belonging, mark: Mark?, edit wish: Draft<Wish>) {
   live name = item.description.name
   live points = Int(@wish.points.value() else 0)
 
@@ -95,6 +96,7 @@ view WishRow(item: Belonging, edit wish: Draft<Wish>) {
           {item.description.note}
         }
       </p>
+      if mark is some(shown) { <CorrectionMark mark={shown}/> }
     </div>
     <div class="dial">
       <input

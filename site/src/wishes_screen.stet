@@ -3,8 +3,10 @@ import form_state
 import icons { Icon }
 import ../../share/points { budget }
 import ../../src/belongings { Belonging }
+import ../../src/corrections
 import ../../src/estates { Overview }
 import ../../src/wishes { OwnList }
+import ./correction_mark { CorrectionMark, Mark, marks_in }
 import ./estate_page { EstatePage }
 import ./explanation { ExplanationButton }
 import ./picture { Picture }
@@ -14,6 +16,8 @@ view WishesScreen(id: Text) at "/estates/{id}/wishes" in EstatePage {
   live estate = await Server.estates.overview(id)
   live items = await Server.belongings.list(id)
   live list = await Server.wishes.mine(id)
+  live record = await Server.corrections.record(id)
+  live marks = marks_in(@record)
 
   // A pause can come at any moment, so the form stays for as long as it has unsaved points.
   live is_paused = @estate.stage is :preparing
@@ -31,13 +35,13 @@ view WishesScreen(id: Text) at "/estates/{id}/wishes" in EstatePage {
       <p>"Spread {budget} points by how much each thing means to you, and not by its price."</p>
       <ExplanationButton/>
     </div>
-    <PointsForm estate_id={id} list={@list} items={@items} is_paused={@is_paused}/>
+    <PointsForm estate_id={id} list={@list} items={@items} marks={@marks} is_paused={@is_paused}/>
   } else {
-    <SavedPoints estate={@estate} list={@list} items={@items}/>
+    <SavedPoints estate={@estate} list={@list} items={@items} marks={@marks}/>
   }
 }
 
-view SavedPoints(estate: Overview, list: OwnList, items: List<Belonging>) {
+view SavedPoints(estate: Overview, list: OwnList, items: List<Belonging>, marks: Map<Text, Mark>) {
   live given =
     list.wishes.filter(wish => wish.points is not none).sorted_by(wish => -Int(wish.points else 0))
 
@@ -55,7 +59,10 @@ view SavedPoints(estate: Overview, list: OwnList, items: List<Belonging>) {
       item = items.first_where(it => it.id == wish.item_id) else continue
       <li>
         <Picture item={item} class="thumb"/>
-        <div>{item.description.name}</div>
+        <div>
+          {item.description.name}
+          if marks.get(item.id) is some(mark) { <CorrectionMark mark={mark}/> }
+        </div>
         <b class="number">{Int(wish.points else 0).with_noun("point", "points")}</b>
       </li>
     }
