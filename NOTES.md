@@ -85,5 +85,7 @@ The site's staff and admins look after accounts. To an estate they are "anyone e
 - Heirs are emailed each time that wishes open, and at the division. No email has points or shares
   in it, and a name can't add lines to one. One account can send up to 200 such invitations in a
   day.
+- A reopening's email says whether the heirs, the belongings, both or neither were corrected. If
+  wishes are paused again before it has gone, it's sent only if something was corrected.
 - A belonging can have one photo, which is locked along with the lists. The page shrinks it first,
   which drops any record of where it was taken. One account can store up to 500 MB of photos.

@@ -18,7 +18,8 @@ import ./state { Estate, Invitations, State, database }
 const max_invitations_per_day = 200
 
 // The rest is read when it's sent, so that nothing goes to an heir who has been removed meanwhile.
-data Letter { estate_id: Text, heir_id: Text }
+// A reopening's letter has the round that was paused, so that it tells of that pause however late.
+data Letter { estate_id: Text, heir_id: Text, paused_round: Int? = none }
 
 Letter is Json { is_saved = true }
 
@@ -45,14 +46,16 @@ pub fn invite_heirs(edit db: State, edit tx: Tx, executor: Viewer) {
   }
 
   db.invitations.put(executor_id, Invitations { day: today, count })
-  write_to_heirs(db, edit tx, executor)
+  round = executor.estate.round
+  write_to_heirs(db, edit tx, executor, paused_round: if round > 0 { round } else { none })
 }
 
-pub fn write_to_heirs(db: State, edit tx: Tx, executor: Viewer) {
+pub fn write_to_heirs(db: State, edit tx: Tx, executor: Viewer, paused_round: Int? = none) {
   for (heir_id, _) in executor.heirs(db) {
     Letters {}.add(edit tx, executor.estate.executor_id, Letter {
       estate_id: executor.estate_id,
       heir_id,
+      paused_round,
     })
   }
 }
@@ -67,26 +70,50 @@ fn send(mailer: Mailer, site_url: Href, letter: Letter) {
   db = database.state()
   estate = db.estates.get(letter.estate_id) else return
   heir = db.heirs.get((letter.estate_id, letter.heir_id)) else return
-  (subject, news) = news_of(estate, account.name_of(db, estate.executor_id)) else return
+  corrected = letter.paused_round.map(round => corrected_in(db, letter.estate_id, round))
+  (subject, news) = news_of(estate, account.name_of(db, estate.executor_id), corrected) else return
   address = smtp.Address.parse(heir.address) else fail jobs.give_up(error.other("bad address"))
   link: Href = "{site_url}/estates/{letter.estate_id}"
 
   // Anyone can be an executor, so the names that they chose mustn't add lines of their own.
   (name, paragraph) = (on_one_line(heir.name), on_one_line(news))
+  correction = if corrected is some(lists) { "{lists.sentence}\n\n" } else { "" }
   message = smtp.Mail {
     sender: smtp.Mailbox { name: "", address: mailer.sender },
     to: [smtp.Mailbox { name: "", address }],
     subject,
-    text: "Dear {name},\n\n{paragraph}\n\n{link}\n\nSign in with this address, or create an account with it.\n",
+    text: "Dear {name},\n\n{paragraph}\n\n{correction}{link}\n\nSign in with this address, or create an account with it.\n",
   }
 
   with mail.Transport = mailer.relay { jobs.require_sent(mail.try_send("", message)) }
 }
 
-// A subject and a paragraph, or none if wishes have been paused since the letter was queued.
-fn news_of(estate: Estate, executor_name: Str) -> (Text, Text)? {
+table Corrected | sentence: Str {
+  neither       | "Nothing was corrected in the pause."
+  heirs         | "The heirs were corrected in the pause. The estate's overview says how."
+  belongings    | "The belongings were corrected in the pause. The estate's overview says how."
+  both          | "Both the heirs and the belongings were corrected in the pause. The estate's overview says how."
+}
+
+fn corrected_in(db: State, estate_id: Str, round: Int) -> Corrected {
+  pause = (Text(estate_id), round)
+  match (db.heir_corrections.count_under(pause), db.item_corrections.count_under(pause)) {
+    (0, 0) => :neither
+    (_, 0) => :heirs
+    (0, _) => :belongings
+    else => :both
+  }
+}
+
+// A subject and a paragraph. If wishes have been paused since the letter was queued, it's only sent
+// to tell of a correction, which a quick second pause could otherwise keep out of the mail.
+fn news_of(estate: Estate, executor_name: Str, corrected: Corrected?) -> (Text, Text)? {
   match estate.stage {
-    :preparing => none
+    :preparing if corrected is none | some(:neither) => none
+    :preparing => (
+      "The lists have been corrected",
+      "{executor_name} reopened wishes in {estate.name} after a pause, and has now paused them again.",
+    )
     :wishing(due) => (
       if estate.round == 1 {
         "You're invited to make a wish list"

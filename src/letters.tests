@@ -1,7 +1,7 @@
 import calls { Edit, Seen }
-import server/scenarios { Checkpoint, checkpoint, last_as_reply, wait }
+import server/scenarios { Checkpoint, checkpoint, last_as_reply, set_peer, wait }
 import ./estates { Details }
-import ./family { Oddities, address_of, odd_name, preparing }
+import ./family { Oddities, address_of, odd_name, preparing, wishing }
 import ./main { play }
 import ./stages
 import ./heirs
@@ -32,6 +32,61 @@ test "each heir is written to when wishes open, even with no account, and again 
     family.close()
     wait(1m)
     expect letters_to("cy", since) == 2 and last_letter_to("cy", since).contains("see your share")
+  })
+}
+
+// The first sentence of each paragraph about corrections, in all that they've been sent.
+fn corrections_told(name: Str, since: Checkpoint) -> List<Text> {
+  since.outgoing_calls("MAIL {name}@example.com")
+    .flat_map(call => Text(last_as_reply([call]).body).lines().map(line => Text(line.cut('.').0)))
+    .filter(sentence => sentence.contains("corrected"))
+}
+
+test "a reopening's letter says which lists were corrected, and the first opening's doesn't" {
+  (is_bo_replaced, is_piano_renamed, told) = each(
+    (false, false, "Nothing was corrected in the pause"),
+    (true, false, "The heirs were corrected in the pause"),
+    (false, true, "The belongings were corrected in the pause"),
+    (true, true, "Both the heirs and the belongings were corrected in the pause"),
+  )
+
+  play(() => {
+    since = checkpoint()
+    family = wishing()
+    wait(1m)
+    family.pause()
+    if is_bo_replaced { family.replace_heir("Bo", "mal") }
+    if is_piano_renamed { family.rename_item("Piano", "Lamp") }
+
+    // These are undone within the pause.
+    family.rename_item("Clock", "Watch")
+    family.rename_item("Watch", "Clock")
+    family.add_item("Vase")
+    family.remove_item("Vase")
+    family.add_heir("Cy")
+    family.remove_heir("Cy")
+    family.open_wishes()
+    wait(1m)
+    expect corrections_told("ann", since) == [Text(told)] and letters_to("cy", since) == 0
+  })
+}
+
+test "pausing again before the mail has gone doesn't keep a correction out of it" {
+  is_reopened = each(false, true)
+  play(() => {
+    family = wishing()
+    wait(1m)
+    since = checkpoint()
+    set_peer("smtp", :down)
+    family.pause()
+    family.rename_item("Piano", "Lamp")
+    family.open_wishes()
+    family.pause()
+    if is_reopened { family.open_wishes() }
+    set_peer("smtp", :ok)
+    wait(20m)
+    expect corrections_told("ann", since).has("The belongings were corrected in the pause")
+    expect letters_to("ann", since) == if is_reopened { 2 } else { 1 }
   })
 }
 
