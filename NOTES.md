@@ -79,6 +79,7 @@ The site's staff and admins look after accounts. To an estate they are "anyone e
 - An heir who likes several items equally takes the one that has the fewest points from everyone,
   and then the one that was listed first.
 - Lots are drawn once for a division, and put the heirs in an order that settles every dead heat.
+- An estate can be paused 20 times at most. After the 20th reopening it can only go on to be divided.
 - An estate can be deleted only while it's being prepared or is paused.
 - An estate has up to 300 belongings and 30 heirs, and one account is executor of up to 20 estates.
   Divided ones count toward that.

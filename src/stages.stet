@@ -11,6 +11,9 @@ const least_notice = 72h
 // A due date can't be taken back, so this keeps a mistyped year from holding up the division.
 const max_days_off = 180
 
+// So that the record of corrections stays readable.
+const max_pauses = 20
+
 export mutation open(user: User, edit db: State, edit tx: Tx, estate_id: Text, due: Moment) {
   viewer = access.permit(db, user, estate_id, :prepare)
   if viewer.heirs(db).size < 2 { fail calls.invalid("Add at least two heirs first.") }
@@ -44,6 +47,10 @@ export mutation postpone(user: User, edit db: State, edit tx: Tx, estate_id: Tex
 export mutation pause(user: User, edit db: State, estate_id: Text, round: Seen<Int>) {
   estate = access.permit(db, user, estate_id, :run_wishes).estate
   round.check_unchanged(estate.round)
+  if estate.round > max_pauses {
+    fail calls.invalid("An estate can be paused up to {max_pauses} times, and this one has been.")
+  }
+
   db.estates.put(estate_id, Estate { ..estate, stage: :preparing, paused_due: promised(estate) })
 }
 

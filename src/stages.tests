@@ -113,6 +113,24 @@ test "a late request doesn't pause a newer round, and a due date isn't moved to 
   })
 }
 
+test "a 21st pause is refused, and the estate can still be closed" with test_tabs {
+  play(() => {
+    family = wishing()
+    for _ in 1..=20 {
+      family.pause()
+      family.open_wishes()
+    }
+
+    expect family.pause() fails e and e.kind is :invalid
+    tab = family.open(family.erin)
+    tab.click("Pause to correct the lists")
+    tab.click("Pause")
+    expect tab.has_text(css("body"), "An estate can be paused up to 20 times")
+    for heir in [copy family.ann, copy family.bo] { family.spend(heir, [100, 0, 0]) }
+    family.close()
+  })
+}
+
 test "pausing and opening again doesn't take back the time that the heirs were promised" {
   play(() => {
     family = wishing()
