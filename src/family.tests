@@ -3,7 +3,7 @@
 import calls { Edit, ExportCall, Seen }
 import email { Email }
 import test_tabs { BrowserTab }
-import server/scenarios { TestClient }
+import server/scenarios { Checkpoint, TestClient, last_as_reply }
 import ./account { joined }
 import ./belongings { Belonging, Bequest, Description }
 import ./closing
@@ -51,6 +51,14 @@ pub fn Family.pause(self) {
 }
 
 pub fn address_of(name: Str) -> Email { Email.read("{name}@example.com") else panic("it's valid") }
+
+pub fn letters_to(name: Str, since: Checkpoint) -> Int {
+  since.outgoing_calls("MAIL {name}@example.com").size
+}
+
+pub fn last_letter_to(name: Str, since: Checkpoint) -> Text {
+  Text(last_as_reply(since.outgoing_calls("MAIL {name}@example.com")).body)
+}
 
 // What can get into a name without showing as a letter.
 pub table Oddity | text: Str {

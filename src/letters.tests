@@ -1,20 +1,12 @@
 import calls { Edit, Seen }
 import server/scenarios { Checkpoint, checkpoint, last_as_reply, set_peer, wait }
 import ./estates { Details }
-import ./family { Oddities, address_of, odd_name, preparing, wishing }
+import ./family { Oddities, address_of, last_letter_to, letters_to, odd_name, preparing, wishing }
 import ./main { play }
 import ./stages
 import ./heirs
 
 with scenarios
-
-fn letters_to(name: Str, since: Checkpoint) -> Int {
-  since.outgoing_calls("MAIL {name}@example.com").size
-}
-
-fn last_letter_to(name: Str, since: Checkpoint) -> Text {
-  Text(last_as_reply(since.outgoing_calls("MAIL {name}@example.com")).body)
-}
 
 test "each heir is written to when wishes open, even with no account, and again at the division" {
   play(() => {

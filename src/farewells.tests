@@ -1,0 +1,100 @@
+// The letter to an heir who loses their place in an estate.
+import test_tabs { css }
+import server/scenarios { checkpoint, kill, set_peer, start, wait }
+import ./account { joined }
+import ./estates
+import ./family { Family, last_letter_to, letters_to, preparing, wishing }
+import ./heirs
+import ./main { play }
+
+with scenarios
+
+// The invitations have been sent by now.
+fn paused() -> Family {
+  family = wishing()
+  wait(1m)
+  family.pause()
+  family
+}
+
+test "an heir who is replaced is told at once, with the executor's address, and nobody else is" {
+  play(() => {
+    (family, _) = (paused(), joined("stranger"))
+    since = checkpoint()
+    family.replace_heir("Bo", "mal")
+    wait(1m)
+    expect letters_to("bo", since) == 1 and since.outgoing_calls("MAIL").size == 1
+    letter = last_letter_to("bo", since)
+    expect letter.contains("erin has removed you as an heir of Rose's estate.")
+    expect letter.contains("erin@example.com") and not letter.contains("mal@")
+
+    family.open_wishes()
+    wait(1m)
+    expect ["ann", "bo", "mal", "stranger"].map(name => letters_to(name, since)) == [1, 1, 1, 0]
+  })
+}
+
+test "deleting a paused estate tells each heir, even when the day's invitations are used up" {
+  play(() => {
+    family = paused()
+    large = Family { ..family, estate_id: family.erin.send(Server.estates.start("Large")) }
+    large.add_item("Canoe")
+    for number in 1..=22 { large.add_heir("heir{number}") }
+    for _ in 1..=9 {
+      large.open_wishes()
+      large.pause()
+    }
+
+    expect family.open_wishes() fails e and e.message.contains("Try again tomorrow")
+    since = checkpoint()
+    family.erin.send(Server.estates.delete(family.estate_id))
+    wait(1m)
+    for name in ["ann", "bo"] {
+      expect letters_to(name, since) == 1
+      expect last_letter_to(name, since).contains("erin has deleted Rose's estate")
+      expect last_letter_to(name, since).contains("erin@example.com")
+    }
+  })
+}
+
+test "nobody is told of a removal or a deletion before wishes have ever opened" {
+  play(() => {
+    (family, since) = (preparing(), checkpoint())
+    family.remove_heir("Bo")
+    family.erin.send(Server.estates.delete(family.estate_id))
+    wait(1m)
+    expect since.outgoing_calls("MAIL").is_empty()
+  })
+}
+
+test "a removal's letter outlasts an outage, a crash and the estate itself" {
+  play(() => {
+    (family, since) = (paused(), checkpoint())
+    set_peer("smtp", :down)
+    removing = Server.heirs.remove(family.estate_id, family.heir_id("Bo"))
+    for _ in 1..=2 { family.erin.send(removing) }
+    family.erin.send(Server.estates.delete(family.estate_id))
+    kill()
+    start([])
+    set_peer("smtp", :ok)
+    wait(20m)
+    expect letters_to("bo", since) == 1 and last_letter_to("bo", since).contains("removed you")
+    expect letters_to("ann", since) == 1 and last_letter_to("ann", since).contains("has deleted")
+  })
+}
+
+test "each confirmation says who will be emailed" with test_tabs {
+  play(() => {
+    family = paused()
+    family.add_heir("Cy")
+    tab = family.open(family.erin)
+    tab.click("Remove Bo")
+    expect tab.has_text(css("dialog"), "Bo will be emailed, with your name and address.")
+    tab.click("Cancel")
+    tab.click("Remove Cy")
+    expect not tab.has_text(css("dialog"), "emailed")
+    tab.click("Cancel")
+    tab.click("Delete this estate")
+    expect tab.has_text(css("dialog"), "Ann and Bo will be emailed, with your name and address.")
+  })
+}
