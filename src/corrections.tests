@@ -1,7 +1,7 @@
 // Takes generated edits through pauses, and compares the server with a plain model, which copies
 // the lists at each opening and compares them at the next.
 import calls { Seen }
-import server/scenarios
+import server/scenarios { Checkpoint, checkpoint, last_as_reply, wait }
 import ../share/kinds { Kind }
 import ./belongings { Bequest }
 import ./family { Family, preparing }
@@ -38,7 +38,7 @@ data ModelItem {
 }
 
 data ModelHeir { id: Text, name: Text }
-data Lists { heirs: List<ModelHeir>, items: List<ModelItem> }
+data Lists { heirs: List<ModelHeir> = [], items: List<ModelItem> = [] }
 
 fn add_item(family: Family, edit lists: Lists) {
   name = "Thing{Clock.now().ms()}"
@@ -118,6 +118,15 @@ fn take_steps(family: Family, edit lists: Lists, steps: [Step]) {
   if lists.items.all(item => item.willed_to is not none) { add_item(family, edit lists) }
 }
 
+fn opened_after(edit lists: Lists, steps: [Step]) -> Family {
+  var family = preparing()
+  family.estate_id = family.erin.send(Server.estates.start("Another"))
+  for _ in 0..3 { add_item(family, edit lists) }
+  take_steps(family, edit lists, steps)
+  family.open_wishes()
+  family
+}
+
 fn heirs_changed(opened: Lists, lists: Lists) -> List<CorrectedHeir> {
   removed = opened.heirs.filter(heir => not lists.heirs.has(heir))
   added = lists.heirs.filter(heir => not opened.heirs.has(heir))
@@ -178,11 +187,8 @@ test "the record is just how the lists differed from each opening to the next" (
 ) {
   set_time_limit(5m)
   play(() => {
-    var family = preparing(), lists = Lists { heirs: [], items: [] }, expected = List<Entry>()
-    family.estate_id = family.erin.send(Server.estates.start("Another"))
-    for _ in 0..3 { add_item(family, edit lists) }
-    take_steps(family, edit lists, first)
-    family.open_wishes()
+    var lists = Lists {}, expected = List<Entry>()
+    family = opened_after(edit lists, first)
     for earlier, steps in pauses {
       opened = copy lists
       family.pause()
@@ -192,6 +198,47 @@ test "the record is just how the lists differed from each opening to the next" (
       (heirs, items) = (heirs_changed(opened, lists), items_changed(opened, lists))
       if heirs.size + items.size > 0 { expected.insert(0, (earlier + 1, heirs, items)) }
       expect_record(family, lists, expected)
+    }
+  })
+}
+
+// No other letter has the executor's address.
+fn farewells_to(name: Str, since: Checkpoint) -> Int {
+  since.outgoing_calls("MAIL {name}@example.com")
+    .count(call => Text(last_as_reply([call]).body).contains("erin@example.com"))
+}
+
+type People = List<Person> where it.size <= 5
+type Reshuffles = List<People> where it.size <= 3
+
+// Each person in a list is removed if they're an heir, and otherwise added.
+test "whoever was listed at an opening is told once when they lose their place, and nobody else is" (
+  first: People,
+  pauses: Reshuffles,
+  is_deleted: Bool,
+) {
+  set_time_limit(5m)
+  play(() => {
+    var lists = Lists {}, since = checkpoint()
+    family = opened_after(edit lists, first.map(who => Step.toggle_heir(who)))
+    for earlier, people in pauses {
+      invited = copy lists.heirs
+      family.pause()
+      take_steps(family, edit lists, people.map(who => Step.toggle_heir(who)))
+      if is_deleted and earlier == pauses.size - 1 {
+        family.erin.send(Server.estates.delete(family.estate_id))
+        lists.heirs.clear()
+      } else {
+        family.open_wishes()
+      }
+
+      wait(10s)
+      for who in Person.all {
+        expect farewells_to(who.name, since)
+          == invited.count(heir => heir.name == who.name and not lists.heirs.has(heir))
+      }
+
+      since = checkpoint()
     }
   })
 }
