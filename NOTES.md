@@ -88,5 +88,9 @@ The site's staff and admins look after accounts. To an estate they are "anyone e
   day.
 - A reopening's email says whether the heirs, the belongings, both or neither were corrected. If
   wishes are paused again before it has gone, it's sent only if something was corrected.
+- An heir who was listed when wishes opened is emailed once on being removed, or when the estate is
+  deleted. The letter names the estate and the executor, and gives the executor's address. The daily
+  limit neither counts nor stops it, and the confirmation says who will get it. In a pause that began
+  before the release that added this, whoever was listed at that release counts as invited.
 - A belonging can have one photo, which is locked along with the lists. The page shrinks it first,
   which drops any record of where it was taken. One account can store up to 500 MB of photos.

@@ -134,6 +134,16 @@ pub fn Viewer.address_of(self, heir: Heir) -> Text? {
   if @is_executor { heir.address } else { none }
 }
 
+// The heir, if they were listed when wishes last opened. A listed heir has a correction only if
+// this pause has added them.
+pub fn Viewer.invited_heir(self, db: State, heir_id: Str) -> Heir? {
+  if @estate.round == 0 or db.heir_corrections.has((@estate_id, @estate.round, heir_id)) {
+    return none
+  }
+
+  db.heirs.get((@estate_id, heir_id))
+}
+
 // Anyone can give themselves any name, so heirs are also shown who the executor has confirmed that
 // they are.
 pub fn Viewer.executor_address(self, db: State) -> Text {

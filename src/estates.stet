@@ -4,6 +4,7 @@ import server/backend { Tx, User }
 import ../share/stage { Stage }
 import ./access { Action, Viewer }
 import ./account
+import ./farewells
 import ./state { Estate, Note, State, Title }
 
 const max_estates = 20
@@ -82,8 +83,9 @@ export mutation describe(
   details
 }
 
-export mutation delete(user: User, edit db: State, estate_id: Text) {
-  _ = access.permit(db, user, estate_id, :prepare)
+export mutation delete(user: User, edit db: State, edit tx: Tx, estate_id: Text) {
+  executor = access.permit(db, user, estate_id, :prepare)
+  for (heir_id, _) in executor.heirs(db) { farewells.tell(db, edit tx, executor, heir_id, :deleted) }
   _ = db.heirs.remove_range(:under(estate_id))
   _ = db.wish_lists.remove_range(:under(estate_id))
   _ = db.finished.remove_range(:under(estate_id))

@@ -4,13 +4,14 @@ import email { Email }
 import server/backend { Tx, User }
 import ./access
 import ./corrections { set_heir }
+import ./farewells
 import ./plain_text { name_key }
 import ./state { Heir, State, UserName, address_key }
 
 const max_heirs = 30
 
 // Only the executor is given `address`.
-pub data ListedHeir { key id: Text, name: Text, address: Text?, is_you: Bool, has_finished: Bool }
+pub data ListedHeir { key id: Text, name: Text, address: Text?, is_you: Bool, is_invited: Bool, has_finished: Bool }
 
 export query list(user: User, db: State, estate_id: Text) -> List<ListedHeir> {
   claim if succeeds and db.estates.row(estate_id)?.executor_id != user.id {
@@ -23,6 +24,7 @@ export query list(user: User, db: State, estate_id: Text) -> List<ListedHeir> {
     name: heir.name,
     address: viewer.address_of(heir),
     is_you: viewer.heir_id == id,
+    is_invited: viewer.invited_heir(db, id) is not none,
     has_finished: viewer.has_finished(db, id),
   })
 }
@@ -61,8 +63,9 @@ fn check_distinct(heir: Heir, other: Heir) {
 }
 
 // An heir can't be edited, so the id says all that the executor saw.
-export mutation remove(user: User, edit db: State, estate_id: Text, heir_id: Text) {
+export mutation remove(user: User, edit db: State, edit tx: Tx, estate_id: Text, heir_id: Text) {
   executor = access.permit(db, user, estate_id, :prepare)
+  farewells.tell(db, edit tx, executor, heir_id, :removed)
   set_heir(edit db, executor, heir_id, none)
   db.wish_lists.remove((estate_id, heir_id))
   db.finished.remove((estate_id, heir_id))

@@ -72,20 +72,30 @@ fn send(mailer: Mailer, site_url: Href, letter: Letter) {
   heir = db.heirs.get((letter.estate_id, letter.heir_id)) else return
   corrected = letter.paused_round.map(round => corrected_in(db, letter.estate_id, round))
   (subject, news) = news_of(estate, account.name_of(db, estate.executor_id), corrected) else return
-  address = smtp.Address.parse(heir.address) else fail jobs.give_up(error.other("bad address"))
   link: Href = "{site_url}/estates/{letter.estate_id}"
+  var paragraphs: List<Text> = [news]
+  if corrected is some(lists) { paragraphs.push(lists.sentence) }
+  paragraphs.extend(["{link}", "Sign in with this address, or create an account with it."])
+  deliver(mailer, Message { name: heir.name, address: heir.address, subject, paragraphs })
+}
+
+// `name` and `address` are the heir's.
+pub data Message { name: Text, address: Text, subject: Text, paragraphs: List<Text> }
+
+// Give a key only if every try has the same message. A mailbox can then hide a repeat.
+pub fn deliver(mailer: Mailer, message: Message, key: Str = "") {
+  address = smtp.Address.parse(message.address) else fail jobs.give_up(error.other("bad address"))
 
   // Anyone can be an executor, so the names that they chose mustn't add lines of their own.
-  (name, paragraph) = (on_one_line(heir.name), on_one_line(news))
-  correction = if corrected is some(lists) { "{lists.sentence}\n\n" } else { "" }
-  message = smtp.Mail {
+  body = message.paragraphs.map(paragraph => on_one_line(paragraph)).join("\n\n")
+  email = smtp.Mail {
     sender: smtp.Mailbox { name: "", address: mailer.sender },
     to: [smtp.Mailbox { name: "", address }],
-    subject,
-    text: "Dear {name},\n\n{paragraph}\n\n{correction}{link}\n\nSign in with this address, or create an account with it.\n",
+    subject: message.subject,
+    text: "Dear {on_one_line(message.name)},\n\n{body}\n",
   }
 
-  with mail.Transport = mailer.relay { jobs.require_sent(mail.try_send("", message)) }
+  with mail.Transport = mailer.relay { jobs.require_sent(mail.try_send(key, email)) }
 }
 
 table Corrected | sentence: Str {

@@ -93,6 +93,14 @@ test "an executor can't write paragraphs of their own into a letter" {
   })
 }
 
+fn expect_plain(letter: Str, line_count: Int) {
+  lines = (letter.cut_text("Dear ").1 else panic("it has a greeting")).lines()
+  expect lines.size == line_count and lines[0].contains("Cy") and lines[2].contains("Lee")
+
+  // A space of no width is harmless, and some scripts need it.
+  expect lines.all(line => line.replace("\u{200b}", "").bytes.all(byte => ' ' <= byte <= '~'))
+}
+
 test "a letter has its usual lines, whatever is in the names" (oddities: [Oddities; 3]) {
   set_time_limit(5m)
   play(() => {
@@ -103,12 +111,11 @@ test "a letter has its usual lines, whatever is in the names" (oddities: [Odditi
     erin.send(Server.heirs.add(id, name, address_of("cy")))
     family.open_wishes()
     wait(1m)
-    letter = last_letter_to("cy", since)
-    lines = (letter.cut_text("Dear ").1 else panic("it has a greeting")).lines()
-    expect lines.size == 7 and lines[0].contains("Cy") and lines[2].contains("Lee")
-
-    // A space of no width is harmless, and some scripts need it.
-    expect lines.all(line => line.replace("\u{200b}", "").bytes.all(byte => ' ' <= byte <= '~'))
+    expect_plain(last_letter_to("cy", since), line_count: 7)
+    family.pause()
+    family.remove_heir(name)
+    wait(1m)
+    expect_plain(last_letter_to("cy", since), line_count: 5)
   })
 }
 

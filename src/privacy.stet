@@ -203,7 +203,7 @@ pub fn mutations_hide_points(
       end_alike(edit a, edit b, it => estates.start(user, edit it.db, edit it.tx, name))
     :describe(change) =>
       end_alike(edit a, edit b, it => estates.describe(user, edit it.db, id, change))
-    :delete => end_alike(edit a, edit b, it => estates.delete(user, edit it.db, id))
+    :delete => end_alike(edit a, edit b, it => estates.delete(user, edit it.db, edit it.tx, id))
     :set_done(item_id, is_done) => end_alike(
       edit a,
       edit b,
@@ -212,7 +212,7 @@ pub fn mutations_hide_points(
     :add_heir(name, email) =>
       end_alike(edit a, edit b, it => heirs.add(user, edit it.db, edit it.tx, id, name, email))
     :remove_heir(heir_id) =>
-      end_alike(edit a, edit b, it => heirs.remove(user, edit it.db, id, heir_id))
+      end_alike(edit a, edit b, it => heirs.remove(user, edit it.db, edit it.tx, id, heir_id))
     :set_photo(photo, file) =>
       end_alike(edit a, edit b, it => photo.save(user, edit it.db, edit it.tx, file))
     :remove_photo(item_id, seen) =>

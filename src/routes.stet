@@ -8,6 +8,7 @@ import ./belongings
 import ./closing
 import ./corrections
 import ./estates
+import ./farewells
 import ./handover
 import ./heirs
 import ./letters
@@ -46,6 +47,7 @@ pub fn add(edit router: backend.Router) {
   router.background(() => account_mail.send_codes(database))
   router.background(() => account_mail.send_links(database))
   router.background(() => letters.send_queued())
+  router.background(() => farewells.send_queued())
 }
 
 // Says who sent each request.

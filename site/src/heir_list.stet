@@ -1,6 +1,7 @@
 // The heirs, whom the executor can add and remove.
 import avatar { Avatar }
 import icons { Icon }
+import locale
 import widgets/dialog
 import ../../src/estates { Overview }
 import ../../src/heirs { ListedHeir }
@@ -24,7 +25,7 @@ pub view HeirList(estate: Overview, heirs: List<ListedHeir>) {
 
 view HeirRow(estate: Overview, heir: ListedHeir) {
   fn remove() {
-    detail = "They'll no longer see this estate, and any points that they've saved will be erased."
+    detail = "They'll no longer see this estate, and any points that they've saved will be erased.{who_is_emailed([heir])}"
     if await dialog.confirm(
       "Remove {heir.name}?",
       detail: detail,
@@ -54,6 +55,13 @@ view HeirRow(estate: Overview, heir: ListedHeir) {
       </button>
     }
   </li>
+}
+
+// What a confirmation adds when these heirs are about to lose their place.
+pub fn who_is_emailed(heirs: [ListedHeir]) -> Text {
+  names = heirs.filter(heir => heir.is_invited).map(heir => copy heir.name)
+  if names.is_empty() { return "" }
+  " {locale.list(names)} will be emailed, with your name and address."
 }
 
 view NewHeirForm(estate_id: Text) {

@@ -39,5 +39,5 @@ view OverviewScreen(id: Text) at "/estates/{id}" in EstatePage {
     </div>
     <HeirList estate={@estate} heirs={@heirs}/>
   </div>
-  if @estate.allowed.has(:prepare) { <DeleteButton estate={@estate}/> }
+  if @estate.allowed.has(:prepare) { <DeleteButton estate={@estate} heirs={@heirs}/> }
 }

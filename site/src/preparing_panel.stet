@@ -5,7 +5,9 @@ import router
 import time
 import widgets/dialog
 import ../../src/estates { Overview }
+import ../../src/heirs { ListedHeir }
 import ../../src/stages
+import ./heir_list { who_is_emailed }
 import ./layout { Field }
 
 pub view PreparingPanel(estate: Overview) {
@@ -88,9 +90,9 @@ view OpenForm(estate: Overview) {
   </form>
 }
 
-pub view DeleteButton(estate: Overview) {
+pub view DeleteButton(estate: Overview, heirs: List<ListedHeir>) {
   fn delete() {
-    detail = "Its belongings, its heirs and any points that they've saved will be erased for good."
+    detail = "Its belongings, its heirs and any points that they've saved will be erased for good.{who_is_emailed(heirs)}"
     if await dialog.confirm(
       "Delete {estate.details.name}?",
       detail: detail,

@@ -1,0 +1,75 @@
+// The letter to an invited heir who is removed, or whose estate is deleted. Each follows an
+// invitation that was counted, so the daily limit leaves these alone.
+import json { Json }
+import server/backend { Tx }
+import server/jobs
+import ./access { Viewer }
+import ./account
+import ./letters { Message }
+import ./mail_settings
+import ./state { State, database }
+
+pub type Reason = removed | deleted
+
+// The heir's row is gone by the time that this is sent, and the estate's may be too.
+data Farewell {
+  reason: Reason,
+  heir_name: Text,
+  heir_address: Text,
+  estate_name: Text,
+  executor_name: Text,
+  executor_address: Text,
+}
+
+Farewell is Json { is_saved = true }
+
+data Farewells {}
+
+Farewells is jobs.Queue {
+  name = "farewells"
+  Value = Farewell
+}
+
+// Call this before the heir's row is removed. It does nothing unless they've been invited.
+pub fn tell(db: State, edit tx: Tx, executor: Viewer, heir_id: Str, reason: Reason) {
+  heir = executor.invited_heir(db, heir_id) else return
+  Farewells {}.add(edit tx, executor.estate.executor_id, Farewell {
+    reason,
+    heir_name: heir.name,
+    heir_address: heir.address,
+    estate_name: executor.estate.name,
+    executor_name: account.name_of(db, executor.estate.executor_id),
+    executor_address: executor.executor_address(db),
+  })
+}
+
+// Sends them until the server stops. With no mail settings they wait, and account_mail logs why.
+pub fn send_queued() {
+  mailer = mail_settings.mailer() catch _ { return }
+  Farewells {}.run_calls(database, :one_peer, job => {
+    letters.deliver(mailer, job.value.message(), key: job.idempotency_key)
+  })
+}
+
+fn Farewell.message(self) -> Message {
+  (subject, news) = match @reason {
+    :removed => (
+      "You've been removed as an heir",
+      "{@executor_name} has removed you as an heir of {@estate_name}.",
+    )
+    :deleted => (
+      "An estate has been deleted",
+      "{@executor_name} has deleted {@estate_name}, in which you were an heir.",
+    )
+  }
+
+  Message {
+    name: @heir_name,
+    address: @heir_address,
+    subject,
+    paragraphs: [
+      "{news} Any points that you saved have been erased.",
+      "If you didn't expect this, you can write to the executor at {@executor_address}",
+    ],
+  }
+}
