@@ -1,7 +1,7 @@
 // Which heirs have never opened the estate, and who is told so.
 import test_tabs { BrowserTab, css }
 import server/scenarios { becomes_true, wait }
-import ./family { preparing, wishing }
+import ./family { Family, preparing, wishing }
 import ./main { play }
 
 with scenarios, test_tabs
@@ -66,5 +66,73 @@ test "any of the estate's screens counts as opening it, and so does finishing" {
     erin.reload()
     erin.click("Close and divide")
     expect statuses(erin) == ["Not yet", "Not yet"] and not erin.has_text(css("dialog"), "never")
+  })
+}
+
+type Person = ann | bo
+
+type Step =
+  | visit(Person)
+  | see_home(Person)
+  | save(Person, is_finished: Bool)
+  | relist(Person)
+  | pause_or_open
+
+type Steps = List<Step> where it.size <= 6
+
+data ModelHeir { who: Person, has_opened: Bool = false, has_finished: Bool = false }
+
+fn take_step(family: Family, edit heirs: List<ModelHeir>, edit is_paused: Bool, step: Step) {
+  clients = [copy family.ann, copy family.bo]
+  match step {
+    :visit(who) | :see_home(who) => {
+      tab = if step is :visit(_) {
+        family.open(clients[Int(who)])
+      } else {
+        clients[Int(who)].open_tab("/")
+      }
+
+      wait(1s)
+      tab.close()
+      for edit heir in heirs {
+        if heir.who == who and step is :visit(_) { heir.has_opened = true }
+      }
+    }
+    :save(who, is_finished) => if not is_paused {
+      family.spend(clients[Int(who)], [if is_finished { 100 } else { 99 }, 0, 0])
+      for edit heir in heirs {
+        if heir.who == who {
+          (heir.has_finished, heir.has_opened) = (is_finished, heir.has_opened or is_finished)
+        }
+      }
+    }
+    :relist(who) => if is_paused {
+      family.replace_heir(if who is :ann { "Ann" } else { "Bo" }, who.name)
+      heirs.retain(heir => heir.who != who)
+      heirs.push(ModelHeir { who })
+    }
+    :pause_or_open => {
+      if is_paused { family.open_wishes() } else { family.pause() }
+      is_paused = not is_paused
+      for edit heir in heirs { heir.has_finished = false }
+    }
+  }
+}
+
+// A list that's saved unfinished counts for nothing, since nobody may learn that it exists.
+test "the executor is told of just the heirs who have neither visited nor finished" (steps: Steps) {
+  set_time_limit(5m)
+  play(() => {
+    family = wishing()
+    erin = family.open(family.erin)
+    var heirs: List<ModelHeir> = Person.all.map(who => ModelHeir { who }), is_paused = false
+    for step in steps {
+      take_step(family, edit heirs, edit is_paused, step)
+      wait(3s)
+      expect statuses(erin) == heirs.filter_map(heir => {
+        if not heir.has_opened { return some(Text(unopened)) }
+        if is_paused { none } else if heir.has_finished { "Finished" } else { "Not yet" }
+      })
+    }
   })
 }
