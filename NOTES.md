@@ -21,13 +21,15 @@ None.
 11. Someone who is neither an estate's executor nor its heir sees nothing of it.
 12. Wishes never reopen on different lists without every heir being able to see what was corrected,
     and nobody can alter that record short of deleting the estate.
+13. Nothing that's mailed, or shown to anyone else, depends on an heir's points, beyond who has
+    finished and who gets what.
 
 ## Who may do what
 | | Executor | Heir | Anyone else |
 |-|-|-|-|
 | Start an estate, and be its executor | yes | yes | with an account |
 | See the belongings, the executor's address, the heirs' names, who has finished and the record of corrections | yes | yes | no |
-| See the heirs' email addresses | yes | no | no |
+| See the heirs' email addresses, and who has never opened the estate | yes | no | no |
 | Change the belongings and the heirs, and open or close wishes | yes | no | no |
 | See and change a wish list | their own, if an heir | their own | no |
 | See who gets what, and what has been handed over | yes | yes | no |
@@ -52,6 +54,12 @@ The site's staff and admins look after accounts. To an estate they are "anyone e
 - Until the due date, closing waits for every heir. After it, the executor may close anyway. An
   unfinished list then counts as it was saved, and an heir who gave no points counts as wanting
   every item equally.
+- While wishes are open or paused, the executor sees "Hasn't opened it yet" beside each heir who has
+  never opened any of the estate's screens while signed in, whether or not they have an account. The
+  closing's confirmation names them, but they don't affect when it's allowed.
+  - An heir who has ever finished counts as having opened it. An unfinished list doesn't count,
+    since that would tell that it exists, and nor does a visit before the release that added this.
+  - An heir who is removed and listed again starts as not having opened it.
 - An heir can change their points until the estate closes, even after the due date.
 - The executor can pause wishes to correct the lists. Points are kept, but each heir has to save
   their list again for it to count as finished. Points on an item that leaves the division don't

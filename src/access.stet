@@ -154,6 +154,16 @@ pub fn Viewer.has_finished(self, db: State, heir_id: Str) -> Bool {
   db.has_finished(@estate_id, heir_id)
 }
 
+// Only the executor is told, and only while wishes are open or paused.
+pub fn Viewer.is_unopened_by(self, db: State, heir_id: Str) -> Bool {
+  is_under_way = @estate.round > 0 and @estate.stage is not :divided(_)
+  @is_executor and is_under_way and not db.has_opened((@estate_id, heir_id))
+}
+
+pub fn Viewer.is_first_visit(self, db: State) -> Bool {
+  @heir_id is some(id) and not db.has_opened((@estate_id, id))
+}
+
 // When each pause ended, by the round that was paused, oldest first.
 pub fn Viewer.reopenings(self, db: State) -> List<(Int, Moment)> {
   db.reopenings.all().under(@estate_id).to_list().map(((key, at)) => (key.1, at))

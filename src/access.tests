@@ -16,6 +16,7 @@ import ./people { invited }
 import ./photos { sample_photo }
 import ./shares
 import ./stages
+import ./visits
 import ./wishes
 
 // This fails if a user can see or change what's another's, or use what's only for staff. It finds
@@ -154,4 +155,5 @@ fn set_up_estate(executor: TestClient, name: Str) {
   waiting.add_item("{name}'s clock")
   for heir in ["{name}", "cousin-{name}"] { waiting.add_heir(heir) }
   waiting.open_wishes()
+  executor.send(Server.visits.note(waiting.estate_id))
 }

@@ -1,4 +1,4 @@
-// The rules that audit the rows which a change leaves: accounts, removals and wish lists.
+// The rules that audit the rows which a change leaves: accounts, removals, visits and wish lists.
 part of state
 
 fn guard_accounts(before: State, after: State, edit tx: saved_state.Tx) {
@@ -28,7 +28,8 @@ fn guard_removals(before: State, after: State, edit tx: saved_state.Tx) {
   })
 
   no_points_left = after.heirs.all_changes(before.heirs, (key, _, heir) => {
-    heir is not none or not (after.wish_lists.has(key) or after.finished.has(key))
+    heir is not none
+      or not (after.wish_lists.has(key) or after.finished.has(key) or after.visits.has(key))
   })
 
   kept_clean = tx.keeps_rule(
@@ -36,6 +37,22 @@ fn guard_removals(before: State, after: State, edit tx: saved_state.Tx) {
     no_lists_left and no_record_left and no_points_left,
   )
   proved require kept_clean
+}
+
+fn guard_visits(before: State, after: State, edit tx: saved_state.Tx) {
+  own_visits = after.visits.all_changes(before.visits, (key, _, _) => {
+    if after.visits.has(key) { before.is_own(tx.user_id, key) } else { not after.heirs.has(key) }
+  })
+
+  finishing_lasts = after.finished.all_changes(before.finished, (key, _, mark) => {
+    mark is not none or after.visits.has(key) or not after.heirs.has(key)
+  })
+
+  kept_visits = tx.keeps_rule(
+    "only an heir's own visit counts as theirs, and it's never undone",
+    own_visits and finishing_lasts,
+  )
+  proved require kept_visits
 }
 
 // ## Wish lists

@@ -125,12 +125,13 @@ test "points stay on a renamed belonging, which the wish list marks with its ear
     marks: List<Text> = ["Corrected Earlier called Lamp, and before that Piano"]
     expect tab.value("Points for Desk lamp") == "99" and tab.value("Points for Clock") == "1"
     expect tab.texts(css(".mark")) == marks and tab.texts(css("li:has(.mark) h3")) == ["Desk lamp"]
+    tab.close()
 
     wait(96h)
     family.close()
-    tab.reload()
-    expect tab.texts(css(".mark")) == marks
-    expect tab.texts(css("li:has(.mark) .number")) == ["99 points"]
+    later = family.open(family.ann, "wishes")
+    expect later.texts(css(".mark")) == marks
+    expect later.texts(css("li:has(.mark) .number")) == ["99 points"]
   })
 }
 

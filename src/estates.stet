@@ -18,6 +18,7 @@ pub data Overview {
   executor_address: Text,
   is_executor: Bool,
   is_heir: Bool,
+  is_first_visit: Bool,
   allowed: List<Action>,
   stage: Stage,
   round: Int,
@@ -39,6 +40,7 @@ fn Overview.new(db: State, viewer: Viewer) -> Overview {
     executor_address: viewer.executor_address(db),
     is_executor: viewer.is_executor,
     is_heir: viewer.heir_id is not none,
+    is_first_visit: viewer.is_first_visit(db),
     allowed: viewer.allowed(),
     stage: viewer.estate.stage,
     round: viewer.estate.round,
@@ -85,10 +87,14 @@ export mutation describe(
 
 export mutation delete(user: User, edit db: State, edit tx: Tx, estate_id: Text) {
   executor = access.permit(db, user, estate_id, :prepare)
-  for (heir_id, _) in executor.heirs(db) { farewells.tell(db, edit tx, executor, heir_id, :deleted) }
+  for (heir_id, _) in executor.heirs(db) {
+    farewells.tell(db, edit tx, executor, heir_id, :deleted)
+  }
+
   _ = db.heirs.remove_range(:under(estate_id))
   _ = db.wish_lists.remove_range(:under(estate_id))
   _ = db.finished.remove_range(:under(estate_id))
+  _ = db.visits.remove_range(:under(estate_id))
   _ = db.items.remove_range(:under(estate_id))
   _ = db.reopenings.remove_range(:under(estate_id))
   _ = db.heir_corrections.remove_range(:under(estate_id))

@@ -10,12 +10,20 @@ import ./state { Heir, State, UserName, address_key }
 
 const max_heirs = 30
 
-// Only the executor is given `address`.
-pub data ListedHeir { key id: Text, name: Text, address: Text?, is_you: Bool, is_invited: Bool, has_finished: Bool }
+// Only the executor is given `address`, or told that an heir has never opened the estate.
+pub data ListedHeir {
+  key id: Text,
+  name: Text,
+  address: Text?,
+  is_you: Bool,
+  is_invited: Bool,
+  has_never_opened: Bool,
+  has_finished: Bool,
+}
 
 export query list(user: User, db: State, estate_id: Text) -> List<ListedHeir> {
   claim if succeeds and db.estates.row(estate_id)?.executor_id != user.id {
-    every heir in result { heir.address is none }
+    every heir in result { heir.address is none and not heir.has_never_opened }
   }
 
   viewer = access.viewer(db, user, estate_id)
@@ -25,6 +33,7 @@ export query list(user: User, db: State, estate_id: Text) -> List<ListedHeir> {
     address: viewer.address_of(heir),
     is_you: viewer.heir_id == id,
     is_invited: viewer.invited_heir(db, id) is not none,
+    has_never_opened: viewer.is_unopened_by(db, id),
     has_finished: viewer.has_finished(db, id),
   })
 }
@@ -69,4 +78,5 @@ export mutation remove(user: User, edit db: State, edit tx: Tx, estate_id: Text,
   set_heir(edit db, executor, heir_id, none)
   db.wish_lists.remove((estate_id, heir_id))
   db.finished.remove((estate_id, heir_id))
+  db.visits.remove((estate_id, heir_id))
 }

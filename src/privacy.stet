@@ -18,6 +18,7 @@ import ./photos { NewPhoto }
 import ./shares
 import ./stages
 import ./state { State, Title, UserName, WishList }
+import ./visits
 import ./wishes { Wish }
 
 // All but the wish lists is the same in both worlds, and so is each list that this user owns. The
@@ -129,6 +130,7 @@ spec fn save_alike(a: State, b: State, user_id: Str) -> Bool {
     divisions,
     handovers,
     invitations,
+    visits: visit_rows,
     reopenings,
     heir_corrections,
     item_corrections,
@@ -143,6 +145,7 @@ spec fn save_alike(a: State, b: State, user_id: Str) -> Bool {
     and same_rows(divisions, b.divisions)
     and same_rows(handovers, b.handovers)
     and same_rows(invitations, b.invitations)
+    and same_rows(visit_rows, b.visits)
     and same_rows(reopenings, b.reopenings)
     and same_rows(heir_corrections, b.heir_corrections)
     and same_rows(item_corrections, b.item_corrections)
@@ -174,6 +177,7 @@ pub type Mutation =
   | open(Moment)
   | postpone(Moment)
   | pause(Seen<Int>)
+  | note_visit
   | save_wishes(Seen<Int>, Edit<List<Wish>>)
 
 // Each mutation gives its caller the same reply in both worlds, or the same refusal, and saves
@@ -222,6 +226,7 @@ pub fn mutations_hide_points(
     :postpone(due) =>
       end_alike(edit a, edit b, it => stages.postpone(user, edit it.db, edit it.tx, id, due))
     :pause(round) => end_alike(edit a, edit b, it => stages.pause(user, edit it.db, id, round))
+    :note_visit => end_alike(edit a, edit b, it => visits.note(user, edit it.db, id))
     :save_wishes(round, change) =>
       end_alike(edit a, edit b, it => wishes.save(user, edit it.db, id, round, change))
   }

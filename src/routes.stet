@@ -18,6 +18,7 @@ import ./reset
 import ./shares
 import ./stages
 import ./state { database }
+import ./visits
 import ./wishes
 
 // To keep one user from filling the server, add `calls_per_tenant` (`stet doc OVERLOAD`).
@@ -42,6 +43,7 @@ pub fn add(edit router: backend.Router) {
   reset.add_routes(edit router)
   shares.add_routes(edit router)
   stages.add_routes(edit router)
+  visits.add_routes(edit router)
   wishes.add_routes(edit router)
   backend.add_sign_out(edit router, database)
   router.background(() => account_mail.send_codes(database))

@@ -23,6 +23,7 @@ pub State is saved_state.Stored {
       divisions: _,
       handovers: _,
       invitations: _,
+      visits: _,
       reopenings: _,
       heir_corrections: _,
       item_corrections: _,
@@ -71,6 +72,7 @@ pub State is saved_state.Stored {
     guard_accounts(before, after, edit tx)
     guard_removals(before, after, edit tx)
     guard_wish_lists(before, after, edit tx)
+    guard_visits(before, after, edit tx)
     guard_divisions(before, after, edit tx)
     guard_record(before, after, edit tx)
   }
@@ -172,11 +174,13 @@ fn State.may_list(self, user_id: Str, estate_id: Str) -> Bool {
   @executors_stage(user_id, estate_id) is some(:preparing)
 }
 
-// Whether this user is the heir with this key, in an estate whose wishes are open.
+// Whether this user is the heir with this key.
+fn State.is_own(self, user_id: Str, key: (Text, Text)) -> Bool {
+  @heirs.get(key) is some(heir) and @addresses.get(user_id) == heir.address
+}
+
 fn State.may_wish(self, user_id: Str, key: (Text, Text)) -> Bool {
-  @heirs.get(key) is some(heir)
-    and @addresses.get(user_id) == heir.address
-    and @estates.get(key.0)?.stage is some(:wishing(_))
+  @is_own(user_id, key) and @estates.get(key.0)?.stage is some(:wishing(_))
 }
 
 // ## Invariants

@@ -76,7 +76,7 @@ test "after the due date the executor is warned, and an heir with no points sees
     tab = family.open(family.erin)
     expect tab.has_text(css(".readiness"), "you can divide without waiting for Bo.")
     tab.click("Close and divide")
-    expect tab.has_text(css("dialog"), "Not finished: Bo.")
+    expect tab.has_text(css("dialog"), "Not finished: Bo. Bo has never opened this estate")
     tab.click("Divide")
 
     // After one pick each, Ann has half of what she wants and Bo a third, so he picks again.

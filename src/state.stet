@@ -116,6 +116,7 @@ pub type State {
   pub divisions: store.Table<Text, Division> = store.Table(),        // by estate id
   pub handovers: store.Table<(Text, Text), Moment> = store.Table(),  // when, by item
   pub invitations: store.Table<Text, Invitations> = store.Table(),   // by user id
+  pub visits: store.Table<(Text, Text), ()> = store.Table(),         // by heir. See `has_opened`.
 
   // The record of corrections. Each key goes on with the round that was paused, and a correction's
   // ends with the heir's or the item's id. A pause's corrections are shown once it has a reopening.
@@ -161,6 +162,9 @@ pub fn State.items_to_divide(self, estate_id: Str) -> List<Text> {
 pub fn State.has_finished(self, estate_id: Str, heir_id: Str) -> Bool {
   @finished.get((estate_id, heir_id)) is some(round) and @estates.get(estate_id)?.round == round
 }
+
+// Finishing in any round counts, but an unfinished list doesn't, since nobody may learn of one.
+pub fn State.has_opened(self, key: (Text, Text)) -> Bool { @visits.has(key) or @finished.has(key) }
 
 // The closing and its rule both call this, so only this claim would notice a mistake in it.
 pub fn State.have_all_finished(self, estate_id: Str) -> Bool {

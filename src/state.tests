@@ -176,6 +176,22 @@ test "points go on what's to be divided, and a finished list has all 100" {
   expect broken_by(reopened, "ann", db => spend(edit db, "ann", [("piano", 99)])) == rule
 }
 
+test "only an heir's own visit counts as theirs, and it's never undone" {
+  rule = "only an heir's own visit counts as theirs, and it's never undone"
+  var visited = preparing()
+  visited.visits.put(("rose", "bo"), ())
+  expect broken_by(preparing(), "bo", db => db.visits.put(("rose", "bo"), ())) is none
+  expect broken_by(preparing(), each("ann", "erin"), db => db.visits.put(("rose", "bo"), ()))
+    == rule
+  expect broken_by(visited, each("bo", "erin"), db => db.visits.remove(("rose", "bo"))) == rule
+  expect broken_by(visited, "erin", db => db.heirs.remove(("rose", "bo")))
+    == "a deleted estate or heir leaves nothing behind"
+  expect broken_by(wishing(), "ann", db => {
+    spend(edit db, "ann", [])
+    db.finished.remove(("rose", "ann"))
+  }) == rule
+}
+
 // Bo has finished too, and has all his points on the quilt.
 fn ready() -> State {
   var db = wishing()

@@ -1,6 +1,7 @@
 // Which heirs have never opened the estate, and who is told so.
 import test_tabs { BrowserTab, css }
-import server/scenarios { becomes_true, wait }
+import server/scenarios { becomes_true, set_disk_fault, wait }
+import ./account { joined }
 import ./family { Family, preparing, wishing }
 import ./main { play }
 
@@ -10,16 +11,23 @@ const unopened = "Hasn't opened it yet"
 
 fn statuses(tab: BrowserTab) -> List<Text> { tab.texts(css(".list .status")) }
 
+// Closes the tab too, since one that's left open asks for news all through a long wait.
+fn glance(tab: BrowserTab) -> List<Text> {
+  wait(1s)
+  shown = statuses(tab)
+  tab.close()
+  shown
+}
+
 test "the executor alone sees who has never opened the estate, and is warned before dividing" {
   play(() => {
     family = preparing()
     family.add_heir("Cy")  // He has no account.
     family.open_wishes()
-    ann = family.open(family.ann)
-    expect family.bo.open_tab("/").is_visible("Rose's estate")
-    wait(5s)
-    expect statuses(family.open(family.erin)) == ["Not yet", unopened, unopened]
-    expect statuses(ann) == ["Not yet", "Not yet", "Not yet"]
+    expect glance(family.open(family.ann)) == ["Not yet", "Not yet", "Not yet"]
+    bo = family.bo.open_tab("/")
+    expect bo.is_visible("Rose's estate") and glance(bo).is_empty()
+    expect glance(family.open(family.erin)) == ["Not yet", unopened, unopened]
 
     wait(96h)
     erin = family.open(family.erin)
@@ -37,16 +45,16 @@ test "the executor alone sees who has never opened the estate, and is warned bef
 test "it's shown in a pause too, but not before wishes open or after the division" {
   play(() => {
     family = preparing()
-    expect statuses(family.open(family.erin)).is_empty()
+    expect glance(family.open(family.erin)).is_empty()
     family.open_wishes()
     family.pause()
-    expect statuses(family.open(family.ann)).is_empty()
-    wait(5s)
-    expect family.open(family.erin).texts(css("li:has(.status) .heir-name")) == ["Bo"]
+    expect glance(family.open(family.ann)).is_empty()
+    erin = family.open(family.erin)
+    expect erin.texts(css("li:has(.status) .heir-name")) == ["Bo"] and glance(erin) == [unopened]
     family.open_wishes()
     wait(96h)
     family.close()
-    expect statuses(family.open(family.erin)).is_empty()
+    expect glance(family.open(family.erin)).is_empty()
   })
 }
 
@@ -55,17 +63,18 @@ test "any of the estate's screens counts as opening it, and so does finishing" {
     family = wishing()
     erin = family.open(family.erin)
     expect statuses(erin) == [unopened, unopened]
-    _ = family.open(family.ann, each("", "belongings", "wishes"))
+    _ = glance(family.open(family.ann, each("", "belongings", "wishes")))
     family.spend(family.bo, [100, 0, 0])
     expect becomes_true(5s, () => statuses(erin) == ["Not yet", "Finished"])
+    erin.close()
 
     family.pause()
     family.open_wishes()
     family.spend(family.bo, [1, 0, 0])
     wait(96h)
-    erin.reload()
-    erin.click("Close and divide")
-    expect statuses(erin) == ["Not yet", "Not yet"] and not erin.has_text(css("dialog"), "never")
+    later = family.open(family.erin)
+    later.click("Close and divide")
+    expect statuses(later) == ["Not yet", "Not yet"] and not later.has_text(css("dialog"), "never")
   })
 }
 
@@ -134,5 +143,32 @@ test "the executor is told of just the heirs who have neither visited nor finish
         if is_paused { none } else if heir.has_finished { "Finished" } else { "Not yet" }
       })
     }
+  })
+}
+
+test "a visit is noted after an outage, and an executor who is an heir has visited" {
+  play(() => {
+    family = preparing()
+    family.add_heir("Erin")
+    family.open_wishes()
+    set_disk_fault(:full)
+    ann = family.open(family.ann)
+    wait(2m)
+    expect ann.is_visible("Spread my points")
+    set_disk_fault(:ok)
+    erin = family.open(family.erin)
+    expect becomes_true(2m, () => statuses(erin) == ["Not yet", unopened, "Not yet"])
+  })
+}
+
+test "an heir's first visit doesn't stop a closing, and only an heir's counts" {
+  play(() => {
+    family = wishing()
+    wait(96h)
+    (closing, visit) = (family.closing(), Server.visits.note(family.estate_id))
+    expect family.erin.send(visit) fails e and e.kind is :forbidden
+    expect joined("mal").send(visit) fails e and e.kind is :not_found
+    family.bo.send(visit)
+    family.erin.send(closing)
   })
 }

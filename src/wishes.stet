@@ -36,7 +36,17 @@ export mutation save(
   change: Edit<List<Wish>>,
 ) -> List<Wish> {
   // The points go nowhere but into the list. The rules say what `finished` may tell of them.
-  claim identical(db, State { ..old db, wish_lists: db.wish_lists, finished: db.finished })
+  claim identical(db, State {
+    ..old db,
+    wish_lists: db.wish_lists,
+    finished: db.finished,
+    visits: db.visits,
+  })
+
+  // Nor does who has opened the estate tell any more than that.
+  claim every heir: (Text, Text) {
+    db.has_opened(heir) == ((old db).has_opened(heir) or db.finished.has(heir))
+  }
 
   viewer = access.permit(db, user, estate_id, :wish)
   heir_id = viewer.as_heir()
@@ -47,6 +57,9 @@ export mutation save(
   points = checked(change.over(listed(db, viewer)), viewer.items_to_divide(db))
 
   key = (estate_id, heir_id)
+
+  // An earlier finish counts as having opened the estate, and has to outlast its mark.
+  if db.finished.has(key) { db.visits.put(key, ()) }
   if spent(points) == budget {
     db.finished.put(key, viewer.estate.round)
   } else {

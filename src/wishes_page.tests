@@ -31,7 +31,10 @@ test "an heir spreads their points, and the others see only that they've finishe
     expect ann.is_visible("Saved. Your list is finished")
       and family.points_of(family.ann) == [60, 15, 25]
 
-    expect becomes_true(5s, () => erin.texts(css(".list .status")) == ["Finished", "Not yet"])
+    expect becomes_true(
+      5s,
+      () => erin.texts(css(".list .status")) == ["Finished", "Hasn't opened it yet"],
+    )
     expect erin.has_text(css(".next-step"), "1 of 2 heirs finished")
     expect not erin.is_visible("My wishes")
   })

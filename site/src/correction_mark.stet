@@ -24,7 +24,9 @@ pub fn marks_in(record: [Reopening]) -> Map<Text, Mark> {
 
 pub view CorrectionMark(mark: Mark) {
   <p class="mark">
-    <span class="badge warning">if mark.is_edited { "Corrected" } else { "Added" }</span>
+    <span class="badge warning">
+      if mark.is_edited { "Corrected" } else { "Added" }
+    </span>
     for at, name in mark.earlier_names key at {
       if at == 0 { " Earlier called " } else { ", and before that " }
       <Name text={name}/>

@@ -32,7 +32,9 @@ pub view CorrectionsCard(record: List<Reopening>) {
 
 // A sentence for each way in which a belonging changed.
 view Edits(was: Version, now: Version, details: List<Detail>) {
-  if was.name != now.name { <Name text={was.name}/> " was renamed " <Name text={now.name}/> ". " }
+  if was.name != now.name {
+    <Name text={was.name}/> " was renamed " <Name text={now.name}/> ". "
+  }
   if was.willed_to != now.willed_to {
     <Name text={now.name}/>
     if now.willed_to is some(recipient) {

@@ -1,10 +1,21 @@
 // The heading and the links that all of an estate's screens share.
 import router
 import ../../src/estates { Overview }
+import ../../src/visits
 import ./layout { Shell }
 
 pub view EstatePage(id: Text, children: view()) at "/estates/{id}" in Shell {
   live estate = await Server.estates.overview(id)
+
+  // The heir didn't ask for this, so a failure isn't shown. It's sent until it has been saved.
+  task note_visit {
+    run while @estate.is_first_visit
+
+    loop {
+      await Server.visits.note(id) catch _ {}
+      await sleep(30s)
+    }
+  }
 
   <title>{@estate.details.name}</title>
   <main class="flow">

@@ -44,7 +44,9 @@ view HeirRow(estate: Overview, heir: ListedHeir) {
       </span>
       if heir.address is some(address) { <small>{address}</small> }
     </div>
-    if estate.stage is :wishing(_) {
+    if heir.has_never_opened {
+      <span class="status warning">"Hasn't opened it yet"</span>
+    } else if estate.stage is :wishing(_) {
       <span class="status" class.success={heir.has_finished}>
         if heir.has_finished { "Finished" } else { "Not yet" }
       </span>

@@ -10,7 +10,13 @@ import ./correction_mark { CorrectionMark, Mark }
 import ./picture { Picture }
 import ./scaling { scale_to_budget }
 
-pub view PointsForm(estate_id: Text, list: OwnList, items: List<Belonging>, marks: Map<Text, Mark>, is_paused: Bool) {
+pub view PointsForm(
+  estate_id: Text,
+  list: OwnList,
+  items: List<Belonging>,
+  marks: Map<Text, Mark>,
+  is_paused: Bool,
+) {
   var draft = Draft.of(list.wishes)
 
   // These are none while any field has something that isn't a number of points.
@@ -81,7 +87,7 @@ fn field_text(points: Int) -> Text {
   if points == 0 { "" } else { "{points}" }
 }
 
-view WishRow(item: Belonging, mark: Mark?, edit wish: Draft<Wish>) {
+view WishRow(item: Belonging, mark: read Mark?, edit wish: Draft<Wish>) {
   live name = item.description.name
   live points = Int(@wish.points.value() else 0)
 

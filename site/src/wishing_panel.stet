@@ -28,7 +28,7 @@ pub view WishingPanel(
   }
   if estate.allowed.has(:run_wishes) {
     if estate.is_heir { <hr/> }
-    <ClosingPanel estate_id={estate.id} readiness={readiness}>
+    <ClosingPanel estate_id={estate.id} heirs={heirs} readiness={readiness}>
       <ExecutorButtons estate={estate}/>
     </ClosingPanel>
   }
