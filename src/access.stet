@@ -166,15 +166,27 @@ pub fn Viewer.is_first_visit(self, db: State) -> Bool {
 
 // When each pause ended, by the round that was paused, oldest first.
 pub fn Viewer.reopenings(self, db: State) -> List<(Int, Moment)> {
+  claim every round: Int {
+    if db.reopenings.row((@estate_id, round)) is some(at) { result.has((round, at)) }
+  }
+
   db.reopenings.all().under(@estate_id).to_list().map(((key, at)) => (key.1, at))
 }
 
 // These two are by id, for the pause of one round.
 pub fn Viewer.heir_corrections(self, db: State, round: Int) -> List<(Text, Correction<UserName>)> {
+  claim every id: Text {
+    db.heir_corrections.row((@estate_id, round, id)) is none or any row in result { row.0 == id }
+  }
+
   db.heir_corrections.all().under((@estate_id, round)).to_list().map(((key, it)) => (key.2, it))
 }
 
 pub fn Viewer.item_corrections(self, db: State, round: Int) -> List<(Text, Correction<Listing>)> {
+  claim every id: Text {
+    db.item_corrections.row((@estate_id, round, id)) is none or any row in result { row.0 == id }
+  }
+
   db.item_corrections.all().under((@estate_id, round)).to_list().map(((key, it)) => (key.2, it))
 }
 

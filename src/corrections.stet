@@ -67,16 +67,41 @@ pub data Reopening {
 
 // The reopenings that corrected anything, newest first.
 export query record(user: User, db: State, estate_id: Text) -> List<Reopening> {
+  // Whoever is sent the record is sent every correction that wishes have reopened on.
+  claim every round: Int {
+    if succeeds and db.reopenings.row((estate_id, round)) is some(at) {
+      has_all(db, estate_id, Reopening { round, at, heirs: [], items: [] }) or any shown in result {
+        shown.round == round and shown.at == at and has_all(db, estate_id, shown)
+      }
+    }
+  }
+
   viewer = access.viewer(db, user, estate_id)
   viewer.reopenings(db)
-    .map(((round, at)) => Reopening {
-      round,
-      at,
-      heirs: viewer.heir_corrections(db, round).map(((id, it)) => CorrectedHeir(id, it)),
-      items: viewer.item_corrections(db, round).map(((id, it)) => CorrectedItem(id, it)),
-    })
+    .map(((round, at)) => Reopening(db, viewer, round, at))
     .filter(reopening => not reopening.heirs.is_empty() or not reopening.items.is_empty())
     .reversed()
+}
+
+// It has an entry for each heir and each belonging that its pause corrected.
+spec fn has_all(db: State, estate_id: Str, shown: Reopening) -> Bool {
+  every id: Text {
+    (db.heir_corrections.row((estate_id, shown.round, id)) is none
+        or any heir in shown.heirs { heir.id == id })
+      and (db.item_corrections.row((estate_id, shown.round, id)) is none
+        or any item in shown.items { item.id == id })
+  }
+}
+
+fn Reopening.new(db: State, viewer: Viewer, round: Int, at: Moment) -> Reopening {
+  claim result.round == round and result.at == at and has_all(db, viewer.estate_id, result)
+
+  Reopening {
+    round,
+    at,
+    heirs: viewer.heir_corrections(db, round).map(((id, it)) => CorrectedHeir(id, it)),
+    items: viewer.item_corrections(db, round).map(((id, it)) => CorrectedItem(id, it)),
+  }
 }
 
 fn CorrectedHeir.new(id: Str, correction: Correction<UserName>) -> CorrectedHeir {

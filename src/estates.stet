@@ -87,10 +87,7 @@ export mutation describe(
 
 export mutation delete(user: User, edit db: State, edit tx: Tx, estate_id: Text) {
   executor = access.permit(db, user, estate_id, :prepare)
-  for (heir_id, _) in executor.heirs(db) {
-    farewells.tell(db, edit tx, executor, heir_id, :deleted)
-  }
-
+  farewells.tell(db, edit tx, executor, executor.heirs(db).map(((id, _)) => id), :deleted)
   _ = db.heirs.remove_range(:under(estate_id))
   _ = db.wish_lists.remove_range(:under(estate_id))
   _ = db.finished.remove_range(:under(estate_id))

@@ -12,7 +12,7 @@ import ./state { State, database }
 pub type Reason = removed | deleted
 
 // The heir's row is gone by the time that this is sent, and the estate's may be too.
-data Farewell {
+pub data Farewell {
   reason: Reason,
   heir_name: Text,
   heir_address: Text,
@@ -21,7 +21,7 @@ data Farewell {
   executor_address: Text,
 }
 
-Farewell is Json { is_saved = true }
+pub Farewell is Json { is_saved = true }
 
 data Farewells {}
 
@@ -30,10 +30,16 @@ Farewells is jobs.Queue {
   Value = Farewell
 }
 
-// Call this before the heir's row is removed. It does nothing unless they've been invited.
-pub fn tell(db: State, edit tx: Tx, executor: Viewer, heir_id: Str, reason: Reason) {
-  heir = executor.invited_heir(db, heir_id) else return
-  Farewells {}.add(edit tx, executor.estate.executor_id, Farewell {
+// Call this before the heirs' rows are removed.
+pub fn tell(db: State, edit tx: Tx, executor: Viewer, heir_ids: [Text], reason: Reason) {
+  for farewell in compose(db, executor, heir_ids, reason) {
+    Farewells {}.add(edit tx, executor.estate.executor_id, farewell)
+  }
+}
+
+// There's one for each of these heirs who has been invited.
+pub fn compose(db: State, executor: Viewer, heir_ids: [Text], reason: Reason) -> List<Farewell> {
+  heir_ids.filter_map(id => executor.invited_heir(db, id)).map(heir => Farewell {
     reason,
     heir_name: heir.name,
     heir_address: heir.address,

@@ -74,7 +74,7 @@ fn check_distinct(heir: Heir, other: Heir) {
 // An heir can't be edited, so the id says all that the executor saw.
 export mutation remove(user: User, edit db: State, edit tx: Tx, estate_id: Text, heir_id: Text) {
   executor = access.permit(db, user, estate_id, :prepare)
-  farewells.tell(db, edit tx, executor, heir_id, :removed)
+  farewells.tell(db, edit tx, executor, [heir_id], :removed)
   set_heir(edit db, executor, heir_id, none)
   db.wish_lists.remove((estate_id, heir_id))
   db.finished.remove((estate_id, heir_id))

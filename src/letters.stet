@@ -19,9 +19,9 @@ const max_invitations_per_day = 200
 
 // The rest is read when it's sent, so that nothing goes to an heir who has been removed meanwhile.
 // A reopening's letter has the round that was paused, so that it tells of that pause however late.
-data Letter { estate_id: Text, heir_id: Text, paused_round: Int? = none }
+pub data Letter { estate_id: Text, heir_id: Text, paused_round: Int? = none }
 
-Letter is Json { is_saved = true }
+pub Letter is Json { is_saved = true }
 
 data Letters {}
 
@@ -63,20 +63,22 @@ pub fn write_to_heirs(db: State, edit tx: Tx, executor: Viewer, paused_round: In
 // Sends letters until the server stops. With no mail settings they wait, and account_mail logs why.
 pub fn send_queued() {
   (mailer, site_url) = (mail_settings.mailer(), mail_settings.site_url()) catch _ { return }
-  Letters {}.run_calls(database, :one_peer, job => send(mailer, site_url, job.value))
+  Letters {}.run_calls(database, :one_peer, job => {
+    if compose(database.state(), site_url, job.value) is some(message) { deliver(mailer, message) }
+  })
 }
 
-fn send(mailer: Mailer, site_url: Href, letter: Letter) {
-  db = database.state()
-  estate = db.estates.get(letter.estate_id) else return
-  heir = db.heirs.get((letter.estate_id, letter.heir_id)) else return
+// This is none if the letter is no longer wanted.
+pub fn compose(db: State, site_url: Href, letter: Letter) -> Message? {
+  estate = try db.estates.get(letter.estate_id)
+  heir = try db.heirs.get((letter.estate_id, letter.heir_id))
   corrected = letter.paused_round.map(round => corrected_in(db, letter.estate_id, round))
-  (subject, news) = news_of(estate, account.name_of(db, estate.executor_id), corrected) else return
+  (subject, news) = try news_of(estate, account.name_of(db, estate.executor_id), corrected)
   link: Href = "{site_url}/estates/{letter.estate_id}"
   var paragraphs: List<Text> = [news]
   if corrected is some(lists) { paragraphs.push(lists.sentence) }
   paragraphs.extend(["{link}", "Sign in with this address, or create an account with it."])
-  deliver(mailer, Message { name: heir.name, address: heir.address, subject, paragraphs })
+  Message { name: heir.name, address: heir.address, subject, paragraphs }
 }
 
 // `name` and `address` are the heir's.

@@ -93,6 +93,26 @@ test "an executor can't write paragraphs of their own into a letter" {
   })
 }
 
+// privacy.stet proves what each letter says, but not which of them are queued.
+test "the same letters are sent whatever an heir's points are" {
+  points: List<Int> = each([], [0, 0, 0], [9, 0, 0], [0, 1, 99])
+  play(() => {
+    family = wishing()
+    wait(1m)
+    since = checkpoint()
+    if not points.is_empty() { family.spend(family.ann, points) }
+    family.pause()
+    family.rename_item("Piano", "Lamp")
+    family.open_wishes()
+    wait(1m)
+    family.pause()
+    if each(false, true) { family.remove_heir("Ann") }
+    family.erin.send(Server.estates.delete(family.estate_id))
+    wait(1m)
+    expect ["ann", "bo", "erin"].map(name => letters_to(name, since)) == [2, 2, 0]
+  })
+}
+
 fn expect_plain(letter: Str, line_count: Int) {
   lines = (letter.cut_text("Dear ").1 else panic("it has a greeting")).lines()
   expect lines.size == line_count and lines[0].contains("Cy") and lines[2].contains("Lee")

@@ -6,14 +6,16 @@ import server/backend { Now, Tx, User }
 import server/backend_uploads { SavedFile }
 import server/private_rows { Private }
 import server/store
-import ./access
+import ./access { Viewer }
 import ./account
 import ./belongings { Belonging, Description }
 import ./closing { Closing }
 import ./corrections
 import ./estates { Details }
+import ./farewells { Reason }
 import ./handover
 import ./heirs
+import ./letters { Letter }
 import ./photos { NewPhoto }
 import ./shares
 import ./stages
@@ -112,6 +114,31 @@ fn read_alike<T, E>(a: State, b: State, query: fn(State) -> T fails E) -> ProofO
   proof_only(identical(in_a, in_b))
 }
 
+// ## Mail
+
+// Each letter says the same whatever anyone's points are, and so does each farewell.
+pub fn mail_hides_points(
+  a: State,
+  b: State,
+  site_url: Href,
+  letter: Letter,
+  executor: Viewer,
+  heir_ids: [Text],
+  reason: Reason,
+) -> ProofOnly<Bool> fails nothing {
+  proved require identical(State { ..a, wish_lists: b.wish_lists }, b)
+  claim result
+
+  read_alike(
+    a,
+    b,
+    db => (
+      letters.compose(db, site_url, letter),
+      farewells.compose(db, executor, heir_ids, reason),
+    ),
+  )
+}
+
 // ## Mutations
 
 // The saved rows, and the change that's under way, which has the time and makes new ids.
@@ -161,28 +188,62 @@ spec fn same_rows<K: store.SavedKey, V: Copy + Owned, By: store.Indexes<K, V>>(
   every key: K { identical(a.row(key), b.row(key)) }
 }
 
-// Every mutation of an estate but the closing, with its arguments. Add a case for each new one.
-pub type Mutation =
+// Between them, these two have every mutation of an estate but the closing, with its arguments. Add
+// a case for each new one. They're apart only because one proof of them all is slow.
+pub type ListEdit =
   | add_item(Description)
   | update_item(Text, Edit<Description>)
   | remove_item(Seen<Belonging>)
-  | start(Title)
-  | describe(Edit<Details>)
-  | delete
-  | set_done(Text, Bool)
   | add_heir(UserName, Email)
   | remove_heir(Text)
   | set_photo(NewPhoto, SavedFile)
   | remove_photo(Text, Seen<Text?>)
+
+pub type Mutation =
+  | start(Title)
+  | describe(Edit<Details>)
+  | delete
+  | set_done(Text, Bool)
   | open(Moment)
   | postpone(Moment)
   | pause(Seen<Int>)
   | note_visit
   | save_wishes(Seen<Int>, Edit<List<Wish>>)
 
-// Each mutation gives its caller the same reply in both worlds, or the same refusal, and saves
-// nothing by which the watcher could tell them apart. Saving a list reads the caller's own, so
-// there the watcher is the caller, and `wishes.save` claims what it shows to anyone else.
+// Each edit gives its caller the same reply in both worlds, or the same refusal, and saves nothing
+// by which the watcher could tell them apart.
+pub fn list_edits_hide_points(
+  edit a: World,
+  edit b: World,
+  user: User,
+  watcher_id: Text,
+  list_edit: ListEdit,
+  id: Text,
+) -> ProofOnly<Bool> fails nothing {
+  proved require look_alike(a.db, b.db, watcher_id) and identical(a.tx, b.tx)
+  claim result
+  claim save_alike(a.db, b.db, watcher_id)
+
+  match list_edit {
+    :add_item(item) =>
+      end_alike(edit a, edit b, it => belongings.add(user, edit it.db, edit it.tx, id, item))
+    :update_item(item_id, change) =>
+      end_alike(edit a, edit b, it => belongings.update(user, edit it.db, id, item_id, change))
+    :remove_item(seen) =>
+      end_alike(edit a, edit b, it => belongings.remove(user, edit it.db, id, seen))
+    :add_heir(name, email) =>
+      end_alike(edit a, edit b, it => heirs.add(user, edit it.db, edit it.tx, id, name, email))
+    :remove_heir(heir_id) =>
+      end_alike(edit a, edit b, it => heirs.remove(user, edit it.db, edit it.tx, id, heir_id))
+    :set_photo(photo, file) =>
+      end_alike(edit a, edit b, it => photo.save(user, edit it.db, edit it.tx, file))
+    :remove_photo(item_id, seen) =>
+      end_alike(edit a, edit b, it => photos.remove(user, edit it.db, id, item_id, seen))
+  }
+}
+
+// The same goes for the other mutations. Saving a list reads the caller's own, so there the watcher
+// is the caller, and `wishes.save` claims what it shows to anyone else.
 pub fn mutations_hide_points(
   edit a: World,
   edit b: World,
@@ -197,12 +258,6 @@ pub fn mutations_hide_points(
   claim save_alike(a.db, b.db, watcher_id)
 
   match mutation {
-    :add_item(item) =>
-      end_alike(edit a, edit b, it => belongings.add(user, edit it.db, edit it.tx, id, item))
-    :update_item(item_id, change) =>
-      end_alike(edit a, edit b, it => belongings.update(user, edit it.db, id, item_id, change))
-    :remove_item(seen) =>
-      end_alike(edit a, edit b, it => belongings.remove(user, edit it.db, id, seen))
     :start(name) =>
       end_alike(edit a, edit b, it => estates.start(user, edit it.db, edit it.tx, name))
     :describe(change) =>
@@ -213,14 +268,6 @@ pub fn mutations_hide_points(
       edit b,
       it => handover.set_done(user, edit it.db, edit it.tx, item_id, id, is_done),
     )
-    :add_heir(name, email) =>
-      end_alike(edit a, edit b, it => heirs.add(user, edit it.db, edit it.tx, id, name, email))
-    :remove_heir(heir_id) =>
-      end_alike(edit a, edit b, it => heirs.remove(user, edit it.db, edit it.tx, id, heir_id))
-    :set_photo(photo, file) =>
-      end_alike(edit a, edit b, it => photo.save(user, edit it.db, edit it.tx, file))
-    :remove_photo(item_id, seen) =>
-      end_alike(edit a, edit b, it => photos.remove(user, edit it.db, id, item_id, seen))
     :open(due) =>
       end_alike(edit a, edit b, it => stages.open(user, edit it.db, edit it.tx, id, due))
     :postpone(due) =>

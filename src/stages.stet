@@ -26,11 +26,10 @@ export mutation open(user: User, edit db: State, edit tx: Tx, estate_id: Text, d
     fail calls.invalid("Give the heirs at least three days.", field: "due")
   }
 
+  letters.invite_heirs(edit db, edit tx, viewer)
   round = viewer.estate.round
   if round > 0 { db.reopenings.insert((estate_id, round), tx.now) }
   db.estates.put(estate_id, Estate { ..viewer.estate, stage: :wishing(due), round: round + 1 })
-
-  letters.invite_heirs(edit db, edit tx, viewer)
 }
 
 export mutation postpone(user: User, edit db: State, edit tx: Tx, estate_id: Text, due: Moment) {
