@@ -1,13 +1,15 @@
 // Takes generated edits through pauses, and compares the server with a plain model, which copies
 // the lists at each opening and compares them at the next.
 import calls { Seen }
+import tasks
 import server/scenarios { Checkpoint, checkpoint, last_as_reply, wait }
 import ../share/kinds { Kind }
-import ./belongings { Bequest }
-import ./family { Family, preparing }
+import ./belongings { Bequest, Description }
+import ./family { Family, preparing, wishing }
 import ./main { play }
 import ./photos { sample_photo }
 import ./estates
+import ./stages
 
 with scenarios
 
@@ -253,5 +255,24 @@ test "the same picture again is no correction" {
     for picture in [some(1), none, some(0)] { set_photo(family, edit piano, picture) }
     family.open_wishes()
     expect family.ann.send(Server.corrections.record(family.estate_id)).is_empty()
+  })
+}
+
+test "an edit that arrives with the reopening is either refused or recorded" {
+  play(() => {
+    family = wishing()
+    family.pause()
+    id = family.estate_id
+    calls_made = [
+      Server.belongings.add(id, Description { name: "Vase" }),
+      Server.stages.open(id, Clock.now() + 96h),
+    ]
+
+    simulate(only: [], () => {
+      statuses = tasks.map_index(2, at => family.erin.post_call(calls_made[at]).status())
+      recorded = family.ann.send(Server.corrections.record(id)).flat_map(it => copy it.items)
+      expect (statuses, recorded.size) == ([200, 200], 1)
+        or (statuses, recorded.size) == ([403, 200], 0)
+    })
   })
 }

@@ -1,4 +1,5 @@
 // The letter to an heir who loses their place in an estate.
+import tasks
 import test_tabs { css }
 import server/scenarios { checkpoint, kill, set_peer, start, wait }
 import ./account { joined }
@@ -80,6 +81,19 @@ test "a removal's letter outlasts an outage, a crash and the estate itself" {
     wait(20m)
     expect letters_to("bo", since) == 1 and last_letter_to("bo", since).contains("removed you")
     expect letters_to("ann", since) == 1 and last_letter_to("ann", since).contains("has deleted")
+  })
+}
+
+test "an heir gets one letter if two removals and a deletion arrive together" {
+  play(() => {
+    (family, since) = (paused(), checkpoint())
+    removing = Server.heirs.remove(family.estate_id, family.heir_id("Bo"))
+    calls_made = [copy removing, Server.estates.delete(family.estate_id), removing]
+    simulate(only: [], () => {
+      _ = tasks.map_index(3, at => family.erin.post_call(calls_made[at]))
+      wait(10s)
+      expect ["ann", "bo"].map(name => letters_to(name, since)) == [1, 1]
+    })
   })
 }
 

@@ -1,9 +1,10 @@
 #!/usr/bin/env python3
 # Divides the largest estate that's allowed, through the built server, and checks the brief's rules
 # on what each heir is then sent. The server limits a request's time, so this also shows that it fits.
+# First it replaces every belonging in each of the pauses that are allowed, for the longest record.
 import datetime, json, os, random, re, subprocess, time, urllib.error, urllib.request, uuid
 
-HEIRS, ITEMS = 30, 300
+HEIRS, ITEMS, PAUSES = 30, 300, 20
 
 
 def wait_for(find):
@@ -39,13 +40,22 @@ class Person:
 
 def prepare(executor, heirs):
     estate = executor.call("estates/start", name="The largest estate")
-    for heir in heirs:
-        executor.call("heirs/add", estate_id=estate, name=heir.name, email=heir.email)
-    for number in range(ITEMS):
-        description = dict(name=f"Item {number}", note="x" * 1000)
-        executor.call("belongings/add", estate_id=estate, description=description)
     due = datetime.datetime.now(datetime.timezone.utc) + datetime.timedelta(days=7)
-    executor.call("stages/open", estate_id=estate, due=due.strftime("%Y-%m-%dT%H:%M:%SZ"))
+    listed = []
+    for pauses in range(PAUSES + 1):
+        if pauses > 0:
+            executor.call("stages/pause", estate_id=estate, round=pauses)
+
+        # Most heirs are listed last, or the day's invitations would run out.
+        for heir in heirs[:2] if pauses == 0 else heirs[2:] if pauses == PAUSES else []:
+            executor.call("heirs/add", estate_id=estate, name=heir.name, email=heir.email)
+        for item in listed:
+            executor.call("belongings/remove", estate_id=estate, seen=item)
+        for number in range(ITEMS):
+            description = dict(name=f"Item {number}".ljust(100, "x"), note="x" * 1000)
+            executor.call("belongings/add", estate_id=estate, description=description)
+        listed = executor.call("belongings/list", estate_id=estate)
+        executor.call("stages/open", estate_id=estate, due=due.strftime("%Y-%m-%dT%H:%M:%SZ"))
     return estate
 
 
@@ -56,7 +66,7 @@ def spend(heir, estate, lots):
     chosen = lots.choices(ids, weights=[1 / (10 + at) for at in range(ITEMS)], k=100)
     points = {id: chosen.count(id) for id in ids}
     wishes = [dict(item_id=id, points=points[id]) for id in ids]
-    heir.call("wishes/save", estate_id=estate, round=1, change=dict(was=blank, now=wishes))
+    heir.call("wishes/save", estate_id=estate, round=PAUSES + 1, change=dict(was=blank, now=wishes))
     return points
 
 
@@ -81,6 +91,12 @@ def main():
     print(f"Dividing took {time.monotonic() - started:.2f} s.")
     for heir, points in zip(heirs, lists):
         check(heir.call("shares/outcome", estate_id=estate), points)
+
+    started = time.monotonic()
+    record = heirs[1].call("corrections/record", estate_id=estate)
+    print(f"Reading the record took {time.monotonic() - started:.2f} s.")
+    assert [len(reopening["items"]) for reopening in record] == [2 * ITEMS] * PAUSES
+    assert len(record[0]["heirs"]) == HEIRS - 2
 
 
 with open("server.log", "w") as log:
