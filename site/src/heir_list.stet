@@ -43,10 +43,9 @@ view HeirRow(estate: Overview, heir: ListedHeir) {
         {heir.name} if heir.is_you { " (you)" }
       </span>
       if heir.address is some(address) { <small>{address}</small> }
+      if heir.has_never_opened { <span class="status warning">"Hasn't opened it yet"</span> }
     </div>
-    if heir.has_never_opened {
-      <span class="status warning">"Hasn't opened it yet"</span>
-    } else if estate.stage is :wishing(_) {
+    if estate.stage is :wishing(_) and not heir.has_never_opened {
       <span class="status" class.success={heir.has_finished}>
         if heir.has_finished { "Finished" } else { "Not yet" }
       </span>

@@ -1,4 +1,4 @@
-// An estate's first screen: where things stand, the executor's note, and the heirs.
+// An estate's first screen: where things stand, the corrections, the executor's note and the heirs.
 import ../../src/closing
 import ../../src/corrections
 import ../../src/estates
@@ -34,8 +34,8 @@ view OverviewScreen(id: Text) at "/estates/{id}" in EstatePage {
           :divided(at) => <DividedPanel estate={@estate} at={at}/>
         }
       </div>
-      <EstateNote estate={@estate}/>
       if not @record.is_empty() { <CorrectionsCard record={@record}/> }
+      <EstateNote estate={@estate}/>
     </div>
     <HeirList estate={@estate} heirs={@heirs}/>
   </div>
