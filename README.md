@@ -1,6 +1,6 @@
 # Heirs' Wish Lists
 
-A web app that divides one-of-a-kind belongings among heirs, with no money changing hands. An executor lists the belongings and the heirs, and marks what the will already assigns. Each heir privately spreads 100 points over the rest. At closing, each item goes to an heir whom nobody envies, and whole shares are swapped whenever envy forms a loop. Heirs then see every share valued by their own points, and the executor gets a handover checklist.
+A web app that divides one-of-a-kind belongings among heirs, with no money changing hands. An executor lists the belongings and the heirs, and marks what the will already assigns. Each heir privately spreads 100 points over the rest. At closing, each item goes to an heir whom nobody envies, and whole shares are swapped whenever envy forms a loop. Heirs then see every share valued by their own points, and the executor gets a handover checklist. The executor can pause to correct the lists, and every heir is then shown what changed.
 
     stet run --watch    # serves it at http://127.0.0.1:8081, and prints the mail that it would send
     stet test           # checks the code and runs its tests, which need Node 22.15 and Chromium
@@ -18,10 +18,12 @@ Create an account with the code that's printed, and start an estate. To be an he
   - A list is saved with at most 100 points, all on items that are to be divided. It's finished just when it has all 100, and only until wishes next open.
   - Only the executor changes an estate. They change its lists only while it's being prepared or is paused, and tick off the handover only after the division.
   - Wishes open with two heirs or more. The due date is then at least three days off, and is never earlier than one that the heirs were given before, even after a pause. No due date is set more than 180 days off, unless the heirs already have it. A divided estate is never reopened.
-- **Nobody's points make a difference to what anyone else is told about an estate,** apart from who has finished and the division. That covers each query's reply or refusal, and each mutation's reply, refusal and saved rows, whether lists are finished, unfinished or missing, and at every stage. Only three pieces of code can look inside a list: one that reads the caller's own, the closing, and the rules.
-- **A stranger's queries about an estate get what they'd get if there were no such estate,** and it isn't in their list. An heir's list of heirs has no addresses, unless they're the executor too.
+  - Only an heir's own account can mark them as having opened an estate, and that lasts while they're listed.
+- **No correction goes unrecorded.** After every edit in a pause, the record has just how that heir or belonging differs from when wishes were last open. Each reopening is saved with its date, and its corrections are never changed or removed until the estate is deleted. Whoever is sent the record is sent an entry for each of them. The rules and the code share one function that says what's compared of a belonging, so that's only tested, and so are what each entry says and that every heir can fetch it.
+- **Nobody's points make a difference to what anyone else is told about an estate,** apart from who has finished and the division. That covers each query's reply or refusal, and each mutation's reply, refusal and saved rows, whether lists are finished, unfinished or missing, and at every stage. It also covers what each letter says. Only three pieces of code can look inside a list: one that reads the caller's own, the closing, and the rules.
+- **A stranger's queries about an estate get what they'd get if there were no such estate,** and it isn't in their list. An heir's list of heirs has no addresses, and doesn't say who has never opened the estate, unless they're the executor too.
 
-The last two cover the calls that are listed in src/privacy.stet, so a new export has to be added there. They leave out the routes for accounts, fetching a photo, mail, logs, how long a reply takes, and a call that panics. They also take the saved division as given, so they don't show that the order in which items were picked stays hidden.
+The last two cover the calls that are listed in src/privacy.stet, so a new export has to be added there. They leave out the routes for accounts, fetching a photo, which letters are queued, logs, how long a reply takes, and a call that panics. They also take the saved division as given, so they don't show that the order in which items were picked stays hidden.
 
 All these proofs take Stet's store and sign-in on trust. Those about changes say nothing of rows that another release saved.
 
@@ -33,13 +35,14 @@ A new release doesn't start if a saved estate is divided without a division, has
 ## What's only tested
 - That valid calls other than a closing are accepted, and save what was sent. Generated estates go through pauses to a closing beside a plain model, which also checks the shares, valuations and checklist that people are sent.
 - That the whole server sends the others the same replies whatever an heir's points are. That's tried with finished and unfinished lists, across a pause, a replaced heir and a closing, and with items picked in different orders.
-- That strangers learn nothing from a mutation or a photo's address, the limits on sizes, that heirs' names and addresses differ, the mail, the photos, and all that the page shows.
+- Generated edits go through pauses beside a model that compares copies of the lists, which checks the record that each person is sent. Other models check who is emailed on losing their place, and who is shown as never having opened the estate.
+- That strangers learn nothing from a mutation or a photo's address, the limits on sizes and on pauses, that heirs' names and addresses differ, the mail, the photos, and all that the page shows.
 
-The tests include stale screens, races, lost replies and crashes, and the largest estate that's allowed.
+The tests include stale screens, races, lost replies and crashes, and the largest estate that's allowed, with every belonging replaced in each of 20 pauses.
 
 ## What it doesn't protect against
 - Everyone sees who gets what, which hints at what each heir wanted. An heir may sometimes gain by misstating their points.
-- The executor is trusted to list the right heirs, addresses and belongings. Heirs can see the names and the belongings, but not each other's addresses. So an executor can stand in for an heir, or rename a belonging that has points on it.
+- The executor is trusted to list the right heirs, addresses and belongings. Heirs can see the names and the belongings, but not each other's addresses. So an executor can still stand in for an heir, or rename a belonging that has points on it. After the first opening that shows in the record, and a removed heir is emailed, but it's up to the heirs to look. If a mistyped address belongs to a stranger who opens the estate, the executor isn't warned.
 - Anyone can join, and there's no cap on accounts, so enough of them can fill the server's memory.
 - An executor can list any address as an heir, and an heir can't leave an estate.
 - An estate can't pass to a new executor. If the executor's account is lost, nobody can close it.
@@ -48,11 +51,11 @@ The tests include stale screens, races, lost replies and crashes, and the larges
 
 ## The code
 - src/division/ has the method. Start at divide.stet, and see fairness.stet and turn_order.stet for what its claims mean. src/dividing.stet applies it to the saved rows, and src/promise.stet says what that promises.
-- src/state.stet has the saved data, and rules.stet, audit.stet and division_rules.stet say how it may change. access.stet says who may see and do what, and privacy.stet proves what stays hidden. Most of the other files in src/ export what the page calls.
+- src/state.stet has the saved data, and rules.stet, audit.stet, division_rules.stet and record_rules.stet say how it may change. Every edit of the lists goes through corrections.stet, which keeps the record. access.stet says who may see and do what, and privacy.stet proves what stays hidden. Most of the other files in src/ export what the page calls.
 - site/src/ is the page, which starts in app.stet. share/ has what both sides use.
 - After changing a saved type, run `stet accept`. It says whether an earlier release could still read the data.
 
-The page uses Stet's look, data_table, uploads, zoomable, dialog, combobox, avatar and icons. It leaves out tabs, since an estate's sections are links with addresses of their own, and toasts, which would cover the Save button of the points form. It leaves out menus too, since no row has more than three buttons.
+The page uses Stet's look, data_table, uploads, zoomable, dialog, combobox, avatar and icons. It leaves out tabs, since an estate's sections are links with addresses of their own, and toasts, which would cover the Save button of the points form. It leaves out menus too, since no row has more than three buttons, and diff_view, since the record of corrections doesn't compare texts line by line.
 
 Anyone can join, with a code that's mailed to them. The site's staff and admins can invite and disable accounts at /people, and admins can demote or disable each other, but neither can open an estate.
 
