@@ -87,7 +87,8 @@ The site's staff and admins look after accounts. To an estate they are "anyone e
 - An heir who likes several items equally takes the one that has the fewest points from everyone,
   and then the one that was listed first.
 - Lots are drawn once for a division, and put the heirs in an order that settles every dead heat.
-- An estate can be paused 20 times at most. After the 20th reopening it can only go on to be divided.
+- An estate can be paused 20 times at most. After the 20th reopening it can't be corrected or
+  deleted, but can still be divided.
 - An estate can be deleted only while it's being prepared or is paused.
 - An estate has up to 300 belongings and 30 heirs, and one account is executor of up to 20 estates.
   Divided ones count toward that.
@@ -98,7 +99,7 @@ The site's staff and admins look after accounts. To an estate they are "anyone e
   wishes are paused again before it has gone, it's sent only if something was corrected.
 - An heir who was listed when wishes opened is emailed once on being removed, or when the estate is
   deleted. The letter names the estate and the executor, and gives the executor's address. The daily
-  limit neither counts nor stops it, and the confirmation says who will get it. In a pause that began
-  before the release that added this, whoever was listed at that release counts as invited.
+  limit neither counts nor stops it, and the confirmation says who will get it. In a pause that
+  began before the release that added this, whoever was listed at that release counts as invited.
 - A belonging can have one photo, which is locked along with the lists. The page shrinks it first,
   which drops any record of where it was taken. One account can store up to 500 MB of photos.

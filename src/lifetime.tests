@@ -15,7 +15,13 @@ with scenarios
 // Erin is the executor too.
 type Person = ann | bo | erin
 type Place = Int where 0 <= it <= 5
-type Correction = add_item | remove_item(Place) | toggle_bequest(Place) | toggle_heir(Person)
+
+type Correction =
+  | add_item
+  | remove_item(Place)
+  | rename_item(Place)
+  | toggle_bequest(Place)
+  | toggle_heir(Person)
 
 // Each part is put on an item in turn, and a finished list has the rest on its last.
 data Saving { heir: Person, parts: [Place; 6], step: Place, is_finished: Bool }
@@ -68,6 +74,15 @@ fn correct(family: Family, edit model: Model, correction: Correction) {
       model.items.push(ModelItem { name: "Thing{model.added}" })
     }
     :remove_item(at) => if at < model.items.size { family.remove_item(model.items.remove(at).name) }
+    :rename_item(at) => if edit model.items.get(at) is some(item) {
+      new_name = "Old{item.name}"
+      family.rename_item(item.name, new_name)
+      for edit heir in model.heirs {
+        if heir.points.swap_remove(item.name) is some(given) { heir.points[new_name] = given }
+      }
+
+      item.name = new_name
+    }
     :toggle_bequest(at) => if edit model.items.get(at) is some(item) {
       if item.is_willed {
         listed = family.item(item.name)
