@@ -9,8 +9,9 @@ None.
 3. Nobody spends more than 100 points, and a list is finished only when all 100 are spent.
 4. An item that the will assigns takes no points, and stays out of the division.
 5. Every other item goes to exactly one heir.
-6. By their own points, no heir prefers another's share once its best item is set aside. An heir
-   with no points on what's divided counts each item as one.
+6. By their own points, no heir prefers another's share of the division once its best item is set
+   aside. An heir with no points on what's divided counts each item as one. Nothing is promised of
+   what heirs hold after an accepted offer.
 7. Only the executor changes the belongings and the heirs, and only while the estate is being
    prepared or is paused.
 8. Nobody is shut out early: an estate closes only when every list is finished or the due date
@@ -22,7 +23,13 @@ None.
 12. Wishes never reopen on different lists without every heir being able to see what was corrected,
     and nobody can alter that record short of deleting the estate.
 13. Nothing that's mailed, or shown to anyone else, depends on an heir's points, beyond who has
-    finished and who gets what.
+    finished, who gets what, and what heirs choose to offer and accept.
+14. Every divided belonging has exactly one holder: the one given by the division and then the
+    accepted offers, in order. It changes hands only when both heirs have agreed to exactly that
+    offer, and never while it's ticked off.
+15. Nothing that anyone else is shown, mailed or refused reveals an unaccepted offer between two
+    heirs.
+16. An offer is never edited or reopened, and nobody can alter the record of accepted offers.
 
 ## Who may do what
 | | Executor | Heir | Anyone else |
@@ -35,6 +42,9 @@ None.
 | See who gets what, and what has been handed over | yes | yes | no |
 | See what the shares are worth | by their own points, if an heir | by their own points | no |
 | Tick off the handover | yes | no | no |
+| Make, accept, decline or withdraw an offer | only as an heir | yes | no |
+| See an offer to a named heir | only as one of its two heirs | if one of its two heirs | no |
+| See the open offers to any heir, and the record of accepted offers | yes | yes | no |
 
 The site's staff and admins look after accounts. To an estate they are "anyone else".
 
@@ -103,3 +113,29 @@ The site's staff and admins look after accounts. To an estate they are "anyone e
   began before the release that added this, whoever was listed at that release counts as invited.
 - A belonging can have one photo, which is locked along with the lists. The page shrinks it first,
   which drops any record of where it was taken. One account can store up to 500 MB of photos.
+
+## Offers
+- After the division, an heir can offer one other heir up to 10 belongings for up to 10 of theirs.
+  Either side may be empty, but not both. That heir accepts or declines.
+- An heir can also offer one belonging to any heir, for nothing. The first other heir to accept gets
+  it. It can't be declined, and a belonging has one such offer open at most. Once it has ended
+  unaccepted, only its maker still sees it.
+- Each belonging must be held by the heir who'd give it up, not be ticked off, not be assigned by
+  the will, and be named only once. An offer has no money and no message.
+- Its maker can withdraw an offer while it's open. Accepting moves everything at once, and is final.
+- When a belonging changes hands or is ticked off, every open offer that has it lapses for good.
+- An heir may make 300 offers in an estate, of which 20 in any 24 hours may be to a named heir.
+  Those that have ended count too, and a refused one doesn't. Answering is never limited.
+- An heir's overview counts the open offers that name them. An offer to any heir awaits nobody.
+- The record has each accepted offer, newest first, with its date and who gave what to whom.
+- Before making or accepting an offer, an heir sees what their holding is worth by their own points,
+  now and afterward. Points never block or suggest an offer.
+- Once any offer has been accepted, the shares screen shows the holdings above the division, even if
+  everything has since gone back.
+- The checklist names the present holder. "Decided by" says "Agreement" if the division chose
+  someone else. A tick from a screen that shows another holder is refused, and names the present
+  one. So is an untick, which would undo a handover to someone whom that screen doesn't show.
+- A named heir is emailed once about an offer, even if it has ended by then. On an acceptance, the
+  maker and the executor get one email each, leaving out whoever accepted. These letters name the
+  estate and the heirs but no belongings, and link to the estate's offers. The daily limit on
+  invitations neither counts nor stops them. Nothing else about an offer is mailed.
