@@ -5,7 +5,7 @@ import server/backend { User }
 import server/private_rows
 import ../share/points { Wishes }
 import ../share/stage { Stage }
-import ./state { Correction, Division, Estate, Heir, Item, Listing, State, UserName }
+import ./state { Answer, Correction, Division, Estate, Heir, Item, Listing, Offer, OfferKey, State, UserName, any_heir }
 
 // Someone who has a part in an estate, as its executor, as an heir or as both. Only this module can
 // make one, so nothing can read an estate without the test in `viewer`.
@@ -83,21 +83,24 @@ pub type Action =
   | run_wishes  // Postpone, pause or close them.
   | wish        // Spread points.
   | hand_over   // Tick off the checklist.
+  | offer       // Make or answer an offer.
 
 const only_heirs_wish = "Only an heir has points to spread."
 
 // Returns why the viewer may not do this, or none if they may.
 fn Viewer.refusal(self, action: Action) -> Str? {
   if action is :wish and @heir_id is none { return only_heirs_wish }
-  if action is not :wish and not @is_executor { return "Only the executor can do that." }
+  if action is :offer and @heir_id is none { return "Only an heir can make or answer an offer." }
+  if action is not (:wish | :offer) and not @is_executor { return "Only the executor can do that." }
   stage_refusal(action, @estate.stage)
 }
 
 // The first row that matches wins.
 table stage_refusal(action: Action, stage: Stage) -> Str? {
   :describe            | _           => none
-  :hand_over           | :divided(_) => none
+  :hand_over or :offer | :divided(_) => none
   :hand_over           | _           => "Nothing is handed over before the division."
+  :offer               | _           => "Offers can be made only after the division."
   _                    | :divided(_) => "The estate has been divided, and that's final."
   :prepare             | :preparing  => none
   :prepare             | :wishing(_) => "Wishes are open, so the lists are locked. Pause them first."
@@ -116,6 +119,30 @@ pub fn permit(db: State, user: User, estate_id: Str, action: Action) -> Viewer {
   asker
 }
 
+// Returns why the viewer may not give this answer to an offer that they know of.
+fn Viewer.answer_refusal(self, key: OfferKey, answer: Answer) -> Str? {
+  (is_maker, is_named) = (@heir_id == key.1, @heir_id == key.2)
+  is_invited = is_named or (key.2 == any_heir and @heir_id is not none)
+  match answer {
+    :withdrawn if not is_maker => "Only its maker can withdraw an offer."
+    :declined if key.2 == any_heir => "An offer to any heir can't be declined."
+    :accepted | :declined if is_maker or not is_invited => "That offer isn't yours to answer."
+    else => none
+  }
+}
+
+pub fn Viewer.answers_to(self, key: OfferKey) -> List<Answer> {
+  Answer.all.filter(answer => @answer_refusal(key, answer) is none)
+}
+
+// An offer between two other heirs is refused just as if there were no such offer.
+pub fn Viewer.offer_to_answer(self, db: State, key: OfferKey, answer: Answer) -> Offer {
+  known = if key.0 == @estate_id and @knows_of(key) { db.offers.get(key) } else { none }
+  offer = known else fail calls.not_found("There's no such offer.")
+  if @answer_refusal(key, answer) is some(reason) { fail calls.forbidden(reason) }
+  offer
+}
+
 // ## What they may see
 
 // By id, in the order that they were added.
@@ -129,6 +156,10 @@ pub fn Viewer.item(self, db: State, item_id: Str) -> Item {
 
 // By id, in the order that they were added. See `address_of` before showing an address.
 pub fn Viewer.heirs(self, db: State) -> List<(Text, Heir)> { db.heirs_of(@estate_id) }
+
+pub fn Viewer.heir(self, db: State, heir_id: Str) -> Heir {
+  db.heirs.get((@estate_id, heir_id)) else fail calls.not_found("There's no such heir.")
+}
 
 pub fn Viewer.address_of(self, heir: Heir) -> Text? {
   if @is_executor { heir.address } else { none }
@@ -196,6 +227,15 @@ pub fn Viewer.division(self, db: State) -> Division {
 
 pub fn Viewer.handed_over_at(self, db: State, item_id: Str) -> Moment? {
   db.handovers.get((@estate_id, item_id))
+}
+
+// Being the executor makes no difference here.
+fn Viewer.knows_of(self, key: OfferKey) -> Bool {
+  key.2 == any_heir or @heir_id == key.1 or @heir_id == key.2
+}
+
+pub fn Viewer.offers(self, db: State) -> List<(OfferKey, Offer)> {
+  db.offers.all().under(@estate_id).to_list().filter(((key, _)) => @knows_of(key))
 }
 
 pub fn Viewer.as_heir(self) -> Text { @heir_id else fail calls.forbidden(only_heirs_wish) }

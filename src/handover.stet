@@ -37,5 +37,6 @@ export mutation set_done(
     db.handovers.remove(key)
   } else if not db.handovers.has(key) {
     db.handovers.put(key, tx.now)
+    db.lapse_offers_of(key)
   }
 }

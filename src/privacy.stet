@@ -161,6 +161,8 @@ spec fn save_alike(a: State, b: State, user_id: Str) -> Bool {
     reopenings,
     heir_corrections,
     item_corrections,
+    offers: offer_rows,
+    versions,
   } = a
 
   same_rows(names, b.names)
@@ -176,6 +178,8 @@ spec fn save_alike(a: State, b: State, user_id: Str) -> Bool {
     and same_rows(reopenings, b.reopenings)
     and same_rows(heir_corrections, b.heir_corrections)
     and same_rows(item_corrections, b.item_corrections)
+    and same_rows(offer_rows, b.offers)
+    and same_rows(versions, b.versions)
     and every key: (Text, Text) {
       identical(own_list(a, user_id, key), own_list(b, user_id, key))
     }

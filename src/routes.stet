@@ -12,6 +12,7 @@ import ./farewells
 import ./handover
 import ./heirs
 import ./letters
+import ./offers
 import ./people
 import ./photos
 import ./reset
@@ -37,6 +38,7 @@ pub fn add(edit router: backend.Router) {
   estates.add_routes(edit router)
   handover.add_routes(edit router)
   heirs.add_routes(edit router)
+  offers.add_routes(edit router)
   people.add_routes(edit router)
   photos.add_routes(edit router)
   router.stream("GET /photos/:estate_id/:item_id", photos.send)

@@ -27,6 +27,8 @@ pub State is saved_state.Stored {
       reopenings: _,
       heir_corrections: _,
       item_corrections: _,
+      offers: _,
+      versions: _,
     } = after
 
     kept_estates =

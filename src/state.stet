@@ -95,6 +95,29 @@ pub fn Division.share_of(self, heir_id: Str) -> List<Text> {
   @shares.first_where(share => share.heir_id == heir_id)?.item_ids else []
 }
 
+pub fn Division.heir_of(self, item_id: Text) -> Text? {
+  @shares.first_where(share => share.item_ids.has(item_id))?.heir_id
+}
+
+// The ids of an offer's estate, its maker and the heir whom it names, and then how many offers that
+// maker made to that heir before it. Any wider count would give away the offers that are private.
+pub type OfferKey = (Text, Text, Text, Int)
+
+// This takes the place of the named heir's id in the key of an offer to any heir.
+pub const any_heir = ""
+
+pub type Answer = accepted | declined | withdrawn
+
+// `versions` are those that its belongings had when it was made. An offer that has no answer is open
+// until any of them moves on, so it lapses without being touched.
+pub data Offer {
+  made_at: Moment,
+  gives: List<Text>,
+  asks: List<Text>,
+  versions: List<Int>,
+  answer: Answer? = none,
+}
+
 // How many heirs an executor has invited, on the last day that they invited any.
 pub data Invitations { day: time.Date, count: Int }
 
@@ -123,6 +146,10 @@ pub type State {
   pub reopenings: store.Table<(Text, Int), Moment> = store.Table(),
   pub heir_corrections: store.Table<(Text, Int, Text), Correction<UserName>> = store.Table(),
   pub item_corrections: store.Table<(Text, Int, Text), Correction<Listing>> = store.Table(),
+
+  // A belonging's version begins at 0, and goes up whenever it changes hands or is ticked off.
+  pub offers: store.Table<OfferKey, Offer> = store.Table(),
+  pub versions: store.Table<(Text, Text), Int> = store.Table(),  // by item
 }
 
 pub State is store.Tables
@@ -173,6 +200,19 @@ pub fn State.have_all_finished(self, estate_id: Str) -> Bool {
   }
 
   @heirs_of(estate_id).all(((id, _)) => @has_finished(estate_id, id))
+}
+
+// The id of the heir who holds a divided belonging.
+pub fn State.holder_of(self, estate_id: Str, item_id: Text) -> Text? {
+  try @divisions.read(estate_id, division => division.heir_of(item_id))
+}
+
+pub fn State.versions_of(self, estate_id: Str, item_ids: [Text]) -> List<Int> {
+  item_ids.map(id => @versions.get((estate_id, id)) else 0)
+}
+
+pub fn State.lapse_offers_of(edit self, item_key: (Text, Text)) {
+  @versions.put(item_key, (@versions.get(item_key) else 0) + 1)
 }
 
 pub const database = saved_state.Database<State>.new()

@@ -1,0 +1,187 @@
+// Offers between heirs after the division. Nothing here reads anyone's points.
+import calls { Seen }
+import server/backend { Tx, User }
+import ../share/offer_limits { max_per_side }
+import ./access { Viewer }
+import ./state { Answer, Offer, OfferKey, State, any_heir }
+
+// These two are for one heir in one estate.
+const max_offers = 300
+const max_named_per_day = 20
+
+pub type Recipient = any_heir | heir(id: Text)
+
+// The ids of what the maker gives, and of what they ask for.
+pub data Terms { to: Recipient, gives: List<Text>, asks: List<Text> }
+
+// What an heir answers. It never changes.
+pub data Proposal { maker_id: Text, number: Int, terms: Terms }
+
+pub type Status = open | lapsed | answered(Answer)
+
+// `answers` are those that the viewer can give now.
+pub data ListedOffer {
+  key proposal: Proposal,
+  made_at: Moment,
+  status: Status,
+  answers: List<Answer>,
+}
+
+fn Recipient.in_key(self) -> Text {
+  if self is :heir(id) { id } else { any_heir }
+}
+
+fn Proposal.new(key: OfferKey, offer: Offer) -> Proposal {
+  to: Recipient = if key.2 == any_heir { :any_heir } else { :heir(key.2) }
+  Proposal {
+    maker_id: key.1,
+    number: key.3,
+    terms: Terms { to, gives: offer.gives, asks: offer.asks },
+  }
+}
+
+fn status_of(db: State, estate_id: Str, offer: Offer) -> Status {
+  if offer.answer is some(answer) { return :answered(answer) }
+  if db.versions_of(estate_id, offer.gives + offer.asks) == offer.versions {
+    :open
+  } else {
+    :lapsed
+  }
+}
+
+// Newest first. An accepted offer is in the record instead, and only its maker still sees an offer
+// to any heir that has ended.
+export query list(user: User, db: State, estate_id: Text) -> List<ListedOffer> {
+  viewer = access.viewer(db, user, estate_id)
+  viewer.offers(db)
+    .map(((key, offer)) => ListedOffer(viewer, key, offer, status_of(db, estate_id, offer)))
+    .filter(listed => match listed.status {
+      :open => true
+      :answered(:accepted) => false
+      else => listed.proposal.terms.to is :heir(_) or listed.proposal.maker_id == viewer.heir_id
+    })
+    .sorted_by(listed => listed.made_at)
+    .reversed()
+}
+
+fn ListedOffer.new(viewer: Viewer, key: OfferKey, offer: Offer, status: Status) -> ListedOffer {
+  ListedOffer {
+    proposal: Proposal(key, offer),
+    made_at: offer.made_at,
+    status,
+    answers: if status is :open { viewer.answers_to(key) } else { [] },
+  }
+}
+
+// ## Making one
+
+export mutation make(user: User, edit db: State, edit tx: Tx, estate_id: Text, terms: Terms) {
+  maker = access.permit(db, user, estate_id, :offer)
+  (maker_id, to_id) = (maker.as_heir(), terms.to.in_key())
+  check_shape(terms)
+  if terms.to is :heir(id) {
+    if id == maker_id { fail calls.invalid("You can't make an offer to yourself.") }
+    _ = maker.heir(db, id)
+  }
+
+  check_held(db, maker, maker_id, terms.gives)
+  check_held(db, maker, to_id, terms.asks)
+  earlier = maker.offers(db).filter(((key, _)) => key.1 == maker_id)
+  check_limits(earlier, terms.to, tx.now)
+  if terms.to is :any_heir { check_not_on_offer(db, earlier, terms.gives) }
+
+  number = earlier.count(((key, _)) => key.2 == to_id)
+  db.offers.insert((estate_id, maker_id, to_id, number), Offer {
+    made_at: tx.now,
+    gives: terms.gives,
+    asks: terms.asks,
+    versions: db.versions_of(estate_id, terms.gives + terms.asks),
+  })
+}
+
+fn check_shape(terms: Terms) {
+  if terms.gives.size > max_per_side or terms.asks.size > max_per_side {
+    fail calls.invalid(
+      "An offer can give up to {max_per_side} belongings, and ask for up to {max_per_side}."
+    )
+  }
+
+  item_ids = terms.gives + terms.asks
+  if item_ids.is_empty() {
+    fail calls.invalid("Choose something to give or to ask for.")
+  }
+
+  if Set.of(item_ids).size < item_ids.size {
+    fail calls.invalid("An offer can name each belonging only once.")
+  }
+
+  if terms.to is :any_heir and (terms.gives.size != 1 or not terms.asks.is_empty()) {
+    fail calls.invalid("An offer to any heir is of one belonging, for nothing.")
+  }
+}
+
+// Refuses unless this heir is free to give up each of these belongings.
+fn check_held(db: State, viewer: Viewer, heir_id: Str, item_ids: [Text]) {
+  for item_id in item_ids {
+    item = viewer.item(db, item_id)
+    if item.willed_to is not none {
+      fail calls.invalid("The will assigns “{item.name}”, so it can't be in an offer.")
+    }
+
+    if db.holder_of(viewer.estate_id, item_id) != heir_id {
+      fail calls.invalid("{viewer.heir(db, heir_id).name} doesn't hold “{item.name}”.")
+    }
+
+    if viewer.handed_over_at(db, item_id) is not none {
+      fail calls.invalid("“{item.name}” has been handed over, so it can't be in an offer.")
+    }
+  }
+}
+
+// `earlier` has all of the maker's offers, and nobody else's, so a refusal tells of no others.
+fn check_limits(earlier: [(OfferKey, Offer)], to: Recipient, now: Moment) {
+  if earlier.size >= max_offers {
+    fail calls.invalid("An heir can make up to {max_offers} offers in an estate, and you have.")
+  }
+
+  recent = earlier.count(((key, offer)) => key.2 != any_heir and offer.made_at > now - 24h)
+  if to is :heir(_) and recent >= max_named_per_day {
+    fail calls.invalid(
+      "You can make up to {max_named_per_day} offers to a named heir in any 24 hours. Try again later."
+    )
+  }
+}
+
+// Only its holder can have a belonging on offer, since an earlier holder's offers have lapsed.
+fn check_not_on_offer(db: State, earlier: [(OfferKey, Offer)], item_ids: [Text]) {
+  rivals = earlier.filter(((key, offer)) => key.2 == any_heir and offer.gives == item_ids)
+  if rivals.map(((key, offer)) => status_of(db, key.0, offer)).has(:open) {
+    fail calls.invalid("You've already offered that to any heir.")
+  }
+}
+
+// ## Answering one
+
+export mutation decline(user: User, edit db: State, estate_id: Text, seen: Seen<Proposal>) {
+  save_answer(edit db, access.permit(db, user, estate_id, :offer), seen, :declined)
+}
+
+export mutation withdraw(user: User, edit db: State, estate_id: Text, seen: Seen<Proposal>) {
+  save_answer(edit db, access.permit(db, user, estate_id, :offer), seen, :withdrawn)
+}
+
+fn save_answer(edit db: State, heir: Viewer, seen: Seen<Proposal>, answer: Answer) {
+  key = (heir.estate_id, seen.value.maker_id, seen.value.terms.to.in_key(), seen.value.number)
+  offer = heir.offer_to_answer(db, key, answer)
+  seen.check_unchanged(Proposal(key, offer))
+  if why_ended(status_of(db, heir.estate_id, offer)) is some(reason) { fail calls.invalid(reason) }
+  db.offers.put(key, Offer { ..offer, answer })
+}
+
+table why_ended(status: Status) -> Str? {
+  :open                 => none
+  :lapsed               => "That offer has lapsed, since something in it changed hands or was ticked off."
+  :answered(:accepted)  => "That offer has gone. It has already been accepted."
+  :answered(:declined)  => "That offer has been declined."
+  :answered(:withdrawn) => "That offer has been withdrawn."
+}
