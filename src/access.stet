@@ -5,7 +5,7 @@ import server/backend { User }
 import server/private_rows
 import ../share/points { Wishes }
 import ../share/stage { Stage }
-import ./state { Answer, Correction, Division, Estate, Heir, Item, Listing, Offer, OfferKey, State, UserName, any_heir }
+import ./state { Agreement, Answer, Correction, Division, Estate, Heir, Item, Listing, Offer, OfferKey, State, UserName, any_heir }
 
 // Someone who has a part in an estate, as its executor, as an heir or as both. Only this module can
 // make one, so nothing can read an estate without the test in `viewer`.
@@ -237,6 +237,13 @@ fn Viewer.knows_of(self, key: OfferKey) -> Bool {
 pub fn Viewer.offers(self, db: State) -> List<(OfferKey, Offer)> {
   db.offers.all().under(@estate_id).to_list().filter(((key, _)) => @knows_of(key))
 }
+
+// By number, oldest first.
+pub fn Viewer.agreements(self, db: State) -> List<(Int, Agreement)> {
+  db.agreements.all().under(@estate_id).to_list().map(((key, it)) => (key.1, it))
+}
+
+pub fn Viewer.holder_of(self, db: State, item_id: Text) -> Text? { db.holder_of(@estate_id, item_id) }
 
 pub fn Viewer.as_heir(self) -> Text { @heir_id else fail calls.forbidden(only_heirs_wish) }
 

@@ -1,25 +1,25 @@
 // The checklist for getting each belonging to its new owner.
 import server/backend { Tx, User }
-import ./access
+import ./access { Viewer }
 import ./belongings { Belonging }
-import ./state { State }
+import ./state { Item, State }
 
 pub data Entry { item: Belonging, recipient: Text, handed_over_at: Moment? }
 
 // This has what the will assigns too, since the executor hands that over as well.
 export query checklist(user: User, db: State, estate_id: Text) -> List<Entry> {
   viewer = access.viewer(db, user, estate_id)
-  division = viewer.division(db)
-  var heir_names = Map<Text, Text>()  // by item id
-  for (heir_id, heir) in viewer.heirs(db) {
-    for item_id in division.share_of(heir_id) { heir_names[item_id] = heir.name }
-  }
-
+  _ = viewer.division(db)
   viewer.items(db).map(((id, item)) => Entry {
     item: Belonging(estate_id, id, item),
-    recipient: heir_names.get(id) else item.willed_to else panic("every item has an owner by now"),
+    recipient: recipient_of(db, viewer, id, item),
     handed_over_at: viewer.handed_over_at(db, id),
   })
+}
+
+fn recipient_of(db: State, viewer: Viewer, item_id: Text, item: Item) -> Text {
+  if viewer.holder_of(db, item_id) is some(heir_id) { return viewer.heir(db, heir_id).name }
+  item.willed_to else panic("every item has an owner by now")
 }
 
 // Ticking an item that's ticked already leaves its date alone.

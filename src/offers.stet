@@ -121,14 +121,14 @@ fn check_shape(terms: Terms) {
 }
 
 // Refuses unless this heir is free to give up each of these belongings.
-fn check_held(db: State, viewer: Viewer, heir_id: Str, item_ids: [Text]) {
+pub fn check_held(db: State, viewer: Viewer, heir_id: Str, item_ids: [Text]) {
   for item_id in item_ids {
     item = viewer.item(db, item_id)
     if item.willed_to is not none {
       fail calls.invalid("The will assigns “{item.name}”, so it can't be in an offer.")
     }
 
-    if db.holder_of(viewer.estate_id, item_id) != heir_id {
+    if viewer.holder_of(db, item_id) != heir_id {
       fail calls.invalid("{viewer.heir(db, heir_id).name} doesn't hold “{item.name}”.")
     }
 
@@ -170,7 +170,7 @@ export mutation withdraw(user: User, edit db: State, estate_id: Text, seen: Seen
   save_answer(edit db, access.permit(db, user, estate_id, :offer), seen, :withdrawn)
 }
 
-fn save_answer(edit db: State, heir: Viewer, seen: Seen<Proposal>, answer: Answer) {
+pub fn save_answer(edit db: State, heir: Viewer, seen: Seen<Proposal>, answer: Answer) {
   key = (heir.estate_id, seen.value.maker_id, seen.value.terms.to.in_key(), seen.value.number)
   offer = heir.offer_to_answer(db, key, answer)
   seen.check_unchanged(Proposal(key, offer))

@@ -4,6 +4,7 @@ import ./account { joined }
 import ./family { preparing }
 import ./main { play }
 import ./trio { Trio, divided_trio, undivided }
+import ./agreements
 
 with scenarios
 
@@ -77,13 +78,15 @@ test "an offer that isn't allowed is refused, and sends no mail" {
 
 // What each way of answering is refused with.
 fn Trio.refusals(self, person: TestClient, offer: Seen<Proposal>) -> List<(Int, Text)> {
-  [Server.offers.decline(@estate_id, offer), Server.offers.withdraw(@estate_id, offer)].map(
-    call => {
-      reply = person.post_call(call)
-      expect reply.status() >= 400
-      (reply.status(), Text(reply.body))
-    }
-  )
+  [
+    Server.agreements.accept(@estate_id, offer),
+    Server.offers.decline(@estate_id, offer),
+    Server.offers.withdraw(@estate_id, offer),
+  ].map(call => {
+    reply = person.post_call(call)
+    expect reply.status() >= 400
+    (reply.status(), Text(reply.body))
+  })
 }
 
 test "only the named heir answers an offer, and others can't tell that it's there" {
@@ -129,14 +132,16 @@ test "an heir can make 20 offers to named heirs in any 24 hours" {
   play(() => {
     trio = divided_trio()
     for _ in 1..=20 {
-      trio.withdraw(trio.ann, trio.offer(trio.ann, "Bo", "Clock"))
+      offer = trio.offer(trio.ann, "Bo", "Clock")
+      trio.withdraw(trio.ann, offer)
+      expect trio.accept(trio.bo, offer) fails e and e.message == "That offer has been withdrawn."
       wait(2m)
     }
 
     limit = "You can make up to 20 offers to a named heir in any 24 hours. Try again later."
     expect trio.refusal(trio.ann, "Cy", "Clock") == limit
     trio.ann.send(trio.offering("anyone", "Clock"))
-    trio.bo.send(trio.offering("Ann", "Vase"))
+    trio.accept(trio.ann, trio.offer(trio.bo, "Ann", "Vase"))
 
     // Midnight frees none of them, and each is freed 24 hours after it was made.
     wait(23h + 19m)
@@ -162,7 +167,9 @@ test "an offer can have 10 belongings on each side, but not 11" {
         == "An offer can give up to 10 belongings, and ask for up to 10."
     }
 
-    _ = trio.offer(trio.ann, "Bo", anns[..10].join(" "), bos[..10].join(" "))
+    (given, asked) = (anns[..10].join(" "), bos[..10].join(" "))
+    trio.accept(trio.bo, trio.offer(trio.ann, "Bo", given, asked))
+    expect trio.record_shown(trio.erin) == ["Ann gave Bo {given}, and Bo gave Ann {asked}"]
   })
 }
 
@@ -183,6 +190,6 @@ test "an heir can make 300 offers in an estate" {
         == "An heir can make up to 300 offers in an estate, and you have."
     }
 
-    _ = trio.offer(trio.bo, "Ann", "Vase")
+    trio.accept(trio.ann, trio.offer(trio.bo, "Ann", "Vase"))
   })
 }

@@ -163,6 +163,8 @@ spec fn save_alike(a: State, b: State, user_id: Str) -> Bool {
     item_corrections,
     offers: offer_rows,
     versions,
+    agreements: agreement_rows,
+    holders,
   } = a
 
   same_rows(names, b.names)
@@ -180,6 +182,8 @@ spec fn save_alike(a: State, b: State, user_id: Str) -> Bool {
     and same_rows(item_corrections, b.item_corrections)
     and same_rows(offer_rows, b.offers)
     and same_rows(versions, b.versions)
+    and same_rows(agreement_rows, b.agreements)
+    and same_rows(holders, b.holders)
     and every key: (Text, Text) {
       identical(own_list(a, user_id, key), own_list(b, user_id, key))
     }

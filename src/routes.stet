@@ -4,6 +4,7 @@ import server/http
 import server/verbs { Verbs }
 import ./account
 import ./account_mail
+import ./agreements
 import ./belongings
 import ./closing
 import ./corrections
@@ -32,6 +33,7 @@ pub fn config() -> http.Config {
 // A file's add_routes serves its queries and mutations.
 pub fn add(edit router: backend.Router) {
   account.add_routes(edit router)
+  agreements.add_routes(edit router)
   belongings.add_routes(edit router)
   closing.add_routes(edit router)
   corrections.add_routes(edit router)

@@ -29,6 +29,8 @@ pub State is saved_state.Stored {
       item_corrections: _,
       offers: _,
       versions: _,
+      agreements: _,
+      holders: _,
     } = after
 
     kept_estates =

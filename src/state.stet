@@ -118,6 +118,9 @@ pub data Offer {
   answer: Answer? = none,
 }
 
+// An offer that was accepted. Its maker gave `gives` to its taker, and got `asks` in return.
+pub data Agreement { at: Moment, maker_id: Text, taker_id: Text, gives: List<Text>, asks: List<Text> }
+
 // How many heirs an executor has invited, on the last day that they invited any.
 pub data Invitations { day: time.Date, count: Int }
 
@@ -150,6 +153,11 @@ pub type State {
   // A belonging's version begins at 0, and goes up whenever it changes hands or is ticked off.
   pub offers: store.Table<OfferKey, Offer> = store.Table(),
   pub versions: store.Table<(Text, Text), Int> = store.Table(),  // by item
+
+  // The record of accepted offers, numbered from 0, and the heir whom it has left with each
+  // belonging that's in it. See `holder_of`.
+  pub agreements: store.Table<(Text, Int), Agreement> = store.Table(),
+  pub holders: store.Table<(Text, Text), Text> = store.Table(),  // by item
 }
 
 pub State is store.Tables
@@ -204,6 +212,7 @@ pub fn State.have_all_finished(self, estate_id: Str) -> Bool {
 
 // The id of the heir who holds a divided belonging.
 pub fn State.holder_of(self, estate_id: Str, item_id: Text) -> Text? {
+  if @holders.get((estate_id, item_id)) is some(heir_id) { return heir_id }
   try @divisions.read(estate_id, division => division.heir_of(item_id))
 }
 

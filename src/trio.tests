@@ -10,6 +10,7 @@ import ./offers { Proposal, Recipient, Terms }
 import ./estates
 import ./heirs
 import ./belongings
+import ./agreements
 
 // `ids` has the heirs' and the belongings', by name.
 pub data Trio {
@@ -81,6 +82,10 @@ pub fn Trio.offer(self, maker: TestClient, to: Str, gives: Str, asks: Str = "") 
   Seen.of(listed.first_where(it => it.proposal.terms == terms)?.proposal else panic("it was made"))
 }
 
+pub fn Trio.accept(self, heir: TestClient, offer: Seen<Proposal>) {
+  heir.send(Server.agreements.accept(@estate_id, offer))
+}
+
 pub fn Trio.decline(self, heir: TestClient, offer: Seen<Proposal>) {
   heir.send(Server.offers.decline(@estate_id, offer))
 }
@@ -102,6 +107,16 @@ pub fn Trio.offers_shown(self, person: TestClient) -> List<Text> {
     }
 
     "{@name_of(maker_id)} to {to}: {@names_of(terms.gives)}{asks} ({status})"
+  })
+}
+
+// Each is like "Ann gave Bo Clock, and Bo gave Ann Quilt Vase".
+pub fn Trio.record_shown(self, person: TestClient) -> List<Text> {
+  person.send(Server.agreements.record(@estate_id)).map(entry => {
+    [entry.given, entry.returned]
+      .filter(it => not it.item_ids.is_empty())
+      .map(it => "{@name_of(it.from_id)} gave {@name_of(it.to_id)} {@names_of(it.item_ids)}")
+      .join(", and ")
   })
 }
 
