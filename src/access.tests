@@ -148,7 +148,7 @@ fn set_up_estate(executor: TestClient, name: Str) {
   executor.send(Server.stages.postpone(id, Clock.now() + 200h))
   for heir in [copy executor, cousin] { family.spend(heir, [100]) }
   family.close()
-  executor.send(Server.handover.set_done(piano, id, true))
+  executor.send(family.ticking("{name}'s organ"))
 
   // A second estate is left waiting for its heirs.
   waiting = Family { ..family, estate_id: executor.send(Server.estates.start("{name}'s other")) }

@@ -12,6 +12,7 @@ import ./heirs
 import ./shares
 import ./stages
 import ./wishes { Wish }
+import ./handover
 
 pub data Family { estate_id: Text, erin: TestClient, ann: TestClient, bo: TestClient }
 
@@ -156,6 +157,13 @@ pub fn Family.closing(self) -> ExportCall<()> {
 }
 
 pub fn Family.close(self) { @erin.send(@closing()) }
+
+// The call that the executor's screen would send now.
+pub fn Family.ticking(self, name: Str, is_done: Bool = true) -> ExportCall<()> {
+  listed = @erin.send(Server.handover.checklist(@estate_id))
+  entry = listed.first_where(it => it.item.description.name == name) else panic("no such item")
+  Server.handover.set_done(entry.item.id, @estate_id, entry.holder_id, is_done)
+}
 
 pub fn Family.shares(self) -> List<Text> {
   @erin.send(Server.shares.outcome(@estate_id)).shares.map(share => {

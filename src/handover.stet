@@ -1,37 +1,64 @@
 // The checklist for getting each belonging to its new owner.
+import calls
 import server/backend { Tx, User }
 import ./access { Viewer }
 import ./belongings { Belonging }
 import ./state { Item, State }
 
-pub data Entry { item: Belonging, recipient: Text, handed_over_at: Moment? }
+pub type Basis = will | division | agreement
+
+// `holder_id` is the heir who holds it now, or none if the will assigns it.
+pub data Entry {
+  item: Belonging,
+  holder_id: Text?,
+  recipient: Text,
+  basis: Basis,
+  handed_over_at: Moment?,
+}
 
 // This has what the will assigns too, since the executor hands that over as well.
 export query checklist(user: User, db: State, estate_id: Text) -> List<Entry> {
   viewer = access.viewer(db, user, estate_id)
-  _ = viewer.division(db)
-  viewer.items(db).map(((id, item)) => Entry {
-    item: Belonging(estate_id, id, item),
-    recipient: recipient_of(db, viewer, id, item),
-    handed_over_at: viewer.handed_over_at(db, id),
+  division = viewer.division(db)
+  viewer.items(db).map(((id, item)) => {
+    holder_id = viewer.holder_of(db, id)
+    Entry {
+      item: Belonging(estate_id, id, item),
+      holder_id,
+      recipient: recipient_of(db, viewer, holder_id, item),
+      basis: match holder_id {
+        none => :will
+        some(heir_id) => if division.heir_of(id) == heir_id { :division } else { :agreement }
+      },
+      handed_over_at: viewer.handed_over_at(db, id),
+    }
   })
 }
 
-fn recipient_of(db: State, viewer: Viewer, item_id: Text, item: Item) -> Text {
-  if viewer.holder_of(db, item_id) is some(heir_id) { return viewer.heir(db, heir_id).name }
+fn recipient_of(db: State, viewer: Viewer, holder_id: Text?, item: Item) -> Text {
+  if holder_id is some(heir_id) { return viewer.heir(db, heir_id).name }
   item.willed_to else panic("every item has an owner by now")
 }
 
-// Ticking an item that's ticked already leaves its date alone.
+// `holder_id` is the one that the executor's screen shows. Ticking an item that's ticked already
+// leaves its date alone.
 export mutation set_done(
   user: User,
   edit db: State,
   edit tx: Tx,
   item_id: Text,
   estate_id: Text,
+  holder_id: Text?,
   is_done: Bool,
 ) {
-  _ = access.permit(db, user, estate_id, :hand_over).item(db, item_id)
+  executor = access.permit(db, user, estate_id, :hand_over)
+  (item, present) = (executor.item(db, item_id), executor.holder_of(db, item_id))
+  if holder_id != present {
+    fail calls.invalid(
+      "{recipient_of(db, executor, present, item)} holds “{item.name}” now, so nothing was changed."
+    )
+  }
+
   key = (estate_id, item_id)
   if not is_done {
     db.handovers.remove(key)

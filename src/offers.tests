@@ -116,11 +116,11 @@ test "a tick makes an offer lapse for good, and nothing that's ticked can be off
     trio = divided_trio()
     offer = trio.offer(trio.ann, "Bo", "Clock", "Vase")
     _ = trio.offer(trio.cy, "anyone", "Desk")
-    trio.erin.send(trio.ticking("Desk", is_done: false))
-    trio.erin.send(trio.ticking("Vase"))
+    trio.erin.send(trio.family.ticking("Desk", is_done: false))
+    trio.erin.send(trio.family.ticking("Vase"))
     expect trio.refusal(trio.ann, "Bo", "Clock", "Vase")
       == "“Vase” has been handed over, so it can't be in an offer."
-    trio.erin.send(trio.ticking("Vase", is_done: false))
+    trio.erin.send(trio.family.ticking("Vase", is_done: false))
     expect trio.offers_shown(trio.bo).sorted()
       == ["Ann to Bo: Clock for Vase (lapsed)", "Cy to anyone: Desk (open)"]
     expect trio.decline(trio.bo, offer) fails e and e.message.starts_with("That offer has lapsed")

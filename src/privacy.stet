@@ -211,7 +211,7 @@ pub type Mutation =
   | start(Title)
   | describe(Edit<Details>)
   | delete
-  | set_done(Text, Bool)
+  | set_done(Text, Text?, Bool)
   | open(Moment)
   | postpone(Moment)
   | pause(Seen<Int>)
@@ -271,10 +271,10 @@ pub fn mutations_hide_points(
     :describe(change) =>
       end_alike(edit a, edit b, it => estates.describe(user, edit it.db, id, change))
     :delete => end_alike(edit a, edit b, it => estates.delete(user, edit it.db, edit it.tx, id))
-    :set_done(item_id, is_done) => end_alike(
+    :set_done(item_id, holder_id, is_done) => end_alike(
       edit a,
       edit b,
-      it => handover.set_done(user, edit it.db, edit it.tx, item_id, id, is_done),
+      it => handover.set_done(user, edit it.db, edit it.tx, item_id, id, holder_id, is_done),
     )
     :open(due) =>
       end_alike(edit a, edit b, it => stages.open(user, edit it.db, edit it.tx, id, due))

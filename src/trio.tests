@@ -5,7 +5,6 @@ import calls { ExportCall, Seen }
 import server/scenarios { TestClient, wait }
 import ./account { joined }
 import ./family { Family }
-import ./handover
 import ./offers { Proposal, Recipient, Terms }
 import ./estates
 import ./heirs
@@ -118,9 +117,4 @@ pub fn Trio.record_shown(self, person: TestClient) -> List<Text> {
       .map(it => "{@name_of(it.from_id)} gave {@name_of(it.to_id)} {@names_of(it.item_ids)}")
       .join(", and ")
   })
-}
-
-// The call that the executor's screen would send now.
-pub fn Trio.ticking(self, name: Str, is_done: Bool = true) -> ExportCall<()> {
-  Server.handover.set_done(@ids[name], @estate_id, is_done)
 }

@@ -4,13 +4,14 @@ import icons { Icon }
 import locale
 import extra/data_table
 import ../../src/estates { Overview }
-import ../../src/handover { Entry }
+import ../../src/handover { Basis, Entry }
 import ./estate_page { EstatePage }
 
 data Row {
   id: Text,
   name: Text,
   tip: Text,
+  holder_id: Text?,
   recipient: Text,
   basis: Text,
   status: Text,
@@ -19,14 +20,21 @@ data Row {
 
 Row is fields.Fields
 
+table decided_by(basis: Basis) -> Str {
+  :will => "The will"
+  :division => "The division"
+  :agreement => "Agreement"
+}
+
 fn Row.new(entry: Entry) -> Row {
   description = entry.item.description
   Row {
     id: entry.item.id,
     name: description.name,
     tip: description.kind.handover_tip,
+    holder_id: entry.holder_id,
     recipient: entry.recipient,
-    basis: if description.bequest is none { "The division" } else { "The will" },
+    basis: decided_by(entry.basis),
     status: entry.handed_over_at.map(at => locale.moment_date(at)) else "Not yet",
     is_done: entry.handed_over_at is not none,
   }
@@ -85,7 +93,7 @@ view Task(estate: Overview, row: Row) {
         type="checkbox"
         aria-label="Handed over {row.name}"
         checked={@is_done}
-        on.change={Server.handover.set_done(row.id, estate.id, checked)}
+        on.change={Server.handover.set_done(row.id, estate.id, row.holder_id, checked)}
       />
       <span><b>{row.name}</b><small>{row.tip}</small></span>
     </label>
