@@ -1,7 +1,7 @@
 // The rules that every change has to follow, whichever mutation, job or sign-up made it. If one is
 // broken, nothing is saved. Each `keeps_rule` is also proved for every mutation. This file says who
-// may change what, and when. audit.stet, division_rules.stet and record_rules.stet have the
-// rest.
+// may change what, and when. audit.stet, division_rules.stet, record_rules.stet and
+// offer_rules.stet have the rest.
 part of state
 
 pub State is saved_state.Stored {
@@ -79,6 +79,7 @@ pub State is saved_state.Stored {
     guard_visits(before, after, edit tx)
     guard_divisions(before, after, edit tx)
     guard_record(before, after, edit tx)
+    guard_offers(before, after, edit tx)
   }
 
   // A closing relies on these. A start tests them on every row that another release saved. A proof

@@ -4,6 +4,7 @@ part rules
 part audit
 part division_rules
 part record_rules
+part offer_rules
 part promise
 
 import sha256
@@ -108,8 +109,8 @@ pub const any_heir = ""
 
 pub type Answer = accepted | declined | withdrawn
 
-// `versions` are those that its belongings had when it was made. An offer that has no answer is open
-// until any of them moves on, so it lapses without being touched.
+// `versions` are those that its belongings had when it was made. An offer that has no answer is
+// open until any of them moves on, so it lapses without being touched.
 pub data Offer {
   made_at: Moment,
   gives: List<Text>,
@@ -119,7 +120,13 @@ pub data Offer {
 }
 
 // An offer that was accepted. Its maker gave `gives` to its taker, and got `asks` in return.
-pub data Agreement { at: Moment, maker_id: Text, taker_id: Text, gives: List<Text>, asks: List<Text> }
+pub data Agreement {
+  at: Moment,
+  maker_id: Text,
+  taker_id: Text,
+  gives: List<Text>,
+  asks: List<Text>,
+}
 
 // How many heirs an executor has invited, on the last day that they invited any.
 pub data Invitations { day: time.Date, count: Int }

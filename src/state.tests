@@ -274,11 +274,16 @@ test "an heir who gave even one point is judged by it, and not by a count of ite
   expect broken_by(overdue, "erin", db => close(edit db, ["piano", "clock", "quilt"], [])) is none
 }
 
+fn tick(edit db: State, item_id: Text) {
+  db.handovers.put(("rose", item_id), now)
+  db.lapse_offers_of(("rose", item_id))
+}
+
 test "only the executor hands things over, after the division" {
   rule = "only the executor hands things over, after the division"
   var closed = ready()
   close(edit closed, ["piano", "clock"], ["quilt"])
-  expect broken_by(closed, "erin", db => db.handovers.put(("rose", "ring"), now)) is none
+  expect broken_by(closed, "erin", db => tick(edit db, "ring")) is none
   expect broken_by(closed, "ann", db => db.handovers.put(("rose", "ring"), now)) == rule
   expect broken_by(closed, "erin", db => db.handovers.put(("rose", "canoe"), now)) == rule
   expect broken_by(ready(), "erin", db => db.handovers.put(("rose", "ring"), now)) == rule
@@ -389,4 +394,127 @@ test "a deleted estate's record goes with it" {
     _ = db.items.remove_range(:under("rose"))
     db.estates.remove("rose")
   }) == "a deleted estate or heir leaves nothing behind"
+}
+
+// ## Offers
+
+// Ann holds the piano and the clock, and Bo the quilt.
+fn trading() -> State {
+  var db = ready()
+  close(edit db, ["piano", "clock"], ["quilt"])
+  db
+}
+
+const to_bo: OfferKey = ("rose", "ann", "bo", 0)
+
+fn offer(edit db: State, to_id: Text, gives: List<Text>, asks: List<Text> = []) {
+  versions = db.versions_of("rose", gives + asks)
+  db.offers.put(("rose", "ann", to_id, 0), Offer { made_at: now, gives, asks, versions })
+}
+
+// Ann has offered Bo the clock for the quilt.
+fn offered() -> State {
+  var db = trading()
+  offer(edit db, "bo", ["clock"], ["quilt"])
+  db
+}
+
+fn answer(edit db: State, given: Answer?) {
+  _ = db.offers.update(to_bo, it => { it.answer = given })
+}
+
+fn pass_on(edit db: State, item_id: Text, heir_id: Text) {
+  db.holders.put(("rose", item_id), heir_id)
+  db.lapse_offers_of(("rose", item_id))
+}
+
+const swap = Agreement {
+  at: now,
+  maker_id: "ann",
+  taker_id: "bo",
+  gives: ["clock"],
+  asks: ["quilt"],
+}
+
+fn accept(edit db: State) {
+  answer(edit db, :accepted)
+  db.agreements.put(("rose", 0), swap)
+  pass_on(edit db, "clock", "bo")
+  pass_on(edit db, "quilt", "ann")
+}
+
+// The rule that stops Bo from accepting Ann's offer, and making this edit too.
+fn broken_by_accepting(make_edit: fn(edit State)) -> Text? {
+  broken_by(offered(), "bo", db => {
+    accept(edit db)
+    make_edit(edit db)
+  })
+}
+
+test "an heir makes their own offers, of what the two heirs are free to give up" {
+  rule = "an heir makes their own offers, of what the two heirs are free to give up"
+  var ticked = trading()
+  tick(edit ticked, "clock")
+  expect broken_by(trading(), "ann", db => offer(edit db, each("bo", any_heir), ["clock"])) is none
+  expect broken_by(trading(), each("bo", "erin"), db => offer(edit db, "bo", ["clock"])) == rule
+  expect broken_by(each(ready(), ticked), "ann", db => offer(edit db, "bo", ["clock"])) == rule
+  expect broken_by(trading(), "ann", db => offer(edit db, each("ann", "erin"), ["clock"])) == rule
+  expect broken_by(trading(), "ann", db => offer(edit db, "bo", [each("quilt", "ring")])) == rule
+  expect broken_by(trading(), "ann", db => offer(edit db, "bo", [], ["piano"])) == rule
+  expect broken_by(trading(), "ann", db => offer(edit db, "bo", [])) == rule
+  expect broken_by(trading(), "ann", db => offer(edit db, any_heir, ["piano", "clock"])) == rule
+}
+
+test "an offer is never edited, and is answered only while it's open, by the right heir" {
+  rule = "an offer is never edited, and is answered only while it's open, by the right heir"
+  var declined = offered(), lapsed = offered()
+  answer(edit declined, :declined)
+  lapsed.lapse_offers_of(("rose", "quilt"))
+  expect broken_by(offered(), "ann", db => answer(edit db, :withdrawn)) is none
+  expect broken_by(offered(), "bo", db => answer(edit db, :declined)) is none
+  expect broken_by(offered(), each("bo", "erin"), db => answer(edit db, :withdrawn)) == rule
+  expect broken_by(offered(), each("ann", "erin"), db => answer(edit db, :declined)) == rule
+  expect broken_by(offered(), "ann", db => offer(edit db, "bo", ["piano"], ["quilt"])) == rule
+  expect broken_by(offered(), "ann", db => db.offers.remove(to_bo)) == rule
+  expect broken_by(declined, "bo", db => answer(edit db, none)) == rule
+  expect broken_by(each(copy declined, lapsed), "bo", db => accept(edit db)) == rule
+  expect broken_by(offered(), "bo", db => answer(edit db, :accepted)) == rule
+  expect broken_by_accepting(db => db.agreements.put(("rose", 0), Agreement { ..swap, asks: [] }))
+    == rule
+}
+
+test "the record gains just the offers that are accepted, and is never altered" {
+  rule = "the record gains just the offers that are accepted, and is never altered"
+  var agreed = offered()
+  accept(edit agreed)
+  backdated = Agreement { ..swap, at: now - 1h }
+  expect broken_by(offered(), "bo", db => accept(edit db)) is none
+  expect broken_by(offered(), each("ann", "erin"), db => accept(edit db)) == rule
+  expect broken_by(each(trading(), offered()), "bo", db => db.agreements.put(("rose", 0), swap))
+    == rule
+  expect broken_by_accepting(db => db.agreements.put(("rose", 0), backdated)) == rule
+  expect broken_by_accepting(db => db.agreements.put(("rose", 1), swap)) == rule
+  expect broken_by(agreed, "bo", db => db.agreements.put(("rose", 1), swap)) == rule
+  expect broken_by(agreed, "bo", db => db.agreements.put(("rose", 0), backdated)) == rule
+  expect broken_by(agreed, each("bo", "erin"), db => db.agreements.remove(("rose", 0))) == rule
+}
+
+test "belongings change hands just as the record says, and never while ticked off" {
+  rule = "belongings change hands just as the record says, and never while ticked off"
+  var ticked = offered()
+  ticked.handovers.put(("rose", each("clock", "quilt")), now)
+  expect broken_by(ticked, "bo", db => accept(edit db)) == rule
+  expect broken_by(trading(), each("ann", "erin"), db => pass_on(edit db, "clock", "bo")) == rule
+  expect broken_by_accepting(db => pass_on(edit db, each("piano", "quilt"), "bo")) == rule
+  expect broken_by_accepting(db => db.holders.remove(("rose", "clock"))) == rule
+}
+
+test "a belonging's offers lapse for good, just when it changes hands or is ticked off" {
+  rule = "a belonging's offers lapse for good, just when it changes hands or is ticked off"
+  var ticked = offered()
+  tick(edit ticked, "clock")
+  expect broken_by(offered(), "erin", db => db.handovers.put(("rose", "clock"), now)) == rule
+  expect broken_by(offered(), "erin", db => db.lapse_offers_of(("rose", "clock"))) == rule
+  expect broken_by(ticked, "erin", db => db.versions.remove(("rose", "clock"))) == rule
+  expect broken_by_accepting(db => db.versions.remove(("rose", "quilt"))) == rule
 }
