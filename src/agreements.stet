@@ -2,6 +2,7 @@
 import calls { Seen }
 import server/backend { Tx, User }
 import ./access
+import ./offer_letters
 import ./offers { Proposal }
 import ./state { Agreement, State }
 
@@ -25,6 +26,7 @@ export mutation accept(
   db.agreements.insert((estate_id, db.agreements.count_under(estate_id)), agreement)
   for item_id in terms.gives { pass_on(edit db, (estate_id, item_id), taker_id) }
   for item_id in terms.asks { pass_on(edit db, (estate_id, item_id), maker_id) }
+  offer_letters.tell(db, edit tx, taker, :accepted, maker_id, taker_id)
 }
 
 fn pass_on(edit db: State, item_key: (Text, Text), heir_id: Str) {

@@ -81,12 +81,13 @@ pub fn compose(db: State, site_url: Href, letter: Letter) -> Message? {
   Message { name: heir.name, address: heir.address, subject, paragraphs }
 }
 
-// `name` and `address` are the heir's.
+// `name` and `address` are the reader's.
 pub data Message { name: Text, address: Text, subject: Text, paragraphs: List<Text> }
 
 // Give a key only if every try has the same message. A mailbox can then hide a repeat.
 pub fn deliver(mailer: Mailer, message: Message, key: Str = "") {
-  address = smtp.Address.parse(message.address) else fail jobs.give_up(error.other("bad address"))
+  address = smtp.Address.parse_international(message.address)
+    else fail jobs.give_up(error.other("bad address"))
 
   // Anyone can be an executor, so the names that they chose mustn't add lines of their own.
   body = message.paragraphs.map(paragraph => on_one_line(paragraph)).join("\n\n")

@@ -3,6 +3,7 @@ import calls { Seen }
 import server/backend { Tx, User }
 import ../share/offer_limits { max_per_side }
 import ./access { Viewer }
+import ./offer_letters
 import ./state { Answer, Offer, OfferKey, State, any_heir }
 
 // These two are for one heir in one estate.
@@ -97,6 +98,8 @@ export mutation make(user: User, edit db: State, edit tx: Tx, estate_id: Text, t
     asks: terms.asks,
     versions: db.versions_of(estate_id, terms.gives + terms.asks),
   })
+
+  if terms.to is :heir(_) { offer_letters.tell(db, edit tx, maker, :offered, maker_id, to_id) }
 }
 
 fn check_shape(terms: Terms) {

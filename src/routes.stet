@@ -13,6 +13,7 @@ import ./farewells
 import ./handover
 import ./heirs
 import ./letters
+import ./offer_letters
 import ./offers
 import ./people
 import ./photos
@@ -54,6 +55,7 @@ pub fn add(edit router: backend.Router) {
   router.background(() => account_mail.send_links(database))
   router.background(() => letters.send_queued())
   router.background(() => farewells.send_queued())
+  router.background(() => offer_letters.send_queued())
 }
 
 // Says who sent each request.
