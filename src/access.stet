@@ -243,6 +243,8 @@ pub fn Viewer.agreements(self, db: State) -> List<(Int, Agreement)> {
   db.agreements.all().under(@estate_id).to_list().map(((key, it)) => (key.1, it))
 }
 
+pub fn Viewer.has_agreements(self, db: State) -> Bool { db.agreements.count_under(@estate_id) > 0 }
+
 pub fn Viewer.holder_of(self, db: State, item_id: Text) -> Text? { db.holder_of(@estate_id, item_id) }
 
 pub fn Viewer.as_heir(self) -> Text { @heir_id else fail calls.forbidden(only_heirs_wish) }

@@ -3,34 +3,47 @@ import server/backend { User }
 import ../share/points { Wishes, counted, worth }
 import ./access { Viewer }
 import ./belongings { Belonging }
-import ./state { State }
+import ./state { Heir, Item, State }
 
 pub data HeirShare { key heir_id: Text, name: Text, is_yours: Bool, items: List<Belonging> }
 
 // The viewer's own points, as the division counted them.
 pub data Valuation { points: Wishes, gave_none: Bool }
 
-// `valuation` is none for an executor who isn't an heir.
-pub data Outcome { shares: List<HeirShare>, valuation: Valuation? }
+// `shares` are as the division made them. `holdings` are what each heir holds now, or none until an
+// offer has been accepted. `valuation` is none for an executor who isn't an heir.
+pub data Outcome { shares: List<HeirShare>, holdings: List<HeirShare>?, valuation: Valuation? }
 
-// The shares are in the order of the heirs, and their items in the order of the belongings. The
-// order in which items were picked would hint at each heir's points.
 export query outcome(user: User, db: State, estate_id: Text) -> Outcome {
   viewer = access.viewer(db, user, estate_id)
-  (division, items) = (viewer.division(db), viewer.items(db))
-  shares = viewer.heirs(db).map(((heir_id, heir)) => {
-    item_ids = division.share_of(heir_id)
-    HeirShare {
-      heir_id,
-      name: heir.name,
-      is_yours: viewer.heir_id == heir_id,
-      items: items
-        .filter(((id, _)) => item_ids.has(id))
-        .map(((id, item)) => Belonging(estate_id, id, item)),
-    }
-  })
+  (division, heirs, items) = (viewer.division(db), viewer.heirs(db), viewer.items(db))
+  shares = by_heir(viewer, heirs, items, items.map(((id, _)) => division.heir_of(id)))
+  holdings = if viewer.has_agreements(db) {
+    by_heir(viewer, heirs, items, items.map(((id, _)) => viewer.holder_of(db, id)))
+  } else {
+    none
+  }
 
-  Outcome { shares, valuation: valuation(db, viewer) }
+  Outcome { shares, holdings, valuation: valuation(db, viewer) }
+}
+
+// `holder_ids` has an entry for each item. The shares are in the order of the heirs, and their
+// items in the order of the belongings. The order in which items were picked would hint at heirs'
+// points.
+fn by_heir(
+  viewer: Viewer,
+  heirs: [(Text, Heir)],
+  items: [(Text, Item)],
+  holder_ids: [Text?],
+) -> List<HeirShare> {
+  heirs.map(((heir_id, heir)) => {
+    var held = List<Belonging>()
+    for at, (id, item) in items {
+      if holder_ids[at] == heir_id { held.push(Belonging(viewer.estate_id, id, item)) }
+    }
+
+    HeirShare { heir_id, name: heir.name, is_yours: viewer.heir_id == heir_id, items: held }
+  })
 }
 
 fn valuation(db: State, viewer: Viewer) -> Valuation? {

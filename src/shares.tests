@@ -3,6 +3,7 @@ import test_tabs { BrowserTab, css }
 import server/scenarios { becomes_true, wait }
 import ./family { divided, preparing, wishing }
 import ./main { play }
+import ./trio { divided_trio }
 
 with scenarios, test_tabs
 
@@ -99,5 +100,45 @@ test "the item that's set aside is the viewer's best, wherever it is in the shar
     expect tab.texts(css(".bar .piece")) == ["Piano", "Clock", "Quilt"]
     expect piece(tab, "Clock: 25") == ("piece", "width: 41.66%;")
     expect piece(tab, "Quilt: 35") == ("piece set-aside", "width: 58.33%;")
+  })
+}
+
+// ## After an accepted offer
+
+test "the holdings come first once an offer has been accepted, and the division is still there" {
+  play(() => {
+    trio = divided_trio()
+    offer = trio.offer(trio.ann, "Bo", "Clock", "Quilt Vase")
+    tab = trio.family.open(trio.ann, "shares")
+    expect tab.texts(css("h2")) == ["Your share is worth 65 of your 100 points"]
+    trio.accept(trio.bo, offer)
+    expect becomes_true(
+      5s,
+      () => tab.texts(css("h2")) == [
+        "What each heir holds now",
+        "The division, as it was made",
+        "Your share is worth 65 of your 100 points",
+      ],
+    )
+    expect tab.texts(css(".share h3")) == ["You", "Bo", "Cy", "Your share", "Bo", "Cy"]
+    expect tab.texts(css(".verdict .number")) == ["70", "30", "0", "65", "35", "0"]
+    expect tab.texts(css(".holdings .item-name"))
+      == ["Piano", "Quilt", "Vase", "Clock", "Lamp", "Desk"]
+
+    erin = trio.family.open(trio.erin, "shares")
+    expect erin.texts(css(".holdings h3")) == ["Ann", "Bo", "Cy"]
+      and erin.count(css(".number")) == 0
+  })
+}
+
+test "nothing is promised of the holdings, which may be far from even" {
+  play(() => {
+    trio = divided_trio()
+    trio.accept(trio.bo, trio.offer(trio.ann, "Bo", "Piano Clock"))
+    cy = trio.family.open(trio.cy, "shares")
+    expect cy.texts(css(".share h3")) == ["You", "Ann", "Bo", "Your share", "Ann", "Bo"]
+    expect cy.texts(css(".verdict .number")) == ["40", "0", "60", "40", "30", "30"]
+    expect cy.texts(css(".holdings .share .muted")) == ["Nothing just now."]
+    expect not cy.screen().contains("best item") and cy.count(css(".set-aside")) == 0
   })
 }

@@ -92,10 +92,6 @@ pub data WishList { points: Wishes } where spent(points) <= budget
 pub data Share { heir_id: Text, item_ids: List<Text> }
 pub data Division { shares: List<Share> }
 
-pub fn Division.share_of(self, heir_id: Str) -> List<Text> {
-  @shares.first_where(share => share.heir_id == heir_id)?.item_ids else []
-}
-
 pub fn Division.heir_of(self, item_id: Text) -> Text? {
   @shares.first_where(share => share.item_ids.has(item_id))?.heir_id
 }

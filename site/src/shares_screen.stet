@@ -23,6 +23,14 @@ view SharesScreen(id: Text) at "/estates/{id}/shares" in EstatePage {
   live own_worth = @valued.first_where(share => share.is_yours)?.worth else 0
 
   <title>"Shares · {@estate.details.name}"</title>
+  if @outcome.holdings is some(holdings) {
+    <Holdings estate_id={id} holdings={holdings} valuation={@outcome.valuation}/>
+    <hr/>
+    <hgroup>
+      <h2>"The division, as it was made"</h2>
+      <p>"The promise of fairness is about these shares, from before any swaps or gifts."</p>
+    </hgroup>
+  }
   if @outcome.valuation is some(valuation) {
     <Summary shares={@valued} own_worth={@own_worth} gave_none={valuation.gave_none}/>
   } else {
@@ -44,13 +52,38 @@ view SharesScreen(id: Text) at "/estates/{id}/shares" in EstatePage {
   <div><ExplanationButton/></div>
 }
 
+// Heirs are free to give things away, so this compares nothing, and promises nothing.
+view Holdings(estate_id: Text, holdings: List<HeirShare>, valuation: Valuation?) {
+  <div class="stack holdings">
+    <div class="row spread">
+      <hgroup>
+        <h2>"What each heir holds now"</h2>
+        <p>
+          "This follows the " <a href="/estates/{estate_id}/offers">"swaps and gifts"</a> " that heirs have agreed."
+          if valuation is some(own) and own.gave_none { " You gave no points, so each item counts as one." }
+        </p>
+      </hgroup>
+      if valuation is not none { <PrivateBadge/> }
+    </div>
+    <div class="shares">
+      for holding in holdings.sorted_by(it => not it.is_yours) {
+        <ShareCard share={holding} valuation={valuation} own_worth={none}/>
+      }
+    </div>
+  </div>
+}
+
+view PrivateBadge() {
+  <span class="badge"><Icon name={icons.lock}/>"Only you see these values"</span>
+}
+
 view Summary(shares: List<ValuedShare>, own_worth: Int, gave_none: Bool) {
   live total = shares.sum(share => share.worth)
 
   <div class="card stack summary">
     <div class="row spread">
       <h2>"Your share is worth {own_worth} of your {@total.with_noun("point", "points")}"</h2>
-      <span class="badge"><Icon name={icons.lock}/>"Only you see these values"</span>
+      <PrivateBadge/>
     </div>
     <p>
       if gave_none { "You gave no points, so each item counts as one. " }
@@ -64,15 +97,18 @@ view Summary(shares: List<ValuedShare>, own_worth: Int, gave_none: Bool) {
   </div>
 }
 
-view ShareCard(share: HeirShare, valuation: Valuation?, own_worth: Int) {
+// `own_worth` is what a share of the division is compared with. It's none for a holding.
+view ShareCard(share: HeirShare, valuation: Valuation?, own_worth: Int?) {
+  live is_holding = own_worth is none
+
   <div class="card stack share" class.own={share.is_yours}>
     <div class="row">
       <Avatar name={share.name}/>
       <h3>
-        if share.is_yours { "Your share" } else { {share.name} }
+        if not share.is_yours { {share.name} } else if @is_holding { "You" } else { "Your share" }
       </h3>
     </div>
-    if share.items.is_empty() { <p class="muted">"Nothing from the division."</p> }
+    if share.items.is_empty() { <p class="muted">if @is_holding { "Nothing just now." } else { "Nothing from the division." }</p> }
     <ul class="list">
       for item in share.items {
         <li>
@@ -88,7 +124,7 @@ view ShareCard(share: HeirShare, valuation: Valuation?, own_worth: Int) {
       valued = value_share(share, own)
       <div class="verdict">
         <p class="row spread"><b>"By your points"</b><b class="number">{valued.worth}</b></p>
-        if not share.is_yours { <p class="muted">{valued.verdict(own_worth)}</p> }
+        if not share.is_yours and own_worth is some(worth) { <p class="muted">{valued.verdict(worth)}</p> }
       </div>
     }
   </div>
