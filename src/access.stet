@@ -5,7 +5,10 @@ import server/backend { User }
 import server/private_rows
 import ../share/points { Wishes }
 import ../share/stage { Stage }
-import ./state { Agreement, Answer, Correction, Division, Estate, Heir, Item, Listing, Offer, OfferKey, State, UserName, any_heir }
+import ./state {
+  Agreement, Answer, Correction, Division, Estate, Heir, Item, Listing, Offer, OfferKey, State,
+  UserName, any_heir,
+}
 
 // Someone who has a part in an estate, as its executor, as an heir or as both. Only this module can
 // make one, so nothing can read an estate without the test in `viewer`.
@@ -245,7 +248,9 @@ pub fn Viewer.agreements(self, db: State) -> List<(Int, Agreement)> {
 
 pub fn Viewer.has_agreements(self, db: State) -> Bool { db.agreements.count_under(@estate_id) > 0 }
 
-pub fn Viewer.holder_of(self, db: State, item_id: Text) -> Text? { db.holder_of(@estate_id, item_id) }
+pub fn Viewer.holder_of(self, db: State, item_id: Text) -> Text? {
+  db.holder_of(@estate_id, item_id)
+}
 
 pub fn Viewer.as_heir(self) -> Text { @heir_id else fail calls.forbidden(only_heirs_wish) }
 

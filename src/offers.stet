@@ -65,6 +65,13 @@ export query list(user: User, db: State, estate_id: Text) -> List<ListedOffer> {
     .reversed()
 }
 
+// How many open offers name the user. An offer to any heir awaits nobody's answer.
+export query awaiting(user: User, db: State, estate_id: Text) -> Int {
+  viewer = access.viewer(db, user, estate_id)
+  to_viewer = viewer.offers(db).filter(((key, _)) => viewer.heir_id == key.2)
+  to_viewer.map(((_, offer)) => status_of(db, estate_id, offer)).count(status => status is :open)
+}
+
 fn ListedOffer.new(viewer: Viewer, key: OfferKey, offer: Offer, status: Status) -> ListedOffer {
   ListedOffer {
     proposal: Proposal(key, offer),
@@ -99,7 +106,9 @@ export mutation make(user: User, edit db: State, edit tx: Tx, estate_id: Text, t
     versions: db.versions_of(estate_id, terms.gives + terms.asks),
   })
 
-  if terms.to is :heir(_) { offer_letters.tell(db, edit tx, maker, :offered, maker_id, to_id) }
+  if terms.to is :heir(_) {
+    offer_letters.tell(db, edit tx, maker, :offered, maker_id, to_id)
+  }
 }
 
 fn check_shape(terms: Terms) {

@@ -31,6 +31,7 @@ pub view EstatePage(id: Text, children: view()) at "/estates/{id}" in Shell {
       }
       if @estate.stage is :divided(_) {
         <SectionLink to="/estates/{id}/shares" section="shares">"Shares"</SectionLink>
+        <SectionLink to="/estates/{id}/offers" section="offers">"Offers"</SectionLink>
         <SectionLink to="/estates/{id}/handover" section="handover">"Handover"</SectionLink>
       }
     </nav>

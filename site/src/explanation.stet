@@ -40,7 +40,9 @@ view Explanation() {
   </ol>
   <h3>"What you can count on"</h3>
   <ul>
-    <li>"By your points, nobody's share is better than yours once its best item is set aside. That's about the division, and not any swaps or gifts afterward."</li>
+    <li>
+      "By your points, nobody's share is better than yours once its best item is set aside. That's about the division, and not any swaps or gifts afterward."
+    </li>
     <li>"What the will assigns stays out of it, and everything else goes to exactly one heir."</li>
     <li>
       "Your points are shown to nobody, not even the executor. The others do see who gets what, which may hint at what you wanted."

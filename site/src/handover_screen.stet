@@ -21,8 +21,8 @@ data Row {
 Row is fields.Fields
 
 table decided_by(basis: Basis) -> Str {
-  :will => "The will"
-  :division => "The division"
+  :will      => "The will"
+  :division  => "The division"
   :agreement => "Agreement"
 }
 

@@ -2,6 +2,7 @@
 import ../../src/closing
 import ../../src/corrections
 import ../../src/estates
+import ../../src/offers
 import ./corrections_card { CorrectionsCard }
 import ./divided_panel { DividedPanel }
 import ./estate_note { EstateNote }
@@ -17,7 +18,16 @@ view OverviewScreen(id: Text) at "/estates/{id}" in EstatePage {
   live heirs = await Server.heirs.list(id)
   live readiness = await Server.closing.readiness(id)
   live record = await Server.corrections.record(id)
+  live awaiting = await Server.offers.awaiting(id)
 
+  if @awaiting > 0 {
+    <div class="alert primary row spread awaiting">
+      <b>"{@awaiting.with_noun("offer awaits", "offers await")} your answer."</b>
+      <a class="button primary" href="/estates/{id}/offers">
+        if @awaiting == 1 { "See the offer" } else { "See the offers" }
+      </a>
+    </div>
+  }
   <div class="with-aside">
     <div class="stack">
       <div class="card stack next-step">

@@ -59,8 +59,12 @@ view Holdings(estate_id: Text, holdings: List<HeirShare>, valuation: Valuation?)
       <hgroup>
         <h2>"What each heir holds now"</h2>
         <p>
-          "This follows the " <a href="/estates/{estate_id}/offers">"swaps and gifts"</a> " that heirs have agreed."
-          if valuation is some(own) and own.gave_none { " You gave no points, so each item counts as one." }
+          "This follows the "
+          <a href="/estates/{estate_id}/offers">"swaps and gifts"</a>
+          " that heirs have agreed."
+          if valuation is some(own) and own.gave_none {
+            " You gave no points, so each item counts as one."
+          }
         </p>
       </hgroup>
       if valuation is not none { <PrivateBadge/> }
@@ -108,7 +112,11 @@ view ShareCard(share: HeirShare, valuation: Valuation?, own_worth: Int?) {
         if not share.is_yours { {share.name} } else if @is_holding { "You" } else { "Your share" }
       </h3>
     </div>
-    if share.items.is_empty() { <p class="muted">if @is_holding { "Nothing just now." } else { "Nothing from the division." }</p> }
+    if share.items.is_empty() {
+      <p class="muted">
+        if @is_holding { "Nothing just now." } else { "Nothing from the division." }
+      </p>
+    }
     <ul class="list">
       for item in share.items {
         <li>
@@ -124,7 +132,9 @@ view ShareCard(share: HeirShare, valuation: Valuation?, own_worth: Int?) {
       valued = value_share(share, own)
       <div class="verdict">
         <p class="row spread"><b>"By your points"</b><b class="number">{valued.worth}</b></p>
-        if not share.is_yours and own_worth is some(worth) { <p class="muted">{valued.verdict(worth)}</p> }
+        if not share.is_yours and own_worth is some(worth) {
+          <p class="muted">{valued.verdict(worth)}</p>
+        }
       </div>
     }
   </div>

@@ -1,0 +1,2 @@
+.offers { display: grid; grid-template-columns: repeat(auto-fill, minmax(min(100%, 26rem), 1fr)); align-items: start; gap: 1rem; margin: 0; padding: 0; list-style: none }
+.record p { margin: 0; overflow-wrap: anywhere }

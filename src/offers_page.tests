@@ -1,0 +1,110 @@
+// The screens about offers.
+import test_tabs { BrowserTab, css }
+import server/scenarios { becomes_true, wait }
+import ./main { play }
+import ./trio { divided_trio }
+
+with scenarios, test_tabs
+
+fn worth(now: Int, afterward: Int) -> Text {
+  "By your points, what you hold is worth {now} now, and would be worth {afterward} afterward."
+}
+
+test "an heir is told of an offer, sees what it's worth and accepts, and all see the record" {
+  play(() => {
+    trio = divided_trio()
+    others = [trio.erin, trio.cy].flat_map(
+      person => ["", "offers"].map(screen => trio.family.open(person, screen))
+    )
+    (before, bo) = (others.map(tab => tab.screen()), trio.family.open(trio.bo))
+    expect bo.count(css(".awaiting")) == 0
+    _ = trio.offer(trio.ann, "Bo", "Clock", "Quilt Vase")
+    expect becomes_true(5s, () => bo.is_visible("1 offer awaits your answer."))
+    expect others.map(tab => tab.screen()) == before
+    expect trio.family.open(trio.ann).count(css(".awaiting")) == 0
+
+    bo.click("See the offer")
+    expect bo.texts(css("main h2")) == ["Awaiting your answer", "Accepted offers"]
+    expect bo.texts(css(".offer :is(h3, h4, .item-name)"))
+      == ["Ann to you", "Ann gives", "Clock", "You give", "Quilt", "Vase"]
+    expect bo.texts(css(".worth")) == [worth(65, 20)]
+    bo.click("Accept")
+    expect bo.has_text(css("dialog"), "You get “Clock”, and give “Quilt” and “Vase”.")
+    bo.click("Yes, accept")
+    for person in [trio.erin, trio.ann, trio.bo, trio.cy] {
+      tab = trio.family.open(person, "offers")
+      expect tab.texts(css(".record li :is(p, small)"))
+        == ["Ann gave Clock to Bo.", "Bo gave Quilt and Vase to Ann.", "Mar 1, 2027"]
+      expect tab.count(css(".offer")) == 0
+    }
+
+    bo.click("Overview")
+    expect bo.count(css(".awaiting")) == 0
+  })
+}
+
+test "both heirs see whether an offer is open, declined, withdrawn or lapsed" {
+  play(() => {
+    trio = divided_trio()
+    (ann, bo) = (trio.family.open(trio.ann, "offers"), trio.family.open(trio.bo, "offers"))
+    _ = trio.offer(trio.ann, "Bo", "Clock")
+    wait(2s)
+    expect ann.texts(css(".group-own :is(h3, h4, button)"))
+      == ["You to Bo", "You give", "Bo gives nothing", "Withdraw"]
+    bo.click("Decline")
+    bo.click("Yes, decline")
+    _ = trio.offer(trio.ann, "Bo", "Piano")
+    wait(2s)
+    ann.click("Withdraw")
+    _ = trio.offer(trio.ann, "Bo", "", "Vase")
+    trio.erin.send(trio.family.ticking("Vase"))
+    wait(2s)
+    expect trio.family.open(trio.bo).count(css(".awaiting")) == 0
+    _ = trio.offer(trio.ann, "Bo", "", "Quilt")
+    wait(2s)
+    for tab in [ann, bo] {
+      expect tab.texts(css(".offer .badge")) == ["Open", "Lapsed", "Withdrawn", "Declined"]
+      expect tab.count(css(".group-ended button")) == 0
+        and tab.is_visible("No offer has been accepted.")
+    }
+  })
+}
+
+test "an heir who is beaten to an offer while they're confirming is told that it has gone" {
+  play(() => {
+    trio = divided_trio()
+    desk = trio.offer(trio.cy, "anyone", "Desk")
+    buttons = [trio.erin, trio.bo, trio.cy].map(person => {
+      trio.family.open(person, "offers").texts(css(".group-to_anyone :is(.item-name, button)"))
+    })
+
+    expect buttons == [["Desk"], ["Desk", "Accept"], ["Desk", "Withdraw"]]
+    expect trio.family.open(trio.bo).count(css(".awaiting")) == 0
+
+    bo = trio.family.open(trio.bo, "offers")
+    expect bo.texts(css(".worth")) == [worth(65, 65)]
+    bo.click("Accept")
+    trio.accept(trio.ann, desk)
+    wait(5s)
+    bo.click("Yes, accept")
+    expect becomes_true(5s, () => bo.screen().contains("That offer has gone."))
+    expect bo.texts(css(".record p")) == ["Cy gave Desk to Ann."]
+  })
+}
+
+test "a long record is in pages, newest first" {
+  play(() => {
+    trio = divided_trio()
+    trio.accept(trio.ann, trio.offer(trio.cy, "Ann", "Desk"))
+    for _ in 1..=10 {
+      trio.accept(trio.bo, trio.offer(trio.ann, "Bo", "Clock"))
+      trio.accept(trio.ann, trio.offer(trio.bo, "Ann", "Clock"))
+    }
+
+    tab = trio.family.open(trio.erin, "offers")
+    expect tab.count(css(".record p")) == 20
+      and tab.texts(css(".record p"))[0] == "Bo gave Clock to Ann."
+    tab.click(css(".record nav button", text: "2"))
+    expect tab.texts(css(".record p")) == ["Cy gave Desk to Ann."]
+  })
+}
