@@ -2,7 +2,7 @@
 import test_tabs { BrowserTab, css }
 import server/scenarios { becomes_true, wait }
 import ./main { play }
-import ./trio { divided_trio }
+import ./trio { divided_trio, undivided }
 
 with scenarios, test_tabs
 
@@ -106,5 +106,89 @@ test "a long record is in pages, newest first" {
       and tab.texts(css(".record p"))[0] == "Bo gave Clock to Ann."
     tab.click(css(".record nav button", text: "2"))
     expect tab.texts(css(".record p")) == ["Cy gave Desk to Ann."]
+  })
+}
+
+// ## Making one
+
+fn choices(tab: BrowserTab, field: Str) -> List<Text> {
+  tab.click(field)
+  names = tab.texts(css("[role=option]"))
+  tab.press("escape")
+  names
+}
+
+fn choose(tab: BrowserTab, field: Str, name: Str) {
+  tab.type(field, name)
+  tab.click(css("[role=option]", text: name))
+  tab.press("escape")
+}
+
+test "an heir sees what an offer would leave them with, and makes it" {
+  play(() => {
+    trio = divided_trio()
+    expect not trio.family.open(trio.erin, "offers").is_visible("Make an offer")
+    expect trio.family.open(trio.erin, "offers/new").is_visible("Only an heir can make an offer.")
+    tab = trio.family.open(trio.ann, "offers")
+    tab.click("Make an offer")
+    expect tab.texts(css("select option"))
+      == ["Choose an heir", "Bo", "Cy", "Any heir: the first to accept"]
+    expect tab.is_disabled("Make the offer")
+
+    // What was asked of Cy isn't then asked of Bo.
+    tab.type("To", "Cy")
+    choose(tab, "You ask for", "Lamp")
+    tab.type("To", "Bo")
+    expect choices(tab, "You give") == ["Piano", "Clock"]
+      and choices(tab, "You ask for") == ["Quilt", "Vase"]
+    choose(tab, "You give", "Clock")
+    expect tab.texts(css(".worth")) == [worth(65, 35)]
+    for name in ["Quilt", "Vase"] { choose(tab, "You ask for", name) }
+    expect tab.texts(css(".worth")) == [worth(65, 70)]
+    tab.click("Make the offer")
+    expect tab.texts(css(".group-own .item-name")) == ["Clock", "Quilt", "Vase"]
+    expect trio.offers_shown(trio.bo) == ["Ann to Bo: Clock for Quilt Vase (open)"]
+  })
+}
+
+test "an heir offers what they hold now to any heir, and not what's ticked off" {
+  play(() => {
+    trio = divided_trio()
+    trio.accept(trio.ann, trio.offer(trio.bo, "Ann", "Vase"))
+    trio.erin.send(trio.family.ticking("Piano"))
+    tab = trio.family.open(trio.ann, "offers/new")
+    tab.type("To", "Any heir: the first to accept")
+    expect choices(tab, "You give") == ["Clock", "Vase"] and not tab.is_visible("You ask for")
+    choose(tab, "You give", "Vase")
+    expect tab.texts(css(".worth")) == [worth(85, 65)]
+    tab.click("Make the offer")
+    expect trio.offers_shown(trio.erin) == ["Ann to anyone: Vase (open)"]
+  })
+}
+
+test "an offer is refused, and not trimmed, if something in it moves while it's being made" {
+  play(() => {
+    trio = divided_trio()
+    tab = trio.family.open(trio.ann, "offers/new")
+    tab.type("To", "Bo")
+    choose(tab, "You give", "Clock")
+    choose(tab, "You ask for", "Vase")
+    trio.accept(trio.cy, trio.offer(trio.bo, "Cy", "Vase"))
+    wait(5s)
+    tab.click("Make the offer")
+    expect tab.screen().contains("Bo doesn't hold “Vase”.")
+      and trio.offers_shown(trio.ann).is_empty()
+  })
+}
+
+test "an heir who gave no points sees an offer's belongings counted" {
+  play(() => {
+    trio = undivided(cys_points: [])
+    wait(96h)
+    trio.family.close()
+    expect trio.family.shares()[2] == "Cy: Clock Lamp Desk"
+    _ = trio.offer(trio.ann, "Cy", "Piano", "Lamp Desk")
+    expect trio.family.open(trio.cy, "offers").texts(css(".worth"))
+      == ["{worth(3, 2)} You gave no points, so each item counts as one."]
   })
 }

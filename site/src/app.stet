@@ -6,6 +6,7 @@ import ./account_screen
 import ./belongings_screen
 import ./handover_screen
 import ./home_screen
+import ./new_offer_screen
 import ./offers_screen
 import ./overview_screen
 import ./people_screen

@@ -37,6 +37,9 @@ view OffersScreen(id: Text) at "/estates/{id}/offers" in EstatePage {
   <title>"Offers · {@estate.details.name}"</title>
   <div class="row spread">
     <p class="muted">"Heirs can swap or give what they hold, until it has been handed over."</p>
+    if @estate.allowed.has(:offer) {
+      <a class="button primary" href="/estates/{id}/offers/new">"Make an offer"</a>
+    }
   </div>
   for group in Group.all {
     if group is :ended { <Record entries={@record} holdings={@holdings}/> }
