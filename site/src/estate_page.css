@@ -14,4 +14,5 @@ h1 { overflow-wrap: anywhere }
 
 @media (width < 40rem) {
   .sections { gap: 0 .75rem; flex-wrap: wrap; font-size: .825rem }
+  .sections:has(> :nth-child(6)) { display: grid; grid-template-columns: repeat(3, 1fr); font-size: .9rem; text-align: center }
 }

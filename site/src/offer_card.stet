@@ -108,11 +108,14 @@ pub view AcceptDialog(estate_id: Text, proposal: Proposal, holdings: Holdings, o
         await on.close()
       }
     >
-      <h2>"Accept this offer?"</h2>
+      <hgroup>
+        <h2>"Accept this offer?"</h2>
+        <p>"It's final, and the executor and every heir will see it."</p>
+      </hgroup>
       <p class="terms">
         "You get {holdings.names_of(@terms.gives)}, and give {holdings.names_of(@terms.asks)}."
       </p>
-      <p>"It's final, and the executor and every heir will see it."</p>
+      <WorthChange holdings={holdings} lost={@terms.asks} gained={@terms.gives}/>
       <footer>
         <button type="button" on.click={on.close()}>"Cancel"</button>
         <button class="primary">"Yes, accept"</button>

@@ -71,7 +71,7 @@ view Offers(
   holdings: Holdings,
   on.accept: Proposal,
 ) {
-  <div class="stack group-{group.name}">
+  <div class="stack part group-{group.name}">
     <h2>{group.title}</h2>
     <Paged rows={listed} label={group.title}>
       view rows_of(page) {
@@ -91,7 +91,7 @@ view Offers(
 }
 
 view Record(entries: List<Entry>, holdings: Holdings) {
-  <div class="stack record">
+  <div class="stack part record">
     <h2>"Accepted offers"</h2>
     if entries.is_empty() { <p class="empty">"No offer has been accepted."</p> }
     <Paged rows={entries} label="Accepted offers">
