@@ -12,12 +12,14 @@ import ./family { Family, divided, wishing }
 import ./handover
 import ./heirs
 import ./main { play }
+import ./offers { Proposal, Terms }
 import ./people { invited }
 import ./photos { sample_photo }
 import ./shares
 import ./stages
 import ./visits
 import ./wishes
+import ./agreements
 
 // This fails if a user can see or change what's another's, or use what's only for staff. It finds
 // each export by itself.
@@ -40,6 +42,9 @@ test "neither a stranger nor the site's admin can read any of an estate" with sc
     expect outsider.send(Server.corrections.record(id)) fails e and e.kind is :not_found
     expect outsider.send(Server.shares.outcome(id)) fails e and e.kind is :not_found
     expect outsider.send(Server.handover.checklist(id)) fails e and e.kind is :not_found
+    expect outsider.send(Server.offers.list(id)) fails e and e.kind is :not_found
+    expect outsider.send(Server.offers.awaiting(id)) fails e and e.kind is :not_found
+    expect outsider.send(Server.agreements.record(id)) fails e and e.kind is :not_found
   })
 }
 
@@ -113,9 +118,10 @@ fn set_up_users(name: Str) -> Customer {
   expect signed_out.post("/_calls/sign_out", "").status() == 204
   ((clerk, _), (leaver, leaver_id)) =
     (invited("clerk-{name}", :staff), invited("left-{name}", :staff))
-  set_up_estate(user, name)
+  cousin = joined("cousin-{name}")
+  set_up_estate(user, cousin, name)
   Customer {
-    people: [user],
+    people: [user, cousin],
     staff: [copy admin, copy clerk],  // They may see every user's data.
     staff_only: ["/_calls/people/*"],
     refused: [(signed_out, "/_calls/account/my_name"), (clerk, only_for_admins)],
@@ -124,8 +130,8 @@ fn set_up_users(name: Str) -> Customer {
 }
 
 // The test can't guess its way to these calls, so this takes an estate through each of them.
-fn set_up_estate(executor: TestClient, name: Str) {
-  (id, cousin) = (executor.send(Server.estates.start("{name}'s estate")), joined("cousin-{name}"))
+fn set_up_estate(executor: TestClient, cousin: TestClient, name: Str) {
+  id = executor.send(Server.estates.start("{name}'s estate"))
   family = Family { estate_id: id, erin: executor, ann: executor, bo: cousin }
   family.add_item("{name}'s piano")
   family.add_item("{name}'s ring")
@@ -148,6 +154,7 @@ fn set_up_estate(executor: TestClient, name: Str) {
   executor.send(Server.stages.postpone(id, Clock.now() + 200h))
   for heir in [copy executor, cousin] { family.spend(heir, [100]) }
   family.close()
+  set_up_offers(id, piano, executor, cousin)
   executor.send(family.ticking("{name}'s organ"))
 
   // A second estate is left waiting for its heirs.
@@ -156,4 +163,26 @@ fn set_up_estate(executor: TestClient, name: Str) {
   for heir in ["{name}", "cousin-{name}"] { waiting.add_heir(heir) }
   waiting.open_wishes()
   executor.send(Server.visits.note(waiting.estate_id))
+}
+
+// The executor makes, withdraws, declines and accepts an offer. Lots decide who holds the item.
+fn set_up_offers(id: Text, item_id: Text, executor: TestClient, cousin: TestClient) {
+  executor.send(Server.offers.withdraw(id, offer_either_way(id, item_id, executor)))
+  executor.send(Server.offers.decline(id, offer_either_way(id, item_id, cousin)))
+  executor.send(Server.agreements.accept(id, offer_either_way(id, item_id, cousin)))
+}
+
+fn offer_either_way(id: Text, item_id: Text, maker: TestClient) -> Seen<Proposal> {
+  shares = maker.send(Server.shares.outcome(id)).shares
+  other = shares.first_where(share => not share.is_yours) else panic("there are two heirs")
+  asking = Terms { to: :heir(other.heir_id), gives: [], asks: [item_id] }
+  terms = if other.items.is_empty() {
+    Terms { ..asking, gives: [item_id], asks: [] }
+  } else {
+    asking
+  }
+
+  maker.send(Server.offers.make(id, terms))
+  open = maker.send(Server.offers.list(id)).first_where(listed => listed.status is :open)
+  Seen.of(open?.proposal else panic("it was made"))
 }

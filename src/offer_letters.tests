@@ -2,7 +2,7 @@ import server/scenarios { Checkpoint, checkpoint, kill, set_peer, start, wait }
 import ./account { joined }
 import ./family { Family, last_letter_to, letters_to }
 import ./main { play }
-import ./trio { Trio, divided_trio }
+import ./trio { Trio, divided_trio, undivided }
 import ./agreements
 import ./estates
 
@@ -16,7 +16,11 @@ fn counts(since: Checkpoint) -> List<Int> {
 
 test "the named heir is told of an offer, and then its maker and the executor of its acceptance" {
   play(() => {
-    (trio, since) = (divided_trio(), checkpoint())
+    // The letters are the same whatever Cy's points are.
+    trio = undivided(cys_points: each([15, 15, 15, 15, 20, 20], [0, 0, 0, 0, 50, 50]))
+    trio.family.close()
+    wait(1m)
+    since = checkpoint()
     offer = trio.offer(trio.ann, "Bo", "Clock", "Quilt Vase")
     expect counts(since) == [0, 1, 0, 0]
     trio.accept(trio.bo, offer)

@@ -1,12 +1,17 @@
 // privacy.stet proves what the exports return. These compare all that the whole server sends in two
-// worlds, as an estate goes through its stages. Only Ann's points differ between the worlds.
+// worlds, as an estate goes through its stages. Only one heir's points differ between the worlds,
+// or one offer.
+import calls { Seen }
 import server/scenarios { wait }
 import server/two_worlds
 import server/two_worlds { Worlds }
 import ./account { joined }
 import ./family { Family, address_of, wishing }
 import ./main { play }
+import ./offers { Proposal }
 import ./photos { sample_photo }
+import ./state { Answer }
+import ./trio { divided_trio, undivided }
 
 with scenarios
 
@@ -84,5 +89,62 @@ test "a late closing doesn't tell whether Ann gave any points" {
     wait(96h)
     family.close()
     expect family.shares() == ["Ann: Clock Quilt", "Bo: Piano"]
+  })
+}
+
+// ## Offers
+
+// The offer is left open, or ends in one of three ways. What's public goes on around it.
+test "nobody else can tell that Ann has made Bo an offer" {
+  set_time_limit(15m)
+  (is_ticked, ending) =
+    each<(Bool, Answer?)>((false, none), (true, none), (false, :declined), (false, :withdrawn))
+  two_worlds.run(play, worlds => {
+    trio = divided_trio()
+    terms = trio.terms("Bo", "Clock", "Vase")
+    secret = Seen.of(Proposal { maker_id: trio.ids["Ann"], number: 0, terms })
+    _ = worlds.secretly(
+      owner: trio.ann,
+      outsiders: [trio.cy, trio.erin],
+      () => trio.ann.post_call(Server.offers.make(trio.estate_id, terms)),
+    )
+
+    for outsider in [trio.cy, trio.erin] { expect trio.accept(outsider, secret) fails _ }
+    if ending is some(:declined) {
+      _ = trio.bo.post_call(Server.offers.decline(trio.estate_id, secret))
+    }
+
+    if ending is some(:withdrawn) {
+      _ = trio.ann.post_call(Server.offers.withdraw(trio.estate_id, secret))
+    }
+
+    if is_ticked { trio.erin.send(trio.family.ticking("Vase")) }
+    _ = trio.offer(trio.ann, "anyone", "Clock")
+    _ = trio.offer(trio.ann, "Cy", "Clock")
+    _ = trio.offer(trio.cy, "Ann", "Lamp", "Clock")
+    trio.accept(trio.bo, trio.offer(trio.ann, "Bo", "Piano"))
+  })
+}
+
+test "offers tell the others nothing of Cy's points" {
+  set_time_limit(5m)
+  two_worlds.run(play, worlds => {
+    trio = undivided()
+    (first, second) = (
+      trio.family.saving(trio.cy, [15, 15, 15, 15, 20, 20]),
+      trio.family.saving(trio.cy, [0, 0, 0, 0, 50, 50]),
+    )
+    _ = worlds.secretly_either(
+      owner: trio.cy,
+      outsiders: [trio.ann, trio.bo, trio.erin],
+      () => trio.cy.post_call(first),
+      () => trio.cy.post_call(second),
+    )
+
+    trio.family.close()
+    trio.accept(trio.bo, trio.offer(trio.ann, "Bo", "Piano Clock"))
+    trio.accept(trio.cy, trio.offer(trio.bo, "Cy", "Quilt", "Lamp"))
+    _ = trio.offer(trio.cy, "anyone", "Desk")
+    _ = trio.offer(trio.bo, "Cy", "Piano", "Desk")
   })
 }

@@ -518,3 +518,15 @@ test "a belonging's offers lapse for good, just when it changes hands or is tick
   expect broken_by(ticked, "erin", db => db.versions.remove(("rose", "clock"))) == rule
   expect broken_by_accepting(db => db.versions.remove(("rose", "quilt"))) == rule
 }
+
+// An earlier release saved the division and the tick, and nothing in the tables for offers.
+test "an estate that was divided before there were offers keeps its holders and its ticks" {
+  var earlier = trading()
+  earlier.handovers.put(("rose", "piano"), now)
+  expect ["piano", "clock", "quilt", "ring"].map(id => earlier.holder_of("rose", id))
+    == [some("ann"), some("ann"), some("bo"), none]
+  expect broken_by(earlier, "ann", db => offer(edit db, "bo", ["piano"])) is not none
+  expect broken_by(earlier, "erin", db => db.handovers.remove(("rose", "piano"))) is none
+  offer(edit earlier, "bo", ["clock"], ["quilt"])
+  expect broken_by(earlier, "bo", db => accept(edit db)) is none
+}
