@@ -237,8 +237,21 @@ fn Viewer.knows_of(self, key: OfferKey) -> Bool {
   key.2 == any_heir or @heir_id == key.1 or @heir_id == key.2
 }
 
-pub fn Viewer.offers(self, db: State) -> List<(OfferKey, Offer)> {
-  db.offers.all().under(@estate_id).to_list().filter(((key, _)) => @knows_of(key))
+// These three never pass over an offer between two other heirs, which would take time that shows.
+pub fn Viewer.own_offers(self, db: State) -> List<(OfferKey, Offer)> {
+  own_id = @heir_id else return []
+  to_ids = @heirs(db).map(((id, _)) => id) + [any_heir]
+  to_ids.flat_map(to_id => db.offers_between(@estate_id, own_id, to_id))
+}
+
+pub fn Viewer.offers_received(self, db: State) -> List<(OfferKey, Offer)> {
+  own_id = @heir_id else return []
+  @heirs(db).flat_map(((maker_id, _)) => db.offers_between(@estate_id, maker_id, own_id))
+}
+
+pub fn Viewer.others_offers_to_any(self, db: State) -> List<(OfferKey, Offer)> {
+  others = @heirs(db).filter(((id, _)) => @heir_id != id)
+  others.flat_map(((maker_id, _)) => db.offers_between(@estate_id, maker_id, any_heir))
 }
 
 // By number, oldest first.

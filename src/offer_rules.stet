@@ -79,7 +79,7 @@ fn are_agreed(before: State, after: State, user_id: Str, now: Moment) -> Bool {
     key.1 == before.agreements.count_under(key.0)
       and added.at == now
       and before.is_own(user_id, (key.0, added.taker_id))
-      and before.offers.keys_in(:under(key.0)).any(offer_key => {
+      and before.offers.keys_in(:under((key.0, added.maker_id))).any(offer_key => {
         before.offers.get(offer_key) is some(offer)
           and offer.answer is none
           and after.offers.get(offer_key)?.answer == some(:accepted)

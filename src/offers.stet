@@ -54,7 +54,7 @@ fn status_of(db: State, estate_id: Str, offer: Offer) -> Status {
 // to any heir that has ended.
 export query list(user: User, db: State, estate_id: Text) -> List<ListedOffer> {
   viewer = access.viewer(db, user, estate_id)
-  viewer.offers(db)
+  (viewer.own_offers(db) + viewer.offers_received(db) + viewer.others_offers_to_any(db))
     .map(((key, offer)) => ListedOffer(viewer, key, offer, status_of(db, estate_id, offer)))
     .filter(listed => match listed.status {
       :open => true
@@ -68,8 +68,9 @@ export query list(user: User, db: State, estate_id: Text) -> List<ListedOffer> {
 // How many open offers name the user. An offer to any heir awaits nobody's answer.
 export query awaiting(user: User, db: State, estate_id: Text) -> Int {
   viewer = access.viewer(db, user, estate_id)
-  to_viewer = viewer.offers(db).filter(((key, _)) => viewer.heir_id == key.2)
-  to_viewer.map(((_, offer)) => status_of(db, estate_id, offer)).count(status => status is :open)
+  viewer.offers_received(db)
+    .map(((_, offer)) => status_of(db, estate_id, offer))
+    .count(status => status is :open)
 }
 
 fn ListedOffer.new(viewer: Viewer, key: OfferKey, offer: Offer, status: Status) -> ListedOffer {
@@ -94,7 +95,7 @@ export mutation make(user: User, edit db: State, edit tx: Tx, estate_id: Text, t
 
   check_held(db, maker, maker_id, terms.gives)
   check_held(db, maker, to_id, terms.asks)
-  earlier = maker.offers(db).filter(((key, _)) => key.1 == maker_id)
+  earlier = maker.own_offers(db)
   check_limits(earlier, terms.to, tx.now)
   if terms.to is :any_heir { check_not_on_offer(db, earlier, terms.gives) }
 

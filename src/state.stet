@@ -219,6 +219,16 @@ pub fn State.holder_of(self, estate_id: Str, item_id: Text) -> Text? {
   try @divisions.read(estate_id, division => division.heir_of(item_id))
 }
 
+// The offers that one heir has made to another, or to `any_heir`, oldest first.
+pub fn State.offers_between(
+  self,
+  estate_id: Text,
+  maker_id: Text,
+  to_id: Text,
+) -> List<(OfferKey, Offer)> {
+  @offers.all().under((estate_id, maker_id, to_id)).to_list()
+}
+
 pub fn State.versions_of(self, estate_id: Str, item_ids: [Text]) -> List<Int> {
   item_ids.map(id => @versions.get((estate_id, id)) else 0)
 }
