@@ -2,9 +2,12 @@
 # Divides the largest estate that's allowed, through the built server, and checks the brief's rules
 # on what each heir is then sent. The server limits a request's time, so this also shows that it fits.
 # First it replaces every belonging in each of the pauses that are allowed, for the longest record.
+# Afterward every heir makes a day's worth of the largest offers, and some more, which are accepted.
 import datetime, json, os, random, re, subprocess, time, urllib.error, urllib.request, uuid
 
 HEIRS, ITEMS, PAUSES = 30, 300, 20
+NAMED_PER_DAY, PER_SIDE = 20, 10
+OFFERS = int(os.environ.get("OFFERS", 25))  # by each heir. slow/most_offers.sh has all 300.
 
 
 def wait_for(find):
@@ -79,6 +82,43 @@ def check(outcome, points):
         assert sum(values) - max(values, default=0) <= own
 
 
+# Two heirs swap all that one offer allows, back and forth, and then pass one belonging to and fro.
+def trade(pair, estate, held):
+    for number in range(OFFERS):
+        for maker, taker in [pair, pair[::-1]]:
+            if number < NAMED_PER_DAY:
+                terms = dict(to=dict(heir=taker.id), gives=held[maker][-PER_SIDE:], asks=held[taker][-PER_SIDE:])
+            else:
+                terms = dict(to="any_heir", gives=held[maker][-1:], asks=[])
+            maker.call("offers/make", estate_id=estate, terms=terms)
+            earlier = number if number < NAMED_PER_DAY else number - NAMED_PER_DAY
+            taker.call("agreements/accept", estate_id=estate, seen=dict(maker_id=maker.id, number=earlier, terms=terms))
+            held[maker] = [id for id in held[maker] if id not in terms["gives"]] + terms["asks"]
+            held[taker] = [id for id in held[taker] if id not in terms["asks"]] + terms["gives"]
+
+
+def check_trading(heirs, estate):
+    held = {}
+    for heir, share in zip(heirs, heirs[0].call("shares/outcome", estate_id=estate)["shares"]):
+        heir.id, held[heir] = share["heir_id"], [item["id"] for item in share["items"]]
+    started = time.monotonic()
+    by_count = sorted(heirs, key=lambda heir: len(held[heir]))
+    for pair in zip(by_count[::2], by_count[1::2]):
+        trade(pair, estate, held)
+    print(f"Making and accepting {HEIRS * OFFERS} offers took {time.monotonic() - started:.2f} s.")
+
+    replies = {}
+    for query in ["offers/list", "offers/awaiting", "agreements/record", "shares/outcome", "handover/checklist"]:
+        started = time.monotonic()
+        replies[query] = heirs[1].call(query, estate_id=estate)
+        print(f"{query} took {time.monotonic() - started:.3f} s, for {len(json.dumps(replies[query]))} bytes.")
+    holders = {id: heir.id for heir in heirs for id in held[heir]}
+    assert {entry["item"]["id"]: entry["holder_id"] for entry in replies["handover/checklist"]} == holders
+    assert {item["id"]: it["heir_id"] for it in replies["shares/outcome"]["holdings"] for item in it["items"]} == holders
+    assert len(replies["agreements/record"]) == HEIRS * OFFERS
+    assert max(len(it["given"]["item_ids"] + it["returned"]["item_ids"]) for it in replies["agreements/record"]) == 2 * PER_SIDE
+
+
 def main():
     wait_for(lambda log: "listening on" in log)
     heirs = [Person(f"heir{number}") for number in range(HEIRS)]
@@ -97,6 +137,7 @@ def main():
     print(f"Reading the record took {time.monotonic() - started:.2f} s.")
     assert [len(reopening["items"]) for reopening in record] == [2 * ITEMS] * PAUSES
     assert len(record[0]["heirs"]) == HEIRS - 2
+    check_trading(heirs, estate)
 
 
 with open("server.log", "w") as log:
