@@ -53,7 +53,7 @@ pub spec fn has_part(db: State, user: User, estate_id: Str) -> Bool {
       or any heir_id: Text { is_heir(db, user, estate_id, heir_id) })
 }
 
-spec fn is_heir(db: State, user: User, estate_id: Str, heir_id: Str) -> Bool {
+pub spec fn is_heir(db: State, user: User, estate_id: Str, heir_id: Str) -> Bool {
   db.heirs.row((estate_id, heir_id)) is some(heir) and db.addresses.row(user.id) == heir.address
 }
 
@@ -241,17 +241,17 @@ fn Viewer.knows_of(self, key: OfferKey) -> Bool {
 pub fn Viewer.own_offers(self, db: State) -> List<(OfferKey, Offer)> {
   own_id = @heir_id else return []
   to_ids = @heirs(db).map(((id, _)) => id) + [any_heir]
-  to_ids.flat_map(to_id => db.offers_between(@estate_id, own_id, to_id))
+  db.offers_between(@estate_id, to_ids.map(to_id => (own_id, to_id)))
 }
 
 pub fn Viewer.offers_received(self, db: State) -> List<(OfferKey, Offer)> {
   own_id = @heir_id else return []
-  @heirs(db).flat_map(((maker_id, _)) => db.offers_between(@estate_id, maker_id, own_id))
+  db.offers_between(@estate_id, @heirs(db).map(((maker_id, _)) => (maker_id, own_id)))
 }
 
 pub fn Viewer.others_offers_to_any(self, db: State) -> List<(OfferKey, Offer)> {
   others = @heirs(db).filter(((id, _)) => @heir_id != id)
-  others.flat_map(((maker_id, _)) => db.offers_between(@estate_id, maker_id, any_heir))
+  db.offers_between(@estate_id, others.map(((maker_id, _)) => (maker_id, Text(any_heir))))
 }
 
 // By number, oldest first.

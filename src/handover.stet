@@ -51,6 +51,8 @@ export mutation set_done(
   holder_id: Text?,
   is_done: Bool,
 ) {
+  claim if succeeds { holder_id == (old db).holder_of(estate_id, item_id) }
+
   executor = access.permit(db, user, estate_id, :hand_over)
   (item, present) = (executor.item(db, item_id), executor.holder_of(db, item_id))
   if holder_id != present {

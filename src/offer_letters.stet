@@ -7,7 +7,7 @@ import ./access { Viewer }
 import ./account
 import ./letters { Message }
 import ./mail_settings
-import ./state { State, database }
+import ./state { Heir, State, database }
 
 pub type News = offered | accepted
 
@@ -31,40 +31,30 @@ OfferLetters is jobs.Queue {
   Value = OfferLetter
 }
 
-pub fn tell(db: State, edit tx: Tx, viewer: Viewer, news: News, maker_id: Str, other_id: Str) {
-  for letter in compose(db, viewer, news, maker_id, other_id) {
-    OfferLetters {}.add(edit tx, viewer.estate.executor_id, letter)
-  }
-}
-
-pub fn compose(
-  db: State,
-  viewer: Viewer,
-  news: News,
-  maker_id: Str,
-  other_id: Str,
-) -> List<OfferLetter> {
-  (maker, other) = (viewer.heir(db, maker_id), viewer.heir(db, other_id))
-  to_other = OfferLetter {
+fn OfferLetter.new(viewer: Viewer, news: News, maker: Heir, other: Heir) -> OfferLetter {
+  reader = if news is :offered { other } else { maker }
+  OfferLetter {
     news,
-    name: other.name,
-    address: other.address,
+    name: reader.name,
+    address: reader.address,
     estate_id: viewer.estate_id,
     estate_name: viewer.estate.name,
     maker_name: maker.name,
     other_name: other.name,
   }
+}
 
-  if news is :offered { return [to_other] }
-  to_maker = OfferLetter { ..to_other, name: maker.name, address: maker.address }
+// Tells the named heir of an offer, or the maker and the executor of an acceptance.
+pub fn tell(db: State, edit tx: Tx, viewer: Viewer, news: News, maker: Heir, other: Heir) {
+  (letter, executor_id) = (OfferLetter(viewer, news, maker, other), viewer.estate.executor_id)
+  OfferLetters {}.add(edit tx, executor_id, letter)
 
   // An executor who is one of the two heirs has been told already, or has just accepted it.
   address = viewer.executor_address(db)
-  if address == maker.address or address == other.address { return [to_maker] }
-  [
-    to_maker,
-    OfferLetter { ..to_other, name: account.name_of(db, viewer.estate.executor_id), address },
-  ]
+  if news is :accepted and address != maker.address and address != other.address {
+    name = account.name_of(db, executor_id)
+    OfferLetters {}.add(edit tx, executor_id, OfferLetter { ..letter, name, address })
+  }
 }
 
 // Sends them until the server stops. With no mail settings they wait, and account_mail logs why.

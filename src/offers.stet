@@ -82,22 +82,43 @@ fn ListedOffer.new(viewer: Viewer, key: OfferKey, offer: Offer, status: Status) 
   }
 }
 
+// Nothing has changed but offers to this recipient. The rules say whose those can be, and
+// privacy.stet that nobody else can tell.
+spec fn only_offers_to(before: State, after: State, to: Recipient) -> Bool {
+  identical(after, State { ..before, offers: after.offers }) and every key: OfferKey {
+    key.2 == to.in_key() or identical(after.offers.row(key), before.offers.row(key))
+  }
+}
+
 // ## Making one
 
 export mutation make(user: User, edit db: State, edit tx: Tx, estate_id: Text, terms: Terms) {
+  claim only_offers_to(old db, db, terms.to)
+
   maker = access.permit(db, user, estate_id, :offer)
   (maker_id, to_id) = (maker.as_heir(), terms.to.in_key())
-  check_shape(terms)
   if terms.to is :heir(id) {
     if id == maker_id { fail calls.invalid("You can't make an offer to yourself.") }
     _ = maker.heir(db, id)
   }
 
+  check_shape(terms)
   check_held(db, maker, maker_id, terms.gives)
   check_held(db, maker, to_id, terms.asks)
   earlier = maker.own_offers(db)
   check_limits(earlier, terms.to, tx.now)
   if terms.to is :any_heir { check_not_on_offer(db, earlier, terms.gives) }
+
+  if terms.to is :heir(_) {
+    offer_letters.tell(
+      db,
+      edit tx,
+      maker,
+      :offered,
+      maker.heir(db, maker_id),
+      maker.heir(db, to_id),
+    )
+  }
 
   number = earlier.count(((key, _)) => key.2 == to_id)
   db.offers.insert((estate_id, maker_id, to_id, number), Offer {
@@ -106,10 +127,6 @@ export mutation make(user: User, edit db: State, edit tx: Tx, estate_id: Text, t
     asks: terms.asks,
     versions: db.versions_of(estate_id, terms.gives + terms.asks),
   })
-
-  if terms.to is :heir(_) {
-    offer_letters.tell(db, edit tx, maker, :offered, maker_id, to_id)
-  }
 }
 
 fn check_shape(terms: Terms) {
@@ -128,7 +145,7 @@ fn check_shape(terms: Terms) {
     fail calls.invalid("An offer can name each belonging only once.")
   }
 
-  if terms.to is :any_heir and (terms.gives.size != 1 or not terms.asks.is_empty()) {
+  if terms.to.in_key() == any_heir and (terms.gives.size != 1 or not terms.asks.is_empty()) {
     fail calls.invalid("An offer to any heir is of one belonging, for nothing.")
   }
 }
@@ -176,19 +193,31 @@ fn check_not_on_offer(db: State, earlier: [(OfferKey, Offer)], item_ids: [Text])
 // ## Answering one
 
 export mutation decline(user: User, edit db: State, estate_id: Text, seen: Seen<Proposal>) {
-  save_answer(edit db, access.permit(db, user, estate_id, :offer), seen, :declined)
+  claim only_offers_to(old db, db, seen.value.terms.to)
+
+  (key, offer) = answered(db, access.permit(db, user, estate_id, :offer), seen, :declined)
+  db.offers.put(key, offer)
 }
 
 export mutation withdraw(user: User, edit db: State, estate_id: Text, seen: Seen<Proposal>) {
-  save_answer(edit db, access.permit(db, user, estate_id, :offer), seen, :withdrawn)
+  claim only_offers_to(old db, db, seen.value.terms.to)
+
+  (key, offer) = answered(db, access.permit(db, user, estate_id, :offer), seen, :withdrawn)
+  db.offers.put(key, offer)
 }
 
-pub fn save_answer(edit db: State, heir: Viewer, seen: Seen<Proposal>, answer: Answer) {
+// The offer's row with this answer, if the heir may give it now.
+pub fn answered(
+  db: State,
+  heir: Viewer,
+  seen: Seen<Proposal>,
+  answer: Answer,
+) -> (OfferKey, Offer) {
   key = (heir.estate_id, seen.value.maker_id, seen.value.terms.to.in_key(), seen.value.number)
   offer = heir.offer_to_answer(db, key, answer)
   seen.check_unchanged(Proposal(key, offer))
   if why_ended(status_of(db, heir.estate_id, offer)) is some(reason) { fail calls.invalid(reason) }
-  db.offers.put(key, Offer { ..offer, answer })
+  (key, Offer { ..offer, answer })
 }
 
 table why_ended(status: Status) -> Str? {

@@ -1,5 +1,6 @@
-// Proves that what a user is sent doesn't depend on anyone else's points, or on an estate that they
-// have no part in. Each proof makes one call in two worlds. Nothing calls this code.
+// Proves that what a user is sent doesn't depend on anyone else's points, on an offer between two
+// other heirs, or on an estate that they have no part in. Each proof makes one call in two worlds.
+// Nothing calls this code.
 import calls { Edit, Seen }
 import email { Email }
 import server/backend { Now, Tx, User }
@@ -8,6 +9,7 @@ import server/private_rows { Private }
 import server/store
 import ./access { Viewer }
 import ./account
+import ./agreements
 import ./belongings { Belonging, Description }
 import ./closing { Closing }
 import ./corrections
@@ -16,10 +18,11 @@ import ./farewells { Reason }
 import ./handover
 import ./heirs
 import ./letters { Letter }
+import ./offers { Proposal, Terms }
 import ./photos { NewPhoto }
 import ./shares
 import ./stages
-import ./state { State, Title, UserName, WishList }
+import ./state { OfferKey, State, Title, UserName, WishList, any_heir }
 import ./visits
 import ./wishes { Wish }
 
@@ -55,6 +58,9 @@ pub type Query =
   | heirs
   | outcome
   | wishes
+  | offers
+  | awaiting
+  | agreements
 
 // Each query gives the user the same reply in both worlds, or the same refusal.
 pub fn queries_hide_points(
@@ -106,6 +112,9 @@ fn answer_alike(
     :heirs => read_alike(a, b, db => heirs.list(user, db, id))
     :outcome => read_alike(a, b, db => shares.outcome(user, db, id))
     :wishes => read_alike(a, b, db => wishes.mine(user, db, id))
+    :offers => read_alike(a, b, db => offers.list(user, db, id))
+    :awaiting => read_alike(a, b, db => offers.awaiting(user, db, id))
+    :agreements => read_alike(a, b, db => agreements.record(user, db, id))
   }
 }
 
@@ -196,8 +205,8 @@ spec fn same_rows<K: store.SavedKey, V: Copy + Owned, By: store.Indexes<K, V>>(
   every key: K { identical(a.row(key), b.row(key)) }
 }
 
-// Between them, these two have every mutation of an estate but the closing, with its arguments. Add
-// a case for each new one. They're apart only because one proof of them all is slow.
+// Between them, these two have every mutation of an estate but the closing and those of offers.
+// Add a case for each new one. They're apart only because one proof of them all is slow.
 pub type ListEdit =
   | add_item(Description)
   | update_item(Text, Edit<Description>)
@@ -287,6 +296,59 @@ pub fn mutations_hide_points(
   }
 }
 
+// The same goes for making an offer.
+pub fn making_hides_points(
+  edit a: World,
+  edit b: World,
+  user: User,
+  watcher_id: Text,
+  terms: Terms,
+  id: Text,
+) -> ProofOnly<Bool> fails nothing {
+  proved require look_alike(a.db, b.db, watcher_id) and identical(a.tx, b.tx)
+  claim result
+  claim save_alike(a.db, b.db, watcher_id)
+
+  end_alike(edit a, edit b, it => offers.make(user, edit it.db, edit it.tx, id, terms))
+}
+
+// And for accepting one.
+pub fn accepting_hides_points(
+  edit a: World,
+  edit b: World,
+  user: User,
+  watcher_id: Text,
+  seen: Seen<Proposal>,
+  id: Text,
+) -> ProofOnly<Bool> fails nothing {
+  proved require look_alike(a.db, b.db, watcher_id) and identical(a.tx, b.tx)
+  claim result
+  claim save_alike(a.db, b.db, watcher_id)
+
+  end_alike(edit a, edit b, it => agreements.accept(user, edit it.db, edit it.tx, id, seen))
+}
+
+// And for declining or withdrawing one.
+pub fn ending_hides_points(
+  edit a: World,
+  edit b: World,
+  user: User,
+  watcher_id: Text,
+  is_declined: Bool,
+  seen: Seen<Proposal>,
+  id: Text,
+) -> ProofOnly<Bool> fails nothing {
+  proved require look_alike(a.db, b.db, watcher_id) and identical(a.tx, b.tx)
+  claim result
+  claim save_alike(a.db, b.db, watcher_id)
+
+  if is_declined {
+    end_alike(edit a, edit b, it => offers.decline(user, edit it.db, id, seen))
+  } else {
+    end_alike(edit a, edit b, it => offers.withdraw(user, edit it.db, id, seen))
+  }
+}
+
 fn end_alike<T, E>(
   edit a: World,
   edit b: World,
@@ -310,4 +372,105 @@ pub fn closing_hides_points(
   claim save_alike(State { ..a.db, divisions: b.db.divisions }, b.db, watcher_id)
 
   end_alike(edit a, edit b, it => call.save(user, edit it.db, edit it.tx))
+}
+
+// ## Offers between two other heirs
+
+// All but the offers is the same in both worlds, and so are those that are by this user, to them or
+// to any heir. The others may be anything, or be missing from one world.
+pub spec fn offers_look_alike(a: State, b: State, user: User) -> Bool {
+  identical(State { ..a, offers: b.offers }, b)
+    and every key: OfferKey {
+      not may_know(a, user, key.0, key.1, key.2) or identical(a.offers.row(key), b.offers.row(key))
+    }
+    and lists_look_alike(a, b, user)
+}
+
+// This follows from the rows, but a proof can't tell that two walks over the same rows agree.
+spec fn lists_look_alike(a: State, b: State, user: User) -> Bool {
+  every id: Text {
+    every pairs: List<(Text, Text)> {
+      if every pair in pairs { may_know(a, user, id, pair.0, pair.1) } {
+        identical(a.offers_between(id, pairs), b.offers_between(id, pairs))
+      }
+    }
+  }
+}
+
+spec fn may_know(db: State, user: User, estate_id: Text, maker_id: Text, to_id: Text) -> Bool {
+  to_id == any_heir
+    or access.is_heir(db, user, estate_id, maker_id)
+    or access.is_heir(db, user, estate_id, to_id)
+}
+
+// Each query gives the user the same reply in both worlds, or the same refusal.
+pub fn queries_hide_offers(
+  a: State,
+  b: State,
+  user: User,
+  now: Now,
+  query: Query,
+  id: Text,
+) -> ProofOnly<Bool> fails nothing {
+  proved require offers_look_alike(a, b, user)
+  claim result
+
+  prove if access.viewer(a, user, id) returns viewer {
+    identical(viewer.own_offers(a), viewer.own_offers(b))
+      and identical(viewer.offers_received(a), viewer.offers_received(b))
+      and identical(viewer.others_offers_to_any(a), viewer.others_offers_to_any(b))
+  }
+
+  answer_alike(a, b, user, now, query, id)
+}
+
+pub type OfferCall =
+  | make(Terms)
+  | accept(Seen<Proposal>)
+  | decline(Seen<Proposal>)
+  | withdraw(Seen<Proposal>)
+
+// So does making or answering an offer, whichever one the call names.
+pub fn offers_hide_offers(
+  edit a: World,
+  edit b: World,
+  user: User,
+  call: OfferCall,
+  id: Text,
+) -> ProofOnly<Bool> fails nothing {
+  proved require offers_look_alike(a.db, b.db, user) and identical(a.tx, b.tx)
+  claim result
+
+  prove if access.permit(a.db, user, id, :offer) returns maker {
+    identical(maker.own_offers(a.db), maker.own_offers(b.db))
+  }
+
+  match call {
+    :make(terms) =>
+      end_alike(edit a, edit b, it => offers.make(user, edit it.db, edit it.tx, id, terms))
+    :accept(seen) =>
+      end_alike(edit a, edit b, it => agreements.accept(user, edit it.db, edit it.tx, id, seen))
+    :decline(seen) => end_alike(edit a, edit b, it => offers.decline(user, edit it.db, id, seen))
+    :withdraw(seen) => end_alike(edit a, edit b, it => offers.withdraw(user, edit it.db, id, seen))
+  }
+}
+
+// So does a tick, whichever offers it makes lapse.
+pub fn ticks_hide_offers(
+  edit a: World,
+  edit b: World,
+  user: User,
+  item_id: Text,
+  id: Text,
+  holder_id: Text?,
+  is_done: Bool,
+) -> ProofOnly<Bool> fails nothing {
+  proved require offers_look_alike(a.db, b.db, user) and identical(a.tx, b.tx)
+  claim result
+
+  end_alike(
+    edit a,
+    edit b,
+    it => handover.set_done(user, edit it.db, edit it.tx, item_id, id, holder_id, is_done),
+  )
 }

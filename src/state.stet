@@ -215,21 +215,35 @@ pub fn State.have_all_finished(self, estate_id: Str) -> Bool {
 
 // The id of the heir who holds a divided belonging.
 pub fn State.holder_of(self, estate_id: Str, item_id: Text) -> Text? {
+  // The mutations and their rules both call this, so only this claim would notice a mistake in it.
+  claim if @holders.row((estate_id, item_id)) is some(agreed) {
+    result == agreed
+  } else {
+    shares = @divisions.row(estate_id)?.shares else []
+    (result is none) == (every share in shares { not share.item_ids.has(item_id) })
+      and (result is none
+        or any share in shares { result == share.heir_id and share.item_ids.has(item_id) })
+  }
+
   if @holders.get((estate_id, item_id)) is some(heir_id) { return heir_id }
   try @divisions.read(estate_id, division => division.heir_of(item_id))
 }
 
-// The offers that one heir has made to another, or to `any_heir`, oldest first.
+// The offers that the first of each pair has made to the second, who may be `any_heir`.
 pub fn State.offers_between(
   self,
   estate_id: Text,
-  maker_id: Text,
-  to_id: Text,
+  pairs: [(Text, Text)],
 ) -> List<(OfferKey, Offer)> {
-  @offers.all().under((estate_id, maker_id, to_id)).to_list()
+  pairs.flat_map(((maker_id, to_id)) => @offers.all().under((estate_id, maker_id, to_id)).to_list())
 }
 
 pub fn State.versions_of(self, estate_id: Str, item_ids: [Text]) -> List<Int> {
+  claim result.size == item_ids.size
+  claim every at in 0..item_ids.size {
+    result[at] == (@versions.row((estate_id, item_ids[at])) else 0)
+  }
+
   item_ids.map(id => @versions.get((estate_id, id)) else 0)
 }
 
