@@ -100,6 +100,9 @@ test "the checklist names the present holder, and says if that was agreed" with 
     expect becomes_true(5s, () => column(tab, 2) == ["Ann", "Ann", "Ann", "Ann", "Bo", "Bo", "Cy"])
     expect tab.texts(css("tbody b"))[..4] == ["Piano", "Clock", "Lamp", "Ring"]
     expect column(tab, 3)[..4] == ["The division", "The division", "Agreement", "The will"]
+    tab.set_printing(true)
+    expect column(tab, 2)[2] == "Ann" and tab.is_visible("Agreement")
+    tab.set_printing(false)
     tab.click("Handed over Lamp")
     expect becomes_true(5s, () => tab.is_visible("1 of 7 handed over"))
   })

@@ -29,7 +29,7 @@ test "an heir is told of an offer, sees what it's worth and accepts, and all see
       == ["Ann to you", "Ann gives", "Clock", "You give", "Quilt", "Vase"]
     expect bo.texts(css(".worth")) == [worth(65, 20)]
     bo.click("Accept")
-    expect bo.has_text(css("dialog"), "You get “Clock”, and give “Quilt” and “Vase”.")
+    expect bo.has_text(css("dialog"), "You get Clock, and give Quilt and Vase.")
     expect bo.texts(css("dialog .worth")) == [worth(65, 20)]
     bo.click("Yes, accept")
     for person in [trio.erin, trio.ann, trio.bo, trio.cy] {

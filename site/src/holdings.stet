@@ -1,8 +1,8 @@
 // Who holds what now, arranged for the screens about offers, which are sent only ids.
-import locale
 import ../../share/points { worth }
 import ../../src/belongings { Belonging }
 import ../../src/shares { HeirShare, Outcome, Valuation }
+import ./corrections_card { Name }
 
 // `own_id` and `valuation` are none for an executor who isn't an heir.
 pub data Holdings {
@@ -22,14 +22,19 @@ pub fn Holdings.new(outcome: Outcome) -> Holdings {
   }
 }
 
-pub fn Holdings.names_of(self, item_ids: [Text]) -> Text {
-  if item_ids.is_empty() { return "nothing" }
-  locale.list(item_ids.map(id => "“{@items[id].description.name}”"))
-}
-
 pub fn Holdings.held_by(self, heir_id: Text?) -> List<Text> {
   id = heir_id else return []
   @heirs[id].items.map(item => copy item.id)
+}
+
+pub view ItemNames(holdings: Holdings, item_ids: List<Text>) {
+  if item_ids.is_empty() { "nothing" }
+  for at, id in item_ids key id {
+    if at > 0 {
+      if at + 1 == item_ids.size { " and " } else { ", " }
+    }
+    <Name text={holdings.items[id].description.name}/>
+  }
 }
 
 // What the viewer's holding is worth to them now, and would be after this exchange.

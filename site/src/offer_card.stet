@@ -5,7 +5,7 @@ import widgets/dialog
 import ../../src/agreements
 import ../../src/offers { ListedOffer, Proposal, Status }
 import ./corrections_card { Name }
-import ./holdings { Holdings, WorthChange }
+import ./holdings { Holdings, ItemNames, WorthChange }
 import ./picture { Picture }
 
 table status_label(status: Status) -> Str {
@@ -113,7 +113,8 @@ pub view AcceptDialog(estate_id: Text, proposal: Proposal, holdings: Holdings, o
         <p>"It's final, and the executor and every heir will see it."</p>
       </hgroup>
       <p class="terms">
-        "You get {holdings.names_of(@terms.gives)}, and give {holdings.names_of(@terms.asks)}."
+        "You get " <ItemNames holdings={holdings} item_ids={@terms.gives}/>
+        ", and give " <ItemNames holdings={holdings} item_ids={@terms.asks}/> "."
       </p>
       <WorthChange holdings={holdings} lost={@terms.asks} gained={@terms.gives}/>
       <footer>

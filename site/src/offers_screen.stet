@@ -7,7 +7,7 @@ import ../../src/offers { ListedOffer, Proposal }
 import ../../src/shares
 import ./corrections_card { Name }
 import ./estate_page { EstatePage }
-import ./holdings { Holdings }
+import ./holdings { Holdings, ItemNames }
 import ./offer_card { AcceptDialog, OfferCard }
 
 const page_size = 20
@@ -117,12 +117,7 @@ view Gift(transfer: Transfer, holdings: Holdings) {
   <p>
     <Name text={holdings.heirs[transfer.from_id].name}/>
     " gave "
-    for at, id in transfer.item_ids key id {
-      if at > 0 {
-        if at + 1 == transfer.item_ids.size { " and " } else { ", " }
-      }
-      <Name text={holdings.items[id].description.name}/>
-    }
+    <ItemNames holdings={holdings} item_ids={transfer.item_ids}/>
     " to "
     <Name text={holdings.heirs[transfer.to_id].name}/>
     "."
