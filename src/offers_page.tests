@@ -193,3 +193,19 @@ test "an heir who gave no points sees an offer's belongings counted" {
       == ["{worth(3, 2)} You gave no points, so each item counts as one."]
   })
 }
+
+// Half of a swap is a gift, which could be accepted before it's withdrawn.
+test "Enter in a picker doesn't send an offer that's half made" {
+  play(() => {
+    trio = divided_trio()
+    tab = trio.family.open(trio.ann, "offers/new")
+    tab.type("To", each("Bo", "Any heir: the first to accept"))
+    choose(tab, "You give", "Clock")
+    tab.press_in("You give", "enter")
+    tab.type("You give", "Pia")
+    tab.press("enter")
+    wait(5s)
+    expect tab.texts(css(".worth")) == [worth(65, 0)]
+    expect trio.offers_shown(trio.ann).is_empty()
+  })
+}

@@ -120,12 +120,14 @@ view Picker(
 
   <div class="picker">
     <label for={id}>{label}</label>
+    // Enter picks a belonging, and mustn't also send the offer when the list is closed.
     <MultiSelect
       id={id}
       placeholder="Choose a belonging"
       chosen={@chosen.map(item_id => option_for(holdings, item_id))}
       options={@options}
       no_options="Nothing to choose."
+      on.keydown.enter={event.prevent_default()}
       on.search={@search = value}
       on.change={@chosen = value.map(option => copy option.value)}
     >
