@@ -1,6 +1,7 @@
 // Accepting an offer, and the record of those that have been accepted.
 import calls { Seen }
 import server/backend { Tx, User }
+import server/private_rows
 import ./access
 import ./offer_letters
 import ./offers { Proposal }
@@ -13,6 +14,8 @@ export mutation accept(
   estate_id: Text,
   seen: Seen<Proposal>,
 ) {
+  claim never uses private_rows.read_as  // Not even the caller's own points can block it.
+
   // Nothing moves but what the caller saw in the offer.
   claim every item: (Text, Text) {
     db.holders.row(item) == (old db).holders.row(item)

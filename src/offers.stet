@@ -1,6 +1,7 @@
 // Offers between heirs after the division. Nothing here reads anyone's points.
 import calls { Seen }
 import server/backend { Tx, User }
+import server/private_rows
 import ../share/offer_limits { max_per_side }
 import ./access { Viewer }
 import ./offer_letters
@@ -94,6 +95,7 @@ spec fn only_offers_to(before: State, after: State, to: Recipient) -> Bool {
 
 export mutation make(user: User, edit db: State, edit tx: Tx, estate_id: Text, terms: Terms) {
   claim only_offers_to(old db, db, terms.to)
+  claim never uses private_rows.read_as  // Not even the maker's own points can block it.
 
   maker = access.permit(db, user, estate_id, :offer)
   (maker_id, to_id) = (maker.as_heir(), terms.to.in_key())

@@ -235,6 +235,11 @@ pub fn State.offers_between(
   estate_id: Text,
   pairs: [(Text, Text)],
 ) -> List<(OfferKey, Offer)> {
+  // privacy.stet takes it that this tells of no other offers.
+  claim every (key, offer) in result {
+    key.0 == estate_id and pairs.has((key.1, key.2)) and identical(@offers.row(key), some(offer))
+  }
+
   pairs.flat_map(((maker_id, to_id)) => @offers.all().under((estate_id, maker_id, to_id)).to_list())
 }
 
