@@ -1,6 +1,6 @@
 # Heirs' Wish Lists
 
-A web app that divides one-of-a-kind belongings among heirs, with no money changing hands. An executor lists the belongings and the heirs, and marks what the will already assigns. Each heir privately spreads 100 points over the rest. At closing, each item goes to an heir whom nobody envies, and whole shares are swapped whenever envy forms a loop. Heirs then see every share valued by their own points, and the executor gets a handover checklist. The executor can pause to correct the lists, and every heir is then shown what changed.
+A web app that divides one-of-a-kind belongings among heirs, with no money changing hands. An executor lists the belongings and the heirs, and marks what the will already assigns. Each heir privately spreads 100 points over the rest. At closing, each item goes to an heir whom nobody envies, and whole shares are swapped whenever envy forms a loop. Heirs then see every share valued by their own points, and the executor gets a handover checklist. The executor can pause to correct the lists, and every heir is then shown what changed. After the division, heirs can swap or give belongings by offers to one another, and the checklist follows what they agree.
 
     stet run --watch    # serves it at http://127.0.0.1:8081, and prints the mail that it would send
     stet test           # checks the code and runs its tests, which need Node 22.15 and Chromium
@@ -20,15 +20,24 @@ Create an account with the code that's printed, and start an estate. To be an he
   - Wishes open with two heirs or more. The due date is then at least three days off, and is never earlier than one that the heirs were given before, even after a pause. No due date is set more than 180 days off, unless the heirs already have it. A divided estate is never reopened.
   - Only an heir's own account can mark them as having opened an estate, and that lasts while they're listed.
 - **No correction goes unrecorded.** After every edit in a pause, the record has just how that heir or belonging differs from when wishes were last open. Each reopening is saved with its date, and its corrections are never changed or removed until the estate is deleted. Whoever is sent the record is sent an entry for each of them. The rules and the code share one function that says what's compared of a belonging, so that's only tested, and so are what each entry says and that every heir can fetch it.
-- **Nobody's points make a difference to what anyone else is told about an estate,** apart from who has finished and the division. That covers each query's reply or refusal, and each mutation's reply, refusal and saved rows, whether lists are finished, unfinished or missing, and at every stage. It also covers what each letter says. Only three pieces of code can look inside a list: one that reads the caller's own, the closing, and the rules.
+- **A belonging changes hands only as both heirs agreed.** Fairness isn't promised of what follows.
+  - Its holder is the heir whom the division chose, until a change adds an entry to the record of accepted offers. Just the belongings in that entry then move, all together, each from its holder to the other heir, and none that's ticked off or that the will assigns. Entries are only added at the end, with their date, and are never changed or removed.
+  - Each entry has just the terms of an open offer. That offer was made by its maker's own account, and is accepted by the account of the heir whom it names, or of another heir if it's to any. Nothing moves but what was in the offer on their screen.
+  - An offer is made only after the division, with at most 10 belongings a side, that the two heirs hold and that aren't ticked off. It's never edited or removed. It's answered at most once, while it's open, and only its maker withdraws it or its named heir declines it.
+  - Offers lapse just when something in them changes hands or is ticked off, and for good.
+  - A tick is saved only if it names the present holder.
+- **An offer between two heirs makes no difference to anyone else until it's accepted.** Making, declining or withdrawing it changes none of the estate's other tables, and no offer to anyone else. Whatever such offers there are, another user gets the same reply or refusal from each query, from a tick, and from making or answering an offer. The other mutations, and who is mailed, are only tested.
+- **Nobody's points make a difference to what anyone else is told about an estate,** apart from who has finished and the division. That covers each query's reply or refusal, and each mutation's reply, refusal and saved rows, whether lists are finished, unfinished or missing, and at every stage. It also covers what each letter about wishes, the division or a removal says. Making or accepting an offer, which writes its letters, never looks inside a list, even the caller's own. Only three pieces of code can look inside a list: one that reads the caller's own, the closing, and the rules.
 - **A stranger's queries about an estate get what they'd get if there were no such estate,** and it isn't in their list. An heir's list of heirs has no addresses, and doesn't say who has never opened the estate, unless they're the executor too.
 
-The last two cover the calls that are listed in src/privacy.stet, so a new export has to be added there. They leave out the routes for accounts, fetching a photo, which letters are queued, logs, how long a reply takes, and a call that panics. They also take the saved division as given, so they don't show that the order in which items were picked stays hidden.
+The last three cover the calls that are listed in src/privacy.stet, so a new export has to be added there. They leave out the routes for accounts, fetching a photo, which letters are queued, logs, how long a reply takes, and a call that panics. They also take the saved division as given, so they don't show that the order in which items were picked stays hidden.
 
 All these proofs take Stet's store and sign-in on trust. Those about changes say nothing of rows that another release saved.
 
 ## What's checked as it runs
 Each rule about saved rows is also checked on every change, and a change that breaks one isn't saved. One is only checked, and not proved: that an account's saved address is the one that it signs in with. Who counts as an heir rests on that.
+
+An acceptance also tests that each belonging is still held by the heir who'd give it up, and isn't ticked off. It panics otherwise, and the proof of that rule rests on this test.
 
 A new release doesn't start if a saved estate is divided without a division, has a division without being divided, or has wishes open with fewer than two heirs.
 
@@ -36,12 +45,15 @@ A new release doesn't start if a saved estate is divided without a division, has
 - That valid calls other than a closing are accepted, and save what was sent. Generated estates go through pauses to a closing beside a plain model, which also checks the shares, valuations and checklist that people are sent.
 - That the whole server sends the others the same replies whatever an heir's points are. That's tried with finished and unfinished lists, across a pause, a replaced heir and a closing, and with items picked in different orders.
 - Generated edits go through pauses beside a model that compares copies of the lists, which checks the record that each person is sent. Other models check who is emailed on losing their place, and who is shown as never having opened the estate.
+- Generated offers, answers and ticks run beside a model that replays the record to find each holder. It checks which calls are accepted, the offers, record, holdings and checklist that each person is sent, and who is emailed. Other tests compare all that the server sends the others with and without a private offer.
+- The limits of 300 offers and of 20 a day, and that a belonging has only one open offer to any heir.
 - That strangers learn nothing from a mutation or a photo's address, the limits on sizes and on pauses, that heirs' names and addresses differ, the mail, the photos, and all that the page shows.
 
-The tests include stale screens, races, lost replies and crashes, and the largest estate that's allowed, with every belonging replaced in each of 20 pauses.
+The tests include stale screens, races, lost replies and crashes, and the largest estate that's allowed, with every belonging replaced in each of 20 pauses. slow/most_offers.sh, which is run by hand, also has its heirs make and accept all 9,000 offers.
 
 ## What it doesn't protect against
 - Everyone sees who gets what, which hints at what each heir wanted. An heir may sometimes gain by misstating their points.
+- Offers hint at what heirs want too, and the app can't tell whether an heir was pressed into one. An heir can't stop another's offers or their emails, beyond the limits on how many are made.
 - The executor is trusted to list the right heirs, addresses and belongings. Heirs can see the names and the belongings, but not each other's addresses. So an executor can still stand in for an heir, or rename a belonging that has points on it. After the first opening that shows in the record, and a removed heir is emailed, but it's up to the heirs to look. If a mistyped address belongs to a stranger who opens the estate, the executor isn't warned.
 - Anyone can join, and there's no cap on accounts, so enough of them can fill the server's memory.
 - An executor can list any address as an heir, and an heir can't leave an estate.
@@ -51,11 +63,11 @@ The tests include stale screens, races, lost replies and crashes, and the larges
 
 ## The code
 - src/division/ has the method. Start at divide.stet, and see fairness.stet and turn_order.stet for what its claims mean. src/dividing.stet applies it to the saved rows, and src/promise.stet says what that promises.
-- src/state.stet has the saved data, and rules.stet, audit.stet, division_rules.stet and record_rules.stet say how it may change. Every edit of the lists goes through corrections.stet, which keeps the record. access.stet says who may see and do what, and privacy.stet proves what stays hidden. Most of the other files in src/ export what the page calls.
+- src/state.stet has the saved data, and rules.stet, audit.stet, division_rules.stet, record_rules.stet and offer_rules.stet say how it may change. Every edit of the lists goes through corrections.stet, which keeps the record. offers.stet has the offers, and agreements.stet accepts them. access.stet says who may see and do what, and privacy.stet proves what stays hidden. Most of the other files in src/ export what the page calls.
 - site/src/ is the page, which starts in app.stet. share/ has what both sides use.
 - After changing a saved type, run `stet accept`. It says whether an earlier release could still read the data.
 
-The page uses Stet's look, data_table, uploads, zoomable, dialog, combobox, avatar and icons. It leaves out tabs, since an estate's sections are links with addresses of their own, and toasts, which would cover the Save button of the points form. It leaves out menus too, since no row has more than three buttons, and diff_view, since the record of corrections doesn't compare texts line by line.
+The page uses Stet's look, data_table and its pagination, uploads, zoomable, dialog, combobox, avatar and icons. It leaves out tabs, since an estate's sections are links with addresses of their own, and toasts, which would cover the Save button of the points form. It leaves out menus too, since no row has more than three buttons, and diff_view, since the record of corrections doesn't compare texts line by line. Offers and their record are lists of cards and sentences, and not tables, so they use only the pagination.
 
 Anyone can join, with a code that's mailed to them. The site's staff and admins can invite and disable accounts at /people, and admins can demote or disable each other, but neither can open an estate.
 
