@@ -22,7 +22,7 @@ import ./offers { Proposal, Terms }
 import ./photos { NewPhoto }
 import ./shares
 import ./stages
-import ./state { OfferKey, State, Title, UserName, WishList, any_heir }
+import ./state { Answer, OfferKey, State, Title, UserName, WishList, any_heir }
 import ./visits
 import ./wishes { Wish }
 
@@ -424,18 +424,12 @@ pub fn queries_hide_offers(
   answer_alike(a, b, user, now, query, id)
 }
 
-pub type OfferCall =
-  | make(Terms)
-  | accept(Seen<Proposal>)
-  | decline(Seen<Proposal>)
-  | withdraw(Seen<Proposal>)
-
-// So does making or answering an offer, whichever one the call names.
-pub fn offers_hide_offers(
+// So does making an offer.
+pub fn making_hides_offers(
   edit a: World,
   edit b: World,
   user: User,
-  call: OfferCall,
+  terms: Terms,
   id: Text,
 ) -> ProofOnly<Bool> fails nothing {
   proved require offers_look_alike(a.db, b.db, user) and identical(a.tx, b.tx)
@@ -445,13 +439,26 @@ pub fn offers_hide_offers(
     identical(maker.own_offers(a.db), maker.own_offers(b.db))
   }
 
-  match call {
-    :make(terms) =>
-      end_alike(edit a, edit b, it => offers.make(user, edit it.db, edit it.tx, id, terms))
-    :accept(seen) =>
+  end_alike(edit a, edit b, it => offers.make(user, edit it.db, edit it.tx, id, terms))
+}
+
+// So does answering one, whichever offer the call names.
+pub fn answers_hide_offers(
+  edit a: World,
+  edit b: World,
+  user: User,
+  answer: Answer,
+  seen: Seen<Proposal>,
+  id: Text,
+) -> ProofOnly<Bool> fails nothing {
+  proved require offers_look_alike(a.db, b.db, user) and identical(a.tx, b.tx)
+  claim result
+
+  match answer {
+    :accepted =>
       end_alike(edit a, edit b, it => agreements.accept(user, edit it.db, edit it.tx, id, seen))
-    :decline(seen) => end_alike(edit a, edit b, it => offers.decline(user, edit it.db, id, seen))
-    :withdraw(seen) => end_alike(edit a, edit b, it => offers.withdraw(user, edit it.db, id, seen))
+    :declined => end_alike(edit a, edit b, it => offers.decline(user, edit it.db, id, seen))
+    :withdrawn => end_alike(edit a, edit b, it => offers.withdraw(user, edit it.db, id, seen))
   }
 }
 
