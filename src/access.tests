@@ -48,7 +48,8 @@ test "neither a stranger nor the site's admin can read any of an estate" with sc
   })
 }
 
-// Each seed takes some thirty seconds. For a longer search, make it a `request_search.Seed` parameter.
+// Each seed takes some thirty seconds. For a longer search, make it a `request_search.Seed`
+// parameter.
 test "no request breaks a rule or gets a 500" with scenarios {
   set_time_limit(20m)
   request_search.run(play, each(0, 1, 2, 3), set_up_users)
