@@ -1,7 +1,11 @@
 # Notes
 
 ## Open questions
-None.
+- Is it right that rule 6 comes before the order in which leftovers are dealt? They clash only when
+  an heir gave no points, and so counts each item as one. Say that Ann, who is listed first, gets
+  two belongings by her points, Bo gave none and gets one, and there's one leftover. Dealing it to
+  Ann would leave Bo two behind, so it goes to Bo. "Leftovers" below has the exception. To drop it,
+  rule 6 would have to stop counting leftovers for such an heir.
 
 ## Rules that always hold
 1. Nobody sees an heir's points but that heir: no other heir, no executor and no admin.
@@ -30,6 +34,8 @@ None.
 15. Nothing that anyone else is shown, mailed or refused reveals an unaccepted offer between two
     heirs.
 16. An offer is never edited or reopened, and nobody can alter the record of accepted offers.
+17. No heir is dealt two or more leftovers more than another heir.
+18. Leftovers never change who gets a belonging that has points on it.
 
 ## Who may do what
 | | Executor | Heir | Anyone else |
@@ -89,11 +95,11 @@ The site's staff and admins look after accounts. To an estate they are "anyone e
   wishes open again. They're never stored on the device.
 - Gifts in the will don't count toward a share, so an heir who is left the house gets no less of the
   rest. They may go to someone who isn't an heir.
-- Of the unenvied heirs who want something that's left, the one whose share is worth least to them
-  takes their favorite. If two are level, the one who put more points on their favorite goes first,
-  then the one with fewer items, and after that lots are drawn. An unfinished list counts in
-  proportion to what was spent. If none of them wants anything that's left, the same order holds
-  among them all.
+- The belongings that have points are taken in turns. Of the unenvied heirs who want something
+  that's left, the one whose share is worth least to them takes their favorite. If two are level,
+  the one who put more points on their favorite goes first, then the one with fewer items, and after
+  that lots are drawn. An unfinished list counts in proportion to what was spent. If none of them
+  wants anything that's left, the same order holds among them all.
 - An heir who likes several items equally takes the one that has the fewest points from everyone,
   and then the one that was listed first.
 - Lots are drawn once for a division, and put the heirs in an order that settles every dead heat.
@@ -113,6 +119,22 @@ The site's staff and admins look after accounts. To an estate they are "anyone e
   began before the release that added this, whoever was listed at that release counts as invited.
 - A belonging can have one photo, which is locked along with the lists. The page shrinks it first,
   which drops any record of where it was taken. One account can store up to 500 MB of photos.
+
+## Leftovers
+- A leftover is a belonging in the division on which no heir's saved list has a point at the
+  closing. An unfinished list counts, and so does one from before a pause. An heir who gave no
+  points keeps nothing from being a leftover.
+- The other belongings are divided first, as if the leftovers weren't listed. The leftovers are then
+  dealt in the order in which they were listed, one to each heir in turn, envied or not. The heirs
+  go in the order in which they were listed, so one who was removed and listed again goes last.
+- There's one exception, which keeps rule 6. If the last round wouldn't reach everyone, and would
+  leave an heir who gave no points two belongings behind another heir, the heirs who have the most
+  belongings go last in that round. The listed order holds among them, and among the rest.
+- Shares aren't swapped after the deal, even if an heir who gave no points is then in a loop of
+  envy, since that would break rule 18.
+- No screen or letter marks which belongings were leftovers.
+- An estate that was divided before the release that added this keeps its shares, whatever rules 17
+  and 18 say.
 
 ## Offers
 - After the division, an heir can offer one other heir up to 10 belongings for up to 10 of theirs.
