@@ -3,8 +3,8 @@
 ## Open questions
 - Is it right that rule 6 comes before the order in which leftovers are dealt? They clash only when
   an heir gave no points, and so counts each item as one. Say that Ann, who is listed first, gets
-  two belongings by her points, Bo gave none and gets one, and there's one leftover. Dealing it to
-  Ann would leave Bo two behind, so it goes to Bo. "Leftovers" below has the exception. To drop it,
+  the only belonging that has points, Bo gave none, and there's one leftover. Dealing it to Ann
+  would leave Bo two behind, so it goes to Bo. "Leftovers" below has the exception. To drop it,
   rule 6 would have to stop counting leftovers for such an heir.
 
 ## Rules that always hold

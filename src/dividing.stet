@@ -1,9 +1,10 @@
 // Works out an estate's division from its saved rows. promise.stet says what the claims mean.
 import random
 import server/private_rows
-import ../share/points { Wishes, counted }
+import ../share/points { Wishes, counted, points_for, worth }
 import ./division/divide { divide }
 import ./division/fairness { is_content, times_given, value }
+import ./division/leftovers { Seat, deal }
 import ./state { Division, Share, State, is_content_with, times_in, want, worth_of }
 
 pub fn fair_division(db: State, estate_id: Str, seed: Int) -> Division {
@@ -13,7 +14,30 @@ pub fn fair_division(db: State, estate_id: Str, seed: Int) -> Division {
   // Open wishes always have heirs, so this can't stop a closing.
   claim before no_heirs() { db.heirs.count_in(:under(estate_id)) == 0 }
 
-  (item_ids, heir_ids) = (db.items_to_divide(estate_id), drawn_by_lot(db, estate_id, seed))
+  (wanted, leftovers) = wanted_and_leftovers(db, estate_id)
+
+  // Heirs' ids sort in the order in which they were listed.
+  var shares = by_points(db, estate_id, wanted, seed).shares.sorted_by(share => share.heir_id[..])
+  seats = shares.map(share => Seat {
+    item_count: share.item_ids.size,
+    gave_none: worth(wishes_of(db, estate_id, share.heir_id), wanted) == 0,
+  })
+
+  for at, hand in deal(seats, leftovers) { shares[at].item_ids += hand }
+  Division { shares }
+}
+
+// Each is in the order in which the items were listed.
+fn wanted_and_leftovers(db: State, estate_id: Str) -> (List<Text>, List<Text>) {
+  lists = db.heirs_of(estate_id).map(((id, _)) => wishes_of(db, estate_id, id))
+  item_ids = db.items_to_divide(estate_id)
+  wanted = item_ids.filter(id => lists.any(list => points_for(list, id) > 0))
+  (wanted, item_ids.filter(id => not wanted.has(id)))
+}
+
+// Divides these items as if no others were listed.
+fn by_points(db: State, estate_id: Str, item_ids: [Text], seed: Int) -> Division {
+  heir_ids = drawn_by_lot(db, estate_id, seed)
   if heir_ids.is_empty() { no_heirs() }
 
   points = heir_ids.map(id => counted_points(db, estate_id, id, item_ids))
@@ -76,7 +100,7 @@ fn drawn_by_lot(db: State, estate_id: Str, seed: Int) -> List<Text> {
 
 // This reads anyone's points, so main.stet lets only a closing call it.
 fn counted_points(db: State, estate_id: Str, heir_id: Str, item_ids: [Text]) -> Wishes {
-  proved require every id: Text { item_ids.has(id) == db.is_to_divide(estate_id, id) }
+  proved require every id: Text { item_ids.has(id) == db.is_wanted(estate_id, id) }
   claim every id in item_ids {
     result.get(id) == want(db.points_of(estate_id, heir_id), db.gave_none(estate_id, heir_id), id)
   }

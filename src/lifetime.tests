@@ -41,12 +41,16 @@ fn Model.to_divide(self) -> List<Text> {
   @items.filter(item => not item.is_willed).map(item => copy item.name)
 }
 
-// By the name of each item that's to be divided.
-fn Model.counted(self, heir: ModelHeir) -> Wishes {
-  gave_some = @to_divide().any(name => (heir.points.get(name) else 0) > 0)
+fn Model.is_leftover(self, name: Text) -> Bool {
+  @heirs.all(heir => (heir.points.get(name) else 0) == 0)
+}
+
+// By name, if just these items were to be divided.
+fn ModelHeir.counted(self, names: [Text]) -> Wishes {
+  gave_some = names.any(name => (@points.get(name) else 0) > 0)
   var points: Wishes = Map()
-  for name in @to_divide() {
-    points[name] = if gave_some { heir.points.get(name) else 0 } else { 1 }
+  for name in names {
+    points[name] = if gave_some { @points.get(name) else 0 } else { 1 }
   }
 
   points
@@ -151,15 +155,46 @@ fn play_round(family: Family, edit model: Model, round: Round) {
 }
 
 // `given` has the names of each heir's items.
-fn expect_fair(model: Model, given: [List<Text>]) {
-  expect given.flat_map(share => copy share).sorted() == model.to_divide().sorted()
-  for at, heir in model.heirs {
-    points = model.counted(heir)
+fn Model.is_fair(self, given: [List<Text>]) -> Bool {
+  for at, heir in @heirs {
+    points = heir.counted(@to_divide())
     for other in given {
       values = other.map(name => Int(points[name]))
-      expect values.sum() - (values.max() else 0) <= given[at].sum(name => Int(points[name]))
+      if values.sum() - (values.max() else 0) > given[at].sum(name => Int(points[name])) {
+        return false
+      }
     }
   }
+
+  true
+}
+
+// The shares once the leftovers have been dealt on top of `first`.
+fn Model.dealt(self, first: [List<Text>]) -> List<List<Text>> {
+  leftovers = @to_divide().filter(name => @is_leftover(name))
+  var plain = first.map(share => copy share), turns = List.filled_by(first.size, at => Int(at))
+  for at, name in leftovers { plain[at % first.size].push(name) }
+  if @is_fair(plain) { return plain }
+
+  var shares = first.map(share => copy share)
+  for at, name in leftovers {
+    if at == leftovers.size - leftovers.size % first.size {
+      turns.sort_by(heir => first.all(other => other.size <= first[heir].size))
+    }
+
+    shares[turns[at % first.size]].push(name)
+  }
+
+  shares
+}
+
+fn expect_fair(model: Model, given: [List<Text>]) {
+  expect given.flat_map(share => copy share).sorted() == model.to_divide().sorted()
+  expect model.is_fair(given)
+
+  wanted = model.to_divide().filter(name => not model.is_leftover(name))
+  first = given.map(share => share.filter(name => wanted.has(name)))
+  expect given.map(share => share.sorted()) == model.dealt(first).map(share => share.sorted())
 
   // The turns were taken by these points, in some order that the lots could have drawn.
   orders: List<List<Int>> = if given.size == 2 {
@@ -169,8 +204,8 @@ fn expect_fair(model: Model, given: [List<Text>]) {
   }
 
   expect orders.any(order => {
-    made = divide(order.map(at => model.counted(model.heirs[at])), model.to_divide())
-    made.map(share => share.sorted()) == order.map(at => given[at].sorted())
+    made = divide(order.map(at => model.heirs[at].counted(wanted)), wanted)
+    made.map(share => share.sorted()) == order.map(at => first[at].sorted())
   })
 }
 
@@ -181,7 +216,7 @@ fn expect_shown(family: Family, model: Model, given: [List<Text>]) {
     expect names_in(outcome) == given
     expect outcome.shares.map(share => share.is_yours) == model.heirs.map(it => it.who == heir.who)
     points = outcome.valuation?.points else panic("an heir has a valuation")
-    expect points.values() == model.counted(heir).values()
+    expect points.values() == heir.counted(model.to_divide()).values()
     expect points.keys() == model.to_divide().map(name => family.item(name).id)
   }
 

@@ -187,10 +187,10 @@ test "an heir who gave no points sees an offer's belongings counted" {
     trio = undivided(cys_points: [])
     wait(96h)
     trio.family.close()
-    expect trio.family.shares()[2] == "Cy: Clock Lamp Desk"
-    _ = trio.offer(trio.ann, "Cy", "Piano", "Lamp Desk")
+    expect trio.family.shares()[2] == "Cy: Clock Vase"
+    _ = trio.offer(trio.ann, "Cy", "Piano", "Clock Vase")
     expect trio.family.open(trio.cy, "offers").texts(css(".worth"))
-      == ["{worth(3, 2)} You gave no points, so each item counts as one."]
+      == ["{worth(2, 1)} You gave no points, so each item counts as one."]
   })
 }
 

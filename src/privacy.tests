@@ -84,9 +84,21 @@ test "a late closing doesn't tell whether Ann gave any points" {
   set_time_limit(5m)
   two_worlds.run(play, worlds => {
     family = wishing()
-    family.spend(family.bo, [100, 0, 0])
+    family.spend(family.bo, [98, 1, 1])
     either(edit worlds, family, [0, 0, 0], [0, 2, 7])
     wait(96h)
+    family.close()
+    expect family.shares() == ["Ann: Clock Quilt", "Bo: Piano"]
+  })
+}
+
+// Ann gets the quilt either way: by her point on it, or as the first leftover.
+test "nothing tells which belongings were leftovers" {
+  set_time_limit(5m)
+  two_worlds.run(play, worlds => {
+    family = wishing()
+    family.spend(family.bo, [100, 0, 0])
+    either(edit worlds, family, [0, 99, 1], [0, 100, 0])
     family.close()
     expect family.shares() == ["Ann: Clock Quilt", "Bo: Piano"]
   })

@@ -69,6 +69,13 @@ pub spec fn State.is_to_divide(self, estate_id: Str, item_id: Str) -> Bool {
   @items.row((estate_id, item_id)) is some(item) and item.willed_to is none
 }
 
+// It's to be divided, and some heir's saved list has a point on it.
+pub spec fn State.is_wanted(self, estate_id: Str, item_id: Str) -> Bool {
+  @is_to_divide(estate_id, item_id) and any id: Text {
+    @is_heir(estate_id, id) and (@points_of(estate_id, id).get(item_id) else 0) > 0
+  }
+}
+
 pub spec fn State.is_heir(self, estate_id: Str, heir_id: Str) -> Bool {
   @heirs.row((estate_id, heir_id)) is not none
 }

@@ -72,7 +72,7 @@ test "the same shares are valued by the other heir's own points" {
 test "after the due date the executor is warned, and an heir with no points sees items counted" {
   play(() => {
     family = wishing()
-    family.spend(family.ann, [0, 50, 50])
+    family.spend(family.ann, [1, 50, 49])
     wait(96h)
     tab = family.open(family.erin)
     expect tab.has_text(css(".readiness"), "you can divide without waiting for Bo.")

@@ -519,6 +519,19 @@ test "a belonging's offers lapse for good, just when it changes hands or is tick
   expect broken_by_accepting(db => db.versions.remove(("rose", "quilt"))) == rule
 }
 
+// An earlier release gave Ann all the leftovers.
+test "an estate that was divided before leftovers were dealt keeps its shares, and can carry on" {
+  var earlier = ready()
+  leftovers: List<Text> = ["mop", "kettle", "rug", "stool", "fan", "iron"]
+  for id in leftovers { earlier.items.put(("rose", id), Item { name: "Something" }) }
+  close(edit earlier, ["piano", "clock"] + leftovers, ["quilt"])
+  tick(edit earlier, "mop")
+  offer(edit earlier, "bo", ["clock"], ["quilt"])
+  expect leftovers.all(id => earlier.holder_of("rose", id) == "ann")
+  expect broken_by(earlier, "erin", db => tick(edit db, "rug")) is none
+  expect broken_by(earlier, "bo", db => accept(edit db)) is none
+}
+
 // An earlier release saved the division and the tick, and nothing in the tables for offers.
 test "an estate that was divided before there were offers keeps its holders and its ticks" {
   var earlier = trading()

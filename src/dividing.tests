@@ -1,0 +1,193 @@
+// How a closing deals out the leftovers.
+import server/private_rows { Private }
+import server/scenarios { kill, start, wait }
+import ./account { joined }
+import ./estates
+import ./family { Family }
+import ./handover
+import ./main { play }
+import ./shares
+import ./state { Heir, Item, WishList }
+import ./trio { Trio }
+
+with scenarios
+
+const household = "Piano Clock Quilt Mop Kettle Rug Stool Fan Iron"
+
+const usual_shares: List<Text> = [
+  "Ann: Piano Mop Stool",
+  "Bo: Clock Kettle Fan",
+  "Cy: Quilt Rug Iron",
+]
+
+// Wishes are open. If there's a ring, the will leaves it to Cy.
+fn opened(items: Str = household, heirs: Str = "Ann Bo Cy") -> Trio {
+  erin = joined("erin")
+  estate_id = erin.send(Server.estates.start("Rose's estate"))
+  family = Family { estate_id, erin, ann: joined("ann"), bo: joined("bo") }
+  for name in heirs.words() { family.add_heir(name) }
+  for name in items.words() { family.add_item(name) }
+  if items.contains("Ring") { family.leave_in_will("Ring", "Cy") }
+  family.open_wishes()
+  Trio(family, joined("cy"))
+}
+
+fn spend(trio: Trio, cys_points: List<Int> = [10, 10, 80]) {
+  trio.family.spend(trio.ann, [60, 20, 20])
+  trio.family.spend(trio.bo, [20, 70, 10])
+  trio.family.spend(trio.cy, cys_points)
+}
+
+fn closed(trio: Trio) -> List<Text> {
+  trio.family.close()
+  trio.family.shares()
+}
+
+fn checklist_of(trio: Trio) -> List<handover.Entry> {
+  trio.erin.send(Server.handover.checklist(trio.estate_id))
+}
+
+test "leftovers are dealt round, and are then like any other belonging in a share" {
+  play(() => {
+    trio = opened()
+    spend(trio)
+    expect closed(trio) == usual_shares
+    outcome = trio.ann.send(Server.shares.outcome(trio.estate_id))
+    points = outcome.valuation?.points else panic("an heir has a valuation")
+    expect outcome.shares.map(share => worth(points, share.items.map(item => copy item.id)))
+      == [60, 20, 20]
+    expect checklist_of(trio).count(entry => entry.basis is :division) == 9
+
+    trio.accept(trio.bo, trio.offer(trio.ann, "Bo", "Mop"))
+    mop = checklist_of(trio)[3]
+    expect mop.recipient == "Bo" and mop.basis is :agreement
+  })
+}
+
+test "what the will assigns is no leftover, and takes nobody's turn" {
+  play(() => {
+    trio = opened(items: "Piano Clock Quilt Mop Ring Kettle Rug Stool")
+    spend(trio)
+    expect closed(trio) == ["Ann: Piano Mop Stool", "Bo: Clock Kettle", "Cy: Quilt Rug"]
+    ring = checklist_of(trio)[4]
+    expect ring.recipient == "Cy" and ring.basis is :will
+  })
+}
+
+test "an estate may have no leftovers" {
+  play(() => {
+    trio = opened(items: "Piano Clock Quilt")
+    spend(trio)
+    expect closed(trio) == ["Ann: Piano", "Bo: Clock", "Cy: Quilt"]
+  })
+}
+
+test "one point keeps a belonging from being a leftover" {
+  play(() => {
+    trio = opened()
+    spend(trio, cys_points: [10, 10, 79, 1])
+    expect closed(trio) == ["Ann: Piano Kettle Fan", "Bo: Clock Rug Iron", "Cy: Quilt Mop Stool"]
+  })
+}
+
+test "an heir who is envied is dealt leftovers too" {
+  play(() => {
+    trio = opened(heirs: "Ann Bo")
+    trio.family.spend(trio.ann, [100])
+    trio.family.spend(trio.bo, [80, 10, 10])
+    expect closed(trio) == ["Ann: Piano Mop Rug Fan", "Bo: Clock Quilt Kettle Stool Iron"]
+  })
+}
+
+test "a point on an unfinished list counts" {
+  play(() => {
+    trio = opened()
+    spend(trio, cys_points: [0, 0, 5, 0, 5])
+    wait(96h)
+    expect closed(trio) == ["Ann: Piano Mop Fan", "Bo: Clock Rug Iron", "Cy: Quilt Kettle Stool"]
+  })
+}
+
+test "a removed heir's points don't count" {
+  play(() => {
+    trio = opened(heirs: "Ann Bo Cy Di")
+    spend(trio)
+    trio.family.spend(joined("di"), [0, 0, 0, 100])
+    trio.family.pause()
+    trio.family.remove_heir("Di")
+    trio.family.open_wishes()
+    spend(trio)
+    expect closed(trio) == usual_shares
+  })
+}
+
+test "leftovers are found at the closing, from lists that an earlier run of the server saved" {
+  play(() => {
+    trio = opened()
+    spend(trio)
+    kill()
+    start([])
+    expect closed(trio) == usual_shares
+  })
+}
+
+test "if nobody gave points, everything is dealt, in the order of the lists and not of names" {
+  play(() => {
+    trio = opened(items: "Piano Clock Quilt Mop", heirs: "Cy Ann Bo")
+    wait(96h)
+    expect closed(trio) == ["Cy: Piano Mop", "Ann: Clock", "Bo: Quilt"]
+  })
+}
+
+// The plain deal would give Ann the iron, and so four belongings to Cy's two.
+test "the last round passes over heirs, if it would leave one who gave no points two behind" {
+  play(() => {
+    trio = opened()
+    trio.family.spend(trio.ann, [100])
+    trio.family.spend(trio.bo, [0, 100])
+    wait(96h)
+    expect closed(trio) == ["Ann: Piano Quilt Rug", "Bo: Clock Mop Stool", "Cy: Kettle Fan Iron"]
+  })
+}
+
+// ## Generated estates
+// `rows[heir][item]` is the points. Heirs and items are numbered in the order of their lists.
+
+fn shares_of(rows: [List<Int>], items: [Int], seed: Int) -> List<List<Int>> {
+  var db = State {}
+  for item in items {
+    db.items.put(("rose", item.zero_pad(2)), Item { name: "Something" })
+  }
+
+  for heir, row in rows {
+    var points: Wishes = Map()
+    for item in items { points[item.zero_pad(2)] = row[item] }
+    db.heirs.put(("rose", "{heir}"), Heir { name: "Someone", address: "{heir}@example.com" })
+    db.wish_lists.put(("rose", "{heir}"), Private("{heir}", WishList { points }))
+  }
+
+  fair_division(db, "rose", seed).shares.map(it => it.item_ids.map(id => id.to_int() else never))
+}
+
+test "leftovers are spread evenly, move nothing else, and leave the division fair" (seed: u32) {
+  var rng = random.new(seed), rows = List<List<Int>>()
+  items = List.filled_by(1 + rng.below(16), item => Int(item))
+  for _ in 0..2 + rng.below(4) {
+    var row = List.filled(items.size, 0)
+    for _ in 0..rng.below(3) * rng.below(6) { row[rng.below(items.size)] += 1 + rng.below(10) }
+    rows.push(row)
+  }
+
+  wanted = items.filter(item => rows.any(row => row[item] > 0))
+  shares = shares_of(rows, items, seed)
+  expect shares.flat_map(share => copy share).sorted() == items
+  expect shares.map(share => share.filter(item => wanted.has(item)))
+    == shares_of(rows, wanted, seed)
+
+  dealt = shares.map(share => share.count(item => not wanted.has(item)))
+  expect dealt.all(count => dealt.all(other => count <= other + 1))
+  for heir, row in rows {
+    values = shares.map(share => share.map(item => if row.sum() == 0 { 1 } else { row[item] }))
+    expect values.all(other => other.sum() - (other.max() else 0) <= values[heir].sum())
+  }
+}
