@@ -251,6 +251,7 @@ test "reading how the division works keeps what has been typed" {
     tab.type("Points for Piano", "60")
     tab.click("How the division works")
     expect tab.is_visible("What you can count on")
+    expect tab.has_text(css("dialog"), "nobody put points on are then dealt round like cards, one")
     tab.click("Close")
     expect tab.value("Points for Piano") == "60"
   })

@@ -26,7 +26,7 @@ view Explanation() {
   <p>
     "You "
     <i>"envy"</i>
-    " someone if, by your own points, their share is worth more than yours. The app goes round these steps until nothing is left."
+    " someone if, by your own points, their share is worth more than yours. The app takes the belongings that anyone put points on, and goes round these steps until none is left."
   </p>
   <ol>
     <li>
@@ -38,6 +38,10 @@ view Explanation() {
       " Say that you'd rather have your brother's share, and he'd rather have yours. You trade, and both are better off."
     </li>
   </ol>
+  <p>
+    <b>"Belongings that nobody put points on are then dealt round like cards,"</b>
+    " one to each heir in turn, envied or not, in the order that the belongings and the heirs were listed. If the last round would leave an heir who gave no points two belongings behind someone, those who have the most go last in it."
+  </p>
   <h3>"What you can count on"</h3>
   <ul>
     <li>
