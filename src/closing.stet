@@ -41,6 +41,11 @@ pub Closing is backend.Change {
       and ((old tx).now >= due or are_finished)
     claim if succeeds { is_due and db.divisions.row(@estate_id) is not none }
 
+    // The rules check that the saved division is complete and fair, but not how it was dealt.
+    claim if succeeds and db.divisions.row(@estate_id) is some(saved) {
+      (old db).spreads_leftovers(@estate_id, saved)
+    }
+
     // Once it's due, a closing is refused only if the executor's screen was out of date.
     claim if is_due { succeeds or Seen<Readiness>.check_unchanged failed _ }
 

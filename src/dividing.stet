@@ -1,42 +1,176 @@
 // Works out an estate's division from its saved rows. promise.stet says what the claims mean.
 import random
 import server/private_rows
-import ../share/points { Wishes, counted, points_for, worth }
+import ../share/points { Wishes, counted, points_for }
 import ./division/divide { divide }
 import ./division/fairness { is_content, times_given, value }
-import ./division/leftovers { Seat, deal }
+import ./division/leftovers { Seat, deal, is_level }
 import ./state { Division, Share, State, is_content_with, times_in, want, worth_of }
 
 pub fn fair_division(db: State, estate_id: Str, seed: Int) -> Division {
   claim db.hands_out_all(estate_id, result)
   claim db.contents_all(estate_id, result)
+  claim db.spreads_leftovers(estate_id, result)
+
+  // What has points stays where it was put by a division that had no leftovers in it.
+  claim any by_points(_, _, _, _) returned first {
+    db.keeps_wanted(estate_id, first.shares, result.shares)
+  }
 
   // Open wishes always have heirs, so this can't stop a closing.
   claim before no_heirs() { db.heirs.count_in(:under(estate_id)) == 0 }
 
   (wanted, leftovers) = wanted_and_leftovers(db, estate_id)
-
-  // Heirs' ids sort in the order in which they were listed.
-  var shares = by_points(db, estate_id, wanted, seed).shares.sorted_by(share => share.heir_id[..])
-  seats = shares.map(share => Seat {
-    item_count: share.item_ids.size,
-    gave_none: worth(wishes_of(db, estate_id, share.heir_id), wanted) == 0,
-  })
-
-  for at, hand in deal(seats, leftovers) { shares[at].item_ids += hand }
-  Division { shares }
+  first = in_listed_order(db, estate_id, by_points(db, estate_id, wanted, seed))
+  with_leftovers(db, estate_id, first, leftovers)
 }
 
 // Each is in the order in which the items were listed.
 fn wanted_and_leftovers(db: State, estate_id: Str) -> (List<Text>, List<Text>) {
+  claim result.0.all_distinct(id => id) and result.1.all_distinct(id => id)
+  claim every id: Text { result.0.has(id) == db.is_wanted(estate_id, id) }
+  claim every id: Text { result.1.has(id) == db.is_leftover(estate_id, id) }
+
   lists = db.heirs_of(estate_id).map(((id, _)) => wishes_of(db, estate_id, id))
   item_ids = db.items_to_divide(estate_id)
   wanted = item_ids.filter(id => lists.any(list => points_for(list, id) > 0))
   (wanted, item_ids.filter(id => not wanted.has(id)))
 }
 
-// Divides these items as if no others were listed.
+// This is a fair division of just the items that have points.
+spec fn divides_wanted(db: State, estate_id: Str, division: Division) -> Bool {
+  division.shares.size > 0
+    and db.one_share_each(estate_id, division.shares)
+    and db.contents_all(estate_id, division)
+    and every id: Text {
+      times_in(division.shares, id) == (if db.is_wanted(estate_id, id) { 1 } else { 0 })
+    }
+}
+
+// Heirs' ids sort in the order in which they were listed.
+fn in_listed_order(db: State, estate_id: Str, division: Division) -> Division {
+  proved require divides_wanted(db, estate_id, division)
+  claim divides_wanted(db, estate_id, result)
+  claim every share in result.shares { division.shares.has(share) }
+
+  Division { shares: division.shares.sorted_by(share => share.heir_id[..]) }
+}
+
+fn with_leftovers(db: State, estate_id: Str, first: Division, leftovers: [Text]) -> Division {
+  proved require divides_wanted(db, estate_id, first) and leftovers.all_distinct(id => id)
+  proved require every id: Text { leftovers.has(id) == db.is_leftover(estate_id, id) }
+  claim db.hands_out_all(estate_id, result)
+  claim db.contents_all(estate_id, result)
+  claim db.spreads_leftovers(estate_id, result)
+  claim db.keeps_wanted(estate_id, first.shares, result.shares)
+
+  hands = deal(seats_of(db, estate_id, first), leftovers)
+  shares = with_hands(first.shares, hands)
+  proof once_each(leftovers)
+  prove every share in first.shares {
+    every id in share.item_ids { db.is_wanted(estate_id, id) }
+  } by {
+    prove times_in(first.shares, id) >= 1
+  }
+
+  prove every hand in hands {
+    every id in hand { db.is_leftover(estate_id, id) }
+  } by {
+    prove times_given(hands, id) >= 1
+  }
+
+  prove every at in 0..shares.size {
+    db.leftover_count(estate_id, shares[at].item_ids) == hands[at].size
+  } by {
+    prove db.leftover_count(estate_id, first.shares[at].item_ids) == 0
+    prove db.leftover_count(estate_id, hands[at]) == hands[at].size
+  }
+
+  prove every own in 0..shares.size {
+    every other in 0..shares.size {
+      is_content_with(
+        db.points_of(estate_id, shares[own].heir_id),
+        db.gave_none(estate_id, shares[own].heir_id),
+        shares[own].item_ids,
+        shares[other].item_ids,
+      )
+    }
+  } by {
+    if db.gave_none(estate_id, shares[own].heir_id) {
+      content_by_count(
+        db.points_of(estate_id, shares[own].heir_id),
+        shares[own].item_ids,
+        shares[other].item_ids,
+      )
+    } else {
+      content_despite(
+        db.points_of(estate_id, shares[own].heir_id),
+        first.shares[own].item_ids,
+        hands[own],
+        first.shares[other].item_ids,
+        hands[other],
+      )
+    }
+  }
+
+  Division { shares }
+}
+
+fn seats_of(db: State, estate_id: Str, first: Division) -> List<Seat> {
+  proved require db.contents_all(estate_id, first)
+  claim result.size == first.shares.size and is_level(result)
+  claim every at, share in first.shares {
+    result[at].item_count == share.item_ids.size
+      and result[at].gave_none == db.gave_none(estate_id, share.heir_id)
+  }
+
+  prove every own in first.shares {
+    every other in first.shares {
+      not db.gave_none(estate_id, own.heir_id) or other.item_ids.size <= own.item_ids.size + 1
+    }
+  } by {
+    content_by_count(db.points_of(estate_id, own.heir_id), own.item_ids, other.item_ids)
+  }
+
+  item_ids = db.items_to_divide(estate_id)
+  first.shares.map(share => Seat {
+    item_count: share.item_ids.size,
+    gave_none: gave_none_to(db, estate_id, share.heir_id, item_ids),
+  })
+}
+
+fn gave_none_to(db: State, estate_id: Str, heir_id: Str, item_ids: [Text]) -> Bool {
+  proved require every id: Text { item_ids.has(id) == db.is_to_divide(estate_id, id) }
+  claim result == db.gave_none(estate_id, heir_id)
+
+  wishes_of(db, estate_id, heir_id).all((id, points) => points == 0 or not item_ids.has(id))
+}
+
+fn with_hands(first: [Share], hands: [List<Text>]) -> List<Share> {
+  proved require first.size == hands.size
+  claim result.size == first.size
+  claim every at, share in first {
+    result[at].heir_id == share.heir_id and result[at].item_ids == share.item_ids + hands[at]
+  }
+
+  claim every id: Text {
+    times_in(result, id) == times_in(first, id) + times_given(hands, id)
+  }
+
+  var shares = List<Share>()
+  for at, share in first {
+    shares.push(Share { ..share, item_ids: share.item_ids + hands[at] })
+  }
+
+  shares
+}
+
+// Divides the items that have points, as if no others were listed.
 fn by_points(db: State, estate_id: Str, item_ids: [Text], seed: Int) -> Division {
+  proved require item_ids.all_distinct(id => id)
+  proved require every id: Text { item_ids.has(id) == db.is_wanted(estate_id, id) }
+  claim divides_wanted(db, estate_id, result)
+
   heir_ids = drawn_by_lot(db, estate_id, seed)
   if heir_ids.is_empty() { no_heirs() }
 
@@ -100,6 +234,7 @@ fn drawn_by_lot(db: State, estate_id: Str, seed: Int) -> List<Text> {
 
 // This reads anyone's points, so main.stet lets only a closing call it.
 fn counted_points(db: State, estate_id: Str, heir_id: Str, item_ids: [Text]) -> Wishes {
+  proved require db.is_heir(estate_id, heir_id)
   proved require every id: Text { item_ids.has(id) == db.is_wanted(estate_id, id) }
   claim every id in item_ids {
     result.get(id) == want(db.points_of(estate_id, heir_id), db.gave_none(estate_id, heir_id), id)
@@ -141,4 +276,24 @@ proof fn content_carries_over(
 
   prove value(points, own) == worth_of(saved, gave_none, own)
   prove value(points, other) == worth_of(saved, gave_none, other)
+}
+
+proof fn content_by_count(saved: Wishes, own: [Text], other: [Text]) {
+  claim is_content_with(saved, true, own, other) == (other.size <= own.size + 1)
+}
+
+// What an heir put no points on makes no share better to them.
+proof fn content_despite(
+  saved: Wishes,
+  own: [Text],
+  own_hand: [Text],
+  other: [Text],
+  hand: [Text],
+) {
+  require is_content_with(saved, false, own, other)
+  require every id in hand { want(saved, false, id) == 0 }
+  claim is_content_with(saved, false, own + own_hand, other + hand)
+
+  prove worth_of(saved, false, other + hand) == worth_of(saved, false, other)
+  prove worth_of(saved, false, own + own_hand) >= worth_of(saved, false, own)
 }

@@ -1,6 +1,7 @@
 // How a closing deals out the leftovers.
 import server/private_rows { Private }
 import server/scenarios { kill, start, wait }
+import ../share/points { worth }
 import ./account { joined }
 import ./estates
 import ./family { Family }
@@ -53,8 +54,8 @@ test "leftovers are dealt round, and are then like any other belonging in a shar
     spend(trio)
     expect closed(trio) == usual_shares
     outcome = trio.ann.send(Server.shares.outcome(trio.estate_id))
-    points = outcome.valuation?.points else panic("an heir has a valuation")
-    expect outcome.shares.map(share => worth(points, share.items.map(item => copy item.id)))
+    valued = outcome.valuation?.points else panic("an heir has a valuation")
+    expect outcome.shares.map(share => worth(valued, share.items.map(item => copy item.id)))
       == [60, 20, 20]
     expect checklist_of(trio).count(entry => entry.basis is :division) == 9
 

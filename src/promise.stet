@@ -24,6 +24,30 @@ pub spec fn times_in(shares: [Share], item_id: Text) -> Int {
   shares.sum(share => share.item_ids.count_of(item_id))
 }
 
+// No heir has two leftovers more than another.
+pub spec fn State.spreads_leftovers(self, estate_id: Str, division: Division) -> Bool {
+  every own in division.shares {
+    every other in division.shares {
+      @leftover_count(estate_id, own.item_ids) <= @leftover_count(estate_id, other.item_ids) + 1
+    }
+  }
+}
+
+pub spec fn State.leftover_count(self, estate_id: Str, item_ids: [Text]) -> Int {
+  item_ids.count(id => @is_leftover(estate_id, id))
+}
+
+// Each item that has points on it is with the same heir in both.
+pub spec fn State.keeps_wanted(self, estate_id: Str, first: [Share], last: [Share]) -> Bool {
+  every share in last {
+    any earlier in first {
+      earlier.heir_id == share.heir_id and every id: Text {
+        not @is_wanted(estate_id, id) or earlier.item_ids.has(id) == share.item_ids.has(id)
+      }
+    }
+  }
+}
+
 // By their own points, no heir prefers another's share once one of its items is set aside.
 pub spec fn State.contents_all(self, estate_id: Str, division: Division) -> Bool {
   every own in division.shares {
@@ -74,6 +98,10 @@ pub spec fn State.is_wanted(self, estate_id: Str, item_id: Str) -> Bool {
   @is_to_divide(estate_id, item_id) and any id: Text {
     @is_heir(estate_id, id) and (@points_of(estate_id, id).get(item_id) else 0) > 0
   }
+}
+
+pub spec fn State.is_leftover(self, estate_id: Str, item_id: Str) -> Bool {
+  @is_to_divide(estate_id, item_id) and not @is_wanted(estate_id, item_id)
 }
 
 pub spec fn State.is_heir(self, estate_id: Str, heir_id: Str) -> Bool {
