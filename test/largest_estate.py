@@ -82,6 +82,12 @@ def check(outcome, points):
         assert sum(values) - max(values, default=0) <= own
 
 
+def check_leftovers(outcome, lists):
+    leftovers = [id for id in lists[0] if not any(points[id] for points in lists)]
+    hands = [[item["id"] for item in share["items"] if item["id"] in leftovers] for share in outcome["shares"]]
+    assert leftovers and hands == [leftovers[at::HEIRS] for at in range(HEIRS)]
+
+
 # Two heirs swap all that one offer allows, back and forth, and then pass one belonging to and fro.
 def trade(pair, estate, held):
     for number in range(OFFERS):
@@ -131,6 +137,7 @@ def main():
     print(f"Dividing took {time.monotonic() - started:.2f} s.")
     for heir, points in zip(heirs, lists):
         check(heir.call("shares/outcome", estate_id=estate), points)
+    check_leftovers(executor.call("shares/outcome", estate_id=estate), lists)
 
     started = time.monotonic()
     record = heirs[1].call("corrections/record", estate_id=estate)
