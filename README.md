@@ -1,6 +1,6 @@
 # Heirs' Wish Lists
 
-A web app that divides one-of-a-kind belongings among heirs, with no money changing hands. An executor lists the belongings and the heirs, and marks what the will already assigns. Each heir privately spreads 100 points over the rest. At closing, each item goes to an heir whom nobody envies, and whole shares are swapped whenever envy forms a loop. Heirs then see every share valued by their own points, and the executor gets a handover checklist. The executor can pause to correct the lists, and every heir is then shown what changed. After the division, heirs can swap or give belongings by offers to one another, and the checklist follows what they agree.
+A web app that divides one-of-a-kind belongings among heirs, with no money changing hands. An executor lists the belongings and the heirs, and marks what the will already assigns. Each heir privately spreads 100 points over the rest. At closing, each item that has points goes to an heir whom nobody envies, and whole shares are swapped whenever envy forms a loop. The leftovers, which nobody put points on, are then dealt round like cards. Heirs see every share valued by their own points, and the executor gets a handover checklist. The executor can pause to correct the lists, and every heir is then shown what changed. After the division, heirs can swap or give belongings by offers to one another, and the checklist follows what they agree.
 
     stet run --watch    # serves it at http://127.0.0.1:8081, and prints the mail that it would send
     stet test           # checks the code and runs its tests, which need Node 22.15 and Chromium
@@ -9,9 +9,10 @@ A web app that divides one-of-a-kind belongings among heirs, with no money chang
 Create an account with the code that's printed, and start an estate. To be an heir too, join in another browser with an address that you've listed. NOTES.md has the rules, and what was decided where the brief is silent.
 
 ## What's proved
-- **The method of dividing is fair, for any heirs, items and points.** It always ends, and never panics. Each item that it's given goes to exactly one heir. By the points that it's given, no heir prefers another's share once its best item is set aside, and no loop of envy is left.
+- **The method that divides the items with points is fair, for any heirs, items and points.** It always ends, and never panics. Each item that it's given goes to exactly one heir. By the points that it's given, no heir prefers another's share once its best item is set aside, and no loop of envy is left. Dealing the leftovers can then make a loop, if an heir gave no points.
 - **Turns go in the order that NOTES.md gives.** Each goes to the first of the heirs whom nobody envies, who takes a favorite item. Which of several equal favorites they take, and that the heirs' order in a dead heat is drawn by lot, are only tested.
-- **The saved division is fair too.** It has one share for each heir, each item that the will doesn't assign exactly once, and nothing else. It's fair by the points that the heirs saved, or by a count of items for an heir who gave none. It's never changed or removed, and nor are the heirs, belongings and points that it came from. Showing it to people is only tested.
+- **Leftovers are spread evenly.** In the division that a closing saves, no heir has two leftovers more than another. The first step divides just the items that have points, and the deal leaves each with the heir whom that step chose. That this step comes out as it would if the leftovers weren't listed, and which leftover goes to whom, are only tested.
+- **The saved division is fair too, leftovers included.** It has one share for each heir, each item that the will doesn't assign exactly once, and nothing else. It's fair by the points that the heirs saved, or by a count of items for an heir who gave none. It's never changed or removed, and nor are the heirs, belongings and points that it came from. Showing it to people is only tested.
 - **An estate closes when it should.** Only its executor closes it, once every heir has finished or the due date has passed. The closing is then refused only if their screen differs from what it would be sent now, and passes every rule below. This doesn't cover a failure of the store or the disk, or running out of time.
 - **No call can break these rules.**
   - Only the account with an heir's address sets that heir's points, and only while wishes are open. Removing an heir removes their list.
@@ -43,7 +44,8 @@ A new release doesn't start if a saved estate is divided without a division, has
 
 ## What's only tested
 - That valid calls other than a closing are accepted, and save what was sent. Generated estates go through pauses to a closing beside a plain model, which also checks the shares, valuations and checklist that people are sent.
-- That the whole server sends the others the same replies whatever an heir's points are. That's tried with finished and unfinished lists, across a pause, a replaced heir and a closing, and with items picked in different orders.
+- The order of the deal. Every small deal among up to four heirs is compared with a plain one, from which it differs only where that would be unfair to an heir who gave no points. Generated estates are divided with and without their leftovers.
+- That the whole server sends the others the same replies whatever an heir's points are. That's tried with finished and unfinished lists, across a pause, a replaced heir and a closing, with items picked in different orders, and with an item that is or isn't a leftover.
 - Generated edits go through pauses beside a model that compares copies of the lists, which checks the record that each person is sent. Other models check who is emailed on losing their place, and who is shown as never having opened the estate.
 - Generated offers, answers and ticks run beside a model that replays the record to find each holder. It checks which calls are accepted, the offers, record, holdings and checklist that each person is sent, and who is emailed. Other tests compare all that the server sends the others with and without a private offer.
 - The limits of 300 offers and of 20 a day, and that a belonging has only one open offer to any heir.
@@ -52,7 +54,7 @@ A new release doesn't start if a saved estate is divided without a division, has
 The tests include stale screens, races, lost replies and crashes, and the largest estate that's allowed, with every belonging replaced in each of 20 pauses. slow/most_offers.sh, which is run by hand, also has its heirs make and accept all 9,000 offers.
 
 ## What it doesn't protect against
-- Everyone sees who gets what, which hints at what each heir wanted. An heir may sometimes gain by misstating their points.
+- Everyone sees who gets what, which hints at what each heir wanted. Since leftovers are dealt in a known order, it can also hint at which items had no points, or that an heir gave none. An heir may sometimes gain by misstating their points.
 - Offers hint at what heirs want too, and the app can't tell whether an heir was pressed into one. An heir can't stop another's offers or their emails, beyond the limits on how many are made.
 - The executor is trusted to list the right heirs, addresses and belongings. Heirs can see the names and the belongings, but not each other's addresses. So an executor can still stand in for an heir, or rename a belonging that has points on it. After the first opening that shows in the record, and a removed heir is emailed, but it's up to the heirs to look. If a mistyped address belongs to a stranger who opens the estate, the executor isn't warned.
 - Anyone can join, and there's no cap on accounts, so enough of them can fill the server's memory.
@@ -62,7 +64,7 @@ The tests include stale screens, races, lost replies and crashes, and the larges
 - Whoever runs the server can read its files, where points aren't encrypted. Whoever can read an heir's mail can reset their password.
 
 ## The code
-- src/division/ has the method. Start at divide.stet, and see fairness.stet and turn_order.stet for what its claims mean. src/dividing.stet applies it to the saved rows, and src/promise.stet says what that promises.
+- src/division/ has the method. Start at divide.stet, and see fairness.stet and turn_order.stet for what its claims mean. leftovers.stet has the deal. src/dividing.stet applies both to the saved rows, and src/promise.stet says what that promises.
 - src/state.stet has the saved data, and rules.stet, audit.stet, division_rules.stet, record_rules.stet and offer_rules.stet say how it may change. Every edit of the lists goes through corrections.stet, which keeps the record. offers.stet has the offers, and agreements.stet accepts them. access.stet says who may see and do what, and privacy.stet proves what stays hidden. Most of the other files in src/ export what the page calls.
 - site/src/ is the page, which starts in app.stet. share/ has what both sides use.
 - After changing a saved type, run `stet accept`. It says whether an earlier release could still read the data.
