@@ -9,36 +9,45 @@ A web app that divides one-of-a-kind belongings among heirs, with no money chang
 Create an account with the code that's printed, and start an estate. To be an heir too, join in another browser with an address that you've listed. NOTES.md has the rules, and what was decided where the brief is silent.
 
 ## What's proved
-- **The method that divides the items with points is fair, for any heirs, items and points.** It always ends, and never panics. Each item that it's given goes to exactly one heir. By the points that it's given, no heir prefers another's share once its best item is set aside, and no loop of envy is left. Dealing the leftovers can then make a loop, if an heir gave no points.
-- **Turns go in the order that NOTES.md gives.** Each goes to the first of the heirs whom nobody envies, who takes a favorite item. Which of several equal favorites they take, and that the heirs' order in a dead heat is drawn by lot, are only tested.
-- **Leftovers are spread evenly.** In the division that a closing saves, no heir has two leftovers more than another. The first step divides just the items that have points, and the deal leaves each with the heir whom that step chose. That this step comes out as it would if the leftovers weren't listed, and which leftover goes to whom, are only tested.
-- **The saved division is fair too, leftovers included.** It has one share for each heir, each item that the will doesn't assign exactly once, and nothing else. It's fair by the points that the heirs saved, or by a count of items for an heir who gave none. It's never changed or removed, and nor are the heirs, belongings and points that it came from. Showing it to people is only tested.
-- **An estate closes when it should.** Only its executor closes it, once every heir has finished or the due date has passed. The closing is then refused only if their screen differs from what it would be sent now, and passes every rule below. This doesn't cover a failure of the store or the disk, or running out of time.
-- **No call can break these rules.**
-  - Only the account with an heir's address sets that heir's points, and only while wishes are open. Removing an heir removes their list.
-  - A list is saved with at most 100 points, all on items that are to be divided. It's finished just when it has all 100, and only until wishes next open.
-  - Only the executor changes an estate. They change its lists only while it's being prepared or is paused, and tick off the handover only after the division.
-  - Wishes open with two heirs or more. The due date is then at least three days off, and is never earlier than one that the heirs were given before, even after a pause. No due date is set more than 180 days off, unless the heirs already have it. A divided estate is never reopened.
-  - Only an heir's own account can mark them as having opened an estate, and that lasts while they're listed.
-- **No correction goes unrecorded.** After every edit in a pause, the record has just how that heir or belonging differs from when wishes were last open. Each reopening is saved with its date, and its corrections are never changed or removed until the estate is deleted. Whoever is sent the record is sent an entry for each of them. The rules and the code share one function that says what's compared of a belonging, so that's only tested, and so are what each entry says and that every heir can fetch it.
-- **A belonging changes hands only as both heirs agreed.** Fairness isn't promised of what follows.
-  - Its holder is the heir whom the division chose, until a change adds an entry to the record of accepted offers. Just the belongings in that entry then move, all together, each from its holder to the other heir, and none that's ticked off or that the will assigns. Entries are only added at the end, with their date, and are never changed or removed.
-  - Each entry has just the terms of an open offer. That offer was made by its maker's own account, and is accepted by the account of the heir whom it names, or of another heir if it's to any. Nothing moves but what was in the offer on their screen.
-  - An offer is made only after the division, with at most 10 belongings a side, that the two heirs hold and that aren't ticked off. It's never edited or removed. It's answered at most once, while it's open, and only its maker withdraws it or its named heir declines it.
-  - Offers lapse just when something in them changes hands or is ticked off, and for good.
-  - A tick is saved only if it names the present holder.
-- **An offer between two heirs makes no difference to anyone else until it's accepted.** Making, declining or withdrawing it changes none of the estate's other tables, and no offer to anyone else. Whatever such offers there are, another user gets the same reply or refusal from each query, from a tick, and from making or answering an offer. The other mutations, and who is mailed, are only tested.
-- **Nobody's points make a difference to what anyone else is told about an estate,** apart from who has finished and the division. That covers each query's reply or refusal, and each mutation's reply, refusal and saved rows, whether lists are finished, unfinished or missing, and at every stage. It also covers what each letter about wishes, the division or a removal says. Making or accepting an offer, which writes its letters, never looks inside a list, even the caller's own. Only three pieces of code can look inside a list: one that reads the caller's own, the closing, and the rules.
-- **A stranger's queries about an estate get what they'd get if there were no such estate,** and it isn't in their list. An heir's list of heirs has no addresses, and doesn't say who has never opened the estate, unless they're the executor too.
+The proofs are about the server, and take Stet's store and sign-in on trust. They say nothing of rows that another release saved, or of a call that panics. That the page shows the right shares, holders and offers, and sends what was chosen, is only tested.
 
-The last three cover the calls that are listed in src/privacy.stet, so a new export has to be added there. They leave out the routes for accounts, fetching a photo, which letters are queued, logs, how long a reply takes, and a call that panics. They also take the saved division as given, so they don't show that the order in which items were picked stays hidden.
+### The division
+- **It's complete.** Each heir has one share. Each item that the will doesn't assign is in exactly one share, and nothing else is in any.
+- **It's fair.** By the points that they saved, no heir prefers another's share once its best item is set aside. An heir who gave no points counts each item as one.
+- **It's final.** It's never changed or removed, and nor are the heirs, belongings and points that it came from.
+- **Leftovers are spread evenly.** No heir gets two more than another, and dealing them moves no item that has points. Which leftover goes to whom is only tested, and so is that the other items go as they would if no leftovers were listed.
+- **Items with points are taken in turns,** in the order that NOTES.md gives. At each turn, an heir whom nobody envies takes a favorite item. This always ends, never panics, and leaves no loop of envy, though the leftovers can then make one if an heir gave no points. This is proved of the method by itself. That a closing saves the method's answer is only tested, as are the drawing of lots and the choice among equal favorites.
+- **An estate closes when it should.** Only its executor closes it, once every heir has finished or the due date has passed. The server then refuses only a request from a screen that's out of date, unless the store fails or time runs out. The page also stops the first press if that screen has changed since it was opened.
 
-All these proofs take Stet's store and sign-in on trust. Those about changes say nothing of rows that another release saved.
+### Points, lists and dates
+- Only the account with an heir's address sets that heir's points, and only while wishes are open. Removing an heir removes their list.
+- A list is saved with at most 100 points, all on items that are to be divided. It's finished when it has all 100, and has to be saved again after a pause.
+- Only the executor changes an estate. They change its heirs and belongings only while it's being prepared or is paused, and tick off the handover only after the division.
+- Wishes open only with two heirs or more, and a due date at least three days off. A divided estate is never reopened.
+- A due date is never brought forward, even by a pause. A new one is at most 180 days off.
+- Only an heir's own account can mark them as having opened an estate, and that lasts while they're listed.
+- **Every correction to the heirs or belongings in a pause is recorded.** The record has how each differs from when wishes were last open, and the date of the reopening. From then on, that can't be changed unless the estate is deleted. Whoever is sent the record is sent an entry for every correction. Which details of a belonging are compared, what an entry says, and that every heir can fetch the record are only tested.
+
+### Offers
+- **A belonging changes hands only as both heirs agreed.** It stays with the heir whom the division chose until an offer is accepted. Then just what's in that offer moves, all at once. Fairness isn't promised of the result.
+- Only an heir's own account makes their offers, and only after the division. An offer has at most 10 belongings a side, which the two heirs hold, and which aren't ticked off or assigned by the will. That this is still so at the acceptance is checked on every call, and not proved.
+- An offer is never edited or removed, and is answered at most once, while it's open. Only its maker withdraws it, and only the heir whom it names accepts or declines it. Any other heir can accept one that's to any heir.
+- An offer lapses for good when something in it changes hands or is ticked off.
+- Each accepted offer is added to the end of the record, with its date and terms, and is never changed or removed.
+- A tick is saved only if it names the present holder.
+
+### Privacy
+- **An heir's points make no difference to what anyone else is told,** apart from who has finished and who gets what. That covers replies, refusals and the rest of what's saved, at every stage. It also covers what the letters about wishes, the division or a removal say. Making or accepting an offer never looks at any points. Only three pieces of code can: one that reads the caller's own, the closing, and the rules.
+- **An offer between two heirs makes no difference to anyone else until it's accepted.** Making, declining or withdrawing it changes nothing in the estate but the offers to that heir. Others get the same reply whether or not it exists, when they read anything, tick, or make or answer an offer. Their other actions are only tested. The proof assumes that looking up someone's own offers isn't affected by anyone else's, which is only tested too.
+- **A stranger who asks to see an estate is told just what they'd be told if it didn't exist,** and it isn't in their list.
+- The list of heirs has addresses, and says who has never opened the estate, only for the executor.
+
+The privacy proofs cover the calls that are listed in src/privacy.stet, so a new export has to be added there. They leave out accounts, fetching a photo, who is mailed, logs, and how long a reply takes. They also don't show that the order in which items were picked stays hidden.
 
 ## What's checked as it runs
 Each rule about saved rows is also checked on every change, and a change that breaks one isn't saved. One is only checked, and not proved: that an account's saved address is the one that it signs in with. Who counts as an heir rests on that.
 
-An acceptance also tests that each belonging is still held by the heir who'd give it up, and isn't ticked off. It panics otherwise, and the proof of that rule rests on this test.
+An acceptance also tests that each belonging is still held by the heir who'd give it up, and isn't ticked off. Otherwise it panics, and nothing moves.
 
 A new release doesn't start if a saved estate is divided without a division, has a division without being divided, or has wishes open with fewer than two heirs.
 
