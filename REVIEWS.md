@@ -37,3 +37,42 @@ These all came out right, through the built server, Chromium and scenes that are
 - Whether live updates tell the executor of an unfinished list or a private offer, and whether points stay in the browser's storage, or come back by Back after signing out.
 - Typed points through a second tab's save, a 40-second outage and an ended session. Repeated clicks, photos that were replaced and put back, and a due date in the hour that the clocks skip.
 - A relay that refuses or defers some addresses. The others' letters went at once.
+
+## 2027-01-09, a second review, at f716f8d
+The code is the same as above, so those bugs still stand. I found three more, all in the page, and none in the server. I saw them in headless Chromium against the built server. A scene's simulated browser wasn't tried for them.
+
+### Bugs
+1. **An heir's points are left on the computer, in plain text, after they sign out.**
+   - Input: in a fresh Chromium profile, Ann signs in and types 73 on the Piano and 27 on the Clock. She waits ten seconds, signs out and quits the browser. It's the same if she saves first.
+   - Right answer: her points aren't on the disk. NOTES.md says that they're "never stored on the device", and families share computers. README.md doesn't list this as a gap.
+   - What it did: the profile's `Default/Sessions/Session_*` file has `text 73 text 27`, in UTF-16 and in the order of the belongings, along with the address of the wish list. They were still there after Bo had signed in, and after the browser's next start. It takes reading that file, since going Back as Bo didn't show them.
+2. **On a phone, scrolling the wish list changes the points.**
+   - Input: Ann has saved 60, 20 and 20 on the Piano, Clock and Quilt. She opens My wishes on a touch screen of 390 by 844, which I emulated. She swipes straight up to read on, and her finger starts on the Piano's slider, at (60, 513), well away from its knob.
+   - Right answer: the list scrolls, and the Piano keeps its 60.
+   - What it did: the Piano dropped to 14 as it scrolled out of sight. The tally said "46 points left" and "Not saved yet", but not what had changed. Pressing "Scale to 100" and "Save my wishes" then saved 26, 37 and 37, so her favorite came last. The sliders cover most of each row's width, and 7 of 20 swipes at different places in the list changed some points.
+3. **Dragging a belonging's photo overwrites a photo, and can put a false entry in the record.**
+   - Input: the Piano and the Clock have photos, and wishes are paused. On Belongings, Erin presses the Piano's photo to enlarge it, and the mouse slips 15 pixels before she lets go. Then she reopens.
+   - Right answer: nothing is recorded. NOTES.md says that the same picture, uploaded again, is no change.
+   - What it did: the photo was saved afresh, and the record, which can't be altered, has the Piano's photo as changed. Ann's wish list marks the Piano "Corrected".
+   - If the drag ends on the Clock's card, as when she tries to reorder the list, the Clock gets the Piano's photo. Nothing asks first, and the app can't bring the Clock's own photo back.
+
+### For the owner to decide
+I saw each of these happen.
+- **An heir can get every belonging that only another heir asked for.** Ann puts 60 on the Piano, and 2 on each of 20 keepsakes. Bo puts 51 on the Piano and 49 on the Clock. Ann gets only the Piano. Bo envies her from then on, so he gets the Clock and all 20 keepsakes, on which he put nothing. That's SPEC.md's method, but it's also the chore that the ticket wanted spread.
+- **The record can leave out that a belonging went to the will.** In a pause, Erin removes the Piano that Ann has points on, and lists a new "Piano" that's willed to Erin. The record says only "Piano was removed. Piano was added.", which reads as if it were back in the division. It's gone from the wish list, and Ann has to look at Belongings to learn why. Should an added belonging's entry give its bequest?
+- **A stray click on the checklist ends offers for good.** A belonging's name ticks it off. Erin double-clicked "Clock", as one does to copy a word. It ended up unticked, but Ann's open offer for it had lapsed, which Erin isn't told and nobody is mailed about.
+- **"Cancel" doesn't undo "Remove its photo".** They're side by side in the editor, but the photo goes at once, with no confirmation.
+- **An unused invitation from staff keeps an heir out.** Eight days after an admin invited Cy at /people, "Forgot your password?" mailed nothing, and joining told him to ask to be invited again. The executor can't do that, and the due date runs on.
+- **A printed checklist doesn't say that it's filtered.** With "Ann" in the search, the print view had three rows under "0 of 8 handed over", and no sign of the search.
+- **The first press of "Remove" fails after the executor adds that belonging's photo.** It says that the belonging "has changed since you opened it", though she changed it herself on that screen.
+
+### What else I tried
+These all came out right.
+- The ticket's cases 6 and 7. For 7, I built three earlier releases, and opened their divided, open and paused estates with this one.
+- A data file that's cut short, a missing data folder with DATA_THERE, and a second server on the same folder. Each refuses to start, and says why.
+- Another person's retry key, another estate's ids, answers to someone else's offer, and 320 belongings or 8 heirs of one address added at once.
+- Signing out in a second tab, someone else signing in over an ended session, a password reset, and joining or being invited at a taken address.
+- Odd numbers in the points fields, 300 belongings on a phone's wish list, and ticks that are quick or made offline.
+- An offer that's withdrawn and replaced during its confirmation, going Back from one estate's offer form to another's, a photo that's still uploading when wishes open, and keeping a due date in the hour that the clocks repeat.
+
+I couldn't try a backup, since this copy of Stet lacks the tool with which `stet deploy docker` makes out/backup.
