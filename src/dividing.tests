@@ -1,4 +1,4 @@
-// How a closing deals out the leftovers.
+// How a closing deals out the leftovers, and treats an heir who gave no points.
 import server/private_rows { Private }
 import server/scenarios { kill, start, wait }
 import ../share/points { worth }
@@ -151,6 +151,16 @@ test "the last round passes over heirs, if it would leave one who gave no points
   })
 }
 
+test "an heir who saved nothing doesn't take what another put points on first" {
+  play(() => {
+    trio = opened(items: "Piano Clock Quilt")
+    trio.family.spend(trio.ann, [90, 10])
+    trio.family.spend(trio.bo, [100])
+    wait(96h)
+    expect closed(trio) == ["Ann: Clock", "Bo: Piano", "Cy: Quilt"]
+  })
+}
+
 // ## Generated estates
 // `rows[heir][item]` is the points. Heirs and items are numbered in the order of their lists.
 
@@ -168,6 +178,24 @@ fn shares_of(rows: [List<Int>], items: [Int], seed: Int) -> List<List<Int>> {
   }
 
   fair_division(db, "rose", seed).shares.map(it => it.item_ids.map(id => id.to_int() else never))
+}
+
+// The different ways in which the lots can share out a piano, a clock and a quilt: 0, 1 and 2.
+fn outcomes(rows: [List<Int>]) -> List<List<List<Int>>> {
+  Set.of(List.filled_by(40, seed => shares_of(rows, [0, 1, 2], seed).map(it => it.sorted())))
+    .keys()
+    .sorted()
+}
+
+test "however the lots fall, the piano goes to the only heir who asked for it" {
+  points = each(100, 1)
+  expect outcomes([[points, 0, 0], [0, 0, 0]]) == [[[0, 1], [2]]]
+  expect outcomes([[0, 0, 0], [points, 0, 0]]) == [[[1], [0, 2]]]
+}
+
+test "lots still settle a dead heat, and an heir who gave no points still gets their turns" {
+  expect outcomes([[100, 0, 0], [100, 0, 0]]) == [[[0, 1], [2]], [[1], [0, 2]]]
+  expect outcomes([[60, 30, 10], [0, 0, 0]]) == [[[0], [1, 2]]]
 }
 
 test "leftovers are spread evenly, move nothing else, and leave the division fair" (seed: u32) {
