@@ -171,11 +171,20 @@ fn by_points(db: State, estate_id: Str, item_ids: [Text], seed: Int) -> Division
   proved require every id: Text { item_ids.has(id) == db.is_wanted(estate_id, id) }
   claim divides_wanted(db, estate_id, result)
 
+  // The turns are told truly who gave no points.
+  claim before divide(_, told, _) {
+    any drawn_by_lot(_, _, _) returned ids {
+      told.size == ids.size and every at, id in ids { told[at] == db.gave_none(estate_id, id) }
+    }
+  }
+
   heir_ids = drawn_by_lot(db, estate_id, seed)
   if heir_ids.is_empty() { no_heirs() }
 
   points = heir_ids.map(id => counted_points(db, estate_id, id, item_ids))
-  shares = divide(points, item_ids)
+  to_divide = db.items_to_divide(estate_id)
+  gave_none = heir_ids.map(id => gave_none_to(db, estate_id, id, to_divide))
+  shares = divide(points, gave_none, item_ids)
   division = named(heir_ids, shares)
   proof once_each(item_ids)
   prove every share in shares {

@@ -220,3 +220,17 @@ test "leftovers are spread evenly, move nothing else, and leave the division fai
     expect values.all(other => other.sum() - (other.max() else 0) <= values[heir].sum())
   }
 }
+
+// This doesn't go by the order of turns. Ann is anywhere in the list, and has any number of points.
+test "heirs who gave no points never leave the one who did with less than her favorite" (
+  seed: u32,
+) {
+  var rng = random.new(seed)
+  items = List.filled_by(1 + rng.below(8), item => Int(item))
+  var rows = List.filled(2 + rng.below(4), List.filled(items.size, 0))
+  ann = rng.below(rows.size)
+  for _ in 0..=rng.below(5) { rows[ann][rng.below(items.size)] += 1 + rng.below(20) }
+
+  share = shares_of(rows, items, seed)[ann]
+  expect rows[ann].all(points => points <= share.sum(item => rows[ann][item]))
+}

@@ -45,12 +45,15 @@ fn Model.is_leftover(self, name: Text) -> Bool {
   @heirs.all(heir => (heir.points.get(name) else 0) == 0)
 }
 
+fn ModelHeir.gave_some(self, names: [Text]) -> Bool {
+  names.any(name => (@points.get(name) else 0) > 0)
+}
+
 // By name, if just these items were to be divided.
 fn ModelHeir.counted(self, names: [Text]) -> Wishes {
-  gave_some = names.any(name => (@points.get(name) else 0) > 0)
   var points: Wishes = Map()
   for name in names {
-    points[name] = if gave_some { @points.get(name) else 0 } else { 1 }
+    points[name] = if @gave_some(names) { @points.get(name) else 0 } else { 1 }
   }
 
   points
@@ -204,7 +207,9 @@ fn expect_fair(model: Model, given: [List<Text>]) {
   }
 
   expect orders.any(order => {
-    made = divide(order.map(at => model.heirs[at].counted(wanted)), wanted)
+    heirs = order.map(at => copy model.heirs[at])
+    gave_none = heirs.map(heir => not heir.gave_some(wanted))
+    made = divide(heirs.map(heir => heir.counted(wanted)), gave_none, wanted)
     made.map(share => share.sorted()) == order.map(at => first[at].sorted())
   })
 }

@@ -5,9 +5,10 @@ import ./swaps { is_trade, swap_while_envy_loops }
 import ./turn_order { is_turn }
 import ./turns { Turn, next_turn }
 
-// Returns each heir's share. A dead heat goes to the heir who is listed first.
-pub fn divide(heirs: [Wishes], item_ids: [Text]) -> List<List<Text>> {
-  proved require heirs.size > 0
+// Returns each heir's share. A dead heat goes to the heir who is listed first. `gave_none` is true
+// for each heir whose points only stand in for a list that has none.
+pub fn divide(heirs: [Wishes], gave_none: [Bool], item_ids: [Text]) -> List<List<Text>> {
+  proved require gave_none.size == heirs.size > 0
   claim terminates
   claim never panics
   claim is_fair(heirs, result)
@@ -27,8 +28,8 @@ pub fn divide(heirs: [Wishes], item_ids: [Text]) -> List<List<Text>> {
 
     decreases left.size
 
-    turn = next_turn(heirs, shares, left)
-    give(heirs, edit shares, edit left, turn)
+    turn = next_turn(heirs, gave_none, shares, left)
+    give(heirs, gave_none, edit shares, edit left, turn)
 
     spec before = shares
     swap_while_envy_loops(heirs, edit shares)
@@ -39,9 +40,15 @@ pub fn divide(heirs: [Wishes], item_ids: [Text]) -> List<List<Text>> {
 }
 
 // Nobody envied this heir's share, so setting the new item aside ends any envy that it brings.
-fn give(heirs: [Wishes], edit shares: List<List<Text>>, edit left: List<Text>, turn: Turn) {
+fn give(
+  heirs: [Wishes],
+  gave_none: [Bool],
+  edit shares: List<List<Text>>,
+  edit left: List<Text>,
+  turn: Turn,
+) {
   // No item is given out of turn.
-  proved require is_turn(heirs, shares, left, turn.heir, turn.at)
+  proved require is_turn(heirs, gave_none, shares, left, turn.heir, turn.at)
   proved require is_fair(heirs, shares)
   claim shares[turn.heir] == (old shares)[turn.heir] + [(old left)[turn.at]]
   claim is_fair(heirs, shares) and left.size == old left.size - 1

@@ -6,9 +6,14 @@ fn wishes_of(item_ids: [Text], points: [Int]) -> Wishes {
   wishes
 }
 
-// Divides items that have one row of points for each heir, and lists each share in order.
+// Divides items that have one row of points for each heir, taking every row as it is.
+fn divide_rows(item_ids: [Text], rows: [List<Int>]) -> List<List<Text>> {
+  divide(rows.map(row => wishes_of(item_ids, row)), rows.map(_ => false), item_ids)
+}
+
+// Lists each share in order.
 fn shares_of(item_ids: [Text], rows: [List<Int>]) -> List<Text> {
-  divide(rows.map(row => wishes_of(item_ids, row)), item_ids).map(it => it.sorted().join(" "))
+  divide_rows(item_ids, rows).map(it => it.sorted().join(" "))
 }
 
 test "heirs who want different things each get theirs" {
@@ -67,7 +72,7 @@ test "random estates are divided by the rules" (seed: u32) {
     rows.push(row)
   }
 
-  shares = divide(rows.map(row => wishes_of(item_ids, row)), item_ids)
+  shares = divide_rows(item_ids, rows)
   expect shares.flat_map(share => copy share).sorted() == item_ids.sorted()
   for heir, row in rows {
     own = shares[heir].sum(id => row[id.to_int() else never])
@@ -88,7 +93,7 @@ fn keep_lowest(edit heirs: List<Int>, measure: fn(Int) -> F64) {
   heirs.retain(heir => measure(heir) == lowest)
 }
 
-fn model_turn(rows: [List<Int>], shares: [List<Text>], left: [Int]) -> Int {
+fn model_turn(rows: [List<Int>], gave_none: [Bool], shares: [List<Text>], left: [Int]) -> Int {
   var heirs = List<Int>()
   for heir, share in shares {
     var is_envied = false
@@ -103,26 +108,36 @@ fn model_turn(rows: [List<Int>], shares: [List<Text>], left: [Int]) -> Int {
   spent = rows.map(row => F64(max(1, row.sum())))
   keep_lowest(edit heirs, heir => if best[heir] > 0 { 0.0 } else { 1.0 })
   keep_lowest(edit heirs, heir => F64(total(rows[heir], shares[heir])) / spent[heir])
+  keep_lowest(edit heirs, heir => if gave_none[heir] { 1.0 } else { 0.0 })
   keep_lowest(edit heirs, heir => -F64(best[heir]) / spent[heir])
   keep_lowest(edit heirs, heir => F64(shares[heir].size))
   heirs[0]
 }
 
 // NOTES.md doesn't say which of several loops is swapped first, so this uses the real swaps.
-fn expect_models_turns(rows: [List<Int>]) {
+fn expect_turns(rows: [List<Int>], gave_none: [Bool]) {
   var left = List.filled_by(rows[0].size, item => Int(item))
   item_ids = left.map(item => "{item}")
   heirs = rows.map(row => wishes_of(item_ids, row))
   var shares = List.filled(rows.size, List<Text>())
   while not left.is_empty() {
-    heir = model_turn(rows, shares, left)
+    heir = model_turn(rows, gave_none, shares, left)
     item = left.min_by(it => (-rows[heir][it], rows.sum(row => row[it]), it)) else never
     shares[heir].push("{item}")
     left.retain(it => it != copy item)
     swap_while_envy_loops(heirs, edit shares)
   }
 
-  expect divide(heirs, item_ids) == shares
+  expect divide(heirs, gave_none, item_ids) == shares
+}
+
+// An empty row is tried as it is, and as an heir who gave no points and so counts each item as one.
+fn expect_models_turns(rows: [List<Int>]) {
+  expect_turns(rows, rows.map(_ => false))
+  if rows.any(row => row.sum() == 0) {
+    counted = rows.map(row => row.map(points => if row.sum() == 0 { 1 } else { points }))
+    expect_turns(counted, rows.map(row => row.sum() == 0))
+  }
 }
 
 // So few points make for plenty of ties, and for lists of every total.

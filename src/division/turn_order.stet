@@ -6,12 +6,13 @@ import ./fairness { envies, value }
 // It's this heir's turn, and they take `left[at]`.
 pub spec fn is_turn(
   heirs: [Wishes],
+  gave_none: [Bool],
   shares: [List<Text>],
   left: [Text],
   heir: Int,
   at: Int,
 ) -> Bool {
-  shares.size == heirs.size
+  shares.size == gave_none.size == heirs.size
     and 0 <= heir < heirs.size
     and 0 <= at < left.size
     and nobody_envies(heirs, shares, heir)
@@ -21,7 +22,7 @@ pub spec fn is_turn(
     and every other in 0..heirs.size {
       other == heir
         or not nobody_envies(heirs, shares, other)
-        or goes_before(heirs, shares, left, heir, other)
+        or goes_before(heirs, gave_none, shares, left, heir, other)
     }
 }
 
@@ -33,18 +34,20 @@ pub spec fn nobody_envies(heirs: [Wishes], shares: [List<Text>], heir: Int) -> B
 // heir spent, so each side is multiplied by what the other spent.
 pub spec fn goes_before(
   heirs: [Wishes],
+  gave_none: [Bool],
   shares: [List<Text>],
   left: [Text],
   a: Int,
   b: Int,
 ) -> Bool {
-  require shares.size == heirs.size and 0 <= a < heirs.size and 0 <= b < heirs.size
+  require shares.size == gave_none.size == heirs.size and 0 <= a < heirs.size and 0 <= b < heirs.size
 
   (a_wants, b_wants) = (most_points(heirs[a], left), most_points(heirs[b], left))
   (a_has, b_has) = (value(heirs[a], shares[a]), value(heirs[b], shares[b]))
   (a_spent, b_spent) = (whole(heirs[a]), whole(heirs[b]))
   if (a_wants > 0) != (b_wants > 0) { return a_wants > 0 }
   if a_has * b_spent != b_has * a_spent { return a_has * b_spent < b_has * a_spent }
+  if gave_none[a] != gave_none[b] { return gave_none[b] }
   if a_wants * b_spent != b_wants * a_spent { return a_wants * b_spent > b_wants * a_spent }
   if shares[a].size != shares[b].size { return shares[a].size < shares[b].size }
   a < b

@@ -3,25 +3,38 @@
 import /share/points { Wishes, points_for, spent, worth }
 import ./fairness { envies, has_no_loop, value }
 import ./swaps { enviers_of }
-import ./turn_order { is_turn, most_points, points_on, whole }
+import ./turn_order { is_turn, most_points, nobody_envies, points_on, whole }
 
 // `at` is the item's position among those that are left.
 pub data Turn { heir: Int, at: Int }
 
-pub fn next_turn(heirs: [Wishes], shares: [List<Text>], left: [Text]) -> Turn {
-  proved require shares.size == heirs.size > 0 and left.size > 0 and has_no_loop(heirs, shares)
+pub fn next_turn(heirs: [Wishes], gave_none: [Bool], shares: [List<Text>], left: [Text]) -> Turn {
+  proved require shares.size == heirs.size > 0 and gave_none.size == heirs.size
+  proved require left.size > 0 and has_no_loop(heirs, shares)
   claim 0 <= result.heir < heirs.size and 0 <= result.at < left.size
 
   // Each item goes to an heir whom nobody envies.
   claim every other in 0..heirs.size { not envies(heirs, shares, other, result.heir) }
 
   // Of those, it's the one who comes first, and they take their favorite.
-  claim is_turn(heirs, shares, left, result.heir, result.at)
+  claim is_turn(heirs, gave_none, shares, left, result.heir, result.at)
 
   // Nobody gets a second thing that they want while someone who wants what's left has nothing.
   claim every other in 0..heirs.size {
     if shares[other].is_empty() and most_points(heirs[other], left) > 0 {
       value(heirs[result.heir], shares[result.heir]) == 0
+    }
+  }
+
+  // An heir who gave no points goes before one who gave some, is unenvied and wants something
+  // that's left only if their own share is worth less to them.
+  claim every other in 0..heirs.size {
+    if gave_none[result.heir]
+      and not gave_none[other]
+      and nobody_envies(heirs, shares, other)
+      and most_points(heirs[other], left) > 0 {
+      value(heirs[result.heir], shares[result.heir]) * whole(heirs[other])
+        < value(heirs[other], shares[other]) * whole(heirs[result.heir])
     }
   }
 
