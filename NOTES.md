@@ -36,6 +36,8 @@
 16. An offer is never edited or reopened, and nobody can alter the record of accepted offers.
 17. No heir is dealt two or more leftovers more than another heir.
 18. Leftovers never change who gets a belonging that has points on it.
+19. Of two unenvied heirs who are level and want something that's left, one who gave no points never
+    goes before one who gave some.
 
 ## Who may do what
 | | Executor | Heir | Anyone else |
@@ -97,9 +99,10 @@ The site's staff and admins look after accounts. To an estate they are "anyone e
   rest. They may go to someone who isn't an heir.
 - The belongings that have points are taken in turns. Of the unenvied heirs who want something
   that's left, the one whose share is worth least to them takes their favorite. If two are level,
-  the one who put more points on their favorite goes first, then the one with fewer items, and after
-  that lots are drawn. An unfinished list counts in proportion to what was spent. If none of them
-  wants anything that's left, the same order holds among them all.
+  one who gave points goes before one who gave none. Next is the one who put more points on their
+  favorite, then the one with fewer items, and after that lots are drawn. An unfinished list counts
+  in proportion to what was spent, and so does an heir who gave none, at one for each belonging that
+  has points. If none of them wants anything that's left, the same order holds among them all.
 - An heir who likes several items equally takes the one that has the fewest points from everyone,
   and then the one that was listed first.
 - Lots are drawn once for a division, and put the heirs in an order that settles every dead heat.
@@ -134,7 +137,7 @@ The site's staff and admins look after accounts. To an estate they are "anyone e
   envy, since that would break rule 18.
 - No screen or letter marks which belongings were leftovers.
 - An estate that was divided before the release that added this keeps its shares, whatever rules 17
-  and 18 say.
+  and 18 say. The same goes for rule 19 and its release.
 
 ## Offers
 - After the division, an heir can offer one other heir up to 10 belongings for up to 10 of theirs.

@@ -16,7 +16,7 @@ The proofs are about the server, and take Stet's store and sign-in on trust. The
 - **It's fair.** By the points that they saved, no heir prefers another's share once its best item is set aside. An heir who gave no points counts each item as one.
 - **It's final.** It's never changed or removed, and nor are the heirs, belongings and points that it came from.
 - **Leftovers are spread evenly.** No heir gets two more than another, and dealing them moves no item that has points. Which leftover goes to whom is only tested, and so is that the other items go as they would if no leftovers were listed.
-- **Items with points are taken in turns,** in the order that NOTES.md gives. At each turn, an heir whom nobody envies takes a favorite item. This always ends, never panics, and leaves no loop of envy, though the leftovers can then make one if an heir gave no points. This is proved of the method by itself. That a closing saves the method's answer is only tested, as are the drawing of lots and the choice among equal favorites.
+- **Items with points are taken in turns,** in the order that NOTES.md gives. At each turn, an heir whom nobody envies takes a favorite item. An heir who gave no points never goes before a level, unenvied one who gave some and wants something that's left. This always ends, never panics, and leaves no loop of envy, though the leftovers can then make one if an heir gave no points. This is proved of the method by itself, and a closing is proved to tell it truly who gave no points. That a closing saves the method's answer is only tested, as are the drawing of lots and the choice among equal favorites.
 - **An estate closes when it should.** Only its executor closes it, once every heir has finished or the due date has passed. The server then refuses only a request from a screen that's out of date, unless the store fails or time runs out. The page also stops the first press if that screen has changed since it was opened.
 
 ### Points, lists and dates
@@ -54,6 +54,7 @@ A new release doesn't start if a saved estate is divided without a division, has
 ## What's only tested
 - That valid calls other than a closing are accepted, and save what was sent. Generated estates go through pauses to a closing beside a plain model, which also checks the shares, valuations and checklist that people are sent.
 - The order of the deal. Every small deal among up to four heirs is compared with a plain one, from which it differs only where that would be unfair to an heir who gave no points. Generated estates are divided with and without their leftovers.
+- That if just one heir gave points, their share is worth at least their favorite.
 - That the whole server sends the others the same replies whatever an heir's points are. That's tried with finished and unfinished lists, across a pause, a replaced heir and a closing, with items picked in different orders, and with an item that is or isn't a leftover.
 - Generated edits go through pauses beside a model that compares copies of the lists, which checks the record that each person is sent. Other models check who is emailed on losing their place, and who is shown as never having opened the estate.
 - Generated offers, answers and ticks run beside a model that replays the record to find each holder. It checks which calls are accepted, the offers, record, holdings and checklist that each person is sent, and who is emailed. Other tests compare all that the server sends the others with and without a private offer.

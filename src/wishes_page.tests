@@ -252,6 +252,7 @@ test "reading how the division works keeps what has been typed" {
     tab.click("How the division works")
     expect tab.is_visible("What you can count on")
     expect tab.has_text(css("dialog"), "nobody put points on are then dealt round like cards, one")
+    expect tab.has_text(css("dialog"), "level, one who gave points goes before one who gave none.")
     tab.click("Close")
     expect tab.value("Points for Piano") == "60"
   })

@@ -31,7 +31,7 @@ view Explanation() {
   <ol>
     <li>
       <b>"An heir whom nobody envies takes their favorite of what's left."</b>
-      " If there are several, those who want something that's left come first. Of them, it's the one who has least so far by their own points, then the one who put more points on their favorite, and then the one with fewer items. A dead heat is settled by lot."
+      " If there are several, those who want something that's left come first. Of them, it's the one who has least so far by their own points. If two are level, one who gave points goes before one who gave none. Only then is it the one who put more points on their favorite, and then the one with fewer items. A dead heat is settled by lot. An heir who gave no points counts each item as one."
     </li>
     <li>
       <b>"If envy forms a loop, whole shares are swapped."</b>

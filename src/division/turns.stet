@@ -38,7 +38,7 @@ pub fn next_turn(heirs: [Wishes], gave_none: [Bool], shares: [List<Text>], left:
     }
   }
 
-  ranks = unenvied(heirs, shares).map(heir => Rank(heirs, shares, left, heir))
+  ranks = unenvied(heirs, shares).map(heir => Rank(heirs, gave_none, shares, left, heir))
   heir = ranks[foremost(ranks)].heir
   Turn { heir, at: favorite(heirs[heir], left) }
 }
@@ -74,12 +74,14 @@ fn is_unenvied(heirs: [Wishes], shares: [List<Text>], heir: Int) -> Bool {
 }
 
 // `has` is what the heir's share is worth to them, and `wants` is what their favorite is.
-data Rank { heir: Int, has: Int, wants: Int, spent: Int, item_count: Int } where spent > 0
+data Rank { heir: Int, has: Int, gave_none: Bool, wants: Int, spent: Int, item_count: Int } where spent > 0
 
-fn Rank.new(heirs: [Wishes], shares: [List<Text>], left: [Text], heir: Int) -> Rank {
-  proved require shares.size == heirs.size and 0 <= heir < heirs.size and left.size > 0
+fn Rank.new(heirs: [Wishes], gave_none: [Bool], shares: [List<Text>], left: [Text], heir: Int) -> Rank {
+  proved require shares.size == gave_none.size == heirs.size
+  proved require 0 <= heir < heirs.size and left.size > 0
   claim result.heir == heir and result.item_count == shares[heir].size
   claim result.has == value(heirs[heir], shares[heir])
+  claim result.gave_none == gave_none[heir]
   claim result.wants == most_points(heirs[heir], left)
   claim result.spent == whole(heirs[heir])
 
@@ -87,6 +89,7 @@ fn Rank.new(heirs: [Wishes], shares: [List<Text>], left: [Text], heir: Int) -> R
   Rank {
     heir,
     has: worth(wishes, share),
+    gave_none: gave_none[heir],
     wants: points_for(wishes, left[favorite(wishes, left)]),
     spent: max(1, spent(wishes)),
     item_count: share.size,
@@ -94,13 +97,14 @@ fn Rank.new(heirs: [Wishes], shares: [List<Text>], left: [Text], heir: Int) -> R
 }
 
 // First comes someone who wants what's left, then whoever has least by their own points, then
-// whoever wants their favorite most, then whoever has the fewest items, and then the earlier heir.
-// Points are compared as parts of what was spent, so an unfinished list neither helps nor hurts.
+// someone who gave points, then whoever wants their favorite most, then whoever has the fewest
+// items, and then the earlier heir. Points are compared as parts of what was spent, so an
+// unfinished list neither helps nor hurts.
 fn Rank.is_ahead_of(self, other: Rank) -> Bool { @scaled_by(other.spent) < other.scaled_by(@spent) }
 
 // Multiplying by what the other heir spent compares the two parts with no rounding.
-fn Rank.scaled_by(self, factor: i128) -> (Bool, i128, i128, Int, Int) {
-  (@wants <= 0, factor * @has, -factor * @wants, @item_count, @heir)
+fn Rank.scaled_by(self, factor: i128) -> (Bool, i128, Bool, i128, Int, Int) {
+  (@wants <= 0, factor * @has, @gave_none, -factor * @wants, @item_count, @heir)
 }
 
 fn foremost(ranks: [Rank]) -> Int {
