@@ -1,0 +1,57 @@
+// The wish list's sliders, under a finger on a phone.
+import test_tabs { BrowserTab, open_blank_tab }
+import server/scenarios
+import ./family { preparing }
+import ./main { play }
+
+with scenarios, test_tabs
+
+const names: List<Text> = ["Piano", "Clock", "Quilt", "Mop", "Kettle", "Rug"]
+const saved: List<Text> = ["60", "20", "20", "", "", ""]
+const slider = "Slider for Piano"
+
+// Ann's saved list, which is longer than her screen.
+fn on_a_phone() -> BrowserTab {
+  family = preparing()
+  for name in names[3..] { family.add_item(name) }
+  family.open_wishes()
+  family.spend(family.ann, [60, 20, 20])
+  phone = open_blank_tab(browser: "phone")
+  phone.add_touch_screen()
+  tab = family.ann.open_tab("/estates/{family.estate_id}/wishes", browser: "phone")
+  tab.resize(390, 844)
+  tab
+}
+
+fn typed(tab: BrowserTab) -> List<Text> { names.map(name => tab.value("Points for {name}")) }
+
+// Puts a finger on the piano's slider, this many hundredths along it, and slides it by some pixels.
+fn swipe(tab: BrowserTab, start: Int, right: Int, down: Int) {
+  box = tab.bounding_box(slider)
+  (x, y) = (box.width * F64(start) / 100.0, box.height / 2.0)
+  tab.finger_down(slider, x, y)
+  tab.finger_move(slider, x + F64(right), y + F64(down))
+  tab.finger_up()
+}
+
+fn expect_only_scrolls(tab: BrowserTab, start: Int, right: Int, down: Int) {
+  top = tab.bounding_box(slider).y
+  swipe(tab, start, right, down)
+  expect typed(tab) == saved and tab.value(slider) == "60"
+  expect tab.is_visible("Saved. Your list is finished")
+  expect (tab.bounding_box(slider).y - top) * F64(down) > 0.0
+}
+
+test "a swipe up from a slider scrolls and sets nothing, even from its knob" {
+  start = each(15, 60)
+  play(() => expect_only_scrolls(on_a_phone(), start, 0, -300))
+}
+
+test "dragging a knob sideways sets points" {
+  play(() => {
+    tab = on_a_phone()
+    swipe(tab, 60, 50, 0)
+    expect (typed(tab)[0].to_int() else panic("it's a number")) > 70
+    expect tab.value(slider) == typed(tab)[0] and tab.is_visible("Not saved yet")
+  })
+}
