@@ -1,5 +1,5 @@
 // The wish list's sliders, under a finger on a phone.
-import test_tabs { BrowserTab, open_blank_tab }
+import test_tabs { BrowserTab, css, open_blank_tab }
 import server/scenarios
 import ./family { preparing }
 import ./main { play }
@@ -53,5 +53,57 @@ test "dragging a knob sideways sets points" {
     swipe(tab, 60, 50, 0)
     expect (typed(tab)[0].to_int() else panic("it's a number")) > 70
     expect tab.value(slider) == typed(tab)[0] and tab.is_visible("Not saved yet")
+  })
+}
+
+// ## Any swipe up or down
+
+type Percent = Int where 1 <= it <= 99
+type Row = Int where 0 <= it <= 5
+type Wobble = Int where -8 <= it <= 8
+type Slant = Int where -60 <= it <= 60
+type Length = Int where 20 <= it <= 300
+type Part = slider | field | heading
+
+// The finger first slips `wobble` pixels sideways. It then goes `length` up or down, and `slant`
+// hundredths of that sideways. A call may interrupt it before it lifts.
+data Swipe {
+  row: Row,
+  part: Part,
+  start: Percent,
+  wobble: Wobble,
+  length: Length,
+  is_up: Bool,
+  slant: Slant,
+  is_interrupted: Bool,
+}
+
+fn Swipe.make(self, tab: BrowserTab) {
+  name = names[@row]
+  target: Text = match @part {
+    :slider => "Slider for {name}"
+    :field => "Points for {name}"
+    :heading => css("h3", text: name)
+  }
+
+  box = tab.bounding_box(target)
+  (x, y) = (box.width * F64(@start) / 100.0, box.height / 2.0)
+  down = F64(if @is_up { -@length } else { @length })
+  tab.finger_down(target, x, y)
+  tab.finger_move(target, x + F64(@wobble), y)
+  expect typed(tab) == saved
+  tab.finger_move(target, x + F64(@length * @slant / 100), y + down)
+  if @is_interrupted { tab.cancel_touch() } else { tab.finger_up() }
+}
+
+test "no swipe up or down the list changes any points, even for a moment" (swipes: [Swipe; 4]) {
+  set_time_limit(5m)
+  play(() => {
+    tab = on_a_phone()
+    for swiped in swipes {
+      swiped.make(tab)
+      expect typed(tab) == saved and tab.is_visible("Saved. Your list is finished")
+      expect names.map(name => tab.value("Slider for {name}")) == ["60", "20", "20", "0", "0", "0"]
+    }
   })
 }
