@@ -38,6 +38,7 @@
 18. Leftovers never change who gets a belonging that has points on it.
 19. Of two unenvied heirs who are level and want something that's left, one who gave no points never
     goes before one who gave some.
+20. Points change only when someone sets them.
 
 ## Who may do what
 | | Executor | Heir | Anyone else |
@@ -92,6 +93,8 @@ The site's staff and admins look after accounts. To an estate they are "anyone e
     which changed. The same picture, uploaded again, is no change.
   - An edit that's undone within the pause leaves no entry, and nor does anything before the first
     opening, or before the release that began the record.
+- A swipe up or down the wish list only scrolls, wherever it starts, and so does a touch that stops
+  it moving. A finger sets a slider by dragging it sideways, or by a tap.
 - Points can be scaled to 100 only while every field is blank or has a whole number from 0 to 100.
 - Points that an heir hasn't saved stay in their open page through a pause, and can be saved once
   wishes open again. They're never stored on the device.

@@ -59,6 +59,7 @@ A new release doesn't start if a saved estate is divided without a division, has
 - Generated edits go through pauses beside a model that compares copies of the lists, which checks the record that each person is sent. Other models check who is emailed on losing their place, and who is shown as never having opened the estate.
 - Generated offers, answers and ticks run beside a model that replays the record to find each holder. It checks which calls are accepted, the offers, record, holdings and checklist that each person is sent, and who is emailed. Other tests compare all that the server sends the others with and without a private offer.
 - The limits of 300 offers and of 20 a day, and that a belonging has only one open offer to any heir.
+- That a swipe up or down the wish list changes no points. Generated swipes are tried on Chromium's emulated touch screen, and not on a real phone.
 - That strangers learn nothing from a mutation or a photo's address, the limits on sizes and on pauses, that heirs' names and addresses differ, the mail, the photos, and all that the page shows.
 
 The tests include stale screens, races, lost replies and crashes, and the largest estate that's allowed, with every belonging replaced in each of 20 pauses. slow/most_offers.sh, which is run by hand, also has its heirs make and accept all 9,000 offers.

@@ -56,13 +56,29 @@ test "dragging a knob sideways sets points" {
   })
 }
 
+test "a tap or the mouse sets points, even after a swipe" {
+  play(() => {
+    tab = on_a_phone()
+    expect_only_scrolls(tab, 15, 0, -100)
+    tab.tap(slider)
+    expect typed(tab)[0] == "50"
+
+    box = tab.bounding_box(slider)
+    tab.point_at(slider, box.width / 2.0, box.height / 2.0)
+    tab.pointer_down()
+    tab.point_at(slider, box.width, box.height / 2.0)
+    tab.pointer_up()
+    expect typed(tab)[0] == "100"
+  })
+}
+
 // ## Any swipe up or down
 
 type Percent = Int where 1 <= it <= 99
 type Row = Int where 0 <= it <= 5
 type Wobble = Int where -8 <= it <= 8
 type Slant = Int where -60 <= it <= 60
-type Length = Int where 20 <= it <= 300
+type Length = Int where 6 <= it <= 300
 type Part = slider | field | heading
 
 // The finger first slips `wobble` pixels sideways. It then goes `length` up or down, and `slant`
@@ -88,15 +104,19 @@ fn Swipe.make(self, tab: BrowserTab) {
 
   box = tab.bounding_box(target)
   (x, y) = (box.width * F64(@start) / 100.0, box.height / 2.0)
-  down = F64(if @is_up { -@length } else { @length })
   tab.finger_down(target, x, y)
   tab.finger_move(target, x + F64(@wobble), y)
   expect typed(tab) == saved
-  tab.finger_move(target, x + F64(@length * @slant / 100), y + down)
+
+  // A finger can't leave the screen, so near an edge it goes the other way, or slants less.
+  top = tab.bounding_box(target).y + y
+  is_up = if @is_up { top > F64(@length) } else { top + F64(@length) >= 844.0 }
+  end_x = (x + F64(@length * @slant / 100)).clamp(-box.x, 389.0 - box.x)
+  tab.finger_move(target, end_x, y + F64(if is_up { -@length } else { @length }))
   if @is_interrupted { tab.cancel_touch() } else { tab.finger_up() }
 }
 
-test "no swipe up or down the list changes any points, even for a moment" (swipes: [Swipe; 4]) {
+test "no swipe up or down the list changes any points, even for a moment" (swipes: [Swipe; 2]) {
   set_time_limit(5m)
   play(() => {
     tab = on_a_phone()

@@ -9,6 +9,7 @@ import ../../src/wishes { OwnList, Wish }
 import ./correction_mark { CorrectionMark, Mark }
 import ./picture { Picture }
 import ./scaling { scale_to_budget }
+import ./slider { Slider }
 
 pub view PointsForm(
   estate_id: Text,
@@ -105,14 +106,10 @@ view WishRow(item: Belonging, mark: read Mark?, edit wish: Draft<Wish>) {
       if mark is some(shown) { <CorrectionMark mark={shown}/> }
     </div>
     <div class="dial">
-      <input
-        type="range"
-        min="0"
-        max={budget}
-        tabindex="-1"
-        aria-label="Slider for {@name}"
-        value={@points}
-        on.input={editing.enter(edit @wish.points, field_text(value))}
+      <Slider
+        label="Slider for {@name}"
+        points={@points}
+        on.slide={editing.enter(edit @wish.points, field_text(value))}
       />
       <input
         class="number"

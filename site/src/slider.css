@@ -1,0 +1,1 @@
+input { width: 100%; touch-action: pan-y pinch-zoom }
