@@ -1,22 +1,23 @@
 // Telling apart the belongings of a divided estate that have the same name.
 import test_tabs { BrowserTab, css }
-import server/scenarios { becomes_true }
+import server/scenarios { becomes_true, wait }
 import ./account { joined }
 import ./belongings { Bequest, Description }
 import ./family { Family }
 import ./main { play }
+import ./offers { Terms }
+import ./photos { sample_photo }
 import ./estates
+import ./handover
 
 with scenarios
 
-// Wishes are open.
 fn listing(descriptions: [Description]) -> Family {
   erin = joined("erin")
   estate_id = erin.send(Server.estates.start("Rose's estate"))
   family = Family { estate_id, erin, ann: joined("ann"), bo: joined("bo") }
   for name in ["Ann", "Bo"] { family.add_heir(name) }
   for description in descriptions { erin.send(Server.belongings.add(estate_id, description)) }
-  family.open_wishes()
   family
 }
 
@@ -29,6 +30,8 @@ fn with_watches() -> Family {
     Description { name: "Clock", note: "From the hall" },
   ])
 
+  family.erin.send(Server.photos.set(family.estate_id, family.item("Watch").id, sample_photo()))
+  family.open_wishes()
   family.spend(family.ann, [90, 10])
   family.spend(family.bo, [10, 90])
   family
@@ -104,4 +107,104 @@ test "an offer tells namesakes apart, and each keeps its number afterward" with 
     ann.click("Handover")
     expect ann.texts(css("tbody b")) == ["Watch (2)", "Clock", "Watch (1)", "Watch (3)"]
   })
+}
+
+test "nothing that anyone is shown names a namesake without its number" with test_tabs {
+  play(() => {
+    family = with_watches()
+    family.close()
+    ids = family.erin.send(Server.belongings.list(family.estate_id)).map(item => copy item.id)
+    terms = Terms { to: :heir(family.heir_id("Ann")), gives: [ids[1]], asks: [ids[0]] }
+    family.bo.send(Server.offers.make(family.estate_id, terms))
+    gift = Terms { to: :any_heir, gives: [ids[0]], asks: [] }
+    family.ann.send(Server.offers.make(family.estate_id, gift))
+    for person in [family.erin, family.ann, family.bo] {
+      tab = family.open(person)
+      for section in tab.texts(css(".sections a"))[1..] {
+        tab.click(section)
+        shown = tab.screen()
+        expect shown.contains("Watch (") and not shown.replace("Watch (", "").contains("Watch")
+      }
+    }
+  })
+}
+
+// ## Any names
+
+// `reads` is what's left of a name without its case and its spacing.
+table Name | typed: Str          | reads: Str {
+  plain    | "Watch"             | "watch"
+  loud     | "WATCH"             | "watch"
+  padded   | " watch\u{a0}"      | "watch"
+  hidden   | "Wat\u{200b}ch"     | "watch"
+  first    | "Watch (1)"         | "watch (1)"
+  second   | "watch  (2)"        | "watch (2)"
+  twice    | "Watch (1) (1)"     | "watch (1) (1)"
+  accented | "Café table"        | "café table"
+  combined | "CAFE\u{301} table" | "café table"
+  spaced   | "Café   table"      | "café table"
+}
+
+type Names = List<Name> where it.size <= 6
+
+fn as_read(label: Str) -> Text {
+  visible = label.replace("\u{200b}", "").replace("\u{a0}", " ").replace("E\u{301}", "é")
+  visible.lower_ascii().words().list().join(" ")
+}
+
+// A name that's alone stays as it is. The others count up, past any label that's such a name.
+fn model_labels(names: [Name]) -> List<Text> {
+  alone = names.map(name => Text(name.reads)).filter(it => names.count(n => n.reads == it) == 1)
+  var labels = List<Text>()
+  for name in names {
+    var label = Text(name.reads), number = 0
+    while not alone.has(name.reads) and (number == 0 or alone.has(label) or labels.has(label)) {
+      number += 1
+      label = "{name.reads} ({number})"
+    }
+
+    labels.push(label)
+  }
+
+  labels
+}
+
+test "no two belongings read alike, and every refusal names one as the screens do" (
+  divided: Names,
+  willed: Names,
+) with test_tabs {
+  set_time_limit(5m)
+  play(() => {
+    names = [Name.plain] + divided + willed
+    family = listing(List.filled_by(names.size, at => Description {
+      name: names[at].typed,
+      bequest: if at > divided.size { Bequest { recipient: "Cousin Di" } } else { none },
+    }))
+
+    family.open_wishes()
+    wait(96h)
+    family.close()
+    tab = family.open(family.erin, "belongings")
+    labels = tab.texts(css(".belongings h3")).map(label => as_read(label))
+    expect Set.of(labels).size == names.size
+    expect labels == model_labels(names)
+    tab.click("Handover")
+    expect tab.texts(css("tbody b")).map(label => as_read(label)).sorted() == labels.sorted()
+
+    // Once it's ticked off, Ann can offer nothing: it's willed, Bo's or handed over.
+    for at, entry in family.erin.send(Server.handover.checklist(family.estate_id)) {
+      id = entry.item.id
+      family.erin.send(Server.handover.set_done(id, family.estate_id, entry.holder_id, true))
+      expect family.erin.send(
+        Server.handover.set_done(id, family.estate_id, "nobody", true)
+      ) fails e and quoted_in(e.message) == labels[at]
+      gift = Terms { to: :any_heir, gives: [id], asks: [] }
+      expect family.ann.send(Server.offers.make(family.estate_id, gift)) fails e
+        and quoted_in(e.message) == labels[at]
+    }
+  })
+}
+
+fn quoted_in(message: Str) -> Text {
+  as_read((message.cut_text("“").1 else panic("it names a belonging")).cut_text("”").0)
 }
