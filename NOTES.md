@@ -39,6 +39,7 @@
 19. Of two unenvied heirs who are level and want something that's left, one who gave no points never
     goes before one who gave some.
 20. Points change only when someone sets them.
+21. In a divided estate, no two belongings read alike on the checklist or in an offer.
 
 ## Who may do what
 | | Executor | Heir | Anyone else |
@@ -141,6 +142,18 @@ The site's staff and admins look after accounts. To an estate they are "anyone e
 - No screen or letter marks which belongings were leftovers.
 - An estate that was divided before the release that added this keeps its shares, whatever rules 17
   and 18 say. The same goes for rule 19 and its release.
+
+## Belongings with the same name
+- The same name can be listed twice. Once the estate is divided, whenever that was, the belongings
+  whose names differ only in case, spacing or invisible characters are numbered in listed order, as
+  "Watch (1)" and "Watch (2)". Those that the will assigns count, and each keeps its own spelling.
+  As with heirs' names, "Tea pot" and "Teapot" are different.
+- A number is skipped if that would be another belonging's label, which keeps rule 21. Beside one
+  that was listed as "Watch (1)", two of "Watch" are "Watch (2)" and "Watch (3)".
+- Everyone gets that label on every screen and in every confirmation and refusal. The record of
+  corrections has plain names, and so does "Earlier called", which quotes it.
+- The checklist shows a numbered belonging's note, in print too, and its search finds that note. It
+  neither shows nor searches any other note.
 
 ## Offers
 - After the division, an heir can offer one other heir up to 10 belongings for up to 10 of theirs.

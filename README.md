@@ -18,6 +18,7 @@ The proofs are about the server, and take Stet's store and sign-in on trust. The
 - **Leftovers are spread evenly.** No heir gets two more than another, and dealing them moves no item that has points. Which leftover goes to whom is only tested, and so is that the other items go as they would if no leftovers were listed.
 - **Items with points are taken in turns,** in the order that NOTES.md gives. At each turn, an heir whom nobody envies takes a favorite item. An heir who gave no points never goes before a level, unenvied one who gave some and wants something that's left. This always ends, never panics, and leaves no loop of envy, though the leftovers can then make one if an heir gave no points. This is proved of the method by itself, and a closing is proved to tell it truly who gave no points. That a closing saves the method's answer is only tested, as are the drawing of lots and the choice among equal favorites.
 - **An estate closes when it should.** Only its executor closes it, once every heir has finished or the due date has passed. The server then refuses only a request from a screen that's out of date, unless the store fails or time runs out. The page also stops the first press if that screen has changed since it was opened.
+- **No two belongings read alike afterward.** The labels that are sent for a divided estate's checklist all differ by more than case, spacing and invisible characters. How those are ignored, which number each gets, and that every screen and refusal uses the same labels are only tested. Letters that merely look alike count as different.
 
 ### Points, lists and dates
 - Only the account with an heir's address sets that heir's points, and only while wishes are open. Removing an heir removes their list.
@@ -58,6 +59,7 @@ A new release doesn't start if a saved estate is divided without a division, has
 - That the whole server sends the others the same replies whatever an heir's points are. That's tried with finished and unfinished lists, across a pause, a replaced heir and a closing, with items picked in different orders, and with an item that is or isn't a leftover.
 - Generated edits go through pauses beside a model that compares copies of the lists, which checks the record that each person is sent. Other models check who is emailed on losing their place, and who is shown as never having opened the estate.
 - Generated offers, answers and ticks run beside a model that replays the record to find each holder. It checks which calls are accepted, the offers, record, holdings and checklist that each person is sent, and who is emailed. Other tests compare all that the server sends the others with and without a private offer.
+- Generated lists of names that read alike, or already look numbered, are compared with a plain model on Belongings, on the checklist and in refusals.
 - The limits of 300 offers and of 20 a day, and that a belonging has only one open offer to any heir.
 - That a swipe up or down the wish list changes no points. Generated swipes are tried on Chromium's emulated touch screen, and not on a real phone.
 - That strangers learn nothing from a mutation or a photo's address, the limits on sizes and on pauses, that heirs' names and addresses differ, the mail, the photos, and all that the page shows.
@@ -76,7 +78,7 @@ The tests include stale screens, races, lost replies and crashes, and the larges
 
 ## The code
 - src/division/ has the method. Start at divide.stet, and see fairness.stet and turn_order.stet for what its claims mean. leftovers.stet has the deal. src/dividing.stet applies both to the saved rows, and src/promise.stet says what that promises.
-- src/state.stet has the saved data, and rules.stet, audit.stet, division_rules.stet, record_rules.stet and offer_rules.stet say how it may change. Every edit of the lists goes through corrections.stet, which keeps the record. offers.stet has the offers, and agreements.stet accepts them. access.stet says who may see and do what, and privacy.stet proves what stays hidden. Most of the other files in src/ export what the page calls.
+- src/state.stet has the saved data, and rules.stet, audit.stet, division_rules.stet, record_rules.stet and offer_rules.stet say how it may change. Every edit of the lists goes through corrections.stet, which keeps the record. offers.stet has the offers, and agreements.stet accepts them. labels.stet numbers the belongings that have the same name. access.stet says who may see and do what, and privacy.stet proves what stays hidden. Most of the other files in src/ export what the page calls.
 - site/src/ is the page, which starts in app.stet. share/ has what both sides use.
 - After changing a saved type, run `stet accept`. It says whether an earlier release could still read the data.
 

@@ -2,8 +2,9 @@
 import calls
 import server/backend { Tx, User }
 import ./access { Viewer }
-import ./belongings { Belonging }
-import ./state { Item, State }
+import ./belongings { Belonging, label_of, labeled }
+import ./plain_text { name_key }
+import ./state { State }
 
 pub type Basis = will | division | agreement
 
@@ -18,14 +19,20 @@ pub data Entry {
 
 // This has what the will assigns too, since the executor hands that over as well.
 export query checklist(user: User, db: State, estate_id: Text) -> List<Entry> {
+  // No two belongings read alike on it.
+  claim if succeeds and db.estates.row(estate_id)?.stage is some(:divided(_)) {
+    result.all_distinct(entry => name_key(entry.item.label))
+  }
+
   viewer = access.viewer(db, user, estate_id)
   division = viewer.division(db)
-  viewer.items(db).map(((id, item)) => {
+  labeled(db, viewer).map(item => {
+    id = item.id
     holder_id = viewer.holder_of(db, id)
     Entry {
-      item: Belonging(estate_id, id, item),
+      item,
       holder_id,
-      recipient: recipient_of(db, viewer, holder_id, item),
+      recipient: recipient_of(db, viewer, holder_id, item.description.bequest?.recipient),
       basis: match holder_id {
         none => :will
         some(heir_id) => if division.heir_of(id) == heir_id { :division } else { :agreement }
@@ -35,9 +42,9 @@ export query checklist(user: User, db: State, estate_id: Text) -> List<Entry> {
   })
 }
 
-fn recipient_of(db: State, viewer: Viewer, holder_id: Text?, item: Item) -> Text {
+fn recipient_of(db: State, viewer: Viewer, holder_id: Text?, willed_to: Text?) -> Text {
   if holder_id is some(heir_id) { return viewer.heir(db, heir_id).name }
-  item.willed_to else panic("every item has an owner by now")
+  willed_to else panic("every item has an owner by now")
 }
 
 // `holder_id` is the one that the executor's screen shows. Ticking an item that's ticked already
@@ -56,8 +63,9 @@ export mutation set_done(
   executor = access.permit(db, user, estate_id, :hand_over)
   (item, present) = (executor.item(db, item_id), executor.holder_of(db, item_id))
   if holder_id != present {
+    holder = recipient_of(db, executor, present, item.willed_to)
     fail calls.invalid(
-      "{recipient_of(db, executor, present, item)} holds “{item.name}” now, so nothing was changed."
+      "{holder} holds “{label_of(db, executor, item_id)}” now, so nothing was changed."
     )
   }
 

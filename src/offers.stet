@@ -4,6 +4,7 @@ import server/backend { Tx, User }
 import server/private_rows
 import ../share/offer_limits { max_per_side }
 import ./access { Viewer }
+import ./belongings { label_of }
 import ./offer_letters
 import ./state { Answer, Offer, OfferKey, State, any_heir }
 
@@ -157,15 +158,21 @@ pub fn check_held(db: State, viewer: Viewer, heir_id: Str, item_ids: [Text]) {
   for item_id in item_ids {
     item = viewer.item(db, item_id)
     if item.willed_to is not none {
-      fail calls.invalid("The will assigns “{item.name}”, so it can't be in an offer.")
+      fail calls.invalid(
+        "The will assigns “{label_of(db, viewer, item_id)}”, so it can't be in an offer."
+      )
     }
 
     if viewer.holder_of(db, item_id) != heir_id {
-      fail calls.invalid("{viewer.heir(db, heir_id).name} doesn't hold “{item.name}”.")
+      fail calls.invalid(
+        "{viewer.heir(db, heir_id).name} doesn't hold “{label_of(db, viewer, item_id)}”."
+      )
     }
 
     if viewer.handed_over_at(db, item_id) is not none {
-      fail calls.invalid("“{item.name}” has been handed over, so it can't be in an offer.")
+      fail calls.invalid(
+        "“{label_of(db, viewer, item_id)}” has been handed over, so it can't be in an offer."
+      )
     }
   }
 }

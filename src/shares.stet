@@ -2,8 +2,8 @@
 import server/backend { User }
 import ../share/points { Wishes, counted, worth }
 import ./access { Viewer }
-import ./belongings { Belonging }
-import ./state { Heir, Item, State }
+import ./belongings { Belonging, labeled }
+import ./state { Heir, State }
 
 pub data HeirShare { key heir_id: Text, name: Text, is_yours: Bool, items: List<Belonging> }
 
@@ -16,10 +16,10 @@ pub data Outcome { shares: List<HeirShare>, holdings: List<HeirShare>?, valuatio
 
 export query outcome(user: User, db: State, estate_id: Text) -> Outcome {
   viewer = access.viewer(db, user, estate_id)
-  (division, heirs, items) = (viewer.division(db), viewer.heirs(db), viewer.items(db))
-  shares = by_heir(viewer, heirs, items, items.map(((id, _)) => division.heir_of(id)))
+  (division, heirs, items) = (viewer.division(db), viewer.heirs(db), labeled(db, viewer))
+  shares = by_heir(viewer, heirs, items, items.map(item => division.heir_of(item.id)))
   holdings = if viewer.has_agreements(db) {
-    by_heir(viewer, heirs, items, items.map(((id, _)) => viewer.holder_of(db, id)))
+    by_heir(viewer, heirs, items, items.map(item => viewer.holder_of(db, item.id)))
   } else {
     none
   }
@@ -33,13 +33,13 @@ export query outcome(user: User, db: State, estate_id: Text) -> Outcome {
 fn by_heir(
   viewer: Viewer,
   heirs: [(Text, Heir)],
-  items: [(Text, Item)],
+  items: [Belonging],
   holder_ids: [Text?],
 ) -> List<HeirShare> {
   heirs.map(((heir_id, heir)) => {
     var held = List<Belonging>()
-    for at, (id, item) in items {
-      if holder_ids[at] == heir_id { held.push(Belonging(viewer.estate_id, id, item)) }
+    for at, item in items {
+      if holder_ids[at] == heir_id { held.push(item) }
     }
 
     HeirShare { heir_id, name: heir.name, is_yours: viewer.heir_id == heir_id, items: held }

@@ -69,7 +69,7 @@ view BelongingCard(estate: Overview, item: Belonging, heir_names: List<Text>) {
 view About(item: Belonging) {
   <Picture item={item}/>
   <div class="about">
-    <h3>{item.description.name}</h3>
+    <h3>{item.label}</h3>
     <small class="muted">{item.description.kind.label}</small>
     if not item.description.note.is_blank() { <p class="written">{item.description.note}</p> }
     if item.description.bequest is some(bequest) {
@@ -79,7 +79,7 @@ view About(item: Belonging) {
 }
 
 view Buttons(item: Belonging, heir_names: List<Text>) {
-  live name = item.description.name
+  live name = item.label
   live decision = calls.deciding_on(item)
   var is_editing = false
 

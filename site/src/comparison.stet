@@ -15,7 +15,7 @@ pub data ValuedShare {
 pub fn value_share(share: HeirShare, valuation: Valuation) -> ValuedShare {
   var items = share.items.map(item => ValuedItem {
     id: item.id,
-    name: item.description.name,
+    name: item.label,
     points: points_for(valuation.points, item.id),
   })
 

@@ -7,9 +7,11 @@ import ../../src/estates { Overview }
 import ../../src/handover { Basis, Entry }
 import ./estate_page { EstatePage }
 
+// Only a belonging that shares its name has its note here.
 data Row {
   id: Text,
   name: Text,
+  note: Text,
   tip: Text,
   holder_id: Text?,
   recipient: Text,
@@ -30,7 +32,8 @@ fn Row.new(entry: Entry) -> Row {
   description = entry.item.description
   Row {
     id: entry.item.id,
-    name: description.name,
+    name: entry.item.label,
+    note: if entry.item.label == description.name { "" } else { description.note },
     tip: description.kind.handover_tip,
     holder_id: entry.holder_id,
     recipient: entry.recipient,
@@ -46,7 +49,7 @@ view HandoverScreen(id: Text) at "/estates/{id}/handover" in EstatePage {
   live rows = @entries.map(entry => Row(entry))
   live done = @rows.count(row => row.is_done)
   live columns = [
-    data_table.column("name", "Belonging"),
+    data_table.column("name", "Belonging", also_shows: ["note"]),
     data_table.column("recipient", "Goes to", filter: true, width: 220),
     data_table.column("basis", "Decided by", width: 160),
     data_table.column("status", "Handed over", sortable: false, width: 160),
@@ -95,9 +98,14 @@ view Task(estate: Overview, row: Row) {
         checked={@is_done}
         on.change={Server.handover.set_done(row.id, estate.id, row.holder_id, checked)}
       />
-      <span><b>{row.name}</b><small>{row.tip}</small></span>
+      <span><Name row={row}/><small>{row.tip}</small></span>
     </label>
   } else {
-    <b>{row.name}</b>
+    <div><Name row={row}/></div>
   }
+}
+
+view Name(row: Row) {
+  <b>{row.name}</b>
+  if not row.note.is_blank() { <span class="note written">{row.note}</span> }
 }

@@ -33,7 +33,7 @@ pub view ItemNames(holdings: Holdings, item_ids: List<Text>) {
     if at > 0 {
       if at + 1 == item_ids.size { " and " } else { ", " }
     }
-    <Name text={holdings.items[id].description.name}/>
+    <Name text={holdings.items[id].label}/>
   }
 }
 

@@ -131,7 +131,7 @@ view Picker(
       on.search={@search = value}
       on.change={@chosen = value.map(option => copy option.value)}
     >
-      // Two belongings may have the same name.
+      // The note says which is which, if two belongings have the same name.
       view row(option) {
         <span class="choice">
           <span>{option.label}</span>
@@ -144,5 +144,5 @@ view Picker(
 }
 
 fn option_for(holdings: Holdings, item_id: Text) -> Option {
-  Option { value: item_id, label: holdings.items[item_id].description.name }
+  Option { value: item_id, label: holdings.items[item_id].label }
 }

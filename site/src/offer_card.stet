@@ -67,7 +67,7 @@ view Side(giver_id: Text, item_ids: List<Text>, holdings: Holdings) {
       for id in item_ids {
         item = holdings.items[id]
         <li>
-          <Picture item={item} class="thumb"/><div class="item-name">{item.description.name}</div>
+          <Picture item={item} class="thumb"/><div class="item-name">{item.label}</div>
         </li>
       }
     </ul>

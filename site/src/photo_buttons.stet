@@ -21,7 +21,7 @@ fn send_shrunk(file: File, estate_id: Str, item_id: Str) {
 pub view ChoosePhotoButton(item: Belonging) {
   <uploads.FileButton
     class="ghost icon"
-    aria-label="Choose a photo of {item.description.name}"
+    aria-label="Choose a photo of {item.label}"
     accept="image/*"
     multiple={false}
     on.files={for file in value { attach(file, item.estate_id, item.id) }}

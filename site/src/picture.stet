@@ -8,10 +8,7 @@ import ../../src/belongings { Belonging }
 pub view Picture(item: Belonging, ...div) {
   <div class="picture" ...>
     if item.photo_id is some(photo_id) {
-      <Photo
-        name={item.description.name}
-        source="/photos/{item.estate_id}/{item.id}?version={photo_id}"
-      />
+      <Photo name={item.label} source="/photos/{item.estate_id}/{item.id}?version={photo_id}"/>
     } else {
       <KindIcon kind={item.description.kind}/>
     }

@@ -89,7 +89,7 @@ fn field_text(points: Int) -> Text {
 }
 
 view WishRow(item: Belonging, mark: read Mark?, edit wish: Draft<Wish>) {
-  live name = item.description.name
+  live name = item.label
   live points = Int(@wish.points.value() else 0)
 
   <li class.wanted={@points > 0}>

@@ -121,7 +121,7 @@ view ShareCard(share: HeirShare, valuation: Valuation?, own_worth: Int?) {
       for item in share.items {
         <li>
           <Picture item={item} class="thumb"/>
-          <div class="item-name">{item.description.name}</div>
+          <div class="item-name">{item.label}</div>
           if valuation is some(own) {
             <span class="number">{points_for(own.points, item.id)}</span>
           }

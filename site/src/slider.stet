@@ -1,5 +1,6 @@
 // A slider for points, which a finger can scroll past. The browser's own jumps to a finger as soon
-// as it lands, so here a touch counts only once it has gone sideways, or has turned out to be a tap.
+// as it lands, so here a touch counts only once it has gone sideways, or has turned out to be a
+// tap.
 import browser
 import ../../share/points { budget }
 

@@ -60,7 +60,7 @@ view SavedPoints(estate: Overview, list: OwnList, items: List<Belonging>, marks:
       <li>
         <Picture item={item} class="thumb"/>
         <div>
-          {item.description.name}
+          {item.label}
           if marks.get(item.id) is some(mark) { <CorrectionMark mark={mark}/> }
         </div>
         <b class="number">{Int(wish.points else 0).with_noun("point", "points")}</b>

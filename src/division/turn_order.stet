@@ -40,7 +40,9 @@ pub spec fn goes_before(
   a: Int,
   b: Int,
 ) -> Bool {
-  require shares.size == gave_none.size == heirs.size and 0 <= a < heirs.size and 0 <= b < heirs.size
+  require shares.size == gave_none.size == heirs.size
+    and 0 <= a < heirs.size
+    and 0 <= b < heirs.size
 
   (a_wants, b_wants) = (most_points(heirs[a], left), most_points(heirs[b], left))
   (a_has, b_has) = (value(heirs[a], shares[a]), value(heirs[b], shares[b]))

@@ -30,9 +30,9 @@ pub fn next_turn(heirs: [Wishes], gave_none: [Bool], shares: [List<Text>], left:
   // that's left only if their own share is worth less to them.
   claim every other in 0..heirs.size {
     if gave_none[result.heir]
-      and not gave_none[other]
-      and nobody_envies(heirs, shares, other)
-      and most_points(heirs[other], left) > 0 {
+        and not gave_none[other]
+        and nobody_envies(heirs, shares, other)
+        and most_points(heirs[other], left) > 0 {
       value(heirs[result.heir], shares[result.heir]) * whole(heirs[other])
         < value(heirs[other], shares[other]) * whole(heirs[result.heir])
     }
@@ -74,9 +74,16 @@ fn is_unenvied(heirs: [Wishes], shares: [List<Text>], heir: Int) -> Bool {
 }
 
 // `has` is what the heir's share is worth to them, and `wants` is what their favorite is.
-data Rank { heir: Int, has: Int, gave_none: Bool, wants: Int, spent: Int, item_count: Int } where spent > 0
+data Rank { heir: Int, has: Int, gave_none: Bool, wants: Int, spent: Int, item_count: Int }
+  where spent > 0
 
-fn Rank.new(heirs: [Wishes], gave_none: [Bool], shares: [List<Text>], left: [Text], heir: Int) -> Rank {
+fn Rank.new(
+  heirs: [Wishes],
+  gave_none: [Bool],
+  shares: [List<Text>],
+  left: [Text],
+  heir: Int,
+) -> Rank {
   proved require shares.size == gave_none.size == heirs.size
   proved require 0 <= heir < heirs.size and left.size > 0
   claim result.heir == heir and result.item_count == shares[heir].size
