@@ -3,48 +3,18 @@
 # on what each heir is then sent. The server limits a request's time, so this also shows that it fits.
 # First it replaces every belonging in each of the pauses that are allowed, for the longest record.
 # Afterward every heir makes a day's worth of the largest offers, and some more, which are accepted.
-import datetime, json, os, random, re, subprocess, time, urllib.error, urllib.request, uuid
+import json, os, random, time
+import served
+from served import Person
 
 HEIRS, ITEMS, PAUSES = 30, 300, 20
 NAMED_PER_DAY, PER_SIDE = 20, 10
 OFFERS = int(os.environ.get("OFFERS", 25))  # by each heir. slow/most_offers.sh has all 300.
 
 
-def wait_for(find):
-    for _ in range(600):
-        if found := find(open("server.log").read()):
-            return found
-        time.sleep(0.05)
-    raise SystemExit("The server's log never had what was expected.")
-
-
-class Person:
-    def __init__(self, name):
-        self.name, self.email, self.cookie = name, f"{name}@example.com", ""
-        details = dict(name=name, email=self.email, password="a long enough password")
-        self.call("account/join", **details, code=None)
-        code = wait_for(lambda log: re.search(rf'to "{self.email}".*\n.* mail: +(\S+)\n', log))[1]
-        self.call("account/join", **details, code=code)
-
-    def call(self, export, **arguments):
-        request = urllib.request.Request(
-            f"{os.environ['URL']}/_calls/{export}",
-            json.dumps(arguments).encode(),
-            {"content-type": "application/json", "cookie": self.cookie, "idempotency-key": str(uuid.uuid4())},
-        )
-        try:
-            with urllib.request.urlopen(request, timeout=60) as reply:
-                if cookies := reply.headers.get_all("set-cookie"):
-                    self.cookie = "; ".join(cookie.split(";")[0] for cookie in cookies)
-                return json.loads(reply.read() or "null")
-        except urllib.error.HTTPError as refusal:
-            raise SystemExit(f"{export} got {refusal.code}: {refusal.read().decode()}")
-
-
 def prepare(executor, heirs):
     estate = executor.call("estates/start", name="The largest estate")
-    due = datetime.datetime.now(datetime.timezone.utc) + datetime.timedelta(days=7)
-    listed = []
+    due, listed = served.in_a_week(), []
     for pauses in range(PAUSES + 1):
         if pauses > 0:
             executor.call("stages/pause", estate_id=estate, round=pauses)
@@ -58,7 +28,7 @@ def prepare(executor, heirs):
             description = dict(name=f"Item {number}".ljust(100, "x"), note="x" * 1000)
             executor.call("belongings/add", estate_id=estate, description=description)
         listed = executor.call("belongings/list", estate_id=estate)
-        executor.call("stages/open", estate_id=estate, due=due.strftime("%Y-%m-%dT%H:%M:%SZ"))
+        executor.call("stages/open", estate_id=estate, due=due)
     return estate
 
 
@@ -126,7 +96,6 @@ def check_trading(heirs, estate):
 
 
 def main():
-    wait_for(lambda log: "listening on" in log)
     heirs = [Person(f"heir{number}") for number in range(HEIRS)]
     executor, lots = heirs[0], random.Random(1)
     estate = prepare(executor, heirs)
@@ -147,10 +116,5 @@ def main():
     check_trading(heirs, estate)
 
 
-with open("server.log", "w") as log:
-    server = subprocess.Popen([os.environ["PROGRAM"]], env={**os.environ, "SMTP": "log"}, stdout=log, stderr=log)
-    try:
-        main()
-    finally:
-        server.terminate()
-        server.wait()
+with served.server():
+    main()
