@@ -50,3 +50,13 @@ class Person:
                 return json.loads(reply.read() or "null")
         except urllib.error.HTTPError as refusal:
             raise SystemExit(f"{export} got {refusal.code}: {refusal.read().decode()}")
+
+
+# Rose's estate, with a piano, a clock and a quilt. Returns its id, and theirs.
+def small_estate(executor, heirs):
+    estate = executor.call("estates/start", name="Rose's estate")
+    for heir in heirs:
+        executor.call("heirs/add", estate_id=estate, name=heir.name, email=heir.email)
+    for name in ["Piano", "Clock", "Quilt"]:
+        executor.call("belongings/add", estate_id=estate, description=dict(name=name))
+    return estate, [item["id"] for item in executor.call("belongings/list", estate_id=estate)]

@@ -1,0 +1,95 @@
+# Drives a real Chromium, with a profile of its own on the disk, through the DevTools protocol.
+import json, os, shutil, subprocess, time
+from served import PASSWORD
+
+NAMES = [os.environ.get("CHROME"), os.environ.get("CHROME_PATH"), "chromium", "chromium-browser", "google-chrome"]
+
+
+class Chromium:
+    def __init__(self, profile):
+        program = next((name for name in NAMES if name and shutil.which(name)), None)
+        if not program:
+            raise SystemExit("This needs Chromium, on the PATH or in CHROME_PATH.")
+        # It reads commands from file 3 and replies on file 4. Its sandbox doesn't start for root.
+        flags = ["--headless", "--remote-debugging-pipe", "--no-first-run", "--window-size=1280,900"]
+        flags += [f"--user-data-dir={os.path.abspath(profile)}"] + ["--no-sandbox"] * (os.geteuid() == 0)
+        self.process = subprocess.Popen(
+            ["sh", "-c", 'exec "$@" 3<&0 4>&1 </dev/null >>chromium.log 2>&1', "sh", program, *flags, "about:blank"],
+            stdin=subprocess.PIPE,
+            stdout=subprocess.PIPE,
+        )
+        self.count, self.unread, self.session = 0, b"", {}
+
+    def __enter__(self):
+        tab = self.send("Target.createTarget", url="about:blank")
+        self.session = self.send("Target.attachToTarget", **tab, flatten=True)
+        return self
+
+    # Quits as a person would, which writes out what the browser keeps.
+    def __exit__(self, *_):
+        try:
+            self.session = {}
+            self.send("Browser.close")
+            self.process.wait(60)
+        finally:
+            self.process.kill()
+
+    def send(self, method, **params):
+        self.count += 1
+        self.process.stdin.write(json.dumps(dict(id=self.count, method=method, params=params, **self.session)).encode() + b"\0")
+        self.process.stdin.flush()
+        while True:
+            while b"\0" not in self.unread:
+                more = self.process.stdout.read1()
+                assert more, f"Chromium ended during {method}. See chromium.log."
+                self.unread += more
+            message, self.unread = self.unread.split(b"\0", 1)
+            reply = json.loads(message)
+            if reply.get("id") == self.count:
+                assert "error" not in reply, f"{method}: {reply['error']}"
+                return reply["result"]
+
+    # An expression that throws gives None.
+    def value(self, expression):
+        return self.send("Runtime.evaluate", expression=expression, returnByValue=True)["result"].get("value")
+
+    def wait_for(self, expression):
+        for _ in range(600):
+            if found := self.value(expression):
+                return found
+            time.sleep(0.1)
+        raise SystemExit(f"This never held: {expression}\nThe page says: {self.value('document.body.innerText')}")
+
+    def wait_for_text(self, text):
+        self.wait_for(f"document.body.innerText.includes({json.dumps(text)})")
+
+    # A point in the element that has this selector, given as parts of its width and height.
+    def point(self, selector, across=0.5, text=None):
+        return self.wait_for(f"""(() => {{
+            const matches = [...document.querySelectorAll({json.dumps(selector)})], text = {json.dumps(text)}
+            const element = matches.find(it => text === null || it.innerText === text)
+            element.scrollIntoView({{ block: "nearest", behavior: "instant" }})
+            const box = element.getBoundingClientRect()
+            return {{ x: box.x + box.width * {across}, y: box.y + box.height / 2 }}
+        }})()""")
+
+    def mouse(self, event, point):
+        self.send("Input.dispatchMouseEvent", type=event, **point, button="left", buttons=int(event != "mouseReleased"), clickCount=1)
+
+    def click(self, point):
+        self.mouse("mousePressed", point)
+        self.mouse("mouseReleased", point)
+
+    def press(self, label):
+        self.click(self.point("button, a", text=label))
+
+    def type(self, selector, text):
+        self.click(self.point(selector))
+        self.send("Input.insertText", text=text)
+
+    def sign_in(self, person, path):
+        self.send("Page.navigate", url=os.environ["URL"] + path)
+        self.type("[name=email]", person.email)
+        self.type("[name=password]", PASSWORD)
+        self.press("Sign in")
+        self.wait_for_text("Sign out")
