@@ -23,6 +23,7 @@ class Chromium:
     def __enter__(self):
         tab = self.send("Target.createTarget", url="about:blank")
         self.session = self.send("Target.attachToTarget", **tab, flatten=True)
+        self.send("Page.enable")
         return self
 
     # Quits as a person would, which writes out what the browser keeps.
@@ -34,10 +35,16 @@ class Chromium:
         finally:
             self.process.kill()
 
-    def send(self, method, **params):
+    def post(self, method, **params):
         self.count += 1
-        self.process.stdin.write(json.dumps(dict(id=self.count, method=method, params=params, **self.session)).encode() + b"\0")
+        command = dict(id=self.count, method=method, params=params, **self.session)
+        self.process.stdin.write(json.dumps(command).encode() + b"\0")
         self.process.stdin.flush()
+        return self.count
+
+    # Waits for the reply, and meanwhile says yes to whatever the browser asks.
+    def send(self, method, **params):
+        number = self.post(method, **params)
         while True:
             while b"\0" not in self.unread:
                 more = self.process.stdout.read1()
@@ -45,7 +52,9 @@ class Chromium:
                 self.unread += more
             message, self.unread = self.unread.split(b"\0", 1)
             reply = json.loads(message)
-            if reply.get("id") == self.count:
+            if reply.get("method") == "Page.javascriptDialogOpening":
+                self.post("Page.handleJavaScriptDialog", accept=True)
+            if reply.get("id") == number:
                 assert "error" not in reply, f"{method}: {reply['error']}"
                 return reply["result"]
 
