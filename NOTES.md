@@ -40,6 +40,7 @@
     goes before one who gave some.
 20. Points change only when someone sets them.
 21. In a divided estate, no two belongings read alike on the checklist or in an offer.
+22. Points are never left on the device, saved or not. README.md says what's beyond a page's reach.
 
 ## Who may do what
 | | Executor | Heir | Anyone else |
@@ -98,7 +99,7 @@ The site's staff and admins look after accounts. To an estate they are "anyone e
   it moving. A finger sets a slider by dragging it sideways, or by a tap.
 - Points can be scaled to 100 only while every field is blank or has a whole number from 0 to 100.
 - Points that an heir hasn't saved stay in their open page through a pause, and can be saved once
-  wishes open again. They're never stored on the device.
+  wishes open again.
 - Gifts in the will don't count toward a share, so an heir who is left the house gets no less of the
   rest. They may go to someone who isn't an heir.
 - The belongings that have points are taken in turns. Of the unenvied heirs who want something

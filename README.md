@@ -62,6 +62,7 @@ A new release doesn't start if a saved estate is divided without a division, has
 - Generated lists of names that read alike, or already look numbered, are compared with a plain model on Belongings, on the checklist and in refusals.
 - The limits of 300 offers and of 20 a day, and that a belonging has only one open offer to any heir.
 - That a swipe up or down the wish list changes no points. Generated swipes are tried on Chromium's emulated touch screen, and not on a real phone.
+- That points aren't left on the device. test/points_on_disk.py sets them in a real Chromium in several ways, quits, and searches every file of its profile.
 - That strangers learn nothing from a mutation or a photo's address, the limits on sizes and on pauses, that heirs' names and addresses differ, the mail, the photos, and all that the page shows.
 
 The tests include stale screens, races, lost replies and crashes, and the largest estate that's allowed, with every belonging replaced in each of 20 pauses. slow/most_offers.sh, which is run by hand, also has its heirs make and accept all 9,000 offers.
@@ -74,6 +75,7 @@ The tests include stale screens, races, lost replies and crashes, and the larges
 - An executor can list any address as an heir, and an heir can't leave an estate.
 - An estate can't pass to a new executor. If the executor's account is lost, nobody can close it.
 - The due date runs on if an invitation bounces, or staff disable an heir's account.
+- A page can only ask a browser not to keep what's in its fields. Chromium obeys, and no other browser has been tried. Whatever a page does, a browser may keep a picture of an open tab, as phones do for their list of tabs. An extension can keep what's typed, and the system can write memory to disk. Points that a browser stored under an earlier release stay until it drops its old session files, or its history is cleared.
 - Whoever runs the server can read its files, where points aren't encrypted. Whoever can read an heir's mail can reset their password.
 
 ## The code

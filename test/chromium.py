@@ -72,14 +72,15 @@ class Chromium:
     def wait_for_text(self, text):
         self.wait_for(f"document.body.innerText.includes({json.dumps(text)})")
 
-    # A point in the element that has this selector, given as parts of its width and height.
-    def point(self, selector, across=0.5, text=None):
+    # The middle of an element, once the page's script has taken over from what the server drew.
+    def point(self, selector, text=None):
         return self.wait_for(f"""(() => {{
+            if (document.readyState !== "complete" || document.querySelector("[data-stet-presses]")) return null
             const matches = [...document.querySelectorAll({json.dumps(selector)})], text = {json.dumps(text)}
-            const element = matches.find(it => text === null || it.innerText === text)
+            const element = matches.find(it => !it.disabled && (text === null || it.innerText === text))
             element.scrollIntoView({{ block: "nearest", behavior: "instant" }})
             const box = element.getBoundingClientRect()
-            return {{ x: box.x + box.width * {across}, y: box.y + box.height / 2 }}
+            return {{ x: box.x + box.width / 2, y: box.y + box.height / 2 }}
         }})()""")
 
     def mouse(self, event, point):
@@ -101,4 +102,4 @@ class Chromium:
         self.type("[name=email]", person.email)
         self.type("[name=password]", PASSWORD)
         self.press("Sign in")
-        self.wait_for_text("Sign out")
+        self.point("button", text="Sign out")

@@ -1,12 +1,21 @@
 #!/usr/bin/env python3
 # Looks for an heir's points in the files of a real Chromium's profile, which a scene doesn't have.
 # Each way of handling points gets a fresh profile, and an estate and an heir of its own.
-import concurrent.futures, contextlib, pathlib, sqlite3, struct, time
+import concurrent.futures, contextlib, pathlib, re, sqlite3, struct, time, zlib
 import served
 from chromium import Chromium
 from served import Person
 
 POINTS = {"Piano": 73, "Clock": 27}
+
+
+# A file's bytes, and then whatever is gzipped in them, as a cached reply would be.
+def contents_of(path):
+    parts = [path.read_bytes()]
+    for start in re.finditer(b"\x1f\x8b\x08", parts[0]):
+        with contextlib.suppress(zlib.error):
+            parts.append(zlib.decompressobj(31).decompress(parts[0][start.start():]))
+    return b"".join(parts)
 
 
 # The browser keeps a field's text in UTF-16 after its length, or in a table of what to suggest.
@@ -15,8 +24,8 @@ def files_with_points(profile, item_ids):
     words = item_ids + [f"Points for {name}" for name in POINTS]
     signs = [word.encode(encoding) for word in words for encoding in ["utf-8", "utf-16-le"]]
     signs += [struct.pack("<I", 2) + str(points).encode("utf-16-le") for points in POINTS.values()]
-    files = [path for path in pathlib.Path(profile).rglob("*") if path.is_file()]
-    found = [str(path) for path in files if any(sign in path.read_bytes() for sign in signs)]
+    files = {str(path): contents_of(path) for path in pathlib.Path(profile).rglob("*") if path.is_file()}
+    found = [name for name, contents in files.items() if any(sign in contents for sign in signs)]
     with contextlib.closing(sqlite3.connect(f"{profile}/Default/Web Data")) as suggestions:
         if any(text in map(str, POINTS.values()) for (text,) in suggestions.execute("select value from autofill")):
             found.append("Web Data")

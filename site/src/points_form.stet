@@ -47,10 +47,13 @@ pub view PointsForm(
     }
   }
 
-  // Families share computers, so unsaved points aren't left on the device.
+  // Families share computers, so points aren't left on the device. data-never-store tells Stet so,
+  // and autocomplete tells the browser, which would write each field to its session file. The
+  // fields repeat it, for a browser that doesn't look at their form.
   <form
     id="points"
     data-never-store=""
+    autocomplete="off"
     edits={edit @draft}
     key={estate_id}
     on.submit={
@@ -114,6 +117,7 @@ view WishRow(item: Belonging, mark: read Mark?, edit wish: Draft<Wish>) {
       <input
         class="number"
         inputmode="numeric"
+        autocomplete="off"
         aria-label="Points for {@name}"
         placeholder="0"
         value={edit @wish.points}

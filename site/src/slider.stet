@@ -34,6 +34,7 @@ pub view Slider(label: Str, points: Int, on.slide: Int) {
     min="0"
     max={budget}
     tabindex="-1"
+    autocomplete="off"
     aria-label={label}
     value={points}
     on.input={if edit @doubt is some(touch) { touch.offered = value } else { on.slide(value) }}
