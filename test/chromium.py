@@ -90,6 +90,19 @@ class Chromium:
         self.mouse("mousePressed", point)
         self.mouse("mouseReleased", point)
 
+    def drag(self, start, end):
+        self.mouse("mousePressed", start)
+        for step in range(1, 11):
+            self.mouse("mouseMoved", {axis: start[axis] + (end[axis] - start[axis]) * step / 10 for axis in "xy"})
+            time.sleep(0.05)
+        self.mouse("mouseReleased", end)
+
+    # Drops a file from the computer.
+    def drop(self, path, point):
+        data = dict(items=[], files=[os.path.abspath(path)], dragOperationsMask=1)
+        for event in ["dragEnter", "dragOver", "drop"]:
+            self.send("Input.dispatchDragEvent", type=event, **point, data=data)
+
     def press(self, label):
         self.click(self.point("button, a", text=label))
 
