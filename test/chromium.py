@@ -73,11 +73,11 @@ class Chromium:
         self.wait_for(f"document.body.innerText.includes({json.dumps(text)})")
 
     # The middle of an element, once the page's script has taken over from what the server drew.
-    def point(self, selector, text=None):
+    def point(self, selector, text=None, at=0):
         return self.wait_for(f"""(() => {{
             if (document.readyState !== "complete" || document.querySelector("[data-stet-presses]")) return null
             const matches = [...document.querySelectorAll({json.dumps(selector)})], text = {json.dumps(text)}
-            const element = matches.find(it => !it.disabled && (text === null || it.innerText === text))
+            const element = matches.filter(it => !it.disabled && (text === null || it.innerText === text))[{at}]
             element.scrollIntoView({{ block: "nearest", behavior: "instant" }})
             const box = element.getBoundingClientRect()
             return {{ x: box.x + box.width / 2, y: box.y + box.height / 2 }}
