@@ -38,7 +38,7 @@
 18. Leftovers never change who gets a belonging that has points on it.
 19. Of two unenvied heirs who are level and want something that's left, one who gave no points never
     goes before one who gave some.
-20. Points change only when someone sets them.
+20. Points and photos change only when someone sets them.
 21. In a divided estate, no two belongings read alike on the checklist or in an offer.
 22. Points are never left on the device, saved or not. README.md says what's beyond a page's reach.
 
@@ -127,6 +127,8 @@ The site's staff and admins look after accounts. To an estate they are "anyone e
   began before the release that added this, whoever was listed at that release counts as invited.
 - A belonging can have one photo, which is locked along with the lists. The page shrinks it first,
   which drops any record of where it was taken. One account can store up to 500 MB of photos.
+- A photo is set by choosing a file, or by dropping one from the computer on its belonging's card. No
+  picture in the app can be dragged, even out of it.
 
 ## Leftovers
 - A leftover is a belonging in the division on which no heir's saved list has a point at the

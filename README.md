@@ -63,6 +63,7 @@ A new release doesn't start if a saved estate is divided without a division, has
 - The limits of 300 offers and of 20 a day, and that a belonging has only one open offer to any heir.
 - That a swipe up or down the wish list changes no points. Generated swipes are tried on Chromium's emulated touch screen, and not on a real phone.
 - That points aren't left on the device. test/points_on_disk.py sets them in a real Chromium in several ways, quits, and searches every file of its profile.
+- That dragging a picture changes no photo, which test/dragged_photos.py tries in a real Chromium.
 - That strangers learn nothing from a mutation or a photo's address, the limits on sizes and on pauses, that heirs' names and addresses differ, the mail, the photos, and all that the page shows.
 
 The tests include stale screens, races, lost replies and crashes, and the largest estate that's allowed, with every belonging replaced in each of 20 pauses. slow/most_offers.sh, which is run by hand, also has its heirs make and accept all 9,000 offers.

@@ -51,6 +51,16 @@ test "a photo lasts through an edit, and what isn't a picture is refused" {
   })
 }
 
+test "the executor chooses a photo from the computer" with test_tabs {
+  play(() => {
+    family = preparing()
+    tab = family.open(family.erin, "belongings")
+    tab.add_file("clock.png", "image/png", sample_photo().bytes)
+    tab.type("Choose a photo of Clock", "clock.png")
+    expect becomes_true(10s, () => tab.is_visible("Enlarge the photo of Clock"))
+  })
+}
+
 test "the executor adds a photo through the page, enlarges it, and removes it" with test_tabs {
   play(() => {
     family = preparing()

@@ -1,5 +1,6 @@
 // What the screens share.
 import avatar { Avatar }
+import browser
 import icons { Icon }
 import widgets/dialog
 import ../../src/account
@@ -13,11 +14,18 @@ pub view Layout(children: view()) {
   if Server.session_ended { <SignInAgain/> }
 
   // An invisible screen keeps its typing and its scroll position.
-  <div class.signed-out={Server.session_ended}>children()</div>
+  <div class.signed-out={Server.session_ended} on.dragstart={hold_pictures(event)}>children()</div>
   <dialog.ConfirmDialog/>
 
   // The last title wins, and the screen's may be private.
   if Server.session_ended { <title>"Sign in again"</title> }
+}
+
+// A browser offers a dragged picture as a file, which a belonging's card would take for a new
+// photo, even in another tab. So no picture can be dragged.
+fn hold_pictures(drag: PointerEvent) {
+  dragged = browser.event_of(drag.handle)?.target
+  if dragged?.as<HTMLImageElement>() is not none { drag.prevent_default() }
 }
 
 // Goes around the screens that need an account.
