@@ -12,6 +12,11 @@ NAMED_PER_DAY, PER_SIDE = 20, 10
 OFFERS = int(os.environ.get("OFFERS", 25))  # by each heir. slow/most_offers.sh has all 300.
 
 
+# Every other belonging has the same name.
+def name_of(number):
+    return f"Item {number % 2 * number}".ljust(100, "x")
+
+
 def prepare(executor, heirs):
     estate = executor.call("estates/start", name="The largest estate")
     due, listed = served.in_a_week(), []
@@ -25,7 +30,7 @@ def prepare(executor, heirs):
         for item in listed:
             executor.call("belongings/remove", estate_id=estate, seen=item)
         for number in range(ITEMS):
-            description = dict(name=f"Item {number}".ljust(100, "x"), note="x" * 1000)
+            description = dict(name=name_of(number), note="x" * 1000)
             executor.call("belongings/add", estate_id=estate, description=description)
         listed = executor.call("belongings/list", estate_id=estate)
         executor.call("stages/open", estate_id=estate, due=due)
@@ -91,6 +96,8 @@ def check_trading(heirs, estate):
     holders = {id: heir.id for heir in heirs for id in held[heir]}
     assert {entry["item"]["id"]: entry["holder_id"] for entry in replies["handover/checklist"]} == holders
     assert {item["id"]: it["heir_id"] for it in replies["shares/outcome"]["holdings"] for item in it["items"]} == holders
+    labels = [name_of(at) + ("" if at % 2 else f" ({at // 2 + 1})") for at in range(ITEMS)]
+    assert [entry["item"]["label"] for entry in replies["handover/checklist"]] == labels
     assert len(replies["agreements/record"]) == HEIRS * OFFERS
     assert max(len(it["given"]["item_ids"] + it["returned"]["item_ids"]) for it in replies["agreements/record"]) == 2 * PER_SIDE
 
