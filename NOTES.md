@@ -1,11 +1,9 @@
 # Notes
 
 ## Open questions
-- Is it right that rule 6 comes before the order in which leftovers are dealt? They clash only when
-  an heir gave no points, and so counts each item as one. Say that Ann, who is listed first, gets
-  the only belonging that has points, Bo gave none, and there's one leftover. Dealing it to Ann
-  would leave Bo two behind, so it goes to Bo. "Leftovers" below has the exception. To drop it,
-  rule 6 would have to stop counting leftovers for such an heir.
+- Should "Tea pot" and "Teapot" be numbered as one name? They aren't, since "ignoring spacing" is
+  taken as it is for heirs' names: how many spaces there are doesn't count, but a gap between two
+  words does.
 
 ## Rules that always hold
 1. Nobody sees an heir's points but that heir: no other heir, no executor and no admin.
@@ -137,20 +135,19 @@ The site's staff and admins look after accounts. To an estate they are "anyone e
 - The other belongings are divided first, as if the leftovers weren't listed. The leftovers are then
   dealt in the order in which they were listed, one to each heir in turn, envied or not. The heirs
   go in the order in which they were listed, so one who was removed and listed again goes last.
-- There's one exception, which keeps rule 6. If the last round wouldn't reach everyone, and would
-  leave an heir who gave no points two belongings behind another heir, the heirs who have the most
-  belongings go last in that round. The listed order holds among them, and among the rest.
+- Fairness comes before the order of the deal, so there's one exception, which keeps rule 6. If the
+  last round wouldn't reach everyone, and would leave an heir who gave no points two belongings
+  behind another heir, the heirs who have the most belongings go last in that round. The listed
+  order holds among them, and among the rest.
 - Shares aren't swapped after the deal, even if an heir who gave no points is then in a loop of
   envy, since that would break rule 18.
 - No screen or letter marks which belongings were leftovers.
-- An estate that was divided before the release that added this keeps its shares, whatever rules 17
-  and 18 say. The same goes for rule 19 and its release.
+- An estate that was divided before rule 17, 18 or 19 was released keeps its shares.
 
 ## Belongings with the same name
 - The same name can be listed twice. Once the estate is divided, whenever that was, the belongings
   whose names differ only in case, spacing or invisible characters are numbered in listed order, as
   "Watch (1)" and "Watch (2)". Those that the will assigns count, and each keeps its own spelling.
-  As with heirs' names, "Tea pot" and "Teapot" are different.
 - A number is skipped if that would be another belonging's label, which keeps rule 21. Beside one
   that was listed as "Watch (1)", two of "Watch" are "Watch (2)" and "Watch (3)".
 - Everyone gets that label on every screen and in every confirmation and refusal. The record of

@@ -55,13 +55,13 @@ A new release doesn't start if a saved estate is divided without a division, has
 ## What's only tested
 - That valid calls other than a closing are accepted, and save what was sent. Generated estates go through pauses to a closing beside a plain model, which also checks the shares, valuations and checklist that people are sent.
 - The order of the deal. Every small deal among up to four heirs is compared with a plain one, from which it differs only where that would be unfair to an heir who gave no points. Generated estates are divided with and without their leftovers.
-- That if just one heir gave points, their share is worth at least their favorite.
+- That if just one heir gave points, their share is worth at least as much to them as their favorite belonging.
 - That the whole server sends the others the same replies whatever an heir's points are. That's tried with finished and unfinished lists, across a pause, a replaced heir and a closing, with items picked in different orders, and with an item that is or isn't a leftover.
 - Generated edits go through pauses beside a model that compares copies of the lists, which checks the record that each person is sent. Other models check who is emailed on losing their place, and who is shown as never having opened the estate.
 - Generated offers, answers and ticks run beside a model that replays the record to find each holder. It checks which calls are accepted, the offers, record, holdings and checklist that each person is sent, and who is emailed. Other tests compare all that the server sends the others with and without a private offer.
 - Generated lists of names that read alike, or already look numbered, are compared with a plain model on Belongings, on the checklist and in refusals.
 - The limits of 300 offers and of 20 a day, and that a belonging has only one open offer to any heir.
-- That a swipe up or down the wish list changes no points. Generated swipes are tried on Chromium's emulated touch screen, and not on a real phone.
+- That a swipe up or down the wish list changes no points. Generated swipes are tried on Chromium's emulated touch screen, and not on a real phone. A touch that stops a moving list has only been tried by hand.
 - That points aren't left on the device. test/points_on_disk.py sets them in a real Chromium in several ways, quits, and searches every file of its profile.
 - That dragging a picture changes no photo, which test/dragged_photos.py tries in a real Chromium.
 - That strangers learn nothing from a mutation or a photo's address, the limits on sizes and on pauses, that heirs' names and addresses differ, the mail, the photos, and all that the page shows.
@@ -85,7 +85,7 @@ The tests include stale screens, races, lost replies and crashes, and the larges
 - site/src/ is the page, which starts in app.stet. share/ has what both sides use.
 - After changing a saved type, run `stet accept`. It says whether an earlier release could still read the data.
 
-The page uses Stet's look, data_table and its pagination, uploads, zoomable, dialog, combobox, avatar and icons. It leaves out tabs, since an estate's sections are links with addresses of their own, and toasts, which would cover the Save button of the points form. It leaves out menus too, since no row has more than three buttons, and diff_view, since the record of corrections doesn't compare texts line by line. Offers and their record are lists of cards and sentences, and not tables, so they use only the pagination.
+The page uses Stet's look, data_table and its pagination, uploads, zoomable, dialog, combobox, avatar and icons. It leaves out tabs, since an estate's sections are links with addresses of their own, and toasts, which would cover the Save button of the points form. It leaves out range_slider, which has two thumbs. It leaves out menus too, since no row has more than three buttons, and diff_view, since the record of corrections doesn't compare texts line by line. Offers and their record are lists of cards and sentences, and not tables, so they use only the pagination.
 
 Anyone can join, with a code that's mailed to them. The site's staff and admins can invite and disable accounts at /people, and admins can demote or disable each other, but neither can open an estate.
 
