@@ -110,7 +110,7 @@ fn Swipe.make(self, tab: BrowserTab) {
 
   // A finger can't leave the screen, so near an edge it goes the other way, or slants less.
   top = tab.bounding_box(target).y + y
-  is_up = if @is_up { top > F64(@length) } else { top + F64(@length) >= 844.0 }
+  is_up = if @is_up { top > F64(@length) } else { top + F64(@length) > 843.0 }
   end_x = (x + F64(@length * @slant / 100)).clamp(-box.x, 389.0 - box.x)
   tab.finger_move(target, end_x, y + F64(if is_up { -@length } else { @length }))
   if @is_interrupted { tab.cancel_touch() } else { tab.finger_up() }

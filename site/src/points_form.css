@@ -13,7 +13,7 @@ form { max-width: none }
 .about { overflow-wrap: anywhere }
 .dial { display: grid; grid-template-columns: minmax(0, 1fr) 4.25rem; align-items: center; gap: .25rem 1rem }
 .dial :global(.field-error) { grid-column: 1 / -1 }
-.dial input { width: 100%; scroll-margin-bottom: 10rem }
+.dial :global(input) { width: 100%; scroll-margin-bottom: 10rem }
 .dial .number { font-size: 1.1rem; text-align: center }
 .wanted .number { border-color: var(--primary); color: var(--primary-text); font-weight: 700 }
 

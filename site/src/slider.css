@@ -1,1 +1,1 @@
-input { width: 100%; touch-action: pan-y pinch-zoom }
+input { touch-action: pan-y pinch-zoom }
