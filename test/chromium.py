@@ -1,12 +1,30 @@
 # Drives a real Chromium, with a profile of its own on the disk, through the DevTools protocol.
-import json, os, shutil, subprocess, time
+import contextlib, json, os, pathlib, shutil, subprocess, time
 from served import PASSWORD
 
 NAMES = [os.environ.get("CHROME"), os.environ.get("CHROME_PATH"), "chromium", "chromium-browser", "google-chrome"]
 
 
+def is_play_running():
+    for command in pathlib.Path("/proc").glob("[0-9]*/cmdline"):
+        with contextlib.suppress(OSError):
+            if b"tmp/frames.png" in command.read_bytes().split(b"\0"):
+                return True
+    return False
+
+
+# play.sh runs beside the other scripts, and deletes its browser's profile while that may still be
+# closing. It fails if other browsers slow that down, so these wait for it, for a minute at most.
+def wait_for_play():
+    for _ in range(60):
+        time.sleep(1)
+        if not is_play_running():
+            return
+
+
 class Chromium:
     def __init__(self, profile):
+        wait_for_play()
         program = next((name for name in NAMES if name and shutil.which(name)), None)
         if not program:
             raise SystemExit("This needs Chromium, on the PATH or in CHROME_PATH.")
