@@ -10,7 +10,6 @@ import ./corrections
 import ./estates
 import ./family { Family, divided, wishing }
 import ./handover
-import ./heirs
 import ./main { play }
 import ./offers { Proposal, Terms }
 import ./people { invited }
@@ -132,8 +131,8 @@ fn set_up_users(name: Str) -> Customer {
 
 // The test can't guess its way to these calls, so this takes an estate through each of them.
 fn set_up_estate(executor: TestClient, cousin: TestClient, name: Str) {
-  id = executor.send(Server.estates.start("{name}'s estate"))
-  family = Family { estate_id: id, erin: executor, ann: executor, bo: cousin }
+  family = Family("{name}'s estate", executor, executor, cousin, anonymous())
+  id = family.estate_id
   family.add_item("{name}'s piano")
   family.add_item("{name}'s ring")
   family.leave_in_will("{name}'s ring", "{name}'s friend")
@@ -142,14 +141,14 @@ fn set_up_estate(executor: TestClient, cousin: TestClient, name: Str) {
   executor.send(Server.photos.remove(id, piano, Seen.of(family.item("{name}'s piano").photo_id)))
   executor.send(Server.photos.set(id, piano, sample_photo()))
   family.add_item("{name}'s mistake")
-  executor.send(Server.belongings.remove(id, Seen.of(family.item("{name}'s mistake"))))
+  family.remove_item("{name}'s mistake")
   family.add_heir("mistake-{name}")
-  executor.send(Server.heirs.remove(id, family.heir_id("mistake-{name}")))
+  family.remove_heir("mistake-{name}")
   family.add_heir(name)
   family.add_heir("cousin-{name}")
 
   family.open_wishes()
-  executor.send(Server.stages.pause(id, Seen.of(1)))
+  family.pause()
   family.rename_item("{name}'s piano", "{name}'s organ")
   family.open_wishes()
   executor.send(Server.stages.postpone(id, Clock.now() + 200h))
@@ -159,7 +158,7 @@ fn set_up_estate(executor: TestClient, cousin: TestClient, name: Str) {
   executor.send(family.ticking("{name}'s organ"))
 
   // A second estate is left waiting for its heirs.
-  waiting = Family { ..family, estate_id: executor.send(Server.estates.start("{name}'s other")) }
+  waiting = family.another_estate("{name}'s other")
   waiting.add_item("{name}'s clock")
   for heir in ["{name}", "cousin-{name}"] { waiting.add_heir(heir) }
   waiting.open_wishes()

@@ -87,8 +87,6 @@ test "an estate has at most three hundred belongings" {
   play(() => {
     family = preparing()
     for number in 5..=300 { family.add_item("Item {number}") }
-    expect family.erin.send(Server.belongings.add(family.estate_id, Description {
-      name: "More",
-    })) fails e and e.message.contains("up to 300")
+    expect family.add_item("More") fails e and e.message.contains("up to 300")
   })
 }

@@ -38,7 +38,7 @@ test "an heir who never joined, or whose points were all on a bequest, still get
   play(() => {
     family = wishing()
     family.spend(family.bo, [100, 0, 0])
-    family.erin.send(Server.stages.pause(family.estate_id, Seen.of(1)))
+    family.pause()
     family.leave_in_will("Piano", "Ann")
     family.add_item("Canoe")
     family.add_heir("Cy")
@@ -53,9 +53,10 @@ test "an heir who never joined, or whose points were all on a bequest, still get
 
 test "a dead heat is settled by lot, and not by who was listed first" {
   play(() => {
-    var family = preparing(), outcomes = Set<Text>()
+    first = preparing()
+    var outcomes = Set<Text>()
     for _ in 0..19 {
-      family.estate_id = family.erin.send(Server.estates.start("Another"))
+      family = first.another_estate("Another")
       for name in ["Ann", "Bo"] { family.add_heir(name) }
       family.add_item("Piano")
       family.open_wishes()

@@ -121,8 +121,7 @@ fn take_steps(family: Family, edit lists: Lists, steps: [Step]) {
 }
 
 fn opened_after(edit lists: Lists, steps: [Step]) -> Family {
-  var family = preparing()
-  family.estate_id = family.erin.send(Server.estates.start("Another"))
+  family = preparing(heirs: "", items: "")
   for _ in 0..3 { add_item(family, edit lists) }
   take_steps(family, edit lists, steps)
   family.open_wishes()

@@ -65,7 +65,7 @@ test "the record has each belonging that a pause corrected, and says how" {
     family = wishing()
     family.pause()
     family.leave_in_will("Clock", "Cousin Di")
-    family.edit_item("Ring", ring => { ring.bequest = none })
+    family.take_off_bequest("Ring")
     family.remove_item("Quilt")
     family.add_item("Vase")
     family.edit_item("Piano", piano => { piano.note = "Out of tune" })
@@ -142,7 +142,7 @@ test "an open wish list gains a mark for each kind of correction" {
     tab.type("Points for Piano", "60")
     family.pause()
     family.edit_item("Piano", piano => { piano.note = "A toy" })
-    family.edit_item("Ring", ring => { ring.bequest = none })
+    family.take_off_bequest("Ring")
     family.add_item("Vase")
     family.open_wishes()
     expect becomes_true(5s, () => tab.texts(css(".mark")) == ["Corrected", "Corrected", "Added"])

@@ -3,8 +3,7 @@ import server/private_rows { Private }
 import server/scenarios { kill, start, wait }
 import ../share/points { worth }
 import ./account { joined }
-import ./estates
-import ./family { Family }
+import ./family { preparing }
 import ./handover
 import ./main { play }
 import ./shares
@@ -23,14 +22,9 @@ const usual_shares: List<Text> = [
 
 // Wishes are open. If there's a ring, the will leaves it to Cy.
 fn opened(items: Str = household, heirs: Str = "Ann Bo Cy") -> Trio {
-  erin = joined("erin")
-  estate_id = erin.send(Server.estates.start("Rose's estate"))
-  family = Family { estate_id, erin, ann: joined("ann"), bo: joined("bo") }
-  for name in heirs.words() { family.add_heir(name) }
-  for name in items.words() { family.add_item(name) }
-  if items.contains("Ring") { family.leave_in_will("Ring", "Cy") }
+  family = preparing(heirs: heirs, items: items, ring_to: "Cy")
   family.open_wishes()
-  Trio(family, joined("cy"))
+  Trio(family)
 }
 
 fn spend(trio: Trio, cys_points: List<Int> = [10, 10, 80]) {

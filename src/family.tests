@@ -1,9 +1,10 @@
-// The family that the scenes share. Erin is the executor of Rose's estate, and its heirs are Ann
-// and Bo. They have a piano, a clock and a quilt to divide, and the will leaves a ring to a cousin.
+// The family that the scenes share. Erin is the executor of Rose's estate. Unless a scene asks for
+// others, its heirs are Ann and Bo. They have a piano, a clock and a quilt to divide, and the will
+// leaves a ring to a cousin.
 import calls { Edit, ExportCall, Seen }
 import email { Email }
 import test_tabs { BrowserTab }
-import server/scenarios { Checkpoint, TestClient, last_as_reply }
+import server/scenarios { Checkpoint, TestClient, anonymous, last_as_reply }
 import ./account { joined }
 import ./belongings { Belonging, Bequest, Description }
 import ./closing
@@ -14,15 +15,43 @@ import ./stages
 import ./wishes { Wish }
 import ./handover
 
-pub data Family { estate_id: Text, erin: TestClient, ann: TestClient, bo: TestClient }
+// Cy has an account only if `preparing` listed him. Otherwise his client is signed out.
+pub data Family {
+  estate_id: Text,
+  erin: TestClient,
+  ann: TestClient,
+  bo: TestClient,
+  cy: TestClient,
+}
 
-pub fn preparing() -> Family {
-  erin = joined("erin")
-  estate_id = erin.send(Server.estates.start("Rose's estate"))
-  family = Family { estate_id, erin, ann: joined("ann"), bo: joined("bo") }
-  for name in ["Ann", "Bo"] { family.add_heir(name) }
-  for name in ["Piano", "Clock", "Quilt", "Ring"] { family.add_item(name) }
-  family.leave_in_will("Ring", "Cousin Di")
+// Erin starts an estate, which has no heirs or belongings yet.
+pub fn Family.new(
+  estate_name: Str,
+  erin: TestClient,
+  ann: TestClient,
+  bo: TestClient,
+  cy: TestClient,
+) -> Family {
+  Family { estate_id: erin.send(Server.estates.start(estate_name)), erin, ann, bo, cy }
+}
+
+pub fn Family.another_estate(self, name: Str) -> Family { Family(name, @erin, @ann, @bo, @cy) }
+
+// `heirs` and `items` are names with spaces between. If there's a ring, the will leaves it to
+// `ring_to`. `executor` is whoever plays Erin's part, and may be Ann.
+pub fn preparing(
+  heirs: Str = "Ann Bo",
+  items: Str = "Piano Clock Quilt Ring",
+  ring_to: Str = "Cousin Di",
+  executor: Str = "erin",
+) -> Family {
+  erin = joined(executor)
+  ann = if executor == "ann" { copy erin } else { joined("ann") }
+  cy = if heirs.contains("Cy") { joined("cy") } else { anonymous() }
+  family = Family("Rose's estate", erin, ann, joined("bo"), cy)
+  for name in heirs.words() { family.add_heir(name) }
+  for name in items.words() { family.add_item(name) }
+  if items.contains("Ring") { family.leave_in_will("Ring", ring_to) }
   family
 }
 
@@ -103,8 +132,10 @@ pub fn Family.replace_heir(self, name: Str, stand_in: Str) {
   @erin.send(Server.heirs.add(@estate_id, name, address_of(stand_in)))
 }
 
-pub fn Family.add_item(self, name: Str) {
-  @erin.send(Server.belongings.add(@estate_id, Description { name }))
+pub fn Family.add_item(self, name: Str) { @add_described(Description { name }) }
+
+pub fn Family.add_described(self, description: Description) {
+  @erin.send(Server.belongings.add(@estate_id, description))
 }
 
 pub fn Family.item(self, name: Str) -> Belonging {
@@ -129,6 +160,10 @@ pub fn Family.rename_item(self, name: Str, new_name: Str) {
 
 pub fn Family.leave_in_will(self, name: Str, recipient: Str) {
   @edit_item(name, item => { item.bequest = Bequest { recipient } })
+}
+
+pub fn Family.take_off_bequest(self, name: Str) {
+  @edit_item(name, item => { item.bequest = none })
 }
 
 // The call that an heir's screen would send now. The points are in the order of the belongings.

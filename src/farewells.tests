@@ -38,7 +38,7 @@ test "an heir who is replaced is told at once, with the executor's address, and 
 test "deleting a paused estate tells each heir, even when the day's invitations are used up" {
   play(() => {
     family = paused()
-    large = Family { ..family, estate_id: family.erin.send(Server.estates.start("Large")) }
+    large = family.another_estate("Large")
     large.add_item("Canoe")
     for number in 1..=22 { large.add_heir("heir{number}") }
     for _ in 1..=9 {

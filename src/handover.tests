@@ -39,8 +39,7 @@ test "the checklist has every belonging, and an heir follows the executor's tick
 test "the checklist says how to hand over each kind of thing" with test_tabs {
   play(() => {
     family = preparing()
-    domain = Description { name: "rosealder.com", kind: :domain }
-    family.erin.send(Server.belongings.add(family.estate_id, domain))
+    family.add_described(Description { name: "rosealder.com", kind: :domain })
     family.open_wishes()
     wait(96h)
     family.close()

@@ -29,7 +29,7 @@ test "only the executor sees addresses, and changes the heirs" {
 test "a stranger, the site's admin and a removed heir can't tell that the estate exists" {
   play(() => {
     family = preparing()
-    family.erin.send(Server.heirs.remove(family.estate_id, family.heir_id("Bo")))
+    family.remove_heir("Bo")
     for outsider in [joined("mal"), signed_in("admin"), copy family.bo] {
       expect outsider.send(Server.estates.mine()).is_empty()
       expect outsider.send(Server.heirs.list(family.estate_id)) fails e and e.kind is :not_found

@@ -1,23 +1,18 @@
 // Telling apart the belongings of a divided estate that have the same name.
 import test_tabs { BrowserTab, css }
 import server/scenarios { becomes_true, wait }
-import ./account { joined }
 import ./belongings { Bequest, Description }
-import ./family { Family }
+import ./family { Family, preparing }
 import ./main { play }
 import ./offers { Terms }
 import ./photos { sample_photo }
-import ./estates
 import ./handover
 
 with scenarios
 
 fn listing(descriptions: [Description]) -> Family {
-  erin = joined("erin")
-  estate_id = erin.send(Server.estates.start("Rose's estate"))
-  family = Family { estate_id, erin, ann: joined("ann"), bo: joined("bo") }
-  for name in ["Ann", "Bo"] { family.add_heir(name) }
-  for description in descriptions { erin.send(Server.belongings.add(estate_id, description)) }
+  family = preparing(items: "")
+  for description in descriptions { family.add_described(description) }
   family
 }
 

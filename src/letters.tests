@@ -143,9 +143,9 @@ test "an executor can't send more than two hundred invitations in a day" {
   play(() => {
     family = preparing()
     for number in 3..=25 { family.add_heir("heir{number}") }
-    for round in 1..=8 {
+    for _ in 1..=8 {
       family.open_wishes()
-      family.erin.send(Server.stages.pause(family.estate_id, Seen.of(round)))
+      family.pause()
     }
 
     expect family.erin.send(Server.stages.open(family.estate_id, Clock.now() + 96h)) fails e

@@ -3,7 +3,6 @@
 import calls { Edit }
 import server/scenarios { TestClient, kill, start, wait }
 import ../share/points { Wishes }
-import ./belongings { Description }
 import ./division/divide { divide }
 import ./family { Family, preparing }
 import ./handover
@@ -92,9 +91,7 @@ fn correct(family: Family, edit model: Model, correction: Correction) {
     }
     :toggle_bequest(at) => if edit model.items.get(at) is some(item) {
       if item.is_willed {
-        listed = family.item(item.name)
-        change = Edit.of(listed.description, Description { name: item.name })
-        _ = family.erin.send(Server.belongings.update(family.estate_id, listed.id, change))
+        family.take_off_bequest(item.name)
       } else {
         family.leave_in_will(item.name, "Cousin Di")
       }

@@ -1,10 +1,8 @@
 import server/scenarios { Checkpoint, checkpoint, kill, set_peer, start, wait }
-import ./account { joined }
-import ./family { Family, last_letter_to, letters_to }
+import ./family { Family, last_letter_to, letters_to, preparing }
 import ./main { play }
 import ./trio { Trio, divided_trio, undivided }
 import ./agreements
-import ./estates
 
 with scenarios
 
@@ -77,21 +75,13 @@ test "an executor who is an heir gets one letter, and none for her own acceptanc
 
 test "an executor whose address isn't in plain ASCII is told too" {
   play(() => {
-    (zoe, ann, bo) = (joined("zoë"), joined("ann"), joined("bo"))
-    family = Family {
-      estate_id: zoe.send(Server.estates.start("Rose's estate")),
-      erin: zoe,
-      ann,
-      bo,
-    }
-
-    for name in ["Ann", "Bo"] { family.add_heir(name) }
-    for name in ["Piano", "Clock"] { family.add_item(name) }
+    family = preparing(items: "Piano Clock", executor: "zoë")
+    (ann, bo) = (family.ann, family.bo)
     family.open_wishes()
     family.spend(ann, [100, 0])
     family.spend(bo, [0, 100])
     family.close()
-    (trio, since) = (Trio(family, bo), checkpoint())
+    (trio, since) = (Trio(family), checkpoint())
     trio.accept(bo, trio.offer(ann, "Bo", "Piano"))
     wait(1m)
     expect letters_to("zoë", since) == 1
@@ -106,7 +96,7 @@ test "these letters don't count as invitations, and outlast an outage and a cras
     trio.accept(trio.bo, trio.offer(trio.ann, "Bo", "Clock"))
 
     // Three invitations have gone today, and these are the other 197.
-    large = Family { ..trio.family, estate_id: trio.ann.send(Server.estates.start("Large")) }
+    large = trio.family.another_estate("Large")
     large.add_item("Canoe")
     for number in 1..=28 { large.add_heir("heir{number}") }
     for round in 1..=7 {

@@ -159,7 +159,7 @@ test "an offer can have 10 belongings on each side, but not 11" {
     family.open_wishes()
     wait(96h)
     family.close()
-    trio = Trio(family, joined("cy"))
+    trio = Trio(family)
     [anns, bos] = family.shares().map(share => share.words().list()[1..].map(name => Text(name)))
       else panic("there are two heirs")
     for (gives, asks) in [(11, 0), (0, 11), (11, 10), (10, 11)] {

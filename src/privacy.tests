@@ -73,8 +73,7 @@ test "an heir who takes Ann's place finds nothing of her points" {
     // Ann has to see a difference while she still can, or the test would show nothing.
     _ = family.points_of(family.ann)
     family.pause()
-    family.remove_heir("Ann")
-    family.erin.send(Server.heirs.add(family.estate_id, "Ann", address_of("cy")))
+    family.replace_heir("Ann", "cy")
     family.open_wishes()
   })
 }

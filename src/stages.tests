@@ -63,7 +63,7 @@ test "wishes need two heirs, and something that the will doesn't assign" {
     for name in ["Piano", "Clock", "Quilt"] { family.leave_in_will(name, "Ann") }
     expect family.erin.send(opening) fails e and e.message.contains("the will doesn't assign")
     family.add_item("Canoe")
-    family.erin.send(Server.heirs.remove(family.estate_id, family.heir_id("Bo")))
+    family.remove_heir("Bo")
     expect family.erin.send(opening) fails e and e.message.contains("two heirs")
   })
 }

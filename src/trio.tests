@@ -3,10 +3,8 @@
 // lamp and the desk.
 import calls { ExportCall, Seen }
 import server/scenarios { TestClient, wait }
-import ./account { joined }
-import ./family { Family }
+import ./family { Family, preparing }
 import ./offers { Proposal, Recipient, Terms }
-import ./estates
 import ./heirs
 import ./belongings
 import ./agreements
@@ -27,21 +25,22 @@ pub fn undivided(
   is_ann_executor: Bool = false,
   cys_points: List<Int> = [15, 15, 15, 15, 20, 20],
 ) -> Trio {
-  (ann, bo, cy) = (joined("ann"), joined("bo"), joined("cy"))
-  erin = if is_ann_executor { copy ann } else { joined("erin") }
-  family = Family { estate_id: erin.send(Server.estates.start("Rose's estate")), erin, ann, bo }
-  for name in ["Ann", "Bo", "Cy"] { family.add_heir(name) }
-  for name in ["Piano", "Clock", "Quilt", "Vase", "Lamp", "Desk", "Ring"] { family.add_item(name) }
-  family.leave_in_will("Ring", "Ann")
+  family = preparing(
+    heirs: "Ann Bo Cy",
+    items: "Piano Clock Quilt Vase Lamp Desk Ring",
+    ring_to: "Ann",
+    executor: if is_ann_executor { "ann" } else { "erin" },
+  )
+
   family.open_wishes()
-  family.spend(ann, [35, 30, 15, 20, 0, 0])
-  family.spend(bo, [15, 20, 35, 30, 0, 0])
-  family.spend(cy, cys_points)
-  Trio(family, cy)
+  family.spend(family.ann, [35, 30, 15, 20, 0, 0])
+  family.spend(family.bo, [15, 20, 35, 30, 0, 0])
+  family.spend(family.cy, cys_points)
+  Trio(family)
 }
 
-pub fn Trio.new(family: Family, cy: TestClient) -> Trio {
-  Family { estate_id, erin, ann, bo } = family
+pub fn Trio.new(family: Family) -> Trio {
+  Family { estate_id, erin, ann, bo, cy } = family
   var ids = Map.of(erin.send(Server.heirs.list(estate_id)), heir => (copy heir.name, copy heir.id))
   for item in erin.send(Server.belongings.list(estate_id)) { ids[item.description.name] = item.id }
   Trio { family, estate_id, erin, ann, bo, cy, ids }

@@ -1,8 +1,6 @@
 import server/scenarios { wait }
 import ./family { preparing, wishing }
-import ./heirs
 import ./main { play }
-import ./stages
 import ./estates
 
 with scenarios
@@ -69,7 +67,7 @@ test "after a pause, points are kept but each list has to be saved again" {
     family = wishing()
     family.spend(family.ann, [50, 30, 20])
     from_old_screen = family.saving(family.ann, [50, 30, 20])
-    family.erin.send(Server.stages.pause(family.estate_id, Seen.of(1)))
+    family.pause()
     family.leave_in_will("Clock", "Bo")
     family.add_item("Canoe")
     family.open_wishes()
@@ -85,8 +83,8 @@ test "an heir who is removed and added again starts with no points" {
   play(() => {
     family = wishing()
     family.spend(family.ann, [50, 30, 20])
-    family.erin.send(Server.stages.pause(family.estate_id, Seen.of(1)))
-    family.erin.send(Server.heirs.remove(family.estate_id, family.heir_id("Ann")))
+    family.pause()
+    family.remove_heir("Ann")
     family.add_heir("Ann")
     expect family.points_of(family.ann) == [0, 0, 0]
   })
@@ -96,7 +94,7 @@ test "an estate can be deleted after points have been saved" {
   play(() => {
     family = wishing()
     family.spend(family.ann, [50, 30, 20])
-    family.erin.send(Server.stages.pause(family.estate_id, Seen.of(1)))
+    family.pause()
     family.erin.send(Server.estates.delete(family.estate_id))
   })
 }

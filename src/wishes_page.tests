@@ -1,11 +1,8 @@
 // An heir spreads their points through the page.
-import calls { Edit, Seen }
 import test_tabs { BrowserTab, css }
 import server/scenarios { becomes_true, kill, start, wait }
 import ./family { preparing, wishing }
 import ./main { play }
-import ./stages
-import ./belongings { Description }
 
 with scenarios, test_tabs
 
@@ -143,7 +140,7 @@ test "an open list follows a pause, and asks to be saved again afterward" {
     family = wishing()
     family.spend(family.ann, [1, 0, 99])
     tab = family.open(family.ann, "wishes")
-    family.erin.send(Server.stages.pause(family.estate_id, Seen.of(1)))
+    family.pause()
     expect becomes_true(5s, () => tab.texts(css(".saved-points b")) == ["99 points", "1 point"])
     expect tab.texts(css(".saved-points li > div:not(.picture)")) == ["Quilt", "Piano"]
 
@@ -232,9 +229,7 @@ test "an item that leaves the division and comes back in one pause can be given 
     family.pause()
     family.leave_in_will("Clock", "Bo")
     wait(5s)
-    clock = family.item("Clock")
-    change = Edit.of(clock.description, Description { name: "Clock" })
-    _ = family.erin.send(Server.belongings.update(family.estate_id, clock.id, change))
+    family.take_off_bequest("Clock")
     family.open_wishes()
     wait(5s)
     expect tab.texts(css(".wishes h3")) == ["Piano", "Clock", "Quilt"]
