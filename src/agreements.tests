@@ -1,14 +1,14 @@
 // Accepting offers, and what everyone is then sent.
 import tasks
 import server/scenarios { kill, start, wait }
+import ./family { Family, divided_trio }
 import ./main { play }
-import ./trio { Trio, divided_trio }
 import ./handover
 
 with scenarios
 
 // Who gets each belonging, by the checklist.
-fn Trio.recipients(self) -> Text {
+fn Family.recipients(self) -> Text {
   @erin.send(Server.handover.checklist(@estate_id)).map(entry => copy entry.recipient).join(" ")
 }
 
@@ -21,7 +21,7 @@ test "accepting moves everything at once, goes on the record, and outlasts a res
     trio.accept(trio.bo, offer)
     for _ in 1..=2 {
       expect trio.recipients() == "Ann Bo Ann Ann Cy Cy Ann"
-      expect trio.family.shares() == ["Ann: Piano Clock", "Bo: Quilt Vase", "Cy: Lamp Desk"]
+      expect trio.shares() == ["Ann: Piano Clock", "Bo: Quilt Vase", "Cy: Lamp Desk"]
       for person in [trio.erin, trio.ann, trio.bo, trio.cy] {
         expect trio.record_shown(person) == ["Ann gave Bo Clock, and Bo gave Ann Quilt Vase"]
         expect trio.offers_shown(person).is_empty()

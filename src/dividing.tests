@@ -3,12 +3,11 @@ import server/private_rows { Private }
 import server/scenarios { kill, start, wait }
 import ../share/points { worth }
 import ./account { joined }
-import ./family { preparing }
+import ./family { Family, preparing }
 import ./handover
 import ./main { play }
 import ./shares
 import ./state { Heir, Item, WishList }
-import ./trio { Trio }
 
 with scenarios
 
@@ -21,137 +20,137 @@ const usual_shares: List<Text> = [
 ]
 
 // Wishes are open. If there's a ring, the will leaves it to Cy.
-fn opened(items: Str = household, heirs: Str = "Ann Bo Cy") -> Trio {
+fn opened(items: Str = household, heirs: Str = "Ann Bo Cy") -> Family {
   family = preparing(heirs: heirs, items: items, ring_to: "Cy")
   family.open_wishes()
-  Trio(family)
+  family
 }
 
-fn spend(trio: Trio, cys_points: List<Int> = [10, 10, 80]) {
-  trio.family.spend(trio.ann, [60, 20, 20])
-  trio.family.spend(trio.bo, [20, 70, 10])
-  trio.family.spend(trio.cy, cys_points)
+fn spend(family: Family, cys_points: List<Int> = [10, 10, 80]) {
+  family.spend(family.ann, [60, 20, 20])
+  family.spend(family.bo, [20, 70, 10])
+  family.spend(family.cy, cys_points)
 }
 
-fn closed(trio: Trio) -> List<Text> {
-  trio.family.close()
-  trio.family.shares()
+fn closed(family: Family) -> List<Text> {
+  family.close()
+  family.shares()
 }
 
-fn checklist_of(trio: Trio) -> List<handover.Entry> {
-  trio.erin.send(Server.handover.checklist(trio.estate_id))
+fn checklist_of(family: Family) -> List<handover.Entry> {
+  family.erin.send(Server.handover.checklist(family.estate_id))
 }
 
 test "leftovers are dealt round, and are then like any other belonging in a share" {
   play(() => {
-    trio = opened()
-    spend(trio)
-    expect closed(trio) == usual_shares
-    outcome = trio.ann.send(Server.shares.outcome(trio.estate_id))
+    family = opened()
+    spend(family)
+    expect closed(family) == usual_shares
+    outcome = family.ann.send(Server.shares.outcome(family.estate_id))
     valued = outcome.valuation?.points else panic("an heir has a valuation")
     expect outcome.shares.map(share => worth(valued, share.items.map(item => copy item.id)))
       == [60, 20, 20]
-    expect checklist_of(trio).count(entry => entry.basis is :division) == 9
+    expect checklist_of(family).count(entry => entry.basis is :division) == 9
 
-    trio.accept(trio.bo, trio.offer(trio.ann, "Bo", "Mop"))
-    mop = checklist_of(trio)[3]
+    family.accept(family.bo, family.offer(family.ann, "Bo", "Mop"))
+    mop = checklist_of(family)[3]
     expect mop.recipient == "Bo" and mop.basis is :agreement
   })
 }
 
 test "what the will assigns is no leftover, and takes nobody's turn" {
   play(() => {
-    trio = opened(items: "Piano Clock Quilt Mop Ring Kettle Rug Stool")
-    spend(trio)
-    expect closed(trio) == ["Ann: Piano Mop Stool", "Bo: Clock Kettle", "Cy: Quilt Rug"]
-    ring = checklist_of(trio)[4]
+    family = opened(items: "Piano Clock Quilt Mop Ring Kettle Rug Stool")
+    spend(family)
+    expect closed(family) == ["Ann: Piano Mop Stool", "Bo: Clock Kettle", "Cy: Quilt Rug"]
+    ring = checklist_of(family)[4]
     expect ring.recipient == "Cy" and ring.basis is :will
   })
 }
 
 test "an estate may have no leftovers" {
   play(() => {
-    trio = opened(items: "Piano Clock Quilt")
-    spend(trio)
-    expect closed(trio) == ["Ann: Piano", "Bo: Clock", "Cy: Quilt"]
+    family = opened(items: "Piano Clock Quilt")
+    spend(family)
+    expect closed(family) == ["Ann: Piano", "Bo: Clock", "Cy: Quilt"]
   })
 }
 
 test "one point keeps a belonging from being a leftover" {
   play(() => {
-    trio = opened()
-    spend(trio, cys_points: [10, 10, 79, 1])
-    expect closed(trio) == ["Ann: Piano Kettle Fan", "Bo: Clock Rug Iron", "Cy: Quilt Mop Stool"]
+    family = opened()
+    spend(family, cys_points: [10, 10, 79, 1])
+    expect closed(family) == ["Ann: Piano Kettle Fan", "Bo: Clock Rug Iron", "Cy: Quilt Mop Stool"]
   })
 }
 
 test "an heir who is envied is dealt leftovers too" {
   play(() => {
-    trio = opened(heirs: "Ann Bo")
-    trio.family.spend(trio.ann, [100])
-    trio.family.spend(trio.bo, [80, 10, 10])
-    expect closed(trio) == ["Ann: Piano Mop Rug Fan", "Bo: Clock Quilt Kettle Stool Iron"]
+    family = opened(heirs: "Ann Bo")
+    family.spend(family.ann, [100])
+    family.spend(family.bo, [80, 10, 10])
+    expect closed(family) == ["Ann: Piano Mop Rug Fan", "Bo: Clock Quilt Kettle Stool Iron"]
   })
 }
 
 test "a point on an unfinished list counts" {
   play(() => {
-    trio = opened()
-    spend(trio, cys_points: [0, 0, 5, 0, 5])
+    family = opened()
+    spend(family, cys_points: [0, 0, 5, 0, 5])
     wait(96h)
-    expect closed(trio) == ["Ann: Piano Mop Fan", "Bo: Clock Rug Iron", "Cy: Quilt Kettle Stool"]
+    expect closed(family) == ["Ann: Piano Mop Fan", "Bo: Clock Rug Iron", "Cy: Quilt Kettle Stool"]
   })
 }
 
 test "a removed heir's points don't count" {
   play(() => {
-    trio = opened(heirs: "Ann Bo Cy Di")
-    spend(trio)
-    trio.family.spend(joined("di"), [0, 0, 0, 100])
-    trio.family.pause()
-    trio.family.remove_heir("Di")
-    trio.family.open_wishes()
-    spend(trio)
-    expect closed(trio) == usual_shares
+    family = opened(heirs: "Ann Bo Cy Di")
+    spend(family)
+    family.spend(joined("di"), [0, 0, 0, 100])
+    family.pause()
+    family.remove_heir("Di")
+    family.open_wishes()
+    spend(family)
+    expect closed(family) == usual_shares
   })
 }
 
 test "leftovers are found at the closing, from lists that an earlier run of the server saved" {
   play(() => {
-    trio = opened()
-    spend(trio)
+    family = opened()
+    spend(family)
     kill()
     start([])
-    expect closed(trio) == usual_shares
+    expect closed(family) == usual_shares
   })
 }
 
 test "if nobody gave points, everything is dealt, in the order of the lists and not of names" {
   play(() => {
-    trio = opened(items: "Piano Clock Quilt Mop", heirs: "Cy Ann Bo")
+    family = opened(items: "Piano Clock Quilt Mop", heirs: "Cy Ann Bo")
     wait(96h)
-    expect closed(trio) == ["Cy: Piano Mop", "Ann: Clock", "Bo: Quilt"]
+    expect closed(family) == ["Cy: Piano Mop", "Ann: Clock", "Bo: Quilt"]
   })
 }
 
 // The plain deal would give Ann the iron, and so four belongings to Cy's two.
 test "the last round passes over heirs, if it would leave one who gave no points two behind" {
   play(() => {
-    trio = opened()
-    trio.family.spend(trio.ann, [100])
-    trio.family.spend(trio.bo, [0, 100])
+    family = opened()
+    family.spend(family.ann, [100])
+    family.spend(family.bo, [0, 100])
     wait(96h)
-    expect closed(trio) == ["Ann: Piano Quilt Rug", "Bo: Clock Mop Stool", "Cy: Kettle Fan Iron"]
+    expect closed(family) == ["Ann: Piano Quilt Rug", "Bo: Clock Mop Stool", "Cy: Kettle Fan Iron"]
   })
 }
 
 test "an heir who saved nothing doesn't take what another put points on first" {
   play(() => {
-    trio = opened(items: "Piano Clock Quilt")
-    trio.family.spend(trio.ann, [90, 10])
-    trio.family.spend(trio.bo, [100])
+    family = opened(items: "Piano Clock Quilt")
+    family.spend(family.ann, [90, 10])
+    family.spend(family.bo, [100])
     wait(96h)
-    expect closed(trio) == ["Ann: Clock", "Bo: Piano", "Cy: Quilt"]
+    expect closed(family) == ["Ann: Clock", "Bo: Piano", "Cy: Quilt"]
   })
 }
 

@@ -2,9 +2,8 @@ import tasks
 import test_tabs { BrowserTab, css }
 import server/scenarios { becomes_true, wait }
 import ./belongings { Description }
-import ./family { divided, preparing, wishing }
+import ./family { divided, divided_trio, preparing, wishing }
 import ./main { play }
-import ./trio { divided_trio }
 import ./agreements
 
 with scenarios
@@ -93,7 +92,7 @@ test "only the executor ticks, after the division, and only what's listed" {
 test "the checklist names the present holder, and says if that was agreed" with test_tabs {
   play(() => {
     trio = divided_trio()
-    tab = trio.family.open(trio.erin, "handover")
+    tab = trio.open(trio.erin, "handover")
     trio.accept(trio.cy, trio.offer(trio.ann, "Cy", "Clock", "Lamp"))
     trio.accept(trio.ann, trio.offer(trio.cy, "Ann", "Clock"))
     expect becomes_true(5s, () => column(tab, 2) == ["Ann", "Ann", "Ann", "Ann", "Bo", "Bo", "Cy"])
@@ -110,12 +109,11 @@ test "the checklist names the present holder, and says if that was agreed" with 
 test "a tick from a screen that shows another holder is refused, and names the present one" {
   play(() => {
     trio = divided_trio()
-    (stale_tick, stale_untick) =
-      (trio.family.ticking("Clock"), trio.family.ticking("Clock", is_done: false))
+    (stale_tick, stale_untick) = (trio.ticking("Clock"), trio.ticking("Clock", is_done: false))
     trio.accept(trio.bo, trio.offer(trio.ann, "Bo", "Clock", "Vase"))
     refusal = "Bo holds “Clock” now, so nothing was changed."
     expect trio.erin.send(stale_tick) fails e and e.message == refusal
-    trio.erin.send(trio.family.ticking("Clock"))
+    trio.erin.send(trio.ticking("Clock"))
     expect trio.erin.send(stale_untick) fails e and e.message == refusal
     expect trio.bo.send(trio.offering("Ann", "Clock")) fails e and e.message.contains("handed over")
   })
@@ -124,7 +122,7 @@ test "a tick from a screen that shows another holder is refused, and names the p
 test "the page shows why a late tick was refused" with test_tabs {
   play(() => {
     trio = divided_trio()
-    (tab, offer) = (trio.family.open(trio.erin, "handover"), trio.offer(trio.ann, "Bo", "Clock"))
+    (tab, offer) = (trio.open(trio.erin, "handover"), trio.offer(trio.ann, "Bo", "Clock"))
     tab.set_network(:late_request(5s))
     tab.click("Handed over Clock")
     trio.accept(trio.bo, offer)
@@ -139,7 +137,7 @@ test "of a tick and an acceptance that arrive together, just one is saved" {
   play(() => {
     trio = divided_trio()
     accepting = Server.agreements.accept(trio.estate_id, trio.offer(trio.ann, "Bo", "Clock"))
-    ticking = trio.family.ticking("Clock")
+    ticking = trio.ticking("Clock")
     simulate(only: [], () => {
       are_saved = tasks.map_index(2, at => {
         (if at == 0 { trio.erin.post_call(ticking) } else { trio.bo.post_call(accepting) }).status()

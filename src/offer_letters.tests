@@ -1,7 +1,6 @@
 import server/scenarios { Checkpoint, checkpoint, kill, set_peer, start, wait }
-import ./family { Family, last_letter_to, letters_to, preparing }
+import ./family { Family, divided_trio, last_letter_to, letters_to, preparing, undivided_trio }
 import ./main { play }
-import ./trio { Trio, divided_trio, undivided }
 import ./agreements
 
 with scenarios
@@ -15,8 +14,8 @@ fn counts(since: Checkpoint) -> List<Int> {
 test "the named heir is told of an offer, and then its maker and the executor of its acceptance" {
   play(() => {
     // The letters are the same whatever Cy's points are.
-    trio = undivided(cys_points: each([15, 15, 15, 15, 20, 20], [0, 0, 0, 0, 50, 50]))
-    trio.family.close()
+    trio = undivided_trio(cys_points: each([15, 15, 15, 15, 20, 20], [0, 0, 0, 0, 50, 50]))
+    trio.close()
     wait(1m)
     since = checkpoint()
     offer = trio.offer(trio.ann, "Bo", "Clock", "Quilt Vase")
@@ -45,7 +44,7 @@ test "nothing is mailed of an offer to any heir, a refusal, a withdrawal or a la
     desk = trio.offer(trio.cy, "anyone", "Desk")
     trio.decline(trio.bo, declined)
     trio.withdraw(trio.ann, withdrawn)
-    trio.erin.send(trio.family.ticking("Clock"))
+    trio.erin.send(trio.ticking("Clock"))
     expect counts(since) == [0, 0, 0, 0]
 
     accepting = Server.agreements.accept(trio.estate_id, desk)
@@ -81,8 +80,8 @@ test "an executor whose address isn't in plain ASCII is told too" {
     family.spend(ann, [100, 0])
     family.spend(bo, [0, 100])
     family.close()
-    (trio, since) = (Trio(family), checkpoint())
-    trio.accept(bo, trio.offer(ann, "Bo", "Piano"))
+    since = checkpoint()
+    family.accept(bo, family.offer(ann, "Bo", "Piano"))
     wait(1m)
     expect letters_to("zoë", since) == 1
   })
@@ -96,7 +95,7 @@ test "these letters don't count as invitations, and outlast an outage and a cras
     trio.accept(trio.bo, trio.offer(trio.ann, "Bo", "Clock"))
 
     // Three invitations have gone today, and these are the other 197.
-    large = trio.family.another_estate("Large")
+    large = trio.another_estate("Large")
     large.add_item("Canoe")
     for number in 1..=28 { large.add_heir("heir{number}") }
     for round in 1..=7 {

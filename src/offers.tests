@@ -1,9 +1,8 @@
 // Making, declining and withdrawing offers. agreements.tests has those that are accepted.
 import server/scenarios { TestClient, checkpoint, wait }
 import ./account { joined }
-import ./family { preparing }
+import ./family { Family, divided_trio, preparing, undivided_trio }
 import ./main { play }
-import ./trio { Trio, divided_trio, undivided }
 import ./agreements
 
 with scenarios
@@ -11,7 +10,7 @@ with scenarios
 test "an offer to a named heir is shown to its two heirs alone" {
   play(() => {
     trio = divided_trio()
-    expect trio.family.shares() == ["Ann: Piano Clock", "Bo: Quilt Vase", "Cy: Lamp Desk"]
+    expect trio.shares() == ["Ann: Piano Clock", "Bo: Quilt Vase", "Cy: Lamp Desk"]
     _ = trio.offer(trio.ann, "Bo", "Clock", "Quilt Vase")
     wait(1s)
     _ = trio.offer(trio.bo, "Cy", "", "Desk")
@@ -40,17 +39,17 @@ test "everyone sees an offer to any heir, which can't be declined or made twice"
   })
 }
 
-fn Trio.refusal(self, maker: TestClient, to: Str, gives: Str, asks: Str = "") -> Text {
+fn Family.refusal(self, maker: TestClient, to: Str, gives: Str, asks: Str = "") -> Text {
   maker.send(@offering(to, gives, asks)) catch e { return e.message }
   "It was made."
 }
 
 test "an offer that isn't allowed is refused, and sends no mail" {
   play(() => {
-    trio = undivided()
+    trio = undivided_trio()
     ann = trio.ann
     expect trio.refusal(ann, "Bo", "Clock") == "Offers can be made only after the division."
-    trio.family.close()
+    trio.close()
     wait(1m)
     since = checkpoint()
     expect trio.refusal(ann, "Bo", "") == "Choose something to give or to ask for."
@@ -77,7 +76,7 @@ test "an offer that isn't allowed is refused, and sends no mail" {
 }
 
 // What each way of answering is refused with.
-fn Trio.refusals(self, person: TestClient, offer: Seen<Proposal>) -> List<(Int, Text)> {
+fn Family.refusals(self, person: TestClient, offer: Seen<Proposal>) -> List<(Int, Text)> {
   [
     Server.agreements.accept(@estate_id, offer),
     Server.offers.decline(@estate_id, offer),
@@ -116,11 +115,11 @@ test "a tick makes an offer lapse for good, and nothing that's ticked can be off
     trio = divided_trio()
     offer = trio.offer(trio.ann, "Bo", "Clock", "Vase")
     _ = trio.offer(trio.cy, "anyone", "Desk")
-    trio.erin.send(trio.family.ticking("Desk", is_done: false))
-    trio.erin.send(trio.family.ticking("Vase"))
+    trio.erin.send(trio.ticking("Desk", is_done: false))
+    trio.erin.send(trio.ticking("Vase"))
     expect trio.refusal(trio.ann, "Bo", "Clock", "Vase")
       == "“Vase” has been handed over, so it can't be in an offer."
-    trio.erin.send(trio.family.ticking("Vase", is_done: false))
+    trio.erin.send(trio.ticking("Vase", is_done: false))
     expect trio.offers_shown(trio.bo).sorted()
       == ["Ann to Bo: Clock for Vase (lapsed)", "Cy to anyone: Desk (open)"]
     expect trio.decline(trio.bo, offer) fails e and e.message.starts_with("That offer has lapsed")
@@ -154,22 +153,20 @@ test "an heir can make 20 offers to named heirs in any 24 hours" {
 
 test "an offer can have 10 belongings on each side, but not 11" {
   play(() => {
-    family = preparing()
-    for number in 1..=19 { family.add_item("Thing{number}") }
+    family = preparing(items: List.filled_by(22, number => "Thing{number}").join(" "))
     family.open_wishes()
     wait(96h)
     family.close()
-    trio = Trio(family)
     [anns, bos] = family.shares().map(share => share.words().list()[1..].map(name => Text(name)))
       else panic("there are two heirs")
     for (gives, asks) in [(11, 0), (0, 11), (11, 10), (10, 11)] {
-      expect trio.refusal(trio.ann, "Bo", anns[..gives].join(" "), bos[..asks].join(" "))
+      expect family.refusal(family.ann, "Bo", anns[..gives].join(" "), bos[..asks].join(" "))
         == "An offer can give up to 10 belongings, and ask for up to 10."
     }
 
     (given, asked) = (anns[..10].join(" "), bos[..10].join(" "))
-    trio.accept(trio.bo, trio.offer(trio.ann, "Bo", given, asked))
-    expect trio.record_shown(trio.erin) == ["Ann gave Bo {given}, and Bo gave Ann {asked}"]
+    family.accept(family.bo, family.offer(family.ann, "Bo", given, asked))
+    expect family.record_shown(family.erin) == ["Ann gave Bo {given}, and Bo gave Ann {asked}"]
   })
 }
 

@@ -1,8 +1,8 @@
 // The screens about offers.
 import test_tabs { BrowserTab, css }
 import server/scenarios { becomes_true, wait }
+import ./family { divided_trio, undivided_trio }
 import ./main { play }
-import ./trio { divided_trio, undivided }
 
 with scenarios, test_tabs
 
@@ -14,14 +14,14 @@ test "an heir is told of an offer, sees what it's worth and accepts, and all see
   play(() => {
     trio = divided_trio()
     others = [trio.erin, trio.cy].flat_map(
-      person => ["", "offers"].map(screen => trio.family.open(person, screen))
+      person => ["", "offers"].map(screen => trio.open(person, screen))
     )
-    (before, bo) = (others.map(tab => tab.screen()), trio.family.open(trio.bo))
+    (before, bo) = (others.map(tab => tab.screen()), trio.open(trio.bo))
     expect bo.count(css(".awaiting")) == 0
     _ = trio.offer(trio.ann, "Bo", "Clock", "Quilt Vase")
     expect becomes_true(5s, () => bo.is_visible("1 offer awaits your answer."))
     expect others.map(tab => tab.screen()) == before
-    expect trio.family.open(trio.ann).count(css(".awaiting")) == 0
+    expect trio.open(trio.ann).count(css(".awaiting")) == 0
 
     bo.click("See the offer")
     expect bo.texts(css("main h2")) == ["Awaiting your answer", "Accepted offers"]
@@ -33,7 +33,7 @@ test "an heir is told of an offer, sees what it's worth and accepts, and all see
     expect bo.texts(css("dialog .worth")) == [worth(65, 20)]
     bo.click("Yes, accept")
     for person in [trio.erin, trio.ann, trio.bo, trio.cy] {
-      tab = trio.family.open(person, "offers")
+      tab = trio.open(person, "offers")
       expect tab.texts(css(".record li :is(p, small)"))
         == ["Ann gave Clock to Bo.", "Bo gave Quilt and Vase to Ann.", "Mar 1, 2027"]
       expect tab.count(css(".offer")) == 0
@@ -47,7 +47,7 @@ test "an heir is told of an offer, sees what it's worth and accepts, and all see
 test "both heirs see whether an offer is open, declined, withdrawn or lapsed" {
   play(() => {
     trio = divided_trio()
-    (ann, bo) = (trio.family.open(trio.ann, "offers"), trio.family.open(trio.bo, "offers"))
+    (ann, bo) = (trio.open(trio.ann, "offers"), trio.open(trio.bo, "offers"))
     _ = trio.offer(trio.ann, "Bo", "Clock")
     wait(2s)
     expect ann.texts(css(".group-own :is(h3, h4, button)"))
@@ -58,9 +58,9 @@ test "both heirs see whether an offer is open, declined, withdrawn or lapsed" {
     wait(2s)
     ann.click("Withdraw")
     _ = trio.offer(trio.ann, "Bo", "", "Vase")
-    trio.erin.send(trio.family.ticking("Vase"))
+    trio.erin.send(trio.ticking("Vase"))
     wait(2s)
-    expect trio.family.open(trio.bo).count(css(".awaiting")) == 0
+    expect trio.open(trio.bo).count(css(".awaiting")) == 0
     _ = trio.offer(trio.ann, "Bo", "", "Quilt")
     wait(2s)
     for tab in [ann, bo] {
@@ -76,13 +76,13 @@ test "an heir who is beaten to an offer while they're confirming is told that it
     trio = divided_trio()
     desk = trio.offer(trio.cy, "anyone", "Desk")
     buttons = [trio.erin, trio.bo, trio.cy].map(person => {
-      trio.family.open(person, "offers").texts(css(".group-to_anyone :is(.item-name, button)"))
+      trio.open(person, "offers").texts(css(".group-to_anyone :is(.item-name, button)"))
     })
 
     expect buttons == [["Desk"], ["Desk", "Accept"], ["Desk", "Withdraw"]]
-    expect trio.family.open(trio.bo).count(css(".awaiting")) == 0
+    expect trio.open(trio.bo).count(css(".awaiting")) == 0
 
-    bo = trio.family.open(trio.bo, "offers")
+    bo = trio.open(trio.bo, "offers")
     expect bo.texts(css(".worth")) == [worth(65, 65)]
     bo.click("Accept")
     trio.accept(trio.ann, desk)
@@ -102,7 +102,7 @@ test "a long record is in pages, newest first" {
       trio.accept(trio.ann, trio.offer(trio.bo, "Ann", "Clock"))
     }
 
-    tab = trio.family.open(trio.erin, "offers")
+    tab = trio.open(trio.erin, "offers")
     expect tab.count(css(".record p")) == 20
       and tab.texts(css(".record p"))[0] == "Bo gave Clock to Ann."
     tab.click(css(".record nav button", text: "2"))
@@ -128,9 +128,9 @@ fn choose(tab: BrowserTab, field: Str, name: Str) {
 test "an heir sees what an offer would leave them with, and makes it" {
   play(() => {
     trio = divided_trio()
-    expect not trio.family.open(trio.erin, "offers").is_visible("Make an offer")
-    expect trio.family.open(trio.erin, "offers/new").is_visible("Only an heir can make an offer.")
-    tab = trio.family.open(trio.ann, "offers")
+    expect not trio.open(trio.erin, "offers").is_visible("Make an offer")
+    expect trio.open(trio.erin, "offers/new").is_visible("Only an heir can make an offer.")
+    tab = trio.open(trio.ann, "offers")
     tab.click("Make an offer")
     expect tab.texts(css("select option"))
       == ["Choose an heir", "Bo", "Cy", "Any heir: the first to accept"]
@@ -156,8 +156,8 @@ test "an heir offers what they hold now to any heir, and not what's ticked off" 
   play(() => {
     trio = divided_trio()
     trio.accept(trio.ann, trio.offer(trio.bo, "Ann", "Vase"))
-    trio.erin.send(trio.family.ticking("Piano"))
-    tab = trio.family.open(trio.ann, "offers/new")
+    trio.erin.send(trio.ticking("Piano"))
+    tab = trio.open(trio.ann, "offers/new")
     tab.type("To", "Any heir: the first to accept")
     expect choices(tab, "You give") == ["Clock", "Vase"] and not tab.is_visible("You ask for")
     choose(tab, "You give", "Vase")
@@ -170,7 +170,7 @@ test "an heir offers what they hold now to any heir, and not what's ticked off" 
 test "an offer is refused, and not trimmed, if something in it moves while it's being made" {
   play(() => {
     trio = divided_trio()
-    tab = trio.family.open(trio.ann, "offers/new")
+    tab = trio.open(trio.ann, "offers/new")
     tab.type("To", "Bo")
     choose(tab, "You give", "Clock")
     choose(tab, "You ask for", "Vase")
@@ -184,12 +184,12 @@ test "an offer is refused, and not trimmed, if something in it moves while it's 
 
 test "an heir who gave no points sees an offer's belongings counted" {
   play(() => {
-    trio = undivided(cys_points: [])
+    trio = undivided_trio(cys_points: [])
     wait(96h)
-    trio.family.close()
-    expect trio.family.shares()[2] == "Cy: Clock Vase"
+    trio.close()
+    expect trio.shares()[2] == "Cy: Clock Vase"
     _ = trio.offer(trio.ann, "Cy", "Piano", "Clock Vase")
-    expect trio.family.open(trio.cy, "offers").texts(css(".worth"))
+    expect trio.open(trio.cy, "offers").texts(css(".worth"))
       == ["{worth(2, 1)} You gave no points, so each item counts as one."]
   })
 }
@@ -198,7 +198,7 @@ test "an heir who gave no points sees an offer's belongings counted" {
 test "Enter in a picker doesn't send an offer that's half made" {
   play(() => {
     trio = divided_trio()
-    tab = trio.family.open(trio.ann, "offers/new")
+    tab = trio.open(trio.ann, "offers/new")
     tab.type("To", each("Bo", "Any heir: the first to accept"))
     choose(tab, "You give", "Clock")
     tab.press_in("You give", "enter")

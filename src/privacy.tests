@@ -6,12 +6,11 @@ import server/scenarios { wait }
 import server/two_worlds
 import server/two_worlds { Worlds }
 import ./account { joined }
-import ./family { Family, address_of, wishing }
+import ./family { Family, address_of, divided_trio, undivided_trio, wishing }
 import ./main { play }
 import ./offers { Proposal }
 import ./photos { sample_photo }
 import ./state { Answer }
-import ./trio { divided_trio, undivided }
 
 with scenarios
 
@@ -129,7 +128,7 @@ test "nobody else can tell that Ann has made Bo an offer" {
       _ = trio.ann.post_call(Server.offers.withdraw(trio.estate_id, secret))
     }
 
-    if is_ticked { trio.erin.send(trio.family.ticking("Vase")) }
+    if is_ticked { trio.erin.send(trio.ticking("Vase")) }
     _ = trio.offer(trio.ann, "anyone", "Clock")
     _ = trio.offer(trio.ann, "Cy", "Clock")
     _ = trio.offer(trio.cy, "Ann", "Lamp", "Clock")
@@ -140,11 +139,9 @@ test "nobody else can tell that Ann has made Bo an offer" {
 test "offers tell the others nothing of Cy's points" {
   set_time_limit(5m)
   two_worlds.run(play, worlds => {
-    trio = undivided()
-    (first, second) = (
-      trio.family.saving(trio.cy, [15, 15, 15, 15, 20, 20]),
-      trio.family.saving(trio.cy, [0, 0, 0, 0, 50, 50]),
-    )
+    trio = undivided_trio()
+    (first, second) =
+      (trio.saving(trio.cy, [15, 15, 15, 15, 20, 20]), trio.saving(trio.cy, [0, 0, 0, 0, 50, 50]))
     _ = worlds.secretly_either(
       owner: trio.cy,
       outsiders: [trio.ann, trio.bo, trio.erin],
@@ -152,7 +149,7 @@ test "offers tell the others nothing of Cy's points" {
       () => trio.cy.post_call(second),
     )
 
-    trio.family.close()
+    trio.close()
     trio.accept(trio.bo, trio.offer(trio.ann, "Bo", "Piano Clock"))
     trio.accept(trio.cy, trio.offer(trio.bo, "Cy", "Quilt", "Lamp"))
     _ = trio.offer(trio.cy, "anyone", "Desk")

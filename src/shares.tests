@@ -1,9 +1,8 @@
 // Closing through the page, and what each person is then shown.
 import test_tabs { BrowserTab, css }
 import server/scenarios { becomes_true, wait }
-import ./family { divided, preparing, wishing }
+import ./family { divided, divided_trio, preparing, wishing }
 import ./main { play }
-import ./trio { divided_trio }
 
 with scenarios, test_tabs
 
@@ -109,7 +108,7 @@ test "the holdings come first once an offer has been accepted, and the division 
   play(() => {
     trio = divided_trio()
     offer = trio.offer(trio.ann, "Bo", "Clock", "Quilt Vase")
-    tab = trio.family.open(trio.ann, "shares")
+    tab = trio.open(trio.ann, "shares")
     expect tab.texts(css("h2")) == ["Your share is worth 65 of your 100 points"]
     trio.accept(trio.bo, offer)
     expect becomes_true(
@@ -125,7 +124,7 @@ test "the holdings come first once an offer has been accepted, and the division 
     expect tab.texts(css(".holdings .item-name"))
       == ["Piano", "Quilt", "Vase", "Clock", "Lamp", "Desk"]
 
-    erin = trio.family.open(trio.erin, "shares")
+    erin = trio.open(trio.erin, "shares")
     expect erin.texts(css(".holdings h3")) == ["Ann", "Bo", "Cy"]
       and erin.count(css(".number")) == 0
   })
@@ -135,7 +134,7 @@ test "nothing is promised of the holdings, which may be far from even" {
   play(() => {
     trio = divided_trio()
     trio.accept(trio.bo, trio.offer(trio.ann, "Bo", "Piano Clock"))
-    cy = trio.family.open(trio.cy, "shares")
+    cy = trio.open(trio.cy, "shares")
     expect cy.texts(css(".share h3")) == ["You", "Ann", "Bo", "Your share", "Ann", "Bo"]
     expect cy.texts(css(".verdict .number")) == ["40", "0", "60", "40", "30", "30"]
     expect cy.texts(css(".holdings .share .muted")) == ["Nothing just now."]

@@ -2,11 +2,10 @@
 // NOTES.md. The model marks each offer as it lapses, and replays its record to find a holder.
 import calls { Seen }
 import server/scenarios { TestClient, checkpoint, kill, start, wait }
-import ./family { letters_to }
+import ./family { Family, divided_trio, letters_to }
 import ./main { play }
 import ./offers { Proposal }
 import ./state { Answer }
-import ./trio { Trio, divided_trio }
 import ./agreements
 import ./handover
 import ./shares
@@ -71,7 +70,7 @@ table name_of(person: Person?) -> Str {
 
 fn labels(things: [Thing]) -> Text { things.map(thing => Text(thing.label)).join(" ") }
 
-fn Trio.client(self, person: Person) -> TestClient { copy [@ann, @bo, @cy, @erin][Int(person)] }
+fn Family.client(self, person: Person) -> TestClient { copy [@ann, @bo, @cy, @erin][Int(person)] }
 
 fn Model.holder(self, thing: Thing) -> Person? {
   var holder = thing.dealt_to
@@ -98,7 +97,7 @@ fn Model.lapse(edit self, thing: Thing) {
 }
 
 fn make(
-  trio: Trio,
+  trio: Family,
   edit model: Model,
   maker: Person,
   to: Person?,
@@ -121,7 +120,7 @@ fn make(
   if to is some(heir) { model.mailed.push(heir) }
 }
 
-fn give_answer(trio: Trio, edit model: Model, who: Person, at: Int, answer: Answer) {
+fn give_answer(trio: Family, edit model: Model, who: Person, at: Int, answer: Answer) {
   offer = copy model.offers[at]
   (call, is_theirs) = match answer {
     :accepted => (
@@ -144,7 +143,7 @@ fn give_answer(trio: Trio, edit model: Model, who: Person, at: Int, answer: Answ
   )
 }
 
-fn tick(trio: Trio, edit model: Model, thing: Thing, is_done: Bool, shown: Person?) {
+fn tick(trio: Family, edit model: Model, thing: Thing, is_done: Bool, shown: Person?) {
   holder_id = shown.map(heir => copy trio.ids[name_of(heir)])
   ticking = Server.handover.set_done(trio.ids[thing.label], trio.estate_id, holder_id, is_done)
   if shown != model.holder(thing) {
@@ -167,7 +166,7 @@ fn picked(things: [Thing], are_picked: [Bool; 3]) -> List<Thing> {
   things.filter(thing => are_picked[Int(thing) % 3])
 }
 
-fn take_step(trio: Trio, edit model: Model, step: Step) {
+fn take_step(trio: Family, edit model: Model, step: Step) {
   count = model.offers.size
   match step {
     :wild_offer(maker, to, gives, asks) => make(trio, edit model, maker, to, gives, asks)
@@ -210,7 +209,7 @@ fn take_step(trio: Trio, edit model: Model, step: Step) {
   }
 }
 
-fn expect_shown(trio: Trio, model: Model, person: Person) {
+fn expect_shown(trio: Family, model: Model, person: Person) {
   client = trio.client(person)
   known = model.offers.reversed().filter(it => {
     it.status != "accepted"
@@ -269,6 +268,6 @@ test "offers, holders and letters agree with a plain model" (steps: Steps, is_an
       expect letters_to(person.name, since) == model.mailed.count(it => it == person)
     }
 
-    expect trio.family.shares() == ["Ann: Piano Clock", "Bo: Quilt Vase", "Cy: Lamp Desk"]
+    expect trio.shares() == ["Ann: Piano Clock", "Bo: Quilt Vase", "Cy: Lamp Desk"]
   })
 }
