@@ -8,7 +8,7 @@ import ./belongings
 import ./closing
 import ./corrections
 import ./estates
-import ./family { Family, divided, wishing }
+import ./family { Family, divided }
 import ./handover
 import ./main { play }
 import ./offers { Proposal, Terms }
@@ -66,42 +66,6 @@ test "only staff can tell what a member's email address is" with scenarios {
       () => admin.post_call(Server.people.invite("Ann", "ann@example.com", :member)),
       () => admin.post_call(Server.people.invite("Ann", "amy@example.com", :member)),
     )
-  })
-}
-
-test "no other heir, executor or admin can tell how Ann has spread her points" with scenarios {
-  set_time_limit(5m)
-  two_worlds.run(play, worlds => {
-    family = wishing()
-    family.spend(family.bo, [20, 30, 50])
-    (one_way, another) =
-      (family.saving(family.ann, [100, 0, 0]), family.saving(family.ann, [1, 33, 66]))
-    _ = worlds.secretly_either(
-      owner: family.ann,
-      outsiders: [family.bo, family.erin, signed_in("admin"), anonymous()],
-      () => family.ann.post_call(one_way),
-      () => family.ann.post_call(another),
-    )
-  })
-}
-
-// The shares themselves depend on the points, so these two lists are ones that give the same
-// shares. Ann picks her items in a different order in each.
-test "a division tells the others nothing about Ann's points but who gets what" with scenarios {
-  set_time_limit(5m)
-  two_worlds.run(play, worlds => {
-    family = wishing()
-    family.spend(family.bo, [100, 0, 0])
-    (one_way, another) =
-      (family.saving(family.ann, [10, 60, 30]), family.saving(family.ann, [0, 1, 99]))
-    _ = worlds.secretly_either(
-      owner: family.ann,
-      outsiders: [family.bo, family.erin],
-      () => family.ann.post_call(one_way),
-      () => family.ann.post_call(another),
-    )
-
-    family.close()
   })
 }
 

@@ -2,7 +2,7 @@
 // the lists at each opening and compares them at the next.
 import calls { Seen }
 import tasks
-import server/scenarios { Checkpoint, checkpoint, last_as_reply, wait }
+import server/scenarios
 import ../share/kinds { Kind }
 import ./belongings { Bequest, Description }
 import ./family { Family, preparing, wishing }
@@ -199,47 +199,6 @@ test "the record is just how the lists differed from each opening to the next" (
       (heirs, items) = (heirs_changed(opened, lists), items_changed(opened, lists))
       if heirs.size + items.size > 0 { expected.insert(0, (earlier + 1, heirs, items)) }
       expect_record(family, lists, expected)
-    }
-  })
-}
-
-// No other letter has the executor's address.
-fn farewells_to(name: Str, since: Checkpoint) -> Int {
-  since.outgoing_calls("MAIL {name}@example.com")
-    .count(call => Text(last_as_reply([call]).body).contains("erin@example.com"))
-}
-
-type People = List<Person> where it.size <= 5
-type Reshuffles = List<People> where it.size <= 3
-
-// Each person in a list is removed if they're an heir, and otherwise added.
-test "whoever was listed at an opening is told once when they lose their place, and nobody else is" (
-  first: People,
-  pauses: Reshuffles,
-  is_deleted: Bool,
-) {
-  set_time_limit(5m)
-  play(() => {
-    var lists = Lists {}, since = checkpoint()
-    family = opened_after(edit lists, first.map(who => Step.toggle_heir(who)))
-    for earlier, people in pauses {
-      invited = copy lists.heirs
-      family.pause()
-      take_steps(family, edit lists, people.map(who => Step.toggle_heir(who)))
-      if is_deleted and earlier == pauses.size - 1 {
-        family.erin.send(Server.estates.delete(family.estate_id))
-        lists.heirs.clear()
-      } else {
-        family.open_wishes()
-      }
-
-      wait(10s)
-      for who in Person.all {
-        expect farewells_to(who.name, since)
-          == invited.count(heir => heir.name == who.name and not lists.heirs.has(heir))
-      }
-
-      since = checkpoint()
     }
   })
 }

@@ -1,7 +1,7 @@
 // The letter to an heir who loses their place in an estate.
 import tasks
 import test_tabs { css }
-import server/scenarios { checkpoint, kill, set_peer, start, wait }
+import server/scenarios { Checkpoint, checkpoint, kill, last_as_reply, set_peer, start, wait }
 import ./account { joined }
 import ./estates
 import ./family { Family, last_letter_to, letters_to, preparing, wishing }
@@ -110,5 +110,74 @@ test "each confirmation says who will be emailed" with test_tabs {
     tab.click("Cancel")
     tab.click("Delete this estate")
     expect tab.has_text(css("dialog"), "Ann and Bo will be emailed, with your name and address.")
+  })
+}
+
+// ## A plain model of who is told
+
+type Person = ann | bo | cy
+type People = List<Person> where it.size <= 5
+type Reshuffles = List<People> where it.size <= 3
+
+// Someone who is listed again has a new id.
+data ModelHeir { id: Text, who: Person }
+
+fn toggle_heir(family: Family, edit listed: List<ModelHeir>, who: Person) {
+  if listed.find_where(heir => heir.who == who) is some(at) {
+    family.remove_heir(who.name)
+    _ = listed.remove(at)
+  } else {
+    family.add_heir(who.name)
+    listed.push(ModelHeir { id: family.heir_id(who.name), who })
+  }
+}
+
+// Each person is removed if they're an heir, and otherwise added. The executor then makes up the
+// two heirs that wishes can't open without.
+fn reshuffle(family: Family, edit listed: List<ModelHeir>, people: [Person]) {
+  for who in people { toggle_heir(family, edit listed, who) }
+  for who in Person.all {
+    if listed.size < 2 and not listed.any(heir => heir.who == who) {
+      toggle_heir(family, edit listed, who)
+    }
+  }
+}
+
+// No other letter has the executor's address.
+fn farewells_to(name: Str, since: Checkpoint) -> Int {
+  since.outgoing_calls("MAIL {name}@example.com")
+    .count(call => Text(last_as_reply([call]).body).contains("erin@example.com"))
+}
+
+test "whoever was listed at an opening is told once when they lose their place, and nobody else is" (
+  first: People,
+  pauses: Reshuffles,
+  is_deleted: Bool,
+) {
+  set_time_limit(5m)
+  play(() => {
+    var listed = List<ModelHeir>(), since = checkpoint()
+    family = preparing(heirs: "")
+    reshuffle(family, edit listed, first)
+    family.open_wishes()
+    for earlier, people in pauses {
+      invited = copy listed
+      family.pause()
+      reshuffle(family, edit listed, people)
+      if is_deleted and earlier == pauses.size - 1 {
+        family.erin.send(Server.estates.delete(family.estate_id))
+        listed.clear()
+      } else {
+        family.open_wishes()
+      }
+
+      wait(10s)
+      for who in Person.all {
+        expect farewells_to(who.name, since)
+          == invited.count(heir => heir.who == who and not listed.has(heir))
+      }
+
+      since = checkpoint()
+    }
   })
 }

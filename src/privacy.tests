@@ -2,11 +2,11 @@
 // worlds, as an estate goes through its stages. Only one heir's points differ between the worlds,
 // or one offer.
 import calls { Seen }
-import server/scenarios { wait }
+import server/scenarios { TestClient, anonymous, wait }
 import server/two_worlds
 import server/two_worlds { Worlds }
-import ./account { joined }
-import ./family { Family, address_of, divided_trio, undivided_trio, wishing }
+import ./account { joined, signed_in }
+import ./family { Family, divided_trio, undivided_trio, wishing }
 import ./main { play }
 import ./offers { Proposal }
 import ./photos { sample_photo }
@@ -14,14 +14,32 @@ import ./state { Answer }
 
 with scenarios
 
-fn either(edit worlds: Worlds, family: Family, one_way: [Int], another: [Int]) {
-  (first, second) = (family.saving(family.ann, one_way), family.saving(family.ann, another))
+// The heir saves one list in the first world, and another in the second.
+fn either(
+  edit worlds: Worlds,
+  family: Family,
+  heir: TestClient,
+  one_way: [Int],
+  another: [Int],
+  outsiders: [TestClient],
+) {
+  (first, second) = (family.saving(heir, one_way), family.saving(heir, another))
   _ = worlds.secretly_either(
-    owner: family.ann,
-    outsiders: [family.bo, family.erin],
-    () => family.ann.post_call(first),
-    () => family.ann.post_call(second),
+    owner: heir,
+    outsiders: outsiders,
+    () => heir.post_call(first),
+    () => heir.post_call(second),
   )
+}
+
+test "no other heir, executor or admin can tell how Ann has spread her points" {
+  set_time_limit(5m)
+  two_worlds.run(play, worlds => {
+    family = wishing()
+    family.spend(family.bo, [20, 30, 50])
+    outsiders = [copy family.bo, copy family.erin, signed_in("admin"), anonymous()]
+    either(edit worlds, family, family.ann, [100, 0, 0], [1, 33, 66], outsiders)
+  })
 }
 
 test "nobody can tell whether Ann has started her list" {
@@ -43,7 +61,7 @@ test "the executor can't find Ann's points by taking items out during a pause" {
   is_reopened = each(false, true)
   two_worlds.run(play, worlds => {
     family = wishing()
-    either(edit worlds, family, [50, 50, 0], [0, 0, 100])
+    either(edit worlds, family, family.ann, [50, 50, 0], [0, 0, 100], [family.bo, family.erin])
     family.pause()
     family.leave_in_will("Piano", "Bo")
     family.remove_item("Clock")
@@ -60,14 +78,7 @@ test "an heir who takes Ann's place finds nothing of her points" {
   set_time_limit(5m)
   two_worlds.run(play, worlds => {
     (family, cy) = (wishing(), joined("cy"))
-    (first, second) =
-      (family.saving(family.ann, [100, 0, 0]), family.saving(family.ann, [0, 9, 91]))
-    _ = worlds.secretly_either(
-      owner: family.ann,
-      outsiders: [family.bo, family.erin, cy],
-      () => family.ann.post_call(first),
-      () => family.ann.post_call(second),
-    )
+    either(edit worlds, family, family.ann, [100, 0, 0], [0, 9, 91], [family.bo, family.erin, cy])
 
     // Ann has to see a difference while she still can, or the test would show nothing.
     _ = family.points_of(family.ann)
@@ -77,13 +88,25 @@ test "an heir who takes Ann's place finds nothing of her points" {
   })
 }
 
+// The shares themselves depend on the points, so these two lists are ones that give the same
+// shares. Ann picks her items in a different order in each.
+test "a division tells the others nothing about Ann's points but who gets what" {
+  set_time_limit(5m)
+  two_worlds.run(play, worlds => {
+    family = wishing()
+    family.spend(family.bo, [100, 0, 0])
+    either(edit worlds, family, family.ann, [10, 60, 30], [0, 1, 99], [family.bo, family.erin])
+    family.close()
+  })
+}
+
 // Bo gets the piano either way. Ann gets the rest, which she picks in a different order.
 test "a late closing doesn't tell whether Ann gave any points" {
   set_time_limit(5m)
   two_worlds.run(play, worlds => {
     family = wishing()
     family.spend(family.bo, [98, 1, 1])
-    either(edit worlds, family, [0, 0, 0], [0, 2, 7])
+    either(edit worlds, family, family.ann, [0, 0, 0], [0, 2, 7], [family.bo, family.erin])
     wait(96h)
     family.close()
     expect family.shares() == ["Ann: Clock Quilt", "Bo: Piano"]
@@ -96,7 +119,7 @@ test "nothing tells which belongings were leftovers" {
   two_worlds.run(play, worlds => {
     family = wishing()
     family.spend(family.bo, [100, 0, 0])
-    either(edit worlds, family, [0, 99, 1], [0, 100, 0])
+    either(edit worlds, family, family.ann, [0, 99, 1], [0, 100, 0], [family.bo, family.erin])
     family.close()
     expect family.shares() == ["Ann: Clock Quilt", "Bo: Piano"]
   })
@@ -140,15 +163,8 @@ test "offers tell the others nothing of Cy's points" {
   set_time_limit(5m)
   two_worlds.run(play, worlds => {
     trio = undivided_trio()
-    (first, second) =
-      (trio.saving(trio.cy, [15, 15, 15, 15, 20, 20]), trio.saving(trio.cy, [0, 0, 0, 0, 50, 50]))
-    _ = worlds.secretly_either(
-      owner: trio.cy,
-      outsiders: [trio.ann, trio.bo, trio.erin],
-      () => trio.cy.post_call(first),
-      () => trio.cy.post_call(second),
-    )
-
+    outsiders = [copy trio.ann, copy trio.bo, copy trio.erin]
+    either(edit worlds, trio, trio.cy, [15, 15, 15, 15, 20, 20], [0, 0, 0, 0, 50, 50], outsiders)
     trio.close()
     trio.accept(trio.bo, trio.offer(trio.ann, "Bo", "Piano Clock"))
     trio.accept(trio.cy, trio.offer(trio.bo, "Cy", "Quilt", "Lamp"))
