@@ -115,6 +115,19 @@ test "a removed heir's points don't count" {
   })
 }
 
+test "an heir who is removed and listed again goes last in the deal" {
+  play(() => {
+    family = opened(items: "Piano Clock Quilt Mop Kettle Rug Fan")
+    family.pause()
+    family.replace_heir("Ann", "ann")
+    family.open_wishes()
+    family.spend(family.ann, [100])
+    family.spend(family.bo, [0, 100])
+    family.spend(family.cy, [0, 0, 100])
+    expect closed(family) == ["Bo: Clock Mop Fan", "Cy: Quilt Kettle", "Ann: Piano Rug"]
+  })
+}
+
 test "leftovers are found at the closing, from lists that an earlier run of the server saved" {
   play(() => {
     family = opened()

@@ -124,6 +124,18 @@ test "nothing that anyone is shown names a namesake without its number" with tes
   })
 }
 
+test "a gap between words makes another name, and a number that's taken is skipped" {
+  play(() => {
+    names = ["Tea pot", "Teapot", "tea  pot", "Watch", "Watch (1)", "Watch"]
+    family = listing(names.map(name => Description { name }))
+    family.open_wishes()
+    wait(96h)
+    family.close()
+    expect family.ann.send(Server.belongings.list(family.estate_id)).map(item => copy item.label)
+      == ["Tea pot (1)", "Teapot", "tea pot (2)", "Watch (2)", "Watch (1)", "Watch (3)"]
+  })
+}
+
 // ## Any names
 
 // `reads` is what's left of a name without its case and its spacing.

@@ -111,6 +111,16 @@ test "only the named heir answers an offer, and others can't tell that it's ther
   })
 }
 
+test "a blank id doesn't pass for any heir in an answer either" {
+  play(() => {
+    trio = divided_trio()
+    desk = trio.offer(trio.cy, "anyone", "Desk").value
+    blank = Seen.of(Proposal { ..desk, terms: Terms { ..desk.terms, to: :heir("") } })
+    expect trio.accept(trio.ann, blank) fails e and e.code == "changed_elsewhere"
+    expect trio.withdraw(trio.cy, blank) fails e and e.code == "changed_elsewhere"
+  })
+}
+
 test "a tick makes an offer lapse for good, and nothing that's ticked can be offered" {
   play(() => {
     trio = divided_trio()
@@ -280,6 +290,34 @@ test "an heir who is beaten to an offer while they're confirming is told that it
     bo.click("Yes, accept")
     expect becomes_true(5s, () => bo.screen().contains("That offer has gone."))
     expect bo.texts(css(".record p")) == ["Cy gave Desk to Ann."]
+  })
+}
+
+test "the offers that are open come before the record, and those that have ended after it"
+    with test_tabs {
+  play(() => {
+    family = preparing(heirs: "Ann Bo Cy", items: "Piano Clock Quilt")
+    family.open_wishes()
+    family.spend(family.ann, [100])
+    family.spend(family.bo, [0, 100])
+    family.spend(family.cy, [0, 0, 100])
+    family.close()
+    family.withdraw(family.cy, family.offer(family.cy, "Ann", "Quilt"))
+    _ = family.offer(family.bo, "Ann", "Clock")
+    _ = family.offer(family.cy, "Ann", "", "Piano")
+    _ = family.offer(family.cy, "anyone", "Quilt")
+    _ = family.offer(family.ann, "Bo", "Piano")
+
+    ann = family.open(family.ann)
+    expect ann.is_visible("2 offers await your answer.")
+    ann.click("See the offers")
+    expect ann.texts(css("main h2")) == [
+      "Awaiting your answer",
+      "Offered to any heir",
+      "Your open offers",
+      "Accepted offers",
+      "Offers that have ended",
+    ]
   })
 }
 

@@ -141,3 +141,21 @@ test "nothing is promised of the holdings, which may be far from even" {
     expect not cy.screen().contains("best item") and cy.count(css(".set-aside")) == 0
   })
 }
+
+test "an heir who gave no points sees the holdings counted, and the division as it was" {
+  play(() => {
+    family = preparing(heirs: "Ann Bo Cy", items: "Piano Clock Quilt")
+    family.open_wishes()
+    family.spend(family.ann, [100])
+    wait(96h)
+    family.close()
+    expect family.shares() == ["Ann: Piano", "Bo: Clock", "Cy: Quilt"]
+    family.accept(family.bo, family.offer(family.ann, "Bo", "Piano"))
+
+    bo = family.open(family.bo, "shares")
+    expect bo.has_text(css(".holdings"), "You gave no points, so each item counts as one.")
+    expect bo.texts(css(".holdings :is(h3, .verdict .number)"))
+      == ["You", "2", "Ann", "0", "Cy", "1"]
+    expect bo.is_visible("Your share is worth 1 of your 3 points")
+  })
+}

@@ -80,6 +80,22 @@ test "after a pause, points are kept but each list has to be saved again" {
   })
 }
 
+test "points come back when a bequest is taken off, unless the heir has saved meanwhile" {
+  (has_saved, on_clock) = each((false, 30), (true, 0))
+  play(() => {
+    family = wishing()
+    family.spend(family.ann, [50, 30, 20])
+    family.pause()
+    family.leave_in_will("Clock", "Cousin Di")
+    family.open_wishes()
+    if has_saved { family.spend(family.ann, [50, 20]) }
+    family.pause()
+    family.take_off_bequest("Clock")
+    family.open_wishes()
+    expect family.points_of(family.ann) == [50, on_clock, 20]
+  })
+}
+
 test "an heir who is removed and added again starts with no points" {
   play(() => {
     family = wishing()
