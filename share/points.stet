@@ -13,15 +13,19 @@ pub fn worth(wishes: Wishes, item_ids: [Text]) -> Int { item_ids.sum(id => point
 
 pub fn spent(wishes: Wishes) -> Int { wishes.values().sum(points => Int(points)) }
 
-// The points that a division goes by. An heir who has given these items nothing counts as wanting
-// them all equally, since otherwise any share at all would be fair to them.
-pub fn counted(saved: Wishes, item_ids: [Text]) -> Wishes {
+// An heir's points, as a division goes by them. One who has given its items nothing counts as
+// wanting them all equally, since otherwise any share at all would be fair to them.
+pub data Valuation { points: Wishes, gave_none: Bool }
+
+// This alone decides whether an heir gave no points, apart from the rules that check a division.
+pub fn Valuation.new(saved: Wishes, item_ids: [Text]) -> Valuation {
   claim never panics
-  spec has_none = every id in item_ids { (saved.get(id) else 0) == 0 }
+  claim result.gave_none == every id in item_ids { (saved.get(id) else 0) == 0 }
   claim every id in item_ids {
-    result.get(id) == (if has_none { 1 } else { saved.get(id) else 0 })
+    result.points.get(id) == (if result.gave_none { 1 } else { saved.get(id) else 0 })
   }
 
   gave_none = worth(saved, item_ids) == 0
-  Map.of(item_ids, id => (id, if gave_none { Points(1) } else { points_for(saved, id) }))
+  points = Map.of(item_ids, id => (id, if gave_none { Points(1) } else { points_for(saved, id) }))
+  Valuation { points, gave_none }
 }

@@ -1,7 +1,7 @@
 // Works out an estate's division from its saved rows. promise.stet says what the claims mean.
 import random
 import server/private_rows
-import ../share/points { Wishes, counted, points_for }
+import ../share/points { Valuation, Wishes, points_for }
 import ./division/divide { divide }
 import ./division/fairness { is_content, times_given, value }
 import ./division/leftovers { Seat, deal, is_level }
@@ -13,7 +13,7 @@ pub fn fair_division(db: State, estate_id: Str, seed: Int) -> Division {
   claim db.spreads_leftovers(estate_id, result)
 
   // What has points stays where it was put by a division that had no leftovers in it.
-  claim any by_points(_, _, _, _) returned first {
+  claim any by_points(_, _, _, _, _) returned first {
     db.keeps_wanted(estate_id, first.shares, result.shares)
   }
 
@@ -21,8 +21,9 @@ pub fn fair_division(db: State, estate_id: Str, seed: Int) -> Division {
   claim before no_heirs() { db.heirs.count_in(:under(estate_id)) == 0 }
 
   (wanted, leftovers) = wanted_and_leftovers(db, estate_id)
-  first = in_listed_order(db, estate_id, by_points(db, estate_id, wanted, seed))
-  with_leftovers(db, estate_id, first, leftovers)
+  valuations = valuations_of(db, estate_id, wanted)
+  first = in_listed_order(db, estate_id, by_points(db, estate_id, valuations, wanted, seed))
+  with_leftovers(db, estate_id, valuations, first, leftovers)
 }
 
 // Each is in the order in which the items were listed.
@@ -35,6 +36,53 @@ fn wanted_and_leftovers(db: State, estate_id: Str) -> (List<Text>, List<Text>) {
   item_ids = db.items_to_divide(estate_id)
   wanted = item_ids.filter(id => lists.any(list => points_for(list, id) > 0))
   (wanted, item_ids.filter(id => not wanted.has(id)))
+}
+
+// By heir id.
+type Valuations = Map<Text, Valuation>
+
+fn valuations_of(db: State, estate_id: Str, wanted: [Text]) -> Valuations {
+  proved require every id: Text { wanted.has(id) == db.is_wanted(estate_id, id) }
+  claim values_all(db, estate_id, result)
+
+  heirs = db.heirs_of(estate_id)
+  var valuations: Valuations = Map()
+  for at, (id, _) in heirs {
+    invariant every (done, _) in heirs[..at] {
+      valuations.get(done) is some(valuation) and is_true_to(db, estate_id, done, valuation)
+    }
+
+    valuations[id] = valuation_of(db, estate_id, id, wanted)
+  }
+
+  valuations
+}
+
+fn valuation_of(db: State, estate_id: Str, heir_id: Str, wanted: [Text]) -> Valuation {
+  proved require db.is_heir(estate_id, heir_id)
+  proved require every id: Text { wanted.has(id) == db.is_wanted(estate_id, id) }
+  claim is_true_to(db, estate_id, heir_id, result)
+
+  Valuation(wishes_of(db, estate_id, heir_id), wanted)
+}
+
+spec fn values_all(db: State, estate_id: Str, valuations: Valuations) -> Bool {
+  every id: Text {
+    not db.is_heir(estate_id, id)
+      or (valuations.get(id) is some(valuation) and is_true_to(db, estate_id, id, valuation))
+  }
+}
+
+// It's what the heir's saved list says of the items that have points. It has no other items, since
+// points on what has left the division don't count as spent when turns are decided.
+spec fn is_true_to(db: State, estate_id: Str, heir_id: Str, valuation: Valuation) -> Bool {
+  valuation.gave_none == db.gave_none(estate_id, heir_id) and every id: Text {
+    if db.is_wanted(estate_id, id) {
+      valuation.points.get(id) == want(db.points_of(estate_id, heir_id), valuation.gave_none, id)
+    } else {
+      not valuation.points.has(id)
+    }
+  }
 }
 
 // This is a fair division of just the items that have points.
@@ -56,7 +104,14 @@ fn in_listed_order(db: State, estate_id: Str, division: Division) -> Division {
   Division { shares: division.shares.sorted_by(share => share.heir_id[..]) }
 }
 
-fn with_leftovers(db: State, estate_id: Str, first: Division, leftovers: [Text]) -> Division {
+fn with_leftovers(
+  db: State,
+  estate_id: Str,
+  valuations: Valuations,
+  first: Division,
+  leftovers: [Text],
+) -> Division {
+  proved require values_all(db, estate_id, valuations)
   proved require divides_wanted(db, estate_id, first) and leftovers.all_distinct(id => id)
   proved require every id: Text { leftovers.has(id) == db.is_leftover(estate_id, id) }
   claim db.hands_out_all(estate_id, result)
@@ -64,7 +119,7 @@ fn with_leftovers(db: State, estate_id: Str, first: Division, leftovers: [Text])
   claim db.spreads_leftovers(estate_id, result)
   claim db.keeps_wanted(estate_id, first.shares, result.shares)
 
-  hands = deal(seats_of(db, estate_id, first), leftovers)
+  hands = deal(seats_of(db, estate_id, valuations, first), leftovers)
   shares = with_hands(first.shares, hands)
   proof once_each(leftovers)
   prove every share in first.shares {
@@ -116,8 +171,8 @@ fn with_leftovers(db: State, estate_id: Str, first: Division, leftovers: [Text])
   Division { shares }
 }
 
-fn seats_of(db: State, estate_id: Str, first: Division) -> List<Seat> {
-  proved require db.contents_all(estate_id, first)
+fn seats_of(db: State, estate_id: Str, valuations: Valuations, first: Division) -> List<Seat> {
+  proved require values_all(db, estate_id, valuations) and divides_wanted(db, estate_id, first)
   claim result.size == first.shares.size and is_level(result)
   claim every at, share in first.shares {
     result[at].item_count == share.item_ids.size
@@ -132,18 +187,10 @@ fn seats_of(db: State, estate_id: Str, first: Division) -> List<Seat> {
     content_by_count(db.points_of(estate_id, own.heir_id), own.item_ids, other.item_ids)
   }
 
-  item_ids = db.items_to_divide(estate_id)
   first.shares.map(share => Seat {
     item_count: share.item_ids.size,
-    gave_none: gave_none_to(db, estate_id, share.heir_id, item_ids),
+    gave_none: valuations[share.heir_id].gave_none,
   })
-}
-
-fn gave_none_to(db: State, estate_id: Str, heir_id: Str, item_ids: [Text]) -> Bool {
-  proved require every id: Text { item_ids.has(id) == db.is_to_divide(estate_id, id) }
-  claim result == db.gave_none(estate_id, heir_id)
-
-  wishes_of(db, estate_id, heir_id).all((id, points) => points == 0 or not item_ids.has(id))
 }
 
 fn with_hands(first: [Share], hands: [List<Text>]) -> List<Share> {
@@ -166,25 +213,30 @@ fn with_hands(first: [Share], hands: [List<Text>]) -> List<Share> {
 }
 
 // Divides the items that have points, as if no others were listed.
-fn by_points(db: State, estate_id: Str, item_ids: [Text], seed: Int) -> Division {
-  proved require item_ids.all_distinct(id => id)
+fn by_points(
+  db: State,
+  estate_id: Str,
+  valuations: Valuations,
+  item_ids: [Text],
+  seed: Int,
+) -> Division {
+  proved require values_all(db, estate_id, valuations) and item_ids.all_distinct(id => id)
   proved require every id: Text { item_ids.has(id) == db.is_wanted(estate_id, id) }
   claim divides_wanted(db, estate_id, result)
 
   // The turns are told truly who gave no points.
-  claim before divide(_, told, _) {
+  claim before divide(told, _) {
     any drawn_by_lot(_, _, _) returned ids {
-      told.size == ids.size and every at, id in ids { told[at] == db.gave_none(estate_id, id) }
+      told.size == ids.size
+        and every at, id in ids { told[at].gave_none == db.gave_none(estate_id, id) }
     }
   }
 
   heir_ids = drawn_by_lot(db, estate_id, seed)
   if heir_ids.is_empty() { no_heirs() }
 
-  points = heir_ids.map(id => counted_points(db, estate_id, id, item_ids))
-  to_divide = db.items_to_divide(estate_id)
-  gave_none = heir_ids.map(id => gave_none_to(db, estate_id, id, to_divide))
-  shares = divide(points, gave_none, item_ids)
+  heirs = heir_ids.map(id => copy valuations[id])
+  shares = divide(heirs, item_ids)
   division = named(heir_ids, shares)
   proof once_each(item_ids)
   prove every share in shares {
@@ -204,7 +256,7 @@ fn by_points(db: State, estate_id: Str, item_ids: [Text], seed: Int) -> Division
     }
   } by {
     content_carries_over(
-      points[heir],
+      heirs[heir].points,
       db.points_of(estate_id, heir_ids[heir]),
       db.gave_none(estate_id, heir_ids[heir]),
       shares[heir],
@@ -242,19 +294,6 @@ fn drawn_by_lot(db: State, estate_id: Str, seed: Int) -> List<Text> {
 }
 
 // This reads anyone's points, so main.stet lets only a closing call it.
-fn counted_points(db: State, estate_id: Str, heir_id: Str, item_ids: [Text]) -> Wishes {
-  proved require db.is_heir(estate_id, heir_id)
-  proved require every id: Text { item_ids.has(id) == db.is_wanted(estate_id, id) }
-  claim every id in item_ids {
-    result.get(id) == want(db.points_of(estate_id, heir_id), db.gave_none(estate_id, heir_id), id)
-  }
-
-  // Points on what has left the division don't count as spent when turns are decided.
-  claim every id, _ in result { item_ids.has(id) }
-
-  counted(wishes_of(db, estate_id, heir_id), item_ids)
-}
-
 fn wishes_of(db: State, estate_id: Str, heir_id: Str) -> Wishes {
   claim identical(result, db.points_of(estate_id, heir_id))
 

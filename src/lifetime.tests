@@ -2,7 +2,7 @@
 // model of NOTES.md. access.tests generates requests too, but never gets as far as a closing.
 import calls { Edit }
 import server/scenarios { TestClient, kill, start, wait }
-import ../share/points { Wishes }
+import ../share/points { Valuation, Wishes }
 import ./division/divide { divide }
 import ./family { Family, preparing }
 import ./handover
@@ -204,9 +204,12 @@ fn expect_fair(model: Model, given: [List<Text>]) {
   }
 
   expect orders.any(order => {
-    heirs = order.map(at => copy model.heirs[at])
-    gave_none = heirs.map(heir => not heir.gave_some(wanted))
-    made = divide(heirs.map(heir => heir.counted(wanted)), gave_none, wanted)
+    heirs = order.map(at => Valuation {
+      points: model.heirs[at].counted(wanted),
+      gave_none: not model.heirs[at].gave_some(wanted),
+    })
+
+    made = divide(heirs, wanted)
     made.map(share => share.sorted()) == order.map(at => first[at].sorted())
   })
 }

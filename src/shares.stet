@@ -1,17 +1,15 @@
 // Who gets what, once an estate has been divided.
 import server/backend { User }
-import ../share/points { Wishes, counted, worth }
+import ../share/points { Valuation }
 import ./access { Viewer }
 import ./belongings { Belonging, labeled }
 import ./state { Heir, State }
 
 pub data HeirShare { key heir_id: Text, name: Text, is_yours: Bool, items: List<Belonging> }
 
-// The viewer's own points, as the division counted them.
-pub data Valuation { points: Wishes, gave_none: Bool }
-
 // `shares` are as the division made them. `holdings` are what each heir holds now, or none until an
-// offer has been accepted. `valuation` is none for an executor who isn't an heir.
+// offer has been accepted. `valuation` is the viewer's own, or none for an executor who isn't an
+// heir.
 pub data Outcome { shares: List<HeirShare>, holdings: List<HeirShare>?, valuation: Valuation? }
 
 export query outcome(user: User, db: State, estate_id: Text) -> Outcome {
@@ -48,6 +46,5 @@ fn by_heir(
 
 fn valuation(db: State, viewer: Viewer) -> Valuation? {
   if viewer.heir_id is none { return none }
-  (saved, item_ids) = (access.own_wishes(db, viewer), viewer.items_to_divide(db))
-  Valuation { points: counted(saved, item_ids), gave_none: worth(saved, item_ids) == 0 }
+  Valuation(access.own_wishes(db, viewer), viewer.items_to_divide(db))
 }

@@ -1,6 +1,6 @@
 // What each share is worth by one heir's points, and how it compares with their own.
-import ../../share/points { points_for }
-import ../../src/shares { HeirShare, Valuation }
+import ../../share/points { Valuation, points_for }
+import ../../src/shares { HeirShare }
 
 pub data ValuedItem { key id: Text, name: Text, points: Int }
 

@@ -1,7 +1,7 @@
 // Who holds what now, arranged for the screens about offers, which are sent only ids.
-import ../../share/points { worth }
+import ../../share/points { Valuation, worth }
 import ../../src/belongings { Belonging }
-import ../../src/shares { HeirShare, Outcome, Valuation }
+import ../../src/shares { HeirShare, Outcome }
 import ./corrections_card { Name }
 
 // `own_id` and `valuation` are none for an executor who isn't an heir.

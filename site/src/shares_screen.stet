@@ -1,9 +1,9 @@
 // Who gets what. An heir also sees every share valued by their own points.
 import avatar { Avatar }
 import icons { Icon }
-import ../../share/points { points_for }
+import ../../share/points { Valuation, points_for }
 import ../../src/estates
-import ../../src/shares { HeirShare, Valuation }
+import ../../src/shares { HeirShare }
 import ./comparison { ValuedShare, value_share }
 import ./estate_page { EstatePage }
 import ./explanation { ExplanationButton }

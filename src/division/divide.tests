@@ -1,14 +1,15 @@
 import random
+import /share/points { Wishes }
 
-fn wishes_of(item_ids: [Text], points: [Int]) -> Wishes {
-  var wishes: Wishes = Map()
-  for at, id in item_ids { wishes[id] = points[at] }
-  wishes
+fn valuation_of(item_ids: [Text], row: [Int], gave_none: Bool) -> Valuation {
+  var points: Wishes = Map()
+  for at, id in item_ids { points[id] = row[at] }
+  Valuation { points, gave_none }
 }
 
 // Divides items that have one row of points for each heir, taking every row as it is.
 fn divide_rows(item_ids: [Text], rows: [List<Int>]) -> List<List<Text>> {
-  divide(rows.map(row => wishes_of(item_ids, row)), rows.map(_ => false), item_ids)
+  divide(rows.map(row => valuation_of(item_ids, row, false)), item_ids)
 }
 
 // Lists each share in order.
@@ -118,7 +119,7 @@ fn model_turn(rows: [List<Int>], gave_none: [Bool], shares: [List<Text>], left: 
 fn expect_turns(rows: [List<Int>], gave_none: [Bool]) {
   var left = List.filled_by(rows[0].size, item => Int(item))
   item_ids = left.map(item => "{item}")
-  heirs = rows.map(row => wishes_of(item_ids, row))
+  heirs = List.filled_by(rows.size, at => valuation_of(item_ids, rows[at], gave_none[at]))
   var shares = List.filled(rows.size, List<Text>())
   while not left.is_empty() {
     heir = model_turn(rows, gave_none, shares, left)
@@ -128,7 +129,7 @@ fn expect_turns(rows: [List<Int>], gave_none: [Bool]) {
     swap_while_envy_loops(heirs, edit shares)
   }
 
-  expect divide(heirs, gave_none, item_ids) == shares
+  expect divide(heirs, item_ids) == shares
 }
 
 // An empty row is tried as it is, and as an heir who gave no points and so counts each item as one.

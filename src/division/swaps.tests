@@ -1,27 +1,29 @@
-fn wishes_for(piano: Int, clock: Int, quilt: Int) -> Wishes {
-  var wishes: Wishes = Map()
-  wishes["piano"] = piano
-  wishes["clock"] = clock
-  wishes["quilt"] = quilt
-  wishes
+import /share/points { Wishes }
+
+fn heir_with(piano: Int, clock: Int, quilt: Int) -> Valuation {
+  var points: Wishes = Map()
+  points["piano"] = piano
+  points["clock"] = clock
+  points["quilt"] = quilt
+  Valuation { points, gave_none: false }
 }
 
 test "three heirs who each envy the next pass their shares round" {
-  heirs = [wishes_for(30, 70, 0), wishes_for(0, 30, 70), wishes_for(70, 0, 30)]
+  heirs = [heir_with(30, 70, 0), heir_with(0, 30, 70), heir_with(70, 0, 30)]
   var shares: List<List<Text>> = [["piano"], ["clock"], ["quilt"]]
   swap_while_envy_loops(heirs, edit shares)
   expect shares == [["clock"], ["quilt"], ["piano"]]
 }
 
 test "two heirs swap whole shares, and a third keeps theirs" {
-  heirs = [wishes_for(10, 45, 45), wishes_for(60, 20, 20), wishes_for(100, 0, 0)]
+  heirs = [heir_with(10, 45, 45), heir_with(60, 20, 20), heir_with(100, 0, 0)]
   var shares: List<List<Text>> = [["piano"], ["clock", "quilt"], []]
   swap_while_envy_loops(heirs, edit shares)
   expect shares == [["clock", "quilt"], ["piano"], []]
 }
 
 test "nobody swaps for a share that's only as good" {
-  heirs = [wishes_for(50, 50, 0), wishes_for(60, 40, 0)]
+  heirs = [heir_with(50, 50, 0), heir_with(60, 40, 0)]
   var shares: List<List<Text>> = [["piano"], ["clock"]]
   swap_while_envy_loops(heirs, edit shares)
   expect shares == [["piano"], ["clock"]]

@@ -1,6 +1,6 @@
 // Whose turn it is, and what they take. Fairness needs only that nobody envies them. The rest of
 // the choice is there to give people what they care about.
-import /share/points { Wishes, points_for, spent, worth }
+import /share/points { Valuation, Wishes, points_for, spent, worth }
 import ./fairness { envies, has_no_loop, value }
 import ./swaps { enviers_of }
 import ./turn_order { is_turn, most_points, nobody_envies, points_on, whole }
@@ -8,8 +8,8 @@ import ./turn_order { is_turn, most_points, nobody_envies, points_on, whole }
 // `at` is the item's position among those that are left.
 pub data Turn { heir: Int, at: Int }
 
-pub fn next_turn(heirs: [Wishes], gave_none: [Bool], shares: [List<Text>], left: [Text]) -> Turn {
-  proved require shares.size == heirs.size > 0 and gave_none.size == heirs.size
+pub fn next_turn(heirs: [Valuation], shares: [List<Text>], left: [Text]) -> Turn {
+  proved require shares.size == heirs.size > 0
   proved require left.size > 0 and has_no_loop(heirs, shares)
   claim 0 <= result.heir < heirs.size and 0 <= result.at < left.size
 
@@ -17,33 +17,33 @@ pub fn next_turn(heirs: [Wishes], gave_none: [Bool], shares: [List<Text>], left:
   claim every other in 0..heirs.size { not envies(heirs, shares, other, result.heir) }
 
   // Of those, it's the one who comes first, and they take their favorite.
-  claim is_turn(heirs, gave_none, shares, left, result.heir, result.at)
+  claim is_turn(heirs, shares, left, result.heir, result.at)
 
   // Nobody gets a second thing that they want while someone who wants what's left has nothing.
   claim every other in 0..heirs.size {
-    if shares[other].is_empty() and most_points(heirs[other], left) > 0 {
-      value(heirs[result.heir], shares[result.heir]) == 0
+    if shares[other].is_empty() and most_points(heirs[other].points, left) > 0 {
+      value(heirs[result.heir].points, shares[result.heir]) == 0
     }
   }
 
   // An heir who gave no points goes before one who gave some, is unenvied and wants something
   // that's left only if their own share is worth less to them.
   claim every other in 0..heirs.size {
-    if gave_none[result.heir]
-        and not gave_none[other]
+    if heirs[result.heir].gave_none
+        and not heirs[other].gave_none
         and nobody_envies(heirs, shares, other)
-        and most_points(heirs[other], left) > 0 {
-      value(heirs[result.heir], shares[result.heir]) * whole(heirs[other])
-        < value(heirs[other], shares[other]) * whole(heirs[result.heir])
+        and most_points(heirs[other].points, left) > 0 {
+      value(heirs[result.heir].points, shares[result.heir]) * whole(heirs[other].points)
+        < value(heirs[other].points, shares[other]) * whole(heirs[result.heir].points)
     }
   }
 
-  ranks = unenvied(heirs, shares).map(heir => Rank(heirs, gave_none, shares, left, heir))
+  ranks = unenvied(heirs, shares).map(heir => Rank(heirs, shares, left, heir))
   heir = ranks[foremost(ranks)].heir
-  Turn { heir, at: favorite(heirs[heir], left) }
+  Turn { heir, at: favorite(heirs[heir].points, left) }
 }
 
-fn unenvied(heirs: [Wishes], shares: [List<Text>]) -> List<Int> {
+fn unenvied(heirs: [Valuation], shares: [List<Text>]) -> List<Int> {
   proved require shares.size == heirs.size > 0 and has_no_loop(heirs, shares)
   claim not result.is_empty()
   claim every heir in result {
@@ -64,7 +64,7 @@ fn unenvied(heirs: [Wishes], shares: [List<Text>]) -> List<Int> {
   everyone.filter(heir => is_unenvied(heirs, shares, heir))
 }
 
-fn is_unenvied(heirs: [Wishes], shares: [List<Text>], heir: Int) -> Bool {
+fn is_unenvied(heirs: [Valuation], shares: [List<Text>], heir: Int) -> Bool {
   proved require shares.size == heirs.size and 0 <= heir < heirs.size
   claim result == (every other in 0..heirs.size { not envies(heirs, shares, other, heir) })
 
@@ -78,25 +78,24 @@ data Rank { heir: Int, has: Int, gave_none: Bool, wants: Int, spent: Int, item_c
   where spent > 0
 
 fn Rank.new(
-  heirs: [Wishes],
-  gave_none: [Bool],
+  heirs: [Valuation],
   shares: [List<Text>],
   left: [Text],
   heir: Int,
 ) -> Rank {
-  proved require shares.size == gave_none.size == heirs.size
+  proved require shares.size == heirs.size
   proved require 0 <= heir < heirs.size and left.size > 0
   claim result.heir == heir and result.item_count == shares[heir].size
-  claim result.has == value(heirs[heir], shares[heir])
-  claim result.gave_none == gave_none[heir]
-  claim result.wants == most_points(heirs[heir], left)
-  claim result.spent == whole(heirs[heir])
+  claim result.has == value(heirs[heir].points, shares[heir])
+  claim result.gave_none == heirs[heir].gave_none
+  claim result.wants == most_points(heirs[heir].points, left)
+  claim result.spent == whole(heirs[heir].points)
 
-  (wishes, share) = (heirs[heir], shares[heir])
+  (wishes, share) = (heirs[heir].points, shares[heir])
   Rank {
     heir,
     has: worth(wishes, share),
-    gave_none: gave_none[heir],
+    gave_none: heirs[heir].gave_none,
     wants: points_for(wishes, left[favorite(wishes, left)]),
     spent: max(1, spent(wishes)),
     item_count: share.size,
