@@ -8,7 +8,6 @@ import ./belongings { Bequest, Description }
 import ./family { Family, preparing, wishing }
 import ./main { play }
 import ./photos { sample_photo }
-import ./estates
 import ./stages
 
 with scenarios

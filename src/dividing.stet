@@ -1,9 +1,12 @@
-// Works out an estate's division from its saved rows. promise.stet says what the claims mean.
+// Works out an estate's division from its saved rows. promise.stet says what the claims mean, and
+// dividing_lemmas.stet has the steps that prove them.
+part dividing_lemmas
+
 import random
 import server/private_rows
 import ../share/points { Valuation, Wishes, points_for }
 import ./division/divide { divide }
-import ./division/fairness { is_content, times_given, value }
+import ./division/fairness { is_content, is_fair, times_given, value }
 import ./division/leftovers { Seat, deal, is_level }
 import ./state { Division, Share, State, is_content_with, times_in, want, worth_of }
 
@@ -24,6 +27,16 @@ pub fn fair_division(db: State, estate_id: Str, seed: Int) -> Division {
   valuations = valuations_of(db, estate_id, wanted)
   first = in_listed_order(db, estate_id, by_points(db, estate_id, valuations, wanted, seed))
   with_leftovers(db, estate_id, valuations, first, leftovers)
+}
+
+// ## What the heirs want
+
+// This reads anyone's points, so main.stet lets only a closing call it.
+fn wishes_of(db: State, estate_id: Str, heir_id: Str) -> Wishes {
+  claim identical(result, db.points_of(estate_id, heir_id))
+
+  stored = db.wish_lists.get((estate_id, heir_id)) else return Map()
+  stored.read(private_rows.read_as(stored.owner))?.points else Map()
 }
 
 // Each is in the order in which the items were listed.
@@ -66,151 +79,7 @@ fn valuation_of(db: State, estate_id: Str, heir_id: Str, wanted: [Text]) -> Valu
   Valuation(wishes_of(db, estate_id, heir_id), wanted)
 }
 
-spec fn values_all(db: State, estate_id: Str, valuations: Valuations) -> Bool {
-  every id: Text {
-    not db.is_heir(estate_id, id)
-      or (valuations.get(id) is some(valuation) and is_true_to(db, estate_id, id, valuation))
-  }
-}
-
-// It's what the heir's saved list says of the items that have points. It has no other items, since
-// points on what has left the division don't count as spent when turns are decided.
-spec fn is_true_to(db: State, estate_id: Str, heir_id: Str, valuation: Valuation) -> Bool {
-  valuation.gave_none == db.gave_none(estate_id, heir_id) and every id: Text {
-    if db.is_wanted(estate_id, id) {
-      valuation.points.get(id) == want(db.points_of(estate_id, heir_id), valuation.gave_none, id)
-    } else {
-      not valuation.points.has(id)
-    }
-  }
-}
-
-// This is a fair division of just the items that have points.
-spec fn divides_wanted(db: State, estate_id: Str, division: Division) -> Bool {
-  division.shares.size > 0
-    and db.one_share_each(estate_id, division.shares)
-    and db.contents_all(estate_id, division)
-    and every id: Text {
-      times_in(division.shares, id) == (if db.is_wanted(estate_id, id) { 1 } else { 0 })
-    }
-}
-
-// Heirs' ids sort in the order in which they were listed.
-fn in_listed_order(db: State, estate_id: Str, division: Division) -> Division {
-  proved require divides_wanted(db, estate_id, division)
-  claim divides_wanted(db, estate_id, result)
-  claim every share in result.shares { division.shares.has(share) }
-
-  Division { shares: division.shares.sorted_by(share => share.heir_id[..]) }
-}
-
-fn with_leftovers(
-  db: State,
-  estate_id: Str,
-  valuations: Valuations,
-  first: Division,
-  leftovers: [Text],
-) -> Division {
-  proved require values_all(db, estate_id, valuations)
-  proved require divides_wanted(db, estate_id, first) and leftovers.all_distinct(id => id)
-  proved require every id: Text { leftovers.has(id) == db.is_leftover(estate_id, id) }
-  claim db.hands_out_all(estate_id, result)
-  claim db.contents_all(estate_id, result)
-  claim db.spreads_leftovers(estate_id, result)
-  claim db.keeps_wanted(estate_id, first.shares, result.shares)
-
-  hands = deal(seats_of(db, estate_id, valuations, first), leftovers)
-  shares = with_hands(first.shares, hands)
-  proof once_each(leftovers)
-  prove every share in first.shares {
-    every id in share.item_ids { db.is_wanted(estate_id, id) }
-  } by {
-    prove times_in(first.shares, id) >= 1
-  }
-
-  prove every hand in hands {
-    every id in hand { db.is_leftover(estate_id, id) }
-  } by {
-    prove times_given(hands, id) >= 1
-  }
-
-  prove every at in 0..shares.size {
-    db.leftover_count(estate_id, shares[at].item_ids) == hands[at].size
-  } by {
-    prove db.leftover_count(estate_id, first.shares[at].item_ids) == 0
-    prove db.leftover_count(estate_id, hands[at]) == hands[at].size
-  }
-
-  prove every own in 0..shares.size {
-    every other in 0..shares.size {
-      is_content_with(
-        db.points_of(estate_id, shares[own].heir_id),
-        db.gave_none(estate_id, shares[own].heir_id),
-        shares[own].item_ids,
-        shares[other].item_ids,
-      )
-    }
-  } by {
-    if db.gave_none(estate_id, shares[own].heir_id) {
-      content_by_count(
-        db.points_of(estate_id, shares[own].heir_id),
-        shares[own].item_ids,
-        shares[other].item_ids,
-      )
-    } else {
-      content_despite(
-        db.points_of(estate_id, shares[own].heir_id),
-        first.shares[own].item_ids,
-        hands[own],
-        first.shares[other].item_ids,
-        hands[other],
-      )
-    }
-  }
-
-  Division { shares }
-}
-
-fn seats_of(db: State, estate_id: Str, valuations: Valuations, first: Division) -> List<Seat> {
-  proved require values_all(db, estate_id, valuations) and divides_wanted(db, estate_id, first)
-  claim result.size == first.shares.size and is_level(result)
-  claim every at, share in first.shares {
-    result[at].item_count == share.item_ids.size
-      and result[at].gave_none == db.gave_none(estate_id, share.heir_id)
-  }
-
-  prove every own in first.shares {
-    every other in first.shares {
-      not db.gave_none(estate_id, own.heir_id) or other.item_ids.size <= own.item_ids.size + 1
-    }
-  } by {
-    content_by_count(db.points_of(estate_id, own.heir_id), own.item_ids, other.item_ids)
-  }
-
-  first.shares.map(share => Seat {
-    item_count: share.item_ids.size,
-    gave_none: valuations[share.heir_id].gave_none,
-  })
-}
-
-fn with_hands(first: [Share], hands: [List<Text>]) -> List<Share> {
-  proved require first.size == hands.size
-  claim result.size == first.size
-  claim every at, share in first {
-    result[at].heir_id == share.heir_id and result[at].item_ids == share.item_ids + hands[at]
-  }
-
-  claim every id: Text {
-    times_in(result, id) == times_in(first, id) + times_given(hands, id)
-  }
-
-  var shares = List<Share>()
-  for at, share in first {
-    shares.push(Share { ..share, item_ids: share.item_ids + hands[at] })
-  }
-
-  shares
-}
+// ## The turns
 
 // Divides the items that have points, as if no others were listed.
 fn by_points(
@@ -237,34 +106,9 @@ fn by_points(
 
   heirs = heir_ids.map(id => copy valuations[id])
   shares = divide(heirs, item_ids)
-  division = named(heir_ids, shares)
   proof once_each(item_ids)
-  prove every share in shares {
-    every id in share { item_ids.has(id) }
-  } by {
-    prove times_given(shares, id) >= 1
-  }
-
-  prove every heir in 0..heir_ids.size {
-    every other in shares {
-      is_content_with(
-        db.points_of(estate_id, heir_ids[heir]),
-        db.gave_none(estate_id, heir_ids[heir]),
-        shares[heir],
-        other,
-      )
-    }
-  } by {
-    content_carries_over(
-      heirs[heir].points,
-      db.points_of(estate_id, heir_ids[heir]),
-      db.gave_none(estate_id, heir_ids[heir]),
-      shares[heir],
-      other,
-    )
-  }
-
-  division
+  proof turns_are_fair(db, estate_id, heir_ids, heirs, shares)
+  named(heir_ids, shares)
 }
 
 fn no_heirs() -> never { panic("wishes don't open without heirs") }
@@ -293,55 +137,63 @@ fn drawn_by_lot(db: State, estate_id: Str, seed: Int) -> List<Text> {
   heir_ids
 }
 
-// This reads anyone's points, so main.stet lets only a closing call it.
-fn wishes_of(db: State, estate_id: Str, heir_id: Str) -> Wishes {
-  claim identical(result, db.points_of(estate_id, heir_id))
+// ## The deal
 
-  stored = db.wish_lists.get((estate_id, heir_id)) else return Map()
-  stored.read(private_rows.read_as(stored.owner))?.points else Map()
+// Heirs' ids sort in the order in which they were listed.
+fn in_listed_order(db: State, estate_id: Str, division: Division) -> Division {
+  proved require divides_wanted(db, estate_id, division)
+  claim divides_wanted(db, estate_id, result)
+  claim every share in result.shares { division.shares.has(share) }
+
+  Division { shares: division.shares.sorted_by(share => share.heir_id[..]) }
 }
 
-proof fn once_each(ids: [Text]) {
-  require ids.all_distinct(id => id)
-  claim every id: Text {
-    ids.count_of(id) == (if ids.has(id) { 1 } else { 0 })
+fn with_leftovers(
+  db: State,
+  estate_id: Str,
+  valuations: Valuations,
+  first: Division,
+  leftovers: [Text],
+) -> Division {
+  proved require values_all(db, estate_id, valuations)
+  proved require divides_wanted(db, estate_id, first) and leftovers.all_distinct(id => id)
+  proved require every id: Text { leftovers.has(id) == db.is_leftover(estate_id, id) }
+  claim db.hands_out_all(estate_id, result)
+  claim db.contents_all(estate_id, result)
+  claim db.spreads_leftovers(estate_id, result)
+  claim db.keeps_wanted(estate_id, first.shares, result.shares)
+
+  hands = deal(seats_of(db, estate_id, valuations, first), leftovers)
+  shares = with_hands(first.shares, hands)
+  proof once_each(leftovers)
+  proof deal_keeps_kinds_apart(db, estate_id, first, leftovers, hands, shares)
+  proof deal_stays_fair(db, estate_id, first, hands, shares)
+  Division { shares }
+}
+
+fn seats_of(db: State, estate_id: Str, valuations: Valuations, first: Division) -> List<Seat> {
+  proved require values_all(db, estate_id, valuations) and divides_wanted(db, estate_id, first)
+  claim result.size == first.shares.size and is_level(result)
+  claim every at, share in first.shares {
+    result[at].item_count == share.item_ids.size
+      and result[at].gave_none == db.gave_none(estate_id, share.heir_id)
   }
 
-  if ids.size > 0 { once_each(ids[..ids.size - 1]) }
+  proof fair_shares_are_level(db, estate_id, first)
+  first.shares.map(share => Seat {
+    item_count: share.item_ids.size,
+    gave_none: valuations[share.heir_id].gave_none,
+  })
 }
 
-proof fn content_carries_over(
-  points: Wishes,
-  saved: Wishes,
-  gave_none: Bool,
-  own: [Text],
-  other: [Text],
-) {
-  require every id in own { points.get(id) == want(saved, gave_none, id) }
-  require every id in other { points.get(id) == want(saved, gave_none, id) }
-  require is_content(points, value(points, own), other)
-  claim is_content_with(saved, gave_none, own, other)
+fn with_hands(first: [Share], hands: [List<Text>]) -> List<Share> {
+  proved require first.size == hands.size
+  claim are_joined(first, hands, result)
 
-  prove value(points, own) == worth_of(saved, gave_none, own)
-  prove value(points, other) == worth_of(saved, gave_none, other)
-}
+  var shares = List<Share>()
+  for at, share in first {
+    shares.push(Share { ..share, item_ids: share.item_ids + hands[at] })
+  }
 
-proof fn content_by_count(saved: Wishes, own: [Text], other: [Text]) {
-  claim is_content_with(saved, true, own, other) == (other.size <= own.size + 1)
-}
-
-// What an heir put no points on makes no share better to them.
-proof fn content_despite(
-  saved: Wishes,
-  own: [Text],
-  own_hand: [Text],
-  other: [Text],
-  hand: [Text],
-) {
-  require is_content_with(saved, false, own, other)
-  require every id in hand { want(saved, false, id) == 0 }
-  claim is_content_with(saved, false, own + own_hand, other + hand)
-
-  prove worth_of(saved, false, other + hand) == worth_of(saved, false, other)
-  prove worth_of(saved, false, own + own_hand) >= worth_of(saved, false, own)
+  shares
 }

@@ -38,9 +38,7 @@ pub spec fn goes_before(
   a: Int,
   b: Int,
 ) -> Bool {
-  require shares.size == heirs.size
-    and 0 <= a < heirs.size
-    and 0 <= b < heirs.size
+  require shares.size == heirs.size and 0 <= a < heirs.size and 0 <= b < heirs.size
 
   (a_wants, b_wants) = (most_points(heirs[a].points, left), most_points(heirs[b].points, left))
   (a_has, b_has) = (value(heirs[a].points, shares[a]), value(heirs[b].points, shares[b]))

@@ -77,12 +77,7 @@ fn is_unenvied(heirs: [Valuation], shares: [List<Text>], heir: Int) -> Bool {
 data Rank { heir: Int, has: Int, gave_none: Bool, wants: Int, spent: Int, item_count: Int }
   where spent > 0
 
-fn Rank.new(
-  heirs: [Valuation],
-  shares: [List<Text>],
-  left: [Text],
-  heir: Int,
-) -> Rank {
+fn Rank.new(heirs: [Valuation], shares: [List<Text>], left: [Text], heir: Int) -> Rank {
   proved require shares.size == heirs.size
   proved require 0 <= heir < heirs.size and left.size > 0
   claim result.heir == heir and result.item_count == shares[heir].size
