@@ -5,9 +5,10 @@ import server/backend { User }
 import server/private_rows
 import ../share/points { Wishes }
 import ../share/stage { Stage }
+import ./offer_ids { OfferId, Recipient }
 import ./state {
   Agreement, Answer, Correction, Division, Estate, Heir, Item, Listing, Offer, OfferKey, State,
-  UserName, any_heir,
+  UserName,
 }
 
 // Someone who has a part in an estate, as its executor, as an heir or as both. Only this module can
@@ -123,26 +124,29 @@ pub fn permit(db: State, user: User, estate_id: Str, action: Action) -> Viewer {
 }
 
 // Returns why the viewer may not give this answer to an offer that they know of.
-fn Viewer.answer_refusal(self, key: OfferKey, answer: Answer) -> Str? {
-  (is_maker, is_named) = (@heir_id == key.1, @heir_id == key.2)
-  is_invited = is_named or (key.2 == any_heir and @heir_id is not none)
+fn Viewer.answer_refusal(self, id: OfferId, answer: Answer) -> Str? {
+  is_maker = @heir_id == id.maker_id
+  is_invited = @is_named(id.to) or (id.to is :any_heir and @heir_id is not none)
   match answer {
     :withdrawn if not is_maker => "Only its maker can withdraw an offer."
-    :declined if key.2 == any_heir => "An offer to any heir can't be declined."
+    :declined if id.to is :any_heir => "An offer to any heir can't be declined."
     :accepted | :declined if is_maker or not is_invited => "That offer isn't yours to answer."
     else => none
   }
 }
 
-pub fn Viewer.answers_to(self, key: OfferKey) -> List<Answer> {
-  Answer.all.filter(answer => @answer_refusal(key, answer) is none)
+fn Viewer.is_named(self, to: Recipient) -> Bool { to is :heir(id) and @heir_id == id }
+
+pub fn Viewer.answers_to(self, id: OfferId) -> List<Answer> {
+  Answer.all.filter(answer => @answer_refusal(id, answer) is none)
 }
 
 // An offer between two other heirs is refused just as if there were no such offer.
 pub fn Viewer.offer_to_answer(self, db: State, key: OfferKey, answer: Answer) -> Offer {
-  known = if key.0 == @estate_id and @knows_of(key) { db.offers.get(key) } else { none }
+  id = OfferId(key)
+  known = if id.estate_id == @estate_id and @knows_of(id) { db.offers.get(key) } else { none }
   offer = known else fail calls.not_found("There's no such offer.")
-  if @answer_refusal(key, answer) is some(reason) { fail calls.forbidden(reason) }
+  if @answer_refusal(id, answer) is some(reason) { fail calls.forbidden(reason) }
   offer
 }
 
@@ -233,25 +237,29 @@ pub fn Viewer.handed_over_at(self, db: State, item_id: Str) -> Moment? {
 }
 
 // Being the executor makes no difference here.
-fn Viewer.knows_of(self, key: OfferKey) -> Bool {
-  key.2 == any_heir or @heir_id == key.1 or @heir_id == key.2
+fn Viewer.knows_of(self, id: OfferId) -> Bool {
+  id.to is :any_heir or @heir_id == id.maker_id or @is_named(id.to)
 }
 
 // These three never pass over an offer between two other heirs, which would take time that shows.
-pub fn Viewer.own_offers(self, db: State) -> List<(OfferKey, Offer)> {
+pub fn Viewer.own_offers(self, db: State) -> List<(OfferId, Offer)> {
   own_id = @heir_id else return []
-  to_ids = @heirs(db).map(((id, _)) => id) + [any_heir]
-  db.offers_between(@estate_id, to_ids.map(to_id => (own_id, to_id)))
+  recipients = @heirs(db).map(((id, _)) => Recipient.heir(id)) + [Recipient.any_heir]
+  @offers_between(db, recipients.map(to => (own_id, to.in_key())))
 }
 
-pub fn Viewer.offers_received(self, db: State) -> List<(OfferKey, Offer)> {
+pub fn Viewer.offers_received(self, db: State) -> List<(OfferId, Offer)> {
   own_id = @heir_id else return []
-  db.offers_between(@estate_id, @heirs(db).map(((maker_id, _)) => (maker_id, own_id)))
+  @offers_between(db, @heirs(db).map(((maker_id, _)) => (maker_id, own_id)))
 }
 
-pub fn Viewer.others_offers_to_any(self, db: State) -> List<(OfferKey, Offer)> {
+pub fn Viewer.others_offers_to_any(self, db: State) -> List<(OfferId, Offer)> {
   others = @heirs(db).filter(((id, _)) => @heir_id != id)
-  db.offers_between(@estate_id, others.map(((maker_id, _)) => (maker_id, Text(any_heir))))
+  @offers_between(db, others.map(((maker_id, _)) => (maker_id, Recipient.any_heir.in_key())))
+}
+
+fn Viewer.offers_between(self, db: State, pairs: [(Text, Text)]) -> List<(OfferId, Offer)> {
+  db.offers_between(@estate_id, pairs).map(((key, offer)) => (OfferId(key), offer))
 }
 
 // By number, oldest first.

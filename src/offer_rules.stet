@@ -61,14 +61,15 @@ fn are_well_answered(before: State, after: State, user_id: Str) -> Bool {
   after.offers.all_changes(before.offers, (key, was, is_now) => {
     offer = was else return true
     answered = is_now else return false
+    (estate_id, maker_id, to_id, _) = key
     answered == Offer { ..offer, answer: answered.answer }
-      and before.is_open(key.0, offer)
+      and before.is_open(estate_id, offer)
       and match answered.answer {
         none => false
-        some(:withdrawn) => before.is_own(user_id, (key.0, key.1))
-        some(:declined) => key.2 != any_heir and before.is_own(user_id, (key.0, key.2))
+        some(:withdrawn) => before.is_own(user_id, (estate_id, maker_id))
+        some(:declined) => to_id != any_heir and before.is_own(user_id, (estate_id, to_id))
         some(:accepted) =>
-          added_agreement(before, after, key.0) is some(added) and added.matches(key, offer)
+          added_agreement(before, after, estate_id) is some(added) and added.matches(key, offer)
       }
   })
 }
@@ -129,9 +130,10 @@ fn added_agreement(before: State, after: State, estate_id: Text) -> Agreement? {
 }
 
 fn Agreement.matches(self, key: OfferKey, offer: Offer) -> Bool {
-  @maker_id == key.1
-    and @taker_id != key.1
-    and (key.2 == any_heir or @taker_id == key.2)
+  (_, maker_id, to_id, _) = key
+  @maker_id == maker_id
+    and @taker_id != maker_id
+    and (to_id == any_heir or @taker_id == to_id)
     and @gives == offer.gives
     and @asks == offer.asks
 }

@@ -5,14 +5,13 @@ import server/private_rows
 import ../share/offer_limits { max_per_side }
 import ./access { Viewer }
 import ./belongings { label_of }
+import ./offer_ids { OfferId, Recipient }
 import ./offer_letters
-import ./state { Answer, Offer, OfferKey, State, any_heir }
+import ./state { Answer, Offer, OfferKey, State }
 
 // These two are for one heir in one estate.
 const max_offers = 300
 const max_named_per_day = 20
-
-pub type Recipient = any_heir | heir(id: Text)
 
 // The ids of what the maker gives, and of what they ask for.
 pub data Terms { to: Recipient, gives: List<Text>, asks: List<Text> }
@@ -30,17 +29,9 @@ pub data ListedOffer {
   answers: List<Answer>,
 }
 
-fn Recipient.in_key(self) -> Text {
-  if self is :heir(id) { id } else { any_heir }
-}
-
-fn Proposal.new(key: OfferKey, offer: Offer) -> Proposal {
-  to: Recipient = if key.2 == any_heir { :any_heir } else { :heir(key.2) }
-  Proposal {
-    maker_id: key.1,
-    number: key.3,
-    terms: Terms { to, gives: offer.gives, asks: offer.asks },
-  }
+fn Proposal.new(id: OfferId, offer: Offer) -> Proposal {
+  terms = Terms { to: id.to, gives: offer.gives, asks: offer.asks }
+  Proposal { maker_id: id.maker_id, number: id.number, terms }
 }
 
 fn status_of(db: State, estate_id: Str, offer: Offer) -> Status {
@@ -57,7 +48,7 @@ fn status_of(db: State, estate_id: Str, offer: Offer) -> Status {
 export query list(user: User, db: State, estate_id: Text) -> List<ListedOffer> {
   viewer = access.viewer(db, user, estate_id)
   (viewer.own_offers(db) + viewer.offers_received(db) + viewer.others_offers_to_any(db))
-    .map(((key, offer)) => ListedOffer(viewer, key, offer, status_of(db, estate_id, offer)))
+    .map(((id, offer)) => ListedOffer(viewer, id, offer, status_of(db, estate_id, offer)))
     .filter(listed => match listed.status {
       :open => true
       :answered(:accepted) => false
@@ -75,12 +66,12 @@ export query awaiting(user: User, db: State, estate_id: Text) -> Int {
     .count(status => status is :open)
 }
 
-fn ListedOffer.new(viewer: Viewer, key: OfferKey, offer: Offer, status: Status) -> ListedOffer {
+fn ListedOffer.new(viewer: Viewer, id: OfferId, offer: Offer, status: Status) -> ListedOffer {
   ListedOffer {
-    proposal: Proposal(key, offer),
+    proposal: Proposal(id, offer),
     made_at: offer.made_at,
     status,
-    answers: if status is :open { viewer.answers_to(key) } else { [] },
+    answers: if status is :open { viewer.answers_to(id) } else { [] },
   }
 }
 
@@ -88,7 +79,8 @@ fn ListedOffer.new(viewer: Viewer, key: OfferKey, offer: Offer, status: Status) 
 // privacy.stet that nobody else can tell.
 spec fn only_offers_to(before: State, after: State, to: Recipient) -> Bool {
   identical(after, State { ..before, offers: after.offers }) and every key: OfferKey {
-    key.2 == to.in_key() or identical(after.offers.row(key), before.offers.row(key))
+    (_, _, to_id, _) = key
+    to_id == to.in_key() or identical(after.offers.row(key), before.offers.row(key))
   }
 }
 
@@ -99,37 +91,68 @@ export mutation make(user: User, edit db: State, edit tx: Tx, estate_id: Text, t
   claim never uses private_rows.read_as  // Not even the maker's own points can block it.
 
   maker = access.permit(db, user, estate_id, :offer)
-  (maker_id, to_id) = (maker.as_heir(), terms.to.in_key())
-  if terms.to is :heir(id) {
-    if id == maker_id { fail calls.invalid("You can't make an offer to yourself.") }
-    _ = maker.heir(db, id)
+  (maker_id, earlier) = (maker.as_heir(), maker.own_offers(db))
+  match terms.to {
+    :any_heir => check_to_any_heir(db, maker, terms, earlier)
+    :heir(to_id) => {
+      check_to_named_heir(db, maker, to_id, terms, earlier, tx.now)
+      (sender, reader) = (maker.heir(db, maker_id), maker.heir(db, to_id))
+      offer_letters.tell(db, edit tx, maker, :offered, sender, reader)
+    }
   }
 
-  check_shape(terms)
-  check_held(db, maker, maker_id, terms.gives)
-  check_held(db, maker, to_id, terms.asks)
-  earlier = maker.own_offers(db)
-  check_limits(earlier, terms.to, tx.now)
-  if terms.to is :any_heir { check_not_on_offer(db, earlier, terms.gives) }
-
-  if terms.to is :heir(_) {
-    offer_letters.tell(
-      db,
-      edit tx,
-      maker,
-      :offered,
-      maker.heir(db, maker_id),
-      maker.heir(db, to_id),
-    )
-  }
-
-  number = earlier.count(((key, _)) => key.2 == to_id)
-  db.offers.insert((estate_id, maker_id, to_id, number), Offer {
+  number = earlier.count(((id, _)) => id.to == terms.to)
+  db.offers.insert(OfferId { estate_id, maker_id, to: terms.to, number }.key(), Offer {
     made_at: tx.now,
     gives: terms.gives,
     asks: terms.asks,
     versions: db.versions_of(estate_id, terms.gives + terms.asks),
   })
+}
+
+// In these two, `earlier` has all of the maker's offers and nobody else's, so a refusal tells of no
+// others.
+fn check_to_any_heir(db: State, maker: Viewer, terms: Terms, earlier: [(OfferId, Offer)]) {
+  check_shape(terms)
+  if terms.gives.size != 1 or not terms.asks.is_empty() {
+    fail calls.invalid("An offer to any heir is of one belonging, for nothing.")
+  }
+
+  check_held(db, maker, maker.as_heir(), terms.gives)
+  check_total(earlier)
+
+  // Only its holder can have a belonging on offer, since an earlier holder's offers have lapsed.
+  rivals = earlier.filter(((id, offer)) => id.to is :any_heir and offer.gives == terms.gives)
+  if rivals.map(((_, offer)) => status_of(db, maker.estate_id, offer)).has(:open) {
+    fail calls.invalid("You've already offered that to any heir.")
+  }
+}
+
+fn check_to_named_heir(
+  db: State,
+  maker: Viewer,
+  to_id: Text,
+  terms: Terms,
+  earlier: [(OfferId, Offer)],
+  now: Moment,
+) {
+  if maker.heir_id == to_id { fail calls.invalid("You can't make an offer to yourself.") }
+  _ = maker.heir(db, to_id)
+  if to_id.is_empty() {
+    panic("no heir has a blank id, which in a key would mean any heir")
+  }
+
+  check_shape(terms)
+  check_held(db, maker, maker.as_heir(), terms.gives)
+  check_held(db, maker, to_id, terms.asks)
+  check_total(earlier)
+
+  recent = earlier.count(((id, offer)) => id.to is :heir(_) and offer.made_at > now - 24h)
+  if recent >= max_named_per_day {
+    fail calls.invalid(
+      "You can make up to {max_named_per_day} offers to a named heir in any 24 hours. Try again later."
+    )
+  }
 }
 
 fn check_shape(terms: Terms) {
@@ -146,10 +169,6 @@ fn check_shape(terms: Terms) {
 
   if Set.of(item_ids).size < item_ids.size {
     fail calls.invalid("An offer can name each belonging only once.")
-  }
-
-  if terms.to.in_key() == any_heir and (terms.gives.size != 1 or not terms.asks.is_empty()) {
-    fail calls.invalid("An offer to any heir is of one belonging, for nothing.")
   }
 }
 
@@ -177,25 +196,9 @@ pub fn check_held(db: State, viewer: Viewer, heir_id: Str, item_ids: [Text]) {
   }
 }
 
-// `earlier` has all of the maker's offers, and nobody else's, so a refusal tells of no others.
-fn check_limits(earlier: [(OfferKey, Offer)], to: Recipient, now: Moment) {
+fn check_total(earlier: [(OfferId, Offer)]) {
   if earlier.size >= max_offers {
     fail calls.invalid("An heir can make up to {max_offers} offers in an estate, and you have.")
-  }
-
-  recent = earlier.count(((key, offer)) => key.2 != any_heir and offer.made_at > now - 24h)
-  if to is :heir(_) and recent >= max_named_per_day {
-    fail calls.invalid(
-      "You can make up to {max_named_per_day} offers to a named heir in any 24 hours. Try again later."
-    )
-  }
-}
-
-// Only its holder can have a belonging on offer, since an earlier holder's offers have lapsed.
-fn check_not_on_offer(db: State, earlier: [(OfferKey, Offer)], item_ids: [Text]) {
-  rivals = earlier.filter(((key, offer)) => key.2 == any_heir and offer.gives == item_ids)
-  if rivals.map(((key, offer)) => status_of(db, key.0, offer)).has(:open) {
-    fail calls.invalid("You've already offered that to any heir.")
   }
 }
 
@@ -222,9 +225,12 @@ pub fn answered(
   seen: Seen<Proposal>,
   answer: Answer,
 ) -> (OfferKey, Offer) {
-  key = (heir.estate_id, seen.value.maker_id, seen.value.terms.to.in_key(), seen.value.number)
+  Proposal { maker_id, number, terms } = seen.value
+  key = OfferId { estate_id: heir.estate_id, maker_id, to: terms.to, number }.key()
   offer = heir.offer_to_answer(db, key, answer)
-  seen.check_unchanged(Proposal(key, offer))
+
+  // A blank id has the key of any heir, so the recipient is read back from the key.
+  seen.check_unchanged(Proposal(OfferId(key), offer))
   if why_ended(status_of(db, heir.estate_id, offer)) is some(reason) { fail calls.invalid(reason) }
   (key, Offer { ..offer, answer })
 }

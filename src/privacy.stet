@@ -381,7 +381,9 @@ pub fn closing_hides_points(
 pub spec fn offers_look_alike(a: State, b: State, user: User) -> Bool {
   identical(State { ..a, offers: b.offers }, b)
     and every key: OfferKey {
-      not may_know(a, user, key.0, key.1, key.2) or identical(a.offers.row(key), b.offers.row(key))
+      (estate_id, maker_id, to_id, _) = key
+      not may_know(a, user, estate_id, maker_id, to_id)
+        or identical(a.offers.row(key), b.offers.row(key))
     }
     and lists_look_alike(a, b, user)
 }

@@ -96,11 +96,11 @@ pub fn Division.heir_of(self, item_id: Text) -> Text? {
   @shares.first_where(share => share.item_ids.has(item_id))?.heir_id
 }
 
-// The ids of an offer's estate, its maker and the heir whom it names, and then how many offers that
-// maker made to that heir before it. Any wider count would give away the offers that are private.
+// An `OfferId` as it's saved, since a table's key has to be a tuple. The parts are in its order.
 pub type OfferKey = (Text, Text, Text, Int)
 
-// This takes the place of the named heir's id in the key of an offer to any heir.
+// In a key, this takes the place of the named heir's id. Other code uses `Recipient`, but the rules
+// and the claims read keys for themselves.
 pub const any_heir = ""
 
 pub type Answer = accepted | declined | withdrawn
@@ -237,7 +237,10 @@ pub fn State.offers_between(
 ) -> List<(OfferKey, Offer)> {
   // privacy.stet takes it that this tells of no other offers.
   claim every (key, offer) in result {
-    key.0 == estate_id and pairs.has((key.1, key.2)) and identical(@offers.row(key), some(offer))
+    (its_estate_id, maker_id, to_id, _) = key
+    its_estate_id == estate_id
+      and pairs.has((maker_id, to_id))
+      and identical(@offers.row(key), some(offer))
   }
 
   pairs.flat_map(((maker_id, to_id)) => @offers.all().under((estate_id, maker_id, to_id)).to_list())

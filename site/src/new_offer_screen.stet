@@ -5,8 +5,9 @@ import widgets/combobox { MultiSelect, Option }
 import ../../share/offer_limits { max_per_side }
 import ../../src/estates
 import ../../src/handover { Entry }
-import ../../src/offers { Recipient, Terms }
-import ../../src/shares
+import ../../src/offer_ids { Recipient }
+import ../../src/offers { Terms }
+import ../../src/shares { HeirShare }
 import ./estate_page { EstatePage }
 import ./holdings { Holdings, WorthChange }
 
@@ -30,13 +31,17 @@ view NewOfferScreen(id: Text) at "/estates/{id}/offers/new" in EstatePage {
 // `free` has the belongings that haven't been ticked off. If a chosen one moves meanwhile, it stays
 // chosen and the server refuses it, since dropping it would change the offer unnoticed.
 view OfferForm(estate_id: Text, holdings: Holdings, free: List<Entry>) {
-  var choice = ""  // an heir's id, or "any"
+  // A select can't hold a Recipient, so it holds a place in this list. The heirs never change.
+  live others = holdings.heirs.values().filter(heir => not heir.is_yours)
+  live recipients = @others.map(heir => Recipient.heir(heir.heir_id)) + [Recipient.any_heir]
+  var place: Int? = none
   var gives = List<Text>()
   var asks = List<Text>()
-  live named = holdings.heirs.get(@choice)
+  live recipient = @place.map(at => copy @recipients[at])
+  live named: HeirShare? = if @recipient is some(:heir(id)) { holdings.heirs[id] } else { none }
 
   fn make() {
-    to: Recipient = if @choice == "any" { :any_heir } else { :heir(@choice) }
+    to = @recipient else return
     await Server.offers.make(estate_id, Terms { to, gives: @gives, asks: @asks })
     router.return_to("/estates/{estate_id}/offers")
   }
@@ -47,24 +52,29 @@ view OfferForm(estate_id: Text, holdings: Holdings, free: List<Entry>) {
       "To"
       <select
         required
-        value={@choice}
+        value={@place}
         on.change={
-          @choice = value
+          @place = value
           @asks = []
         }
       >
         <option value="">"Choose an heir"</option>
-        for heir in holdings.heirs.values() if not heir.is_yours {
-          <option value={heir.heir_id}>{heir.name}</option>
+        for at, to in @recipients key at {
+          <option value={at}>
+            if to is :heir(id) {
+              {holdings.heirs[id].name}
+            } else {
+              "Any heir: the first to accept"
+            }
+          </option>
         }
-        <option value="any">"Any heir: the first to accept"</option>
       </select>
     </label>
     <Picker
       id="gives"
       label="You give"
       hint={
-        if @choice == "any" {
+        if @recipient is some(:any_heir) {
           "One belonging, for nothing."
         } else {
           "Up to {max_per_side}, or nothing."
@@ -88,7 +98,7 @@ view OfferForm(estate_id: Text, holdings: Holdings, free: List<Entry>) {
     <p class="muted">
       if @named is some(heir) {
         "{heir.name} will be emailed, and nobody else will know unless it's accepted. "
-      } else if @choice == "any" {
+      } else if @recipient is some(:any_heir) {
         "The executor and every heir will see it, but nobody will be emailed. "
       }
       "You can withdraw an offer until it's accepted, and then it's final."
