@@ -2,7 +2,7 @@
 import calls
 import server/backend { Password, Session, User }
 import ../share/joining { anyone_may_join }
-import ./account_mail
+import ./mail/account_mail
 import ./roles { Role }
 import ./state { database, State }
 

@@ -3,7 +3,7 @@ import calls { Seen }
 import server/backend { Tx, User }
 import server/private_rows
 import ./access
-import ./offer_letters
+import ./mail/offer_letters
 import ./offers { Proposal }
 import ./state { Agreement, State }
 

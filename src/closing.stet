@@ -3,7 +3,7 @@ import calls { Seen }
 import server/backend { After, Now, Tx, User }
 import ./access { Viewer }
 import ./dividing { fair_division }
-import ./letters
+import ./mail/stage_letters
 import ./state { Estate, State }
 
 // What an executor weighs before closing. `unfinished` has heirs' names.
@@ -63,6 +63,6 @@ pub Closing is backend.Change {
     @seen.check_unchanged(current)
     db.divisions.insert(@estate_id, fair_division(db, @estate_id, @seed))
     db.estates.put(@estate_id, Estate { ..viewer.estate, stage: :divided(tx.now) })
-    letters.write_to_heirs(db, edit tx, viewer)
+    stage_letters.write_to_heirs(db, edit tx, viewer)
   }
 }

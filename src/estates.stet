@@ -4,7 +4,7 @@ import server/backend { Tx, User }
 import ../share/stage { Stage }
 import ./access { Action, Viewer }
 import ./account
-import ./farewells
+import ./mail/farewells
 import ./state { Estate, Note, State, Title }
 
 const max_estates = 20

@@ -4,7 +4,7 @@ import email { Email }
 import server/backend { Tx, User }
 import ./access
 import ./corrections { set_heir }
-import ./farewells
+import ./mail/farewells
 import ./plain_text { name_key }
 import ./state { Heir, State, UserName, address_key }
 

@@ -5,8 +5,8 @@ import server/private_rows
 import ../share/offer_limits { max_per_side }
 import ./access { Viewer }
 import ./belongings { label_of }
+import ./mail/offer_letters
 import ./offer_ids { OfferId, Recipient }
-import ./offer_letters
 import ./state { Answer, Offer, OfferKey, State }
 
 // These two are for one heir in one estate.

@@ -9,7 +9,7 @@ import server/members
 import server/password_reset
 import ./account
 import ./account { UserName }
-import ./account_mail
+import ./mail/account_mail
 import ./roles
 import ./roles { Role }
 import ./state { database, State }

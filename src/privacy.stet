@@ -14,10 +14,10 @@ import ./belongings { Belonging, Description }
 import ./closing { Closing }
 import ./corrections
 import ./estates { Details }
-import ./farewells { Reason }
 import ./handover
 import ./heirs
-import ./letters { Letter }
+import ./mail/farewells { Reason }
+import ./mail/stage_letters { Letter }
 import ./offers { Proposal, Terms }
 import ./photos { NewPhoto }
 import ./shares
@@ -142,7 +142,7 @@ pub fn mail_hides_points(
     a,
     b,
     db => (
-      letters.compose(db, site_url, letter),
+      stage_letters.compose(db, site_url, letter),
       farewells.compose(db, executor, heir_ids, reason),
     ),
   )

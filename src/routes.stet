@@ -3,17 +3,17 @@ import server/backend
 import server/http
 import server/verbs { Verbs }
 import ./account
-import ./account_mail
 import ./agreements
 import ./belongings
 import ./closing
 import ./corrections
 import ./estates
-import ./farewells
 import ./handover
 import ./heirs
-import ./letters
-import ./offer_letters
+import ./mail/account_mail
+import ./mail/farewells
+import ./mail/offer_letters
+import ./mail/stage_letters
 import ./offers
 import ./people
 import ./photos
@@ -53,7 +53,7 @@ pub fn add(edit router: backend.Router) {
   backend.add_sign_out(edit router, database)
   router.background(() => account_mail.send_codes(database))
   router.background(() => account_mail.send_links(database))
-  router.background(() => letters.send_queued())
+  router.background(() => stage_letters.send_queued())
   router.background(() => farewells.send_queued())
   router.background(() => offer_letters.send_queued())
 }

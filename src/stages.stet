@@ -2,7 +2,7 @@
 import calls { Seen }
 import server/backend { Tx, User }
 import ./access
-import ./letters
+import ./mail/stage_letters
 import ./state { Estate, State }
 
 // The least time that heirs are given, so that an executor can't close before they've had a chance.
@@ -26,7 +26,7 @@ export mutation open(user: User, edit db: State, edit tx: Tx, estate_id: Text, d
     fail calls.invalid("Give the heirs at least three days.", field: "due")
   }
 
-  letters.invite_heirs(edit db, edit tx, viewer)
+  stage_letters.invite_heirs(edit db, edit tx, viewer)
   round = viewer.estate.round
   if round > 0 { db.reopenings.insert((estate_id, round), tx.now) }
   db.estates.put(estate_id, Estate { ..viewer.estate, stage: :wishing(due), round: round + 1 })

@@ -1,8 +1,8 @@
 // All the kinds of letter together. Each also has tests of its own.
 import server/scenarios { Checkpoint, checkpoint, kill, set_peer, start, wait }
-import ./family { Family, divided_trio, preparing }
-import ./handover
-import ./main { play }
+import ../family { Family, divided_trio, preparing }
+import ../handover
+import ../main { play }
 
 with scenarios
 

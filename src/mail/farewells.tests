@@ -2,11 +2,11 @@
 import tasks
 import test_tabs { css }
 import server/scenarios { Checkpoint, checkpoint, kill, last_as_reply, set_peer, start, wait }
-import ./account { joined }
-import ./estates
-import ./family { Family, last_letter_to, letters_to, preparing, wishing }
-import ./heirs
-import ./main { play }
+import ../account { joined }
+import ../estates
+import ../family { Family, last_letter_to, letters_to, preparing, wishing }
+import ../heirs
+import ../main { play }
 
 with scenarios
 

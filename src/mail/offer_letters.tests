@@ -1,7 +1,7 @@
 import server/scenarios { Checkpoint, checkpoint, kill, set_peer, start, wait }
-import ./family { Family, divided_trio, last_letter_to, letters_to, preparing, undivided_trio }
-import ./main { play }
-import ./agreements
+import ../agreements
+import ../family { Family, divided_trio, last_letter_to, letters_to, preparing, undivided_trio }
+import ../main { play }
 
 with scenarios
 

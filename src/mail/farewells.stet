@@ -3,11 +3,11 @@
 import json { Json }
 import server/backend { Tx }
 import server/jobs
-import ./access { Viewer }
-import ./account
-import ./letters { Message }
+import ../access { Viewer }
+import ../account
+import ../state { State, database }
 import ./mail_settings
-import ./state { State, database }
+import ./stage_letters { Message }
 
 pub type Reason = removed | deleted
 
@@ -53,7 +53,7 @@ pub fn compose(db: State, executor: Viewer, heir_ids: [Text], reason: Reason) ->
 pub fn send_queued() {
   mailer = mail_settings.mailer() catch _ { return }
   Farewells {}.run_calls(database, :one_peer, job => {
-    letters.deliver(mailer, job.value.message(), key: job.idempotency_key)
+    stage_letters.deliver(mailer, job.value.message(), key: job.idempotency_key)
   })
 }
 

@@ -8,11 +8,11 @@ import time
 import server/backend { Tx }
 import server/jobs
 import server/mail
-import ./access { Viewer }
-import ./account
+import ../access { Viewer }
+import ../account
+import ../plain_text { on_one_line }
+import ../state { Estate, Invitations, State, database }
 import ./mail_settings { Mailer }
-import ./plain_text { on_one_line }
-import ./state { Estate, Invitations, State, database }
 
 // Anyone can be an executor and list any address, so this keeps the server from sending spam.
 const max_invitations_per_day = 200

@@ -1,10 +1,10 @@
 import calls { Edit, Seen }
 import server/scenarios { Checkpoint, checkpoint, last_as_reply, set_peer, wait }
-import ./estates { Details }
-import ./family { Oddities, address_of, last_letter_to, letters_to, odd_name, preparing, wishing }
-import ./main { play }
-import ./stages
-import ./heirs
+import ../estates { Details }
+import ../family { Oddities, address_of, last_letter_to, letters_to, odd_name, preparing, wishing }
+import ../heirs
+import ../main { play }
+import ../stages
 
 with scenarios
 

@@ -3,11 +3,11 @@
 import json { Json }
 import server/backend { Tx }
 import server/jobs
-import ./access { Viewer }
-import ./account
-import ./letters { Message }
+import ../access { Viewer }
+import ../account
+import ../state { Heir, State, database }
 import ./mail_settings
-import ./state { Heir, State, database }
+import ./stage_letters { Message }
 
 pub type News = offered | accepted
 
@@ -61,7 +61,7 @@ pub fn tell(db: State, edit tx: Tx, viewer: Viewer, news: News, maker: Heir, oth
 pub fn send_queued() {
   (mailer, site_url) = (mail_settings.mailer(), mail_settings.site_url()) catch _ { return }
   OfferLetters {}.run_calls(database, :one_peer, job => {
-    letters.deliver(mailer, job.value.message(site_url), key: job.idempotency_key)
+    stage_letters.deliver(mailer, job.value.message(site_url), key: job.idempotency_key)
   })
 }
 
