@@ -5,9 +5,8 @@ import server/backend { Tx }
 import server/jobs
 import ../access { Viewer }
 import ../account
-import ../state { State, database }
-import ./mail_settings
-import ./stage_letters { Message }
+import ../state { State }
+import ./delivery { Message }
 
 pub type Reason = removed | deleted
 
@@ -49,12 +48,8 @@ pub fn compose(db: State, executor: Viewer, heir_ids: [Text], reason: Reason) ->
   })
 }
 
-// Sends them until the server stops. With no mail settings they wait, and account_mail logs why.
 pub fn send_queued() {
-  mailer = mail_settings.mailer() catch _ { return }
-  Farewells {}.run_calls(database, :one_peer, job => {
-    stage_letters.deliver(mailer, job.value.message(), key: job.idempotency_key)
-  })
+  delivery.send_queued(Farewells {}, farewell => farewell.message(), never_changes: true)
 }
 
 fn Farewell.message(self) -> Message {

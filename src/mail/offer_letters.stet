@@ -5,9 +5,9 @@ import server/backend { Tx }
 import server/jobs
 import ../access { Viewer }
 import ../account
-import ../state { Heir, State, database }
+import ../state { Heir, State }
+import ./delivery { Message }
 import ./mail_settings
-import ./stage_letters { Message }
 
 pub type News = offered | accepted
 
@@ -57,12 +57,9 @@ pub fn tell(db: State, edit tx: Tx, viewer: Viewer, news: News, maker: Heir, oth
   }
 }
 
-// Sends them until the server stops. With no mail settings they wait, and account_mail logs why.
 pub fn send_queued() {
-  (mailer, site_url) = (mail_settings.mailer(), mail_settings.site_url()) catch _ { return }
-  OfferLetters {}.run_calls(database, :one_peer, job => {
-    stage_letters.deliver(mailer, job.value.message(site_url), key: job.idempotency_key)
-  })
+  site_url = mail_settings.site_url() catch _ { return }
+  delivery.send_queued(OfferLetters {}, letter => letter.message(site_url), never_changes: true)
 }
 
 fn OfferLetter.message(self, site_url: Href) -> Message {

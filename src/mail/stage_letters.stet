@@ -1,18 +1,15 @@
 // The mail that tells heirs when wishes open, and when the estate has been divided. It never has
 // any points or shares in it, since families often share a mailbox.
 import calls
-import error
 import json { Json }
-import smtp
 import time
 import server/backend { Tx }
 import server/jobs
-import server/mail
 import ../access { Viewer }
 import ../account
-import ../plain_text { on_one_line }
 import ../state { Estate, Invitations, State, database }
-import ./mail_settings { Mailer }
+import ./delivery { Message }
+import ./mail_settings
 
 // Anyone can be an executor and list any address, so this keeps the server from sending spam.
 const max_invitations_per_day = 200
@@ -26,7 +23,7 @@ pub Letter is Json { is_saved = true }
 data Letters {}
 
 Letters is jobs.Queue {
-  name = "letters"
+  name = "letters"  // Waiting letters are saved under this name.
   Value = Letter
 }
 
@@ -60,12 +57,9 @@ pub fn write_to_heirs(db: State, edit tx: Tx, executor: Viewer, paused_round: In
   }
 }
 
-// Sends letters until the server stops. With no mail settings they wait, and account_mail logs why.
 pub fn send_queued() {
-  (mailer, site_url) = (mail_settings.mailer(), mail_settings.site_url()) catch _ { return }
-  Letters {}.run_calls(database, :one_peer, job => {
-    if compose(database.state(), site_url, job.value) is some(message) { deliver(mailer, message) }
-  })
+  site_url = mail_settings.site_url() catch _ { return }
+  delivery.send_queued(Letters {}, letter => compose(database.state(), site_url, letter))
 }
 
 // This is none if the letter is no longer wanted.
@@ -79,26 +73,6 @@ pub fn compose(db: State, site_url: Href, letter: Letter) -> Message? {
   if corrected is some(lists) { paragraphs.push(lists.sentence) }
   paragraphs.extend(["{link}", "Sign in with this address, or create an account with it."])
   Message { name: heir.name, address: heir.address, subject, paragraphs }
-}
-
-// `name` and `address` are the reader's.
-pub data Message { name: Text, address: Text, subject: Text, paragraphs: List<Text> }
-
-// Give a key only if every try has the same message. A mailbox can then hide a repeat.
-pub fn deliver(mailer: Mailer, message: Message, key: Str = "") {
-  address = smtp.Address.parse_international(message.address)
-    else fail jobs.give_up(error.other("bad address"))
-
-  // Anyone can be an executor, so the names that they chose mustn't add lines of their own.
-  body = message.paragraphs.map(paragraph => on_one_line(paragraph)).join("\n\n")
-  email = smtp.Mail {
-    sender: smtp.Mailbox { name: "", address: mailer.sender },
-    to: [smtp.Mailbox { name: "", address }],
-    subject: message.subject,
-    text: "Dear {on_one_line(message.name)},\n\n{body}\n",
-  }
-
-  with mail.Transport = mailer.relay { jobs.require_sent(mail.try_send(key, email)) }
 }
 
 table Corrected | sentence: Str {
