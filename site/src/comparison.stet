@@ -2,7 +2,7 @@
 import ../../share/points { Valuation, points_for }
 import ../../src/shares { HeirShare }
 
-pub data ValuedItem { key id: Text, name: Text, points: Int }
+pub data ValuedItem { key id: Text, label: Text, points: Int }
 
 pub data ValuedShare {
   key heir_id: Text,
@@ -15,7 +15,7 @@ pub data ValuedShare {
 pub fn value_share(share: HeirShare, valuation: Valuation) -> ValuedShare {
   var items = share.items.map(item => ValuedItem {
     id: item.id,
-    name: item.label,
+    label: item.label,
     points: points_for(valuation.points, item.id),
   })
 
@@ -32,7 +32,7 @@ pub fn ValuedShare.set_aside(self, own_worth: Int) -> ValuedItem? {
 
 pub fn ValuedShare.verdict(self, own_worth: Int) -> Text {
   if @set_aside(own_worth) is some(best) {
-    "Set aside “{best.name}”, and the rest comes to {@worth - best.points}, against your {own_worth}."
+    "Set aside “{best.label}”, and the rest comes to {@worth - best.points}, against your {own_worth}."
   } else if @worth == own_worth {
     "Worth the same to you as your own."
   } else {

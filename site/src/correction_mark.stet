@@ -1,6 +1,6 @@
 // The mark that a wish list puts on a belonging which was corrected after wishes first opened.
 import ../../src/corrections { Reopening }
-import ./corrections_card { Name }
+import ./quoted_name { QuotedName }
 
 // `earlier_names` is newest first. A belonging that isn't edited has only been added.
 pub data Mark { is_edited: Bool = false, earlier_names: List<Text> = [] }
@@ -29,7 +29,7 @@ pub view CorrectionMark(mark: Mark) {
     </span>
     for at, name in mark.earlier_names key at {
       if at == 0 { " Earlier called " } else { ", and before that " }
-      <Name text={name}/>
+      <QuotedName text={name}/>
     }
   </p>
 }

@@ -7,10 +7,9 @@ import ../../src/estates { Overview }
 import ../../src/handover { Basis, Entry }
 import ./estate_page { EstatePage }
 
-// Only a belonging that shares its name has its note here.
 data Row {
   id: Text,
-  name: Text,
+  label: Text,
   note: Text,
   tip: Text,
   holder_id: Text?,
@@ -30,10 +29,14 @@ table decided_by(basis: Basis) -> Str {
 
 fn Row.new(entry: Entry) -> Row {
   description = entry.item.description
+
+  // A label differs from the name only if it has been numbered. Just those belongings show their
+  // notes, which tell the executor which is which.
+  is_numbered = entry.item.label != description.name
   Row {
     id: entry.item.id,
-    name: entry.item.label,
-    note: if entry.item.label == description.name { "" } else { description.note },
+    label: entry.item.label,
+    note: if is_numbered { description.note } else { "" },
     tip: description.kind.handover_tip,
     holder_id: entry.holder_id,
     recipient: entry.recipient,
@@ -49,7 +52,7 @@ view HandoverScreen(id: Text) at "/estates/{id}/handover" in EstatePage {
   live rows = @entries.map(entry => Row(entry))
   live done = @rows.count(row => row.is_done)
   live columns = [
-    data_table.column("name", "Belonging", also_shows: ["note"]),
+    data_table.column("label", "Belonging", also_shows: ["note"]),
     data_table.column("recipient", "Goes to", filter: true, width: 220),
     data_table.column("basis", "Decided by", width: 160),
     data_table.column("status", "Handed over", sortable: false, width: 160),
@@ -78,7 +81,7 @@ view HandoverScreen(id: Text) at "/estates/{id}/handover" in EstatePage {
   <data_table.Table table={@table} label="Handover checklist">
     view cell(row, field) {
       match field {
-        "name" => <Task estate={@estate} row={row}/>
+        "label" => <Task estate={@estate} row={row}/>
         "status" => <span class="status" class.success={row.is_done}>{row.status}</span>
         else => "{@table.cell_text(row, field)}"
       }
@@ -94,18 +97,18 @@ view Task(estate: Overview, row: Row) {
     <label class="task">
       <input
         type="checkbox"
-        aria-label="Handed over {row.name}"
+        aria-label="Handed over {row.label}"
         checked={@is_done}
         on.change={Server.handover.set_done(row.id, estate.id, row.holder_id, checked)}
       />
-      <span><Name row={row}/><small>{row.tip}</small></span>
+      <span><LabelAndNote row={row}/><small>{row.tip}</small></span>
     </label>
   } else {
-    <div><Name row={row}/></div>
+    <div><LabelAndNote row={row}/></div>
   }
 }
 
-view Name(row: Row) {
-  <b>{row.name}</b>
+view LabelAndNote(row: Row) {
+  <b>{row.label}</b>
   if not row.note.is_blank() { <span class="note written">{row.note}</span> }
 }

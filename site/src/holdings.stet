@@ -2,7 +2,7 @@
 import ../../share/points { Valuation, worth }
 import ../../src/belongings { Belonging }
 import ../../src/shares { HeirShare, Outcome }
-import ./corrections_card { Name }
+import ./quoted_name { QuotedName }
 
 // `own_id` and `valuation` are none for an executor who isn't an heir.
 pub data Holdings {
@@ -33,7 +33,7 @@ pub view ItemNames(holdings: Holdings, item_ids: List<Text>) {
     if at > 0 {
       if at + 1 == item_ids.size { " and " } else { ", " }
     }
-    <Name text={holdings.items[id].label}/>
+    <QuotedName text={holdings.items[id].label}/>
   }
 }
 

@@ -141,7 +141,7 @@ view Picker(
       on.search={@search = value}
       on.change={@chosen = value.map(option => copy option.value)}
     >
-      // The note says which is which, if two belongings have the same name.
+      // A label tells two of a name apart only by a number, so the note says which is which.
       view row(option) {
         <span class="choice">
           <span>{option.label}</span>

@@ -4,9 +4,9 @@ import locale
 import widgets/dialog
 import ../../src/agreements
 import ../../src/offers { ListedOffer, Proposal, Status }
-import ./corrections_card { Name }
 import ./holdings { Holdings, ItemNames, WorthChange }
 import ./picture { Picture }
+import ./quoted_name { QuotedName }
 
 table status_label(status: Status) -> Str {
   :open                 => "Open"
@@ -53,7 +53,7 @@ pub view OfferCard(estate_id: Text, offer: ListedOffer, holdings: Holdings, on.a
 }
 
 view Who(heir_id: Text, holdings: Holdings, you: Str) {
-  if holdings.own_id == heir_id { {you} } else { <Name text={holdings.heirs[heir_id].name}/> }
+  if holdings.own_id == heir_id { {you} } else { <QuotedName text={holdings.heirs[heir_id].name}/> }
 }
 
 view Side(giver_id: Text, item_ids: List<Text>, holdings: Holdings) {

@@ -5,14 +5,13 @@ import ../../src/agreements { Entry, Transfer }
 import ../../src/estates
 import ../../src/offers { ListedOffer, Proposal }
 import ../../src/shares
-import ./corrections_card { Name }
 import ./estate_page { EstatePage }
 import ./holdings { Holdings, ItemNames }
 import ./offer_card { AcceptDialog, OfferCard }
+import ./quoted_name { QuotedName }
 
 const page_size = 20
 
-// In the order that they're shown. The record comes just before the last.
 table Group | title: Str {
   awaiting  | "Awaiting your answer"
   to_anyone | "Offered to any heir"
@@ -41,19 +40,23 @@ view OffersScreen(id: Text) at "/estates/{id}/offers" in EstatePage {
       <a class="button primary" href="/estates/{id}/offers/new">"Make an offer"</a>
     }
   </div>
-  for group in Group.all {
-    if group is :ended { <Record entries={@record} holdings={@holdings}/> }
-    in_group = @listed.filter(offer => group_of(offer) == group)
-    if not in_group.is_empty() {
-      <Offers
-        estate_id={id}
-        group={group}
-        listed={in_group}
-        holdings={@holdings}
-        on.accept={@accepting = value}
-      />
-    }
+  for group in [Group.awaiting, :to_anyone, :own] {
+    <Offers
+      estate_id={id}
+      group={group}
+      listed={@listed}
+      holdings={@holdings}
+      on.accept={@accepting = value}
+    />
   }
+  <Record entries={@record} holdings={@holdings}/>
+  <Offers
+    estate_id={id}
+    group={:ended}
+    listed={@listed}
+    holdings={@holdings}
+    on.accept={@accepting = value}
+  />
   if @accepting is some(proposal) {
     <AcceptDialog
       estate_id={id}
@@ -64,6 +67,7 @@ view OffersScreen(id: Text) at "/estates/{id}/offers" in EstatePage {
   }
 }
 
+// The listed offers that are in this group, if there are any.
 view Offers(
   estate_id: Text,
   group: Group,
@@ -71,9 +75,12 @@ view Offers(
   holdings: Holdings,
   on.accept: Proposal,
 ) {
+  live in_group = listed.filter(offer => group_of(offer) == group)
+
+  if @in_group.is_empty() { return }
   <div class="stack part group-{group.name}">
     <h2>{group.title}</h2>
-    <Paged rows={listed} label={group.title}>
+    <Paged rows={@in_group} label={group.title}>
       view rows_of(page) {
         <ul class="offers">
           for offer in page {
@@ -115,11 +122,11 @@ view Record(entries: List<Entry>, holdings: Holdings) {
 view Gift(transfer: Transfer, holdings: Holdings) {
   if transfer.item_ids.is_empty() { return }
   <p>
-    <Name text={holdings.heirs[transfer.from_id].name}/>
+    <QuotedName text={holdings.heirs[transfer.from_id].name}/>
     " gave "
     <ItemNames holdings={holdings} item_ids={transfer.item_ids}/>
     " to "
-    <Name text={holdings.heirs[transfer.to_id].name}/>
+    <QuotedName text={holdings.heirs[transfer.to_id].name}/>
     "."
   </p>
 }

@@ -32,10 +32,10 @@ view Bar(share: ValuedShare, own_worth: Int, longest: Int) {
         class.yours={share.is_yours}
         class.set-aside={@set_aside_id == item.id}
         style.width="{percent(item.points, longest)}%"
-        title="{item.name}: {item.points}"
+        title="{item.label}: {item.points}"
       >
-        // A narrow piece has no room for a name.
-        if item.points * 10 >= longest { <span>{item.name}</span> }
+        // A narrow piece has no room for a label.
+        if item.points * 10 >= longest { <span>{item.label}</span> }
       </span>
     }
     <span class="own-line" style.inset-inline-start="{percent(own_worth, longest)}%"></span>

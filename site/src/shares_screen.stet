@@ -24,7 +24,7 @@ view SharesScreen(id: Text) at "/estates/{id}/shares" in EstatePage {
 
   <title>"Shares · {@estate.details.name}"</title>
   if @outcome.holdings is some(holdings) {
-    <Holdings estate_id={id} holdings={holdings} valuation={@outcome.valuation}/>
+    <HoldingsSection estate_id={id} holdings={holdings} valuation={@outcome.valuation}/>
     <hr/>
     <hgroup>
       <h2>"The division, as it was made"</h2>
@@ -40,7 +40,7 @@ view SharesScreen(id: Text) at "/estates/{id}/shares" in EstatePage {
   }
   <div class="shares">
     for share in @shares {
-      <ShareCard share={share} valuation={@outcome.valuation} own_worth={@own_worth}/>
+      <ShareCard share={share} valuation={@outcome.valuation} kind={:of_division(@own_worth)}/>
     }
   </div>
   if @estate.willed > 0 {
@@ -53,7 +53,7 @@ view SharesScreen(id: Text) at "/estates/{id}/shares" in EstatePage {
 }
 
 // Heirs are free to give things away, so this compares nothing, and promises nothing.
-view Holdings(estate_id: Text, holdings: List<HeirShare>, valuation: Valuation?) {
+view HoldingsSection(estate_id: Text, holdings: List<HeirShare>, valuation: Valuation?) {
   <div class="stack holdings">
     <div class="row spread">
       <hgroup>
@@ -71,7 +71,7 @@ view Holdings(estate_id: Text, holdings: List<HeirShare>, valuation: Valuation?)
     </div>
     <div class="shares">
       for holding in holdings.sorted_by(it => not it.is_yours) {
-        <ShareCard share={holding} valuation={valuation} own_worth={none}/>
+        <ShareCard share={holding} valuation={valuation} kind={:holding}/>
       }
     </div>
   </div>
@@ -101,9 +101,11 @@ view Summary(shares: List<ValuedShare>, own_worth: Int, gave_none: Bool) {
   </div>
 }
 
-// `own_worth` is what a share of the division is compared with. It's none for a holding.
-view ShareCard(share: HeirShare, valuation: Valuation?, own_worth: Int?) {
-  live is_holding = own_worth is none
+// A share of the division is compared with what the viewer's own is worth, and a holding isn't.
+type ShareKind = of_division(own_worth: Int) | holding
+
+view ShareCard(share: HeirShare, valuation: Valuation?, kind: ShareKind) {
+  live is_holding = kind is :holding
 
   <div class="card stack share" class.own={share.is_yours}>
     <div class="row">
@@ -132,8 +134,8 @@ view ShareCard(share: HeirShare, valuation: Valuation?, own_worth: Int?) {
       valued = value_share(share, own)
       <div class="verdict">
         <p class="row spread"><b>"By your points"</b><b class="number">{valued.worth}</b></p>
-        if not share.is_yours and own_worth is some(worth) {
-          <p class="muted">{valued.verdict(worth)}</p>
+        if not share.is_yours and kind is :of_division(own_worth) {
+          <p class="muted">{valued.verdict(own_worth)}</p>
         }
       </div>
     }

@@ -1,0 +1,1 @@
+b { font-weight: 600 }
