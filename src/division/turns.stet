@@ -11,12 +11,8 @@ pub data Turn { heir: Int, at: Int }
 pub fn next_turn(heirs: [Valuation], shares: [List<Text>], left: [Text]) -> Turn {
   proved require shares.size == heirs.size > 0
   proved require left.size > 0 and has_no_loop(heirs, shares)
-  claim 0 <= result.heir < heirs.size and 0 <= result.at < left.size
 
-  // Each item goes to an heir whom nobody envies.
-  claim every other in 0..heirs.size { not envies(heirs, shares, other, result.heir) }
-
-  // Of those, it's the one who comes first, and they take their favorite.
+  // Of the heirs whom nobody envies, it's the one who comes first, and they take their favorite.
   claim is_turn(heirs, shares, left, result.heir, result.at)
 
   // Nobody gets a second thing that they want while someone who wants what's left has nothing.
