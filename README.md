@@ -81,7 +81,7 @@ The tests include stale screens, races, lost replies and crashes, and the larges
 
 ## The code
 - src/division/ has the method. Start at divide.stet, and see fairness.stet and turn_order.stet for what its claims mean. leftovers.stet has the deal. src/dividing.stet applies both to the saved rows, and src/promise.stet says what that promises.
-- src/state.stet has the saved data, and rules.stet, audit.stet, division_rules.stet, record_rules.stet and offer_rules.stet say how it may change. Every edit of the lists goes through corrections.stet, which keeps the record. offers.stet has the offers, and agreements.stet accepts them. labels.stet numbers the belongings that have the same name. access.stet says who may see and do what, and privacy.stet proves what stays hidden. Most of the other files in src/ export what the page calls.
+- src/state.stet has the saved data, and rules.stet and the folder rules/ say how it may change. Every edit of the lists goes through corrections.stet, which keeps the record. offers.stet has the offers, and agreements.stet accepts them. labels.stet numbers the belongings that have the same name. access.stet says who may see and do what, and privacy.stet proves what stays hidden. Most of the other files in src/ export what the page calls.
 - site/src/ is the page, which starts in app.stet. share/ has what both sides use.
 - After changing a saved type, run `stet accept`. It says whether an earlier release could still read the data.
 

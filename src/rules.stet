@@ -1,7 +1,6 @@
 // The rules that every change has to follow, whichever mutation, job or sign-up made it. If one is
 // broken, nothing is saved. Each `keeps_rule` is also proved for every mutation. This file says who
-// may change what, and when. audit.stet, division_rules.stet, record_rules.stet and
-// offer_rules.stet have the rest.
+// may change what, and when. The folder rules/ has the rest, a subject to a file.
 part of state
 
 pub State is saved_state.Stored {

@@ -1,10 +1,13 @@
 // What the server saves. Rows are held in memory, and each change is synced to a log on disk before
 // the reply is sent. rules.stet says how they may change, and access.stet who may see them.
 part rules
-part audit
-part division_rules
-part record_rules
-part offer_rules
+part rules/account_rules
+part rules/division_rules
+part rules/offer_rules
+part rules/record_rules
+part rules/removal_rules
+part rules/visit_rules
+part rules/wish_rules
 part promise
 
 import sha256
