@@ -367,6 +367,10 @@ test "an heir sees what an offer would leave them with, and makes it" with test_
     // What was asked of Cy isn't then asked of Bo.
     tab.type("To", "Cy")
     choose(tab, "You ask for", "Lamp")
+    tab.type("To", "Choose an heir")
+    expect not tab.is_visible("You ask for") and tab.is_disabled("Make the offer")
+    tab.type("To", "Cy")
+    choose(tab, "You ask for", "Lamp")
     tab.type("To", "Bo")
     expect choices(tab, "You give") == ["Piano", "Clock"]
       and choices(tab, "You ask for") == ["Quilt", "Vase"]

@@ -32,8 +32,7 @@ view NewOfferScreen(id: Text) at "/estates/{id}/offers/new" in EstatePage {
 // chosen and the server refuses it, since dropping it would change the offer unnoticed.
 view OfferForm(estate_id: Text, holdings: Holdings, free: List<Entry>) {
   // A select can't hold a Recipient, so it holds a place in this list. The heirs never change.
-  live others = holdings.heirs.values().filter(heir => not heir.is_yours)
-  live recipients = @others.map(heir => Recipient.heir(heir.heir_id)) + [Recipient.any_heir]
+  live recipients = holdings.heirs.keys().map(id => Recipient.heir(id)) + [Recipient.any_heir]
   var place: Int? = none
   var gives = List<Text>()
   var asks = List<Text>()
@@ -60,6 +59,7 @@ view OfferForm(estate_id: Text, holdings: Holdings, free: List<Entry>) {
       >
         <option value="">"Choose an heir"</option>
         for at, to in @recipients key at {
+          if to is :heir(id) and holdings.own_id == id { continue }
           <option value={at}>
             if to is :heir(id) {
               {holdings.heirs[id].name}
