@@ -258,8 +258,14 @@ pub fn Viewer.others_offers_to_any(self, db: State) -> List<(OfferId, Offer)> {
   @offers_between(db, others.map(((maker_id, _)) => (maker_id, Recipient.any_heir.in_key())))
 }
 
+// There can be thousands, so this moves them and doesn't copy them.
 fn Viewer.offers_between(self, db: State, pairs: [(Text, Text)]) -> List<(OfferId, Offer)> {
-  db.offers_between(@estate_id, pairs).map(((key, offer)) => (OfferId(key), offer))
+  var found = List<(OfferId, Offer)>()
+  for (key, offer) in take db.offers_between(@estate_id, pairs) {
+    found.push((OfferId(key), offer))
+  }
+
+  found
 }
 
 // By number, oldest first.

@@ -7,8 +7,8 @@ pub type Recipient = any_heir | heir(id: Text)
 // would give away the offers that are private.
 pub data OfferId { estate_id: Text, maker_id: Text, to: Recipient, number: Int }
 
-pub fn OfferId.new(key: OfferKey) -> OfferId {
-  (estate_id, maker_id, to_id, number) = key
+pub fn OfferId.new(take key: OfferKey) -> OfferId {
+  (estate_id, maker_id, to_id, number) = take key
   OfferId {
     estate_id,
     maker_id,
