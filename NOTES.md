@@ -45,8 +45,6 @@
   or is paused.
 - An heir is whoever has confirmed the email address that the executor listed, with A to Z in
   either case. They can be listed before they have an account, and see the estate at once.
-- An heir's address has to be in plain ASCII, though an account's needn't be.
-- One account is executor of up to 20 estates. Divided ones count toward that.
 - Two heirs of one estate can't have the same address, or names that differ only in case, spacing
   or invisible characters.
 - An heir's address can't be edited. Removing an heir erases their points, but the server's reply to
@@ -118,8 +116,6 @@
   last round wouldn't reach everyone, and would leave an heir who gave no points two belongings
   behind another heir, the heirs who have the most belongings go last in that round. The listed
   order holds among them, and among the rest.
-- Shares aren't swapped after the deal, even if an heir who gave no points is then in a loop of
-  envy, since that would break rule 7.
 - No screen or letter marks which belongings were leftovers.
 
 ## Belongings with the same name

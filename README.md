@@ -68,14 +68,34 @@ A new release doesn't start if a saved estate is divided without a division, has
 
 The tests include stale screens, races, lost replies and crashes, and the largest estate that's allowed, with every belonging replaced in each of 20 pauses. slow/most_offers.sh, which is run by hand, also has its heirs make and accept all 9,000 offers.
 
+## Known faults
+These have been seen, and haven't been fixed.
+- The checklist cuts off a long name under "Goes to", so "Christopher Montgomery Sr." and "Christopher Montgomery Jr." look the same on the screen. The printed list has the whole name.
+- The printed checklist's first column is narrow, so a long note runs to many lines.
+- A checklist that's printed during a search has only the matching rows, and doesn't say so.
+- Clicking a belonging's name on the checklist ticks it off. Even if it's unticked at once, as by a double click, every open offer for it lapses for good, with no warning to the executor and no mail to the heirs.
+- If the executor wills a belonging and takes that off again in one pause, any points that an heir had typed on it, and not saved, are erased.
+- The first press of "Close and divide" fails if the overview was already open when the last heir finished. A second press works.
+- The first press of "Remove" fails if the executor has just given that belonging a photo. It says that the belonging has changed, and a second press works.
+- "Remove its photo" takes effect at once, without asking, and "Cancel" beside it doesn't bring the photo back.
+- "Spread evenly" can't be even with more than 100 belongings, and doesn't say so. It gives a point to each of the first 100, and none to the rest.
+- If the executor removes a belonging in a pause and lists it again as willed, the record says only that it was removed and added. An heir has to look at Belongings to learn that it left the division.
+- Letters about wishes that wait out a mail outage all tell the latest news, so an heir may get "The belongings have been divided" several times.
+- An heir who has let an invitation from the site's staff expire can neither join nor reset a password until staff invite them again. The executor can't do that, and the due date runs on.
+
 ## What it doesn't protect against
-- Everyone sees who gets what, which hints at what each heir wanted. Since leftovers are dealt in a known order, it can also hint at which items had no points, or that an heir gave none. An heir may sometimes gain by misstating their points.
+- Everyone sees who gets what, which hints at what each heir wanted. Since leftovers are dealt in a known order, it can also hint at which belongings had no points. A last round that's dealt out of turn tells everyone that an heir gave none.
+- An heir may sometimes gain by misstating their points.
+- An heir who is envied has to wait, so another can get every belonging that only the first asked for. If Ann puts 60 on a piano and 2 on each of 20 keepsakes, and Bo puts 51 on the piano and 49 on a clock, Ann gets only the piano.
+- Shares aren't swapped after the leftovers are dealt. If an heir gave no points, that can leave two heirs each preferring the other's share.
 - Offers hint at what heirs want too, and the app can't tell whether an heir was pressed into one. An heir can't stop another's offers or their emails, beyond the limits on how many are made.
-- The executor is trusted to list the right heirs, addresses and belongings. Heirs can see the names and the belongings, but not each other's addresses. So an executor can still stand in for an heir, or rename a belonging that has points on it. After the first opening that shows in the record, and a removed heir is emailed, but it's up to the heirs to look. If a mistyped address belongs to a stranger who opens the estate, the executor isn't warned.
-- Anyone can join, and there's no cap on accounts, so enough of them can fill the server's memory.
+- The executor is trusted to list the right heirs, addresses and belongings. Heirs can't see each other's addresses, so an executor can stand in for an heir, or rename a belonging that has points on it. After the first opening that shows in the record, and a removed heir is emailed, but it's up to the heirs to look. If a mistyped address belongs to a stranger who opens the estate, the executor isn't warned.
 - An executor can list any address as an heir, and an heir can't leave an estate.
-- An estate can't pass to a new executor. If the executor's account is lost, nobody can close it.
+- An heir's address has to be in plain ASCII, so zoë@example.com can have an account but can't be listed.
+- One account can be the executor of only 20 estates. Divided ones count for good, which a solicitor would run into.
+- An estate can't pass to a new executor. If the executor's account is lost or disabled, nobody can close it, not even an admin.
 - The due date runs on if an invitation bounces, or staff disable an heir's account.
+- Anyone can join, and there's no cap on accounts, so enough of them can fill the server's memory.
 - A page can only ask a browser not to keep what's in its fields. Chromium obeys, and no other browser has been tried. Whatever a page does, a browser may keep a picture of an open tab, as phones do for their list of tabs. An extension can keep what's typed, and the system can write memory to disk. Points that a browser stored under an earlier release stay until it drops its old session files, or its history is cleared.
 - Whoever runs the server can read its files, where points aren't encrypted. Whoever can read an heir's mail can reset their password.
 
@@ -95,6 +115,6 @@ Stet's pages are experimental, and `stet doc KNOWN.pages` lists their known bugs
 For a hosting service, run `stet release --verify --target x86_64-linux-gnu` and then `stet deploy docker`, which adds a Dockerfile and out/backup. Ship everything in out/, and give it these settings. `stet doc DEPLOY BACKUPS` has the rest.
 - HOST=0.0.0.0 serves other machines, and PORT is 8080 by default. HOSTS lists the names that people call it by, separated by commas, such as notes.example.com or a router's nas.lan or nas.fritz.box. The server refuses any other, apart from an address or a local name such as localhost.
 - STET_BEHIND_PROXY=https says that a proxy in front of it handles TLS. With no proxy, as on a local network, set it to `none`. Passwords and cookies then travel unencrypted.
-- DATA is the folder that it saves in, which has to be on a disk that lasts. After the first start, set DATA_THERE=1, so that it won't start empty if that disk is missing. Back it up with `out/backup --from FOLDER --to NEW_FOLDER`, and never with cp.
+- DATA is the folder that it saves in, which has to be on a disk that lasts. After the first start, set DATA_THERE=1, so that it won't start empty if that disk is missing. Back it up with `out/backup --from FOLDER --to NEW_FOLDER`, and never with cp. Backups haven't been tried with this app, so try restoring one before you rely on them.
 - ADMIN_EMAIL and ADMIN_PASSWORD add an admin. Use an address that's yours, since its mail can reset the password. If no admin can sign in, a new address adds another.
 - SMTP is the mail relay's HOST:PORT, and SMTP_LOGIN is user:password@HOST if it needs a login. MAIL_FROM is the sender's address, and SITE_URL is where a mail's links lead. Without SMTP the built server starts, but nobody can join. To try it on your own machine, set SMTP=log.
