@@ -1,72 +1,87 @@
 # Heirs' Wish Lists
 
-A web app that divides one-of-a-kind belongings among heirs, with no money changing hands. An executor lists the belongings and the heirs, and marks what the will already assigns. Each heir privately spreads 100 points over the rest. At closing, each item that has points goes to an heir whom nobody envies, and whole shares are swapped whenever envy forms a loop. The leftovers, which nobody put points on, are then dealt round like cards. Heirs see every share valued by their own points, and the executor gets a handover checklist. The executor can pause to correct the lists, and every heir is then shown what changed. After the division, heirs can swap or give belongings by offers to one another, and the checklist follows what they agree.
+This web app helps a family divide belongings that only one person can hold, such as a piano or a domain name, with no money changing hands.
 
-    stet run --watch    # serves it at http://127.0.0.1:8081, and prints the mail that it would send
-    stet test           # checks the code and runs its tests, which need Node 22.15 and Chromium
-    stet prove          # proves the claims
+An executor lists the belongings and the heirs, and marks what the will already assigns. Each heir privately spreads 100 points over the rest. When the executor closes the estate, the app divides the belongings so that, by their own points, no heir prefers another's share once its best item is set aside. Heirs see every share valued by their own points, and the executor gets a checklist for handing things over.
 
-Create an account with the code that's printed, and start an estate. To be an heir too, join in another browser with an address that you've listed. NOTES.md has the rules, and what was decided where the brief is silent.
+The executor can pause to correct the lists, and every heir is then shown what changed. After the division, heirs can swap or give belongings by making offers to one another, and the checklist follows what they agree. SPEC.md has the owner's brief, and NOTES.md has the rules that this page doesn't give.
+
+## Trying it
+Start the server from this folder, and open http://127.0.0.1:8081 once it says to. It saves its data in the folder data/, and prints each email in the terminal instead of sending it.
+
+    stet run --watch
+
+In this example you play three people in one browser, and press "Sign out" between them.
+
+1. Press "Create an account", and join as Erin, with the address erin@example.com and a password of your choice. The terminal prints a code under "Your code to join". Enter it, and press "Join" again.
+2. Start an estate called "Rose's estate". Under "Heirs", add Ann with ann@example.com, and Bo with bo@example.com.
+3. On "Belongings", add a Piano, a Clock and a Quilt. Go back to "Overview", and press "Open wishes".
+4. Join as Ann, with her address. Open the estate, and press "Spread my points". Give the Piano 60, the Clock 25 and the Quilt 15, and press "Save my wishes".
+5. Join as Bo, and do the same with 70, 20 and 10.
+6. Sign in as Erin, and open the estate. Press "Close and divide", and then "Divide". Ann gets the Clock and the Quilt, and Bo gets the Piano. Erin is shown nobody's points.
+7. Go to "Handover" for the checklist, which has the Clock and the Quilt for Ann, and the Piano for Bo. Tick off the Piano, and it says "1 of 3 handed over".
+8. Sign in as Ann, open the estate, and go to "Shares". It says "Your share is worth 40 of your 100 points". Of Bo's share, it says "Set aside “Piano”, and the rest comes to 0, against your 40." If you sign in as Bo, his share is worth 70.
+
+## Checking it
+These two commands check the program, and a change has to pass both. The tests take several minutes, and need Node 22.15, Python 3 and Chromium.
+
+    stet prove --thorough
+    stet test --thorough --scripts
+
+A proof covers every input, and a test covers only the inputs that it tries. The proofs are about the server, and they take Stet's store and sign-in on trust. They say nothing of a call that panics, or of data that another release saved.
 
 ## What's proved
-The proofs are about the server, and take Stet's store and sign-in on trust. They say nothing of rows that another release saved, or of a call that panics. That the page shows the right shares, holders and offers, and sends what was chosen, is only tested.
 
 ### The division
-- **It's complete.** Each heir has one share. Each item that the will doesn't assign is in exactly one share, and nothing else is in any.
+The belongings that have points are taken in turns. The leftovers, which nobody put points on, are then dealt round like cards.
+- **It's complete.** Each heir has one share. Each belonging that the will doesn't assign is in exactly one share, and nothing else is in any.
 - **It's fair.** By the points that they saved, no heir prefers another's share once its best item is set aside. An heir who gave no points counts each item as one.
 - **It's final.** It's never changed or removed, and nor are the heirs, belongings and points that it came from.
-- **Leftovers are spread evenly.** No heir gets two more than another, and dealing them moves no item that has points. Which leftover goes to whom is only tested, and so is that the other items go as they would if no leftovers were listed.
-- **Items with points are taken in turns,** in the order that NOTES.md gives. At each turn, an heir whom nobody envies takes a favorite item. An heir who gave no points never goes before a level, unenvied one who gave some and wants something that's left. This always ends, never panics, and leaves no loop of envy, though the leftovers can then make one if an heir gave no points. This is proved of the method by itself, and a closing is proved to tell it truly who gave no points. That a closing saves the method's answer is only tested, as are the drawing of lots and the choice among equal favorites.
-- **An estate closes when it should.** Only its executor closes it, once every heir has finished or the due date has passed. The server then refuses only a request from a screen that's out of date, unless the store fails or time runs out. The page also stops the first press if that screen has changed since it was opened.
-- **No two belongings read alike afterward.** The labels that are sent for a divided estate's checklist all differ by more than case, spacing and invisible characters. How those are ignored, which number each gets, and that every screen and refusal uses the same labels are only tested. Letters that merely look alike count as different.
+- **The turns go in the order that NOTES.md gives.** At each turn, an heir whom nobody envies takes a favorite belonging, and whole shares are swapped until no loop of envy is left. The turns always end, and never panic. This is proved of the method by itself, and a closing is proved to tell it truly who gave no points. That a closing saves the method's answer is only tested.
+- **Leftovers are spread evenly.** No heir gets two more than another, and dealing them moves no belonging that has points.
+- **An estate closes when it should.** Only its executor closes it, once every heir has finished or the due date has passed. The server then refuses only a request from a screen that's out of date, unless the store fails or time runs out.
+- **No two belongings read alike on the checklist.** The labels that are sent for it all differ by more than case, spacing and invisible characters. How those are ignored is only tested, and letters that merely look alike count as different.
 
 ### Points, lists and dates
 - Only the account with an heir's address sets that heir's points, and only while wishes are open. Removing an heir removes their list.
-- A list is saved with at most 100 points, all on items that are to be divided. It's finished when it has all 100, and has to be saved again after a pause.
+- A list is saved with at most 100 points, all on belongings that are to be divided. It's finished when it has all 100, and has to be saved again after a pause.
 - Only the executor changes an estate. They change its heirs and belongings only while it's being prepared or is paused, and tick off the handover only after the division.
-- Wishes open only with two heirs or more, and a due date at least three days off. A divided estate is never reopened.
-- A due date is never brought forward, even by a pause. A new one is at most 180 days off.
+- Wishes open only with two heirs or more, and a due date at least three days off. A due date is never brought forward, even by a pause, and a new one is at most 180 days off.
 - Only an heir's own account can mark them as having opened an estate, and that lasts while they're listed.
-- **Every correction to the heirs or belongings in a pause is recorded.** The record has how each differs from when wishes were last open, and the date of the reopening. From then on, that can't be changed unless the estate is deleted. Whoever is sent the record is sent an entry for every correction. Which details of a belonging are compared, what an entry says, and that every heir can fetch the record are only tested.
+- Every correction to the heirs or belongings in a pause is recorded, with the date of the reopening. From then on, that can't be changed unless the estate is deleted. Whoever is sent the record is sent an entry for every correction. Which details of a belonging are compared, what an entry says, and that every heir can fetch the record are only tested.
 
 ### Offers
-- **A belonging changes hands only as both heirs agreed.** It stays with the heir whom the division chose until an offer is accepted. Then just what's in that offer moves, all at once. Fairness isn't promised of the result.
-- Only an heir's own account makes their offers, and only after the division. An offer has at most 10 belongings a side, which the two heirs hold, and which aren't ticked off or assigned by the will. That this is still so at the acceptance is checked on every call, and not proved.
-- An offer is never edited or removed, and is answered at most once, while it's open. Only its maker withdraws it, and only the heir whom it names accepts or declines it. Any other heir can accept one that's to any heir.
+- A belonging stays with the heir whom the division chose until an offer is accepted. Then just what's in that offer moves, all at once.
+- Only an heir's own account makes their offers, and only after the division. An offer is to one other heir or to any heir. It has at most 10 belongings a side, which the two heirs hold, and which aren't ticked off or assigned by the will.
+- An offer is never edited or removed, and is answered at most once, while it's open. Only its maker withdraws it, and only the heir whom it names accepts or declines it. One that's to any heir can be accepted by any other heir, and can't be declined.
 - An offer lapses for good when something in it changes hands or is ticked off.
-- Each accepted offer is added to the end of the record, with its date and terms, and is never changed or removed.
-- A tick is saved only if it names the present holder.
+- Each accepted offer is added to the end of a record, with its date and terms, and is never changed or removed.
+- A tick on the checklist is saved only if it names the present holder.
 
 ### Privacy
-- **An heir's points make no difference to what anyone else is told,** apart from who has finished and who gets what. That covers replies, refusals and the rest of what's saved, at every stage. It also covers what the letters about wishes, the division or a removal say. Making or accepting an offer never looks at any points. Only three pieces of code can: one that reads the caller's own, the closing, and the rules.
-- **An offer between two heirs makes no difference to anyone else until it's accepted.** Making, declining or withdrawing it changes nothing in the estate but the offers to that heir. Others get the same reply whether or not it exists, when they read anything, tick, or make or answer an offer. Their other actions are only tested. The proof assumes that looking up someone's own offers isn't affected by anyone else's, which is only tested too.
+- **An heir's points make no difference to what anyone else is told,** apart from who has finished and who gets what. That covers replies, refusals and the rest of what's saved, and what the letters about wishes, the division or a removal say. Only three pieces of code can look at points: one that reads the caller's own, the closing, and the rules. Making or accepting an offer never does.
+- **An offer between two heirs makes no difference to anyone else until it's accepted.** Others get the same reply whether or not it exists, when they read anything, tick, or make or answer an offer. Their other actions are only tested. The proof assumes that looking up someone's own offers isn't affected by anyone else's, which is only tested too.
 - **A stranger who asks to see an estate is told just what they'd be told if it didn't exist,** and it isn't in their list.
-- The list of heirs has addresses, and says who has never opened the estate, only for the executor.
+- **Only the executor is told the heirs' addresses** in the list of heirs, or who has never opened the estate.
 
-The privacy proofs cover the calls that are listed in src/privacy.stet, so a new export has to be added there. They leave out accounts, fetching a photo, who is mailed, logs, and how long a reply takes. They also don't show that the order in which items were picked stays hidden.
+These proofs cover the calls that src/privacy.stet lists. They leave out accounts, fetching a photo, who is mailed, logs, and how long a reply takes. They also don't show that the order in which belongings were picked stays hidden.
 
 ## What's checked as it runs
-Each rule about saved rows is also checked on every change, and a change that breaks one isn't saved. One is only checked, and not proved: that an account's saved address is the one that it signs in with. Who counts as an heir rests on that.
-
-An acceptance also tests that each belonging is still held by the heir who'd give it up, and isn't ticked off. Otherwise it panics, and nothing moves.
-
-A new release doesn't start if a saved estate is divided without a division, has a division without being divided, or has wishes open with fewer than two heirs.
+The server also checks each rule about saved data on every change, and doesn't save a change that breaks one. These three are checked and not proved.
+- An account's saved address is the one that it signs in with. Who counts as an heir rests on that.
+- When an offer is accepted, each belonging is still held by the heir who'd give it up, and isn't ticked off. Otherwise the call panics, and nothing moves.
+- In data that another release saved, an estate has a division just when it's divided, and wishes are open only with two heirs or more. Otherwise the new release doesn't start.
 
 ## What's only tested
-- That valid calls other than a closing are accepted, and save what was sent. Generated estates go through pauses to a closing beside a plain model, which also checks the shares, valuations and checklist that people are sent.
-- The order of the deal. Every small deal among up to four heirs is compared with a plain one, from which it differs only where that would be unfair to an heir who gave no points. Generated estates are divided with and without their leftovers.
-- That if just one heir gave points, their share is worth at least as much to them as their favorite belonging.
-- That the whole server sends the others the same replies whatever an heir's points are. That's tried with finished and unfinished lists, across a pause, a replaced heir and a closing, with items picked in different orders, and with an item that is or isn't a leftover.
-- Generated edits go through pauses beside a model that compares copies of the lists, which checks the record that each person is sent. Other models check who is emailed on losing their place, and who is shown as never having opened the estate.
-- Generated offers, answers and ticks run beside a model that replays the record to find each holder. It checks which calls are accepted, the offers, record, holdings and checklist that each person is sent, and who is emailed. Other tests compare all that the server sends the others with and without a private offer.
-- Generated lists of names that read alike, or already look numbered, are compared with a plain model on Belongings, on the checklist and in refusals.
-- The limits of 300 offers and of 20 a day, and that a belonging has only one open offer to any heir.
-- That a swipe up or down the wish list changes no points. Generated swipes are tried on Chromium's emulated touch screen, and not on a real phone. A touch that stops a moving list has only been tried by hand.
-- That points aren't left on the device. test/points_on_disk.py sets them in a real Chromium in several ways, quits, and searches every file of its profile.
-- That dragging a picture changes no photo, which test/dragged_photos.py tries in a real Chromium.
-- That strangers learn nothing from a mutation or a photo's address, the limits on sizes and on pauses, that heirs' names and addresses differ, the mail, the photos, and all that the page shows.
+- Everything that the page shows and sends is only tested, including the shares, the offers and the example above. So are the mail, the photos, and the limits on sizes, pauses and offers.
+- Tests show that valid calls other than a closing are accepted, and save what was sent. Generated estates, corrections, visits, removals and offers run beside plain models, which check what each person is sent and who is emailed.
+- Tests check the drawing of lots, the choice among equal favorites, and which leftover goes to whom. They also check that the other belongings go as they would with no leftovers listed, and that the only heir who gave points gets at least their favorite's worth.
+- Tests check that heirs' names and addresses differ, which number a belonging gets if it shares its name, and that every screen and refusal uses the same label.
+- Tests compare all that the whole server sends the others when an heir's points differ, or a private offer does. Others check that a stranger learns nothing by trying to change an estate, or from a photo's address.
+- Scripts in a real Chromium check that points aren't left on the device, and that dragging a picture changes no photo.
+- Swipes up and down the wish list are tried on Chromium's emulated touch screen, and not on a real phone. A touch that stops a moving list has only been tried by hand.
 
-The tests include stale screens, races, lost replies and crashes, and the largest estate that's allowed, with every belonging replaced in each of 20 pauses. slow/most_offers.sh, which is run by hand, also has its heirs make and accept all 9,000 offers.
+The tests include stale screens, races, lost replies and crashes, and the largest estate that's allowed. slow/most_offers.sh, which is run by hand, also has that estate's heirs make and accept all 9,000 offers.
 
 ## Known faults
 These have been seen, and haven't been fixed.
@@ -100,17 +115,19 @@ These have been seen, and haven't been fixed.
 - Whoever runs the server can read its files, where points aren't encrypted. Whoever can read an heir's mail can reset their password.
 
 ## The code
-- src/division/ has the method. Start at divide.stet, and see fairness.stet and turn_order.stet for what its claims mean. leftovers.stet has the deal. src/dividing.stet applies both to the saved rows, and src/promise.stet says what that promises.
-- src/state.stet has the saved data, and rules.stet and the folder rules/ say how it may change. Every edit of the lists goes through corrections.stet, which keeps the record. offers.stet has the offers, and agreements.stet accepts them. labels.stet numbers the belongings that have the same name. access.stet says who may see and do what, and privacy.stet proves what stays hidden. Most of the other files in src/ export what the page calls.
-- site/src/ is the page, which starts in app.stet. share/ has what both sides use.
-- After changing a saved type, run `stet accept`. It says whether an earlier release could still read the data.
+- The server is in src/, where most files export what the page calls. state.stet has the saved data, and rules.stet and the folder rules/ say how it may change. access.stet says who may see and do what.
+- src/division/ has the method. Start at divide.stet, and see fairness.stet and turn_order.stet for what its claims mean. leftovers.stet has the deal. src/dividing.stet applies both to the saved data, and src/promise.stet says what that promises.
+- Every edit of the lists goes through src/corrections.stet, which keeps the record. src/labels.stet numbers the belongings that have the same name.
+- src/offers.stet has the offers, offer_ids.stet says how each is identified, and agreements.stet accepts them.
+- src/mail/ has a file for each kind of letter, and delivery.stet sends them.
+- src/privacy/ proves what stays hidden.
+- The page is in site/src/, and starts in app.stet. share/ has what both sides use.
+- A feature's tests are in the .tests file beside its code, and src/family.tests has the family that they share. test/ has the scripts that run the built server.
 
-The page uses Stet's look, data_table and its pagination, uploads, zoomable, dialog, combobox, avatar and icons. It leaves out tabs, since an estate's sections are links with addresses of their own, and toasts, which would cover the Save button of the points form. It leaves out range_slider, which has two thumbs. It leaves out menus too, since no row has more than three buttons, and diff_view, since the record of corrections doesn't compare texts line by line. Offers and their record are lists of cards and sentences, and not tables, so they use only the pagination.
-
-Anyone can join, with a code that's mailed to them. The site's staff and admins can invite and disable accounts at /people, and admins can demote or disable each other, but neither can open an estate.
+After changing a saved type, run `stet accept`. It says whether an earlier release could still read the data.
 
 ## Putting it online
-Stet's pages are experimental, and `stet doc KNOWN.pages` lists their known bugs.
+Anyone can join, with a code that's mailed to them. The site's staff and admins can invite and disable accounts at /people, and admins can demote or disable each other, but neither can see into an estate. Stet's support for pages is still experimental.
 
 For a hosting service, run `stet release --verify --target x86_64-linux-gnu` and then `stet deploy docker`, which adds a Dockerfile and out/backup. Ship everything in out/, and give it these settings. `stet doc DEPLOY BACKUPS` has the rest.
 - HOST=0.0.0.0 serves other machines, and PORT is 8080 by default. HOSTS lists the names that people call it by, separated by commas, such as notes.example.com or a router's nas.lan or nas.fritz.box. The server refuses any other, apart from an address or a local name such as localhost.
